@@ -1,0 +1,35 @@
+// Helpers that write logs for the tests. Their times count from 09:00 on 8 January 2027.
+import ./events { Log }
+import ./reader { Reader }
+
+pub const header = "time,device,event,version,trigger"
+
+pub fn at(offset: Duration) -> Moment { Moment.from_seconds(1_799_398_800) + offset }
+
+pub fn row(offset: Duration, device: Str, event: Str) -> Text { "{at(offset)},{device},{event},," }
+
+pub fn attempt_row(offset: Duration, device: Str, version: Str, trigger: Str = "auto") -> Text {
+  "{at(offset)},{device},attempt,{version},{trigger}"
+}
+
+// Returns the rows for a story such as "0 disconnect, 1.5 auto, 2 refusal, 9 user". Each part has
+// its time in seconds, and then an event, or the trigger of an attempt.
+pub fn story(device: Str, parts: Str, version: Str = "1.0") -> List<Text> {
+  parts.split(',').map(part => {
+    (seconds, some(word)) = part.trim().cut(' ') else panic("a part has two words")
+    offset = Duration.from_float_seconds(seconds.to_float() else panic("that's a number"))
+      else panic("that's a duration")
+    if word is "auto" | "user" { return attempt_row(offset, device, version, word) }
+    row(offset, device, word)
+  })
+}
+
+pub fn csv_of(rows: [Text]) -> Text { "{header}\n{rows.join("\n")}\n" }
+
+pub fn read_text(text: Str) -> Log {
+  var reader = Reader.new()
+  for line in text.lines() { reader.add_line(line) }
+  reader.finish()
+}
+
+pub fn log_of(rows: [Text]) -> Log { read_text(csv_of(rows)) }

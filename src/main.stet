@@ -1,0 +1,42 @@
+// The command line, and all of the program's input and output.
+import cli
+import io
+import system
+import ./events { Log }
+import ./reader { Problem, Reader }
+import ./report
+
+// Turns a chat connection log into recovery episodes, retry rhythms, waves and crowds.
+data Options {
+  file: cli.FileOrDash?,  // CSV with time, device, event, version and trigger (or standard input)
+}
+
+Options is cli.Cli { file as "FILE" }
+
+fn read_log(file: cli.FileOrDash?) -> Log {
+  var reader = Reader.new()
+  io.reader_or_stdin(file?.path()).each_line(line => reader.add_line(line))
+  reader.finish()
+}
+
+// Prints the message on standard error, with any control characters escaped, and returns the code.
+fn report_error(exit_code: u8, message: Str) -> u8 {
+  io.report(exit_code, "stampede: {system.unquoted_line(message)}")
+}
+
+fn main() -> u8 {
+  options = cli.read<Options>("stampede") catch e { return cli.report(e) }
+  log = read_log(options.file) catch e {
+    return match e {
+      Problem(:bad_line(line, reason)) => report_error(1, "line {line}: {reason}")
+      Problem(:no_events) => report_error(1, "the log has no events")
+      io.Error(reason) => report_error(2, "{reason}")
+    }
+  }
+
+  io.with_stdout(add => add(report.overview(log))) catch e {
+    return report_error(3, "the output is incomplete: {e}")
+  }
+
+  0
+}

@@ -1,0 +1,39 @@
+// These tests run the real main on a simulated machine.
+import server/scenarios { CommandResult, run_command, start_command }
+import ./fixtures { csv_of, story }
+
+// Runs a test's commands on a machine that has these rows in the file log.csv.
+fn with_log(rows: [Text], scene: fn()) {
+  scenarios.run(main, autostart: false, files: [("log.csv", csv_of(rows))], scene)
+}
+
+test "the log comes from a file or from standard input" with scenarios {
+  rows = story("a", "0 disconnect, 1 auto")
+  with_log(rows, () => {
+    from_file = run_command("log.csv")
+    expect from_file.exit_code == 0
+    expect from_file.stdout.starts_with(
+      "2 events from 1 device, 2027-01-08T09:00:00.000Z to 2027-01-08T09:00:01.000Z\n"
+    )
+    expect run_command(each("", "-"), input: csv_of(rows)) == from_file
+  })
+}
+
+test "each failure has its message and exit code" with scenarios {
+  with_log(story("a", "0 heartbeat") + story("", "1 heartbeat"), () => {
+    expect run_command("log.csv")
+      == CommandResult { exit_code: 1, stderr: "stampede: line 3: the device is blank\n" }
+    expect run_command("", input: "")
+      == CommandResult { exit_code: 1, stderr: "stampede: the log has no events\n" }
+    expect run_command("x")
+      == CommandResult { exit_code: 2, stderr: "stampede: \"x\": no such file or folder\n" }
+  })
+}
+
+test "a reader that goes away ends the tool with 141" with scenarios {
+  with_log(story("a", "0 heartbeat"), () => {
+    process = start_command("log.csv")
+    process.close_output()
+    expect process.wait_for_exit(1m) == 141
+  })
+}

@@ -1,0 +1,69 @@
+import ./fixtures { at, csv_of, header, log_of, read_text, story }
+
+test "rows are gathered by device, in order of time" {
+  log = log_of(story("b", "5 heartbeat, 2 user") + story("a", "3 catchup"))
+  expect log.devices.map(device => device.name) == ["a", "b"]
+  expect log.devices[1].events
+    == [Event { at: at(2s), kind: :attempt(:user, 0) }, Event { at: at(5s), kind: :heartbeat }]
+  expect log.versions == ["1.0"] and log.start == at(2s) and log.end == at(5s)
+}
+
+test "events with the same time follow the order of a reconnection" {
+  log = log_of(story("a", "1 heartbeat, 1 catchup, 1 refusal, 1 auto, 1 user, 1 disconnect"))
+  expected: List<Kind> = [
+    :disconnect,
+    :attempt(:user, 0),
+    :attempt(:auto, 0),
+    :refusal,
+    :catchup,
+    :heartbeat,
+  ]
+  expect log.devices[0].events.map(event => event.kind) == expected
+}
+
+test "columns are found by name, and times may have an offset" {
+  log = read_text(
+    "trigger,region,event,device,version,time\n\nauto,eu,attempt,\"a,b\",2,2027-01-08T10:00:01+01:00"
+  )
+  expect log.devices
+    == [Device { name: "a,b", events: [Event { at: at(1s), kind: :attempt(:auto, 0) }] }]
+}
+
+test "a row that can't be read stops the run, and its line is named" {
+  now = "2027-01-08T09:00:00Z"
+  (bad_row, reason) = each(
+    ("09:00,a,heartbeat,,", "the time isn't like"),
+    ("{now},,heartbeat,,", "the device is blank"),
+    ("{now},a,ping,,", "the event isn't"),
+    ("{now},a,attempt,1.0,", "trigger has to be auto or user"),
+    ("{now},a,attempt,,auto", "needs a version"),
+    ("{now},a,heartbeat", "cell"),
+    ("{now},\"a,heartbeat,,", "quote"),
+  )
+  _ = log_of(story("a", "0 heartbeat") + [bad_row]) catch problem {
+    expect problem is :bad_line(3, message) and message.contains(reason)
+    return
+  }
+
+  expect false
+}
+
+test "a log needs its columns and at least one event" {
+  expect read_text("time,device,event,version\n") fails :bad_line(
+    1,
+    "the header has no column called trigger",
+  )
+  expect read_text(each("", header)) fails :no_events
+}
+
+test "a damaged log is read in full or refused" (position: u16, new_byte: u8) {
+  var input = csv_of(story("a", "0 disconnect, 1 auto, 2 catchup")).into_bytes()
+  input[Int(position) % input.size] = new_byte
+  var reader = Reader.new()
+  for line in input.split('\n') {
+    reader.add_line(line) catch _ { return }
+  }
+
+  log = reader.finish() catch _ { return }
+  expect log.devices.sum(device => device.events.size) == 3
+}
