@@ -20,3 +20,6 @@ pub data Device { name: Text, events: List<Event> }
 
 // The devices are in order of name. `start` and `end` are the times of the first and last events.
 pub data Log { devices: List<Device>, versions: List<Text>, start: Moment, end: Moment }
+
+// Whether this event shows that the device had a working connection.
+pub fn Kind.is_sign_of_life(self) -> Bool { self is :catchup | :heartbeat }
