@@ -1,0 +1,96 @@
+// Follows the attempts in one episode: how each one ended, and which of them show the app's own
+// rhythm.
+import ./episodes { Episode }
+import ./events { Event, Kind, Version }
+
+pub type Outcome = connected | refused | unanswered
+
+// An attempt that the app's timer alone decided on. `number` is 1 for the first after a connection
+// is lost. `delay` is the wait since the last failure, if the log shows when that was.
+pub data Retry { number: Int, delay: Duration? }
+
+pub data Attempt {
+  position: Size,  // in the device's events
+  at: Moment,
+  version: Version,
+  outcome: Outcome,
+  retry: Retry?,
+}
+
+// How many automatic retries the app has made since it was last connected, as far as we can tell.
+type Streak = fresh | counting(retries: Int, version: Version) | unknown
+
+spec fn is_untouched(events: [Event], from: Int, to: Int) -> Bool {
+  0 <= from and to <= events.size and every opened in from..to {
+    if events[opened].kind is :attempt(:user, _) {
+      any later in opened + 1..to { events[later].kind is :heartbeat | :catchup | :disconnect }
+    }
+  }
+}
+
+pub fn in_episode(events: [Event], episode: Episode) -> List<Attempt> {
+  require episode.first <= episode.end <= events.size
+
+  // Each of the episode's attempts is listed once, in order.
+  claim result.map(attempt => Int(attempt.position))
+    == range_list(episode.first, episode.end).filter(i => events[i].kind is :attempt(_, _))
+
+  // An attempt that someone prompted is never a Retry. Nor is any that follows it before the device
+  // connects, since opening the app may have reset its timer.
+  claim every attempt in result {
+    if attempt.retry is not none {
+      attempt.position < events.size
+        and events[attempt.position].kind is :attempt(:auto, _)
+        and is_untouched(events, episode.first, attempt.position)
+    }
+  }
+
+  var attempts = List<Attempt>(), streak = Streak.fresh
+  for position in episode.first..episode.end {
+    invariant streak is :unknown or is_untouched(events, episode.first, position)
+
+    event = events[position]
+    previous = events.get(position - 1)
+    streak = streak.after(event.kind, previous?.kind)
+    :attempt(_, version) = event.kind else continue
+    var retry: Retry? = none
+    if streak is :counting(number, _) {
+      retry = Retry { number, delay: delay_after(previous, event.at) }
+    }
+
+    outcome = outcome_before(events.get(position + 1)?.kind)
+    attempts.push(Attempt { position, at: event.at, version, outcome, retry })
+  }
+
+  attempts
+}
+
+fn Streak.after(self, kind: Kind, previous: Kind?) -> Streak {
+  match kind {
+    :heartbeat | :catchup => :fresh
+    // Straight after a refusal, there was no connection to lose.
+    :disconnect => if previous is some(:refusal | :disconnect) { self } else { :fresh }
+    // A refusal with no attempt means that the log is missing one.
+    :refusal => if previous is some(:attempt(_, _)) { self } else { :unknown }
+    :attempt(:user, _) => :unknown
+    :attempt(:auto, version) => match self {
+      :fresh => :counting(1, version)
+      :counting(retries, same) if same == version => :counting(retries + 1, version)
+      :counting(_, _) | :unknown => :unknown
+    }
+  }
+}
+
+// After a sign of life, the log doesn't say when the connection failed.
+fn delay_after(previous: Event?, at: Moment) -> Duration? {
+  failure = try previous
+  if failure.kind.is_sign_of_life() { none } else { at - failure.at }
+}
+
+fn outcome_before(next: Kind?) -> Outcome {
+  match next else return :unanswered {
+    :heartbeat | :catchup | :disconnect => :connected
+    :refusal => :refused
+    :attempt(_, _) => :unanswered
+  }
+}
