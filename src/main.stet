@@ -2,13 +2,20 @@
 import cli
 import io
 import system
+import ./analysis { Analysis }
+import ./episodes { Rules }
 import ./events { Log }
 import ./reader { Problem, Reader }
 import ./report
 
+type Span = Duration where it > 0s, "has to be more than 0s"
+
 // Turns a chat connection log into recovery episodes, retry rhythms, waves and crowds.
 data Options {
   file: cli.FileOrDash?,  // CSV with time, device, event, version and trigger (or standard input)
+  // how long a device has to stay connected after catching up, to have recovered
+  stable: Span = 60s,
+  silence: Span = 90s,  // a connection counts as lost after this long without a heartbeat
 }
 
 Options is cli.Cli { file as "FILE" }
@@ -34,7 +41,8 @@ fn main() -> u8 {
     }
   }
 
-  io.with_stdout(add => add(report.overview(log))) catch e {
+  found = Analysis(log, Rules { stable: options.stable, silence: options.silence })
+  io.with_stdout(add => add(report.overview(found))) catch e {
     return report_error(3, "the output is incomplete: {e}")
   }
 

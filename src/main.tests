@@ -37,3 +37,20 @@ test "a reader that goes away ends the tool with 141" with scenarios {
     expect process.wait_for_exit(1m) == 141
   })
 }
+
+test "the report counts recoveries by the stated time" with scenarios {
+  rows = story("a", "0 disconnect, 1 auto, 2 catchup, 32 heartbeat, 62 heartbeat")
+    + story("b", "0 disconnect, 1 auto, 1 refusal, 9 user")
+  with_log(rows, () => {
+    expect run_command("log.csv").stdout.contains("""
+      RECOVERY (caught up, and then connected for 60s)
+        2 episodes, with 3 attempts
+        1  recovered
+        1  offline
+        Of those that recovered, half took 62s or less, 90% took 62s or less, and the slowest took 62s.
+      """)
+    expect run_command("log.csv --stable 61s").stdout.contains("1  caught up, but not for long")
+    expect run_command("log.csv --silence 29s").stdout.contains("1  connected, but not caught up")
+    expect run_command("log.csv --stable 0s").exit_code == 2
+  })
+}

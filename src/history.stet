@@ -1,0 +1,94 @@
+// Rebuilds every device's paths back to a usable connection.
+import ./attempts { Attempt }
+import ./episodes { Episode, Rules }
+import ./events { Event, Log }
+
+// Where an episode stood when the log ended.
+pub table State | words: Str {
+  recovered     | "recovered"
+  settling      | "caught up, but not for long enough"
+  behind        | "connected, but not caught up"
+  offline       | "offline"
+}
+
+// A lost connection, which ended at some time from `earliest` to `latest`. They're the same if the
+// disconnection was logged. `position` is the event that showed it.
+pub data Drop { position: Size, earliest: Moment, latest: Moment }
+
+// One episode of one device, with all that happened in it.
+pub data Journey {
+  device: Size,  // a position in `Log.devices`
+  episode: Episode,
+  began: Moment,
+  attempts: List<Attempt>,
+  drops: List<Drop>,
+  state: State,
+  recovered_at: Moment?,
+}
+
+// The lost connection that began this episode, unless the log begins after that.
+pub fn Journey.first_drop(self) -> Drop? {
+  drop = try @drops.first()
+  if drop.position == @episode.first { drop } else { none }
+}
+
+pub fn Journey.time_to_recover(self) -> Duration? { (try @recovered_at) - @began }
+
+// Returns the journeys in order of device, and each device's in order of time.
+pub fn rebuild(log: Log, rules: Rules) -> List<Journey> {
+  var journeys = List<Journey>()
+  for device, each_device in log.devices {
+    events = each_device.events
+    for episode in episodes.split(events, rules) {
+      var drops = List<Drop>()
+      for position in episode.first..episode.end {
+        if drop_shown_by(events, position, rules) is some(drop) { drops.push(drop) }
+      }
+
+      journeys.push(Journey {
+        device,
+        episode,
+        began: drop_shown_by(events, episode.first, rules)?.latest else events[episode.first].at,
+        attempts: attempts.in_episode(events, episode),
+        drops,
+        state: final_state(events, episode, log.end, rules),
+        recovered_at: episode.recovery.map(recovery => events[recovery.catchup].at + rules.stable),
+      })
+    }
+  }
+
+  journeys
+}
+
+fn drop_shown_by(events: [Event], position: Size, rules: Rules) -> Drop? {
+  event = events[position]
+  match event.kind {
+    :heartbeat | :catchup => none
+    :disconnect => {
+      if events.get(position - 1)?.kind is some(:refusal | :disconnect) { return none }
+      Drop { position, earliest: event.at, latest: event.at }
+    }
+    :attempt(_, _) | :refusal => {
+      previous = try events.get(position - 1)
+      if not previous.kind.is_sign_of_life() { return none }
+      Drop { position, earliest: previous.at, latest: min(event.at, previous.at + rules.silence) }
+    }
+  }
+}
+
+fn final_state(events: [Event], episode: Episode, log_end: Moment, rules: Rules) -> State {
+  claim (result is :recovered) == (episode.recovery is not none)
+
+  if episode.recovery is not none { return :recovered }
+
+  // Walk back from the end of the log, for as long as the connection was alive.
+  var state = State.offline, alive_until = log_end
+  for event in reverse events[episode.first..episode.end] {
+    if not event.kind.is_sign_of_life() or alive_until - event.at > rules.silence { break }
+    if event.kind is :catchup { return :settling }
+    state = :behind
+    alive_until = event.at
+  }
+
+  state
+}
