@@ -1,7 +1,7 @@
 // Follows the attempts in one episode: how each one ended, and which of them show the app's own
 // rhythm.
 import ./episodes { Episode }
-import ./events { Event, Kind, Version }
+import ./events { Event, Kind, Trigger, Version }
 
 pub type Outcome = connected | refused | unanswered
 
@@ -12,6 +12,7 @@ pub data Retry { number: Int, delay: Duration? }
 pub data Attempt {
   position: Size,  // in the device's events
   at: Moment,
+  trigger: Trigger,
   version: Version,
   outcome: Outcome,
   retry: Retry?,
@@ -52,14 +53,14 @@ pub fn in_episode(events: [Event], episode: Episode) -> List<Attempt> {
     event = events[position]
     previous = events.get(position - 1)
     streak = streak.after(event.kind, previous?.kind)
-    :attempt(_, version) = event.kind else continue
+    :attempt(trigger, version) = event.kind else continue
     var retry: Retry? = none
     if streak is :counting(number, _) {
       retry = Retry { number, delay: delay_after(previous, event.at) }
     }
 
     outcome = outcome_before(events.get(position + 1)?.kind)
-    attempts.push(Attempt { position, at: event.at, version, outcome, retry })
+    attempts.push(Attempt { position, at: event.at, trigger, version, outcome, retry })
   }
 
   attempts

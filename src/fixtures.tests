@@ -1,4 +1,5 @@
 // Helpers that write logs for the tests. Their times count from 09:00 on 8 January 2027.
+import random
 import ./events { Log }
 import ./reader { Reader }
 
@@ -33,3 +34,36 @@ pub fn read_text(text: Str) -> Log {
 }
 
 pub fn log_of(rows: [Text]) -> Log { read_text(csv_of(rows)) }
+
+// Returns the rows of devices that are disconnected at `start`, and are then refused at each retry.
+// `delay` is given the device's number and the retry's, which starts at 1.
+pub fn herd(
+  version: Str,
+  devices: Int,
+  retries: Int,
+  delay: fn(Int, Int) -> Duration,
+  start: Duration = 0s,
+) -> List<Text> {
+  var rows = List<Text>()
+  for device in 0..devices {
+    name = "{version}/{start}/{device}"
+    var now = start
+    rows.push(row(now, name, "disconnect"))
+    for retry in 1..=retries {
+      now += delay(device, retry)
+      rows.push(attempt_row(now, name, version))
+      rows.push(row(now, name, "refusal"))
+    }
+  }
+
+  rows
+}
+
+// Returns 1s, 2s, 4s and so on.
+pub fn doubling(retry: Int) -> Duration { 1s * 2.pow(retry - 1) }
+
+// Returns a delay of up to `limit`, which is always the same for one device and retry.
+pub fn jitter(limit: Duration, device: Int, retry: Int) -> Duration {
+  var rng = random.stream(device, retry)
+  Duration.from_ms(rng.below(limit.ms() + 1))
+}

@@ -1,15 +1,17 @@
 // Words the findings for an engineer at a terminal.
+import unicode { Align }
 import ./analysis { Analysis }
 import ./history { State }
+import ./rhythm { Rhythm }
 import ./stats { percentile }
-import ./wording { columns, counted, length }
+import ./wording { columns, counted, length, safe }
 
 pub fn overview(found: Analysis) -> Text {
   log = found.log
   events = log.devices.sum(device => device.events.size)
   heading = "{counted(events, "event")} from {counted(log.devices.size, "device")}, "
     + "{log.start} to {log.end}\n"
-  [heading, recovery_section(found)].join("\n")
+  [heading, recovery_section(found), rhythm_section(found)].join("\n")
 }
 
 fn recovery_section(found: Analysis) -> Text {
@@ -33,4 +35,37 @@ fn recovery_section(found: Analysis) -> Text {
   }
 
   text
+}
+
+fn rhythm_section(found: Analysis) -> Text {
+  var text = "RETRY RHYTHMS (automatic retries only)\n"
+  lockstep =
+    found.rhythms.filter(rhythm => rhythm.spread is :lockstep).map(rhythm => safe(rhythm.version))
+  text.add(
+    "  Versions that never spread out: {if lockstep.is_empty() { "none" } else { lockstep.join(", ") }}\n"
+  )
+  for rhythm in found.rhythms { text.add("\n{describe_rhythm(rhythm)}") }
+  text
+}
+
+// The table of a version's delays stops here. All of its delays are still used.
+const steps_shown = 10
+
+fn describe_rhythm(rhythm: Rhythm) -> Text {
+  var text = "  Version {safe(rhythm.version)}: {rhythm.spread.words}\n"
+  text.add(
+    "    {counted(rhythm.attempts, "attempt")}, of which {rhythm.prompted.with_commas()} came from opening the app\n"
+  )
+  if rhythm.steps.is_empty() { return text }
+
+  var rows: List<List<Text>> = [["retry"], ["median delay"], ["middle half"], ["devices"]]
+  for step in rhythm.steps.first_items(steps_shown) {
+    rows[0].push("{step.number}")
+    rows[1].push(length(step.median))
+    rows[2].push(length(step.middle_half))
+    rows[3].push(step.devices.with_commas())
+  }
+
+  if rhythm.steps.size > steps_shown { rows[0].push("({rhythm.steps.size - steps_shown} more)") }
+  text + columns(rows, [Align.left] + List.filled(steps_shown, Align.right), indent: 4)
 }

@@ -1,9 +1,13 @@
 // How the reports write counts, times and tables.
+import printf
 import unicode { Align }
 
 pub fn counted(count: Int, noun: Str) -> Text {
   "{count.with_commas()} {noun}{if count == 1 { "" } else { "s" }}"
 }
+
+// Keeps a name from the log from sending control codes to the terminal.
+pub fn safe(name: Str) -> Text { printf.replace_control_chars(name) }
 
 // Writes a measured length of time, to about three digits.
 pub fn length(duration: Duration) -> Text {
@@ -15,9 +19,12 @@ pub fn length(duration: Duration) -> Text {
 }
 
 // Lines up the rows, and indents them.
-pub fn columns(rows: [List<Text>], alignments: [Align]) -> Text {
+pub fn columns(rows: [List<Text>], alignments: [Align], indent: Size = 2) -> Text {
   var text = ""
-  for line in unicode.format_table(rows, alignments).lines() { text.add("  {line.trim_end()}\n") }
+  for line in unicode.format_table(rows, alignments).lines() {
+    text.add("{" ".repeat(indent)}{line.trim_end()}\n")
+  }
+
   text
 }
 

@@ -1,0 +1,80 @@
+import ./episodes { Rules }
+import ./fixtures { attempt_row, doubling, herd, jitter, log_of, row, story }
+import ./history
+
+fn rhythms_of(rows: [Text]) -> List<Rhythm> {
+  log = log_of(rows)
+  infer(history.rebuild(log, Rules { stable: 60s, silence: 90s }), log.versions)
+}
+
+fn spread_of(retries: Int, delay: fn(Int, Int) -> Duration) -> Spread {
+  rhythms_of(herd("1.0", 40, retries, delay))[0].spread
+}
+
+test "each version is measured apart" {
+  rhythms = rhythms_of(
+    herd("b", 5, 3, (_, retry) => doubling(retry)) + herd("a", 8, 1, (device, _) => 1s * device)
+  )
+  expect rhythms.map(rhythm => rhythm.version) == ["a", "b"]
+  expect rhythms[0].steps == [Step { number: 1, devices: 8, median: 3s, middle_half: 4s }]
+  expect rhythms[1].steps.map(step => step.median) == [1s, 2s, 4s]
+}
+
+test "timer noise and a few sleeping phones don't pass for jitter" {
+  expect spread_of(5, (device, retry) => doubling(retry) + jitter(80ms, device, retry)) == :lockstep
+  expect spread_of(5, (device, retry) => if device < 6 { 10m } else { doubling(retry) })
+    == :lockstep
+}
+
+test "jitter at any retry spreads a version out" {
+  expect spread_of(5, (device, retry) => jitter(doubling(retry), device, retry)) == :jittered
+  expect spread_of(5, (device, retry) => 5m + jitter(5s, device, retry)) == :jittered
+  only = each(1, 5)
+  expect spread_of(5, (device, retry) => if retry == only { jitter(9s, device, retry) } else { 1s })
+    == :jittered
+}
+
+test "a few stragglers don't clear a version" {
+  rows = herd("1.0", 60, 3, (_, _) => 1s)
+    + herd("1.0", 5, 4, (device, _) => 1s * (device + 1), start: 1h)
+  expect rhythms_of(rows)[0].spread == :lockstep
+}
+
+test "no version is accused on thin evidence" {
+  expect spread_of(1, (_, _) => 1s) == :unknown
+  expect rhythms_of(herd("1.0", 4, 5, (_, _) => 1s))[0].spread == :unknown
+
+  // One device that reconnects over and over is still one device.
+  flapping = List.filled_by(9, n => story("a", "{n}0 disconnect, {n}1 auto, {n}2 auto")).join([])
+  expect rhythms_of(flapping)[0].steps.is_empty()
+}
+
+test "opening the app never changes the rhythm" (opens: List<(u8, u16, Bool)>) {
+  rows = herd("1.0", 6, 3, (device, retry) => doubling(retry) + jitter(1s, device, retry))
+  var extra = List<Text>(), prompted = 0
+  for (device, wait, is_followed) in opens {
+    // All six devices have made their three retries within a minute.
+    name = "1.0/0s/{device % 8}"
+    when = 1m + 10ms * wait
+    extra.push(attempt_row(when, name, "1.0", "user"))
+    extra.push(row(when, name, "refusal"))
+    if is_followed { extra.push(attempt_row(when + 1s, name, "1.0")) }
+    prompted += 1
+  }
+
+  rhythm = rhythms_of(rows + extra)[0]
+  expect rhythm.steps == rhythms_of(rows)[0].steps and rhythm.prompted == prompted
+}
+
+test "people who open the app don't make a version look jittered" {
+  var rows = herd("1.0", 10, 3, (_, retry) => doubling(retry))
+  for device in 0..30 {
+    rows += story(
+      "impatient {device}",
+      "0 disconnect, 1 auto, 1 refusal, {2 + device} user, 40 auto",
+    )
+  }
+
+  rhythm = rhythms_of(rows)[0]
+  expect rhythm.spread == :lockstep and rhythm.steps.map(step => step.devices) == [40, 10, 10]
+}
