@@ -1,6 +1,7 @@
 // Words the findings for an engineer at a terminal.
 import unicode { Align }
 import ./analysis { Analysis }
+import ./growth
 import ./history { State }
 import ./rhythm { Rhythm }
 import ./stats { percentile }
@@ -57,6 +58,7 @@ fn describe_rhythm(rhythm: Rhythm) -> Text {
     "    {counted(rhythm.attempts, "attempt")}, of which {rhythm.prompted.with_commas()} came from opening the app\n"
   )
   if rhythm.steps.is_empty() { return text }
+  text.add("    {growth.infer(rhythm.steps).words()}\n")
 
   var rows: List<List<Text>> = [["retry"], ["median delay"], ["middle half"], ["devices"]]
   for step in rhythm.steps.first_items(steps_shown) {

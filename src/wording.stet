@@ -12,7 +12,7 @@ pub fn safe(name: Str) -> Text { printf.replace_control_chars(name) }
 // Writes a measured length of time, to about three digits.
 pub fn length(duration: Duration) -> Text {
   seconds = duration.float_seconds()
-  if duration < 1s { return "{(seconds * 1000.0).round()}ms" }
+  if duration < 999500us { return "{(seconds * 1000.0).round()}ms" }
   places = if duration < 10s { 2 } else if duration < 100s { 1 } else { 0 }
   scale = F64(10.pow(places))
   "{(seconds * scale).round() / scale}s"
@@ -32,3 +32,5 @@ expect [1, 2000].map(count => counted(count, "wave")) == ["1 wave", "2,000 waves
 
 expect [0s, 20400us, 1004ms, 2346ms, 61250ms, 2h].map(duration => length(duration))
   == ["0ms", "20ms", "1s", "2.35s", "61.3s", "7200s"]
+
+expect length(999900us) == "1s"
