@@ -1,0 +1,136 @@
+// Finds the times when far more devices than usual did one thing at once. A burst of attempts is a
+// wave, and a burst of lost connections is a fault.
+import ./stats { percentile }
+
+pub type Window = Duration where it > 0s, "has to be more than 0s"
+pub type CrowdSize = Int where 2 <= it <= 1_000_000_000
+
+// Devices act together if at least `crowd` of them act within one `window`.
+pub data Together { window: Window, crowd: CrowdSize }
+
+pub data Mark { device: Size, at: Moment }
+
+// A burst covers `start..end`. `peak` is how many devices acted in its busiest window.
+pub data Burst { start: Moment, end: Moment, peak: Int }
+
+pub fn Burst.covers(self, at: Moment) -> Bool { @start <= at < @end }
+
+// The background is measured over this many windows.
+const background_windows = 10
+
+// Returns bursts that don't overlap, in order of time. The marks have to be in order of device, and
+// each device's in order of time.
+pub fn find(marks: [Mark], log_start: Moment, together: Together) -> List<Burst> {
+  window = together.window
+  timeline = Timeline { times: one_per_window(marks, window).sorted(), window }
+  var bursts = List<Burst>(), calm_since = log_start, next = 0
+  while timeline.times.get(next) is some(at) {
+    // Doubling rules out noise in a busy log, and adding a crowd rules it out in a quiet one.
+    threshold = 2 * timeline.background(calm_since, at) + together.crowd
+    if timeline.count(at) < threshold {
+      next += 1
+      continue
+    }
+
+    (burst, calm) = timeline.follow(timeline.onset(at, threshold), threshold, together.crowd)
+    bursts.push(burst)
+    calm_since = calm
+    next = timeline.position(max(burst.end, calm + window))
+  }
+
+  bursts
+}
+
+// Returns the position of the burst that covers this time.
+pub fn covering(bursts: [Burst], at: Moment) -> Size? {
+  claim if result is some(index) {
+    index < bursts.size and bursts[index].start <= at < bursts[index].end
+  }
+
+  index = bursts.partition_point(burst => burst.end <= at)
+  if (try bursts.get(index)).covers(at) { index } else { none }
+}
+
+// Thins out the marks, so that one device in a tight loop can't pass for a crowd.
+fn one_per_window(marks: [Mark], window: Window) -> List<Moment> {
+  var times = List<Moment>(), kept: Mark? = none
+  for mark in marks {
+    if kept is some(last) and last.device == mark.device and mark.at - last.at < window { continue }
+    times.push(mark.at)
+    kept = mark
+  }
+
+  times
+}
+
+// The times are sorted.
+type Timeline { times: List<Moment>, window: Window }
+
+fn Timeline.position(self, at: Moment) -> Int { @times.partition_point(time => time < at) }
+
+fn Timeline.between(self, start: Moment, end: Moment) -> [Moment] {
+  @times[@position(start)..@position(end)]
+}
+
+fn Timeline.count(self, start: Moment) -> Int { @between(start, start + @window).size }
+
+// How many marks to expect in a window, going by the calm time just before this one.
+fn Timeline.background(self, calm_since: Moment, at: Moment) -> Int {
+  start = max(calm_since, at - @window * background_windows)
+  if at - start >= @window {
+    rate = F64(@between(start, at).size) / @windows_in(at - start)
+    return rate.round().to_int() else panic("the rate is at most the number of marks")
+  }
+
+  // At the start of a log there's no past to go by, so a busy server would look like a burst.
+  percentile(List.filled_by(background_windows, i => @count(at + @window * (i + 1))).sorted(), 50)
+}
+
+fn Timeline.windows_in(self, span: Duration) -> F64 {
+  span.float_seconds() / @window.float_seconds()
+}
+
+// The first window to pass the threshold may only catch a burst with its far end. The burst begins
+// at the mark from which the rest of that window is furthest ahead of the threshold's pace.
+fn Timeline.onset(self, start: Moment, threshold: Int) -> Moment {
+  times = @between(start, start + @window)
+  var onset = start, best_lead = 0.0
+  for skipped, time in times {
+    lead = F64(threshold) * @windows_in(time - start) - F64(skipped)
+    if lead > best_lead { (onset, best_lead) = (time, lead) }
+  }
+
+  onset
+}
+
+// Follows a burst until it dies down, or another rises out of it. Also returns the time from which
+// to measure the next burst's background.
+fn Timeline.follow(self, start: Moment, threshold: Int, crowd: CrowdSize) -> (Burst, Moment) {
+  var counts: List<Int> = [@count(start)], peak = counts[0], end = start + @window
+  loop {
+    count = @count(end)
+    if count < threshold or count * 3 <= peak {
+      return (Burst { start, end: @tail_end(end, threshold), peak }, end)
+    }
+
+    // In its first windows, a burst may still be rising.
+    if counts.size >= 3 and count >= counts.last_items(2).sum() + crowd {
+      return (Burst { start, end, peak }, end - @window * 2)
+    }
+
+    counts.push(count)
+    peak = max(peak, count)
+    end += @window
+  }
+}
+
+// A burst spills into the window after its last, for as long as it keeps up the threshold's pace.
+fn Timeline.tail_end(self, start: Moment, threshold: Int) -> Moment {
+  var end = start
+  for earlier, time in @between(start, start + @window) {
+    if F64(threshold) * @windows_in(time - start) > F64(earlier + 1) { break }
+    end = time + 1us
+  }
+
+  end
+}
