@@ -1,5 +1,8 @@
 // Helpers that write logs for the tests. Their times count from 09:00 on 8 January 2027.
 import random
+import ./analysis { Analysis }
+import ./bursts { Together }
+import ./episodes { Rules }
 import ./events { Log }
 import ./reader { Reader }
 
@@ -66,4 +69,14 @@ pub fn doubling(retry: Int) -> Duration { 1s * 2.pow(retry - 1) }
 pub fn jitter(limit: Duration, device: Int, retry: Int) -> Duration {
   var rng = random.stream(device, retry)
   Duration.from_ms(rng.below(limit.ms() + 1))
+}
+
+// Returns the rows of this many devices that all have the same story.
+pub fn several(count: Size, prefix: Str, parts: Str, version: Str = "1.0") -> List<Text> {
+  List.filled_by(count, number => story("{prefix}{number}", parts, version)).join([])
+}
+
+// Analyzes the rows with the command's defaults.
+pub fn analyze(rows: [Text]) -> Analysis {
+  Analysis(log_of(rows), Rules { stable: 60s, silence: 90s }, Together { window: 1s, crowd: 10 })
 }

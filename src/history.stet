@@ -13,7 +13,7 @@ pub table State | words: Str {
 
 // A lost connection, which ended at some time from `earliest` to `latest`. They're the same if the
 // disconnection was logged. `position` is the event that showed it.
-pub data Drop { position: Size, earliest: Moment, latest: Moment }
+pub data Drop { position: Size, earliest: Moment, latest: Moment, is_logged: Bool }
 
 // One episode of one device, with all that happened in it.
 pub data Journey {
@@ -66,12 +66,13 @@ fn drop_shown_by(events: [Event], position: Size, rules: Rules) -> Drop? {
     :heartbeat | :catchup => none
     :disconnect => {
       if events.get(position - 1)?.kind is some(:refusal | :disconnect) { return none }
-      Drop { position, earliest: event.at, latest: event.at }
+      Drop { position, earliest: event.at, latest: event.at, is_logged: true }
     }
     :attempt(_, _) | :refusal => {
       previous = try events.get(position - 1)
       if not previous.kind.is_sign_of_life() { return none }
-      Drop { position, earliest: previous.at, latest: min(event.at, previous.at + rules.silence) }
+      latest = min(event.at, previous.at + rules.silence)
+      Drop { position, earliest: previous.at, latest, is_logged: false }
     }
   }
 }

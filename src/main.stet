@@ -3,6 +3,7 @@ import cli
 import io
 import system
 import ./analysis { Analysis }
+import ./bursts { CrowdSize, Together, Window }
 import ./episodes { Rules }
 import ./events { Log }
 import ./reader { Problem, Reader }
@@ -15,7 +16,9 @@ data Options {
   file: cli.FileOrDash?,  // CSV with time, device, event, version and trigger (or standard input)
   // how long a device has to stay connected after catching up, to have recovered
   stable: Span = 60s,
-  silence: Span = 90s,  // a connection counts as lost after this long without a heartbeat
+  silence: Span = 90s,    // a connection counts as lost after this long without a heartbeat
+  window: Window = 1s,    // devices act together if they act within this long of each other
+  crowd: CrowdSize = 10,  // the fewest devices that make a disconnection, a wave or a crowd
 }
 
 Options is cli.Cli { file as "FILE" }
@@ -41,7 +44,8 @@ fn main() -> u8 {
     }
   }
 
-  found = Analysis(log, Rules { stable: options.stable, silence: options.silence })
+  rules = Rules { stable: options.stable, silence: options.silence }
+  found = Analysis(log, rules, Together { window: options.window, crowd: options.crowd })
   io.with_stdout(add => add(report.overview(found))) catch e {
     return report_error(3, "the output is incomplete: {e}")
   }

@@ -5,14 +5,14 @@ import ./growth
 import ./history { State }
 import ./rhythm { Rhythm }
 import ./stats { percentile }
-import ./wording { columns, counted, length, safe }
+import ./wording { clock, columns, counted, fault_name, length, safe }
 
 pub fn overview(found: Analysis) -> Text {
   log = found.log
   events = log.devices.sum(device => device.events.size)
   heading = "{counted(events, "event")} from {counted(log.devices.size, "device")}, "
     + "{log.start} to {log.end}\n"
-  [heading, recovery_section(found), rhythm_section(found)].join("\n")
+  [heading, recovery_section(found), fault_section(found), rhythm_section(found)].join("\n")
 }
 
 fn recovery_section(found: Analysis) -> Text {
@@ -36,6 +36,22 @@ fn recovery_section(found: Analysis) -> Text {
   }
 
   text
+}
+
+fn fault_section(found: Analysis) -> Text {
+  if found.faults.is_empty() { return "MASS DISCONNECTIONS\n  none\n" }
+  var rows: List<List<Text>> = [["", "seen at", "connections lost", "inferred", "still recovering"]]
+  for index, fault in found.faults {
+    rows.push([
+      fault_name(index),
+      clock(fault.burst.start, found.log.start),
+      fault.drops.with_commas(),
+      (fault.drops - fault.logged).with_commas(),
+      fault.relapses.with_commas(),
+    ])
+  }
+
+  "MASS DISCONNECTIONS\n" + columns(rows, [:left, :left, :right, :right, :right])
 }
 
 fn rhythm_section(found: Analysis) -> Text {

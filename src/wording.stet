@@ -1,5 +1,6 @@
 // How the reports write counts, times and tables.
 import printf
+import time
 import unicode { Align }
 
 pub fn counted(count: Int, noun: Str) -> Text {
@@ -18,6 +19,15 @@ pub fn length(duration: Duration) -> Text {
   "{(seconds * scale).round() / scale}s"
 }
 
+// Writes a time in UTC, with its date only if that isn't the day on which the log starts.
+pub fn clock(at: Moment, log_start: Moment) -> Text {
+  text = time.format_ms(at).trim_suffix("Z")
+  text.trim_prefix("{time.date(log_start)}T")
+}
+
+// The names by which the reports refer to what they've listed, given its position.
+pub fn fault_name(index: Size) -> Text { "D{index + 1}" }
+
 // Lines up the rows, and indents them.
 pub fn columns(rows: [List<Text>], alignments: [Align], indent: Size = 2) -> Text {
   var text = ""
@@ -34,3 +44,6 @@ expect [0s, 20400us, 1004ms, 2346ms, 61250ms, 2h].map(duration => length(duratio
   == ["0ms", "20ms", "1s", "2.35s", "61.3s", "7200s"]
 
 expect length(999900us) == "1s"
+
+expect [90m, 25h].map(offset => clock(Moment.epoch() + offset, Moment.epoch()))
+  == ["01:30:00.000", "1970-01-02T01:00:00.000"]

@@ -1,0 +1,40 @@
+import ./fixtures { analyze, at, several, story }
+
+test "devices that drop together share a fault, and others don't" {
+  found = analyze(
+    several(12, "a", "20 disconnect, 21 auto")
+      + several(10, "b", "50 disconnect")
+      + story("c", "35 disconnect")
+      + story("d", "21 auto")
+  )
+  expect found.faults.map(fault => (fault.burst.start, fault.drops, fault.logged))
+    == [(at(20s), 12, 12), (at(50s), 10, 10)]
+  origins: List<Origin> = [:fault(0), :fault(1), :isolated, :unseen]
+  expect [0, 12, 22, 23].map(index => origin(found.faults, found.journeys[index])) == origins
+}
+
+test "versions that notice one fault at different times are traced to it" {
+  found = analyze(
+    several(10, "a", "0 heartbeat, 21 auto")
+      + several(30, "b", "5 heartbeat, 30 auto")
+      + story("c", "10 heartbeat, 45 user")
+  )
+  expect found.faults.map(fault => (fault.burst.start, fault.drops, fault.logged))
+    == [(at(21s), 41, 0)]
+  expect found.journeys.all(journey => origin(found.faults, journey) == :fault(0))
+}
+
+test "a device that was seen alive after a fault isn't traced to it" {
+  found = analyze(several(10, "a", "0 heartbeat, 21 auto") + story("b", "25 heartbeat, 30 auto"))
+  expect origin(found.faults, found.journeys[10]) == :isolated
+}
+
+test "a relapse is a second fault, but its episodes keep their origin" {
+  parts = each(
+    "0 heartbeat, 20 disconnect, 21 auto, 22 catchup, 30 disconnect, 31 auto",
+    "0 heartbeat, 21 auto, 22 catchup, 31 auto",
+  )
+  found = analyze(several(10, "a", parts))
+  expect found.faults.map(fault => (fault.drops, fault.relapses)) == [(10, 0), (10, 10)]
+  expect found.journeys.all(journey => origin(found.faults, journey) == :fault(0))
+}
