@@ -5,6 +5,7 @@ import ./events { Log }
 import ./faults { Fault }
 import ./history { Journey }
 import ./rhythm { Rhythm }
+import ./waves { Wave }
 
 pub data Analysis {
   log: Log,
@@ -13,11 +14,13 @@ pub data Analysis {
   journeys: List<Journey>,
   rhythms: List<Rhythm>,
   faults: List<Fault>,
+  waves: List<Wave>,
 }
 
 pub fn Analysis.new(take log: Log, rules: Rules, together: Together) -> Analysis {
   journeys = history.rebuild(log, rules)
   rhythms = rhythm.infer(journeys, log.versions)
   found_faults = faults.find(journeys, log.start, together)
-  Analysis { log, rules, together, journeys, rhythms, faults: found_faults }
+  found_waves = waves.find(journeys, found_faults, log.start, together)
+  Analysis { log, rules, together, journeys, rhythms, faults: found_faults, waves: found_waves }
 }

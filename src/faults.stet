@@ -2,6 +2,7 @@
 // episode began with.
 import ./bursts { Burst, Mark, Together }
 import ./history { Drop, Journey }
+import ./wording { fault_name }
 
 // `burst` is when the lost connections showed in the log. Of them, `logged` had a disconnect row,
 // and `relapses` were on devices that hadn't yet recovered from earlier trouble.
@@ -10,6 +11,14 @@ pub data Fault { burst: Burst, drops: Int = 0, logged: Int = 0, relapses: Int = 
 // What an episode began with. `isolated` is a lost connection that was part of no fault, and
 // `unseen` means that the log doesn't show one.
 pub type Origin = fault(Size) | isolated | unseen
+
+pub fn Origin.words(self) -> Text {
+  match self {
+    :fault(index) => fault_name(index)
+    :isolated => "isolated"
+    :unseen => "unseen"
+  }
+}
 
 // Returns the faults in order of time.
 pub fn find(journeys: [Journey], log_start: Moment, together: Together) -> List<Fault> {

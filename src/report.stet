@@ -5,14 +5,20 @@ import ./growth
 import ./history { State }
 import ./rhythm { Rhythm }
 import ./stats { percentile }
-import ./wording { clock, columns, counted, fault_name, length, safe }
+import ./wording { clock, columns, counted, fault_name, length, safe, share, shares, wave_name }
 
 pub fn overview(found: Analysis) -> Text {
   log = found.log
   events = log.devices.sum(device => device.events.size)
   heading = "{counted(events, "event")} from {counted(log.devices.size, "device")}, "
     + "{log.start} to {log.end}\n"
-  [heading, recovery_section(found), fault_section(found), rhythm_section(found)].join("\n")
+  [
+    heading,
+    recovery_section(found),
+    fault_section(found),
+    wave_section(found),
+    rhythm_section(found),
+  ].join("\n")
 }
 
 fn recovery_section(found: Analysis) -> Text {
@@ -52,6 +58,32 @@ fn fault_section(found: Analysis) -> Text {
   }
 
   "MASS DISCONNECTIONS\n" + columns(rows, [:left, :left, :right, :right, :right])
+}
+
+const bar_width = 12
+
+fn wave_section(found: Analysis) -> Text {
+  highest = found.waves.map(wave => wave.burst.peak).max() else return "WAVES\n  none\n"
+  var rows: List<List<Text>> = [
+    ["", "at", "lasted", "devices", "peak", "", "got in", "refused", "origin", "versions"],
+  ]
+  for index, wave in found.waves {
+    rows.push([
+      wave_name(index),
+      clock(wave.burst.start, found.log.start),
+      length(wave.burst.end - wave.burst.start),
+      wave.devices.with_commas(),
+      wave.burst.peak.with_commas(),
+      "#".repeat((wave.burst.peak * bar_width).ceil_div(highest)),
+      share(wave.connected, wave.attempts),
+      share(wave.refused, wave.attempts),
+      shares(wave.origins.map((origin, count) => (origin.words(), count))),
+      shares(wave.versions.map((version, count) => (found.log.versions[version], count))),
+    ])
+  }
+
+  "WAVES (the peak is the most devices in {found.together.window})\n"
+    + columns(rows, [:left, :left, :right, :right, :right, :left, :right, :right])
 }
 
 fn rhythm_section(found: Analysis) -> Text {

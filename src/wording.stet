@@ -27,6 +27,23 @@ pub fn clock(at: Moment, log_start: Moment) -> Text {
 
 // The names by which the reports refer to what they've listed, given its position.
 pub fn fault_name(index: Size) -> Text { "D{index + 1}" }
+pub fn wave_name(index: Size) -> Text { "W{index + 1}" }
+
+// Writes a percentage, which is only 0% for none and 100% for all.
+pub fn share(part: Int, whole: Int) -> Text {
+  require 0 <= part <= whole, whole > 0
+
+  if part > 0 and part * 100 < whole { "<1%" } else { "{part * 100 / whole}%" }
+}
+
+// Writes the three largest shares of some counts, as in "a 75%, b 25%".
+pub fn shares(counts: [(Text, Int)]) -> Text {
+  total = counts.sum(((_, count)) => count)
+  largest = counts.sorted_by(((name, count)) => (-count, name[..])).first_items(3)
+  if largest is [(name, _)] { return name }
+  text = largest.map(((name, count)) => "{name} {share(count, total)}").join(", ")
+  if counts.size > 3 { "{text} and {counts.size - 3} more" } else { text }
+}
 
 // Lines up the rows, and indents them.
 pub fn columns(rows: [List<Text>], alignments: [Align], indent: Size = 2) -> Text {
@@ -47,3 +64,7 @@ expect length(999900us) == "1s"
 
 expect [90m, 25h].map(offset => clock(Moment.epoch() + offset, Moment.epoch()))
   == ["01:30:00.000", "1970-01-02T01:00:00.000"]
+
+expect [0, 1, 500, 999, 1000].map(part => share(part, 1000)) == ["0%", "<1%", "50%", "99%", "100%"]
+expect shares([("a", 7)]) == "a"
+expect shares([("d", 1), ("c", 1), ("a", 2), ("b", 6)]) == "b 60%, a 20%, c 10% and 1 more"

@@ -1,0 +1,23 @@
+import ./fixtures { analyze, at, several, story }
+
+test "each wave counts its devices, its attempts and their outcomes" {
+  found = analyze(
+    several(10, "a", "20 disconnect, 21 auto, 21.1 refusal, 21.2 auto, 30 auto, 30.5 catchup")
+      + story("b", "30.1 user", "2.0")
+      + story("c", "25 auto")
+  )
+  expect found.waves.map(wave => wave.burst.start) == [at(21s), at(30s)]
+  expect found.waves.map(wave => (wave.devices, wave.attempts, wave.connected, wave.refused))
+    == [(10, 20, 0, 10), (11, 11, 10, 0)]
+  expect found.waves[1].versions == Map.of_pairs([(Version(0), 10), (Version(1), 1)])
+}
+
+test "a wave's origin is where its episodes began, and not the latest fault" {
+  found = analyze(
+    several(15, "a", "20 disconnect, 21 auto, 21 refusal, 60 auto")
+      + several(10, "b", "50 disconnect, 60 auto")
+      + story("c", "60 auto")
+  )
+  origins: List<(Origin, Int)> = [(:fault(0), 15), (:fault(1), 10), (:unseen, 1)]
+  expect found.waves.size == 2 and found.waves[1].origins == Map.of_pairs(origins)
+}
