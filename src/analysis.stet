@@ -1,5 +1,6 @@
 // Runs each stage of the analysis, and holds what they found.
 import ./bursts { Together }
+import ./crowds { Crowd }
 import ./episodes { Rules }
 import ./events { Log }
 import ./faults { Fault }
@@ -15,6 +16,7 @@ pub data Analysis {
   rhythms: List<Rhythm>,
   faults: List<Fault>,
   waves: List<Wave>,
+  crowds: List<Crowd>,
 }
 
 pub fn Analysis.new(take log: Log, rules: Rules, together: Together) -> Analysis {
@@ -22,5 +24,15 @@ pub fn Analysis.new(take log: Log, rules: Rules, together: Together) -> Analysis
   rhythms = rhythm.infer(journeys, log.versions)
   found_faults = faults.find(journeys, log.start, together)
   found_waves = waves.find(journeys, found_faults, log.start, together)
-  Analysis { log, rules, together, journeys, rhythms, faults: found_faults, waves: found_waves }
+  found_crowds = crowds.find(journeys, found_waves.map(wave => wave.burst), together)
+  Analysis {
+    log,
+    rules,
+    together,
+    journeys,
+    rhythms,
+    faults: found_faults,
+    waves: found_waves,
+    crowds: found_crowds,
+  }
 }

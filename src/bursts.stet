@@ -26,7 +26,7 @@ pub fn find(marks: [Mark], log_start: Moment, together: Together) -> List<Burst>
   var bursts = List<Burst>(), calm_since = log_start, next = 0
   while timeline.times.get(next) is some(at) {
     // Doubling rules out noise in a busy log, and adding a crowd rules it out in a quiet one.
-    threshold = 2 * timeline.background(calm_since, at) + together.crowd
+    threshold = 2 * timeline.background(calm_since, at, together.crowd) + together.crowd
     if timeline.count(at) < threshold {
       next += 1
       continue
@@ -75,15 +75,19 @@ fn Timeline.between(self, start: Moment, end: Moment) -> [Moment] {
 fn Timeline.count(self, start: Moment) -> Int { @between(start, start + @window).size }
 
 // How many marks to expect in a window, going by the calm time just before this one.
-fn Timeline.background(self, calm_since: Moment, at: Moment) -> Int {
+fn Timeline.background(self, calm_since: Moment, at: Moment, crowd: CrowdSize) -> Int {
   start = max(calm_since, at - @window * background_windows)
   if at - start >= @window {
     rate = F64(@between(start, at).size) / @windows_in(at - start)
     return rate.round().to_int() else panic("the rate is at most the number of marks")
   }
 
-  // At the start of a log there's no past to go by, so a busy server would look like a burst.
-  percentile(List.filled_by(background_windows, i => @count(at + @window * (i + 1))).sorted(), 50)
+  // At the start of a log there's little past to go by, and a busy server would look like a burst.
+  // So go by what follows, unless the log has been quiet for too long to be that busy.
+  following = List.filled_by(background_windows, i => @count(at + @window * (i + 1)))
+  usual = percentile(following.sorted(), 50)
+  was_quiet = @position(at) == 0 and F64(usual) * @windows_in(at - start) >= F64(crowd)
+  if was_quiet { 0 } else { usual }
 }
 
 fn Timeline.windows_in(self, span: Duration) -> F64 {

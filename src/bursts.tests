@@ -68,3 +68,7 @@ test "bursts are in order and apart" (groups: List<(u8, u8, u8)>) {
     if index > 0 { expect found[index - 1].end <= burst.start }
   }
 }
+
+test "a surge that begins just after the log does is a burst" {
+  expect starts(evenly(3000, 500ms, 30s)) == [500ms]
+}

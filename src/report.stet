@@ -1,11 +1,16 @@
 // Words the findings for an engineer at a terminal.
 import unicode { Align }
 import ./analysis { Analysis }
+import ./bursts
+import ./crowds { Crowd }
 import ./growth
 import ./history { State }
 import ./rhythm { Rhythm }
 import ./stats { percentile }
-import ./wording { clock, columns, counted, fault_name, length, safe, share, shares, wave_name }
+import ./wording {
+  clock, columns, counted, crowd_name, fault_name, first_few, length, safe, share, shares,
+  wave_name,
+}
 
 pub fn overview(found: Analysis) -> Text {
   log = found.log
@@ -17,6 +22,7 @@ pub fn overview(found: Analysis) -> Text {
     recovery_section(found),
     fault_section(found),
     wave_section(found),
+    crowd_section(found),
     rhythm_section(found),
   ].join("\n")
 }
@@ -84,6 +90,34 @@ fn wave_section(found: Analysis) -> Text {
 
   "WAVES (the peak is the most devices in {found.together.window})\n"
     + columns(rows, [:left, :left, :right, :right, :right, :left, :right, :right])
+}
+
+fn crowd_section(found: Analysis) -> Text {
+  var text = "CROWDS (devices that keep retrying together)\n"
+  if found.crowds.is_empty() { text.add("  none\n") }
+  wave_bursts = found.waves.map(wave => wave.burst)
+  for index, crowd in found.crowds {
+    waves =
+      crowd.beats.filter_map(beat => bursts.covering(wave_bursts, beat)).chunks_by(wave => wave)
+    text.add("  {crowd_name(index)}  {describe_members(found, crowd)}\n")
+    text.add(
+      "      {crowd.beats.size} attempts together from {clock(crowd.beats[0], found.log.start)}"
+    )
+    if not waves.is_empty() {
+      text.add(", in {first_few(waves.map(wave => wave_name(wave[0])), 10)}")
+    }
+
+    text.add(if crowd.scattered { ", and then it scattered\n" } else { "\n" })
+  }
+
+  text
+}
+
+fn describe_members(found: Analysis, crowd: Crowd) -> Text {
+  var versions = Map<Text, Int>()
+  for member in crowd.members { versions.increment(found.log.versions[member.version]) }
+  devices = counted(crowds.count_devices(crowd.members), "device")
+  "{devices} on {safe(shares(versions.map((name, count) => (name, count))))}"
 }
 
 fn rhythm_section(found: Analysis) -> Text {

@@ -28,6 +28,13 @@ pub fn clock(at: Moment, log_start: Moment) -> Text {
 // The names by which the reports refer to what they've listed, given its position.
 pub fn fault_name(index: Size) -> Text { "D{index + 1}" }
 pub fn wave_name(index: Size) -> Text { "W{index + 1}" }
+pub fn crowd_name(index: Size) -> Text { "C{index + 1}" }
+
+// Lists the first few items, and says how many more there are.
+pub fn first_few(items: [Text], shown: Size) -> Text {
+  text = items.first_items(shown).join(", ")
+  if items.size > shown { "{text} and {items.size - shown} more" } else { text }
+}
 
 // Writes a percentage, which is only 0% for none and 100% for all.
 pub fn share(part: Int, whole: Int) -> Text {
@@ -39,10 +46,9 @@ pub fn share(part: Int, whole: Int) -> Text {
 // Writes the three largest shares of some counts, as in "a 75%, b 25%".
 pub fn shares(counts: [(Text, Int)]) -> Text {
   total = counts.sum(((_, count)) => count)
-  largest = counts.sorted_by(((name, count)) => (-count, name[..])).first_items(3)
-  if largest is [(name, _)] { return name }
-  text = largest.map(((name, count)) => "{name} {share(count, total)}").join(", ")
-  if counts.size > 3 { "{text} and {counts.size - 3} more" } else { text }
+  ranked = counts.sorted_by(((name, count)) => (-count, name[..]))
+  if ranked is [(name, _)] { return name }
+  first_few(ranked.map(((name, count)) => "{name} {share(count, total)}"), 3)
 }
 
 // Lines up the rows, and indents them.

@@ -1,0 +1,155 @@
+// Groups the devices that keep retrying together: they're in one wave, and then wait as long as
+// each other before each automatic retry.
+//
+// In a large log, many devices that have jitter still keep pace with each other by chance. They're
+// only ever a small part of their version, so each version's devices are followed as one group,
+// which counts only for as long as most of it stays together.
+import ./attempts { Attempt }
+import ./bursts { Burst, Together }
+import ./events { Version }
+import ./history { Journey }
+import ./stats { percentile }
+
+// The attempts that a device made along with its crowd.
+pub data Member { journey: Size, device: Size, version: Version, times: List<Moment> }
+
+// The members are in order of journey. `beats` has the median time of each of their attempts.
+// `scattered` is false if they stayed together for as long as a crowd of them kept retrying.
+pub data Crowd { members: List<Member>, beats: List<Moment>, scattered: Bool }
+
+const min_beats = 3
+
+// A device that had two outages can be a member twice.
+pub fn count_devices(members: [Member]) -> Int { members.chunks_by(member => member.device).size }
+
+// Returns the crowds in order of their first beat.
+pub fn find(journeys: [Journey], waves: [Burst], together: Together) -> List<Crowd> {
+  var found = List<Crowd>()
+  for _, cohort in take cohorts(journeys, waves) {
+    if follow(cohort, together) is some(crowd) { found.push(crowd) }
+  }
+
+  found.sort_by(crowd => crowd.beats[0])
+  var crowds = List<Crowd>()
+  for crowd in take found {
+    if crowds.find_last_where(earlier => is_in_step(earlier, crowd, together)) is some(index) {
+      crowds[index].absorb(crowd)
+    } else {
+      crowds.push(crowd)
+    }
+  }
+
+  for edit crowd in crowds { crowd.members.sort_by_int(member => member.journey) }
+  crowds
+}
+
+// Devices of one version, whose retries first fell in this wave at the same point in their backoff.
+type Cohort { wave: Size, version: Version, retry: Int }
+
+// Gives each member all of its retries from that wave on, until it connected or was prompted.
+fn cohorts(journeys: [Journey], waves: [Burst]) -> Map<Cohort, List<Member>> {
+  var found = Map<Cohort, List<Member>>()
+  for index, journey in journeys {
+    var next = 0
+    while journey.attempts.get(next) is some(attempt) {
+      next += 1
+      retry = attempt.retry else continue
+      wave = bursts.covering(waves, attempt.at) else continue
+      var times: List<Moment> = [attempt.at]
+      while journey.attempts.get(next) is some(later) and is_repeat(later) {
+        times.push(later.at)
+        next += 1
+      }
+
+      if times.size < min_beats { continue }
+      member = Member { journey: index, device: journey.device, version: attempt.version, times }
+      found.get_or_insert(Cohort { wave, version: attempt.version, retry: retry.number }, [])
+        .push(member)
+    }
+  }
+
+  found
+}
+
+fn is_repeat(attempt: Attempt) -> Bool { attempt.retry is some(retry) and retry.number > 1 }
+
+// Follows a cohort from one retry to the next, leaving behind those that connect or stray.
+fn follow(take cohort: List<Member>, together: Together) -> Crowd? {
+  var beats_kept = List.filled(cohort.size, 1)
+  var current = List.filled_by(cohort.size, index => index)
+  var beats: List<Moment> = [median_time(cohort, current, 0)], scattered = false
+  loop {
+    beat = beats.size
+    retrying = current.filter(index => beat < cohort[index].times.size)
+    if retrying.is_empty() { break }
+    current = keeping_pace(cohort, retrying, beat, together)
+    if current.size * 4 < retrying.size * 3 {
+      scattered = retrying.size >= together.crowd
+      break
+    }
+
+    if current.chunks_by(index => cohort[index].device).size < together.crowd { break }
+    for index in current { beats_kept[index] += 1 }
+    beats.push(median_time(cohort, current, beat))
+  }
+
+  // Retries that come in quick succession are together only because they've had no time to part.
+  if beats.size < min_beats or beats[beats.size - 1] - beats[0] < together.window * 2 {
+    return none
+  }
+
+  var members = List<Member>()
+  for index, member in take cohort {
+    if beats_kept[index] < min_beats { continue }
+    members.push(Member { ..member, times: member.times[..beats_kept[index]] })
+  }
+
+  Crowd { members, beats, scattered }
+}
+
+// Returns the largest group whose waits before this beat are within one window of each other.
+fn keeping_pace(cohort: [Member], retrying: [Int], beat: Int, together: Together) -> List<Int> {
+  gaps = retrying.map(index => cohort[index].gap_before(beat)).sorted()
+  var shortest = 0s, most = 0
+  for rank, gap in gaps {
+    count = gaps.partition_point(other => other <= gap + together.window) - rank
+    if count > most { (shortest, most) = (gap, count) }
+  }
+
+  retrying.filter(index => shortest <= cohort[index].gap_before(beat) <= shortest + together.window)
+}
+
+fn Member.gap_before(self, beat: Int) -> Duration { @times[beat] - @times[beat - 1] }
+
+fn median_time(cohort: [Member], current: [Int], beat: Int) -> Moment {
+  percentile(current.map(index => cohort[index].times[beat]).sorted(), 50)
+}
+
+// Whether a crowd that starts no sooner has the same beats, for as long as both last. That joins
+// versions which have the same backoff.
+fn is_in_step(earlier: Crowd, later: Crowd, together: Together) -> Bool {
+  beats = earlier.beats_from(later.beats[0])
+  common = min(beats.size, later.beats.size)
+  for i in 0..common {
+    if (beats[i] - later.beats[i]).abs() > together.window { return false }
+  }
+
+  common >= min_beats
+}
+
+// Returns the beats from the one that's nearest to this time.
+fn Crowd.beats_from(self, at: Moment) -> [Moment] {
+  var next = @beats.partition_point(beat => beat < at)
+  if next > 0 and next < @beats.size and at - @beats[next - 1] < @beats[next] - at { next -= 1 }
+  @beats[next..]
+}
+
+fn Crowd.absorb(edit self, take other: Crowd) {
+  common = @beats_from(other.beats[0]).size
+  if other.beats.size > common {
+    @beats.extend(other.beats[common..])
+    @scattered = other.scattered
+  }
+
+  @members.append(take other.members)
+}

@@ -1,0 +1,63 @@
+import ./fixtures { analyze, at, doubling, herd, jitter, several }
+
+fn crowds_in(rows: [Text]) -> List<Crowd> { analyze(rows).crowds }
+fn sizes(rows: [Text]) -> List<Int> { crowds_in(rows).map(crowd => count_devices(crowd.members)) }
+
+fn lockstep(version: Str, devices: Int, start: Duration = 20s) -> List<Text> {
+  herd(version, devices, 5, (_, retry) => doubling(retry), start)
+}
+
+test "devices in lockstep are a crowd, if there are enough of them" {
+  [crowd] = crowds_in(lockstep("1.0", 10)) else panic("there's one crowd")
+  expect crowd.beats == [21s, 23s, 27s, 35s, 51s].map(offset => at(offset))
+  expect crowd.members.size == 10 and not crowd.scattered
+  expect sizes(lockstep("1.0", 9)).is_empty()
+}
+
+test "devices with jitter aren't a crowd, however many keep pace by chance" {
+  base = each(4, 1)
+  jittered =
+    herd("2.0", 1000, 6, (device, retry) => jitter(doubling(retry) / base, device, retry), 20s)
+  expect sizes(jittered + lockstep("1.0", 30)) == [30]
+}
+
+test "versions with the same backoff are one crowd, and those with another are their own" {
+  fixed = herd("3.0", 12, 5, (_, retry) => if retry == 1 { 1s } else { 5s }, 20s)
+  expect sizes(lockstep("1.0", 10) + lockstep("1.1", 15) + fixed).sorted() == [12, 25]
+}
+
+test "one version that's hit twice makes two crowds" {
+  expect sizes(lockstep("1.0", 10) + lockstep("1.0", 15, start: 30s)) == [10, 15]
+}
+
+test "a crowd is found even if its retries run together into one wave" {
+  found = analyze(herd("1.0", 20, 30, (_, _) => 500ms, 20s))
+  expect found.waves.size == 1 and found.crowds.map(crowd => crowd.beats.size) == [30]
+}
+
+test "a crowd ends when its jitter starts" {
+  rows = herd(
+    "1.0",
+    40,
+    6,
+    (device, retry) => if retry < 5 { 3s } else { jitter(1m, device, retry) },
+    20s,
+  )
+  expect crowds_in(rows).map(crowd => (crowd.beats.size, crowd.scattered)) == [(4, true)]
+}
+
+test "a device is a member for as long as it keeps pace" {
+  start = "20 disconnect, 21 auto, 23 auto"
+  [crowd] = crowds_in(
+    several(20, "a", "{start}, 27 auto, 35 auto")
+      + several(2, "connects", "{start}, 27 auto, 28 catchup")
+      + several(1, "late", "{start}, 27 auto, 45 auto")
+      + several(1, "strays early", "{start}, 31 auto, 35 auto")
+  ) else panic("there's one crowd")
+  expect crowd.members.map(member => member.times.size) == List.filled(20, 4) + [3, 3, 3]
+}
+
+test "two attempts together aren't a crowd, and nor are people who open the app" {
+  expect sizes(several(20, "a", "20 disconnect, 21 auto, 25 auto")).is_empty()
+  expect sizes(several(20, "a", "20 disconnect, 21 user, 25 user, 29 user")).is_empty()
+}
