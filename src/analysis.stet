@@ -1,4 +1,5 @@
 // Runs each stage of the analysis, and holds what they found.
+import ./blame { Knockover }
 import ./bursts { Together }
 import ./crowds { Crowd }
 import ./episodes { Rules }
@@ -17,14 +18,18 @@ pub data Analysis {
   faults: List<Fault>,
   waves: List<Wave>,
   crowds: List<Crowd>,
+  knockovers: List<Knockover>,
 }
 
-pub fn Analysis.new(take log: Log, rules: Rules, together: Together) -> Analysis {
+// `lead` is how long before a fault an attempt can be blamed for it.
+pub fn Analysis.new(take log: Log, rules: Rules, together: Together, lead: Duration) -> Analysis {
   journeys = history.rebuild(log, rules)
   rhythms = rhythm.infer(journeys, log.versions)
   found_faults = faults.find(journeys, log.start, together)
   found_waves = waves.find(journeys, found_faults, log.start, together)
-  found_crowds = crowds.find(journeys, found_waves.map(wave => wave.burst), together)
+  wave_bursts = found_waves.map(wave => wave.burst)
+  found_crowds = crowds.find(journeys, wave_bursts, together)
+  knockovers = blame.find(journeys, found_faults, wave_bursts, found_crowds, lead, together)
   Analysis {
     log,
     rules,
@@ -34,5 +39,6 @@ pub fn Analysis.new(take log: Log, rules: Rules, together: Together) -> Analysis
     faults: found_faults,
     waves: found_waves,
     crowds: found_crowds,
+    knockovers,
   }
 }

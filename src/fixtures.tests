@@ -78,5 +78,6 @@ pub fn several(count: Size, prefix: Str, parts: Str, version: Str = "1.0") -> Li
 
 // Analyzes the rows with the command's defaults.
 pub fn analyze(rows: [Text]) -> Analysis {
-  Analysis(log_of(rows), Rules { stable: 60s, silence: 90s }, Together { window: 1s, crowd: 10 })
+  rules = Rules { stable: 60s, silence: 90s }
+  Analysis(log_of(rows), rules, Together { window: 1s, crowd: 10 }, lead: 5s)
 }

@@ -19,6 +19,7 @@ data Options {
   silence: Span = 90s,    // a connection counts as lost after this long without a heartbeat
   window: Window = 1s,    // devices act together if they act within this long of each other
   crowd: CrowdSize = 10,  // the fewest devices that make a disconnection, a wave or a crowd
+  lead: Span = 5s,        // a wave is blamed for a mass disconnection that comes within this long
 }
 
 Options is cli.Cli { file as "FILE" }
@@ -45,7 +46,8 @@ fn main() -> u8 {
   }
 
   rules = Rules { stable: options.stable, silence: options.silence }
-  found = Analysis(log, rules, Together { window: options.window, crowd: options.crowd })
+  together = Together { window: options.window, crowd: options.crowd }
+  found = Analysis(log, rules, together, options.lead)
   io.with_stdout(add => add(report.overview(found))) catch e {
     return report_error(3, "the output is incomplete: {e}")
   }

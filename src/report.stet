@@ -19,12 +19,38 @@ pub fn overview(found: Analysis) -> Text {
     + "{log.start} to {log.end}\n"
   [
     heading,
+    knockover_section(found),
     recovery_section(found),
     fault_section(found),
     wave_section(found),
     crowd_section(found),
     rhythm_section(found),
   ].join("\n")
+}
+
+fn knockover_section(found: Analysis) -> Text {
+  var text = "KNOCKED OVER AGAIN\n"
+  if found.knockovers.is_empty() {
+    text.add("  No mass disconnection came just after a wave of recovering devices.\n")
+  }
+
+  for knockover in found.knockovers {
+    fault = found.faults[knockover.fault]
+    gap = fault.burst.start - found.waves[knockover.wave].burst.start
+    text.add("  {fault_name(knockover.fault)} at {clock(fault.burst.start, found.log.start)} ")
+    text.add(
+      "cut {counted(fault.drops, "connection")}, {length(gap)} after {wave_name(knockover.wave)} "
+    )
+    text.add("began to bring {counted(knockover.devices, "recovering device")}.\n")
+    for (index, devices) in knockover.crowds {
+      text.add("      {devices.with_commas()} were from crowd {crowd_name(index)} ")
+      text.add("({describe_members(found, found.crowds[index])}).\n")
+    }
+
+    if knockover.crowds.is_empty() { text.add("      No crowd had been retrying together.\n") }
+  }
+
+  text
 }
 
 fn recovery_section(found: Analysis) -> Text {
