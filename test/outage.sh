@@ -1,0 +1,38 @@
+#!/bin/sh
+# Checks that the built program finds what examples/simulate.py put into a log.
+set -eu
+simulate="$(dirname "$0")/../examples/simulate.py"
+
+expect_line() {
+  grep -qE -- "$1" report || { echo "expected '$1' in:"; cat report; exit 1; }
+}
+
+expect_count() {
+  [ "$(grep -cE -- "$2" report)" = "$1" ] || { echo "expected $1 of '$2' in:"; cat report; exit 1; }
+}
+
+check_outage() {
+  python3 "$simulate" "$@" > log.csv
+  "$PROGRAM" log.csv > report
+
+  # The server fell twice, and the second time was the work of version 4.1.
+  expect_count 2 '^  D[0-9]+  '
+  expect_line '^  D1  09:01:00\.'
+  expect_count 1 'began to bring'
+  expect_line '^  D2 at 09:01:32\.'
+  expect_count 1 'were from crowd'
+  expect_line 'were from crowd C1 \([0-9,]+ devices on 4\.1\)'
+  expect_count 0 '^  C[0-9]+  .* 4\.2'
+
+  expect_line 'never spread out: 3\.9, 4\.1$'
+  expect_line 'waits [12](\.0[12])?s, growing x2 each time, up to 16s'
+
+  # Every attempt was counted.
+  attempts=$(sed -n 's/.*episodes, with \(.*\) attempts/\1/p' report | tr -d ,)
+  [ "$attempts" = "$(grep -c ,attempt, log.csv)" ]
+
+  # The order of the rows makes no difference.
+  (head -n 1 log.csv; tail -n +2 log.csv | sort -r) | "$PROGRAM" | diff report -
+}
+
+check_outage 2000
