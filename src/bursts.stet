@@ -3,10 +3,14 @@
 import ./stats { percentile }
 
 pub type Window = Duration where it > 0s, "has to be more than 0s"
-pub type CrowdSize = Int where 2 <= it <= 1_000_000_000
+pub type CrowdSize = Size where it >= 2, "has to be 2 or more"
 
 // Devices act together if at least `crowd` of them act within one `window`.
 pub data Together { window: Window, crowd: CrowdSize }
+
+// The size of a crowd, unless the user gives one. In a log of a million devices, hundreds lose
+// their signal every second, and a small change in that rate shouldn't count as a burst.
+pub fn usual_crowd(devices: Size) -> CrowdSize { max(10, devices / 200) }
 
 pub data Mark { device: Size, at: Moment }
 

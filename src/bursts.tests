@@ -72,3 +72,10 @@ test "bursts are in order and apart" (groups: List<(u8, u8, u8)>) {
 test "a surge that begins just after the log does is a burst" {
   expect starts(evenly(3000, 500ms, 30s)) == [500ms]
 }
+
+test "a large log's background can creep up without making a burst" {
+  times = List.filled_by(30, second => evenly(12 * second, 1s * second, 1s)).join([])
+  marks = List.filled_by(times.size, device => Mark { device, at: at(times[device]) })
+  expect find(marks, at(0s), Together { window: 1s, crowd: usual_crowd(1_000_000) }).is_empty()
+  expect [1, 2000, 4000].map(devices => Int(usual_crowd(devices))) == [10, 10, 20]
+}

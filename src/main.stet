@@ -16,10 +16,10 @@ data Options {
   file: cli.FileOrDash?,  // CSV with time, device, event, version and trigger (or standard input)
   // how long a device has to stay connected after catching up, to have recovered
   stable: Span = 60s,
-  silence: Span = 90s,    // a connection counts as lost after this long without a heartbeat
-  window: Window = 1s,    // devices act together if they act within this long of each other
-  crowd: CrowdSize = 10,  // the fewest devices that make a disconnection, a wave or a crowd
-  lead: Span = 5s,        // a wave is blamed for a mass disconnection that comes within this long
+  silence: Span = 90s,  // a connection counts as lost after this long without a heartbeat
+  window: Window = 1s,  // devices act together if they act within this long of each other
+  crowd: CrowdSize?,    // the fewest devices that count as many (default 0.5%, or at least 10)
+  lead: Span = 5s,      // a wave is blamed for a mass disconnection that comes within this long
 }
 
 Options is cli.Cli { file as "FILE" }
@@ -46,7 +46,8 @@ fn main() -> u8 {
   }
 
   rules = Rules { stable: options.stable, silence: options.silence }
-  together = Together { window: options.window, crowd: options.crowd }
+  crowd = options.crowd else bursts.usual_crowd(log.devices.size)
+  together = Together { window: options.window, crowd }
   found = Analysis(log, rules, together, options.lead)
   io.with_stdout(add => add(report.overview(found))) catch e {
     return report_error(3, "the output is incomplete: {e}")

@@ -1,6 +1,6 @@
 // These tests run the real main on a simulated machine.
 import server/scenarios { CommandResult, run_command, start_command }
-import ./fixtures { csv_of, story }
+import ./fixtures { csv_of, several, story }
 
 // Runs a test's commands on a machine that has these rows in the file log.csv.
 fn with_log(rows: [Text], scene: fn()) {
@@ -52,5 +52,18 @@ test "the report counts recoveries by the stated time" with scenarios {
     expect run_command("log.csv --stable 61s").stdout.contains("1  caught up, but not for long")
     expect run_command("log.csv --silence 29s").stdout.contains("1  connected, but not caught up")
     expect run_command("log.csv --stable 0s").exit_code == 2
+  })
+}
+
+test "the options set what counts as a wave, and what it's blamed for" with scenarios {
+  rows = several(3, "a", "20 disconnect, 25 auto, 28 disconnect") + story("b", "26.5 auto")
+  with_log(rows, () => {
+    expect run_command("log.csv").stdout.contains("WAVES\n  none\n")
+    expect run_command("log.csv --crowd 3").stdout.contains(
+      "D2 at 09:00:28.000 cut 3 connections, 3s after W1 began to bring 3 recovering devices.\n"
+    )
+    expect run_command("log.csv --crowd 3 --lead 2s").stdout.contains("No mass disconnection came")
+    expect run_command("log.csv --crowd 3 --window 2s").stdout.contains("bring 4 recovering")
+    expect run_command("log.csv {each("--crowd 1", "--window 0s", "--lead 0s")}").exit_code == 2
   })
 }

@@ -17,6 +17,8 @@ pub fn overview(found: Analysis) -> Text {
   events = log.devices.sum(device => device.events.size)
   heading = "{counted(events, "event")} from {counted(log.devices.size, "device")}, "
     + "{log.start} to {log.end}\n"
+    + "It takes {counted(found.together.crowd, "device")} within {found.together.window} "
+    + "to make a mass disconnection, a wave or a crowd.\n"
   [
     heading,
     knockover_section(found),

@@ -36,3 +36,4 @@ check_outage() {
 }
 
 check_outage 2000
+check_outage 30000
