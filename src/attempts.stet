@@ -7,7 +7,9 @@ pub type Outcome = connected | refused | unanswered
 
 // An attempt that the app's timer alone decided on. `number` is 1 for the first after a connection
 // is lost. `delay` is the wait since the last failure, if the log shows when that was.
-pub data Retry { number: Int, delay: Duration? }
+// `is_sure` is false once an earlier retry has had no answer. That one may have timed out, which
+// adds to the delay, or got in for a moment, which restarts the app's count.
+pub data Retry { number: Int, delay: Duration?, is_sure: Bool }
 
 pub data Attempt {
   position: Size,  // in the device's events
@@ -19,7 +21,7 @@ pub data Attempt {
 }
 
 // How many automatic retries the app has made since it was last connected, as far as we can tell.
-type Streak = fresh | counting(retries: Int, version: Version) | unknown
+type Streak = fresh | counting(retries: Int, version: Version, is_sure: Bool) | unknown
 
 spec fn is_untouched(events: [Event], from: Int, to: Int) -> Bool {
   0 <= from and to <= events.size and every opened in from..to {
@@ -55,8 +57,8 @@ pub fn in_episode(events: [Event], episode: Episode) -> List<Attempt> {
     streak = streak.after(event.kind, previous?.kind)
     :attempt(trigger, version) = event.kind else continue
     var retry: Retry? = none
-    if streak is :counting(number, _) {
-      retry = Retry { number, delay: delay_after(previous, event.at) }
+    if streak is :counting(number, _, is_sure) {
+      retry = Retry { number, delay: delay_after(previous, event.at), is_sure }
     }
 
     outcome = outcome_before(events.get(position + 1)?.kind)
@@ -75,9 +77,11 @@ fn Streak.after(self, kind: Kind, previous: Kind?) -> Streak {
     :refusal => if previous is some(:attempt(_, _)) { self } else { :unknown }
     :attempt(:user, _) => :unknown
     :attempt(:auto, version) => match self {
-      :fresh => :counting(1, version)
-      :counting(retries, same) if same == version => :counting(retries + 1, version)
-      :counting(_, _) | :unknown => :unknown
+      :fresh => :counting(1, version, true)
+      :counting(retries, same, is_sure) if same == version => {
+        :counting(retries + 1, version, is_sure and previous is not some(:attempt(_, _)))
+      }
+      :counting(_, _, _) | :unknown => :unknown
     }
   }
 }

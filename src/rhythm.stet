@@ -17,7 +17,7 @@ pub data Rhythm { version: Text, attempts: Int, prompted: Int, steps: List<Step>
 // A retry is only measured if at least this many devices made it.
 const min_devices = 5
 
-type Sample { number: Int, device: Size, delay: Duration }
+type Sample { number: Int, device: Size, delay: Duration, is_sure: Bool }
 type Tally { attempts: Int = 0, prompted: Int = 0, samples: List<Sample> = [] }
 
 // Returns each version's rhythm, in order of name.
@@ -29,14 +29,21 @@ pub fn infer(journeys: [Journey], versions: [Text]) -> List<Rhythm> {
       tally.attempts += 1
       if attempt.trigger is :user { tally.prompted += 1 }
       if attempt.retry is some(retry) and retry.delay is some(delay) {
-        tally.samples.push(Sample { number: retry.number, device: journey.device, delay })
+        sample = Sample {
+          number: retry.number,
+          device: journey.device,
+          delay,
+          is_sure: retry.is_sure,
+        }
+
+        tally.samples.push(sample)
       }
     }
   }
 
   var rhythms = List<Rhythm>()
   for version, tally in take tallies {
-    steps = measure(take tally.samples)
+    steps = measure(best_evidence(take tally.samples))
     rhythms.push(Rhythm {
       version: versions[version],
       attempts: tally.attempts,
@@ -47,6 +54,15 @@ pub fn infer(journeys: [Journey], versions: [Text]) -> List<Rhythm> {
   }
 
   rhythms.sorted_by(rhythm => rhythm.version[..])
+}
+
+// Keeps only the samples that are sure, unless the server was so silent that hardly any are. A
+// first retry is always sure, so it says nothing about that.
+fn best_evidence(take samples: List<Sample>) -> List<Sample> {
+  later = samples.count(sample => sample.number > 1)
+  sure = samples.count(sample => sample.number > 1 and sample.is_sure)
+  if sure * 10 >= later { samples.retain(sample => sample.is_sure) }
+  samples
 }
 
 // The samples are in order of device, and the sort keeps that order within each retry.

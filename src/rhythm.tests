@@ -1,5 +1,5 @@
 import ./episodes { Rules }
-import ./fixtures { attempt_row, doubling, herd, jitter, log_of, row, story }
+import ./fixtures { attempt_row, doubling, herd, jitter, log_of, row, several, story }
 import ./history
 
 fn rhythms_of(rows: [Text]) -> List<Rhythm> {
@@ -77,4 +77,17 @@ test "people who open the app don't make a version look jittered" {
 
   rhythm = rhythms_of(rows)[0]
   expect rhythm.spread == :lockstep and rhythm.steps.map(step => step.devices) == [40, 10, 10]
+}
+
+test "devices that got in for a moment, unseen, don't make a version look jittered" {
+  start = "0 disconnect, 1 auto, 1 refusal, 3 auto, 3 refusal, 7 auto"
+  rhythm = rhythms_of(
+    several(10, "refused", "{start}, 7 refusal, 15 auto") + several(10, "got in", "{start}, 9 auto")
+  )[0]
+  expect rhythm.spread == :lockstep and rhythm.steps.map(step => step.median) == [1s, 2s, 4s, 8s]
+}
+
+test "a server that answers nobody still shows the rhythm" {
+  rhythm = rhythms_of(several(10, "a", "0 disconnect, 1 auto, 3 auto, 7 auto"))[0]
+  expect rhythm.spread == :lockstep and rhythm.steps.map(step => step.median) == [1s, 2s, 4s]
 }

@@ -36,4 +36,6 @@ check_outage() {
 }
 
 check_outage 2000
+check_outage 2000 --no-disconnects
 check_outage 30000
+check_outage 30000 --no-disconnects
