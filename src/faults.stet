@@ -44,8 +44,10 @@ pub fn find(journeys: [Journey], log_start: Moment, together: Together) -> List<
   faults
 }
 
-pub fn origin(faults: [Fault], journey: Journey) -> Origin {
-  drop = journey.first_drop() else return :unseen
+pub fn origin(faults: [Fault], journey: Journey) -> Origin { cause(faults, journey.first_drop()) }
+
+pub fn cause(faults: [Fault], lost: Drop?) -> Origin {
+  drop = lost else return :unseen
   :fault(explaining(faults, drop) else return :isolated)
 }
 

@@ -32,6 +32,11 @@ pub fn Journey.first_drop(self) -> Drop? {
   if drop.position == @episode.first { drop } else { none }
 }
 
+// The lost connection that this attempt was trying to get back.
+pub fn Journey.drop_before(self, attempt: Attempt) -> Drop? {
+  try @drops.get(@drops.partition_point(drop => drop.position <= attempt.position) - 1)
+}
+
 pub fn Journey.time_to_recover(self) -> Duration? { (try @recovered_at) - @began }
 
 // Returns the journeys in order of device, and each device's in order of time.

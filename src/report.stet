@@ -3,6 +3,7 @@ import unicode { Align }
 import ./analysis { Analysis }
 import ./bursts
 import ./crowds { Crowd }
+import ./faults { Origin }
 import ./growth
 import ./history { State }
 import ./rhythm { Rhythm }
@@ -99,7 +100,10 @@ const bar_width = 12
 fn wave_section(found: Analysis) -> Text {
   highest = found.waves.map(wave => wave.burst.peak).max() else return "WAVES\n  none\n"
   var rows: List<List<Text>> = [
-    ["", "at", "lasted", "devices", "peak", "", "got in", "refused", "origin", "versions"],
+    [
+      "", "at", "lasted", "devices", "peak", "", "got in", "refused", "origin", "last cut by",
+      "versions",
+    ],
   ]
   for index, wave in found.waves {
     rows.push([
@@ -111,13 +115,18 @@ fn wave_section(found: Analysis) -> Text {
       "#".repeat((wave.burst.peak * bar_width).ceil_div(highest)),
       share(wave.connected, wave.attempts),
       share(wave.refused, wave.attempts),
-      shares(wave.origins.map((origin, count) => (origin.words(), count))),
+      origin_shares(wave.origins),
+      origin_shares(wave.last_drops),
       shares(wave.versions.map((version, count) => (found.log.versions[version], count))),
     ])
   }
 
   "WAVES (the peak is the most devices in {found.together.window})\n"
     + columns(rows, [:left, :left, :right, :right, :right, :left, :right, :right])
+}
+
+fn origin_shares(counts: Map<Origin, Int>) -> Text {
+  shares(counts.map((origin, count) => (origin.words(), count)))
 }
 
 fn crowd_section(found: Analysis) -> Text {

@@ -5,7 +5,8 @@ import ./events { Version }
 import ./faults { Fault, Origin }
 import ./history { Journey }
 
-// `origins` and `versions` count devices, each by its first attempt in the wave.
+// The maps count devices, each by its first attempt in the wave. `origins` has what their episodes
+// began with, and `last_drops` has what cut them off most recently.
 pub data Wave {
   burst: Burst,
   devices: Int = 0,
@@ -13,6 +14,7 @@ pub data Wave {
   connected: Int = 0,
   refused: Int = 0,
   origins: Map<Origin, Int> = Map(),
+  last_drops: Map<Origin, Int> = Map(),
   versions: Map<Version, Int> = Map(),
 }
 
@@ -35,8 +37,10 @@ pub fn find(
     for attempt in journey.attempts {
       index = bursts.covering(found, attempt.at) else continue
       waves[index].add_attempt(attempt)
-      if counted != (journey.device, index) { waves[index].add_device(origin, attempt.version) }
+      if counted == (journey.device, index) { continue }
       counted = (journey.device, index)
+      last_drop = faults.cause(known_faults, journey.drop_before(attempt))
+      waves[index].add_device(origin, last_drop, attempt.version)
     }
   }
 
@@ -52,8 +56,9 @@ fn Wave.add_attempt(edit self, attempt: Attempt) {
   }
 }
 
-fn Wave.add_device(edit self, origin: Origin, version: Version) {
+fn Wave.add_device(edit self, origin: Origin, last_drop: Origin, version: Version) {
   @devices += 1
   @origins.increment(origin)
+  @last_drops.increment(last_drop)
   @versions.increment(version)
 }

@@ -21,3 +21,11 @@ test "a wave's origin is where its episodes began, and not the latest fault" {
   origins: List<(Origin, Int)> = [(:fault(0), 15), (:fault(1), 10), (:unseen, 1)]
   expect found.waves.size == 2 and found.waves[1].origins == Map.of_pairs(origins)
 }
+
+test "after a relapse, a wave also shows what cut its devices off last" {
+  relapse = each("30 disconnect, 31 auto", "31 auto")
+  wave =
+    analyze(several(10, "a", "0 heartbeat, 20 disconnect, 21 auto, 22 catchup, {relapse}")).waves[1]
+  expect wave.origins == Map.of_pairs([(Origin.fault(0), 10)])
+  expect wave.last_drops == Map.of_pairs([(Origin.fault(1), 10)])
+}

@@ -43,12 +43,14 @@ pub fn share(part: Int, whole: Int) -> Text {
   if part > 0 and part * 100 < whole { "<1%" } else { "{part * 100 / whole}%" }
 }
 
-// Writes the three largest shares of some counts, as in "a 75%, b 25%".
+// Writes the three largest shares of some counts, as in "a 75%, b 25%". After the first, it leaves
+// out any that's under 5%.
 pub fn shares(counts: [(Text, Int)]) -> Text {
   total = counts.sum(((_, count)) => count)
   ranked = counts.sorted_by(((name, count)) => (-count, name[..]))
   if ranked is [(name, _)] { return name }
-  first_few(ranked.map(((name, count)) => "{name} {share(count, total)}"), 3)
+  large = max(1, ranked.count(((_, count)) => count * 20 >= total))
+  first_few(ranked[..large].map(((name, count)) => "{name} {share(count, total)}"), 3)
 }
 
 // Lines up the rows, and indents them.
@@ -72,5 +74,5 @@ expect [90m, 25h].map(offset => clock(Moment.epoch() + offset, Moment.epoch()))
   == ["01:30:00.000", "1970-01-02T01:00:00.000"]
 
 expect [0, 1, 500, 999, 1000].map(part => share(part, 1000)) == ["0%", "<1%", "50%", "99%", "100%"]
-expect shares([("a", 7)]) == "a"
+expect shares([("a", 7)]) == "a" and shares([("a", 1), ("b", 49)]) == "b 98%"
 expect shares([("d", 1), ("c", 1), ("a", 2), ("b", 6)]) == "b 60%, a 20%, c 10% and 1 more"
