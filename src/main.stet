@@ -4,6 +4,7 @@ import io
 import system
 import ./analysis { Analysis }
 import ./bursts { CrowdSize, Together, Window }
+import ./details
 import ./episodes { Rules }
 import ./events { Log }
 import ./reader { Problem, Reader }
@@ -14,20 +15,38 @@ type Span = Duration where it > 0s, "has to be more than 0s"
 // Turns a chat connection log into recovery episodes, retry rhythms, waves and crowds.
 data Options {
   file: cli.FileOrDash?,  // CSV with time, device, event, version and trigger (or standard input)
+  device: Text?,          // show this device's path through each of its episodes
+  episodes: Bool,         // list every episode as CSV
   // how long a device has to stay connected after catching up, to have recovered
   stable: Span = 60s,
   silence: Span = 90s,  // a connection counts as lost after this long without a heartbeat
   window: Window = 1s,  // devices act together if they act within this long of each other
   crowd: CrowdSize?,    // the fewest devices that count as many (default 0.5%, or at least 10)
   lead: Span = 5s,      // a wave is blamed for a mass disconnection that comes within this long
-}
+} where device is none or not episodes, "give --device or --episodes, but not both"
 
-Options is cli.Cli { file as "FILE" }
+Options is cli.Cli {
+  file as "FILE", device as "--device ID", crowd as "--crowd N"
+}
 
 fn read_log(file: cli.FileOrDash?) -> Log {
   var reader = Reader.new()
   io.reader_or_stdin(file?.path()).each_line(line => reader.add_line(line))
   reader.finish()
+}
+
+type UnknownDevice {}
+
+fn show(found: Analysis, options: Options) {
+  io.with_stdout(add => {
+    if options.device is some(name) {
+      add(details.device_paths(found, name) else fail UnknownDevice {})
+    } else if options.episodes {
+      details.write_episodes(found, add)
+    } else {
+      add(report.overview(found))
+    }
+  })
 }
 
 // Prints the message on standard error, with any control characters escaped, and returns the code.
@@ -49,8 +68,11 @@ fn main() -> u8 {
   crowd = options.crowd else bursts.usual_crowd(log.devices.size)
   together = Together { window: options.window, crowd }
   found = Analysis(log, rules, together, options.lead)
-  io.with_stdout(add => add(report.overview(found))) catch e {
-    return report_error(3, "the output is incomplete: {e}")
+  show(found, options) catch e {
+    return match e {
+      UnknownDevice(_) => report_error(1, "that device isn't in the log")
+      io.Error(reason) => report_error(3, "the output is incomplete: {reason}")
+    }
   }
 
   0

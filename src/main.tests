@@ -67,3 +67,55 @@ test "the options set what counts as a wave, and what it's blamed for" with scen
     expect run_command("log.csv {each("--crowd 1", "--window 0s", "--lead 0s")}").exit_code == 2
   })
 }
+
+fn small_outage() -> List<Text> {
+  lockstep = "0 heartbeat, 21 auto, 21 refusal, 23 auto, 23 refusal, 27 auto"
+  story(
+    "ann",
+    "{lockstep}, 27 refusal, 30 user, 30 refusal, 32 auto, 33 catchup, 95 heartbeat, 99 disconnect",
+  )
+    + story("bo", lockstep)
+    + story("cy", "0 heartbeat")
+}
+
+test "--device shows one device's path" with scenarios {
+  with_log(small_outage(), () => {
+    expect run_command("log.csv --crowd 2 --device ann").stdout == """
+      ann had 2 episodes
+
+      From 2027-01-08T09:00:21.000Z (origin: D1; crowd: C1): recovered after 72s
+                      lost its connection  D1, between 09:00:00.000 and 09:00:21.000
+        09:00:21.000  attempt              version 1.0, retry 1, in W1
+        09:00:21.000  refused
+        09:00:23.000  attempt              version 1.0, retry 2 after 2s, in W2
+        09:00:23.000  refused
+        09:00:27.000  attempt              version 1.0, retry 3 after 4s, in W3
+        09:00:27.000  refused
+        09:00:30.000  attempt              version 1.0, the app was opened
+        09:00:30.000  refused
+        09:00:32.000  attempt              version 1.0, not counted in the rhythm
+        09:00:33.000  caught up
+        09:01:35.000  heartbeat
+
+      From 2027-01-08T09:01:39.000Z (origin: isolated): offline
+        09:01:39.000  disconnected  isolated
+
+      """
+    expect run_command("log.csv --device cy") == CommandResult { stdout: "cy had 0 episodes\n" }
+    expect run_command("log.csv --device di")
+      == CommandResult { exit_code: 1, stderr: "stampede: that device isn't in the log\n" }
+    expect run_command("log.csv --device ann --episodes").exit_code == 2
+  })
+}
+
+test "--episodes lists every episode" with scenarios {
+  with_log(small_outage(), () => {
+    expect run_command("log.csv --crowd 2 --episodes").stdout == """
+      device,version,began,origin,attempts,prompted,state,recovered,crowds
+      ann,1.0,2027-01-08T09:00:21.000Z,D1,5,1,recovered,2027-01-08T09:01:33.000Z,C1
+      ann,,2027-01-08T09:01:39.000Z,isolated,0,0,offline,,
+      bo,1.0,2027-01-08T09:00:21.000Z,D1,3,0,offline,,C1
+
+      """
+  })
+}

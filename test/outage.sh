@@ -30,6 +30,7 @@ check_outage() {
   # Every attempt was counted.
   attempts=$(sed -n 's/.*episodes, with \(.*\) attempts/\1/p' report | tr -d ,)
   [ "$attempts" = "$(grep -c ,attempt, log.csv)" ]
+  [ "$attempts" = "$("$PROGRAM" log.csv --episodes | awk -F, '{ sum += $5 } END { print sum }')" ]
 
   # The order of the rows makes no difference.
   (head -n 1 log.csv; tail -n +2 log.csv | sort -r) | "$PROGRAM" | diff report -
