@@ -39,8 +39,23 @@ pub fn Journey.drop_before(self, attempt: Attempt) -> Drop? {
 
 pub fn Journey.time_to_recover(self) -> Duration? { (try @recovered_at) - @began }
 
+// A journey is only called recovered, or given a time of recovery, if the device's events show it.
+spec fn is_recovery_earned(journey: Journey, events: [Event], rules: Rules) -> Bool {
+  if journey.episode.recovery is some(recovery) {
+    episodes.shows_recovery(events, recovery.catchup, recovery.confirmation, rules)
+      and journey.recovered_at == events[recovery.catchup].at + rules.stable
+  } else {
+    journey.state is not :recovered and journey.recovered_at is none
+  }
+}
+
 // Returns the journeys in order of device, and each device's in order of time.
 pub fn rebuild(log: Log, rules: Rules) -> List<Journey> {
+  claim every journey in result {
+    journey.device < log.devices.size
+      and is_recovery_earned(journey, log.devices[journey.device].events, rules)
+  }
+
   var journeys = List<Journey>()
   for device, each_device in log.devices {
     events = each_device.events

@@ -1,0 +1,88 @@
+// These tests put generated logs through every stage, and look at what's printed.
+import csv
+import random
+import ./details
+import ./fixtures { attempt_row, log_of, row }
+import ./report
+
+type Word = disconnect | auto | user | refusal | catchup | heartbeat
+type Few = Int where 0 <= it <= 3
+type Pause = Int where 0 <= it <= 8
+
+// Up to four devices do one thing together, a pause after whatever came before.
+type Happening { word: Word, first_device: Few, more_devices: Few, version: Few, pause: Pause }
+
+fn rows_of(happenings: [Happening]) -> List<Text> {
+  var rows: List<Text> = [row(0s, "idle", "heartbeat")], now = 0s
+  for happening in happenings {
+    now += 500ms * happening.pause
+    for device in happening.first_device..=happening.first_device + happening.more_devices {
+      rows.push(match happening.word {
+        :auto | :user =>
+          attempt_row(now, "d{device}", "v{happening.version / 3}", happening.word.name)
+        else => row(now, "d{device}", happening.word.name)
+      })
+    }
+  }
+
+  rows
+}
+
+fn analyze(rows: [Text], window: Duration = 1s) -> Analysis {
+  Analysis(log_of(rows), Rules { stable: 2s, silence: 3s }, Together { window, crowd: 2 }, lead: 5s)
+}
+
+fn episode_list(found: Analysis) -> Text {
+  var listed = List<u8>()
+  details.write_episodes(found, bytes => listed.extend(bytes))
+  listed.utf8_lossy()
+}
+
+fn everything_printed(found: Analysis) -> Text {
+  report.overview(found) + episode_list(found) + (details.device_paths(found, "d3") else "")
+}
+
+test "the order of the rows makes no difference" (happenings: List<Happening>, seed: u8) {
+  rows = rows_of(happenings)
+  var shuffled = copy rows, rng = random.new(seed)
+  rng.shuffle(edit shuffled)
+  expect everything_printed(analyze(shuffled)) == everything_printed(analyze(rows))
+}
+
+test "each device's episodes have all of its attempts, once" (happenings: List<Happening>) {
+  rows = rows_of(happenings)
+  listed = csv.rows(episode_list(analyze(rows)), ',')
+  for device in 0..7 {
+    own = listed.filter(cells => cells[0] == "d{device}")
+    expect own.sum(cells => cells[4].to_int() else panic("that's a count"))
+      == rows.count(text => text.contains(",d{device},attempt,"))
+  }
+}
+
+test "any window gives a report" (happenings: List<Happening>, window: Duration) {
+  if window > 0s {
+    expect not everything_printed(analyze(rows_of(happenings), window)).is_empty()
+  }
+}
+
+test "times that are thousands of years apart give a report" {
+  var rows = List<Text>()
+  for device in 0..5 {
+    for year in ["0000", "0001", "5000", "9999"] {
+      rows.push("{year}-01-01T00:00:00Z,d{device},attempt,v,auto")
+    }
+  }
+
+  expect everything_printed(analyze(rows)).contains("5 episodes, with 20 attempts")
+}
+
+test "names from the log can't send control codes to the terminal" {
+  var rows: List<Text> = [row(0s, "idle", "heartbeat")]
+  for device in 0..5 {
+    for at in [5s, 8s, 11s] { rows.push(attempt_row(at, "\u{1b}d{device}", "\u{1b}[2J")) }
+  }
+
+  found = analyze(rows)
+  expect found.crowds.size == 1 and not report.overview(found).contains("\u{1b}")
+  expect details.device_paths(found, "\u{1b}d0") is some(text) and not text.contains("\u{1b}")
+}
