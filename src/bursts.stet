@@ -3,7 +3,7 @@
 import ./stats { percentile }
 
 pub type Window = Duration where it > 0s, "has to be more than 0s"
-pub type CrowdSize = Size where it >= 2, "has to be 2 or more"
+pub type CrowdSize = Int where it >= 2
 
 // Devices act together if at least `crowd` of them act within one `window`.
 pub data Together { window: Window, crowd: CrowdSize }
@@ -25,6 +25,8 @@ const background_windows = 10
 // Returns bursts that don't overlap, in order of time. The marks have to be in order of device, and
 // each device's in order of time.
 pub fn find(marks: [Mark], log_start: Moment, together: Together) -> List<Burst> {
+  if marks.size < together.crowd { return [] }
+
   window = together.window
   timeline = Timeline { times: one_per_window(marks, window).sorted(), window }
   var bursts = List<Burst>(), calm_since = log_start, next = 0

@@ -21,8 +21,9 @@ data Options {
   stable: Span = 60s,
   silence: Span = 90s,  // a connection counts as lost after this long without a heartbeat
   window: Window = 1s,  // devices act together if they act within this long of each other
-  crowd: CrowdSize?,    // the fewest devices that count as many (default 0.5%, or at least 10)
-  lead: Span = 5s,      // a wave is blamed for a mass disconnection that comes within this long
+  // the fewest devices that count as many, by default 10 or 0.5% if that is more
+  crowd: CrowdSize?,
+  lead: Span = 5s,  // a wave is blamed for a mass disconnection that comes within this long
 } where device is none or not episodes, "give --device or --episodes, but not both"
 
 Options is cli.Cli {

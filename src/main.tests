@@ -59,6 +59,7 @@ test "the options set what counts as a wave, and what it's blamed for" with scen
   rows = several(3, "a", "20 disconnect, 25 auto, 28 disconnect") + story("b", "26.5 auto")
   with_log(rows, () => {
     expect run_command("log.csv").stdout.contains("WAVES\n  none\n")
+    expect run_command("log.csv --crowd {Int.max_value()}").stdout.contains("WAVES\n  none\n")
     expect run_command("log.csv --crowd 3").stdout.contains(
       "D2 at 09:00:28.000 cut 3 connections, 3s after W1 began to bring 3 recovering devices.\n"
     )
