@@ -24,7 +24,7 @@ pub data Analysis {
 // `lead` is how long before a fault an attempt can be blamed for it.
 pub fn Analysis.new(take log: Log, rules: Rules, together: Together, lead: Duration) -> Analysis {
   journeys = history.rebuild(log, rules)
-  rhythms = rhythm.infer(journeys, log.versions)
+  rhythms = rhythm.infer(journeys, log.versions, together.crowd)
   found_faults = faults.find(journeys, log.start, together)
   found_waves = waves.find(journeys, found_faults, log.start, together)
   wave_bursts = found_waves.map(wave => wave.burst)

@@ -1,4 +1,5 @@
 // Measures each version's delay before each automatic retry, and whether its devices spread out.
+import ./bursts { CrowdSize }
 import ./history { Journey }
 import ./stats { percentile }
 
@@ -14,14 +15,14 @@ pub table Spread | words: Str {
 
 pub data Rhythm { version: Text, attempts: Int, prompted: Int, steps: List<Step>, spread: Spread }
 
-// A retry is only measured if at least this many devices made it.
-const min_devices = 5
+// A retry is only measured if this many devices made it, or a crowd did.
+const enough_devices = 5
 
 type Sample { number: Int, device: Size, delay: Duration, is_sure: Bool }
 type Tally { attempts: Int = 0, prompted: Int = 0, samples: List<Sample> = [] }
 
 // Returns each version's rhythm, in order of name.
-pub fn infer(journeys: [Journey], versions: [Text]) -> List<Rhythm> {
+pub fn infer(journeys: [Journey], versions: [Text], crowd: CrowdSize) -> List<Rhythm> {
   var tallies = versions.map(_ => Tally {})
   for journey in journeys {
     for attempt in journey.attempts {
@@ -43,7 +44,7 @@ pub fn infer(journeys: [Journey], versions: [Text]) -> List<Rhythm> {
 
   var rhythms = List<Rhythm>()
   for version, tally in take tallies {
-    steps = measure(best_evidence(take tally.samples))
+    steps = measure(best_evidence(take tally.samples), min(enough_devices, crowd))
     rhythms.push(Rhythm {
       version: versions[version],
       attempts: tally.attempts,
@@ -66,7 +67,7 @@ fn best_evidence(take samples: List<Sample>) -> List<Sample> {
 }
 
 // The samples are in order of device, and the sort keeps that order within each retry.
-fn measure(take samples: List<Sample>) -> List<Step> {
+fn measure(take samples: List<Sample>, min_devices: Int) -> List<Step> {
   samples.sort_by_int(sample => sample.number)
   samples.chunks_by(sample => sample.number).filter_map(group => {
     devices = group.chunks_by(sample => sample.device).size

@@ -2,9 +2,9 @@ import ./episodes { Rules }
 import ./fixtures { attempt_row, doubling, herd, jitter, log_of, row, several, story }
 import ./history
 
-fn rhythms_of(rows: [Text]) -> List<Rhythm> {
+fn rhythms_of(rows: [Text], crowd: CrowdSize = 10) -> List<Rhythm> {
   log = log_of(rows)
-  infer(history.rebuild(log, Rules { stable: 60s, silence: 90s }), log.versions)
+  infer(history.rebuild(log, Rules { stable: 60s, silence: 90s }), log.versions, crowd)
 }
 
 fn spread_of(retries: Int, delay: fn(Int, Int) -> Duration) -> Spread {
@@ -90,4 +90,8 @@ test "devices that got in for a moment, unseen, don't make a version look jitter
 test "a server that answers nobody still shows the rhythm" {
   rhythm = rhythms_of(several(10, "a", "0 disconnect, 1 auto, 3 auto, 7 auto"))[0]
   expect rhythm.spread == :lockstep and rhythm.steps.map(step => step.median) == [1s, 2s, 4s]
+}
+
+test "a small log can be measured by asking for small crowds" {
+  expect rhythms_of(herd("1.0", 3, 5, (_, _) => 1s), crowd: 3)[0].spread == :lockstep
 }
