@@ -159,11 +159,14 @@ fn describe_members(found: Analysis, crowd: Crowd) -> Text {
 
 fn rhythm_section(found: Analysis) -> Text {
   var text = "RETRY RHYTHMS (automatic retries only)\n"
-  lockstep =
-    found.rhythms.filter(rhythm => rhythm.spread is :lockstep).map(rhythm => safe(rhythm.version))
-  text.add(
-    "  Versions that never spread out: {if lockstep.is_empty() { "none" } else { lockstep.join(", ") }}\n"
-  )
+  lockstep = found.rhythms.filter(rhythm => rhythm.spread is :lockstep)
+  names = if lockstep.is_empty() {
+    "none"
+  } else {
+    lockstep.map(rhythm => rhythm.version).join(", ")
+  }
+
+  text.add("  Versions that never spread out: {safe(names)}\n")
   for rhythm in found.rhythms { text.add("\n{describe_rhythm(rhythm)}") }
   text
 }
@@ -173,9 +176,8 @@ const steps_shown = 10
 
 fn describe_rhythm(rhythm: Rhythm) -> Text {
   var text = "  Version {safe(rhythm.version)}: {rhythm.spread.words}\n"
-  text.add(
-    "    {counted(rhythm.attempts, "attempt")}, of which {rhythm.prompted.with_commas()} came from opening the app\n"
-  )
+  text.add("    {counted(rhythm.attempts, "attempt")}, ")
+  text.add("of which {rhythm.prompted.with_commas()} came from opening the app\n")
   if rhythm.steps.is_empty() { return text }
   text.add("    {growth.infer(rhythm.steps).words()}\n")
 
