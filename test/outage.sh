@@ -1,5 +1,6 @@
 #!/bin/sh
-# Checks that the built program finds what examples/simulate.py put into a log.
+# Checks that the built program finds what examples/simulate.py put into a log. With an argument,
+# it tries just that number of devices.
 set -eu
 simulate="$(dirname "$0")/../examples/simulate.py"
 
@@ -35,6 +36,11 @@ check_outage() {
   # The order of the rows makes no difference.
   (head -n 1 log.csv; tail -n +2 log.csv | sort -r) | "$PROGRAM" | diff report -
 }
+
+if [ $# -gt 0 ]; then
+  check_outage "$1"
+  exit
+fi
 
 check_outage 2000
 check_outage 2000 --no-disconnects
