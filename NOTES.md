@@ -8,6 +8,9 @@
 - **Are disconnections logged?** The spec's list of inputs leaves them out. They're used where the
   log has them, and are otherwise inferred from the heartbeats and attempts.
 - **Is there more than one server?** A log is taken to be about one server, or one pool.
+- **What counts as knocking a server over?** Here it's a mass disconnection just after a wave of
+  recovering devices. A server that only refuses a wave hasn't been knocked over. The blame goes by
+  timing, so an unrelated fault just after a wave is put down to that wave.
 
 ## Rules that must always hold
 1. No device is called recovered until it has caught up and then stayed connected for the stated
@@ -17,3 +20,62 @@
 4. A wave is never blamed for a disconnection that came before it.
 5. The same rows give the same answer, in whatever order they come.
 6. A row that can't be read is never skipped: the run stops and names its line.
+
+## Other rules
+Below, "a crowd's worth" is `--crowd` devices, and "a window" is `--window`.
+
+### The log
+- Each row is an event, even if it repeats another. A row can be up to 1 MiB.
+- A device's events with the same time go in this order: disconnect, attempt (user, then auto),
+  refusal, catchup, heartbeat.
+
+### Episodes
+- An episode begins with a disconnection, an attempt or a refusal. Silence alone doesn't begin one.
+- It ends only with a recovery, so a relapse before then is part of it, and keeps its origin.
+- Only a heartbeat or a catch-up shows that a connection held. A later disconnect row doesn't, since
+  it may have been logged late. After any trouble or long silence, a new catch-up is needed.
+- The time of recovery is the catch-up plus the stated time.
+- An attempt or a refusal straight after a sign of life shows a lost connection. It was lost between
+  the two, and within `--silence` of the first. The episode is timed from the end of that range.
+- An attempt got in if a catch-up, a heartbeat or a disconnect comes next.
+- `--episodes` gives the version of an episode's last attempt, and cells just as the log has them.
+
+### Rhythms
+- A delay runs from the refusal or the disconnect before it, or from an attempt that had no answer.
+  So a first retry has a delay only if the disconnection was logged, and jitter that an app adds
+  only there can't be seen otherwise.
+- Retries are numbered from 1 after each lost connection, or from a device's first row.
+- After someone opens the app, the version changes or an attempt is missing from the log, no retry
+  counts until the device connects, toward a rhythm or a crowd.
+- Retries that follow an unanswered one are left out, unless they're over 90% of the version's
+  delays after the first retry.
+- A retry is measured if 5 devices made it, or a crowd's worth.
+- A version spreads out if, at any retry, the middle half of its delays is wider than 5% of their
+  median. That limit is kept between 100ms and 500ms. A retry that has under a tenth as many devices
+  as the commonest is ignored. To say that it never spreads out takes a retry after the first.
+- Growth is fixed, linear or exponential, perhaps with a cap or a special first retry. It describes
+  the median delays, which with full jitter are half of the app's own settings.
+
+### Mass disconnections and waves
+- Either one begins when a window has twice as many devices as the background, plus a crowd's worth.
+  The background comes from up to ten windows before, since the last such burst. At the very start
+  of a log it comes from the ten after.
+- It ends when it falls below that level or to a third of its peak, or another rises out of it. It
+  lasts at least a window. With times in whole seconds, it may take in the next second's rows too.
+- Waves include the attempts that people prompted.
+- An inferred loss belongs to the first mass disconnection that was seen within its range of times.
+- A wave is blamed if, within `--lead` before the disconnection, it brought a crowd's worth of
+  devices whose episodes began with an earlier one or were unseen. If several did, the one that
+  brought most is blamed. A crowd is named if a crowd's worth of its members were among them.
+
+### Crowds
+- A crowd is in one wave, and then makes at least two more automatic attempts together, over at
+  least two windows. Its members' waits are within a window of each other.
+- Each version's devices are followed as a group, which ends when fewer than three quarters of those
+  that retry keep pace. Groups that have the same beats are one crowd, but each needs a crowd's
+  worth of devices.
+- A device that connects and drops again starts afresh, and may join a second crowd.
+
+### The report
+- Percentages are rounded down. It lists up to three shares, and after the first, none under 5%.
+- It shows a version's first ten measured retries, and a crowd's first ten waves.

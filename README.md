@@ -1,3 +1,87 @@
 # The Reconnection Stampede
 
-`stampede` turns a chat service's connection log into recovery episodes.
+`stampede` reads a chat service's connection log, and rebuilds each device's path back to a usable
+connection. It shows each wave of retries and the disconnection that it came from, the crowds that
+knocked a recovering server over again, how each app version's retry delays grow, and the versions
+that never spread out.
+
+## Running it
+
+    stet build -o tmp/stampede
+    python3 examples/simulate.py > tmp/outage.csv    # a made-up outage, with 2,000 devices
+    tmp/stampede tmp/outage.csv                      # the report
+    tmp/stampede tmp/outage.csv --device phone-7     # one device's path
+    tmp/stampede tmp/outage.csv --episodes           # every episode and its crowds, as CSV
+
+Here are some lines of that report. D stands for a mass disconnection, W a wave and C a crowd.
+
+    KNOCKED OVER AGAIN
+      D2 at 09:01:32.217 cut 1,289 connections, 1.06s after W7 began to bring 850 recovering devices.
+          815 were from crowd C1 (859 devices on 4.1).
+
+    WAVES (the peak is the most devices in 1s)
+           at            lasted  devices   peak                got in  refused  origin  last cut by     versions
+      W6   09:01:24.048   1.01s      330    328  ####            100%       0%  D1 98%  D1 99%          3.9 86%, 4.2 12%
+      W7   09:01:31.155      2s    1,052    854  #########        44%      55%  D1 98%  D1 84%, D2 15%  4.1 79%, 4.2 20%
+      W8   09:01:33.213   1.06s      882    838  #########         0%     100%  D1 98%  D2 96%          4.1 61%, 4.2 38%
+
+    RETRY RHYTHMS (automatic retries only)
+      Versions that never spread out: 3.9, 4.1
+
+      Version 4.1: never spreads out
+        waits 1.01s, growing x2 each time, up to 16s
+
+Times are in UTC. A wave's `origin` is the disconnection that began its devices' episodes. That's
+`isolated` if few others dropped then, and `unseen` if the log doesn't show it. A version's
+`middle half` is how far apart the middle half of its delays are.
+
+| Option | Default | Meaning |
+|-|-|-|
+| `--stable` | 60s | How long a device has to stay connected after it catches up, to have recovered |
+| `--silence` | 90s | A connection counts as lost after this long without a heartbeat |
+| `--window` | 1s | Devices act together if they act within this long of each other |
+| `--crowd` | 10, or 0.5% of the devices if that's more | The fewest devices in a mass disconnection, a wave or a crowd. Lower it for a small log |
+| `--lead` | 5s | A wave is blamed for a mass disconnection that comes within this long |
+
+It exits with 1 for a mistake in the log or an unknown device, 2 for a wrong option or a file that
+can't be read, and 3 if output was lost. A million devices (23 million rows) take about 25 seconds
+and 2 GB of memory.
+
+## The log
+
+It's CSV, from a file or standard input. Rows and columns may be in any order, and other columns
+are ignored. Sample it by device, so that a device's rows are all there.
+
+    time,device,event,version,trigger
+    2027-01-08T09:00:00.000Z,ann,disconnect,,
+    2027-01-08T09:00:01.000Z,ann,attempt,4.1,auto
+    2027-01-08T09:00:01.050Z,ann,refusal,,
+    2027-01-08T09:00:02.400Z,ann,attempt,4.1,user
+    2027-01-08T09:00:03.000Z,ann,catchup,,
+    2027-01-08T09:01:03.000Z,ann,heartbeat,,
+
+- `time` is RFC 3339, best with milliseconds.
+- An `attempt` needs its app `version` and its `trigger`: `auto` for the app's own timer, or `user`
+  if someone opened the app. Other rows don't need either.
+- `catchup` means that the device has finished fetching its missed messages.
+- `disconnect` means that an open connection closed. Without these rows, disconnections are inferred.
+
+## What's proved, and what's tested
+
+Proved, for any list of a device's events:
+- An episode is only marked as recovered if it has a catch-up, and a sign of life at least the
+  stated time later, with no attempt, refusal, disconnection or long silence between them. That no
+  recovery is missed is only tested, against a plain search.
+- Every attempt falls in exactly one episode, and that episode's list of attempts has it once.
+  Gathering those lists into the report is only tested.
+- An attempt that someone prompted never gets a retry number or a delay, and nor does any later one
+  in its episode until the device has connected. That the rhythm uses only those delays is only
+  tested.
+
+It's also proved that a wave is only blamed for a mass disconnection if it began before that was
+seen, and ended less than `--lead` before. Choosing among such waves is only tested.
+
+Everything else is only tested: reading and sorting the log, that the order of its rows makes no
+difference, the statistics that find disconnections, waves, crowds and rhythms, and the wording.
+test/outage.sh checks that they find what a simulated outage planted, and slow/million.sh does so
+with a million devices. No real service's log has been tried. NOTES.md has the thresholds.
