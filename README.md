@@ -75,8 +75,8 @@ Proved, for any list of a device's events:
 - Every attempt falls in exactly one episode, and that episode's list of attempts has it once.
   Gathering those lists into the report is only tested.
 - An attempt that someone prompted never gets a retry number or a delay, and nor does any later one
-  in its episode until the device has connected. That the rhythm uses only those delays is only
-  tested.
+  in its episode before the next catch-up, heartbeat or disconnect. That the rhythm is worked out
+  from those delays alone is only tested.
 
 It's also proved that a wave is only blamed for a mass disconnection if it began before that was
 seen, and ended less than `--lead` before. Choosing among such waves is only tested.
