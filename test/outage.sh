@@ -35,6 +35,11 @@ check_outage() {
 
   # The order of the rows makes no difference.
   (head -n 1 log.csv; tail -n +2 log.csv | sort -r) | "$PROGRAM" | diff report -
+
+  # An export that begins five seconds before the first fault still blames only the second.
+  awk -F, 'NR == 1 || $1 >= "2027-01-08T09:00:55"' log.csv | "$PROGRAM" > report
+  expect_count 1 'began to bring'
+  expect_line '^  D2 at 09:01:32\.'
 }
 
 if [ $# -gt 0 ]; then

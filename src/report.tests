@@ -1,0 +1,183 @@
+// These tests compare whole reports, on logs in which three devices make a crowd.
+import ./bursts { Together }
+import ./episodes { Rules }
+import ./fixtures { log_of, several, story }
+
+fn report_of(rows: [Text]) -> Text {
+  rules = Rules { stable: 60s, silence: 90s }
+  overview(Analysis(log_of(rows), rules, Together { window: 1s, crowd: 3 }, lead: 5s))
+}
+
+// The server falls once, after 5s. The log begins too late for a's last heartbeats.
+fn one_fall() -> List<Text> {
+  several(3, "a", "10 auto, 10.05 refusal", "4.1")
+    + several(3, "b", "5 heartbeat, 10.5 auto, 10.55 refusal", "4.1")
+}
+
+test "a server that fell once wasn't knocked over again" {
+  expect report_of(one_fall()) == """
+    15 events from 6 devices, 2027-01-08T09:00:05.000Z to 2027-01-08T09:00:10.550Z
+    It takes 3 devices within 1s to make a mass disconnection, a wave or a crowd.
+
+    KNOCKED OVER AGAIN
+      No mass disconnection came just after a wave of recovering devices.
+
+    RECOVERY (caught up, and then connected for 60s)
+      6 episodes, with 6 attempts
+      6  offline
+
+    MASS DISCONNECTIONS
+          seen at       connections lost  inferred  still recovering
+      D1  09:00:10.500                 3         3                 0
+
+    WAVES (the peak is the most devices in 1s)
+          at            lasted  devices  peak                got in  refused  origin              last cut by         versions
+      W1  09:00:10.000      1s        6     6  ############      0%     100%  D1 50%, unseen 50%  D1 50%, unseen 50%  4.1
+
+    CROWDS (devices that keep retrying together)
+      none
+
+    RETRY RHYTHMS (automatic retries only)
+      Versions that never spread out: none
+
+      Version 4.1: too few retries to say whether it spreads out
+        6 attempts, of which 0 came from opening the app
+
+    """
+}
+
+test "a late disconnect row, or a connection that wasn't cut, doesn't show that the server held" {
+  others = story("late", "4 heartbeat, 10.6 disconnect") + story("up", "10.2 heartbeat")
+  expect report_of(one_fall() + others) == """
+    18 events from 8 devices, 2027-01-08T09:00:04.000Z to 2027-01-08T09:00:10.600Z
+    It takes 3 devices within 1s to make a mass disconnection, a wave or a crowd.
+
+    KNOCKED OVER AGAIN
+      No mass disconnection came just after a wave of recovering devices.
+
+    RECOVERY (caught up, and then connected for 60s)
+      7 episodes, with 6 attempts
+      7  offline
+
+    MASS DISCONNECTIONS
+          seen at       connections lost  inferred  still recovering
+      D1  09:00:10.500                 4         3                 0
+
+    WAVES (the peak is the most devices in 1s)
+          at            lasted  devices  peak                got in  refused  origin              last cut by         versions
+      W1  09:00:10.000      1s        6     6  ############      0%     100%  D1 50%, unseen 50%  D1 50%, unseen 50%  4.1
+
+    CROWDS (devices that keep retrying together)
+      none
+
+    RETRY RHYTHMS (automatic retries only)
+      Versions that never spread out: none
+
+      Version 4.1: too few retries to say whether it spreads out
+        6 attempts, of which 0 came from opening the app
+
+    """
+}
+
+// The log begins after a fault, and these devices are still retrying.
+fn already_retrying() -> List<Text> {
+  story("idle", "0 heartbeat")
+    + several(3, "a", "1 auto, 1.05 refusal, 3 auto, 3.05 refusal, 7 auto, 7.05 refusal", "4.1")
+}
+
+test "a second fall is blamed on its wave, though the log begins after the first" {
+  cut = several(3, "b", "5 heartbeat, 8.5 auto, 8.55 refusal", "4.2")
+  expect report_of(already_retrying() + cut) == """
+    28 events from 7 devices, 2027-01-08T09:00:00.000Z to 2027-01-08T09:00:08.550Z
+    It takes 3 devices within 1s to make a mass disconnection, a wave or a crowd.
+
+    KNOCKED OVER AGAIN
+      D1 at 09:00:08.500 cut 3 connections, 1.5s after W3 began to bring 3 recovering devices.
+          3 were from crowd C1 (3 devices on 4.1).
+
+    RECOVERY (caught up, and then connected for 60s)
+      6 episodes, with 12 attempts
+      6  offline
+
+    MASS DISCONNECTIONS
+          seen at       connections lost  inferred  still recovering
+      D1  09:00:08.500                 3         3                 0
+
+    WAVES (the peak is the most devices in 1s)
+          at            lasted  devices  peak                got in  refused  origin              last cut by         versions
+      W1  09:00:01.000      1s        3     3  ############      0%     100%  unseen              unseen              4.1
+      W2  09:00:03.000      1s        3     3  ############      0%     100%  unseen              unseen              4.1
+      W3  09:00:07.000      2s        6     3  ############      0%     100%  D1 50%, unseen 50%  D1 50%, unseen 50%  4.1 50%, 4.2 50%
+
+    CROWDS (devices that keep retrying together)
+      C1  3 devices on 4.1
+          3 attempts together from 09:00:01.000, in W1, W2, W3
+
+    RETRY RHYTHMS (automatic retries only)
+      Versions that never spread out: 4.1
+
+      Version 4.1: never spreads out
+        9 attempts, of which 0 came from opening the app
+        too few retries to say how its delays grow
+        retry             2      3
+        median delay  1.95s  3.95s
+        middle half     0ms    0ms
+        devices           3      3
+
+      Version 4.2: too few retries to say whether it spreads out
+        3 attempts, of which 0 came from opening the app
+
+    """
+}
+
+test "an unseen episode counts only if it began before the server last held a connection" {
+  cut = several(2, "b", "2 heartbeat, 8.5 auto, 8.55 refusal", "4.2")
+    + story("last", "5 heartbeat, 8.5 auto, 8.55 refusal", "4.2")
+  newcomers = story("before", "4.999 auto, 5.05 refusal, 7.1 auto, 7.15 refusal", "3.9")
+    + story("tied", "5 auto, 5.05 refusal, 7.1 auto, 7.15 refusal", "3.9")
+    + story("after", "7.2 auto, 7.25 refusal", "3.9")
+  expect report_of(already_retrying() + cut + newcomers) == """
+    38 events from 10 devices, 2027-01-08T09:00:00.000Z to 2027-01-08T09:00:08.550Z
+    It takes 3 devices within 1s to make a mass disconnection, a wave or a crowd.
+
+    KNOCKED OVER AGAIN
+      D1 at 09:00:08.500 cut 3 connections, 1.5s after W3 began to bring 4 recovering devices.
+          3 were from crowd C1 (3 devices on 4.1).
+
+    RECOVERY (caught up, and then connected for 60s)
+      9 episodes, with 17 attempts
+      9  offline
+
+    MASS DISCONNECTIONS
+          seen at       connections lost  inferred  still recovering
+      D1  09:00:08.500                 3         3                 0
+
+    WAVES (the peak is the most devices in 1s)
+          at            lasted  devices  peak                got in  refused  origin  last cut by  versions
+      W1  09:00:01.000      1s        3     3  ######            0%     100%  unseen  unseen       4.1
+      W2  09:00:03.000      1s        3     3  ######            0%     100%  unseen  unseen       4.1
+      W3  09:00:07.000      1s        6     6  ############      0%     100%  unseen  unseen       3.9 50%, 4.1 50%
+
+    CROWDS (devices that keep retrying together)
+      C1  3 devices on 4.1
+          3 attempts together from 09:00:01.000, in W1, W2, W3
+
+    RETRY RHYTHMS (automatic retries only)
+      Versions that never spread out: 4.1
+
+      Version 3.9: too few retries to say whether it spreads out
+        5 attempts, of which 0 came from opening the app
+
+      Version 4.1: never spreads out
+        9 attempts, of which 0 came from opening the app
+        too few retries to say how its delays grow
+        retry             2      3
+        median delay  1.95s  3.95s
+        middle half     0ms    0ms
+        devices           3      3
+
+      Version 4.2: too few retries to say whether it spreads out
+        3 attempts, of which 0 came from opening the app
+
+    """
+}
