@@ -1,4 +1,7 @@
-import ./fixtures { analyze, several, story }
+import random
+import ./analysis { Analysis }
+import ./episodes { Rules }
+import ./fixtures { analyze, log_of, several, story }
 
 // The server falls at 20s, and these devices are back on it at 25s.
 fn early_birds(then: Str) -> List<Text> {
@@ -50,4 +53,115 @@ test "a log may begin after the first fault" {
     + several(12, "up", "25 heartbeat, 28 disconnect")
   expect analyze(rows).knockovers
     == [Knockover { fault: 0, wave: 2, devices: 30, crowds: [(0, 30)] }]
+}
+
+// Two devices make a crowd here, so that a small log has plenty to find.
+fn analyze_small(rows: [Text], stable: Duration = 60s) -> Analysis {
+  Analysis(
+    log_of(rows),
+    Rules { stable, silence: 90s },
+    Together { window: 1s, crowd: 2 },
+    lead: 5s,
+  )
+}
+
+type Tenths = Int where 1 <= it <= 30
+
+// A device that's cut off at 10s. Its last heartbeat was `quiet` before that, and it retries after
+// each wait. The second retry may get in.
+type Victim { quiet: Tenths, waits: (Tenths, Tenths), gets_in: Bool }
+
+fn seconds(tenths: Int) -> F64 { F64(tenths) / 10.0 }
+
+test "one fall is never a knock-over, wherever the log begins" (
+  victims: List<Victim>,
+  late: Tenths,
+) {
+  // One device's disconnection is logged late, and another device stays connected throughout.
+  var rows = story("late", "9 heartbeat, {seconds(100 + late)} disconnect")
+  for tenths in 70..=170 by 5 { rows.append(story("up", "{seconds(tenths)} heartbeat")) }
+  for index, victim in victims {
+    first = 100 + victim.waits.0
+    second = first + victim.waits.1
+    rows.append(story("v{index}", "{seconds(100 - victim.quiet)} heartbeat"))
+    rows.append(story("v{index}", "{seconds(first)} auto, {seconds(first)} refusal"))
+    rows.append(story("v{index}", "{seconds(second)} auto"))
+    if victim.gets_in { rows.append(story("v{index}", "{seconds(second)} catchup")) }
+  }
+
+  rows.sort()  // Each row begins with its time.
+  for start in 0..rows.size { expect analyze_small(rows[start..]).knockovers.is_empty() }
+}
+
+// Devices follow one of three drawn scripts, so that they fall into faults, waves and crowds. They
+// differ in how their trouble began, in where they join the script, and in the rows that they miss.
+fn drawn_rows(seed: Int) -> List<Text> {
+  var rng = random.new(seed), rows = story("idle", "0 heartbeat")
+  words = ["auto", "auto", "auto", "auto", "user", "refusal", "catchup", "heartbeat", "disconnect"]
+  for script in 0..3 {
+    var parts = List<Text>(), tenths = 200
+    for _ in 0..12 {
+      tenths += 5 * rng.below(5)
+      parts.push("{seconds(tenths)} {words[rng.below(words.size)]}")
+    }
+
+    for device in 0..6 {
+      alone = seconds(11 * (script * 6 + device))
+      openings: List<List<Text>> = [[], ["19 heartbeat"], ["20 disconnect"], ["{alone} disconnect"]]
+      own = openings[rng.below(openings.size)] + parts[rng.below(3)..].filter(_ => rng.below(8) > 0)
+      for part in own { rows.append(story("d{script}-{device}", part)) }
+    }
+  }
+
+  rows
+}
+
+// The functions from here on are a slow model of the rules in NOTES.md.
+
+// Whether a connection that the fault cut had a heartbeat or a catch-up after this time, and before
+// the fault was seen.
+fn held_after(found: Analysis, fault: Size, time: Moment) -> Bool {
+  found.journeys.any(journey => journey.drops.any(drop => {
+    events = found.log.devices[journey.device].events[..drop.position]
+    opened = events.find_last_where(event => event.kind is not :heartbeat | :catchup) else -1
+    faults.cause(found.faults, drop) == :fault(fault)
+      and events[opened + 1..].any(event => time < event.at < found.faults[fault].burst.start)
+  }))
+}
+
+fn is_in_run_up(found: Analysis, fault: Size, wave: Size, time: Moment) -> Bool {
+  seen = found.faults[fault].burst.start
+  found.waves[wave].burst.covers(time) and seen - 5s <= time < seen
+}
+
+fn recovering_devices(found: Analysis, fault: Size, wave: Size) -> Set<Size> {
+  counted = found.journeys.filter(journey => {
+    journey.attempts.any(attempt => is_in_run_up(found, fault, wave, attempt.at))
+      and match faults.origin(found.faults, journey) {
+        :fault(earlier) => earlier < fault
+        :unseen => held_after(found, fault, journey.began)
+        :isolated => false
+      }
+  })
+
+  Set.of(counted.map(journey => journey.device))
+}
+
+// Returns each fault that's blamed on a wave, with that wave and its number of recovering devices.
+fn plain_blame(found: Analysis) -> List<(Size, Size, Int)> {
+  var blamed = List<(Size, Size, Int)>()
+  for fault in 0..found.faults.size {
+    brought = List.filled_by(found.waves.size, wave => recovering_devices(found, fault, wave).size)
+    most = brought.max() else continue
+    wave = brought.find_last_where(devices => devices == most) else panic("one brought the most")
+    if most >= found.together.crowd { blamed.push((fault, wave, most)) }
+  }
+
+  blamed
+}
+
+test "the blame agrees with a plain model" (seed: Int) {
+  found = analyze_small(drawn_rows(seed), stable: each(500ms, 60s))
+  expect found.knockovers.map(blamed => (blamed.fault, blamed.wave, blamed.devices))
+    == plain_blame(found)
 }
