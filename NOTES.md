@@ -11,6 +11,12 @@
 - **What counts as knocking a server over?** Here it's a mass disconnection just after a wave of
   recovering devices. A server that only refuses a wave hasn't been knocked over. The blame goes by
   timing, so an unrelated fault just after a wave is put down to that wave.
+- **Does rule 7 cover a recovering device that gets back in, and is cut off again?** Here it
+  doesn't: a device counts by how its episode began, as the owner asked. So without disconnect rows,
+  its first retry after a second fall counts toward the blame, if it comes before that fall is seen.
+- **Should late disconnect rows be able to make a second mass disconnection?** They can, even with
+  under a crowd's worth of connections, if inferred losses fill out the window. The first one's
+  devices then count as recovering, so a server that fell once is said to have been knocked over.
 
 ## Rules that must always hold
 1. No device is called recovered until it has caught up and then stayed connected for the stated
@@ -20,6 +26,8 @@
 4. A wave is never blamed for a disconnection that came before it.
 5. The same rows give the same answer, in whatever order they come.
 6. A row that can't be read is never skipped: the run stops and names its line.
+7. A wave is never blamed for a disconnection on the strength of devices that this same
+   disconnection may have cut off, wherever the log begins. That goes by how their episodes began.
 
 ## Other rules
 Below, "a crowd's worth" is `--crowd` devices, and "a window" is `--window`.
@@ -65,8 +73,14 @@ Below, "a crowd's worth" is `--crowd` devices, and "a window" is `--window`.
 - Waves include the attempts that people prompted.
 - An inferred loss belongs to the first mass disconnection that was seen within its range of times.
 - A wave is blamed if, within `--lead` before the disconnection, it brought a crowd's worth of
-  devices whose episodes began with an earlier one or were unseen. If several did, the one that
-  brought most is blamed. A crowd is named if a crowd's worth of its members were among them.
+  recovering devices. If several did, the one that brought most is blamed. A crowd is named if a
+  crowd's worth of its members were among them.
+- A device is recovering if its episode began with an earlier mass disconnection. If its origin is
+  unseen, the episode has to have begun strictly before the server last held the connections that
+  were cut. That's their latest heartbeat or catch-up before the disconnection was seen. If they
+  have none, no unseen device counts.
+- For that, a connection has the unbroken run of heartbeats and catch-ups just before its loss,
+  however far apart they are. Those of the device's earlier connections don't count.
 
 ### Crowds
 - A crowd is in one wave, and then makes at least two more automatic attempts together, over at

@@ -35,6 +35,11 @@ Times are in UTC. A wave's `origin` is the disconnection that began its devices'
 `isolated` if few others dropped then, and `unseen` if the log doesn't show it. A version's
 `middle half` is how far apart the middle half of its delays are.
 
+An `unseen` device may be a victim of the very disconnection that's seen just after its attempt. So
+under KNOCKED OVER AGAIN, it only counts as recovering if its episode began before the server last
+held the connections that were cut, going by their heartbeats and catch-ups. With few heartbeats in
+the log, a real knock-over by `unseen` devices may go unreported.
+
 | Option | Default | Meaning |
 |-|-|-|
 | `--stable` | 60s | How long a device has to stay connected after it catches up, to have recovered |
@@ -79,7 +84,8 @@ Proved, for any list of a device's events:
   from those delays alone is only tested.
 
 It's also proved that a wave is only blamed for a mass disconnection if it began before that was
-seen, and ended less than `--lead` before. Choosing among such waves is only tested.
+seen, and ended less than `--lead` before. Which devices count as recovering, and the choice among
+such waves, are only tested, against a plain model and on logs of one fall that begin anywhere.
 
 Everything else is only tested: reading and sorting the log, that the order of its rows makes no
 difference, the statistics that find disconnections, waves, crowds and rhythms, and the wording.

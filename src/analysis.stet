@@ -25,7 +25,7 @@ pub data Analysis {
 pub fn Analysis.new(take log: Log, rules: Rules, together: Together, lead: Duration) -> Analysis {
   journeys = history.rebuild(log, rules)
   rhythms = rhythm.infer(journeys, log.versions, together.crowd)
-  found_faults = faults.find(journeys, log.start, together)
+  found_faults = faults.find(journeys, log, together)
   found_waves = waves.find(journeys, found_faults, log.start, together)
   wave_bursts = found_waves.map(wave => wave.burst)
   found_crowds = crowds.find(journeys, wave_bursts, together)

@@ -10,8 +10,8 @@ import ./history { Journey }
 pub data Knockover { fault: Size, wave: Size, devices: Int, crowds: List<(Size, Int)> }
 
 // An attempt in an episode that began with the fault `origin`. That's none if the log doesn't show
-// how the episode began.
-type Arrival { at: Moment, device: Size, origin: Size? }
+// how the episode began, and then `began` is just the time of its first row.
+type Arrival { at: Moment, device: Size, origin: Size?, began: Moment }
 
 // `lead` is how long before a fault an attempt can be blamed for it.
 pub fn find(
@@ -35,7 +35,8 @@ pub fn find(
   var knockovers = List<Knockover>()
   for fault, each_fault in known_faults {
     run_up = RunUp { start: each_fault.burst.start - lead, end: each_fault.burst.start }
-    (wave, devices) = heaviest_wave(arrivals, waves, fault, run_up) else continue
+    (wave, devices) =
+      heaviest_wave(arrivals, waves, fault, each_fault.last_held, run_up) else continue
     if devices < together.crowd { continue }
     hit = run_up.within(waves[wave])
     knockovers.push(Knockover {
@@ -57,7 +58,13 @@ fn RunUp.within(self, wave: Burst) -> RunUp {
 }
 
 // Returns the wave that brought the most recovering devices during the run-up, and their number.
-fn heaviest_wave(arrivals: [Arrival], waves: [Burst], fault: Size, run_up: RunUp) -> (Size, Int)? {
+fn heaviest_wave(
+  arrivals: [Arrival],
+  waves: [Burst],
+  fault: Size,
+  last_held: Moment?,
+  run_up: RunUp,
+) -> (Size, Int)? {
   claim if result is some((wave, _)) {
     wave < waves.size and waves[wave].start < run_up.end and run_up.start < waves[wave].end
   }
@@ -68,7 +75,7 @@ fn heaviest_wave(arrivals: [Arrival], waves: [Burst], fault: Size, run_up: RunUp
     if hit.start >= hit.end { break }
     first = arrivals.partition_point(arrival => arrival.at < hit.start)
     end = arrivals.partition_point(arrival => arrival.at < hit.end)
-    recovering = arrivals[first..end].filter(arrival => arrival.began_before(fault))
+    recovering = arrivals[first..end].filter(arrival => arrival.began_before(fault, last_held))
     devices = Set.of(recovering.map(arrival => arrival.device)).size
     if heaviest is some((_, most)) and most > devices { continue }
     heaviest = (index, devices)
@@ -77,7 +84,12 @@ fn heaviest_wave(arrivals: [Arrival], waves: [Burst], fault: Size, run_up: RunUp
   heaviest
 }
 
-fn Arrival.began_before(self, fault: Size) -> Bool { (@origin else return true) < fault }
+// Whether this attempt's episode is known to have begun before the fault. An unseen one that began
+// once the server had last held the fault's connections may be that fault's own doing.
+fn Arrival.began_before(self, fault: Size, last_held: Moment?) -> Bool {
+  if @origin is some(origin) { return origin < fault }
+  last_held is some(held) and @began < held
+}
 
 // Leaves out episodes that began with an isolated drop, since they don't show a server in trouble.
 fn arrivals_in(journeys: [Journey], known_faults: [Fault]) -> List<Arrival> {
@@ -90,7 +102,12 @@ fn arrivals_in(journeys: [Journey], known_faults: [Fault]) -> List<Arrival> {
     }
 
     for attempt in journey.attempts {
-      arrivals.push(Arrival { at: attempt.at, device: journey.device, origin })
+      arrivals.push(Arrival {
+        at: attempt.at,
+        device: journey.device,
+        origin,
+        began: journey.began,
+      })
     }
   }
 

@@ -1,12 +1,20 @@
 // Finds the faults, where many devices lost their connections at once, and says which one each
 // episode began with.
 import ./bursts { Burst, Mark, Together }
+import ./events { Log }
 import ./history { Drop, Journey }
 import ./wording { fault_name }
 
 // `burst` is when the lost connections showed in the log. Of them, `logged` had a disconnect row,
-// and `relapses` were on devices that hadn't yet recovered from earlier trouble.
-pub data Fault { burst: Burst, drops: Int = 0, logged: Int = 0, relapses: Int = 0 }
+// and `relapses` were on devices that hadn't yet recovered from earlier trouble. `last_held` is
+// their latest heartbeat or catch-up before the burst, so the fault itself came no sooner.
+pub data Fault {
+  burst: Burst,
+  drops: Int = 0,
+  logged: Int = 0,
+  relapses: Int = 0,
+  last_held: Moment? = none,
+}
 
 // What an episode began with. `isolated` is a lost connection that was part of no fault, and
 // `unseen` means that the log doesn't show one.
@@ -21,23 +29,27 @@ pub fn Origin.words(self) -> Text {
 }
 
 // Returns the faults in order of time.
-pub fn find(journeys: [Journey], log_start: Moment, together: Together) -> List<Fault> {
+pub fn find(journeys: [Journey], log: Log, together: Together) -> List<Fault> {
   marks = journeys.flat_map(journey => {
     journey.drops.map(drop => Mark { device: journey.device, at: drop.latest })
   })
 
   drops = journeys.flat_map(journey => journey.drops).sorted_by(drop => drop.latest)
   var faults = List<Fault>()
-  for burst in bursts.find(marks, log_start, together) {
+  for burst in bursts.find(marks, log.start, together) {
     if is_new_fault(burst, drops, faults) { faults.push(Fault { burst }) }
   }
 
   for journey in journeys {
+    events = log.devices[journey.device].events
     for drop in journey.drops {
       edit fault = faults[explaining(faults, drop) else continue]
       fault.drops += 1
       if drop.is_logged { fault.logged += 1 }
       if drop.position != journey.episode.first { fault.relapses += 1 }
+      if drop.last_sign_of_life(events, fault.burst.start) is some(at) {
+        fault.last_held = max(at, fault.last_held else at)
+      }
     }
   }
 

@@ -38,3 +38,21 @@ test "a relapse is a second fault, but its episodes keep their origin" {
   expect found.faults.map(fault => (fault.drops, fault.relapses)) == [(10, 0), (10, 10)]
   expect found.journeys.all(journey => origin(found.faults, journey) == :fault(0))
 }
+
+test "a fault was last held at the latest sign of life on a connection that it cut" {
+  cases: List<(Text, Duration?)> = [
+    ("5 heartbeat, 8 catchup, 21 auto", 8s),
+    ("5 heartbeat, 20.5 disconnect", 5s),
+    // Those from when the fault was seen are passed over.
+    ("5 heartbeat, 20 heartbeat, 20.2 heartbeat, 20.5 disconnect", 5s),
+    ("20 heartbeat, 20.5 disconnect", none),
+    // These were on an earlier connection, a later one, and one that wasn't cut.
+    ("5 heartbeat, 8 auto, 20 disconnect", none),
+    ("20 disconnect, 21 auto, 22 catchup", none),
+    ("5 heartbeat, 25 heartbeat", none),
+  ]
+  (parts, last_held) = each(cases)
+  [fault] = analyze(several(10, "a", "20 disconnect") + story("b", parts)).faults
+    else panic("the server fell once")
+  expect fault.last_held == last_held.map(offset => at(offset))
+}

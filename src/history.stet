@@ -15,6 +15,17 @@ pub table State | words: Str {
 // disconnection was logged. `position` is the event that showed it.
 pub data Drop { position: Size, earliest: Moment, latest: Moment, is_logged: Bool }
 
+// The time of the lost connection's last heartbeat or catch-up before `limit`. `events` are its
+// device's, and those of an earlier connection don't count.
+pub fn Drop.last_sign_of_life(self, events: [Event], limit: Moment) -> Moment? {
+  for event in reverse events[..@position] {
+    if not event.kind.is_sign_of_life() { break }
+    if event.at < limit { return event.at }
+  }
+
+  none
+}
+
 // One episode of one device, with all that happened in it.
 pub data Journey {
   device: Size,  // a position in `Log.devices`

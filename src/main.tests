@@ -56,7 +56,8 @@ test "the report counts recoveries by the stated time" with scenarios {
 }
 
 test "the options set what counts as a wave, and what it's blamed for" with scenarios {
-  rows = several(3, "a", "20 disconnect, 25 auto, 28 disconnect") + story("b", "26.5 auto")
+  rows = several(3, "a", "20 disconnect, 25 auto, 28 disconnect")
+    + story("b", "20 disconnect, 26.5 auto")
   with_log(rows, () => {
     expect run_command("log.csv").stdout.contains("WAVES\n  none\n")
     expect run_command("log.csv --crowd {Int.max_value()}").stdout.contains("WAVES\n  none\n")
