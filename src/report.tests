@@ -181,3 +181,51 @@ test "an unseen episode counts only if it began before the server last held a co
 
     """
 }
+
+test "a crowd's number leaves out the members whose episodes began with isolated losses" {
+  retries = "21 auto, 21.05 refusal, 23 auto, 23.05 refusal, 27 auto, 27.05 refusal"
+  rows = story("idle", "0 heartbeat")
+    + story("x1", "4 disconnect, {retries}", "4.1")
+    + story("x2", "8 disconnect, {retries}", "4.1")
+    + several(3, "a", "20 disconnect, {retries}", "4.1")
+    + several(3, "b", "25 heartbeat, 28.5 disconnect")
+  expect report_of(rows) == """
+    42 events from 9 devices, 2027-01-08T09:00:00.000Z to 2027-01-08T09:00:28.500Z
+    It takes 3 devices within 1s to make a mass disconnection, a wave or a crowd.
+
+    KNOCKED OVER AGAIN
+      D2 at 09:00:28.500 cut 3 connections, 1.5s after W3 began to bring 3 recovering devices.
+          3 were from crowd C1 (5 devices on 4.1).
+
+    RECOVERY (caught up, and then connected for 60s)
+      8 episodes, with 15 attempts
+      8  offline
+
+    MASS DISCONNECTIONS
+          seen at       connections lost  inferred  still recovering
+      D1  09:00:20.000                 3         0                 0
+      D2  09:00:28.500                 3         0                 0
+
+    WAVES (the peak is the most devices in 1s)
+          at            lasted  devices  peak                got in  refused  origin                last cut by           versions
+      W1  09:00:21.000      1s        5     5  ############      0%     100%  D1 60%, isolated 40%  D1 60%, isolated 40%  4.1
+      W2  09:00:23.000      1s        5     5  ############      0%     100%  D1 60%, isolated 40%  D1 60%, isolated 40%  4.1
+      W3  09:00:27.000      1s        5     5  ############      0%     100%  D1 60%, isolated 40%  D1 60%, isolated 40%  4.1
+
+    CROWDS (devices that keep retrying together)
+      C1  5 devices on 4.1
+          3 attempts together from 09:00:21.000, in W1, W2, W3
+
+    RETRY RHYTHMS (automatic retries only)
+      Versions that never spread out: none
+
+      Version 4.1: spreads out
+        15 attempts, of which 0 came from opening the app
+        waits 963ms, growing x2.03 each time
+        retry           1      2      3
+        median delay   1s  1.95s  3.95s
+        middle half   12s    0ms    0ms
+        devices         5      5      5
+
+    """
+}
