@@ -31,6 +31,11 @@ pub fn find(
       and known_faults[blamed.fault].burst.start - lead < waves[blamed.wave].end
   }
 
+  // A crowd is named for a crowd's worth of devices, and never for more than the wave brought.
+  claim every blamed in result {
+    every (_, devices) in blamed.crowds { together.crowd <= devices <= blamed.devices }
+  }
+
   arrivals = arrivals_in(journeys, known_faults)
   var knockovers = List<Knockover>()
   for fault, each_fault in known_faults {

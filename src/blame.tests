@@ -164,14 +164,33 @@ fn recovering_devices(found: Analysis, fault: Size, wave: Size) -> Set<Size> {
   Set.of(counted.map(journey => journey.device))
 }
 
-// Returns each fault that's blamed on a wave, with that wave and its number of recovering devices.
-fn plain_blame(found: Analysis) -> List<(Size, Size, Int)> {
-  var blamed = List<(Size, Size, Int)>()
+fn plain_crowds(
+  found: Analysis,
+  fault: Size,
+  wave: Size,
+  recovering: Set<Size>,
+) -> List<(Size, Int)> {
+  var named = List<(Size, Int)>()
+  for index, crowd in found.crowds {
+    came =
+      crowd.members.filter(member => member.times.any(at => is_in_run_up(found, fault, wave, at)))
+    devices = recovering.count(device => came.any(member => member.device == device))
+    if devices >= found.together.crowd { named.push((index, devices)) }
+  }
+
+  named.sorted_by(((index, devices)) => (-devices, index))
+}
+
+fn plain_blame(found: Analysis) -> List<Knockover> {
+  var blamed = List<Knockover>()
   for fault in 0..found.faults.size {
-    brought = List.filled_by(found.waves.size, wave => recovering_devices(found, fault, wave).size)
-    most = brought.max() else continue
-    wave = brought.find_last_where(devices => devices == most) else panic("one brought the most")
-    if most >= found.together.crowd { blamed.push((fault, wave, most)) }
+    brought = List.filled_by(found.waves.size, wave => recovering_devices(found, fault, wave))
+    most = brought.map(devices => devices.size).max() else continue
+    if most < found.together.crowd { continue }
+    wave =
+      brought.find_last_where(devices => devices.size == most) else panic("one brought the most")
+    named = plain_crowds(found, fault, wave, brought[wave])
+    blamed.push(Knockover { fault, wave, devices: most, crowds: named })
   }
 
   blamed
@@ -179,6 +198,5 @@ fn plain_blame(found: Analysis) -> List<(Size, Size, Int)> {
 
 test "the blame agrees with a plain model" (seed: Int) {
   found = analyze_small(drawn_rows(seed), stable: each(500ms, 60s))
-  expect found.knockovers.map(blamed => (blamed.fault, blamed.wave, blamed.devices))
-    == plain_blame(found)
+  expect found.knockovers == plain_blame(found)
 }
