@@ -28,6 +28,8 @@
 6. A row that can't be read is never skipped: the run stops and names its line.
 7. A wave is never blamed for a disconnection on the strength of devices that this same
    disconnection may have cut off, wherever the log begins. That goes by how their episodes began.
+8. Every device counted for a crowd under KNOCKED OVER AGAIN is one of the recovering devices in the
+   line above it.
 
 ## Other rules
 Below, "a crowd's worth" is `--crowd` devices, and "a window" is `--window`.
@@ -73,8 +75,9 @@ Below, "a crowd's worth" is `--crowd` devices, and "a window" is `--window`.
 - Waves include the attempts that people prompted.
 - An inferred loss belongs to the first mass disconnection that was seen within its range of times.
 - A wave is blamed if, within `--lead` before the disconnection, it brought a crowd's worth of
-  recovering devices. If several did, the one that brought most is blamed. A crowd is named if a
-  crowd's worth of its members were among them.
+  recovering devices. If several did, the one that brought most is blamed.
+- A crowd's number there counts those devices that made their attempt along with the crowd. It's
+  named only if they're a crowd's worth. The size in brackets is the whole crowd's.
 - A device is recovering if its episode began with an earlier mass disconnection. If its origin is
   unseen, the episode has to have begun strictly before the server last held the connections that
   were cut. That's their latest heartbeat or catch-up before the disconnection was seen. If they

@@ -87,6 +87,10 @@ It's also proved that a wave is only blamed for a mass disconnection if it began
 seen, and ended less than `--lead` before. Which devices count as recovering, and the choice among
 such waves, are only tested, against a plain model and on logs of one fall that begin anywhere.
 
+It's proved that a crowd's number under KNOCKED OVER AGAIN is at least `--crowd`, and never more
+than the wave's number of recovering devices. That it counts the right ones is only tested, against
+the same model.
+
 Everything else is only tested: reading and sorting the log, that the order of its rows makes no
 difference, the statistics that find disconnections, waves, crowds and rhythms, and the wording.
 test/outage.sh checks that they find what a simulated outage planted, and slow/million.sh does so

@@ -6,7 +6,7 @@ import ./history { Journey }
 
 // A wave that hit the server just before a fault. `devices` counts those in it that were still
 // getting over earlier trouble, and `crowds` gives the position of each crowd among them, with how
-// many of its devices took part.
+// many of those devices were its members.
 pub data Knockover { fault: Size, wave: Size, devices: Int, crowds: List<(Size, Int)> }
 
 // An attempt in an episode that began with the fault `origin`. That's none if the log doesn't show
@@ -40,15 +40,15 @@ pub fn find(
   var knockovers = List<Knockover>()
   for fault, each_fault in known_faults {
     run_up = RunUp { start: each_fault.burst.start - lead, end: each_fault.burst.start }
-    (wave, devices) =
+    (wave, recovering) =
       heaviest_wave(arrivals, waves, fault, each_fault.last_held, run_up) else continue
-    if devices < together.crowd { continue }
+    if recovering.size < together.crowd { continue }
     hit = run_up.within(waves[wave])
     knockovers.push(Knockover {
       fault,
       wave,
-      devices,
-      crowds: crowds_in(known_crowds, hit, together),
+      devices: recovering.size,
+      crowds: crowds_in(known_crowds, hit, recovering, together),
     })
   }
 
@@ -62,27 +62,27 @@ fn RunUp.within(self, wave: Burst) -> RunUp {
   RunUp { start: max(@start, wave.start), end: min(@end, wave.end) }
 }
 
-// Returns the wave that brought the most recovering devices during the run-up, and their number.
+// Returns the wave that brought the most recovering devices during the run-up, and those devices.
 fn heaviest_wave(
   arrivals: [Arrival],
   waves: [Burst],
   fault: Size,
   last_held: Moment?,
   run_up: RunUp,
-) -> (Size, Int)? {
+) -> (Size, Set<Size>)? {
   claim if result is some((wave, _)) {
     wave < waves.size and waves[wave].start < run_up.end and run_up.start < waves[wave].end
   }
 
-  var heaviest: (Size, Int)? = none
+  var heaviest: (Size, Set<Size>)? = none
   for index in waves.partition_point(wave => wave.end <= run_up.start)..waves.size {
     hit = run_up.within(waves[index])
     if hit.start >= hit.end { break }
     first = arrivals.partition_point(arrival => arrival.at < hit.start)
     end = arrivals.partition_point(arrival => arrival.at < hit.end)
     recovering = arrivals[first..end].filter(arrival => arrival.began_before(fault, last_held))
-    devices = Set.of(recovering.map(arrival => arrival.device)).size
-    if heaviest is some((_, most)) and most > devices { continue }
+    devices = Set.of(recovering.map(arrival => arrival.device))
+    if heaviest is some((_, most)) and most.size > devices.size { continue }
     heaviest = (index, devices)
   }
 
@@ -120,12 +120,18 @@ fn arrivals_in(journeys: [Journey], known_faults: [Fault]) -> List<Arrival> {
   arrivals
 }
 
-// Returns the crowds that came in force during this time, the largest first.
-fn crowds_in(known_crowds: [Crowd], hit: RunUp, together: Together) -> List<(Size, Int)> {
+// Returns the crowds that came in force during this time, the largest first. Only their members
+// that are among the `recovering` devices count.
+fn crowds_in(
+  known_crowds: [Crowd],
+  hit: RunUp,
+  recovering: Set<Size>,
+  together: Together,
+) -> List<(Size, Int)> {
   var found = List<(Size, Int)>()
   for index, crowd in known_crowds {
     present = crowd.members.filter(member => member.times.any(at => hit.start <= at < hit.end))
-    devices = crowds.count_devices(present)
+    devices = recovering.intersection(Set.of(present.map(member => member.device))).size
     if devices >= together.crowd { found.push((index, devices)) }
   }
 

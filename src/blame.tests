@@ -55,6 +55,20 @@ test "a log may begin after the first fault" {
     == [Knockover { fault: 0, wave: 2, devices: 30, crowds: [(0, 30)] }]
 }
 
+test "a crowd is named only if a crowd's worth of its members were recovering" {
+  // The unseen members' first rows come after the last heartbeat, so they don't count.
+  known = each(9, 10)
+  found = analyze(
+    several(known, "herd", "20 disconnect, 21 auto, 23 auto, 27 auto")
+      + several(5, "unseen", "21 auto, 23 auto, 27 auto")
+      + several(10, "other", "20 disconnect, 27 user")
+      + several(12, "up", "20.5 heartbeat, 28 disconnect")
+  )
+  expect found.crowds.map(crowd => crowd.members.size) == [known + 5]
+  named: List<(Size, Int)> = if known == 10 { [(0, 10)] } else { [] }
+  expect found.knockovers == [Knockover { fault: 1, wave: 2, devices: known + 10, crowds: named }]
+}
+
 // Two devices make a crowd here, so that a small log has plenty to find.
 fn analyze_small(rows: [Text], stable: Duration = 60s) -> Analysis {
   Analysis(
