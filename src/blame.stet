@@ -9,9 +9,12 @@ import ./history { Journey }
 // many of those devices were its members.
 pub data Knockover { fault: Size, wave: Size, devices: Int, crowds: List<(Size, Int)> }
 
-// An attempt in an episode that began with the fault `origin`. That's none if the log doesn't show
-// how the episode began, and then `began` is just the time of its first row.
-type Arrival { at: Moment, device: Size, origin: Size?, began: Moment }
+// The fault that an episode began with, or the time of its first row if the log doesn't show how it
+// began.
+type Start = fault(Size) | unseen(Moment)
+
+// An attempt, with the start of its episode.
+type Arrival { at: Moment, device: Size, start: Start }
 
 // `lead` is how long before a fault an attempt can be blamed for it.
 pub fn find(
@@ -92,27 +95,24 @@ fn heaviest_wave(
 // Whether this attempt's episode is known to have begun before the fault. An unseen one that began
 // once the server had last held the fault's connections may be that fault's own doing.
 fn Arrival.began_before(self, fault: Size, last_held: Moment?) -> Bool {
-  if @origin is some(origin) { return origin < fault }
-  last_held is some(held) and @began < held
+  match @start {
+    :fault(origin) => origin < fault
+    :unseen(began) => last_held is some(held) and began < held
+  }
 }
 
 // Leaves out episodes that began with an isolated drop, since they don't show a server in trouble.
 fn arrivals_in(journeys: [Journey], known_faults: [Fault]) -> List<Arrival> {
   var arrivals = List<Arrival>()
   for journey in journeys {
-    origin: Size? = match faults.origin(known_faults, journey) {
-      :fault(index) => index
-      :unseen => none
+    start: Start = match faults.origin(known_faults, journey) {
+      :fault(index) => :fault(index)
+      :unseen => :unseen(journey.began)
       :isolated => continue
     }
 
     for attempt in journey.attempts {
-      arrivals.push(Arrival {
-        at: attempt.at,
-        device: journey.device,
-        origin,
-        began: journey.began,
-      })
+      arrivals.push(Arrival { at: attempt.at, device: journey.device, start })
     }
   }
 
