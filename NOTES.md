@@ -77,7 +77,8 @@ Below, "a crowd's worth" is `--crowd` devices, and "a window" is `--window`.
 - A wave is blamed if, within `--lead` before the disconnection, it brought a crowd's worth of
   recovering devices. If several did, the one that brought most is blamed.
 - A crowd's number there counts those devices that made their attempt along with the crowd. It's
-  named only if they're a crowd's worth. The size in brackets is the whole crowd's.
+  named only if they're a crowd's worth. The size in brackets is the whole crowd's. If none is
+  named, the report says that no crowd had been retrying together, though CROWDS may list one.
 - A device is recovering if its episode began with an earlier mass disconnection. If its origin is
   unseen, the episode has to have begun strictly before the server last held the connections that
   were cut. That's their latest heartbeat or catch-up before the disconnection was seen. If they

@@ -17,7 +17,7 @@ Here are some lines of that report. D stands for a mass disconnection, W a wave 
 
     KNOCKED OVER AGAIN
       D2 at 09:01:32.217 cut 1,289 connections, 1.06s after W7 began to bring 850 recovering devices.
-          815 were from crowd C1 (859 devices on 4.1).
+          805 were from crowd C1 (859 devices on 4.1).
 
     WAVES (the peak is the most devices in 1s)
            at            lasted  devices   peak                got in  refused  origin  last cut by     versions
