@@ -1,15 +1,19 @@
-"""Prints the log of a made-up outage: python3 simulate.py [DEVICES] [--no-disconnects]
+"""Prints the log of a made-up outage.
+
+    python3 simulate.py [DEVICES] [--no-disconnects | --late-disconnects]
 
 The server fails at 09:01:00 and is back 20 seconds later. It then falls over once more, as soon as
-a quarter of all the devices arrive within a second.
+a quarter of all the devices arrive within a second. With --late-disconnects, it logs a dead
+connection only at its idle timeout, 60 seconds after the device's previous row.
 """
 import heapq
 import random
 import sys
 from collections import deque
 
+FLAGS = ["--no-disconnects", "--late-disconnects"]
 FAULT_AT, DOWNTIME, END = 60, 20, 240
-HEARTBEAT = 30
+HEARTBEAT, IDLE_TIMEOUT = 30, 60
 
 # Each version's share of the devices, and its delay in seconds before the nth retry.
 VERSIONS = {
@@ -20,10 +24,12 @@ VERSIONS = {
 
 
 class Outage:
-    def __init__(self, devices, logs_disconnects):
+    def __init__(self, devices, logs_disconnects, logs_late):
         shares = [share for share, _ in VERSIONS.values()]
         self.versions = random.choices(list(VERSIONS), shares, k=devices)
         self.logs_disconnects = logs_disconnects
+        self.logs_late = logs_late
+        self.last_row_at = [0] * devices
         self.connected = [True] * devices
         self.retries = [0] * devices
         self.timer = [0] * devices  # Raising a device's number cancels what it had planned.
@@ -50,6 +56,7 @@ class Outage:
         heapq.heappush(self.queue, (at, action, device, self.timer[device]))
 
     def write(self, now, device, event, version="", trigger=""):
+        self.last_row_at[device] = now
         minutes, ms = divmod(int(now * 1000), 60_000)
         time = f"2027-01-08T09:{minutes:02}:{ms // 1000:02}.{ms % 1000:03}Z"
         sys.stdout.write(f"{time},phone-{device},{event},{version},{trigger}\n")
@@ -72,7 +79,8 @@ class Outage:
 
     def disconnect(self, now, device):
         if self.logs_disconnects:
-            self.write(now, device, "disconnect")
+            logged_at = self.last_row_at[device] + IDLE_TIMEOUT if self.logs_late else now
+            self.write(logged_at, device, "disconnect")
         self.connected[device] = False
         self.retries[device] = 0
         self.back_off(now, device)
@@ -115,5 +123,9 @@ class Outage:
 
 if __name__ == "__main__":
     random.seed(1)
-    counts = [int(argument) for argument in sys.argv[1:] if argument != "--no-disconnects"]
-    Outage(counts[0] if counts else 2000, "--no-disconnects" not in sys.argv).run()
+    counts = [int(argument) for argument in sys.argv[1:] if argument not in FLAGS]
+    Outage(
+        counts[0] if counts else 2000,
+        logs_disconnects="--no-disconnects" not in sys.argv,
+        logs_late="--late-disconnects" in sys.argv,
+    ).run()

@@ -1,6 +1,6 @@
 #!/bin/sh
-# Checks that the built program finds what examples/simulate.py put into a log. With an argument,
-# it tries just that number of devices.
+# Checks that the built program finds what examples/simulate.py put into a log. With arguments,
+# it tries just the log that simulate.py makes of them.
 set -eu
 simulate="$(dirname "$0")/../examples/simulate.py"
 
@@ -43,7 +43,7 @@ check_outage() {
 }
 
 if [ $# -gt 0 ]; then
-  check_outage "$1"
+  check_outage "$@"
   exit
 fi
 
@@ -51,3 +51,7 @@ check_outage 2000
 check_outage 2000 --no-disconnects
 check_outage 30000
 check_outage 30000 --no-disconnects
+
+check_outage 2000 --late-disconnects
+expect_line '^Disconnect rows are ignored, since they came late for 1,322 devices\.$'
+expect_line '^  1,994  recovered$'
