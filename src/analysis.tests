@@ -2,7 +2,8 @@
 import csv
 import random
 import ./details
-import ./fixtures { attempt_row, log_of, row }
+import ./events { Event }
+import ./fixtures { at, attempt_row, log_of, row, several, story }
 import ./report
 
 type Word = disconnect | auto | user | refusal | catchup | heartbeat
@@ -85,4 +86,84 @@ test "names from the log can't send control codes to the terminal" {
   found = analyze(rows)
   expect found.crowds.size == 1 and not report.overview(found).contains("\u{1b}")
   expect details.device_paths(found, "\u{1b}d0") is some(text) and not text.contains("\u{1b}")
+}
+
+// A slow model of the rule in NOTES.md.
+fn plainly_shows_lateness(own: [Event]) -> Bool {
+  for position, event in own {
+    next = own[position..].first_where(later => later.kind is not :disconnect) else continue
+    if event.kind is :disconnect and next.kind is :heartbeat and next.at > event.at { return true }
+  }
+
+  false
+}
+
+// Up to six devices, whose rows are mostly disconnects and heartbeats, and often have the same
+// time.
+fn flapping_rows(seed: Int) -> List<Text> {
+  words = [
+    "disconnect", "disconnect", "heartbeat", "heartbeat", "auto", "user", "refusal", "catchup",
+  ]
+  var rng = random.new(seed), rows = List<Text>()
+  for _ in 0..=rng.below(80) {
+    rows.append(story("d{rng.below(6)}", "{rng.below(10)} {words[rng.below(words.size)]}"))
+  }
+
+  rows
+}
+
+fn report_sections(found: Analysis) -> Text {
+  report.overview(found).cut_text("\n\n").1 else panic("a blank line ends the heading")
+}
+
+test "disconnect rows are all believed, or all ignored with a notice, as a plain model says" (
+  seed: Int,
+) {
+  rows = flapping_rows(seed)
+  found = analyze(rows)
+  var expected = log_of(rows), notice = ""
+  late = expected.devices.count(device => plainly_shows_lateness(device.events))
+  if late >= 2 {
+    notice = "Disconnect rows are ignored, since they came late for {late} devices."
+    for edit device in expected.devices {
+      device.events = device.events.filter(event => event.kind is not :disconnect)
+    }
+  }
+
+  expect found.log == expected
+  overview = report.overview(found)
+  expect overview.starts_with("{rows.size} event") and overview.lines()[2] == notice
+}
+
+test "a log with late disconnect rows gives the findings of one that has none" (seed: Int) {
+  // These two show lateness, and their heartbeats begin and end both logs.
+  rows = several(2, "late", "0 heartbeat, 5 disconnect, 10 heartbeat") + flapping_rows(seed)
+  found = analyze(rows)
+  without = analyze(rows.filter(text => not text.contains(",disconnect,")))
+  expect report_sections(found) == report_sections(without)
+  expect episode_list(found) == episode_list(without)
+}
+
+type Second = Int where 1 <= it <= 20
+
+// A device that's cut off just after 0s, and stays connected once it's back.
+type Survivor { back_at: Second, logged_at: Second }
+
+test "after one fall, all who stay back recover, however late their losses are logged" (
+  survivors: List<Survivor>,
+) {
+  // The first two make sure that a crowd's worth show lateness.
+  all = List.filled(2, Survivor { back_at: 1, logged_at: 2 }) + survivors
+  var rows = List<Text>()
+  for index, survivor in all {
+    back = Int(survivor.back_at)
+    name = index.zero_pad(6)
+    rows.append(story(name, "0 heartbeat, {back} auto, {back} catchup, {back + 3} heartbeat"))
+    rows.append(story(name, "{survivor.logged_at} disconnect"))
+  }
+
+  found = analyze(rows)
+  expect found.journeys.map(journey => journey.recovered_at)
+    == all.map(survivor => some(at(1s * survivor.back_at + 2s)))
+  expect found.faults.size <= 1 and found.knockovers.is_empty()
 }
