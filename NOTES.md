@@ -14,9 +14,6 @@
 - **Does rule 7 cover a recovering device that gets back in, and is cut off again?** Here it
   doesn't: a device counts by how its episode began, as the owner asked. So without disconnect rows,
   its first retry after a second fall counts toward the blame, if it comes before that fall is seen.
-- **Should late disconnect rows be able to make a second mass disconnection?** They can, even with
-  under a crowd's worth of connections, if inferred losses fill out the window. The first one's
-  devices then count as recovering, so a server that fell once is said to have been knocked over.
 
 ## Rules that must always hold
 1. No device is called recovered until it has caught up and then stayed connected for the stated
@@ -30,6 +27,9 @@
    disconnection may have cut off, wherever the log begins. That goes by how their episodes began.
 8. Every device counted for a crowd under KNOCKED OVER AGAIN is one of the recovering devices in the
    line above it.
+9. Where a crowd's worth of devices show lateness, no disconnect row begins an episode, undoes a
+   recovery, sets a delay or counts toward a mass disconnection.
+10. Disconnect rows are never ignored without the user being told.
 
 ## Other rules
 Below, "a crowd's worth" is `--crowd` devices, and "a window" is `--window`.
@@ -37,7 +37,10 @@ Below, "a crowd's worth" is `--crowd` devices, and "a window" is `--window`.
 ### The log
 - Each row is an event, even if it repeats another. A row can be up to 1 MiB.
 - A device's events with the same time go in this order: disconnect, attempt (user, then auto),
-  refusal, catchup, heartbeat.
+  refusal, catchup, heartbeat. Lateness goes by that order too.
+- With `--device` or `--episodes`, the notice that disconnect rows are ignored comes before anything
+  else. If it can't be written, nothing is shown and the exit code is 3.
+- In the rules below, a disconnect row is one that isn't ignored.
 
 ### Episodes
 - An episode begins with a disconnection, an attempt or a refusal. Silence alone doesn't begin one.

@@ -71,6 +71,23 @@ are ignored. Sample it by device, so that a device's rows are all there.
 - `catchup` means that the device has finished fetching its missed messages.
 - `disconnect` means that an open connection closed. Without these rows, disconnections are inferred.
 
+### Late disconnect rows
+
+A server may log a dead connection only at its idle timeout, when the device is already back. A
+device *shows lateness* if, after one of its disconnect rows, its next row that isn't a disconnect is
+a heartbeat with a strictly later time. If at least `--crowd` devices do, every disconnect row is
+ignored, and the losses are inferred. The report's third line then says so, as it does for
+`simulate.py --late-disconnects`:
+
+    Disconnect rows are ignored, since they came late for 1,322 devices.
+
+With `--device` or `--episodes`, that goes to standard error, and the exit code is still 0. Ignored
+rows still count toward the log's events, devices, start and end, but `--device` doesn't list them.
+
+The rule has two limits:
+- Late rows that too few heartbeats expose are still believed, and can pass for a second fall.
+- Where rows are ignored, a device that never tries again has no episode for that loss.
+
 ## What's proved, and what's tested
 
 Proved, for any list of a device's events:

@@ -6,11 +6,13 @@ import ./episodes { Rules }
 import ./events { Log }
 import ./faults { Fault }
 import ./history { Journey }
+import ./lateness { Ignored }
 import ./rhythm { Rhythm }
 import ./waves { Wave }
 
 pub data Analysis {
-  log: Log,
+  log: Log,  // without any rows that were ignored
+  ignored: Ignored?,
   rules: Rules,
   together: Together,
   journeys: List<Journey>,
@@ -23,6 +25,7 @@ pub data Analysis {
 
 // `lead` is how long before a fault an attempt can be blamed for it.
 pub fn Analysis.new(take log: Log, rules: Rules, together: Together, lead: Duration) -> Analysis {
+  ignored = lateness.ignore_late_disconnects(edit log, together.crowd)
   journeys = history.rebuild(log, rules)
   rhythms = rhythm.infer(journeys, log.versions, together.crowd)
   found_faults = faults.find(journeys, log, together)
@@ -32,6 +35,7 @@ pub fn Analysis.new(take log: Log, rules: Rules, together: Together, lead: Durat
   knockovers = blame.find(journeys, found_faults, wave_bursts, found_crowds, lead, together)
   Analysis {
     log,
+    ignored,
     rules,
     together,
     journeys,

@@ -112,7 +112,7 @@ test "one fall is never a knock-over, wherever the log begins" (
   }
 }
 
-// NOTES.md asks the owner about this.
+// No heartbeat exposes this row as late, so it's believed. README.md gives that limit.
 test "a late disconnect row that passes for a second fault is blamed like any other" {
   found = analyze_small(
     story("up", "7 heartbeat")

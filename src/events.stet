@@ -18,7 +18,8 @@ pub data Event { at: Moment, kind: Kind }
 // A device's events are in order of time.
 pub data Device { name: Text, events: List<Event> }
 
-// The devices are in order of name. `start` and `end` are the times of the first and last events.
+// The devices are in order of name. `start` and `end` are the times of the first and last rows,
+// even if those are later ignored, which may also leave a device with no events.
 pub data Log { devices: List<Device>, versions: List<Text>, start: Moment, end: Moment }
 
 // Whether this event shows that the device had a working connection.

@@ -2,6 +2,7 @@
 import cli
 import io
 import system
+import unix { Stderr }
 import ./analysis { Analysis }
 import ./bursts { CrowdSize, Together, Window }
 import ./details
@@ -37,8 +38,15 @@ fn read_log(file: cli.FileOrDash?) -> Log {
 }
 
 type UnknownDevice {}
+type NoticeLost {}
 
 fn show(found: Analysis, options: Options) {
+  // The report has the notice in its heading. Nothing else is shown until the notice is written.
+  is_report = options.device is none and not options.episodes
+  if found.ignored is some(ignored) and not is_report {
+    if Stderr.write(ignored.notice()) is not :done { fail NoticeLost {} }
+  }
+
   io.with_stdout(add => {
     if options.device is some(name) {
       add(details.device_paths(found, name) else fail UnknownDevice {})
@@ -72,6 +80,7 @@ fn main() -> u8 {
   show(found, options) catch e {
     return match e {
       UnknownDevice(_) => report_error(1, "that device isn't in the log")
+      NoticeLost(_) => report_error(3, "couldn't say that disconnect rows are ignored")
       io.Error(reason) => report_error(3, "the output is incomplete: {reason}")
     }
   }

@@ -15,11 +15,12 @@ import ./wording {
 
 pub fn overview(found: Analysis) -> Text {
   log = found.log
-  events = log.devices.sum(device => device.events.size)
-  heading = "{counted(events, "event")} from {counted(log.devices.size, "device")}, "
+  events = log.devices.sum(device => device.events.size) + (found.ignored?.rows else 0)
+  var heading = "{counted(events, "event")} from {counted(log.devices.size, "device")}, "
     + "{log.start} to {log.end}\n"
     + "It takes {counted(found.together.crowd, "device")} within {found.together.window} "
     + "to make a mass disconnection, a wave or a crowd.\n"
+  if found.ignored is some(ignored) { heading.add(ignored.notice()) }
   [
     heading,
     knockover_section(found),

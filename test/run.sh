@@ -30,6 +30,20 @@ echo '2027-01-08T09:00:02Z,ann,ping,,' >> log.csv
 expect_exit 1 "$PROGRAM" log.csv
 expect_text err 'line 4'
 
+cat > late.csv <<END
+time,device,event,version,trigger
+2027-01-08T09:00:00Z,ann,disconnect,,
+2027-01-08T09:00:00Z,bob,disconnect,,
+2027-01-08T09:00:01Z,ann,heartbeat,,
+2027-01-08T09:00:01Z,bob,heartbeat,,
+END
+expect_exit 0 "$PROGRAM" late.csv --crowd 2 --episodes
+expect_text err 'Disconnect rows are ignored'
+
+# If the user can't be told that, there are no episodes either.
+expect_exit 3 sh -c '"$PROGRAM" late.csv --crowd 2 --episodes 2> /dev/full'
+[ ! -s out ]
+
 expect_exit 2 "$PROGRAM" missing
 expect_text err 'no such file or folder'
 
