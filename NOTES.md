@@ -1,19 +1,7 @@
 # Notes
 
 ## Open questions
-- **What does a log look like?** The spec gives no format. It's CSV here, and each attempt has to
-  say whether the app or a person started it, since timing alone can't tell.
-- **Who states "the stated time", and when does it start?** Here it's `--stable`, 60 seconds unless
-  it's given. It starts at the catch-up and not at the connection, which is the stricter reading.
-- **Are disconnections logged?** The spec's list of inputs leaves them out. They're used where the
-  log has them, and are otherwise inferred from the heartbeats and attempts.
-- **Is there more than one server?** A log is taken to be about one server, or one pool.
-- **What counts as knocking a server over?** Here it's a mass disconnection just after a wave of
-  recovering devices. A server that only refuses a wave hasn't been knocked over. The blame goes by
-  timing, so an unrelated fault just after a wave is put down to that wave.
-- **Does rule 7 cover a recovering device that gets back in, and is cut off again?** Here it
-  doesn't: a device counts by how its episode began, as the owner asked. So without disconnect rows,
-  its first retry after a second fall counts toward the blame, if it comes before that fall is seen.
+None.
 
 ## Rules that must always hold
 1. No device is called recovered until it has caught up and then stayed connected for the stated
@@ -35,6 +23,7 @@
 Below, "a crowd's worth" is `--crowd` devices, and "a window" is `--window`.
 
 ### The log
+- A log is about one server, or one pool.
 - Each row is an event, even if it repeats another. A row can be up to 1 MiB.
 - A device's events with the same time go in this order: disconnect, attempt (user, then auto),
   refusal, catchup, heartbeat. Lateness goes by that order too.
@@ -77,6 +66,8 @@ Below, "a crowd's worth" is `--crowd` devices, and "a window" is `--window`.
   lasts at least a window. With times in whole seconds, it may take in the next second's rows too.
 - Waves include the attempts that people prompted.
 - An inferred loss belongs to the first mass disconnection that was seen within its range of times.
+- Blame goes by timing, so an unrelated fault just after a wave is put down to that wave. A server
+  that only refuses a wave hasn't been knocked over.
 - A wave is blamed if, within `--lead` before the disconnection, it brought a crowd's worth of
   recovering devices. If several did, the one that brought most is blamed.
 - A crowd's number there counts those devices that made their attempt along with the crowd. It's
@@ -88,6 +79,9 @@ Below, "a crowd's worth" is `--crowd` devices, and "a window" is `--window`.
   have none, no unseen device counts.
 - For that, a connection has the unbroken run of heartbeats and catch-ups just before its loss,
   however far apart they are. Those of the device's earlier connections don't count.
+- A device counts by how its episode began, even if it got back in and was cut off again. So where
+  losses are inferred, its first retry after a second fall counts toward the blame, if it comes
+  before that fall is seen.
 
 ### Crowds
 - A crowd is in one wave, and then makes at least two more automatic attempts together, over at
