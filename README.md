@@ -90,7 +90,7 @@ The rule has two limits:
 
 ## What's proved, and what's tested
 
-Proved, for any list of a device's events:
+Proved, for any list of a device's events, once any ignored disconnect rows are taken out:
 - An episode is only marked as recovered if it has a catch-up, and a sign of life at least the
   stated time later, with no attempt, refusal, disconnection or long silence between them. That no
   recovery is missed is only tested, against a plain search.
@@ -107,6 +107,13 @@ such waves, are only tested, against a plain model and on logs of one fall that 
 It's proved that a crowd's number under KNOCKED OVER AGAIN is at least `--crowd`, and never more
 than the wave's number of recovering devices. That it counts the right ones is only tested, against
 the same model.
+
+It's proved that disconnect rows are ignored exactly when at least `--crowd` devices show lateness,
+and that the log is otherwise left as it is. Where they're ignored, none is left in the log, and
+every lost connection is an inferred one. That the other rows are kept, and that the findings are
+those of a log with no disconnect rows, is only tested, on drawn logs. It's proved that `--device`
+and `--episodes` then show no episode until a write to standard error has succeeded. What that
+notice says, and the report's third line, are only tested.
 
 Everything else is only tested: reading and sorting the log, that the order of its rows makes no
 difference, the statistics that find disconnections, waves, crowds and rhythms, and the wording.

@@ -25,6 +25,27 @@ pub data Analysis {
 
 // `lead` is how long before a fault an attempt can be blamed for it.
 pub fn Analysis.new(take log: Log, rules: Rules, together: Together, lead: Duration) -> Analysis {
+  // Rows are ignored just where a crowd's worth of devices show lateness.
+  spec late = (old log).devices.count(device => lateness.has_late_row(device.events))
+  claim if result.ignored is some(told) {
+    told.late_devices == late and late >= together.crowd
+  } else {
+    late < together.crowd and result.log == old log
+  }
+
+  // No disconnect row is then left, and every lost connection is an inferred one.
+  claim if result.ignored is not none {
+    every device in result.log.devices {
+      every event in device.events { event.kind is not :disconnect }
+    }
+  }
+
+  claim if result.ignored is not none {
+    every journey in result.journeys {
+      every drop in journey.drops { not drop.is_logged }
+    }
+  }
+
   ignored = lateness.ignore_late_disconnects(edit log, together.crowd)
   journeys = history.rebuild(log, rules)
   rhythms = rhythm.infer(journeys, log.versions, together.crowd)

@@ -11,6 +11,20 @@ pub fn Ignored.notice(self) -> Text {
   "Disconnect rows are ignored, since they came late for {counted(@late_devices, "device")}.\n"
 }
 
+// Whether a heartbeat comes strictly later than a disconnect, with only disconnects between them.
+pub spec fn has_late_row(events: [Event]) -> Bool {
+  any next in 0..events.size {
+    any row in 0..next { is_exposed(events, row, next) }
+  }
+}
+
+spec fn is_exposed(events: [Event], row: Int, next: Int) -> Bool {
+  0 <= row < next < events.size
+    and events[next].kind is :heartbeat
+    and events[row].at < events[next].at
+    and every i in row..next { events[i].kind is :disconnect }
+}
+
 // Takes out every disconnect row if a crowd's worth of devices show lateness. The log keeps its
 // devices, its start and its end.
 pub fn ignore_late_disconnects(edit log: Log, crowd: Int) -> Ignored? {
@@ -22,13 +36,24 @@ pub fn ignore_late_disconnects(edit log: Log, crowd: Int) -> Ignored? {
   Ignored { rows, late_devices }
 }
 
-// Whether a heartbeat comes strictly later than a disconnect, with only disconnects between them.
 fn shows_lateness(events: [Event]) -> Bool {
-  var first_disconnect = 0  // The events from here up to `position` are all disconnects.
+  claim result == has_late_row(events)
+
+  var first = 0  // The events in `first..position` are the disconnects just before this one.
   for position, event in events {
+    invariant 0 <= first <= position
+    invariant every i in first..position { events[i].kind is :disconnect }
+    invariant first == 0 or events[first - 1].kind is not :disconnect
+    invariant every next in 0..position {
+      every row in 0..next { not is_exposed(events, row, next) }
+    }
+
     if event.kind is :disconnect { continue }
-    if event.kind is :heartbeat and events[first_disconnect].at < event.at { return true }
-    first_disconnect = position + 1
+    if event.kind is :heartbeat and events[first..position].any(row => row.at < event.at) {
+      return true
+    }
+
+    first = position + 1
   }
 
   false

@@ -41,7 +41,11 @@ type UnknownDevice {}
 type NoticeLost {}
 
 fn show(found: Analysis, options: Options) {
-  // The report has the notice in its heading. Nothing else is shown until the notice is written.
+  // Where rows are ignored, no episode is shown until the notice is on standard error.
+  claim before details.device_paths(_, _) { found.ignored is none or Stderr.write returned :done }
+  claim before details.write_episodes(_, _) { found.ignored is none or Stderr.write returned :done }
+
+  // The report has the notice in its heading.
   is_report = options.device is none and not options.episodes
   if found.ignored is some(ignored) and not is_report {
     if Stderr.write(ignored.notice()) is not :done { fail NoticeLost {} }
