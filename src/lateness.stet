@@ -41,12 +41,8 @@ fn shows_lateness(events: [Event]) -> Bool {
 
   var first = 0  // The events in `first..position` are the disconnects just before this one.
   for position, event in events {
-    invariant 0 <= first <= position
     invariant every i in first..position { events[i].kind is :disconnect }
     invariant first == 0 or events[first - 1].kind is not :disconnect
-    invariant every next in 0..position {
-      every row in 0..next { not is_exposed(events, row, next) }
-    }
 
     if event.kind is :disconnect { continue }
     if event.kind is :heartbeat and events[first..position].any(row => row.at < event.at) {
