@@ -2,7 +2,7 @@
 import csv
 import random
 import ./details
-import ./events { Event }
+import ./events { Device, Event }
 import ./fixtures { at, attempt_row, log_of, row, several, story }
 import ./report
 
@@ -126,7 +126,7 @@ test "disconnect rows are all believed, or all ignored with a notice, as a plain
   if late >= 2 {
     notice = "Disconnect rows are ignored, since they came late for {late} devices."
     for edit device in expected.devices {
-      device.events = device.events.filter(event => event.kind is not :disconnect)
+      device = Device(device.name, device.events.filter(event => event.kind is not :disconnect))
     }
   }
 

@@ -15,11 +15,41 @@ pub type Kind =
 
 pub data Event { at: Moment, kind: Kind }
 
-// A device's events are in order of time.
-pub data Device { name: Text, events: List<Event> }
+// Events that have the same time go as they follow each other in a reconnection. The order of the
+// rows can't decide, since a log may have been merged from several sources.
+fn Event.order(self) -> (Moment, Int, Version) {
+  match @kind {
+    :disconnect => (@at, 0, 0)
+    :attempt(:user, version) => (@at, 1, version)
+    :attempt(:auto, version) => (@at, 2, version)
+    :refusal => (@at, 3, 0)
+    :catchup => (@at, 4, 0)
+    :heartbeat => (@at, 5, 0)
+  }
+}
 
-// The devices are in order of name. `start` and `end` are the times of the first and last rows,
-// even if those are later ignored, which may also leave a device with no events.
+pub spec fn is_in_time_order(events: [Event]) -> Bool {
+  every later in 0..events.size {
+    every earlier in 0..later { events[earlier].at <= events[later].at }
+  }
+}
+
+pub type Device { pub readonly name: Text, pub readonly events: List<Event> }
+  claim is_in_time_order(@events)
+
+pub fn Device.new(take name: Text, take events: List<Event>) -> Device {
+  claim result.name == old name and is_permutation(result.events, old events)
+
+  events.sort_by(event => event.order())
+  Device { name, events }
+}
+
+pub fn Device.remove_disconnects(edit self) {
+  @events.retain(event => event.kind is not :disconnect)
+}
+
+// The devices and the versions are in order of name. `start` and `end` are the times of the first
+// and last rows, even if those are later ignored, which may also leave a device with no events.
 pub data Log { devices: List<Device>, versions: List<Text>, start: Moment, end: Moment }
 
 // Whether this event shows that the device had a working connection.

@@ -32,7 +32,7 @@ pub fn ignore_late_disconnects(edit log: Log, crowd: Int) -> Ignored? {
   if late_devices < crowd { return none }
 
   rows = log.devices.sum(device => device.events.count(event => event.kind is :disconnect))
-  for edit device in log.devices { device.events.retain(event => event.kind is not :disconnect) }
+  for edit device in log.devices { device.remove_disconnects() }
   Ignored { rows, late_devices }
 }
 

@@ -28,12 +28,19 @@ pub fn Reader.add_line(edit self, line: [u8]) {
 // Returns the log that the lines made up.
 pub fn Reader.finish(take self) -> Log {
   if @rows.end() is :invalid(kind) { fail @invalid_csv(kind) }
-  versions = @versions.keys()
+
+  // The versions are numbered again, so that the order of the rows leaves no trace.
+  as_seen = @versions.keys()
+  versions = as_seen.sorted()
+  numbers = as_seen.map(name => versions.partition_point(other => other < name))
   var devices = List<Device>()
   for name, events in take @events_by_device {
-    var device = Device { name, events }
-    device.events.sort_by(event => (event.at, tie_order(event.kind, versions)))
-    devices.push(device)
+    var own = events
+    for edit event in own {
+      if event.kind is :attempt(trigger, seen) { event.kind = :attempt(trigger, numbers[seen]) }
+    }
+
+    devices.push(Device(name, own))
   }
 
   devices.sort_by(device => device.name[..])
@@ -41,19 +48,6 @@ pub fn Reader.finish(take self) -> Log {
   end = devices.map(device => device.events[device.events.size - 1].at).max()
     else fail Problem.no_events
   Log { devices, versions, start, end }
-}
-
-// Orders a device's events that have the same time, as they follow each other in a reconnection.
-// The order of the rows can't decide, since a log may have been merged from several sources.
-fn tie_order(kind: Kind, versions: [Text]) -> (Int, Str) {
-  match kind {
-    :disconnect => (0, "")
-    :attempt(:user, version) => (1, versions[version][..])
-    :attempt(:auto, version) => (2, versions[version][..])
-    :refusal => (3, "")
-    :catchup => (4, "")
-    :heartbeat => (5, "")
-  }
 }
 
 fn Reader.read_header(edit self) {

@@ -21,12 +21,18 @@ test "events with the same time follow the order of a reconnection" {
   expect log.devices[0].events.map(event => event.kind) == expected
 }
 
+test "versions are numbered in order of name, which also orders attempts that have the same time" {
+  log = log_of(story("a", "1 auto", "c") + story("a", "1 auto", "a") + story("a", "0 auto", "b"))
+  expected: List<Kind> = [:attempt(:auto, 1), :attempt(:auto, 0), :attempt(:auto, 2)]
+  expect log.versions == ["a", "b", "c"]
+  expect log.devices[0].events.map(event => event.kind) == expected
+}
+
 test "columns are found by name, and times may have an offset" {
   log = read_text(
     "trigger,region,event,device,version,time\n\nauto,eu,attempt,\"a,b\",2,2027-01-08T10:00:01+01:00"
   )
-  expect log.devices
-    == [Device { name: "a,b", events: [Event { at: at(1s), kind: :attempt(:auto, 0) }] }]
+  expect log.devices == [Device("a,b", [Event { at: at(1s), kind: :attempt(:auto, 0) }])]
 }
 
 test "a row that can't be read stops the run, and its line is named" {
