@@ -33,6 +33,13 @@ pub fn Analysis.new(take log: Log, rules: Rules, together: Together, lead: Durat
     late < together.crowd and result.log == old log
   }
 
+  // Only the disconnect rows are taken out, and they're all counted.
+  claim if result.ignored is some(told) {
+    lateness.is_without_disconnects(result.log, old log)
+      and told.rows
+        == (old log).devices.sum(device => device.events.count(event => event.kind is :disconnect))
+  }
+
   // No disconnect row is then left, and every lost connection is an inferred one.
   claim if result.ignored is not none {
     every device in result.log.devices {

@@ -45,6 +45,9 @@ pub fn Device.new(take name: Text, take events: List<Event>) -> Device {
 }
 
 pub fn Device.remove_disconnects(edit self) {
+  claim @name == old @name
+  claim @events == (old @events).filter(event => event.kind is not :disconnect)
+
   @events.retain(event => event.kind is not :disconnect)
 }
 

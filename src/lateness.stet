@@ -25,9 +25,23 @@ spec fn is_exposed(events: [Event], row: Int, next: Int) -> Bool {
     and every i in row..next { events[i].kind is :disconnect }
 }
 
+// Whether `kept` is `whole` with every disconnect row taken out, and no other change.
+pub spec fn is_without_disconnects(kept: Log, whole: Log) -> Bool {
+  kept.versions == whole.versions
+    and kept.start == whole.start
+    and kept.end == whole.end
+    and kept.devices.size == whole.devices.size
+    and every i, device in whole.devices {
+      kept.devices[i].name == device.name
+        and kept.devices[i].events == device.events.filter(event => event.kind is not :disconnect)
+    }
+}
+
 // Takes out every disconnect row if a crowd's worth of devices show lateness. The log keeps its
 // devices, its start and its end.
 pub fn ignore_late_disconnects(edit log: Log, crowd: Int) -> Ignored? {
+  claim if result is none { log == old log } else { is_without_disconnects(log, old log) }
+
   late_devices = log.devices.count(device => shows_lateness(device.events))
   if late_devices < crowd { return none }
 
