@@ -1,6 +1,6 @@
 // Splits a device's events into recovery episodes. An episode begins with the first sign of
 // trouble, and ends only when the device has recovered.
-import ./events { Event }
+import ./events { Event, is_in_time_order }
 
 pub data Rules {
   stable: Duration,   // how long a device has to stay connected after it catches up
@@ -28,10 +28,26 @@ spec fn stays_connected(events: [Event], from: Int, to: Int, rules: Rules) -> Bo
   }
 }
 
+// Whether this is the first recovery that the events show after the position `first`. None stands
+// for there being no recovery at all.
+pub spec fn is_first_recovery(found: Recovery?, events: [Event], first: Int, rules: Rules) -> Bool {
+  every confirmation in first + 1..events.size {
+    every catchup in first + 1..confirmation + 1 {
+      if shows_recovery(events, catchup, confirmation, rules) {
+        found is some(recovery)
+          and recovery.catchup <= catchup
+          and recovery.confirmation <= confirmation
+      }
+    }
+  }
+}
+
 pub fn split(events: [Event], rules: Rules) -> List<Episode> {
-  // Every attempt is in an episode, and no two episodes overlap.
+  proved require is_in_time_order(events)
+
+  // Every attempt, refusal and disconnection is in an episode, and no two episodes overlap.
   claim every i, event in events {
-    if event.kind is :attempt(_, _) {
+    if event.kind is not :heartbeat | :catchup {
       any episode in result { episode.first <= i < episode.end }
     }
   }
@@ -40,7 +56,10 @@ pub fn split(events: [Event], rules: Rules) -> List<Episode> {
     every earlier in 0..later { result[earlier].end <= result[later].first }
   }
 
-  claim every episode in result { episode.first < episode.end <= events.size }
+  claim every episode in result {
+    episode.first < episode.end <= events.size
+      and events[episode.first].kind is not :heartbeat | :catchup
+  }
 
   // An episode is marked as recovered only if its own events show that. One that isn't runs to the
   // end of the log.
@@ -52,6 +71,11 @@ pub fn split(events: [Event], rules: Rules) -> List<Episode> {
     } else {
       episode.end == events.size
     }
+  }
+
+  // No recovery is missed, or put later than it was.
+  claim every episode in result {
+    is_first_recovery(episode.recovery, events, episode.first, rules)
   }
 
   var episodes = List<Episode>(), next = 0
@@ -72,9 +96,13 @@ pub fn split(events: [Event], rules: Rules) -> List<Episode> {
 
 // Returns the first recovery after the position `first`.
 fn first_recovery(events: [Event], first: Size, rules: Rules) -> Recovery? {
+  proved require is_in_time_order(events)
+
   claim if result is some(found) {
     found.catchup > first and shows_recovery(events, found.catchup, found.confirmation, rules)
   }
+
+  claim is_first_recovery(result, events, first, rules)
 
   var caught_up: Size? = none
   for i in first + 1..events.size {
@@ -82,6 +110,18 @@ fn first_recovery(events: [Event], first: Size, rules: Rules) -> Recovery? {
       first < catchup < i
         and events[catchup].kind is :catchup
         and stays_connected(events, catchup, i - 1, rules)
+    }
+
+    invariant every catchup in first + 1..i {
+      if events[catchup].kind is :catchup and stays_connected(events, catchup, i - 1, rules) {
+        caught_up is some(earliest) and earliest <= catchup
+      }
+    }
+
+    invariant every confirmation in first + 1..i {
+      every catchup in first + 1..confirmation + 1 {
+        not shows_recovery(events, catchup, confirmation, rules)
+      }
     }
 
     event = events[i]
