@@ -10,17 +10,18 @@ import ./lateness { Ignored }
 import ./rhythm { Rhythm }
 import ./waves { Wave }
 
-pub data Analysis {
-  log: Log,  // without any rows that were ignored
-  ignored: Ignored?,
-  rules: Rules,
-  together: Together,
-  journeys: List<Journey>,
-  rhythms: List<Rhythm>,
-  faults: List<Fault>,
-  waves: List<Wave>,
-  crowds: List<Crowd>,
-  knockovers: List<Knockover>,
+// No other module can change the findings, so what `new` claims still holds when they're shown.
+pub type Analysis {
+  pub readonly log: Log,  // without any rows that were ignored
+  pub readonly ignored: Ignored?,
+  pub readonly rules: Rules,
+  pub readonly together: Together,
+  pub readonly journeys: List<Journey>,
+  pub readonly rhythms: List<Rhythm>,
+  pub readonly faults: List<Fault>,
+  pub readonly waves: List<Wave>,
+  pub readonly crowds: List<Crowd>,
+  pub readonly knockovers: List<Knockover>,
 }
 
 // `lead` is how long before a fault an attempt can be blamed for it.
@@ -50,6 +51,17 @@ pub fn Analysis.new(take log: Log, rules: Rules, together: Together, lead: Durat
   claim if result.ignored is not none {
     every journey in result.journeys {
       every drop in journey.drops { not drop.is_logged }
+    }
+  }
+
+  claim history.are_recoveries_right(result.journeys, result.log, rules)
+
+  // Going by the clock alone, a device had no trouble in the stated time before it recovered.
+  claim every journey in result.journeys {
+    if journey.recovered_at is some(recovered) {
+      every event in result.log.devices[journey.device].events {
+        if 0s < recovered - event.at < rules.stable { event.kind is :heartbeat | :catchup }
+      }
     }
   }
 

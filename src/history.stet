@@ -54,18 +54,29 @@ pub fn Journey.time_to_recover(self) -> Duration? { (try @recovered_at) - @began
 spec fn is_recovery_earned(journey: Journey, events: [Event], rules: Rules) -> Bool {
   if journey.episode.recovery is some(recovery) {
     episodes.shows_recovery(events, recovery.catchup, recovery.confirmation, rules)
+      and journey.episode.first < recovery.catchup
+      and journey.state is :recovered
       and journey.recovered_at == events[recovery.catchup].at + rules.stable
   } else {
     journey.state is not :recovered and journey.recovered_at is none
   }
 }
 
+// Each journey is called recovered exactly if its device's events show that, and as soon as they
+// do.
+pub spec fn are_recoveries_right(journeys: [Journey], log: Log, rules: Rules) -> Bool {
+  every journey in journeys {
+    log.devices.get(journey.device) is some(device)
+      and is_recovery_earned(journey, device.events, rules)
+      and episodes.is_first_recovery(
+        journey.episode.recovery, device.events, journey.episode.first, rules,
+      )
+  }
+}
+
 // Returns the journeys in order of device, and each device's in order of time.
 pub fn rebuild(log: Log, rules: Rules) -> List<Journey> {
-  claim every journey in result {
-    journey.device < log.devices.size
-      and is_recovery_earned(journey, log.devices[journey.device].events, rules)
-  }
+  claim are_recoveries_right(result, log, rules)
 
   var journeys = List<Journey>()
   for device, each_device in log.devices {
