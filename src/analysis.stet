@@ -65,6 +65,10 @@ pub fn Analysis.new(take log: Log, rules: Rules, together: Together, lead: Durat
     }
   }
 
+  // Every attempt in the log is listed in exactly one journey.
+  claim history.are_attempts_listed(result.journeys, result.log)
+  claim history.has_each_attempt_once(result.journeys, result.log)
+
   ignored = lateness.ignore_late_disconnects(edit log, together.crowd)
   journeys = history.rebuild(log, rules)
   rhythms = rhythm.infer(journeys, log.versions, together.crowd)

@@ -23,6 +23,13 @@ pub data Attempt {
 // How many automatic retries the app has made since it was last connected, as far as we can tell.
 type Streak = fresh | counting(retries: Int, version: Version, is_sure: Bool) | unknown
 
+// Whether the attempt is the event at its position.
+pub spec fn Attempt.is_row_of(self, events: [Event]) -> Bool {
+  events.get(@position) is some(event)
+    and event.at == @at
+    and event.kind == :attempt(@trigger, @version)
+}
+
 spec fn is_untouched(events: [Event], from: Int, to: Int) -> Bool {
   0 <= from and to <= events.size and every opened in from..to {
     if events[opened].kind is :attempt(:user, _) {
@@ -37,6 +44,8 @@ pub fn in_episode(events: [Event], episode: Episode) -> List<Attempt> {
   // Each of the episode's attempts is listed once, in order.
   claim result.map(attempt => Int(attempt.position))
     == range_list(episode.first, episode.end).filter(i => events[i].kind is :attempt(_, _))
+
+  claim every attempt in result { attempt.is_row_of(events) }
 
   // An attempt that someone prompted is never a Retry. Nor is any that follows it before the device
   // connects, since opening the app may have reset its timer.

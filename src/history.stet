@@ -1,4 +1,6 @@
 // Rebuilds every device's paths back to a usable connection.
+part proofs/history
+
 import ./attempts { Attempt }
 import ./episodes { Episode, Rules }
 import ./events { Event, Log }
@@ -50,6 +52,10 @@ pub fn Journey.drop_before(self, attempt: Attempt) -> Drop? {
 
 pub fn Journey.time_to_recover(self) -> Duration? { (try @recovered_at) - @began }
 
+spec fn Journey.has_attempt(self, device: Int, position: Int) -> Bool {
+  @device == device and any attempt in @attempts { attempt.position == position }
+}
+
 // A journey is only called recovered, or given a time of recovery, if the device's events show it.
 spec fn is_recovery_earned(journey: Journey, events: [Event], rules: Rules) -> Bool {
   if journey.episode.recovery is some(recovery) {
@@ -74,32 +80,129 @@ pub spec fn are_recoveries_right(journeys: [Journey], log: Log, rules: Rules) ->
   }
 }
 
-// Returns the journeys in order of device, and each device's in order of time.
+// The journeys are in order of device, and a device's don't overlap. So none is listed twice.
+pub spec fn are_in_order(journeys: [Journey]) -> Bool {
+  every later in 0..journeys.size {
+    every earlier in 0..later {
+      (journeys[earlier].device, journeys[earlier].episode.end)
+        <= (journeys[later].device, journeys[later].episode.first)
+    }
+  }
+}
+
+// A journey lists each of the attempts in its episode once, as the log has it.
+spec fn lists_its_attempts(journey: Journey, events: [Event]) -> Bool {
+  journey.episode.first < journey.episode.end <= events.size
+    and journey.attempts.map(attempt => Int(attempt.position))
+      == range_list(journey.episode.first, journey.episode.end)
+        .filter(i => events[i].kind is :attempt(_, _))
+    and every attempt in journey.attempts { attempt.is_row_of(events) }
+}
+
+pub spec fn are_attempts_listed(journeys: [Journey], log: Log) -> Bool {
+  every journey in journeys {
+    log.devices.get(journey.device) is some(device) and lists_its_attempts(journey, device.events)
+  }
+}
+
+pub spec fn has_each_attempt_once(journeys: [Journey], log: Log) -> Bool {
+  every index, device in log.devices {
+    every position, event in device.events {
+      if event.kind is :attempt(_, _) {
+        journeys.count(journey => journey.has_attempt(index, position)) == 1
+      }
+    }
+  }
+}
+
+// Whether every attempt, refusal and disconnection of this device is in one of the journeys.
+spec fn cover_trouble(journeys: [Journey], device: Int, events: [Event]) -> Bool {
+  every position, event in events {
+    if event.kind is not :heartbeat | :catchup {
+      any journey in journeys {
+        journey.device == device and journey.episode.first <= position < journey.episode.end
+      }
+    }
+  }
+}
+
+spec fn are_logged_drops_rows(journey: Journey, events: [Event]) -> Bool {
+  every drop in journey.drops {
+    not drop.is_logged or events.get(drop.position)?.kind is some(:disconnect)
+  }
+}
+
 pub fn rebuild(log: Log, rules: Rules) -> List<Journey> {
   claim are_recoveries_right(result, log, rules)
+  claim are_in_order(result) and are_attempts_listed(result, log)
+  claim has_each_attempt_once(result, log)
+
+  // A loss is only called logged if a disconnect row shows it.
+  claim every journey in result {
+    are_logged_drops_rows(journey, log.devices[journey.device].events)
+  }
 
   var journeys = List<Journey>()
   for device, each_device in log.devices {
+    invariant every journey in journeys { journey.device < device }
+    invariant every done in 0..device { cover_trouble(journeys, done, log.devices[done].events) }
+
     events = each_device.events
-    for episode in episodes.split(events, rules) {
-      var drops = List<Drop>()
-      for position in episode.first..episode.end {
-        if drop_shown_by(events, position, rules) is some(drop) { drops.push(drop) }
+    own = episodes.split(events, rules)
+    spec before = journeys
+    for index, episode in own {
+      invariant journeys.size == before.size + index and journeys[..before.size] == before
+      invariant every i in before.size..journeys.size {
+        journeys[i].device == device and journeys[i].episode == own[i - before.size]
       }
 
-      journeys.push(Journey {
-        device,
-        episode,
-        began: drop_shown_by(events, episode.first, rules)?.latest else events[episode.first].at,
-        attempts: attempts.in_episode(events, episode),
-        drops,
-        state: final_state(events, episode, log.end, rules),
-        recovered_at: episode.recovery.map(recovery => events[recovery.catchup].at + rules.stable),
-      })
+      invariant every i in 0..index { journeys[before.size + i].episode == own[i] }
+      invariant are_attempts_listed(journeys, log)
+      invariant are_recoveries_right(journeys, log, rules)
+
+      journeys.push(follow(device, events, episode, log.end, rules))
     }
   }
 
+  prove every index, device in log.devices {
+    every position, event in device.events {
+      if event.kind is :attempt(_, _) {
+        journeys.count(journey => journey.has_attempt(index, position)) == 1
+      }
+    }
+  } by {
+    attempt_is_in_one(journeys, log, index, position)
+  }
+
   journeys
+}
+
+fn follow(
+  device: Size,
+  events: [Event],
+  episode: Episode,
+  log_end: Moment,
+  rules: Rules,
+) -> Journey {
+  require episode.first < episode.end <= events.size
+
+  claim result.device == device and result.episode == episode
+  claim lists_its_attempts(result, events) and are_logged_drops_rows(result, events)
+
+  var drops = List<Drop>()
+  for position in episode.first..episode.end {
+    if drop_shown_by(events, position, rules) is some(drop) { drops.push(drop) }
+  }
+
+  Journey {
+    device,
+    episode,
+    began: drop_shown_by(events, episode.first, rules)?.latest else events[episode.first].at,
+    attempts: attempts.in_episode(events, episode),
+    drops,
+    state: final_state(events, episode, log_end, rules),
+    recovered_at: episode.recovery.map(recovery => events[recovery.catchup].at + rules.stable),
+  }
 }
 
 fn drop_shown_by(events: [Event], position: Size, rules: Rules) -> Drop? {
