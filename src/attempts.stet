@@ -11,14 +11,15 @@ pub type Outcome = connected | refused | unanswered
 // adds to the delay, or got in for a moment, which restarts the app's count.
 pub data Retry { number: Int, delay: Duration?, is_sure: Bool }
 
-pub data Attempt {
-  position: Size,  // in the device's events
-  at: Moment,
-  trigger: Trigger,
-  version: Version,
-  outcome: Outcome,
-  retry: Retry?,
+pub type Attempt {
+  pub readonly position: Size,  // in the device's events
+  pub readonly at: Moment,
+  pub readonly trigger: Trigger,
+  pub readonly version: Version,
+  pub readonly outcome: Outcome,
+  pub readonly retry: Retry?,
 }
+  claim @retry is none or @trigger is :auto
 
 // How many automatic retries the app has made since it was last connected, as far as we can tell.
 type Streak = fresh | counting(retries: Int, version: Version, is_sure: Bool) | unknown
@@ -30,7 +31,8 @@ pub spec fn Attempt.is_row_of(self, events: [Event]) -> Bool {
     and event.kind == :attempt(@trigger, @version)
 }
 
-spec fn is_untouched(events: [Event], from: Int, to: Int) -> Bool {
+// Whether the device connected again after each time that someone opened the app in `from..to`.
+pub spec fn is_untouched(events: [Event], from: Int, to: Int) -> Bool {
   0 <= from and to <= events.size and every opened in from..to {
     if events[opened].kind is :attempt(:user, _) {
       any later in opened + 1..to { events[later].kind is :heartbeat | :catchup | :disconnect }
@@ -54,6 +56,14 @@ pub fn in_episode(events: [Event], episode: Episode) -> List<Attempt> {
       attempt.position < events.size
         and events[attempt.position].kind is :attempt(:auto, _)
         and is_untouched(events, episode.first, attempt.position)
+    }
+  }
+
+  // A delay runs from the event just before, so it can't reach back to an attempt that was
+  // prompted.
+  claim every attempt in result {
+    if attempt.retry?.delay is some(delay) {
+      events.get(attempt.position - 1) is some(previous) and delay == attempt.at - previous.at
     }
   }
 

@@ -61,6 +61,11 @@ pub fn split(events: [Event], rules: Rules) -> List<Episode> {
       and events[episode.first].kind is not :heartbeat | :catchup
   }
 
+  // An episode begins with the device's first event, or just after a sign of life.
+  claim every episode in result {
+    episode.first == 0 or events[episode.first - 1].kind is :heartbeat | :catchup
+  }
+
   // An episode is marked as recovered only if its own events show that. One that isn't runs to the
   // end of the log.
   claim every episode in result {

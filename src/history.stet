@@ -126,6 +126,14 @@ spec fn cover_trouble(journeys: [Journey], device: Int, events: [Event]) -> Bool
   }
 }
 
+// No attempt is a Retry if someone has opened the app since the device was last connected, even in
+// an earlier episode.
+pub spec fn are_retries_unprompted(journey: Journey, events: [Event]) -> Bool {
+  every attempt in journey.attempts {
+    attempt.retry is none or attempts.is_untouched(events, 0, attempt.position + 1)
+  }
+}
+
 spec fn are_logged_drops_rows(journey: Journey, events: [Event]) -> Bool {
   every drop in journey.drops {
     not drop.is_logged or events.get(drop.position)?.kind is some(:disconnect)
@@ -136,6 +144,10 @@ pub fn rebuild(log: Log, rules: Rules) -> List<Journey> {
   claim are_recoveries_right(result, log, rules)
   claim are_in_order(result) and are_attempts_listed(result, log)
   claim has_each_attempt_once(result, log)
+
+  claim every journey in result {
+    are_retries_unprompted(journey, log.devices[journey.device].events)
+  }
 
   // A loss is only called logged if a disconnect row shows it.
   claim every journey in result {
@@ -185,9 +197,11 @@ fn follow(
   rules: Rules,
 ) -> Journey {
   require episode.first < episode.end <= events.size
+  proved require episode.first == 0 or events[episode.first - 1].kind is :heartbeat | :catchup
 
   claim result.device == device and result.episode == episode
   claim lists_its_attempts(result, events) and are_logged_drops_rows(result, events)
+  claim are_retries_unprompted(result, events)
 
   var drops = List<Drop>()
   for position in episode.first..episode.end {

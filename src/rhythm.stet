@@ -1,4 +1,5 @@
 // Measures each version's delay before each automatic retry, and whether its devices spread out.
+import ./attempts { Attempt }
 import ./bursts { CrowdSize }
 import ./history { Journey }
 import ./stats { percentile }
@@ -21,11 +22,78 @@ const enough_devices = 5
 type Sample { number: Int, device: Size, delay: Duration, is_sure: Bool }
 type Tally { attempts: Int = 0, prompted: Int = 0, samples: List<Sample> = [] }
 
+// The delays of a version's automatic retries. No attempt that someone prompted is among them.
+spec fn automatic_samples(journeys: [Journey], version: Int) -> [Sample] {
+  journeys.flat_map(journey => samples_of(journey.attempts, journey.device, version))
+}
+
+spec fn samples_of(attempts: [Attempt], device: Size, version: Int) -> [Sample] {
+  attempts.flat_map(attempt => {
+    if attempt.trigger is :auto
+        and attempt.version == version
+        and attempt.retry is some(retry)
+        and retry.delay is some(delay) {
+      [Sample { number: retry.number, device, delay, is_sure: retry.is_sure }]
+    } else {
+      []
+    }
+  })
+}
+
+// Whether a rhythm's steps, and its verdict on spreading out, come from the automatic retries of
+// its version alone.
+pub spec fn Rhythm.is_automatic(
+  self,
+  journeys: [Journey],
+  versions: [Text],
+  crowd: CrowdSize,
+) -> Bool {
+  any version, name in versions {
+    name == @version and any samples: List<Sample> {
+      samples == automatic_samples(journeys, version) and steps_from(samples, crowd) == @steps
+    }
+  } and judge_spread(@steps) == @spread
+}
+
 // Returns each version's rhythm, in order of name.
 pub fn infer(journeys: [Journey], versions: [Text], crowd: CrowdSize) -> List<Rhythm> {
+  claim result.size == versions.size
+  claim every rhythm in result { rhythm.is_automatic(journeys, versions, crowd) }
+
+  var rhythms = List<Rhythm>()
+  for version, tally in take tally_versions(journeys, versions) {
+    steps = steps_from(take tally.samples, crowd)
+    rhythms.push(Rhythm {
+      version: versions[version],
+      attempts: tally.attempts,
+      prompted: tally.prompted,
+      spread: judge_spread(steps),
+      steps,
+    })
+  }
+
+  rhythms.sorted_by(rhythm => rhythm.version[..])
+}
+
+fn tally_versions(journeys: [Journey], versions: [Text]) -> List<Tally> {
+  claim result.size == versions.size
+  claim every version, tally in result { tally.samples == automatic_samples(journeys, version) }
+
   var tallies = versions.map(_ => Tally {})
-  for journey in journeys {
-    for attempt in journey.attempts {
+  for done, journey in journeys {
+    invariant tallies.size == versions.size
+    invariant every version, tally in tallies {
+      tally.samples == automatic_samples(journeys[..done], version)
+    }
+
+    for seen, attempt in journey.attempts {
+      invariant tallies.size == versions.size
+      invariant every version, tally in tallies {
+        tally.samples
+          == automatic_samples(journeys[..done], version)
+            + samples_of(journey.attempts[..seen], journey.device, version)
+      }
+
       edit tally = tallies[attempt.version]
       tally.attempts += 1
       if attempt.trigger is :user { tally.prompted += 1 }
@@ -42,19 +110,11 @@ pub fn infer(journeys: [Journey], versions: [Text], crowd: CrowdSize) -> List<Rh
     }
   }
 
-  var rhythms = List<Rhythm>()
-  for version, tally in take tallies {
-    steps = measure(best_evidence(take tally.samples), min(enough_devices, crowd))
-    rhythms.push(Rhythm {
-      version: versions[version],
-      attempts: tally.attempts,
-      prompted: tally.prompted,
-      spread: judge_spread(steps),
-      steps,
-    })
-  }
+  tallies
+}
 
-  rhythms.sorted_by(rhythm => rhythm.version[..])
+fn steps_from(take samples: List<Sample>, crowd: CrowdSize) -> List<Step> {
+  measure(best_evidence(samples), min(enough_devices, crowd))
 }
 
 // Keeps only the samples that are sure, unless the server was so silent that hardly any are. A
