@@ -69,7 +69,7 @@ pub fn Analysis.new(take log: Log, rules: Rules, together: Together, lead: Durat
   claim history.are_attempts_listed(result.journeys, result.log)
   claim history.has_each_attempt_once(result.journeys, result.log)
 
-  // Nothing that follows from someone opening the app counts toward a rhythm.
+  // Nothing that follows from someone opening the app counts toward a rhythm or a crowd.
   claim every journey in result.journeys {
     history.are_retries_unprompted(journey, result.log.devices[journey.device].events)
   }
@@ -77,6 +77,8 @@ pub fn Analysis.new(take log: Log, rules: Rules, together: Together, lead: Durat
   claim every each_rhythm in result.rhythms {
     each_rhythm.is_automatic(result.journeys, result.log.versions, together.crowd)
   }
+
+  claim every crowd in result.crowds { crowd.is_automatic(result.journeys) }
 
   ignored = lateness.ignore_late_disconnects(edit log, together.crowd)
   journeys = history.rebuild(log, rules)

@@ -22,16 +22,46 @@ const min_beats = 3
 // A device that had two outages can be a member twice.
 pub fn count_devices(members: [Member]) -> Int { members.chunks_by(member => member.device).size }
 
+spec fn retried_at(journey: Journey, at: Moment) -> Bool {
+  any attempt in journey.attempts {
+    attempt.at == at and attempt.trigger is :auto and attempt.retry is not none
+  }
+}
+
+// Whether each of the member's times is an automatic retry in its own journey.
+spec fn Member.is_automatic(self, journeys: [Journey]) -> Bool {
+  journeys.get(@journey) is some(journey)
+    and journey.device == @device
+    and @times.size >= 3
+    and every at in @times { retried_at(journey, at) }
+}
+
+spec fn is_retry_time(journeys: [Journey], at: Moment) -> Bool {
+  any journey in journeys { retried_at(journey, at) }
+}
+
+// Whether the crowd's members and its beats are made of automatic retries alone.
+pub spec fn Crowd.is_automatic(self, journeys: [Journey]) -> Bool {
+  (every member in @members { member.is_automatic(journeys) })
+    and every beat in @beats { is_retry_time(journeys, beat) }
+}
+
 // Returns the crowds in order of their first beat.
 pub fn find(journeys: [Journey], waves: [Burst], together: Together) -> List<Crowd> {
+  claim every crowd in result { crowd.is_automatic(journeys) }
+
   var found = List<Crowd>()
   for _, cohort in take cohorts(journeys, waves) {
+    invariant every crowd in found { crowd.is_automatic(journeys) }
+
     if follow(cohort, together) is some(crowd) { found.push(crowd) }
   }
 
   found.sort_by(crowd => crowd.beats[0])
   var crowds = List<Crowd>()
   for crowd in take found {
+    invariant every joined in crowds { joined.is_automatic(journeys) }
+
     if crowds.find_last_where(earlier => is_in_step(earlier, crowd, together)) is some(index) {
       crowds[index].absorb(crowd)
     } else {
@@ -39,7 +69,12 @@ pub fn find(journeys: [Journey], waves: [Burst], together: Together) -> List<Cro
     }
   }
 
-  for edit crowd in crowds { crowd.members.sort_by_int(member => member.journey) }
+  for edit crowd in crowds {
+    invariant every joined in crowds { joined.is_automatic(journeys) }
+
+    crowd.members.sort_by_int(member => member.journey)
+  }
+
   crowds
 }
 
@@ -48,6 +83,10 @@ type Cohort { wave: Size, version: Version, retry: Int }
 
 // Gives each member all of its retries from that wave on, until it connected or was prompted.
 fn cohorts(journeys: [Journey], waves: [Burst]) -> Map<Cohort, List<Member>> {
+  claim every _, cohort in result {
+    every member in cohort { member.is_automatic(journeys) }
+  }
+
   var found = Map<Cohort, List<Member>>()
   for index, journey in journeys {
     var next = 0
@@ -73,8 +112,28 @@ fn cohorts(journeys: [Journey], waves: [Burst]) -> Map<Cohort, List<Member>> {
 
 fn is_repeat(attempt: Attempt) -> Bool { attempt.retry is some(retry) and retry.number > 1 }
 
+spec fn Member.is_start_of(self, whole: Member) -> Bool {
+  @journey == whole.journey
+    and @device == whole.device
+    and @times.size >= 3
+    and @times.is_prefix_of(whole.times)
+}
+
 // Follows a cohort from one retry to the next, leaving behind those that connect or stray.
 fn follow(take cohort: List<Member>, together: Together) -> Crowd? {
+  // The crowd has only the cohort's own members and times.
+  claim if result is some(crowd) {
+    every member in crowd.members {
+      any whole in old cohort { member.is_start_of(whole) }
+    }
+  }
+
+  claim if result is some(crowd) {
+    every beat in crowd.beats {
+      any member in old cohort { member.times.has(beat) }
+    }
+  }
+
   var beats_kept = List.filled(cohort.size, 1)
   var current = List.filled_by(cohort.size, index => index)
   var beats: List<Moment> = [median_time(cohort, current, 0)], scattered = false
@@ -122,6 +181,8 @@ fn keeping_pace(cohort: [Member], retrying: [Int], beat: Int, together: Together
 fn Member.gap_before(self, beat: Int) -> Duration { @times[beat] - @times[beat - 1] }
 
 fn median_time(cohort: [Member], current: [Int], beat: Int) -> Moment {
+  claim any member in cohort { member.times.has(result) }
+
   percentile(current.map(index => cohort[index].times[beat]).sorted(), 50)
 }
 
@@ -145,6 +206,9 @@ fn Crowd.beats_from(self, at: Moment) -> [Moment] {
 }
 
 fn Crowd.absorb(edit self, take other: Crowd) {
+  claim @members == old @members + (old other).members
+  claim every beat in @beats { (old @beats).has(beat) or (old other).beats.has(beat) }
+
   common = @beats_from(other.beats[0]).size
   if other.beats.size > common {
     @beats.extend(other.beats[common..])
