@@ -22,15 +22,28 @@ pub fn Burst.covers(self, at: Moment) -> Bool { @start <= at < @end }
 // The background is measured over this many windows.
 const background_windows = 10
 
-// Returns bursts that don't overlap, in order of time. The marks have to be in order of device, and
-// each device's in order of time.
+// Each burst takes some time, and ends before the next begins.
+pub spec fn are_in_order(bursts: [Burst]) -> Bool {
+  every later, burst in bursts {
+    burst.start < burst.end and every earlier in 0..later { bursts[earlier].end <= burst.start }
+  }
+}
+
+// The marks have to be in order of device, and each device's in order of time.
 pub fn find(marks: [Mark], log_start: Moment, together: Together) -> List<Burst> {
+  claim are_in_order(result)
+
   if marks.size < together.crowd { return [] }
 
   window = together.window
   timeline = Timeline { times: one_per_window(marks, window).sorted(), window }
   var bursts = List<Burst>(), calm_since = log_start, next = 0
   while timeline.times.get(next) is some(at) {
+    invariant are_in_order(bursts)
+    invariant every burst in bursts {
+      every i in next..timeline.times.size { burst.end <= timeline.times[i] }
+    }
+
     // Doubling rules out noise in a busy log, and adding a crowd rules it out in a quiet one.
     threshold = 2 * timeline.background(calm_since, at, together.crowd) + together.crowd
     if timeline.count(at) < threshold {
@@ -69,8 +82,8 @@ fn one_per_window(marks: [Mark], window: Window) -> List<Moment> {
   times
 }
 
-// The times are sorted.
 type Timeline { times: List<Moment>, window: Window }
+  claim @times.sorted((a, b) => a < b)
 
 fn Timeline.position(self, at: Moment) -> Int { @times.partition_point(time => time < at) }
 
@@ -82,6 +95,8 @@ fn Timeline.count(self, start: Moment) -> Int { @between(start, start + @window)
 
 // How many marks to expect in a window, going by the calm time just before this one.
 fn Timeline.background(self, calm_since: Moment, at: Moment, crowd: CrowdSize) -> Int {
+  claim result >= 0
+
   start = max(calm_since, at - @window * background_windows)
   if at - start >= @window {
     rate = F64(@between(start, at).size) / @windows_in(at - start)
@@ -103,6 +118,8 @@ fn Timeline.windows_in(self, span: Duration) -> F64 {
 // The first window to pass the threshold may only catch a burst with its far end. The burst begins
 // at the mark from which the rest of that window is furthest ahead of the threshold's pace.
 fn Timeline.onset(self, start: Moment, threshold: Int) -> Moment {
+  claim result == start or start < result < start + @window
+
   times = @between(start, start + @window)
   var onset = start, best_lead = 0.0
   for skipped, time in times {
@@ -116,6 +133,8 @@ fn Timeline.onset(self, start: Moment, threshold: Int) -> Moment {
 // Follows a burst until it dies down, or another rises out of it. Also returns the time from which
 // to measure the next burst's background.
 fn Timeline.follow(self, start: Moment, threshold: Int, crowd: CrowdSize) -> (Burst, Moment) {
+  claim result.0.start == start and result.0.end >= start + @window
+
   var counts: List<Int> = [@count(start)], peak = counts[0], end = start + @window
   loop {
     count = @count(end)
@@ -136,6 +155,8 @@ fn Timeline.follow(self, start: Moment, threshold: Int, crowd: CrowdSize) -> (Bu
 
 // A burst spills into the window after its last, for as long as it keeps up the threshold's pace.
 fn Timeline.tail_end(self, start: Moment, threshold: Int) -> Moment {
+  claim result >= start
+
   var end = start
   for earlier, time in @between(start, start + @window) {
     if F64(threshold) * @windows_in(time - start) > F64(earlier + 1) { break }
