@@ -80,6 +80,10 @@ pub fn Analysis.new(take log: Log, rules: Rules, together: Together, lead: Durat
 
   claim every crowd in result.crowds { crowd.is_automatic(result.journeys) }
 
+  // Faults are in order of time, and the server really did hold at each one's `last_held`.
+  claim bursts.are_in_order(faults.bursts_of(result.faults))
+  claim faults.are_holds_shown(result.faults, result.journeys, result.log)
+
   ignored = lateness.ignore_late_disconnects(edit log, together.crowd)
   journeys = history.rebuild(log, rules)
   rhythms = rhythm.infer(journeys, log.versions, together.crowd)

@@ -2,9 +2,11 @@
 // trouble, and ends only when the device has recovered.
 import ./events { Event, is_in_time_order }
 
+pub type Span = Duration where it > 0s, "has to be more than 0s"
+
 pub data Rules {
-  stable: Duration,   // how long a device has to stay connected after it catches up
-  silence: Duration,  // the longest that a working connection goes without a sign of life
+  stable: Span,   // how long a device has to stay connected after it catches up
+  silence: Span,  // the longest that a working connection goes without a sign of life
 }
 
 // The positions of the catch-up, and of the event that showed that the connection had then held.

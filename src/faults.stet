@@ -28,21 +28,74 @@ pub fn Origin.words(self) -> Text {
   }
 }
 
-// Returns the faults in order of time.
+pub spec fn bursts_of(faults: [Fault]) -> [Burst] { faults.map(fault => fault.burst) }
+
+// Whether a loss belongs to the fault at `index`, given when each fault was seen. That's the first
+// to begin while the connection may have been lost, or one that was under way all that time.
+pub spec fn was_cut_by(drop: Drop, seen: [Burst], index: Int) -> Bool {
+  seen.get(index) is some(burst)
+    and burst.start <= drop.latest
+    and (drop.earliest <= burst.start or drop.latest < burst.end)
+    and (drop.earliest > burst.start
+      or every earlier in 0..index { seen[earlier].start < drop.earliest })
+}
+
+// Whether a connection that this fault cut had a heartbeat or a catch-up at this time, before the
+// fault was seen.
+pub spec fn was_held_at(
+  at: Moment,
+  journeys: [Journey],
+  log: Log,
+  seen: [Burst],
+  index: Int,
+) -> Bool {
+  any journey in journeys {
+    any drop in journey.drops {
+      was_cut_by(drop, seen, index)
+        and at < seen[index].start
+        and log.devices.get(journey.device) is some(device)
+        and any position, event in device.events {
+          drop.was_alive_at(device.events, position) and event.at == at
+        }
+    }
+  }
+}
+
+// No fault is said to have held at a time when the log doesn't show that it did.
+pub spec fn are_holds_shown(faults: [Fault], journeys: [Journey], log: Log) -> Bool {
+  every index, fault in faults {
+    if fault.last_held is some(at) { was_held_at(at, journeys, log, bursts_of(faults), index) }
+  }
+}
+
 pub fn find(journeys: [Journey], log: Log, together: Together) -> List<Fault> {
+  claim bursts.are_in_order(bursts_of(result))
+  claim are_holds_shown(result, journeys, log)
+
   marks = journeys.flat_map(journey => {
     journey.drops.map(drop => Mark { device: journey.device, at: drop.latest })
   })
 
   drops = journeys.flat_map(journey => journey.drops).sorted_by(drop => drop.latest)
   var faults = List<Fault>()
-  for burst in bursts.find(marks, log.start, together) {
+  found = bursts.find(marks, log.start, together)
+  for next, burst in found {
+    invariant bursts.are_in_order(bursts_of(faults))
+    invariant every fault in faults {
+      fault.last_held is none and every later in found[next..] { fault.burst.end <= later.start }
+    }
+
     if is_new_fault(burst, drops, faults) { faults.push(Fault { burst }) }
   }
 
+  spec seen = bursts_of(faults)
   for journey in journeys {
+    invariant bursts_of(faults) == seen and are_holds_shown(faults, journeys, log)
+
     events = log.devices[journey.device].events
     for drop in journey.drops {
+      invariant bursts_of(faults) == seen and are_holds_shown(faults, journeys, log)
+
       edit fault = faults[explaining(faults, drop) else continue]
       fault.drops += 1
       if drop.is_logged { fault.logged += 1 }
@@ -75,6 +128,12 @@ fn is_new_fault(burst: Burst, drops: [Drop], earlier: [Fault]) -> Bool {
 // Returns the first fault that began while this connection may have been lost, or else the one
 // that was under way when the loss showed.
 fn explaining(faults: [Fault], drop: Drop) -> Size? {
+  claim if bursts.are_in_order(bursts_of(faults)) {
+    every index in 0..faults.size {
+      (result == index) == was_cut_by(drop, bursts_of(faults), index)
+    }
+  }
+
   next = faults.partition_point(fault => fault.burst.start < drop.earliest)
   if faults.get(next) is some(fault) and fault.burst.start <= drop.latest { return next }
   if (try faults.get(next - 1)).burst.covers(drop.latest) { next - 1 } else { none }

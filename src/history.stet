@@ -3,7 +3,7 @@ part proofs/history
 
 import ./attempts { Attempt }
 import ./episodes { Episode, Rules }
-import ./events { Event, Log }
+import ./events { Event, Log, is_in_time_order }
 
 // Where an episode stood when the log ended.
 pub table State | words: Str {
@@ -15,11 +15,37 @@ pub table State | words: Str {
 
 // A lost connection, which ended at some time from `earliest` to `latest`. They're the same if the
 // disconnection was logged. `position` is the event that showed it.
-pub data Drop { position: Size, earliest: Moment, latest: Moment, is_logged: Bool }
+pub type Drop {
+  pub readonly position: Size,
+  pub readonly earliest: Moment,
+  pub readonly latest: Moment,
+  pub readonly is_logged: Bool,
+}
+  claim @earliest <= @latest
+
+// Whether the event at `position` is in the unbroken run of heartbeats and catch-ups that this loss
+// ended.
+pub spec fn Drop.was_alive_at(self, events: [Event], position: Int) -> Bool {
+  0 <= position < @position <= events.size
+    and every i in position..@position { events[i].kind is :heartbeat | :catchup }
+}
 
 // The time of the lost connection's last heartbeat or catch-up before `limit`. `events` are its
 // device's, and those of an earlier connection don't count.
 pub fn Drop.last_sign_of_life(self, events: [Event], limit: Moment) -> Moment? {
+  proved require is_in_time_order(events)
+
+  claim if result is some(at) {
+    at < limit
+      and any position, event in events { @was_alive_at(events, position) and event.at == at }
+  }
+
+  claim every position, event in events {
+    if @was_alive_at(events, position) and event.at < limit {
+      result is some(at) and event.at <= at
+    }
+  }
+
   for event in reverse events[..@position] {
     if not event.kind.is_sign_of_life() { break }
     if event.at < limit { return event.at }
@@ -197,6 +223,7 @@ fn follow(
   rules: Rules,
 ) -> Journey {
   require episode.first < episode.end <= events.size
+  proved require is_in_time_order(events)
   proved require episode.first == 0 or events[episode.first - 1].kind is :heartbeat | :catchup
 
   claim result.device == device and result.episode == episode
@@ -220,6 +247,8 @@ fn follow(
 }
 
 fn drop_shown_by(events: [Event], position: Size, rules: Rules) -> Drop? {
+  proved require is_in_time_order(events)
+
   event = events[position]
   match event.kind {
     :heartbeat | :catchup => none

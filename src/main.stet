@@ -6,12 +6,10 @@ import unix { Stderr }
 import ./analysis { Analysis }
 import ./bursts { CrowdSize, Together, Window }
 import ./details
-import ./episodes { Rules }
+import ./episodes { Rules, Span }
 import ./events { Log }
 import ./reader { Problem, Reader }
 import ./report
-
-type Span = Duration where it > 0s, "has to be more than 0s"
 
 // Turns a chat connection log into recovery episodes, retry rhythms, waves and crowds.
 data Options {
