@@ -80,6 +80,10 @@ pub fn Analysis.new(take log: Log, rules: Rules, together: Together, lead: Durat
 
   claim every crowd in result.crowds { crowd.is_automatic(result.journeys) }
 
+  claim every journey in result.journeys {
+    history.is_trouble_shown(journey, result.log.devices[journey.device].events)
+  }
+
   // Faults are in order of time, and the server really did hold at each one's `last_held`.
   claim bursts.are_in_order(faults.bursts_of(result.faults))
   claim faults.are_holds_shown(result.faults, result.journeys, result.log)

@@ -160,10 +160,32 @@ pub spec fn are_retries_unprompted(journey: Journey, events: [Event]) -> Bool {
   }
 }
 
-spec fn are_logged_drops_rows(journey: Journey, events: [Event]) -> Bool {
-  every drop in journey.drops {
-    not drop.is_logged or events.get(drop.position)?.kind is some(:disconnect)
-  }
+// A logged loss has the time of its disconnect row. An inferred one lies between a sign of life and
+// the attempt or refusal that came next.
+spec fn Drop.is_shown_by(self, events: [Event]) -> Bool {
+  events.get(@position) is some(event)
+    and if @is_logged {
+      event.kind is :disconnect and @earliest == event.at and @latest == event.at
+    } else {
+      event.kind is :attempt(_, _) | :refusal
+        and @was_alive_at(events, @position - 1)
+        and @earliest == events[@position - 1].at
+        and @latest <= event.at
+    }
+}
+
+// A journey begins with a lost connection, unless it begins with the device's very first row and
+// that's an attempt or a refusal.
+pub spec fn is_trouble_shown(journey: Journey, events: [Event]) -> Bool {
+  (every drop in journey.drops { drop.is_shown_by(events) })
+    and if journey.first_drop() is some(drop) {
+      journey.began == drop.latest
+    } else {
+      journey.episode.first == 0
+        and events.first() is some(event)
+        and event.kind is :attempt(_, _) | :refusal
+        and journey.began == event.at
+    }
 }
 
 pub fn rebuild(log: Log, rules: Rules) -> List<Journey> {
@@ -175,9 +197,8 @@ pub fn rebuild(log: Log, rules: Rules) -> List<Journey> {
     are_retries_unprompted(journey, log.devices[journey.device].events)
   }
 
-  // A loss is only called logged if a disconnect row shows it.
   claim every journey in result {
-    are_logged_drops_rows(journey, log.devices[journey.device].events)
+    is_trouble_shown(journey, log.devices[journey.device].events)
   }
 
   var journeys = List<Journey>()
@@ -224,10 +245,11 @@ fn follow(
 ) -> Journey {
   require episode.first < episode.end <= events.size
   proved require is_in_time_order(events)
+  proved require events[episode.first].kind is not :heartbeat | :catchup
   proved require episode.first == 0 or events[episode.first - 1].kind is :heartbeat | :catchup
 
   claim result.device == device and result.episode == episode
-  claim lists_its_attempts(result, events) and are_logged_drops_rows(result, events)
+  claim lists_its_attempts(result, events) and is_trouble_shown(result, events)
   claim are_retries_unprompted(result, events)
 
   var drops = List<Drop>()
