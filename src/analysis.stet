@@ -1,5 +1,5 @@
 // Runs each stage of the analysis, and holds what they found.
-import ./blame { Knockover }
+import ./blame { Evidence, Knockover }
 import ./bursts { Together }
 import ./crowds { Crowd }
 import ./episodes { Rules }
@@ -87,6 +87,21 @@ pub fn Analysis.new(take log: Log, rules: Rules, together: Together, lead: Durat
   // Faults are in order of time, and the server really did hold at each one's `last_held`.
   claim bursts.are_in_order(faults.bursts_of(result.faults))
   claim faults.are_holds_shown(result.faults, result.journeys, result.log)
+
+  // A wave is only blamed for a fault that was seen after it began, and only on the strength of a
+  // crowd's worth of devices whose trouble began before that fault.
+  spec evidence = Evidence {
+    journeys: result.journeys,
+    faults: result.faults,
+    waves: result.waves.map(wave => wave.burst),
+    lead,
+  }
+
+  claim every blamed in result.knockovers {
+    result.waves[blamed.wave].burst.start < result.faults[blamed.fault].burst.start
+      and blamed.devices == evidence.brought(blamed.fault, blamed.wave)
+      and blamed.devices >= together.crowd
+  }
 
   ignored = lateness.ignore_late_disconnects(edit log, together.crowd)
   journeys = history.rebuild(log, rules)

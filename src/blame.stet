@@ -1,4 +1,6 @@
 // Finds the waves, and the crowds in them, that knocked a recovering server over again.
+part proofs/blame
+
 import ./bursts { Burst, Together }
 import ./crowds { Crowd }
 import ./faults { Fault }
@@ -16,6 +18,47 @@ type Start = fault(Size) | unseen(Moment)
 // An attempt, with the start of its episode.
 type Arrival { at: Moment, device: Size, start: Start }
 
+// The rules for blame, in terms of what the earlier stages found.
+pub spec data Evidence { journeys: [Journey], faults: [Fault], waves: [Burst], lead: Duration }
+
+// Whether this time is in the wave, and within the lead before the fault was seen.
+spec fn Evidence.is_in_run_up(self, fault: Int, wave: Int, at: Moment) -> Bool {
+  @faults.get(fault) is some(fall)
+    and @waves.get(wave) is some(burst)
+    and burst.start <= at < burst.end
+    and fall.burst.start - @lead <= at < fall.burst.start
+}
+
+// Whether the episode began with an earlier fault or, if the log doesn't show how it began, while
+// the server still held the connections that this fault cut.
+spec fn Evidence.began_before(self, fault: Int, journey: Journey) -> Bool {
+  if journey.first_drop() is some(drop) {
+    any earlier in 0..fault { faults.was_cut_by(drop, faults.bursts_of(@faults), earlier) }
+  } else {
+    @faults.get(fault)?.last_held is some(held) and journey.began < held
+  }
+}
+
+spec fn Evidence.is_recovering(self, fault: Int, wave: Int, device: Int) -> Bool {
+  any journey in @journeys {
+    journey.device == device
+      and @began_before(fault, journey)
+      and any attempt in journey.attempts { @is_in_run_up(fault, wave, attempt.at) }
+  }
+}
+
+spec fn device_count(journeys: [Journey]) -> Int {
+  claim result >= 0 and every journey in journeys { journey.device < result }
+
+  last = journeys.last() else return 0
+  max(device_count(journeys[..journeys.size - 1]), last.device + 1)
+}
+
+// How many recovering devices the wave brought just before the fault.
+pub spec fn Evidence.brought(self, fault: Int, wave: Int) -> Int {
+  range_list(0, device_count(@journeys)).count(device => @is_recovering(fault, wave, device))
+}
+
 // `lead` is how long before a fault an attempt can be blamed for it.
 pub fn find(
   journeys: [Journey],
@@ -25,6 +68,16 @@ pub fn find(
   lead: Duration,
   together: Together,
 ) -> List<Knockover> {
+  proved require bursts.are_in_order(faults.bursts_of(known_faults))
+
+  spec evidence = Evidence { journeys, faults: known_faults, waves, lead }
+
+  // The number is that of the recovering devices, and there's a crowd's worth of them.
+  claim every blamed in result {
+    blamed.devices == evidence.brought(blamed.fault, blamed.wave)
+      and blamed.devices >= together.crowd
+  }
+
   // A wave is only blamed for a fault that came after it began, and no more than `lead` after it
   // ended.
   claim every blamed in result {
@@ -45,6 +98,7 @@ pub fn find(
     run_up = RunUp { start: each_fault.burst.start - lead, end: each_fault.burst.start }
     (wave, recovering) =
       heaviest_wave(arrivals, waves, fault, each_fault.last_held, run_up) else continue
+    proof size_is_brought(evidence, arrivals, fault, wave, run_up, recovering)
     if recovering.size < together.crowd { continue }
     hit = run_up.within(waves[wave])
     knockovers.push(Knockover {
@@ -73,6 +127,13 @@ fn heaviest_wave(
   last_held: Moment?,
   run_up: RunUp,
 ) -> (Size, Set<Size>)? {
+  proved require arrivals.sorted((a, b) => a.at < b.at)
+
+  claim if result is some((wave, devices)) {
+    wave < waves.size
+      and are_counted(devices, arrivals, fault, last_held, run_up.within(waves[wave]))
+  }
+
   claim if result is some((wave, _)) {
     wave < waves.size and waves[wave].start < run_up.end and run_up.start < waves[wave].end
   }
@@ -81,15 +142,28 @@ fn heaviest_wave(
   for index in waves.partition_point(wave => wave.end <= run_up.start)..waves.size {
     hit = run_up.within(waves[index])
     if hit.start >= hit.end { break }
-    first = arrivals.partition_point(arrival => arrival.at < hit.start)
-    end = arrivals.partition_point(arrival => arrival.at < hit.end)
-    recovering = arrivals[first..end].filter(arrival => arrival.began_before(fault, last_held))
-    devices = Set.of(recovering.map(arrival => arrival.device))
+    devices = recovering_during(hit, arrivals, fault, last_held)
     if heaviest is some((_, most)) and most.size > devices.size { continue }
     heaviest = (index, devices)
   }
 
   heaviest
+}
+
+fn recovering_during(
+  hit: RunUp,
+  arrivals: [Arrival],
+  fault: Size,
+  last_held: Moment?,
+) -> Set<Size> {
+  proved require arrivals.sorted((a, b) => a.at < b.at)
+
+  claim are_counted(result, arrivals, fault, last_held, hit)
+
+  first = arrivals.partition_point(arrival => arrival.at < hit.start)
+  end = arrivals.partition_point(arrival => arrival.at < hit.end)
+  recovering = arrivals[first..end].filter(arrival => arrival.began_before(fault, last_held))
+  Set.of(recovering.map(arrival => arrival.device))
 }
 
 // Whether this attempt's episode is known to have begun before the fault. An unseen one that began
@@ -103,8 +177,15 @@ fn Arrival.began_before(self, fault: Size, last_held: Moment?) -> Bool {
 
 // Leaves out episodes that began with an isolated drop, since they don't show a server in trouble.
 fn arrivals_in(journeys: [Journey], known_faults: [Fault]) -> List<Arrival> {
+  claim result.sorted((a, b) => a.at < b.at)
+  claim every arrival in result { is_from_any(arrival, journeys, known_faults) }
+  claim every journey in journeys { are_all_listed(journey, result, known_faults) }
+
   var arrivals = List<Arrival>()
-  for journey in journeys {
+  for done, journey in journeys {
+    invariant every arrival in arrivals { is_from_any(arrival, journeys, known_faults) }
+    invariant every earlier in journeys[..done] { are_all_listed(earlier, arrivals, known_faults) }
+
     start: Start = match faults.origin(known_faults, journey) {
       :fault(index) => :fault(index)
       :unseen => :unseen(journey.began)

@@ -1,0 +1,106 @@
+// Ties the sorted list of arrivals, which blame searches, to the rules in terms of journeys.
+part of blame
+
+spec fn Arrival.is_in(self, journey: Journey, known_faults: [Fault]) -> Bool {
+  @device == journey.device and match @start {
+    :fault(index) => faults.origin(known_faults, journey) == :fault(index)
+    :unseen(began) => faults.origin(known_faults, journey) is :unseen and began == journey.began
+  }
+}
+
+spec fn is_from_any(arrival: Arrival, journeys: [Journey], known_faults: [Fault]) -> Bool {
+  any journey in journeys {
+    arrival.is_in(journey, known_faults)
+      and any attempt in journey.attempts { attempt.at == arrival.at }
+  }
+}
+
+spec fn are_all_listed(journey: Journey, arrivals: [Arrival], known_faults: [Fault]) -> Bool {
+  faults.origin(known_faults, journey) is :isolated or every attempt in journey.attempts {
+    any arrival in arrivals {
+      arrival.is_in(journey, known_faults) and arrival.at == attempt.at
+    }
+  }
+}
+
+spec fn has_arrived(
+  device: Int,
+  arrivals: [Arrival],
+  fault: Size,
+  last_held: Moment?,
+  hit: RunUp,
+) -> Bool {
+  any arrival in arrivals {
+    arrival.device == device
+      and hit.start <= arrival.at < hit.end
+      and arrival.began_before(fault, last_held)
+  }
+}
+
+spec fn are_counted(
+  devices: Set<Size>,
+  arrivals: [Arrival],
+  fault: Size,
+  last_held: Moment?,
+  hit: RunUp,
+) -> Bool {
+  every device: Size {
+    devices.has(device) == has_arrived(device, arrivals, fault, last_held, hit)
+  }
+}
+
+proof fn size_is_brought(
+  evidence: Evidence,
+  arrivals: [Arrival],
+  fault: Size,
+  wave: Size,
+  run_up: RunUp,
+  devices: Set<Size>,
+) {
+  require fault < evidence.faults.size <= 1 << 48, wave < evidence.waves.size
+  require bursts.are_in_order(faults.bursts_of(evidence.faults))
+  require every arrival in arrivals { is_from_any(arrival, evidence.journeys, evidence.faults) }
+  require every journey in evidence.journeys { are_all_listed(journey, arrivals, evidence.faults) }
+  require run_up.end == evidence.faults[fault].burst.start,
+    run_up.start == run_up.end - evidence.lead
+  require are_counted(
+    devices,
+    arrivals,
+    fault,
+    evidence.faults[fault].last_held,
+    run_up.within(evidence.waves[wave]),
+  )
+
+  claim every device: Size {
+    devices.has(device) == evidence.is_recovering(fault, wave, device)
+  }
+
+  claim devices.size == evidence.brought(fault, wave)
+
+  prove every device: Size {
+    devices.has(device) == evidence.is_recovering(fault, wave, device)
+  }
+
+  size_is_count(
+    devices,
+    device_count(evidence.journeys),
+    device => evidence.is_recovering(fault, wave, device),
+  )
+}
+
+// A set of numbers below `limit` is as large as the count of those that pass its test.
+proof fn size_is_count(members: Set<Size>, limit: Int, passes: fn(Int) -> Bool) {
+  require limit >= 0
+  require every member in members { member < limit and passes(member) }
+  require every number in 0..limit {
+    not passes(number) or (number <= 1 << 56 and members.has(number))
+  }
+
+  claim members.size == range_list(0, limit).count(passes)
+
+  spec passing = range_list(0, limit).filter(passes)
+  spec listed = members.keys().map(member => Int(member))
+  prove every member in members.keys() { range_list(0, limit)[member] == member }
+  pigeonhole(listed, number => number, passing)
+  pigeonhole(passing, number => number, listed)
+}
