@@ -103,6 +103,10 @@ pub fn Analysis.new(take log: Log, rules: Rules, together: Together, lead: Durat
       and blamed.devices >= together.crowd
   }
 
+  claim every blamed in result.knockovers {
+    evidence.has_crowds_right(blamed, result.crowds, together.crowd)
+  }
+
   ignored = lateness.ignore_late_disconnects(edit log, together.crowd)
   journeys = history.rebuild(log, rules)
   rhythms = rhythm.infer(journeys, log.versions, together.crowd)

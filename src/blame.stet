@@ -59,6 +59,38 @@ pub spec fn Evidence.brought(self, fault: Int, wave: Int) -> Int {
   range_list(0, device_count(@journeys)).count(device => @is_recovering(fault, wave, device))
 }
 
+// How many of those devices made their attempt along with this crowd.
+spec fn Evidence.brought_by(self, fault: Int, wave: Int, crowd: Crowd) -> Int {
+  range_list(0, device_count(@journeys)).count(device => {
+    @is_recovering(fault, wave, device) and @came_with(fault, wave, device, crowd)
+  })
+}
+
+spec fn Evidence.came_with(self, fault: Int, wave: Int, device: Int, crowd: Crowd) -> Bool {
+  any member in crowd.members {
+    member.device == device and any at in member.times { @is_in_run_up(fault, wave, at) }
+  }
+}
+
+// A crowd is named exactly if a crowd's worth of the recovering devices came with it, and its
+// number is theirs.
+pub spec fn Evidence.has_crowds_right(
+  self,
+  blamed: Knockover,
+  known_crowds: [Crowd],
+  crowd: Int,
+) -> Bool {
+  (every (index, devices) in blamed.crowds {
+    known_crowds.get(index) is some(named)
+      and devices == @brought_by(blamed.fault, blamed.wave, named)
+      and devices >= crowd
+  })
+    and every index, other in known_crowds {
+      @brought_by(blamed.fault, blamed.wave, other) < crowd
+        or any (named, _) in blamed.crowds { named == index }
+    }
+}
+
 // `lead` is how long before a fault an attempt can be blamed for it.
 pub fn find(
   journeys: [Journey],
@@ -92,6 +124,10 @@ pub fn find(
     every (_, devices) in blamed.crowds { together.crowd <= devices <= blamed.devices }
   }
 
+  claim every blamed in result {
+    evidence.has_crowds_right(blamed, known_crowds, together.crowd)
+  }
+
   arrivals = arrivals_in(journeys, known_faults)
   var knockovers = List<Knockover>()
   for fault, each_fault in known_faults {
@@ -101,12 +137,14 @@ pub fn find(
     proof size_is_brought(evidence, arrivals, fault, wave, run_up, recovering)
     if recovering.size < together.crowd { continue }
     hit = run_up.within(waves[wave])
-    knockovers.push(Knockover {
-      fault,
-      wave,
-      devices: recovering.size,
-      crowds: crowds_in(known_crowds, hit, recovering, together),
-    })
+    named = crowds_in(known_crowds, hit, recovering, together)
+    prove every crowd in known_crowds {
+      members_among(recovering, crowd, hit) == evidence.brought_by(fault, wave, crowd)
+    } by {
+      members_are_brought(evidence, fault, wave, hit, recovering, crowd)
+    }
+
+    knockovers.push(Knockover { fault, wave, devices: recovering.size, crowds: named })
   }
 
   knockovers
@@ -209,12 +247,35 @@ fn crowds_in(
   recovering: Set<Size>,
   together: Together,
 ) -> List<(Size, Int)> {
+  claim every (index, devices) in result {
+    known_crowds.get(index) is some(crowd)
+      and devices == members_among(recovering, crowd, hit)
+      and together.crowd <= devices <= recovering.size
+  }
+
+  claim every index, crowd in known_crowds {
+    members_among(recovering, crowd, hit) < together.crowd
+      or any (named, _) in result { named == index }
+  }
+
   var found = List<(Size, Int)>()
   for index, crowd in known_crowds {
-    present = crowd.members.filter(member => member.times.any(at => hit.start <= at < hit.end))
-    devices = recovering.intersection(Set.of(present.map(member => member.device))).size
+    devices = count_members(crowd, hit, recovering)
     if devices >= together.crowd { found.push((index, devices)) }
   }
 
   found.sorted_by(((_, devices)) => -devices)
+}
+
+fn count_members(crowd: Crowd, hit: RunUp, recovering: Set<Size>) -> Int {
+  claim result == members_among(recovering, crowd, hit)
+
+  present = crowd.members.filter(member => member.times.any(at => hit.start <= at < hit.end))
+  devices = Set.of(present.map(member => member.device))
+  prove every device: Size { devices.has(device) == is_present(device, crowd, hit) }
+  both = recovering.intersection(devices)
+  spec expected = recovering.keys().filter(device => is_present(device, crowd, hit))
+  proof pigeonhole(both.keys(), device => device, expected)
+  proof pigeonhole(expected, device => device, both.keys())
+  both.size
 }

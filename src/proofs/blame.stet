@@ -82,15 +82,15 @@ proof fn size_is_brought(
   }
 
   size_is_count(
-    devices,
+    devices.keys(),
     device_count(evidence.journeys),
     device => evidence.is_recovering(fault, wave, device),
   )
 }
 
-// A set of numbers below `limit` is as large as the count of those that pass its test.
-proof fn size_is_count(members: Set<Size>, limit: Int, passes: fn(Int) -> Bool) {
-  require limit >= 0
+// A list of the numbers below `limit` that pass a test, each once, is as long as their count.
+proof fn size_is_count(members: [Size], limit: Int, passes: fn(Int) -> Bool) {
+  require limit >= 0, members.all_distinct(member => member)
   require every member in members { member < limit and passes(member) }
   require every number in 0..limit {
     not passes(number) or (number <= 1 << 56 and members.has(number))
@@ -99,8 +99,44 @@ proof fn size_is_count(members: Set<Size>, limit: Int, passes: fn(Int) -> Bool) 
   claim members.size == range_list(0, limit).count(passes)
 
   spec passing = range_list(0, limit).filter(passes)
-  spec listed = members.keys().map(member => Int(member))
-  prove every member in members.keys() { range_list(0, limit)[member] == member }
+  spec listed = members.map(member => Int(member))
+  prove every member in members { range_list(0, limit)[member] == member }
   pigeonhole(listed, number => number, passing)
   pigeonhole(passing, number => number, listed)
+}
+
+spec fn is_present(device: Int, crowd: Crowd, hit: RunUp) -> Bool {
+  any member in crowd.members {
+    member.device == device and any at in member.times { hit.start <= at < hit.end }
+  }
+}
+
+spec fn members_among(devices: Set<Size>, crowd: Crowd, hit: RunUp) -> Int {
+  devices.keys().count(device => is_present(device, crowd, hit))
+}
+
+proof fn members_are_brought(
+  evidence: Evidence,
+  fault: Size,
+  wave: Size,
+  hit: RunUp,
+  devices: Set<Size>,
+  crowd: Crowd,
+) {
+  require every device: Size {
+    devices.has(device) == evidence.is_recovering(fault, wave, device)
+  }
+
+  require every at: Moment {
+    evidence.is_in_run_up(fault, wave, at) == (hit.start <= at < hit.end)
+  }
+
+  claim members_among(devices, crowd, hit) == evidence.brought_by(fault, wave, crowd)
+
+  size_is_count(
+    devices.keys().filter(device => is_present(device, crowd, hit)),
+    device_count(evidence.journeys),
+    device => evidence.is_recovering(fault, wave, device)
+      and evidence.came_with(fault, wave, device, crowd),
+  )
 }
