@@ -107,6 +107,10 @@ pub fn Analysis.new(take log: Log, rules: Rules, together: Together, lead: Durat
     evidence.has_crowds_right(blamed, result.crowds, together.crowd)
   }
 
+  claim every fault in 0..result.faults.size {
+    evidence.is_explained(fault, result.knockovers, together.crowd)
+  }
+
   ignored = lateness.ignore_late_disconnects(edit log, together.crowd)
   journeys = history.rebuild(log, rules)
   rhythms = rhythm.infer(journeys, log.versions, together.crowd)

@@ -59,6 +59,15 @@ pub spec fn Evidence.brought(self, fault: Int, wave: Int) -> Int {
   range_list(0, device_count(@journeys)).count(device => @is_recovering(fault, wave, device))
 }
 
+// If any wave brought a crowd's worth, the fault is put down to one that brought most.
+pub spec fn Evidence.is_explained(self, fault: Int, knockovers: [Knockover], crowd: Int) -> Bool {
+  every wave in 0..@waves.size {
+    @brought(fault, wave) < crowd or any blamed in knockovers {
+      blamed.fault == fault and blamed.devices >= @brought(fault, wave)
+    }
+  }
+}
+
 // How many of those devices made their attempt along with this crowd.
 spec fn Evidence.brought_by(self, fault: Int, wave: Int, crowd: Crowd) -> Int {
   range_list(0, device_count(@journeys)).count(device => {
@@ -100,7 +109,7 @@ pub fn find(
   lead: Duration,
   together: Together,
 ) -> List<Knockover> {
-  proved require bursts.are_in_order(faults.bursts_of(known_faults))
+  proved require bursts.are_in_order(faults.bursts_of(known_faults)), bursts.are_in_order(waves)
 
   spec evidence = Evidence { journeys, faults: known_faults, waves, lead }
 
@@ -109,6 +118,10 @@ pub fn find(
     blamed.devices == evidence.brought(blamed.fault, blamed.wave)
       and blamed.devices >= together.crowd
   }
+
+  // No knock-over is missed, and none is given twice.
+  claim every fault in 0..known_faults.size { evidence.is_explained(fault, result, together.crowd) }
+  claim result.all_distinct(blamed => blamed.fault)
 
   // A wave is only blamed for a fault that came after it began, and no more than `lead` after it
   // ended.
@@ -131,10 +144,20 @@ pub fn find(
   arrivals = arrivals_in(journeys, known_faults)
   var knockovers = List<Knockover>()
   for fault, each_fault in known_faults {
+    invariant every blamed in knockovers { blamed.fault < fault }
+    invariant every earlier in 0..fault {
+      evidence.is_explained(earlier, knockovers, together.crowd)
+    }
+
     run_up = RunUp { start: each_fault.burst.start - lead, end: each_fault.burst.start }
-    (wave, recovering) =
-      heaviest_wave(arrivals, waves, fault, each_fault.last_held, run_up) else continue
-    proof size_is_brought(evidence, arrivals, fault, wave, run_up, recovering)
+    (wave, recovering) = heaviest_wave(
+      arrivals,
+      waves,
+      fault,
+      each_fault.last_held,
+      run_up,
+      proof_only(evidence),
+    ) else continue
     if recovering.size < together.crowd { continue }
     hit = run_up.within(waves[wave])
     named = crowds_in(known_crowds, hit, recovering, together)
@@ -164,23 +187,43 @@ fn heaviest_wave(
   fault: Size,
   last_held: Moment?,
   run_up: RunUp,
+  evidence: ProofOnly<Evidence>,
 ) -> (Size, Set<Size>)? {
-  proved require arrivals.sorted((a, b) => a.at < b.at)
+  proved require evidence.is_search_for(fault, arrivals, last_held, run_up)
+  proved require evidence.waves == waves, bursts.are_in_order(waves)
 
   claim if result is some((wave, devices)) {
-    wave < waves.size
-      and are_counted(devices, arrivals, fault, last_held, run_up.within(waves[wave]))
+    devices.size == evidence.brought(fault, wave) and every device: Size {
+      devices.has(device) == evidence.is_recovering(fault, wave, device)
+    }
   }
+
+  claim every wave in 0..waves.size { evidence.brought(fault, wave) <= size_of(result) }
 
   claim if result is some((wave, _)) {
     wave < waves.size and waves[wave].start < run_up.end and run_up.start < waves[wave].end
   }
 
+  prove every wave, burst in waves {
+    if max(run_up.start, burst.start) >= min(run_up.end, burst.end) {
+      evidence.brought(fault, wave) == 0
+    }
+  }
+
   var heaviest: (Size, Set<Size>)? = none
   for index in waves.partition_point(wave => wave.end <= run_up.start)..waves.size {
+    invariant if heaviest is some((wave, devices)) {
+      devices.size == evidence.brought(fault, wave) and every device: Size {
+        devices.has(device) == evidence.is_recovering(fault, wave, device)
+      }
+    }
+
+    invariant every wave in 0..index { evidence.brought(fault, wave) <= size_of(heaviest) }
+
     hit = run_up.within(waves[index])
     if hit.start >= hit.end { break }
     devices = recovering_during(hit, arrivals, fault, last_held)
+    proof size_is_brought(evidence, arrivals, fault, index, run_up, devices)
     if heaviest is some((_, most)) and most.size > devices.size { continue }
     heaviest = (index, devices)
   }

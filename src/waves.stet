@@ -25,6 +25,8 @@ pub fn find(
   log_start: Moment,
   together: Together,
 ) -> List<Wave> {
+  claim bursts.are_in_order(result.map(wave => wave.burst))
+
   marks = journeys.flat_map(journey => {
     journey.attempts.map(attempt => Mark { device: journey.device, at: attempt.at })
   })

@@ -49,6 +49,28 @@ spec fn are_counted(
   }
 }
 
+// Whether these are the right arrivals and times to search, for the waves before this fault.
+spec fn Evidence.is_search_for(
+  self,
+  fault: Int,
+  arrivals: [Arrival],
+  last_held: Moment?,
+  run_up: RunUp,
+) -> Bool {
+  0 <= fault < @faults.size <= Size.max_items()
+    and bursts.are_in_order(faults.bursts_of(@faults))
+    and last_held == @faults[fault].last_held
+    and run_up.end == @faults[fault].burst.start
+    and run_up.start == run_up.end - @lead
+    and arrivals.sorted((a, b) => a.at < b.at)
+    and (every arrival in arrivals { is_from_any(arrival, @journeys, @faults) })
+    and every journey in @journeys { are_all_listed(journey, arrivals, @faults) }
+}
+
+spec fn size_of(found: (Size, Set<Size>)?) -> Int {
+  if found is some((_, devices)) { devices.size } else { 0 }
+}
+
 proof fn size_is_brought(
   evidence: Evidence,
   arrivals: [Arrival],
@@ -57,12 +79,8 @@ proof fn size_is_brought(
   run_up: RunUp,
   devices: Set<Size>,
 ) {
-  require fault < evidence.faults.size <= 1 << 48, wave < evidence.waves.size
-  require bursts.are_in_order(faults.bursts_of(evidence.faults))
-  require every arrival in arrivals { is_from_any(arrival, evidence.journeys, evidence.faults) }
-  require every journey in evidence.journeys { are_all_listed(journey, arrivals, evidence.faults) }
-  require run_up.end == evidence.faults[fault].burst.start,
-    run_up.start == run_up.end - evidence.lead
+  require evidence.is_search_for(fault, arrivals, evidence.faults.get(fault)?.last_held, run_up)
+  require wave < evidence.waves.size
   require are_counted(
     devices,
     arrivals,
