@@ -8,6 +8,8 @@ import ./wording { counted }
 pub data Ignored { rows: Int, late_devices: Int }
 
 pub fn Ignored.notice(self) -> Text {
+  claim result.starts_with("Disconnect rows are ignored")
+
   "Disconnect rows are ignored, since they came late for {counted(@late_devices, "device")}.\n"
 }
 

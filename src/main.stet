@@ -40,10 +40,24 @@ type NoticeLost {}
 
 fn show(found: Analysis, options: Options) {
   // Where rows are ignored, no episode is shown until the notice is on standard error.
-  claim before details.device_paths(_, _) { found.ignored is none or Stderr.write returned :done }
-  claim before details.write_episodes(_, _) { found.ignored is none or Stderr.write returned :done }
+  claim before details.device_paths(_, _) {
+    if found.ignored is some(ignored) {
+      any Stderr.write(text) returned :done { text == ignored.notice() }
+    }
+  }
 
-  // The report has the notice in its heading.
+  claim before details.write_episodes(_, _) {
+    if found.ignored is some(ignored) {
+      any Stderr.write(text) returned :done { text == ignored.notice() }
+    }
+  }
+
+  // Whatever was asked for, the notice has been given in one way or the other.
+  claim if succeeds and found.ignored is some(ignored) {
+    (any Stderr.write(text) returned :done { text == ignored.notice() })
+      or (io.printed() is some(out) and report.has_any_notice(out, found))
+  }
+
   is_report = options.device is none and not options.episodes
   if found.ignored is some(ignored) and not is_report {
     if Stderr.write(ignored.notice()) is not :done { fail NoticeLost {} }
@@ -66,6 +80,12 @@ fn report_error(exit_code: u8, message: Str) -> u8 {
 }
 
 fn main() -> u8 {
+  // Findings only leave by way of `show`, and a run whose output was lost never ends with 0.
+  claim never uses Stdout except [show, cli.read, cli.report]
+  claim if result == 0 {
+    after Analysis.new(_, _, _, _) returned _ { show returned _ }
+  }
+
   options = cli.read<Options>("stampede") catch e { return cli.report(e) }
   log = read_log(options.file) catch e {
     return match e {

@@ -13,23 +13,33 @@ import ./wording {
   wave_name,
 }
 
+// Where rows are ignored, the notice comes straight after the heading, before any finding.
+pub spec fn has_any_notice(text: [u8], found: Analysis) -> Bool {
+  if found.ignored is some(ignored) { (heading(found) + ignored.notice()).is_prefix_of(text) }
+}
+
 pub fn overview(found: Analysis) -> Text {
-  log = found.log
-  events = log.devices.sum(device => device.events.size) + (found.ignored?.rows else 0)
-  var heading = "{counted(events, "event")} from {counted(log.devices.size, "device")}, "
-    + "{log.start} to {log.end}\n"
-    + "It takes {counted(found.together.crowd, "device")} within {found.together.window} "
-    + "to make a mass disconnection, a wave or a crowd.\n"
-  if found.ignored is some(ignored) { heading.add(ignored.notice()) }
-  [
-    heading,
+  claim has_any_notice(result, found)
+
+  notice = found.ignored.map(ignored => ignored.notice()) else ""
+  sections = [
     knockover_section(found),
     recovery_section(found),
     fault_section(found),
     wave_section(found),
     crowd_section(found),
     rhythm_section(found),
-  ].join("\n")
+  ]
+  heading(found) + notice + "\n" + sections.join("\n")
+}
+
+fn heading(found: Analysis) -> Text {
+  log = found.log
+  events = log.devices.sum(device => device.events.size) + (found.ignored?.rows else 0)
+  "{counted(events, "event")} from {counted(log.devices.size, "device")}, "
+    + "{log.start} to {log.end}\n"
+    + "It takes {counted(found.together.crowd, "device")} within {found.together.window} "
+    + "to make a mass disconnection, a wave or a crowd.\n"
 }
 
 fn knockover_section(found: Analysis) -> Text {
