@@ -1,7 +1,8 @@
 // Reads a CSV log a line at a time. Its rows may be in any order.
 import csv
 import time
-import ./events { Device, Event, Kind, Log, Trigger, Version }
+import ./collector { Action, Collector, Row }
+import ./events { Log, Trigger }
 
 pub type Problem = bad_line(line: Int, reason: Text) | no_events
 
@@ -11,8 +12,7 @@ type Columns { time: Size, device: Size, event: Size, version: Size, trigger: Si
 pub type Reader {
   rows: csv.LineReader,
   columns: Columns? = none,
-  events_by_device: Map<Text, List<Event>> = Map(),
-  versions: Map<Text, Version> = Map(),
+  collected: Collector = Collector.new(),
 }
 
 pub fn Reader.new() -> Reader { Reader { rows: csv.named_line_reader(',') } }
@@ -28,26 +28,7 @@ pub fn Reader.add_line(edit self, line: [u8]) {
 // Returns the log that the lines made up.
 pub fn Reader.finish(take self) -> Log {
   if @rows.end() is :invalid(kind) { fail @invalid_csv(kind) }
-
-  // The versions are numbered again, so that the order of the rows leaves no trace.
-  as_seen = @versions.keys()
-  versions = as_seen.sorted()
-  numbers = as_seen.map(name => versions.partition_point(other => other < name))
-  var devices = List<Device>()
-  for name, events in take @events_by_device {
-    var own = events
-    for edit event in own {
-      if event.kind is :attempt(trigger, seen) { event.kind = :attempt(trigger, numbers[seen]) }
-    }
-
-    devices.push(Device(name, own))
-  }
-
-  devices.sort_by(device => device.name[..])
-  start = devices.map(device => device.events[0].at).min() else fail Problem.no_events
-  end = devices.map(device => device.events[device.events.size - 1].at).max()
-    else fail Problem.no_events
-  Log { devices, versions, start, end }
+  (take @collected).finish() else fail Problem.no_events
 }
 
 fn Reader.read_header(edit self) {
@@ -67,28 +48,38 @@ fn Reader.column(self, name: Str) -> Size {
 
 fn Reader.add_row(edit self) {
   columns = @columns else panic("the header comes before any row")
-  at = time.parse(@rows.row[columns.time])
-    else fail @problem("the time isn't like 2027-01-08T09:30:00.250Z")
-  if @rows.row[columns.device].is_empty() { fail @problem("the device is blank") }
-  kind: Kind = match @rows.row[columns.event] {
+  row = parse_row(@rows.row, columns) catch flaw { fail @problem(flaw.reason) }
+  @collected.add(row)
+}
+
+table Flaw    | reason: Str {
+  bad_time    | "the time isn't like 2027-01-08T09:30:00.250Z"
+  no_device   | "the device is blank"
+  bad_event   | "the event isn't attempt, refusal, catchup, heartbeat or disconnect"
+  bad_trigger | "an attempt's trigger has to be auto or user"
+  no_version  | "an attempt needs a version"
+}
+
+// It's given nothing of the earlier rows, so their order can't matter here.
+fn parse_row(cells: [Text], columns: Columns) -> Row {
+  at = time.parse(cells[columns.time]) else fail Flaw.bad_time
+  if cells[columns.device].is_empty() { fail Flaw.no_device }
+  action: Action = match cells[columns.event] {
     "disconnect" => :disconnect
-    "attempt" => @read_attempt(columns)
+    "attempt" => parse_attempt(cells[columns.trigger], cells[columns.version])
     "refusal" => :refusal
     "catchup" => :catchup
     "heartbeat" => :heartbeat
-    else => fail @problem("the event isn't attempt, refusal, catchup, heartbeat or disconnect")
+    else => fail Flaw.bad_event
   }
 
-  @events_by_device.get_or_insert(@rows.row[columns.device], []).push(Event { at, kind })
+  Row { device: cells[columns.device], at, action }
 }
 
-fn Reader.read_attempt(edit self, columns: Columns) -> Kind {
-  trigger = Trigger.from_name(@rows.row[columns.trigger])
-    else fail @problem("an attempt's trigger has to be auto or user")
-  name = @rows.row[columns.version]
-  if name.is_empty() { fail @problem("an attempt needs a version") }
-  next_version = @versions.size
-  :attempt(trigger, @versions.get_or_insert(name, next_version))
+fn parse_attempt(trigger_name: Str, version: Str) -> Action {
+  trigger = Trigger.from_name(trigger_name) else fail Flaw.bad_trigger
+  if version.is_empty() { fail Flaw.no_version }
+  :attempt(trigger, version)
 }
 
 fn Reader.problem(self, reason: Str) -> Problem { :bad_line(@rows.line, reason) }

@@ -1,3 +1,4 @@
+import ./events { Device, Event, Kind }
 import ./fixtures { at, csv_of, header, log_of, read_text, story }
 
 test "rows are gathered by device, in order of time" {
