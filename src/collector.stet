@@ -1,4 +1,6 @@
 // Gathers a log's rows by device. They may come in any order, which leaves no trace in the Log.
+part proofs/collector
+
 import ./events { Device, Event, Kind, Log, Trigger, Version }
 
 // A Kind whose version is still a name.
@@ -6,15 +8,81 @@ pub type Action = disconnect | attempt(Trigger, Str) | refusal | catchup | heart
 
 pub data Row { device: Str, at: Moment, action: Action }
 
+spec fn Row.has_version(self, name: [u8]) -> Bool { @action is :attempt(_, own) and own == name }
+
+// The event that a row stands for, where `versions` lists the names.
+spec fn Row.event(self, versions: [Text]) -> Event {
+  kind: Kind = match @action {
+    :disconnect => :disconnect
+    :attempt(trigger, name) =>
+      :attempt(trigger, Version.of(versions.find_where(each => each == name) else 0) else 0)
+    :refusal => :refusal
+    :catchup => :catchup
+    :heartbeat => :heartbeat
+  }
+
+  Event { at: @at, kind }
+}
+
+spec fn events_of(device: [u8], rows: [Row], versions: [Text]) -> [Event] {
+  rows.filter(row => row.device == device).map(row => row.event(versions))
+}
+
+spec fn are_versions_of(versions: [Text], rows: [Row]) -> Bool {
+  (every name in versions {
+    any row in rows { row.has_version(name) }
+  })
+    and every row in rows {
+      if row.action is :attempt(_, name) {
+        any each in versions { each == name }
+      }
+    }
+}
+
+spec fn are_devices_of(devices: [Device], rows: [Row], versions: [Text]) -> Bool {
+  (every row in rows {
+    any device in devices { device.name == row.device }
+  })
+    and every device in devices {
+      device.events.size > 0
+        and is_permutation(device.events, events_of(device.name, rows, versions))
+    }
+}
+
+// Whether the log has each of these rows once, under its own device, and nothing else.
+pub spec fn is_log_of(log: Log, rows: [Row]) -> Bool {
+  log.versions.strictly_sorted((a, b) => a < b)
+    and are_versions_of(log.versions, rows)
+    and log.devices.strictly_sorted((a, b) => a.name < b.name)
+    and are_devices_of(log.devices, rows, log.versions)
+    and (every row in rows { log.start <= row.at <= log.end })
+    and (any row in rows { row.at == log.start })
+    and any row in rows { row.at == log.end }
+}
+
 // Versions are numbered as they're first seen, until `finish`.
 pub type Collector {
+  pub readonly rows: ProofOnly<List<Row>> = proof_only([]),
   events_by_device: Map<Text, List<Event>> = Map(),
   versions: Map<Text, Version> = Map(),
 }
+  claim every number, entry in @versions.entry_list() { entry.value == number }
+  claim are_versions_of(@versions.keys(), @rows)
+  claim every row in @rows { @events_by_device.has(row.device) }
+  claim every name, events in @events_by_device {
+    events.size > 0 and events == events_of(name, @rows, @versions.keys())
+  }
 
-pub fn Collector.new() -> Collector { Collector {} }
+pub fn Collector.new() -> Collector {
+  claim result.rows.size == 0
+
+  Collector {}
+}
 
 pub fn Collector.add(edit self, row: Row) {
+  claim @rows == old @rows + [row]
+
+  spec earlier_versions = @versions.keys()
   next_version = @versions.size
   kind: Kind = match row.action {
     :disconnect => :disconnect
@@ -24,26 +92,51 @@ pub fn Collector.add(edit self, row: Row) {
     :heartbeat => :heartbeat
   }
 
-  @events_by_device.get_or_insert(row.device, []).push(Event { at: row.at, kind })
+  event = Event { at: row.at, kind }
+  prove event == row.event(@versions.keys())
+  prove every name: Text {
+    events_of(name, @rows + [row], @versions.keys())
+      == events_of(name, @rows, earlier_versions) + if name == row.device { [event] } else { [] }
+  } by {
+    row_adds_event(name, @rows, row, earlier_versions, @versions.keys())
+  }
+
+  prove @events_by_device.has(row.device)
+    or events_of(row.device, @rows, earlier_versions).size == 0
+
+  @events_by_device.get_or_insert(row.device, []).push(event)
+  @rows = proof_only(@rows + [row])
 }
 
-// Returns none if there were no rows.
 pub fn Collector.finish(take self) -> Log? {
+  claim if result is some(log) { is_log_of(log, old @rows) } else { (old @rows).size == 0 }
+
+  spec rows = @rows
   as_seen = @versions.keys()
   versions = as_seen.sorted()
+  prove versions.strictly_sorted((a, b) => a < b) and are_versions_of(versions, rows)
   numbers = as_seen.map(name => versions.partition_point(other => other < name))
+  prove is_renumbering(numbers, as_seen, versions)
+
   var devices = List<Device>()
   for name, events in take @events_by_device {
+    proof renumbering_keeps_rows(name, rows, numbers, as_seen, versions)
     devices.push(Device(name, renumbered(events, numbers)))
   }
 
+  prove are_devices_of(devices, rows, versions) and devices.all_distinct(device => device.name)
   devices.sort_by(device => device.name[..])
+  prove devices.strictly_sorted((a, b) => a.name < b.name)
+  prove are_devices_of(devices, rows, versions)
+  proof times_are_rows(devices, rows, versions)
   start = try devices.map(device => device.events[0].at).min()
   end = try devices.map(device => device.events[device.events.size - 1].at).max()
   Log { devices, versions, start, end }
 }
 
 fn renumbered(take events: List<Event>, numbers: [Int]) -> List<Event> {
+  claim result == (old events).map(event => with_number(event, numbers))
+
   for edit event in events {
     if event.kind is :attempt(trigger, seen) { event.kind = :attempt(trigger, numbers[seen]) }
   }

@@ -17,7 +17,7 @@ pub data Event { at: Moment, kind: Kind }
 
 // Events that have the same time go as they follow each other in a reconnection. The order of the
 // rows can't decide, since a log may have been merged from several sources.
-fn Event.order(self) -> (Moment, Int, Version) {
+pub fn Event.order(self) -> (Moment, Int, Version) {
   match @kind {
     :disconnect => (@at, 0, 0)
     :attempt(:user, version) => (@at, 1, version)
@@ -36,6 +36,7 @@ pub spec fn is_in_time_order(events: [Event]) -> Bool {
 
 pub type Device { pub readonly name: Text, pub readonly events: List<Event> }
   claim is_in_time_order(@events)
+  claim @events.sorted((a, b) => a.order() < b.order())
 
 pub fn Device.new(take name: Text, take events: List<Event>) -> Device {
   claim result.name == old name and is_permutation(result.events, old events)
