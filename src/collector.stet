@@ -60,6 +60,17 @@ pub spec fn is_log_of(log: Log, rows: [Row]) -> Bool {
     and any row in rows { row.at == log.end }
 }
 
+// The same rows give the same Log, in whatever order they come.
+pub proof fn order_leaves_no_trace(a: Log, a_rows: [Row], b: Log, b_rows: [Row]) {
+  require is_log_of(a, a_rows), is_log_of(b, b_rows), is_permutation(a_rows, b_rows)
+
+  claim identical(a, b)
+
+  permutation_has_same_items(a_rows, b_rows)
+  same_versions(a.versions, a_rows, b.versions, b_rows)
+  same_devices(a.devices, a_rows, b.devices, b_rows, a.versions)
+}
+
 // Versions are numbered as they're first seen, until `finish`.
 pub type Collector {
   pub readonly rows: ProofOnly<List<Row>> = proof_only([]),

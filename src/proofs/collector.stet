@@ -68,3 +68,75 @@ proof fn times_are_rows(devices: [Device], rows: [Row], versions: [Text]) {
     prove events_of(device.name, rows, versions).has(row.event(versions))
   }
 }
+
+proof fn same_versions(a: [Text], a_rows: [Row], b: [Text], b_rows: [Row]) {
+  require a.strictly_sorted((x, y) => x < y), b.strictly_sorted((x, y) => x < y)
+  require are_versions_of(a, a_rows), are_versions_of(b, b_rows), is_permutation(a_rows, b_rows)
+
+  claim identical(a, b)
+
+  permutation_has_same_items(a_rows, b_rows)
+  same_members_sorted(a, b, (x, y) => x < y)
+}
+
+proof fn same_devices(a: [Device], a_rows: [Row], b: [Device], b_rows: [Row], versions: [Text]) {
+  require a.strictly_sorted((x, y) => x.name < y.name), b.strictly_sorted((x, y) => x.name < y.name)
+  require are_devices_of(a, a_rows, versions), are_devices_of(b, b_rows, versions)
+  require is_permutation(a_rows, b_rows)
+
+  claim identical(a, b)
+
+  devices_are_in_both(a, a_rows, b, b_rows, versions)
+  devices_are_in_both(b, b_rows, a, a_rows, versions)
+  same_members_sorted(a, b, (x, y) => x.name < y.name)
+}
+
+proof fn devices_are_in_both(
+  a: [Device],
+  a_rows: [Row],
+  b: [Device],
+  b_rows: [Row],
+  versions: [Text],
+) {
+  require are_devices_of(a, a_rows, versions), are_devices_of(b, b_rows, versions)
+  require is_permutation(a_rows, b_rows)
+
+  claim every own in a {
+    any other in b { identical(own, other) }
+  }
+
+  permutation_has_same_items(a_rows, b_rows)
+  prove every own in a {
+    any row in a_rows { row.device == own.name }
+  }
+
+  prove every own in a {
+    any other in b { own.name == other.name }
+  }
+
+  prove every own in a {
+    every other in b {
+      if own.name == other.name { identical(own, other) }
+    }
+  } by {
+    same_device(own, a_rows, other, b_rows, versions)
+  }
+}
+
+// Only events that are the same can tie, so a device's events have just one order.
+proof fn same_device(a: Device, a_rows: [Row], b: Device, b_rows: [Row], versions: [Text]) {
+  require a.name == b.name, is_permutation(a_rows, b_rows)
+  require is_permutation(a.events, events_of(a.name, a_rows, versions))
+  require is_permutation(b.events, events_of(a.name, b_rows, versions))
+
+  claim identical(a, b)
+
+  permutation_filter(a_rows, b_rows, row => row.device == a.name)
+  permutation_map(
+    a_rows.filter(row => row.device == a.name),
+    b_rows.filter(row => row.device == a.name),
+    row => row.event(versions),
+  )
+  prove is_permutation(a.events, b.events)
+  permutation_sorted(a.events, b.events, (x, y) => x.order() < y.order())
+}
