@@ -30,6 +30,9 @@ Options is cli.Cli {
 }
 
 fn read_log(file: cli.FileOrDash?) -> Log {
+  claim if succeeds { Reader.add_line never failed and Reader.finish never failed }
+  claim if succeeds { io.Reader.each_line returned _ }
+
   var reader = Reader.new()
   io.reader_or_stdin(file?.path()).each_line(line => reader.add_line(line))
   reader.finish()
@@ -80,6 +83,13 @@ fn report_error(exit_code: u8, message: Str) -> u8 {
 }
 
 fn main() -> u8 {
+  // The log that's analyzed is the one that was read, and one that can't be read ends the run.
+  claim before Analysis.new(analyzed, _, _, _) {
+    any read_log(_) returned whole { whole == analyzed }
+  }
+
+  claim if result == 0 { read_log never failed }
+
   // Findings only leave by way of `show`, and a run whose output was lost never ends with 0.
   claim never uses Stdout except [show, cli.read, cli.report]
   claim if result == 0 {

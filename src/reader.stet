@@ -12,12 +12,32 @@ type Columns { time: Size, device: Size, event: Size, version: Size, trigger: Si
 pub type Reader {
   rows: csv.LineReader,
   columns: Columns? = none,
-  collected: Collector = Collector.new(),
+  pub readonly collected: Collector = Collector.new(),
 }
 
-pub fn Reader.new() -> Reader { Reader { rows: csv.named_line_reader(',') } }
+pub fn Reader.new() -> Reader {
+  claim result.collected.rows.size == 0
+
+  Reader { rows: csv.named_line_reader(',') }
+}
 
 pub fn Reader.add_line(edit self, line: [u8]) {
+  // The line goes to the CSV reader once. If it ends a row, that row is kept or the call fails.
+  claim csv.LineReader.add_line.calls.size == 1
+  claim before csv.LineReader.add_line(_, given) { given == line }
+  claim if succeeds { csv.LineReader.add_line never returned :invalid(_) }
+  claim if succeeds and csv.LineReader.add_line returned :row {
+    @columns is some(columns)
+      and @collected.rows == old @collected.rows + [parse_row(@rows.row, columns)]
+  } else {
+    @collected.rows == old @collected.rows
+  }
+
+  // A failure names the line that the CSV reader gives.
+  claim if fails Problem(problem) {
+    problem is :bad_line(number, _) and (number == @rows.line or number == @rows.error_line())
+  }
+
   match @rows.add_line(line) {
     :row => @add_row()
     :need_input => if @columns is none and not @rows.names.is_empty() { @read_header() }
@@ -27,6 +47,11 @@ pub fn Reader.add_line(edit self, line: [u8]) {
 
 // Returns the log that the lines made up.
 pub fn Reader.finish(take self) -> Log {
+  claim if succeeds { collector.is_log_of(result, old @collected.rows) }
+  claim if succeeds {
+    csv.LineReader.end called and not csv.LineReader.end returned :invalid(_)
+  }
+
   if @rows.end() is :invalid(kind) { fail @invalid_csv(kind) }
   (take @collected).finish() else fail Problem.no_events
 }
