@@ -1,6 +1,6 @@
 // These tests run the real main on a simulated machine.
 import server/scenarios { CommandResult, run_command, start_command }
-import ./fixtures { csv_of, several, story }
+import ./fixtures { csv_of, header, several, story }
 
 // Runs a test's commands on a machine that has these rows in the file log.csv.
 fn with_log(rows: [Text], scene: fn()) {
@@ -27,6 +27,55 @@ test "each failure has its message and exit code" with scenarios {
       == CommandResult { exit_code: 1, stderr: "stampede: the log has no events\n" }
     expect run_command("x")
       == CommandResult { exit_code: 2, stderr: "stampede: \"x\": no such file or folder\n" }
+  })
+}
+
+// What may stand before a bad row. Blank lines aren't rows, and a row may take two lines.
+table Filler | text: Str                               | lines: Int  | rows: Int {
+  plain      | "2027-01-08T09:00:00Z,a,heartbeat,,,\n" | 1           | 1
+  windows    | "2027-01-08T09:00:01Z,b,attempt,1.0,auto,\r\n" | 1    | 1
+  two_lines  | "2027-01-08T09:00:02Z,a,refusal,,,\"so\nbusy\"\n" | 2 | 1
+  blank      | "\n"                                    | 1           | 0
+}
+
+fn filled(fillers: [Filler]) -> Text { fillers.map(filler => copy filler.text).join("") }
+
+test "every good row is counted, wherever it stands" (fillers: List<Filler>) with scenarios {
+  // The last row has no line ending.
+  input = "{header},note\n{filled(fillers)}2027-01-08T09:00:03Z,c,catchup,,,"
+  with_log([], () => {
+    rows = fillers.sum(filler => filler.rows) + 1
+    expect run_command("", input: input).stdout.starts_with("{rows.with_commas()} event")
+  })
+}
+
+const bad_rows: List<Text> = [
+  "2027-02-30T09:00:00Z,a,heartbeat,,,",
+  "2027-01-08T09:00:00,a,heartbeat,,,",
+  "2027-01-08T09:00:00Z,a,heartbeat,,,,",
+  "2027-01-08T09:00:00Z,a,attempt,1.0,au",
+  "2027-01-08T09:00:00Z,a,attempt,1.0,User,",
+  "2027-01-08T09:00:00Z,a,heartbeat,,,\r2027-01-08T09:00:01Z,a,heartbeat,,,",
+  "2027-01-08T09:00:00Z,a,ping,,,\"two\nlines\"",
+  "#2027-01-08T09:00:00Z,a,heartbeat,,,",
+  "time,device,event,version,trigger,note",
+  ",,,,,",
+  " ",
+]
+
+test "a bad row stops every kind of run, wherever it stands" (
+  before: List<Filler>,
+  after: List<Filler>,
+) with scenarios {
+  line = before.sum(filler => filler.lines) + 2
+  with_log([], () => {
+    for index, bad_row in bad_rows {
+      input = "{header},note\n{filled(before)}{bad_row}\n{filled(after)}"
+      options = ["", "--episodes", "--device a"][(index + line) % 3]
+      ran = run_command(options, input: input)
+      expect ran.exit_code == 1 and ran.stdout == ""
+      expect ran.stderr.starts_with("stampede: line {line}: ")
+    }
   })
 }
 

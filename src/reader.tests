@@ -55,6 +55,20 @@ test "a row that can't be read stops the run, and its line is named" {
   expect false
 }
 
+test "a row can be up to 1 MiB, and has to be UTF-8" {
+  start = "2027-01-08T09:00:00Z,a,heartbeat,,"
+  expect log_of([start.pad_end((1 << 20) - 1, 'x')]).devices.size == 1
+  expect log_of([start, start.pad_end((1 << 20) + 1, 'x')]) fails :bad_line(3, "a row is too long")
+
+  var reader = Reader.new()
+  reader.add_line(header)
+  expect reader.add_line(concat([start, [0xff]])) fails :bad_line(2, "the data isn't valid UTF-8")
+}
+
+test "blank lines may come before the header" {
+  expect read_text("\n\n" + csv_of(story("a", "0 heartbeat"))) == log_of(story("a", "0 heartbeat"))
+}
+
 test "a log needs its columns and at least one event" {
   expect read_text("time,device,event,version\n") fails :bad_line(
     1,
