@@ -3,7 +3,7 @@ import csv
 import random
 import ./details
 import ./events { Device, Event }
-import ./fixtures { at, attempt_row, log_of, row, several, story }
+import ./fixtures { analyze_small, at, attempt_row, drawn_rows, log_of, row, several, story }
 import ./report
 
 type Word = disconnect | auto | user | refusal | catchup | heartbeat
@@ -166,4 +166,60 @@ test "after one fall, all who stay back recover, however late their losses are l
   expect found.journeys.map(journey => journey.recovered_at)
     == all.map(survivor => some(at(1s * survivor.back_at + 2s)))
   expect found.faults.size <= 1 and found.knockovers.is_empty()
+}
+
+// The claims stop at the Analysis, so the tests from here on hold what's printed to it.
+
+test "every output gives the recoveries and the attempts that were found" (seed: Int) {
+  found = analyze_small(drawn_rows(seed), stable: 500ms)
+  expected = found.journeys.map(journey => {
+    recovered_at = journey.recovered_at.map(time => "{time}") else ""
+    name = found.log.devices[journey.device].name
+    (copy name, "{journey.attempts.size}", journey.recovered_at is not none, recovered_at)
+  })
+
+  listed = csv.rows(episode_list(found), ',')
+  expect listed[1..].map(
+    cells => (copy cells[0], copy cells[4], cells[6] == "recovered", copy cells[7])
+  ) == expected
+
+  recovered = expected.count(episode => episode.2)
+  attempts = found.journeys.sum(journey => journey.attempts.size)
+  overview = report.overview(found)
+  expect overview.contains(", with {attempts} attempts\n")
+  expect overview.lines()
+      .filter(line => line.ends_with("  recovered"))
+      .map(line => copy line.trim())
+    == if recovered == 0 { List<Text>() } else { ["{recovered}  recovered"] }
+
+  for index, device in found.log.devices {
+    own = found.journeys.filter(journey => journey.device == index)
+    paths = details.device_paths(found, device.name) else panic("it's in the log")
+    expect paths.count("): recovered after")
+      == own.count(journey => journey.recovered_at is not none)
+    expect paths.count("  attempt  ") == device.events.count(event => event.kind is :attempt(_, _))
+    expect paths.count(", retry ")
+      == own.sum(journey => journey.attempts.count(attempt => attempt.retry is not none))
+  }
+}
+
+test "the report gives each knock-over with the wave, the crowds and the numbers that were found" (
+  seed: Int,
+) {
+  found = analyze_small(drawn_rows(seed))
+  lines = report_sections(found).cut_text("\n\n").0.lines()
+  var next = 1
+  for blamed in found.knockovers {
+    expect lines[next].starts_with("  D{blamed.fault + 1} at ")
+    expect lines[next].ends_with(
+      " after W{blamed.wave + 1} began to bring {blamed.devices} recovering devices."
+    )
+    for index, (crowd, devices) in blamed.crowds {
+      expect lines[next + 1 + index].starts_with("      {devices} were from crowd C{crowd + 1} (")
+    }
+
+    next += 1 + max(blamed.crowds.size, 1)
+  }
+
+  expect lines.size == max(next, 2)
 }

@@ -1,7 +1,5 @@
-import random
 import ./analysis { Analysis }
-import ./episodes { Rules }
-import ./fixtures { analyze, log_of, several, story }
+import ./fixtures { analyze, analyze_small, drawn_rows, seconds, several, story }
 
 // The server falls at 20s, and these devices are back on it at 25s.
 fn early_birds(then: Str) -> List<Text> {
@@ -69,23 +67,11 @@ test "a crowd is named only if a crowd's worth of its members were recovering" {
   expect found.knockovers == [Knockover { fault: 1, wave: 2, devices: known + 10, crowds: named }]
 }
 
-// Two devices make a crowd here, so that a small log has plenty to find.
-fn analyze_small(rows: [Text], stable: Duration = 60s) -> Analysis {
-  Analysis(
-    log_of(rows),
-    Rules { stable, silence: 90s },
-    Together { window: 1s, crowd: 2 },
-    lead: 5s,
-  )
-}
-
 type Tenths = Int where 1 <= it <= 30
 
 // A device that's cut off at 10s. Its last heartbeat was `quiet` before that, and it retries after
 // each wait. The second retry may get in.
 type Victim { quiet: Tenths, waits: (Tenths, Tenths), gets_in: Bool }
-
-fn seconds(tenths: Int) -> F64 { F64(tenths) / 10.0 }
 
 test "one fall is never a knock-over, wherever the log begins" (
   victims: List<Victim>,
@@ -122,29 +108,6 @@ test "a late disconnect row that passes for a second fault is blamed like any ot
   )
   expect found.faults.map(fault => (fault.drops, fault.logged)) == [(3, 0), (1, 1)]
   expect found.knockovers == [Knockover { fault: 1, wave: 0, devices: 2, crowds: [] }]
-}
-
-// Devices follow one of three drawn scripts, so that they fall into faults, waves and crowds. They
-// differ in how their trouble began, in where they join the script, and in the rows that they miss.
-fn drawn_rows(seed: Int) -> List<Text> {
-  var rng = random.new(seed), rows = story("idle", "0 heartbeat")
-  words = ["auto", "auto", "auto", "auto", "user", "refusal", "catchup", "heartbeat", "disconnect"]
-  for script in 0..3 {
-    var parts = List<Text>(), tenths = 200
-    for _ in 0..12 {
-      tenths += 5 * rng.below(5)
-      parts.push("{seconds(tenths)} {words[rng.below(words.size)]}")
-    }
-
-    for device in 0..6 {
-      alone = seconds(11 * (script * 6 + device))
-      openings: List<List<Text>> = [[], ["19 heartbeat"], ["20 disconnect"], ["{alone} disconnect"]]
-      own = openings[rng.below(openings.size)] + parts[rng.below(3)..].filter(_ => rng.below(8) > 0)
-      for part in own { rows.append(story("d{script}-{device}", part)) }
-    }
-  }
-
-  rows
 }
 
 // The functions from here on are a slow model of the rules in NOTES.md.

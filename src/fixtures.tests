@@ -81,3 +81,38 @@ pub fn analyze(rows: [Text]) -> Analysis {
   rules = Rules { stable: 60s, silence: 90s }
   Analysis(log_of(rows), rules, Together { window: 1s, crowd: 10 }, lead: 5s)
 }
+
+// Two devices make a crowd here, so that a small log has plenty to find.
+pub fn analyze_small(rows: [Text], stable: Duration = 60s) -> Analysis {
+  Analysis(
+    log_of(rows),
+    Rules { stable, silence: 90s },
+    Together { window: 1s, crowd: 2 },
+    lead: 5s,
+  )
+}
+
+pub fn seconds(tenths: Int) -> F64 { F64(tenths) / 10.0 }
+
+// Devices follow one of three drawn scripts, so that they fall into faults, waves and crowds. They
+// differ in how their trouble began, in where they join the script, and in the rows that they miss.
+pub fn drawn_rows(seed: Int) -> List<Text> {
+  var rng = random.new(seed), rows = story("idle", "0 heartbeat")
+  words = ["auto", "auto", "auto", "auto", "user", "refusal", "catchup", "heartbeat", "disconnect"]
+  for script in 0..3 {
+    var parts = List<Text>(), tenths = 200
+    for _ in 0..12 {
+      tenths += 5 * rng.below(5)
+      parts.push("{seconds(tenths)} {words[rng.below(words.size)]}")
+    }
+
+    for device in 0..6 {
+      alone = seconds(11 * (script * 6 + device))
+      openings: List<List<Text>> = [[], ["19 heartbeat"], ["20 disconnect"], ["{alone} disconnect"]]
+      own = openings[rng.below(openings.size)] + parts[rng.below(3)..].filter(_ => rng.below(8) > 0)
+      for part in own { rows.append(story("d{script}-{device}", part)) }
+    }
+  }
+
+  rows
+}

@@ -159,6 +159,15 @@ test "--device shows one device's path" with scenarios {
   })
 }
 
+test "a time has its date only after the log's first day" with scenarios {
+  with_log(small_outage() + story("ann", "86400 user"), () => {
+    paths = run_command("log.csv --crowd 2 --device ann").stdout
+    expect paths.contains("D1, between 09:00:00.000 and 09:00:21.000\n  09:00:21.000  attempt")
+    expect paths.contains("\n  2027-01-09T09:00:00.000  attempt")
+    expect run_command("log.csv --crowd 2").stdout.contains("together from 09:00:21.000,")
+  })
+}
+
 test "--episodes lists every episode" with scenarios {
   with_log(small_outage(), () => {
     expect run_command("log.csv --crowd 2 --episodes").stdout == """

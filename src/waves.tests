@@ -1,4 +1,4 @@
-import ./fixtures { analyze, at, several, story }
+import ./fixtures { analyze, analyze_small, at, drawn_rows, several, story }
 
 test "each wave counts its devices, its attempts and their outcomes" {
   found = analyze(
@@ -28,4 +28,17 @@ test "after a relapse, a wave also shows what cut its devices off last" {
     analyze(several(10, "a", "0 heartbeat, 20 disconnect, 21 auto, 22 catchup, {relapse}")).waves[1]
   expect wave.origins == Map.of_pairs([(Origin.fault(0), 10)])
   expect wave.last_drops == Map.of_pairs([(Origin.fault(1), 10)])
+}
+
+test "a wave's counts are those of the rows in it, and it's never blamed for more" (seed: Int) {
+  found = analyze_small(drawn_rows(seed), stable: each(500ms, 60s))
+  for index, wave in found.waves {
+    made = found.log.devices.map(device => {
+      device.events.count(event => event.kind is :attempt(_, _) and wave.burst.covers(event.at))
+    })
+
+    expect wave.attempts == made.sum() and wave.devices == made.count(attempts => attempts > 0)
+    expect wave.origins.values().sum() == wave.devices
+    expect found.knockovers.all(blamed => blamed.wave != index or blamed.devices <= wave.devices)
+  }
 }
