@@ -79,3 +79,26 @@ test "a large log's background can creep up without making a burst" {
   expect find(marks, at(0s), Together { window: 1s, crowd: usual_crowd(1_000_000) }).is_empty()
   expect [1, 2000, 4000].map(devices => Int(usual_crowd(devices))) == [10, 10, 20]
 }
+
+// Returns each burst's start, length and peak, given how many devices act on each second from 20s.
+fn bursts_of_counts(counts: [Size]) -> List<(Duration, Duration, Int)> {
+  times = List.filled_by(counts.size, i => List.filled(counts[i], 20s + 1s * i)).join([])
+  bursts_in(times)
+    .map(burst => (burst.start - at(0s), (burst.end - burst.start).round_down(1s), burst.peak))
+}
+
+test "a burst's peak is its busiest window, and it ends at a third of that" {
+  expect bursts_of_counts([20, 30, 15]) == [(20s, 3s, 30)]
+  expect bursts_of_counts([45, 16]) == [(20s, 2s, 45)]
+  expect bursts_of_counts([45, 15]) == [(20s, 1s, 45)]
+}
+
+test "a burst rises out of another at twice its level plus a crowd, once that has settled" {
+  expect bursts_of_counts([10, 10, 10, 30]) == [(20s, 3s, 10), (23s, 1s, 30)]
+  expect bursts_of_counts([10, 10, 10, 29]) == [(20s, 4s, 29)]
+  expect bursts_of_counts([10, 10, 30]) == [(20s, 3s, 30)]
+}
+
+test "a stray device long before doesn't hide a bare crowd" {
+  expect starts([5s] + evenly(10, 20s, 500ms)) == [20s]
+}

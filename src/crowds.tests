@@ -61,3 +61,44 @@ test "two attempts together aren't a crowd, and nor are people who open the app"
   expect sizes(several(20, "a", "20 disconnect, 21 auto, 25 auto")).is_empty()
   expect sizes(several(20, "a", "20 disconnect, 21 user, 25 user, 29 user")).is_empty()
 }
+
+test "devices that connect and drop again start afresh, as a second crowd" {
+  first = "20 disconnect, 21 auto, 23 auto, 27 auto, 28 catchup"
+  crowds = crowds_in(several(10, "a", "{first}, 40 disconnect, 41 auto, 43 auto, 47 auto"))
+  expect crowds.map(crowd => (crowd.beats[0], crowd.beats.size)) == [(at(21s), 3), (at(41s), 3)]
+}
+
+test "a crowd holds while three quarters of it wait within a window of each other" {
+  (keeping, wait, beats) = each((15, "36", 4), (14, "36", 3), (15, "36.001", 3))
+  start = "20 disconnect, 21 auto, 23 auto, 27 auto"
+  crowds = crowds_in(
+    several(keeping, "a", "{start}, 35 auto")
+      + several(15, "b", "{start}, {wait} auto")
+      + several(10, "c", "{start}, 50 auto")
+  )
+  expect crowds.map(crowd => (crowd.beats.size, crowd.scattered)) == [(beats, beats == 3)]
+}
+
+test "a crowd has only scattered if a crowd's worth of it were still retrying" {
+  (others, scattered) = each((5, true), (4, false))
+  start = "20 disconnect, 21 auto, 23 auto, 27 auto"
+  crowds = crowds_in(
+    several(5, "a", "{start}, 35 auto")
+      + several(others, "b", "{start}, 50 auto")
+      + several(1, "c", start)
+  )
+  expect crowds.map(crowd => crowd.scattered) == [scattered]
+}
+
+test "two versions are one crowd if three of their beats are within a window" {
+  (last, expected) = each(("28", 1), ("28.001", 2))
+  rows = several(10, "a", "20 disconnect, 21 auto, 23 auto, 27 auto", "1.0")
+    + several(10, "b", "20 disconnect, 21 auto, 23 auto, {last} auto", "2.0")
+  expect crowds_in(rows).size == expected
+}
+
+test "a version that falls in with a crowd's later beats joins it" {
+  rows = several(10, "a", "20 disconnect, 21 auto, 25 auto, 29 auto, 33 auto", "1.0")
+    + several(10, "b", "20 disconnect, 25.2 auto, 29.2 auto, 33.2 auto", "2.0")
+  expect sizes(rows) == [20]
+}

@@ -56,3 +56,22 @@ test "a fault was last held at the latest sign of life on a connection that it c
     else panic("the server fell once")
   expect fault.last_held == last_held.map(offset => at(offset))
 }
+
+test "a burst is a new fault only if most of its devices were still connected after the last" {
+  (alive, expected) = each((10, 1), (11, 2))
+  found = analyze(
+    several(10, "a", "20 disconnect")
+      + several(10, "quiet", "5 heartbeat, 30 auto")
+      + several(alive, "alive", "25 heartbeat, 30 auto")
+      // These were last seen before the second burst, but aren't part of it.
+      + several(5, "slow", "1 heartbeat, 60 auto")
+  )
+  expect found.faults.size == expected
+}
+
+test "a fault that ends a calm stretch is found, though losses stay as common after it" {
+  rows =
+    List.filled_by(15, second => several(10, "a{second}-", "{20 + second} disconnect")).join([])
+  expect analyze(story("b", "0 heartbeat") + rows).faults.map(fault => fault.burst.start)
+    == [at(20s)]
+}

@@ -36,6 +36,8 @@ test "an unfinished episode has the state that it was in when the log ended" {
     ("0 auto, 70 catchup, 90 heartbeat", State.settling),
     ("0 auto, 90 heartbeat", State.behind),
     ("0 auto, 1 catchup, 90 heartbeat", State.behind),
+    ("0 auto, 55 catchup", State.settling),
+    ("0 auto, 54.999 catchup", State.offline),
     ("0 auto, 1 catchup", State.offline),
     ("0 auto, 70 catchup, 90 disconnect", State.offline),
   )

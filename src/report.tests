@@ -1,7 +1,7 @@
 // These tests compare whole reports, on logs in which three devices make a crowd.
 import ./bursts { Together }
 import ./episodes { Rules }
-import ./fixtures { log_of, several, story }
+import ./fixtures { herd, log_of, several, story }
 
 fn report_of(rows: [Text]) -> Text {
   rules = Rules { stable: 60s, silence: 90s }
@@ -228,4 +228,10 @@ test "a crowd's number leaves out the members whose episodes began with isolated
         devices         5      5      5
 
     """
+}
+
+test "a version's table stops at ten retries, and then says how many more there are" {
+  (retries, ending) = each((10, " 10"), (11, " 10  (1 more)"))
+  table = report_of(herd("1.0", 3, retries, (_, _) => 2s)).lines()
+  expect table.any(line => line.starts_with("    retry ") and line.ends_with(ending))
 }

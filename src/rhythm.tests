@@ -95,3 +95,28 @@ test "a server that answers nobody still shows the rhythm" {
 test "a small log can be measured by asking for small crowds" {
   expect rhythms_of(herd("1.0", 3, 5, (_, _) => 1s), crowd: 3)[0].spread == :lockstep
 }
+
+test "retries after an unanswered one count only if they're over 90% of the later ones" {
+  (unanswered, devices) = each((45, 5), (46, 51))
+  rows = several(5, "refused", "0 disconnect, 1 auto, 1 refusal, 3 auto")
+    + several(unanswered, "unanswered", "0 disconnect, 1 auto, 3 auto")
+  expect rhythms_of(rows)[0].steps.map(step => step.devices) == [5 + unanswered, devices]
+}
+
+test "a retry has a say if it has a tenth as many devices as the commonest" {
+  (others, spread) = each((45, Spread.jittered), (46, Spread.lockstep))
+  rows = herd("1.0", others, 2, (_, _) => 1s) + herd(
+    "1.0",
+    5,
+    3,
+    (device, retry) => if retry == 3 { 1s * (device + 1) } else { 1s },
+    start: 1h,
+  )
+  expect rhythms_of(rows)[0].spread == spread
+}
+
+test "jitter is a middle half that's over 5% of the median, kept between 100ms and 500ms" {
+  (median, limit) = each((1s, 100ms), (4s, 200ms), (1m, 500ms))
+  expect spread_of(2, (device, _) => median + limit * (device % 2)) == :lockstep
+  expect spread_of(2, (device, _) => median + (limit + 1ms) * (device % 2)) == :jittered
+}
