@@ -69,11 +69,11 @@ test "devices that connect and drop again start afresh, as a second crowd" {
 }
 
 test "a crowd holds while three quarters of it wait within a window of each other" {
-  (keeping, wait, beats) = each((15, "36", 4), (14, "36", 3), (15, "36.001", 3))
+  (keeping, wait, beats) = each((5, "36", 4), (4, "36", 3), (5, "36.001", 3))
   start = "20 disconnect, 21 auto, 23 auto, 27 auto"
   crowds = crowds_in(
     several(keeping, "a", "{start}, 35 auto")
-      + several(15, "b", "{start}, {wait} auto")
+      + several(25, "b", "{start}, {wait} auto")
       + several(10, "c", "{start}, 50 auto")
   )
   expect crowds.map(crowd => (crowd.beats.size, crowd.scattered)) == [(beats, beats == 3)]
@@ -98,7 +98,8 @@ test "two versions are one crowd if three of their beats are within a window" {
 }
 
 test "a version that falls in with a crowd's later beats joins it" {
+  beats = each("25.2 auto, 29.2 auto, 33.2 auto", "24.8 auto, 28.8 auto, 32.8 auto")
   rows = several(10, "a", "20 disconnect, 21 auto, 25 auto, 29 auto, 33 auto", "1.0")
-    + several(10, "b", "20 disconnect, 25.2 auto, 29.2 auto, 33.2 auto", "2.0")
+    + several(10, "b", "20 disconnect, {beats}", "2.0")
   expect sizes(rows) == [20]
 }
