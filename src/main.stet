@@ -34,7 +34,14 @@ fn read_log(file: cli.FileOrDash?) -> Log {
   claim if succeeds { io.Reader.each_line returned _ }
 
   var reader = Reader.new()
-  io.reader_or_stdin(file?.path()).each_line(line => reader.add_line(line))
+  io.reader_or_stdin(file?.path()).each_line(line => {
+    claim if succeeds {
+      any Reader.add_line(_, given) returned _ { given == line }
+    }
+
+    reader.add_line(line)
+  })
+
   reader.finish()
 }
 
@@ -89,6 +96,13 @@ fn main() -> u8 {
   }
 
   claim if result == 0 { read_log never failed }
+
+  // The stated times are the user's.
+  claim before Analysis.new(_, used, _, lead) {
+    any cli.read<Options>(_, _, _, _, _) returned given {
+      used.stable == given.stable and used.silence == given.silence and lead == given.lead
+    }
+  }
 
   // Findings only leave by way of `show`, and a run whose output was lost never ends with 0.
   claim never uses Stdout except [show, cli.read, cli.report]
