@@ -84,9 +84,11 @@ pub fn Analysis.new(take log: Log, rules: Rules, together: Together, lead: Durat
     history.is_trouble_shown(journey, result.log.devices[journey.device].events)
   }
 
-  // Faults are in order of time, and the server really did hold at each one's `last_held`.
+  // Faults are in order of time, and `last_held` is the last time that the log shows each one's
+  // connections alive.
   claim bursts.are_in_order(faults.bursts_of(result.faults))
   claim faults.are_holds_shown(result.faults, result.journeys, result.log)
+  claim faults.are_holds_latest(result.faults, result.journeys, result.log)
 
   // A wave is only blamed for a fault that was seen after it began, and only on the strength of a
   // crowd's worth of devices whose trouble began before that fault.

@@ -1,7 +1,7 @@
 // Finds the faults, where many devices lost their connections at once, and says which one each
 // episode began with.
 import ./bursts { Burst, Mark, Together }
-import ./events { Log }
+import ./events { Event, Log }
 import ./history { Drop, Journey }
 import ./wording { fault_name }
 
@@ -68,9 +68,31 @@ pub spec fn are_holds_shown(faults: [Fault], journeys: [Journey], log: Log) -> B
   }
 }
 
+// Whether each fault's `last_held` takes in every sign of life on this lost connection.
+spec fn takes_in(faults: [Fault], drop: Drop, events: [Event]) -> Bool {
+  every index, fault in faults {
+    every position, event in events {
+      if was_cut_by(drop, bursts_of(faults), index)
+          and drop.was_alive_at(events, position)
+          and event.at < fault.burst.start {
+        fault.last_held is some(held) and event.at <= held
+      }
+    }
+  }
+}
+
+// Nor does the log show that any held later than that.
+pub spec fn are_holds_latest(faults: [Fault], journeys: [Journey], log: Log) -> Bool {
+  every journey in journeys {
+    log.devices.get(journey.device) is some(device)
+      and every drop in journey.drops { takes_in(faults, drop, device.events) }
+  }
+}
+
 pub fn find(journeys: [Journey], log: Log, together: Together) -> List<Fault> {
   claim bursts.are_in_order(bursts_of(result))
   claim are_holds_shown(result, journeys, log)
+  claim are_holds_latest(result, journeys, log)
 
   marks = journeys.flat_map(journey => {
     journey.drops.map(drop => Mark { device: journey.device, at: drop.latest })
@@ -89,11 +111,14 @@ pub fn find(journeys: [Journey], log: Log, together: Together) -> List<Fault> {
   }
 
   spec seen = bursts_of(faults)
-  for journey in journeys {
+  for done, journey in journeys {
+    invariant are_holds_latest(faults, journeys[..done], log)
     invariant bursts_of(faults) == seen and are_holds_shown(faults, journeys, log)
 
     events = log.devices[journey.device].events
-    for drop in journey.drops {
+    for next, drop in journey.drops {
+      invariant are_holds_latest(faults, journeys[..done], log)
+      invariant every earlier in journey.drops[..next] { takes_in(faults, earlier, events) }
       invariant bursts_of(faults) == seen and are_holds_shown(faults, journeys, log)
 
       edit fault = faults[explaining(faults, drop) else continue]
