@@ -204,20 +204,8 @@ fn heaviest_wave(
     wave < waves.size and waves[wave].start < run_up.end and run_up.start < waves[wave].end
   }
 
-  prove every wave, burst in waves {
-    if max(run_up.start, burst.start) >= min(run_up.end, burst.end) {
-      evidence.brought(fault, wave) == 0
-    }
-  }
-
   var heaviest: (Size, Set<Size>)? = none
   for index in waves.partition_point(wave => wave.end <= run_up.start)..waves.size {
-    invariant if heaviest is some((wave, devices)) {
-      devices.size == evidence.brought(fault, wave) and every device: Size {
-        devices.has(device) == evidence.is_recovering(fault, wave, device)
-      }
-    }
-
     invariant every wave in 0..index { evidence.brought(fault, wave) <= size_of(heaviest) }
 
     hit = run_up.within(waves[index])
@@ -263,10 +251,7 @@ fn arrivals_in(journeys: [Journey], known_faults: [Fault]) -> List<Arrival> {
   claim every journey in journeys { are_all_listed(journey, result, known_faults) }
 
   var arrivals = List<Arrival>()
-  for done, journey in journeys {
-    invariant every arrival in arrivals { is_from_any(arrival, journeys, known_faults) }
-    invariant every earlier in journeys[..done] { are_all_listed(earlier, arrivals, known_faults) }
-
+  for journey in journeys {
     start: Start = match faults.origin(known_faults, journey) {
       :fault(index) => :fault(index)
       :unseen => :unseen(journey.began)

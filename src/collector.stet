@@ -66,7 +66,6 @@ pub proof fn order_leaves_no_trace(a: Log, a_rows: [Row], b: Log, b_rows: [Row])
 
   claim identical(a, b)
 
-  permutation_has_same_items(a_rows, b_rows)
   same_versions(a.versions, a_rows, b.versions, b_rows)
   same_devices(a.devices, a_rows, b.devices, b_rows, a.versions)
 }

@@ -60,8 +60,6 @@ pub fn find(journeys: [Journey], waves: [Burst], together: Together) -> List<Cro
   found.sort_by(crowd => crowd.beats[0])
   var crowds = List<Crowd>()
   for crowd in take found {
-    invariant every joined in crowds { joined.is_automatic(journeys) }
-
     if crowds.find_last_where(earlier => is_in_step(earlier, crowd, together)) is some(index) {
       crowds[index].absorb(crowd)
     } else {
@@ -69,11 +67,7 @@ pub fn find(journeys: [Journey], waves: [Burst], together: Together) -> List<Cro
     }
   }
 
-  for edit crowd in crowds {
-    invariant every joined in crowds { joined.is_automatic(journeys) }
-
-    crowd.members.sort_by_int(member => member.journey)
-  }
+  for edit crowd in crowds { crowd.members.sort_by_int(member => member.journey) }
 
   crowds
 }

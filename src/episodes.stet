@@ -125,12 +125,6 @@ fn first_recovery(events: [Event], first: Size, rules: Rules) -> Recovery? {
       }
     }
 
-    invariant every confirmation in first + 1..i {
-      every catchup in first + 1..confirmation + 1 {
-        not shows_recovery(events, catchup, confirmation, rules)
-      }
-    }
-
     event = events[i]
     if not event.kind.is_sign_of_life() or event.at - events[i - 1].at > rules.silence {
       caught_up = none

@@ -112,7 +112,6 @@ pub fn find(journeys: [Journey], log: Log, together: Together) -> List<Fault> {
 
   spec seen = bursts_of(faults)
   for done, journey in journeys {
-    invariant are_holds_latest(faults, journeys[..done], log)
     invariant bursts_of(faults) == seen and are_holds_shown(faults, journeys, log)
 
     events = log.devices[journey.device].events

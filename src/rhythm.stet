@@ -81,13 +81,11 @@ fn tally_versions(journeys: [Journey], versions: [Text]) -> List<Tally> {
 
   var tallies = versions.map(_ => Tally {})
   for done, journey in journeys {
-    invariant tallies.size == versions.size
     invariant every version, tally in tallies {
       tally.samples == automatic_samples(journeys[..done], version)
     }
 
     for seen, attempt in journey.attempts {
-      invariant tallies.size == versions.size
       invariant every version, tally in tallies {
         tally.samples
           == automatic_samples(journeys[..done], version)

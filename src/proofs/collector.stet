@@ -1,4 +1,4 @@
-// Lemmas that show that a Log has just the rows that were collected.
+// Lemmas that show that a Log has just the rows that were collected, whatever their order.
 part of collector
 
 // A new version goes at the end of the list, so the earlier rows' events stay as they are.
@@ -9,7 +9,6 @@ proof fn row_adds_event(device: [u8], rows: [Row], row: Row, versions: [Text], m
     == events_of(device, rows, versions) + if device == row.device { [row.event(more)] } else { [] }
 
   prove every earlier in rows { earlier.event(more) == earlier.event(versions) }
-  prove events_of(device, rows, more) == events_of(device, rows, versions)
 }
 
 spec fn is_renumbering(numbers: [Int], from: [Text], to: [Text]) -> Bool {
@@ -63,9 +62,6 @@ proof fn times_are_rows(devices: [Device], rows: [Row], versions: [Text]) {
     every row in rows {
       if row.device == device.name { device.events.has(row.event(versions)) }
     }
-  } by {
-    permutation_has_same_items(device.events, events_of(device.name, rows, versions))
-    prove events_of(device.name, rows, versions).has(row.event(versions))
   }
 }
 
@@ -74,9 +70,6 @@ proof fn same_versions(a: [Text], a_rows: [Row], b: [Text], b_rows: [Row]) {
   require are_versions_of(a, a_rows), are_versions_of(b, b_rows), is_permutation(a_rows, b_rows)
 
   claim identical(a, b)
-
-  permutation_has_same_items(a_rows, b_rows)
-  same_members_sorted(a, b, (x, y) => x < y)
 }
 
 proof fn same_devices(a: [Device], a_rows: [Row], b: [Device], b_rows: [Row], versions: [Text]) {
@@ -87,6 +80,8 @@ proof fn same_devices(a: [Device], a_rows: [Row], b: [Device], b_rows: [Row], ve
   claim identical(a, b)
 
   devices_are_in_both(a, a_rows, b, b_rows, versions)
+
+  // The other way round too, so the lists have the same members.
   devices_are_in_both(b, b_rows, a, a_rows, versions)
   same_members_sorted(a, b, (x, y) => x.name < y.name)
 }
@@ -105,15 +100,6 @@ proof fn devices_are_in_both(
     any other in b { identical(own, other) }
   }
 
-  permutation_has_same_items(a_rows, b_rows)
-  prove every own in a {
-    any row in a_rows { row.device == own.name }
-  }
-
-  prove every own in a {
-    any other in b { own.name == other.name }
-  }
-
   prove every own in a {
     every other in b {
       if own.name == other.name { identical(own, other) }
@@ -123,7 +109,6 @@ proof fn devices_are_in_both(
   }
 }
 
-// Only events that are the same can tie, so a device's events have just one order.
 proof fn same_device(a: Device, a_rows: [Row], b: Device, b_rows: [Row], versions: [Text]) {
   require a.name == b.name, is_permutation(a_rows, b_rows)
   require is_permutation(a.events, events_of(a.name, a_rows, versions))
@@ -131,12 +116,8 @@ proof fn same_device(a: Device, a_rows: [Row], b: Device, b_rows: [Row], version
 
   claim identical(a, b)
 
-  permutation_filter(a_rows, b_rows, row => row.device == a.name)
-  permutation_map(
-    a_rows.filter(row => row.device == a.name),
-    b_rows.filter(row => row.device == a.name),
-    row => row.event(versions),
-  )
   prove is_permutation(a.events, b.events)
+
+  // Only events that are the same can tie, so they have just one sorted order.
   permutation_sorted(a.events, b.events, (x, y) => x.order() < y.order())
 }

@@ -15,10 +15,6 @@ proof fn attempt_is_in_one(journeys: [Journey], log: Log, device: Int, position:
   } by {
     if journey.device == device { lists_attempt(journey, log.devices[device].events, position) }
   }
-
-  if journeys.find_where(journey => journey.has_attempt(device, position)) is some(at) {
-    count_differs_at(journeys, at, journey => journey.has_attempt(device, position), _ => false)
-  }
 }
 
 proof fn lists_attempt(journey: Journey, events: [Event], position: Int) {
@@ -28,12 +24,8 @@ proof fn lists_attempt(journey: Journey, events: [Event], position: Int) {
   claim journey.has_attempt(journey.device, position)
     == (journey.episode.first <= position < journey.episode.end)
 
-  spec listed = journey.attempts.map(attempt => Int(attempt.position))
   spec all = range_list(journey.episode.first, journey.episode.end)
   if journey.episode.first <= position < journey.episode.end {
     prove all[position - journey.episode.first] == position
-    prove listed.has(position)
-  } else {
-    prove not listed.has(position)
   }
 }
