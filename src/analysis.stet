@@ -24,8 +24,10 @@ pub type Analysis {
   pub readonly knockovers: List<Knockover>,
 }
 
-// `lead` is how long before a fault an attempt can be blamed for it.
-pub fn Analysis.new(take log: Log, rules: Rules, together: Together, lead: Duration) -> Analysis {
+// `lead` is how long before a fault an attempt can be blamed for it. It uses no clock or random
+// numbers, so the same Log always gives the same findings.
+pub fn Analysis.new(take log: Log, rules: Rules, together: Together, lead: Duration) -> Analysis
+    uses nothing {
   // Rows are ignored just where a crowd's worth of devices show lateness.
   spec late = (old log).devices.count(device => lateness.has_late_row(device.events))
   claim if result.ignored is some(told) {
@@ -54,6 +56,7 @@ pub fn Analysis.new(take log: Log, rules: Rules, together: Together, lead: Durat
     }
   }
 
+  // A device is called recovered exactly if its events show that.
   claim history.are_recoveries_right(result.journeys, result.log, rules)
 
   // Going by the clock alone, a device had no trouble in the stated time before it recovered.
@@ -80,6 +83,7 @@ pub fn Analysis.new(take log: Log, rules: Rules, together: Together, lead: Durat
 
   claim every crowd in result.crowds { crowd.is_automatic(result.journeys) }
 
+  // Each episode's beginning and its lost connections are as the device's rows show them.
   claim every journey in result.journeys {
     history.is_trouble_shown(journey, result.log.devices[journey.device].events)
   }
@@ -105,10 +109,12 @@ pub fn Analysis.new(take log: Log, rules: Rules, together: Together, lead: Durat
       and blamed.devices >= together.crowd
   }
 
+  // A crowd's number counts just those of its members that are among these devices.
   claim every blamed in result.knockovers {
     evidence.has_crowds_right(blamed, result.crowds, together.crowd)
   }
 
+  // No knock-over is missed, and the wave that's blamed is one that brought most.
   claim every fault in 0..result.faults.size {
     evidence.is_explained(fault, result.knockovers, together.crowd)
   }

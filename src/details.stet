@@ -9,7 +9,7 @@ import ./history { Drop, Journey }
 import ./wording { clock, columns, counted, crowd_name, length, safe, wave_name }
 
 // Returns the device's path through each of its episodes, or none if it isn't in the log.
-pub fn device_paths(found: Analysis, name: Str) -> Text? {
+pub fn device_paths(found: Analysis, name: Str) -> Text? uses nothing {
   device = try found.log.devices.find_where(device => device.name == name)
   crowd_names = crowds_by_journey(found)
   waves = found.waves.map(wave => wave.burst)
@@ -78,7 +78,7 @@ fn attempt_note(found: Analysis, attempt: Attempt, waves: [Burst]) -> Text {
 }
 
 // Passes `add` a header, and then a row for each episode.
-pub fn write_episodes<E>(found: Analysis, add: fn([u8]) fails E) fails E {
+pub fn write_episodes<E>(found: Analysis, add: fn([u8]) fails E) fails E uses nothing {
   crowd_names = crowds_by_journey(found)
   var out = csv.Writer.for_programs(',', line_ending: :lf)
   add("device,version,began,origin,attempts,prompted,state,recovered,crowds\n")

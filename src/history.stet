@@ -67,6 +67,8 @@ pub data Journey {
 
 // The lost connection that began this episode, unless the log begins after that.
 pub fn Journey.first_drop(self) -> Drop? {
+  claim if result is some(drop) { @drops.has(drop) and drop.position == @episode.first }
+
   drop = try @drops.first()
   if drop.position == @episode.first { drop } else { none }
 }

@@ -30,8 +30,14 @@ Options is cli.Cli {
 }
 
 fn read_log(file: cli.FileOrDash?) -> Log {
-  claim if succeeds { Reader.add_line never failed and Reader.finish never failed }
-  claim if succeeds { io.Reader.each_line returned _ }
+  // There's only a log if all of the input was read, and no line of it was refused.
+  claim if succeeds {
+    io.Reader.each_line returned _ and Reader.add_line never failed
+  }
+
+  claim if succeeds {
+    any Reader.finish(_) returned log { log == result }
+  }
 
   var reader = Reader.new()
   io.reader_or_stdin(file?.path()).each_line(line => {

@@ -18,7 +18,7 @@ pub spec fn has_any_notice(text: [u8], found: Analysis) -> Bool {
   if found.ignored is some(ignored) { (heading(found) + ignored.notice()).is_prefix_of(text) }
 }
 
-pub fn overview(found: Analysis) -> Text {
+pub fn overview(found: Analysis) -> Text uses nothing {
   claim has_any_notice(result, found)
 
   notice = found.ignored.map(ignored => ignored.notice()) else ""
