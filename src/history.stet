@@ -85,14 +85,18 @@ spec fn Journey.has_attempt(self, device: Int, position: Int) -> Bool {
 }
 
 // A journey is only called recovered, or given a time of recovery, if the device's events show it.
+// It ends there, and otherwise runs to the end of them.
 spec fn is_recovery_earned(journey: Journey, events: [Event], rules: Rules) -> Bool {
   if journey.episode.recovery is some(recovery) {
     episodes.shows_recovery(events, recovery.catchup, recovery.confirmation, rules)
       and journey.episode.first < recovery.catchup
+      and journey.episode.end == recovery.confirmation + 1
       and journey.state is :recovered
       and journey.recovered_at == events[recovery.catchup].at + rules.stable
   } else {
-    journey.state is not :recovered and journey.recovered_at is none
+    journey.episode.end == events.size
+      and journey.state is not :recovered
+      and journey.recovered_at is none
   }
 }
 
