@@ -1,7 +1,10 @@
 # Notes
 
 ## Open questions
-None.
+- Should a line break in a `device`, `version` or `trigger` cell stop the run? Today it's allowed,
+  as CSV allows it. So if one stray quote opens a cell and another closes it some lines later, the
+  rows between them can be read as that cell's text, with no error. Rule 6 may be meant to cover
+  that.
 
 ## Rules that must always hold
 1. No device is called recovered until it has caught up and then stayed connected for the stated
@@ -25,8 +28,10 @@ Below, "a crowd's worth" is `--crowd` devices, and "a window" is `--window`.
 ### The log
 - A log is about one server, or one pool.
 - Each row is an event, even if it repeats another. A row can be up to 1 MiB.
+- Empty lines are passed over, but count toward line numbers.
 - A device's events with the same time go in this order: disconnect, attempt (user, then auto),
-  refusal, catchup, heartbeat. Lateness goes by that order too.
+  refusal, catchup, heartbeat. Attempts that still tie go by their version's name. Lateness goes by
+  that order too.
 - With `--device` or `--episodes`, the notice that disconnect rows are ignored comes before anything
   else. If it can't be written, nothing is shown and the exit code is 3.
 - In the rules below, a disconnect row is one that isn't ignored.

@@ -90,32 +90,52 @@ The rule has two limits:
 
 ## What's proved, and what's tested
 
-Proved, for any list of a device's events, once any ignored disconnect rows are taken out:
-- An episode is only marked as recovered if it has a catch-up, and a sign of life at least the
-  stated time later, with no attempt, refusal, disconnection or long silence between them. That no
-  recovery is missed is only tested, against a plain search.
-- Every attempt falls in exactly one episode, and that episode's list of attempts has it once.
-  Gathering those lists into the report is only tested.
-- An attempt that someone prompted never gets a retry number or a delay, and nor does any later one
-  in its episode before the next catch-up, heartbeat or disconnect. That the rhythm is worked out
-  from those delays alone is only tested.
+The numbers are those of the rules in NOTES.md. The proofs hold for any log and any options, in a
+run that finishes. They don't show that it can't crash or run out of memory.
 
-It's also proved that a wave is only blamed for a mass disconnection if it began before that was
-seen, and ended less than `--lead` before. Which devices count as recovering, and the choice among
-such waves, are only tested, against a plain model and on logs of one fall that begin anywhere.
+**Reading (5 and 6).** It's proved that each line is passed to the CSV library, that each row which
+it finds is either kept or stops the run, and that such a run doesn't exit with 0. The log that's
+analyzed has each kept row once, with each device's in order of time, and it's the same whatever
+order they came in. Nothing after that can use a clock or random numbers. Only tested: splitting the
+input into lines, rows and cells, what each cell means, which rows are refused, and that the line in
+the message is the right one.
 
-It's proved that a crowd's number under KNOCKED OVER AGAIN is at least `--crowd`, and never more
-than the wave's number of recovering devices. That it counts the right ones is only tested, against
-the same model.
+**Late disconnect rows (9 and 10).** It's proved that they're ignored exactly when at least
+`--crowd` devices show lateness. Every disconnect row is then taken out, nothing else is, and every
+lost connection is an inferred one. Otherwise the log is left as it is. It's proved that the report
+then has the notice straight after its heading, and that `--device` and `--episodes` show no episode
+until the notice has been written to standard error. Its words after "Disconnect rows are ignored"
+are only tested. The proofs below are about the log once any such rows are out.
 
-It's proved that disconnect rows are ignored exactly when at least `--crowd` devices show lateness,
-and that the log is otherwise left as it is. Where they're ignored, none is left in the log, and
-every lost connection is an inferred one. That the other rows are kept, and that the findings are
-those of a log with no disconnect rows, is only tested, on drawn logs. It's proved that `--device`
-and `--episodes` then show no episode until a write to standard error has succeeded. What that
-notice says, and the report's third line, are only tested.
+**Recovery (1).** It's proved that an episode is marked as recovered exactly if it has a catch-up,
+and a sign of life at least `--stable` later, with no attempt, refusal, disconnection or long
+silence between them. Its time of recovery is the first such catch-up plus `--stable`, and nothing
+else ends an episode. Which of the other three states an unrecovered episode gets is only tested.
 
-Everything else is only tested: reading and sorting the log, that the order of its rows makes no
-difference, the statistics that find disconnections, waves, crowds and rhythms, and the wording.
-test/outage.sh checks that they find what a simulated outage planted, and slow/million.sh does so
-with a million devices. No real service's log has been tried. NOTES.md has the thresholds.
+**Episodes (2).** It's proved that every attempt is listed in exactly one episode, once, with its
+own time, trigger and version.
+
+**Prompted retries (3).** It's proved that an attempt that someone prompted never gets a retry
+number or a delay, and nor does any later one before the device's next catch-up, heartbeat or
+disconnect. A version's table of delays, and whether it spreads out, are worked out from its
+numbered retries alone. A crowd's members and beats are all numbered retries too. Only tested: that
+the other retries get the right numbers, and the statistics that are made of them. Prompted attempts
+do count toward waves, so they can affect which wave a crowd is found in, or whether it's found.
+
+**Blame (4, 7 and 8).** It's proved that a wave is only blamed for a mass disconnection that was
+seen after it began. Its number of recovering devices is exactly those that made an attempt in it,
+within `--lead` before, in an episode that began with an earlier mass disconnection, or that began
+unseen before the server last held. Which mass disconnection a loss belongs to, and when the server
+last held, are proved too. If any wave brought `--crowd` such devices, one that brought most is
+blamed, and otherwise none is. A crowd is named exactly if `--crowd` of those devices came with it,
+and its number counts just them. This all takes the mass disconnections, waves and crowds as they
+were found, and a mass disconnection may be seen later than it happened. Only tested: that every
+loss after an episode's first is noticed, the latest time of an inferred loss, and which of two
+equal waves is blamed.
+
+**Everything else is only tested.** That includes the statistics that find mass disconnections,
+waves, crowds and rhythms, a wave's own counts, and all that's printed, apart from the notice. On
+drawn logs, tests compare the printed recoveries, attempts and knock-overs with those that were
+found. test/outage.sh checks that the program finds what a simulated outage planted, and
+slow/million.sh does so with a million devices. No real service's log has been tried. NOTES.md has
+the thresholds.
