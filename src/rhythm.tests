@@ -120,3 +120,18 @@ test "jitter is a middle half that's over 5% of the median, kept between 100ms a
   expect spread_of(2, (device, _) => median + limit * (device % 2)) == :lockstep
   expect spread_of(2, (device, _) => median + (limit + 1ms) * (device % 2)) == :jittered
 }
+
+test "a log that begins in the middle of a backoff doesn't clear a version" {
+  // The first group's rows begin with its third retry.
+  rhythm = rhythms_of(
+    several(10, "under way", "7 auto, 7 refusal, 15 auto, 15 refusal, 31 auto")
+      + herd("1.0", 10, 3, (_, retry) => doubling(retry), start: 40s)
+  )[0]
+  expect rhythm.spread == :lockstep and rhythm.steps.map(step => step.median) == [1s, 2s, 4s]
+}
+
+test "nor does a silent server that let some devices in for a moment" {
+  start = "0 heartbeat, 1 auto, 3 auto, 7 auto"
+  rows = several(10, "kept out", "{start}, 15 auto") + several(10, "got in", "{start}, 9 auto")
+  expect rhythms_of(rows)[0].spread != :jittered
+}
