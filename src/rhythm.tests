@@ -1,5 +1,5 @@
 import ./episodes { Rules }
-import ./fixtures { attempt_row, doubling, herd, jitter, log_of, row, several, story }
+import ./fixtures { at, attempt_row, doubling, herd, jitter, log_of, row, several, story }
 import ./history
 
 fn rhythms_of(rows: [Text], crowd: CrowdSize = 10) -> List<Rhythm> {
@@ -134,4 +134,37 @@ test "nor does a silent server that let some devices in for a moment" {
   start = "0 heartbeat, 1 auto, 3 auto, 7 auto"
   rows = several(10, "kept out", "{start}, 15 auto") + several(10, "got in", "{start}, 9 auto")
   expect rhythms_of(rows)[0].spread != :jittered
+}
+
+type Second = Int where 0 <= it <= 60
+
+// Returns the rows of three groups that are cut off at these times, from `begins` on and without
+// one kind of row.
+fn partial_log(
+  falls: [Second; 3],
+  begins: Second,
+  missing: Str,
+  delay: fn(Int, Int) -> Duration,
+) -> List<Text> {
+  var rows = List<Text>()
+  for group, fall in falls {
+    rows += herd("1.0", 40, 7, delay, start: 1s * fall + 1ms * group)
+  }
+
+  rows.filter(text => text >= "{at(1s * begins)}" and not text.contains(",{missing},"))
+}
+
+test "wherever the log begins, a version spreads out only if it has jitter" (
+  falls: [Second; 3],
+  begins: Second,
+) {
+  missing = each("nothing", "disconnect", "refusal")
+  exact = partial_log(falls, begins, missing, (_, retry) => doubling(retry))
+  expect rhythms_of(exact)[0].spread != :jittered
+
+  jittered = partial_log(falls, begins, missing, (device, retry) => {
+    doubling(retry) + jitter(doubling(retry), device, retry)
+  })
+
+  expect rhythms_of(jittered)[0].spread == :jittered
 }
