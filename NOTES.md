@@ -56,10 +56,15 @@ Below, "a crowd's worth" is `--crowd` devices, and "a window" is `--window`.
   counts until the device connects, toward a rhythm or a crowd.
 - Retries that follow an unanswered one are left out, unless they're over 90% of the version's
   delays after the first retry.
+- So are retries that were numbered from a device's first row, which may have come after others.
+  They're also kept if too few devices made a second retry after a lost connection to measure it.
 - A retry is measured if 5 devices made it, or a crowd's worth.
 - A version spreads out if, at any retry, the middle half of its delays is wider than 5% of their
   median. That limit is kept between 100ms and 500ms. A retry that has under a tenth as many devices
   as the commonest is ignored. To say that it never spreads out takes a retry after the first.
+- If a retry's delays include those of either doubtful kind, and a quarter of them are within that
+  limit of each other, they may be the exact delays of several retries. That quarter has to be
+  enough to measure. If only such retries are wide, the report says that it *may* spread out.
 - Growth is fixed, linear or exponential, perhaps with a cap or a special first retry. It describes
   the median delays, which with full jitter are half of the app's own settings.
 

@@ -33,7 +33,9 @@ Here are some lines of that report. D stands for a mass disconnection, W a wave 
 
 Times are in UTC. A wave's `origin` is the disconnection that began its devices' episodes. That's
 `isolated` if few others dropped then, and `unseen` if the log doesn't show it. A version's
-`middle half` is how far apart the middle half of its delays are.
+`middle half` is how far apart the middle half of its delays are. If the log begins after the fault,
+a version's retries may have to be numbered from each device's first row, so its delays may be those
+of later retries than it says.
 
 An `unseen` device may be a victim of the very disconnection that's seen just after its attempt. So
 under KNOCKED OVER AGAIN, it only counts as recovering if its episode began before the server last

@@ -6,11 +6,19 @@ import ./stats { percentile }
 
 // The delays before one retry, such as the third. `middle_half` is the distance between the
 // quartiles. Unlike the whole range, it isn't moved by a few phones that fell asleep.
-pub data Step { number: Int, devices: Int, median: Duration, middle_half: Duration }
+// `may_be_mixed` means that they could be the exact delays of several different retries.
+pub data Step {
+  number: Int,
+  devices: Int,
+  median: Duration,
+  middle_half: Duration,
+  may_be_mixed: Bool = false,
+}
 
 pub table Spread | words: Str {
   lockstep       | "never spreads out"
   jittered       | "spreads out"
+  unclear        | "may spread out, but the log doesn't show which retry is which"
   unknown        | "too few retries to say whether it spreads out"
 }
 
@@ -19,21 +27,32 @@ pub data Rhythm { version: Text, attempts: Int, prompted: Int, steps: List<Step>
 // A retry is only measured if this many devices made it, or a crowd did.
 const enough_devices = 5
 
-type Sample { number: Int, device: Size, delay: Duration, is_sure: Bool }
+// `is_from_loss` is false if the retries were counted from the device's first row, since it may
+// have made others before the log began.
+type Sample { number: Int, device: Size, delay: Duration, is_sure: Bool, is_from_loss: Bool }
+
 type Tally { attempts: Int = 0, prompted: Int = 0, samples: List<Sample> = [] }
 
 // The delays of a version's automatic retries. No attempt that someone prompted is among them.
 spec fn automatic_samples(journeys: [Journey], version: Int) -> [Sample] {
-  journeys.flat_map(journey => samples_of(journey.attempts, journey.device, version))
+  journeys.flat_map(journey => samples_of(journey.attempts, journey, version))
 }
 
-spec fn samples_of(attempts: [Attempt], device: Size, version: Int) -> [Sample] {
+spec fn samples_of(attempts: [Attempt], journey: Journey, version: Int) -> [Sample] {
   attempts.flat_map(attempt => {
     if attempt.trigger is :auto
         and attempt.version == version
         and attempt.retry is some(retry)
         and retry.delay is some(delay) {
-      [Sample { number: retry.number, device, delay, is_sure: retry.is_sure }]
+      [
+        Sample {
+          number: retry.number,
+          device: journey.device,
+          delay,
+          is_sure: retry.is_sure,
+          is_from_loss: journey.drop_before(attempt) is not none,
+        },
+      ]
     } else {
       []
     }
@@ -89,7 +108,7 @@ fn tally_versions(journeys: [Journey], versions: [Text]) -> List<Tally> {
       invariant every version, tally in tallies {
         tally.samples
           == automatic_samples(journeys[..done], version)
-            + samples_of(journey.attempts[..seen], journey.device, version)
+            + samples_of(journey.attempts[..seen], journey, version)
       }
 
       edit tally = tallies[attempt.version]
@@ -101,6 +120,7 @@ fn tally_versions(journeys: [Journey], versions: [Text]) -> List<Tally> {
           device: journey.device,
           delay,
           is_sure: retry.is_sure,
+          is_from_loss: journey.drop_before(attempt) is not none,
         }
 
         tally.samples.push(sample)
@@ -112,23 +132,34 @@ fn tally_versions(journeys: [Journey], versions: [Text]) -> List<Tally> {
 }
 
 fn steps_from(take samples: List<Sample>, crowd: CrowdSize) -> List<Step> {
-  measure(best_evidence(samples), min(enough_devices, crowd))
+  min_devices = min(enough_devices, crowd)
+  measure(best_evidence(samples, min_devices), min_devices)
 }
 
-// Keeps only the samples that are sure, unless the server was so silent that hardly any are. A
-// first retry is always sure, so it says nothing about that.
-fn best_evidence(take samples: List<Sample>) -> List<Sample> {
-  later = samples.count(sample => sample.number > 1)
-  sure = samples.count(sample => sample.number > 1 and sample.is_sure)
-  if sure * 10 >= later { samples.retain(sample => sample.is_sure) }
+// Keeps only the samples whose numbers can be trusted, unless the log began so late, or the server
+// was so silent, that hardly any can. A first retry's always can, so it says nothing about that.
+fn best_evidence(take samples: List<Sample>, min_devices: Int) -> List<Sample> {
+  second_retries = samples.filter(sample => sample.number == 2 and sample.is_from_loss)
+  if count_devices(second_retries) >= min_devices
+      and are_plenty(samples, sample => sample.is_from_loss) {
+    samples.retain(sample => sample.is_from_loss)
+  }
+
+  if are_plenty(samples, sample => sample.is_sure) { samples.retain(sample => sample.is_sure) }
   samples
+}
+
+// Whether a tenth of the delays after the first retry are good ones.
+fn are_plenty(samples: [Sample], is_good: fn(Sample) -> Bool) -> Bool {
+  samples.count(sample => sample.number > 1 and is_good(sample)) * 10
+    >= samples.count(sample => sample.number > 1)
 }
 
 // The samples are in order of device, and the sort keeps that order within each retry.
 fn measure(take samples: List<Sample>, min_devices: Int) -> List<Step> {
   samples.sort_by_int(sample => sample.number)
   samples.chunks_by(sample => sample.number).filter_map(group => {
-    devices = group.chunks_by(sample => sample.device).size
+    devices = count_devices(group)
     if devices < min_devices { return none }
     delays = group.map(sample => sample.delay).sorted()
     Step {
@@ -136,19 +167,35 @@ fn measure(take samples: List<Sample>, min_devices: Int) -> List<Step> {
       devices,
       median: percentile(delays, 50),
       middle_half: percentile(delays, 75) - percentile(delays, 25),
+      may_be_mixed: group.any(sample => not (sample.is_sure and sample.is_from_loss))
+        and has_clump(delays, max(min_devices, delays.size.ceil_div(4))),
     }
   })
+}
+
+fn count_devices(samples: [Sample]) -> Int { samples.chunks_by(sample => sample.device).size }
+
+// Whether this many of the sorted delays are the same, but for timer noise.
+fn has_clump(delays: [Duration], size: Int) -> Bool {
+  for last in size - 1..delays.size {
+    if delays[last] - delays[last - size + 1] <= timer_noise(delays[last]) { return true }
+  }
+
+  false
 }
 
 fn judge_spread(steps: [Step]) -> Spread {
   // The few devices that reach a late retry are often odd ones, so they don't get to decide.
   most_devices = steps.map(step => step.devices).max() else return :unknown
   common = steps.filter(step => step.devices * 10 >= most_devices)
-  if common.any(step => step.has_jitter()) { return :jittered }
+  if common.any(step => step.is_wide() and not step.may_be_mixed) { return :jittered }
+  if common.any(step => step.is_wide()) { return :unclear }
 
   // Many apps make their first retry at once, and only add jitter to later ones.
   if common.any(step => step.number > 1) { :lockstep } else { :unknown }
 }
 
+fn Step.is_wide(self) -> Bool { @middle_half > timer_noise(@median) }
+
 // Timers are a little noisy even when an app adds no jitter, and more so over a long delay.
-fn Step.has_jitter(self) -> Bool { @middle_half > (@median / 20).clamp(100ms, 500ms) }
+fn timer_noise(delay: Duration) -> Duration { (delay / 20).clamp(100ms, 500ms) }

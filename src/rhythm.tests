@@ -133,7 +133,7 @@ test "a log that begins in the middle of a backoff doesn't clear a version" {
 test "nor does a silent server that let some devices in for a moment" {
   start = "0 heartbeat, 1 auto, 3 auto, 7 auto"
   rows = several(10, "kept out", "{start}, 15 auto") + several(10, "got in", "{start}, 9 auto")
-  expect rhythms_of(rows)[0].spread != :jittered
+  expect rhythms_of(rows)[0].spread == :unclear
 }
 
 type Second = Int where 0 <= it <= 60
