@@ -223,3 +223,10 @@ test "the report gives each knock-over with the wave, the crowds and the numbers
 
   expect lines.size == max(next, 2)
 }
+
+test "a server that closes each connection as it refuses it hasn't fallen again" {
+  refused = "21 auto, 21.1 refusal, 21.1 disconnect, 23.1 auto, 23.2 refusal, 23.2 disconnect"
+  found = analyze(several(2, "a", "20 disconnect, {refused}"))
+  expect found.faults.size == 1 and found.knockovers.is_empty()
+  expect found.waves.map(wave => (wave.connected, wave.refused)) == [(0, 2), (0, 2)]
+}
