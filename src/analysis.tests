@@ -1,6 +1,7 @@
 // These tests put generated logs through every stage, and look at what's printed.
 import csv
 import random
+import ./attempts { Retry }
 import ./details
 import ./events { Device, Event }
 import ./fixtures { analyze_small, at, attempt_row, drawn_rows, log_of, row, several, story }
@@ -229,4 +230,35 @@ test "a server that closes each connection as it refuses it hasn't fallen again"
   found = analyze(several(2, "a", "20 disconnect, {refused}"))
   expect found.faults.size == 1 and found.knockovers.is_empty()
   expect found.waves.map(wave => (wave.connected, wave.refused)) == [(0, 2), (0, 2)]
+}
+
+type Millis = Int where 0 <= it <= 2
+
+// A retry that's refused `answered` later, and whose connection is closed `closed` after that.
+type Refused { wait: Second, answered: Millis, closed: Millis }
+
+test "logging that refused connections were closed changes nothing in the report" (
+  retries: List<Refused>,
+) {
+  var plain = List<Text>(), closings = List<Text>()
+  for device in ["a", "b"] {
+    var now = 10s
+    plain.push(row(now, device, "disconnect"))
+    for retry in retries {
+      now += 1s * retry.wait
+      plain.push(attempt_row(now, device, "1.0"))
+      now += 1ms * retry.answered
+      plain.push(row(now, device, "refusal"))
+      closings.push(row(now + 1ms * retry.closed, device, "disconnect"))
+    }
+  }
+
+  // A delay runs from the closing, so the rhythms may differ by that much.
+  (found, expected) = (analyze(plain + closings), analyze(plain))
+  expect report_sections(found).cut_text("RETRY").0 == report_sections(expected).cut_text("RETRY").0
+  for index, attempt in found.journeys[0].attempts {
+    closed = retries.get(index - 1)?.closed else 0
+    expect attempt.retry
+      == Retry { number: index + 1, delay: 1s * retries[index].wait - 1ms * closed, is_sure: true }
+  }
 }
