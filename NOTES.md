@@ -44,7 +44,9 @@ Below, "a crowd's worth" is `--crowd` devices, and "a window" is `--window`.
 - The time of recovery is the catch-up plus the stated time.
 - An attempt or a refusal straight after a sign of life shows a lost connection. It was lost between
   the two, and within `--silence` of the first. The episode is timed from the end of that range.
-- An attempt got in if a catch-up, a heartbeat or a disconnect comes next.
+- A disconnect row just after a refusal is only that connection being closed, and no loss. So is one
+  with the same time as a refusal, unless the device may have been connected until then.
+- Otherwise an attempt got in if a catch-up, a heartbeat or a disconnect comes next.
 - `--episodes` gives the version of an episode's last attempt, and cells just as the log has them.
 
 ### Rhythms

@@ -1,7 +1,7 @@
 // Follows the attempts in one episode: how each one ended, and which of them show the app's own
 // rhythm.
 import ./episodes { Episode }
-import ./events { Event, Kind, Trigger, Version }
+import ./events { Event, Kind, Trigger, Version, is_early_closing }
 
 pub type Outcome = connected | refused | unanswered
 
@@ -59,11 +59,14 @@ pub fn in_episode(events: [Event], episode: Episode) -> List<Attempt> {
     }
   }
 
-  // A delay runs from the event just before, so it can't reach back to an attempt that was
-  // prompted.
+  // A delay runs from the event just before, or from a refusal or a disconnect just before that. So
+  // it can't reach back to an attempt that was prompted.
   claim every attempt in result {
     if attempt.retry?.delay is some(delay) {
-      events.get(attempt.position - 1) is some(previous) and delay == attempt.at - previous.at
+      skipped = Int(is_early_closing(events, attempt.position - 1))
+      events.get(attempt.position - 1 - skipped) is some(previous)
+        and delay == attempt.at - previous.at
+        and (skipped == 0 or previous.kind is :refusal | :disconnect)
     }
   }
 
@@ -71,8 +74,9 @@ pub fn in_episode(events: [Event], episode: Episode) -> List<Attempt> {
   for position in episode.first..episode.end {
     invariant streak is :unknown or is_untouched(events, episode.first, position)
 
+    if is_early_closing(events, position) { continue }
     event = events[position]
-    previous = events.get(position - 1)
+    previous = neighbor(events, position, -1)
     streak = streak.after(event.kind, previous?.kind)
     :attempt(trigger, version) = event.kind else continue
     var retry: Retry? = none
@@ -80,11 +84,17 @@ pub fn in_episode(events: [Event], episode: Episode) -> List<Attempt> {
       retry = Retry { number, delay: delay_after(previous, event.at), is_sure }
     }
 
-    outcome = outcome_before(events.get(position + 1)?.kind)
+    outcome = outcome_before(neighbor(events, position, 1)?.kind)
     attempts.push(Attempt { position, at: event.at, trigger, version, outcome, retry })
   }
 
   attempts
+}
+
+// The event before or after this one, passing over a closing that belongs after its refusal.
+fn neighbor(events: [Event], position: Int, step: Int) -> Event? {
+  next = position + step
+  try events.get(if is_early_closing(events, next) { next + step } else { next })
 }
 
 fn Streak.after(self, kind: Kind, previous: Kind?) -> Streak {

@@ -28,6 +28,20 @@ pub fn Event.order(self) -> (Moment, Int, Version) {
   }
 }
 
+// Whether this is the disconnect row of a refused attempt, which stands before the refusal only
+// because they have the same time. If the attempt has that time too, it stands between them.
+pub fn is_early_closing(events: [Event], position: Int) -> Bool {
+  event = events.get(position) else return false
+  if event.kind is not :disconnect { return false }
+  refusal = match events.get(position - 1)?.kind {
+    some(:attempt(_, _)) => position + 1
+    some(:refusal | :disconnect) => position + 2
+    else => return false
+  }
+
+  events.get(refusal) == Event { at: event.at, kind: :refusal }
+}
+
 pub spec fn is_in_time_order(events: [Event]) -> Bool {
   every later in 0..events.size {
     every earlier in 0..later { events[earlier].at <= events[later].at }

@@ -3,7 +3,7 @@ part proofs/history
 
 import ./attempts { Attempt }
 import ./episodes { Episode, Rules }
-import ./events { Event, Log, is_in_time_order }
+import ./events { Event, Log, is_early_closing, is_in_time_order }
 
 // Where an episode stood when the log ended.
 pub table State | words: Str {
@@ -282,6 +282,7 @@ fn drop_shown_by(events: [Event], position: Size, rules: Rules) -> Drop? {
     :heartbeat | :catchup => none
     :disconnect => {
       if events.get(position - 1)?.kind is some(:refusal | :disconnect) { return none }
+      if is_early_closing(events, position) { return none }
       Drop { position, earliest: event.at, latest: event.at, is_logged: true }
     }
     :attempt(_, _) | :refusal => {
