@@ -88,3 +88,8 @@ test "a damaged log is read in full or refused" (position: u16, new_byte: u8) {
   log = reader.finish() catch _ { return }
   expect log.devices.sum(device => device.events.size) == 3
 }
+
+test "two stray quotes don't make rows vanish" {
+  rows = story("\"a", "0 heartbeat") + story("b", "1 auto, 2 auto") + story("c\"", "3 heartbeat")
+  expect log_of(rows) fails :bad_line(2, "a quote here takes in the rows after it")
+}
