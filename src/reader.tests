@@ -93,3 +93,18 @@ test "two stray quotes don't make rows vanish" {
   rows = story("\"a", "0 heartbeat") + story("b", "1 auto, 2 auto") + story("c\"", "3 heartbeat")
   expect log_of(rows) fails :bad_line(2, "a quote here takes in the rows after it")
 }
+
+test "wherever stray quotes fall, every row is read or the run stops" {
+  (opens, closes) = (each(0..24), each(0..24))
+  rows = story("a", "0 disconnect, 1 auto, 2 refusal, 3 user").map(row => "{row},a note")
+  var cells = rows.flat_map(row => row.split(',').map(cell => copy cell))
+  cells[opens] = "\"{cells[opens]}"
+  cells[closes] = "{cells[closes]}\""
+  lines = cells.chunks(6).map(row => row.join(","))
+  log = read_text("{header},note\n{lines.join("\n")}") catch _ {
+    expect opens != closes
+    return
+  }
+
+  expect log.devices.sum(device => device.events.size) == rows.size
+}
