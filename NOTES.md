@@ -1,10 +1,7 @@
 # Notes
 
 ## Open questions
-- Should a line break in a `device`, `version` or `trigger` cell stop the run? Today it's allowed,
-  as CSV allows it. So if one stray quote opens a cell and another closes it some lines later, the
-  rows between them can be read as that cell's text, with no error. Rule 6 may be meant to cover
-  that.
+None.
 
 ## Rules that must always hold
 1. No device is called recovered until it has caught up and then stayed connected for the stated
@@ -28,6 +25,8 @@ Below, "a crowd's worth" is `--crowd` devices, and "a window" is `--window`.
 ### The log
 - A log is about one server, or one pool.
 - Each row is an event, even if it repeats another. A row can be up to 1 MiB.
+- A quoted cell may have line breaks. But if two of a row's lines each have a time and an event's
+  name as cells, they're taken for rows that stray quotes ran together, and the run stops.
 - Empty lines are passed over, but count toward line numbers.
 - A device's events with the same time go in this order: disconnect, attempt (user, then auto),
   refusal, catchup, heartbeat. Attempts that still tie go by their version's name. Lateness goes by

@@ -73,9 +73,28 @@ fn Reader.column(self, name: Str) -> Size {
 
 fn Reader.add_row(edit self) {
   columns = @columns else panic("the header comes before any row")
+  if has_several_rows(@rows.raw_lines()) {
+    fail @problem("a quote here takes in the rows after it")
+  }
+
   row = parse_row(@rows.row, columns) catch flaw { fail @problem(flaw.reason) }
   @collected.add(row)
 }
+
+// A cell may have line breaks, but two stray quotes would make one cell of all the rows between
+// them.
+fn has_several_rows(lines: [u8]) -> Bool {
+  lines.trim_end().has('\n') and lines.split('\n').filter(looks_like_row).size > 1
+}
+
+fn looks_like_row(line: [u8]) -> Bool {
+  cells = line.split(',').map(cell => cell.trim_chars(quote))
+  cells.any(cell => time.parse(cell) is not none)
+    and cells.any(cell => event_names.any(name => cell == name))
+}
+
+const quote = ascii_set("\"")
+const event_names: List<Text> = ["disconnect", "attempt", "refusal", "catchup", "heartbeat"]
 
 table Flaw    | reason: Str {
   bad_time    | "the time isn't like 2027-01-08T09:30:00.250Z"
