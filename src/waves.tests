@@ -42,3 +42,9 @@ test "a wave's counts are those of the rows in it, and it's never blamed for mor
     expect found.knockovers.all(blamed => blamed.wave != index or blamed.devices <= wave.devices)
   }
 }
+
+test "a wave's peak is its busiest second, wherever that falls in it" {
+  rows = ["20", "20.4", "20.9", "21.1"].flat_map(time => several(10, "{time}-", "{time} auto"))
+  found = analyze(story("idle", "0 heartbeat") + rows + several(20, "late", "21.2 auto"))
+  expect found.waves.map(wave => wave.burst.peak) == [50]
+}
