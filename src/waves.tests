@@ -48,3 +48,17 @@ test "a wave's peak is its busiest second, wherever that falls in it" {
   found = analyze(story("idle", "0 heartbeat") + rows + several(20, "late", "21.2 auto"))
   expect found.waves.map(wave => wave.burst.peak) == [50]
 }
+
+test "a wave's peak is the most devices that any window of it has" (seed: Int) {
+  found = analyze_small(drawn_rows(seed))
+  for wave in found.waves {
+    times = found.log.devices.map(device => {
+      device.events
+        .filter(event => event.kind is :attempt(_, _) and wave.burst.covers(event.at))
+        .map(event => event.at)
+    })
+
+    counts = times.join([]).map(from => times.count(own => own.any(at => from <= at < from + 1s)))
+    expect wave.burst.peak == counts.max()
+  }
+}
