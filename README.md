@@ -21,9 +21,9 @@ Here are some lines of that report. D stands for a mass disconnection, W a wave 
 
     WAVES (the peak is the most devices in 1s)
            at            lasted  devices   peak                got in  refused  origin  last cut by     versions
-      W6   09:01:24.048   1.01s      330    328  ####            100%       0%  D1 98%  D1 99%          3.9 86%, 4.2 12%
-      W7   09:01:31.155      2s    1,052    854  #########        44%      55%  D1 98%  D1 84%, D2 15%  4.1 79%, 4.2 20%
-      W8   09:01:33.213   1.06s      882    838  #########         0%     100%  D1 98%  D2 96%          4.1 61%, 4.2 38%
+      W6   09:01:24.048   1.01s      330    328  ###             100%       0%  D1 98%  D1 99%          3.9 86%, 4.2 12%
+      W7   09:01:31.155      2s    1,052    854  ########         44%      55%  D1 98%  D1 84%, D2 15%  4.1 79%, 4.2 20%
+      W8   09:01:33.213   1.06s      882    861  ########          0%     100%  D1 98%  D2 96%          4.1 61%, 4.2 38%
 
     RETRY RHYTHMS (automatic retries only)
       Versions that never spread out: 3.9, 4.1

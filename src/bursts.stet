@@ -14,8 +14,8 @@ pub fn usual_crowd(devices: Size) -> CrowdSize { max(10, devices / 200) }
 
 pub data Mark { device: Size, at: Moment }
 
-// A burst covers `start..end`. `peak` is how many devices acted in its busiest window.
-pub data Burst { start: Moment, end: Moment, peak: Int }
+// A burst covers `start..end`.
+pub data Burst { start: Moment, end: Moment }
 
 pub fn Burst.covers(self, at: Moment) -> Bool { @start <= at < @end }
 
@@ -68,6 +68,25 @@ pub fn covering(bursts: [Burst], at: Moment) -> Size? {
 
   index = bursts.partition_point(burst => burst.end <= at)
   if (try bursts.get(index)).covers(at) { index } else { none }
+}
+
+// Returns the most devices that acted within any one window. The marks are in order as for `find`.
+pub fn most_devices(marks: [Mark], window: Window) -> Int {
+  // A mark counts for a window from its time, but not while its device's last one still does.
+  var starts = marks.map(mark => mark.at), ends = marks.map(mark => mark.at + window)
+  for i in 1..marks.size {
+    if marks[i].device == marks[i - 1].device { starts[i] = max(starts[i], ends[i - 1]) }
+  }
+
+  starts.sort_by_int(at => at.micros())
+  ends.sort_by_int(at => at.micros())
+  var ended = 0, most = 0
+  for earlier, start in starts {
+    while ends.get(ended) is some(end) and end <= start { ended += 1 }
+    most = max(most, earlier + 1 - ended)
+  }
+
+  most
 }
 
 // Thins out the marks, so that one device in a tight loop can't pass for a crowd.
@@ -139,12 +158,12 @@ fn Timeline.follow(self, start: Moment, threshold: Int, crowd: CrowdSize) -> (Bu
   loop {
     count = @count(end)
     if count < threshold or count * 3 <= peak {
-      return (Burst { start, end: @tail_end(end, threshold), peak }, end)
+      return (Burst { start, end: @tail_end(end, threshold) }, end)
     }
 
     // In its first windows, a burst may still be rising.
     if counts.size >= 3 and count >= counts.last_items(2).sum() + crowd {
-      return (Burst { start, end, peak }, end - @window * 2)
+      return (Burst { start, end }, end - @window * 2)
     }
 
     counts.push(count)

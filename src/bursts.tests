@@ -6,9 +6,12 @@ fn evenly(count: Int, start: Duration, length: Duration) -> List<Duration> {
   List.filled_by(count, i => start + length * i / count)
 }
 
+fn marks_at(times: [Duration]) -> List<Mark> {
+  List.filled_by(times.size, device => Mark { device, at: at(times[device]) })
+}
+
 fn bursts_in(times: [Duration]) -> List<Burst> {
-  marks = List.filled_by(times.size, device => Mark { device, at: at(times[device]) })
-  find(marks, at(0s), Together { window: 1s, crowd: 10 })
+  find(marks_at(times), at(0s), Together { window: 1s, crowd: 10 })
 }
 
 // Returns when each burst starts, to the nearest tenth of a second.
@@ -18,8 +21,8 @@ fn starts(times: [Duration]) -> List<Duration> {
 
 test "a burst needs a crowd within one window, wherever the clock's seconds fall" {
   start = each(0s, 20s, 20700ms)
-  expect bursts_in(evenly(10, start, 500ms))
-    == [Burst { start: at(start), end: at(start + 1s), peak: 10 }]
+  expect bursts_in(evenly(10, start, 500ms)) == [Burst { start: at(start), end: at(start + 1s) }]
+  expect most_devices(marks_at(evenly(10, start, 500ms)), 1s) == 10
   expect starts(evenly(9, start, 500ms)).is_empty()
   expect starts(evenly(50, start, 10s)).is_empty()
 }
@@ -83,8 +86,10 @@ test "a large log's background can creep up without making a burst" {
 // Returns each burst's start, length and peak, given how many devices act on each second from 20s.
 fn bursts_of_counts(counts: [Size]) -> List<(Duration, Duration, Int)> {
   times = List.filled_by(counts.size, i => List.filled(counts[i], 20s + 1s * i)).join([])
-  bursts_in(times)
-    .map(burst => (burst.start - at(0s), (burst.end - burst.start).round_down(1s), burst.peak))
+  bursts_in(times).map(burst => {
+    peak = most_devices(marks_at(times).filter(mark => burst.covers(mark.at)), 1s)
+    (burst.start - at(0s), (burst.end - burst.start).round_down(1s), peak)
+  })
 }
 
 test "a burst's peak is its busiest window, and it ends at a third of that" {

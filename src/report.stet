@@ -109,7 +109,7 @@ fn fault_section(found: Analysis) -> Text {
 const bar_width = 12
 
 fn wave_section(found: Analysis) -> Text {
-  highest = found.waves.map(wave => wave.burst.peak).max() else return "WAVES\n  none\n"
+  highest = found.waves.map(wave => wave.peak).max() else return "WAVES\n  none\n"
   var rows: List<List<Text>> = [
     [
       "", "at", "lasted", "devices", "peak", "", "got in", "refused", "origin", "last cut by",
@@ -122,8 +122,8 @@ fn wave_section(found: Analysis) -> Text {
       clock(wave.burst.start, found.log.start),
       length(wave.burst.end - wave.burst.start),
       wave.devices.with_commas(),
-      wave.burst.peak.with_commas(),
-      "#".repeat((wave.burst.peak * bar_width).ceil_div(highest)),
+      wave.peak.with_commas(),
+      "#".repeat((wave.peak * bar_width).ceil_div(highest)),
       share(wave.connected, wave.attempts),
       share(wave.refused, wave.attempts),
       origin_shares(wave.origins),

@@ -6,10 +6,12 @@ import ./faults { Fault, Origin }
 import ./history { Journey }
 
 // The maps count devices, each by its first attempt in the wave. `origins` has what their episodes
-// began with, and `last_drops` has what cut them off most recently.
+// began with, and `last_drops` has what cut them off most recently. `peak` is the most devices in
+// any one window.
 pub data Wave {
   burst: Burst,
   devices: Int = 0,
+  peak: Int = 0,
   attempts: Int = 0,
   connected: Int = 0,
   refused: Int = 0,
@@ -32,18 +34,23 @@ pub fn find(
   })
 
   found = bursts.find(marks, log_start, together)
-  var waves = found.map(burst => Wave { burst })
+  var waves = found.map(burst => Wave { burst }), hits = found.map(_ => List<Mark>())
   var counted: (Size, Size)? = none  // The last device and wave. A device's attempts come together.
   for journey in journeys {
     origin = faults.origin(known_faults, journey)
     for attempt in journey.attempts {
       index = bursts.covering(found, attempt.at) else continue
       waves[index].add_attempt(attempt)
+      hits[index].push(Mark { device: journey.device, at: attempt.at })
       if counted == (journey.device, index) { continue }
       counted = (journey.device, index)
       last_drop = faults.cause(known_faults, journey.drop_before(attempt))
       waves[index].add_device(origin, last_drop, attempt.version)
     }
+  }
+
+  for index, own in hits {
+    waves[index].peak = bursts.most_devices(own, together.window)
   }
 
   waves

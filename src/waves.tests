@@ -46,7 +46,7 @@ test "a wave's counts are those of the rows in it, and it's never blamed for mor
 test "a wave's peak is its busiest second, wherever that falls in it" {
   rows = ["20", "20.4", "20.9", "21.1"].flat_map(time => several(10, "{time}-", "{time} auto"))
   found = analyze(story("idle", "0 heartbeat") + rows + several(20, "late", "21.2 auto"))
-  expect found.waves.map(wave => wave.burst.peak) == [50]
+  expect found.waves.map(wave => wave.peak) == [50]
 }
 
 test "a wave's peak is the most devices that any window of it has" (seed: Int) {
@@ -59,6 +59,6 @@ test "a wave's peak is the most devices that any window of it has" (seed: Int) {
     })
 
     counts = times.join([]).map(from => times.count(own => own.any(at => from <= at < from + 1s)))
-    expect wave.burst.peak == counts.max()
+    expect wave.peak == counts.max()
   }
 }
