@@ -75,3 +75,13 @@ test "a fault that ends a calm stretch is found, though losses stay as common af
   expect analyze(story("b", "0 heartbeat") + rows).faults.map(fault => fault.burst.start)
     == [at(20s)]
 }
+
+test "a mass disconnection has a crowd's worth of devices" {
+  // The first of the ten isn't left out, though the other nine came closer together.
+  found = analyze(story("b", "19.1 disconnect") + several(9, "a", "20 disconnect"))
+  expect found.faults.map(fault => fault.drops) == [10]
+
+  // Four of the second ten only show the first fault late.
+  later = several(4, "quiet", "5 heartbeat, 30 auto") + several(6, "alive", "25 heartbeat, 30 auto")
+  expect analyze(several(10, "a", "20 disconnect") + later).faults.size == 1
+}
