@@ -1,4 +1,4 @@
-import ./fixtures { analyze, at, several, story }
+import ./fixtures { analyze, analyze_small, at, seconds, several, story }
 
 test "devices that drop together share a fault, and others don't" {
   found = analyze(
@@ -84,4 +84,21 @@ test "a mass disconnection has a crowd's worth of devices" {
   // Four of the second ten only show the first fault late.
   later = several(4, "quiet", "5 heartbeat, 30 auto") + several(6, "alive", "25 heartbeat, 30 auto")
   expect analyze(several(10, "a", "20 disconnect") + later).faults.size == 1
+}
+
+// A device that's last seen alive at some tenth of a second, and is found gone a while later.
+type Lost { alive: Tenths, gone: Tenths, is_logged: Bool }
+type Tenths = Int where 0 <= it <= 60
+
+test "no mass disconnection or wave has fewer devices than a crowd" (losses: List<Lost>) {
+  var rows = story("idle", "0 heartbeat")
+  for index, lost in losses {
+    word = if lost.is_logged { "disconnect" } else { "auto" }
+    (alive, gone) = (seconds(lost.alive), seconds(lost.alive + 1 + lost.gone))
+    rows.append(story("d{index}", "{alive} heartbeat, {gone} {word}"))
+  }
+
+  found = analyze_small(rows)
+  expect found.faults.all(fault => fault.drops >= found.together.crowd)
+  expect found.waves.all(wave => wave.peak >= found.together.crowd)
 }
