@@ -90,23 +90,18 @@ test "one fall is never a knock-over, wherever the log begins" (
   }
 
   rows.sort()  // Each row begins with its time.
-  for start in 0..rows.size {
-    found = analyze_small(rows[start..])
-
-    // The one exception is in the next test.
-    expect found.knockovers.all(each => each.fault == 1 and found.faults[1].logged == 1)
-  }
+  for start in 0..rows.size { expect analyze_small(rows[start..]).knockovers.is_empty() }
 }
 
-// No heartbeat exposes this row as late, so it's believed. README.md gives that limit.
-test "a late disconnect row that passes for a second fault is blamed like any other" {
+// No heartbeat exposes these rows as late, so they're believed. README.md gives that limit.
+test "late disconnect rows that pass for a second fault are blamed like any other" {
   found = analyze_small(
     story("up", "7 heartbeat")
       + several(2, "quick", "9.9 heartbeat, 10.1 auto")
       + story("slow", "9.9 heartbeat, 12.1 auto")
-      + story("late", "9 heartbeat, 12.7 disconnect")
+      + several(2, "late", "9 heartbeat, 12.7 disconnect")
   )
-  expect found.faults.map(fault => (fault.drops, fault.logged)) == [(3, 0), (1, 1)]
+  expect found.faults.map(fault => (fault.drops, fault.logged)) == [(3, 0), (2, 2)]
   expect found.knockovers == [Knockover { fault: 1, wave: 0, devices: 2, crowds: [] }]
 }
 

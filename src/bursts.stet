@@ -51,7 +51,8 @@ pub fn find(marks: [Mark], log_start: Moment, together: Together) -> List<Burst>
       continue
     }
 
-    (burst, calm) = timeline.follow(timeline.onset(at, threshold), threshold, together.crowd)
+    onset = timeline.onset(at, threshold, together.crowd)
+    (burst, calm) = timeline.follow(onset, threshold, together.crowd)
     bursts.push(burst)
     calm_since = calm
     next = timeline.position(max(burst.end, calm + window))
@@ -135,15 +136,16 @@ fn Timeline.windows_in(self, span: Duration) -> F64 {
 }
 
 // The first window to pass the threshold may only catch a burst with its far end. The burst begins
-// at the mark from which the rest of that window is furthest ahead of the threshold's pace.
-fn Timeline.onset(self, start: Moment, threshold: Int) -> Moment {
+// at the mark from which the rest of that window is furthest ahead of the threshold's pace, so long
+// as that leaves it a crowd.
+fn Timeline.onset(self, start: Moment, threshold: Int, crowd: CrowdSize) -> Moment {
   claim result == start or start < result < start + @window
 
   times = @between(start, start + @window)
   var onset = start, best_lead = 0.0
   for skipped, time in times {
     lead = F64(threshold) * @windows_in(time - start) - F64(skipped)
-    if lead > best_lead { (onset, best_lead) = (time, lead) }
+    if lead > best_lead and @count(time) >= crowd { (onset, best_lead) = (time, lead) }
   }
 
   onset

@@ -107,7 +107,7 @@ pub fn find(journeys: [Journey], log: Log, together: Together) -> List<Fault> {
       fault.last_held is none and every later in found[next..] { fault.burst.end <= later.start }
     }
 
-    if is_new_fault(burst, drops, faults) { faults.push(Fault { burst }) }
+    if is_new_fault(burst, drops, faults, together.crowd) { faults.push(Fault { burst }) }
   }
 
   spec seen = bursts_of(faults)
@@ -141,12 +141,13 @@ pub fn cause(faults: [Fault], lost: Drop?) -> Origin {
 }
 
 // Where disconnections aren't logged, one fault shows as a burst for each version's first retry.
-// So a burst is only a new fault if most of its devices were still connected after the earlier
-// ones.
-fn is_new_fault(burst: Burst, drops: [Drop], earlier: [Fault]) -> Bool {
+// So a burst is only a new fault if most of its devices, and a crowd's worth, were still connected
+// after the earlier ones.
+fn is_new_fault(burst: Burst, drops: [Drop], earlier: [Fault], crowd: Int) -> Bool {
   first = drops.partition_point(drop => drop.latest < burst.start)
   end = drops.partition_point(drop => drop.latest < burst.end)
-  drops[first..end].count(drop => explaining(earlier, drop) is none) * 2 > end - first
+  own = drops[first..end].count(drop => explaining(earlier, drop) is none)
+  own >= crowd and own * 2 > end - first
 }
 
 // Returns the first fault that began while this connection may have been lost, or else the one
