@@ -172,3 +172,11 @@ test "the blame agrees with a plain model" (seed: Int) {
   found = analyze_small(drawn_rows(seed), stable: each(500ms, 60s))
   expect found.knockovers == plain_blame(found)
 }
+
+test "a wave of first retries doesn't hide the fall that it causes" {
+  // The first fall left no disconnect rows, so these 30 only show it when they retry.
+  early = several(each(12, 40), "early", "0 heartbeat, 21 auto, 22 catchup, 32.6 disconnect")
+  found = analyze(early + several(30, "slow", "0 heartbeat, 32 auto, 32.1 refusal"))
+  expect found.faults.map(fault => fault.burst.start - found.log.start) == [21s, 32600ms]
+  expect found.knockovers == [Knockover { fault: 1, wave: 1, devices: 30, crowds: [] }]
+}
