@@ -180,3 +180,24 @@ test "a wave of first retries doesn't hide the fall that it causes" {
   expect found.faults.map(fault => fault.burst.start - found.log.start) == [21s, 32600ms]
   expect found.knockovers == [Knockover { fault: 1, wave: 1, devices: 30, crowds: [] }]
 }
+
+type Group = Int where 10 <= it <= 40
+
+test "a second fall is found when it happens, and blamed, whenever the first one shows" (
+  early: Group,
+  slow: Group,
+  delay: Tenths,
+) {
+  fell_at = seconds(320 + delay)
+  fall = "{fell_at} {each("disconnect", "auto")}"
+
+  // The slow devices may get in, and be the second fall's only victims.
+  (early_end, slow_end) = each((fall, "32 refusal"), ("40 heartbeat", "32 catchup, {fall}"))
+  found = analyze(
+    several(early, "early", "0 heartbeat, 21 auto, 22 catchup, {early_end}")
+      + several(slow, "slow", "0 heartbeat, 32 auto, {slow_end}")
+  )
+  expect found.faults.map(fault => fault.burst.start - found.log.start)
+    == [21s, 32s + 100ms * delay]
+  expect found.knockovers.map(blamed => (blamed.fault, blamed.devices)) == [(1, slow)]
+}
