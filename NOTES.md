@@ -77,6 +77,10 @@ Below, "a crowd's worth" is `--crowd` devices, and "a window" is `--window`.
   lasts at least a window. With times in whole seconds, it may take in the next second's rows too.
 - Waves include the attempts that people prompted.
 - An inferred loss belongs to the first mass disconnection that was seen within its range of times.
+  A burst of losses is only a new one if most of them, and a crowd's worth, belong to no earlier one.
+- Where a crowd's worth do belong to an earlier one, a new one is first looked for in that burst and
+  the window after. Only logged losses count for that, and those of connections that were made since
+  the last mass disconnection began.
 - Blame goes by timing, so an unrelated fault just after a wave is put down to that wave. A server
   that only refuses a wave hasn't been knocked over.
 - A wave is blamed if, within `--lead` before the disconnection, it brought a crowd's worth of

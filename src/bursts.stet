@@ -20,7 +20,7 @@ pub data Burst { start: Moment, end: Moment }
 pub fn Burst.covers(self, at: Moment) -> Bool { @start <= at < @end }
 
 // The background is measured over this many windows.
-const background_windows = 10
+pub const background_windows = 10
 
 // Each burst takes some time, and ends before the next begins.
 pub spec fn are_in_order(bursts: [Burst]) -> Bool {

@@ -98,16 +98,15 @@ pub fn find(journeys: [Journey], log: Log, together: Together) -> List<Fault> {
     journey.drops.map(drop => Mark { device: journey.device, at: drop.latest })
   })
 
-  drops = journeys.flat_map(journey => journey.drops).sorted_by(drop => drop.latest)
+  losses = losses_in(journeys)
   var faults = List<Fault>()
-  found = bursts.find(marks, log.start, together)
-  for next, burst in found {
+  for burst in bursts.find(marks, log.start, together) {
     invariant bursts.are_in_order(bursts_of(faults))
-    invariant every fault in faults {
-      fault.last_held is none and every later in found[next..] { fault.burst.end <= later.start }
-    }
+    invariant every fault in faults { fault.last_held is none }
 
-    if is_new_fault(burst, drops, faults, together.crowd) { faults.push(Fault { burst }) }
+    new = new_fault(burst, losses, faults, together) else continue
+    if faults.last() is some(last) and new.start < last.burst.end { continue }
+    faults.push(Fault { burst: new })
   }
 
   spec seen = bursts_of(faults)
@@ -140,14 +139,62 @@ pub fn cause(faults: [Fault], lost: Drop?) -> Origin {
   :fault(explaining(faults, drop) else return :isolated)
 }
 
+// `opened` is the time of the attempt that made the connection, if that's in the same episode.
+type Loss { device: Size, drop: Drop, opened: Moment? }
+
+// Returns every lost connection, in order of when it showed.
+fn losses_in(journeys: [Journey]) -> List<Loss> {
+  var losses = List<Loss>()
+  for journey in journeys {
+    for drop in journey.drops {
+      before = journey.attempts.partition_point(attempt => attempt.position < drop.position)
+      opened = journey.attempts.get(before - 1)?.at
+      losses.push(Loss { device: journey.device, drop, opened })
+    }
+  }
+
+  losses.sort_by_int(loss => loss.drop.latest.micros())
+  losses
+}
+
+fn shown_between(losses: [Loss], start: Moment, end: Moment) -> [Loss] {
+  first = losses.partition_point(loss => loss.drop.latest < start)
+  losses[first..losses.partition_point(loss => loss.drop.latest < end)]
+}
+
 // Where disconnections aren't logged, one fault shows as a burst for each version's first retry.
 // So a burst is only a new fault if most of its devices, and a crowd's worth, were still connected
-// after the earlier ones.
-fn is_new_fault(burst: Burst, drops: [Drop], earlier: [Fault], crowd: Int) -> Bool {
-  first = drops.partition_point(drop => drop.latest < burst.start)
-  end = drops.partition_point(drop => drop.latest < burst.end)
-  own = drops[first..end].count(drop => explaining(earlier, drop) is none)
-  own >= crowd and own * 2 > end - first
+// after the earlier ones. But those retries may themselves bring the server down, so there may be
+// one behind them.
+fn new_fault(burst: Burst, losses: [Loss], earlier: [Fault], together: Together) -> Burst? {
+  shown = shown_between(losses, burst.start, burst.end)
+  own = shown.count(loss => explaining(earlier, loss.drop) is none)
+  if shown.size - own >= together.crowd
+      and earlier.last() is some(last)
+      and fault_behind(burst, losses, last.burst, together) is some(hidden) {
+    return hidden
+  }
+
+  if own >= together.crowd and own * 2 > shown.size { burst } else { none }
+}
+
+// Looks in this burst, and the window after it, for one of the losses that the last fault can't
+// have caused. A heartbeat since that fault isn't enough, since a fall may take some seconds.
+fn fault_behind(burst: Burst, losses: [Loss], last: Burst, together: Together) -> Burst? {
+  margin = together.window * bursts.background_windows
+  from = max(burst.start - margin, last.start)
+  var marks = List<Mark>()
+  for Loss { device, drop, opened } in shown_between(losses, from, burst.end + margin) {
+    is_reopened = opened is some(at) and at >= last.start
+    if drop.earliest > last.start and (drop.is_logged or is_reopened) {
+      marks.push(Mark { device, at: drop.latest })
+    }
+  }
+
+  marks.sort_by_int(mark => mark.device)
+  try bursts.find(marks, from, together).first_where(found => {
+    max(burst.start, last.end) <= found.start < burst.end + together.window
+  })
 }
 
 // Returns the first fault that began while this connection may have been lost, or else the one

@@ -102,3 +102,16 @@ test "no mass disconnection or wave has fewer devices than a crowd" (losses: Lis
   expect found.faults.all(fault => fault.drops >= found.together.crowd)
   expect found.waves.all(wave => wave.peak >= found.together.crowd)
 }
+
+test "a fall that takes some seconds isn't seen again when its last victims retry" {
+  rows = several(100, "quick", "5 heartbeat, 21 auto")
+    + several(100, "slow", "5 heartbeat, 32 auto")
+    + several(15, "cut last", "22.5 heartbeat, 32.5 auto")
+  found = analyze(rows)
+  expect found.faults.size == 1 and found.knockovers.is_empty()
+}
+
+test "a loss that may date from the last fault doesn't make another, even on a new connection" {
+  found = analyze(several(10, "a", "0 heartbeat, 21 auto, 21 catchup, 32 auto"))
+  expect found.faults.map(fault => fault.drops) == [20]
+}
