@@ -103,3 +103,13 @@ test "a version that falls in with a crowd's later beats joins it" {
     + several(10, "b", "20 disconnect, {beats}", "2.0")
   expect sizes(rows) == [20]
 }
+
+test "devices that only fall into step at their second retry are a crowd" {
+  // The server holds each first retry, and then refuses them all at once.
+  rows = [21, 22, 23, 24].flat_map(first => {
+    several(10, "{first}-", "20 disconnect, {first} auto, 30 refusal, 32 auto, 36 auto, 44 auto")
+  })
+
+  expect crowds_in(rows).map(crowd => (crowd.members.size, crowd.beats))
+    == [(40, [at(32s), at(36s), at(44s)])]
+}
