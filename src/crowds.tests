@@ -1,4 +1,4 @@
-import ./fixtures { analyze, at, doubling, herd, jitter, several }
+import ./fixtures { analyze, at, attempt_row, doubling, herd, jitter, several }
 
 fn crowds_in(rows: [Text]) -> List<Crowd> { analyze(rows).crowds }
 fn sizes(rows: [Text]) -> List<Int> { crowds_in(rows).map(crowd => count_devices(crowd.members)) }
@@ -112,4 +112,32 @@ test "devices that only fall into step at their second retry are a crowd" {
 
   expect crowds_in(rows).map(crowd => (crowd.members.size, crowd.beats))
     == [(40, [at(32s), at(36s), at(44s)])]
+}
+
+type Few = Int where 0 <= it <= 3
+type Beats = Int where 3 <= it <= 6
+
+test "each run of attempts in step is a crowd, whatever came before it" (runs: [(Few, Beats); 2]) {
+  // All of them are in one wave, and then they take turns at being apart and in step.
+  var rows = several(20, "d", "20 disconnect, 21 auto"), now = 21s, expected = List<List<Moment>>()
+  for (apart, beats) in runs {
+    for _ in 0..=apart {
+      for device in 0..20 {
+        rows.push(attempt_row(now + 1s + jitter(30s, device, now.seconds()), "d{device}", "1.0"))
+      }
+
+      now += 40s
+    }
+
+    times = List.filled_by(beats, beat => now + 5s * beat)
+    for time in times {
+      for device in 0..20 { rows.push(attempt_row(time, "d{device}", "1.0")) }
+    }
+
+    expected.push(times.map(time => at(time)))
+    now += 5s * beats
+  }
+
+  expect crowds_in(rows).map(crowd => (crowd.members.size, copy crowd.beats))
+    == expected.map(beats => (20, copy beats))
 }
