@@ -104,6 +104,7 @@ Below, "a crowd's worth" is `--crowd` devices, and "a window" is `--window`.
 - Each version's devices are followed as a group, which ends when fewer than three quarters of those
   that retry keep pace. Groups that have the same beats are one crowd, but each needs a crowd's
   worth of devices.
+- A group is followed afresh from any later retry that three quarters of it make within a window.
 - A device that connects and drops again starts afresh, and may join a second crowd.
 
 ### The report

@@ -54,7 +54,7 @@ pub fn find(journeys: [Journey], waves: [Burst], together: Together) -> List<Cro
   for _, cohort in take cohorts(journeys, waves) {
     invariant every crowd in found { crowd.is_automatic(journeys) }
 
-    if follow(cohort, together) is some(crowd) { found.push(crowd) }
+    found.append(crowds_of(cohort, together, proof_only(journeys)))
   }
 
   found.sort_by(crowd => crowd.beats[0])
@@ -106,33 +106,66 @@ fn cohorts(journeys: [Journey], waves: [Burst]) -> Map<Cohort, List<Member>> {
 
 fn is_repeat(attempt: Attempt) -> Bool { attempt.retry is some(retry) and retry.number > 1 }
 
-spec fn Member.is_start_of(self, whole: Member) -> Bool {
+// A cohort may be a crowd from the start, or from any later retry that brings it together, as when
+// a stalled server refuses all of it at once.
+fn crowds_of(
+  take cohort: List<Member>,
+  together: Together,
+  journeys: ProofOnly<[Journey]>,
+) -> List<Crowd> {
+  proved require every member in cohort { member.is_automatic(journeys) }
+
+  claim every crowd in result { crowd.is_automatic(journeys) }
+
+  var found = List<Crowd>(), first: Size = 0
+  while cohort.size >= together.crowd {
+    if (first == 0 or is_together(cohort, first, together.window))
+        and follow(cohort, first, together) is some(crowd) {
+      first += crowd.beats.size
+      found.push(crowd)
+    } else {
+      first += 1
+    }
+
+    cohort.retain(member => member.times.size >= first + min_beats)
+  }
+
+  found
+}
+
+// Whether three quarters of the cohort make this attempt within one window.
+fn is_together(cohort: [Member], beat: Int, window: Duration) -> Bool {
+  (_, most) = densest(cohort.map(member => member.times[beat] - cohort[0].times[beat]), window)
+  most * 4 >= cohort.size * 3
+}
+
+spec fn Member.is_part_of(self, whole: Member) -> Bool {
   @journey == whole.journey
     and @device == whole.device
     and @times.size >= 3
-    and @times.is_prefix_of(whole.times)
+    and every at in @times { whole.times.has(at) }
 }
 
-// Follows a cohort from one retry to the next, leaving behind those that connect or stray.
-fn follow(take cohort: List<Member>, together: Together) -> Crowd? {
+// Follows a cohort from its attempt at `first`, leaving behind those that connect or stray.
+fn follow(cohort: [Member], first: Size, together: Together) -> Crowd? {
   // The crowd has only the cohort's own members and times.
   claim if result is some(crowd) {
     every member in crowd.members {
-      any whole in old cohort { member.is_start_of(whole) }
+      any whole in cohort { member.is_part_of(whole) }
     }
   }
 
   claim if result is some(crowd) {
     every beat in crowd.beats {
-      any member in old cohort { member.times.has(beat) }
+      any member in cohort { member.times.has(beat) }
     }
   }
 
   var beats_kept = List.filled(cohort.size, 1)
   var current = List.filled_by(cohort.size, index => index)
-  var beats: List<Moment> = [median_time(cohort, current, 0)], scattered = false
+  var beats: List<Moment> = [median_time(cohort, current, first)], scattered = false
   loop {
-    beat = beats.size
+    beat = first + beats.size
     retrying = current.filter(index => beat < cohort[index].times.size)
     if retrying.is_empty() { break }
     current = keeping_pace(cohort, retrying, beat, together)
@@ -152,9 +185,9 @@ fn follow(take cohort: List<Member>, together: Together) -> Crowd? {
   }
 
   var members = List<Member>()
-  for index, member in take cohort {
+  for index, member in cohort {
     if beats_kept[index] < min_beats { continue }
-    members.push(Member { ..member, times: member.times[..beats_kept[index]] })
+    members.push(Member { ..member, times: member.times[first..first + beats_kept[index]] })
   }
 
   Crowd { members, beats, scattered }
@@ -162,14 +195,20 @@ fn follow(take cohort: List<Member>, together: Together) -> Crowd? {
 
 // Returns the largest group whose waits before this beat are within one window of each other.
 fn keeping_pace(cohort: [Member], retrying: [Int], beat: Int, together: Together) -> List<Int> {
-  gaps = retrying.map(index => cohort[index].gap_before(beat)).sorted()
+  (shortest, _) = densest(retrying.map(index => cohort[index].gap_before(beat)), together.window)
+  retrying.filter(index => shortest <= cohort[index].gap_before(beat) <= shortest + together.window)
+}
+
+// Returns the start of the window that has most of these lengths, and how many it has.
+fn densest(take lengths: List<Duration>, window: Duration) -> (Duration, Int) {
+  lengths.sort()
   var shortest = 0s, most = 0
-  for rank, gap in gaps {
-    count = gaps.partition_point(other => other <= gap + together.window) - rank
-    if count > most { (shortest, most) = (gap, count) }
+  for rank, length in lengths {
+    count = lengths.partition_point(other => other <= length + window) - rank
+    if count > most { (shortest, most) = (length, count) }
   }
 
-  retrying.filter(index => shortest <= cohort[index].gap_before(beat) <= shortest + together.window)
+  (shortest, most)
 }
 
 fn Member.gap_before(self, beat: Int) -> Duration { @times[beat] - @times[beat - 1] }
