@@ -167,6 +167,8 @@ fn shown_between(losses: [Loss], start: Moment, end: Moment) -> [Loss] {
 // after the earlier ones. But those retries may themselves bring the server down, so there may be
 // one behind them.
 fn new_fault(burst: Burst, losses: [Loss], earlier: [Fault], together: Together) -> Burst? {
+  claim if result is some(new) { new == burst or new.start < new.end }
+
   shown = shown_between(losses, burst.start, burst.end)
   own = shown.count(loss => explaining(earlier, loss.drop) is none)
   if shown.size - own >= together.crowd
