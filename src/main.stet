@@ -110,6 +110,13 @@ fn main() -> u8 {
     }
   }
 
+  // So are the window and, if it's given, the size of a crowd.
+  claim before Analysis.new(_, _, used, _) {
+    any cli.read<Options>(_, _, _, _, _) returned given {
+      used.window == given.window and used.crowd == (given.crowd else used.crowd)
+    }
+  }
+
   // Findings only leave by way of `show`, and a run whose output was lost never ends with 0.
   claim never uses Stdout except [show, cli.read, cli.report]
   claim if result == 0 {
