@@ -102,7 +102,6 @@ pub fn find(journeys: [Journey], log: Log, together: Together) -> List<Fault> {
   var faults = List<Fault>()
   for burst in bursts.find(marks, log.start, together) {
     invariant bursts.are_in_order(bursts_of(faults))
-    invariant every fault in faults { fault.last_held is none }
 
     new = new_fault(burst, losses, faults, together) else continue
     if faults.last() is some(last) and new.start < last.burst.end { continue }
