@@ -1,7 +1,23 @@
 # Notes
 
 ## Open questions
-None.
+Each of these was tried, and can give a misleading report with no warning.
+- **Should a row that repeats another count once?** Today each is an event. With every row of the
+  example outage given twice, as overlapping exports would, no crowd is found. Without disconnect
+  rows, 4.2 is also said never to spread out. But in whole seconds, two real attempts can look alike.
+- **How long can one fall last?** If 500 devices drop at once and 1,500 more over 30 seconds, about
+  1,400 are called `isolated`, and never count as recovering. And if a fall takes 10 seconds and
+  most losses are inferred, its last victims can pass for a second fall, which is then blamed on its
+  first, against rule 7. Taking all that as one fall would hide a real second one in the same time.
+- **Should a smaller burst just after a larger one be listed?** Today the window after a burst is
+  passed over, unless it carries that burst on. So after 1,000 devices drop, 300 that drop 1.5s
+  later are `isolated`, and a wave can go missing in the same way. One of the owner's cases expects
+  that of a wave (in src/report.tests, "an unseen episode counts only if…").
+- **Should times in whole seconds give a verdict on spreading out?** Today they do. A version that
+  always waits 2.5s then shows waits of 2s and 3s, and is said to spread out.
+- **Does a crowd have to arrive together, or only wait alike?** Today it only has to wait alike,
+  within one wave. So devices that are spread evenly over 30 seconds, and then retry every 30, are
+  one long wave and one crowd.
 
 ## Rules that must always hold
 1. No device is called recovered until it has caught up and then stayed connected for the stated
@@ -65,7 +81,8 @@ Below, "a crowd's worth" is `--crowd` devices, and "a window" is `--window`.
   as the commonest is ignored. To say that it never spreads out takes a retry after the first.
 - If a retry's delays include those of either doubtful kind, and a quarter of them are within that
   limit of each other, they may be the exact delays of several retries. That quarter has to be
-  enough to measure. If only such retries are wide, the report says that it *may* spread out.
+  enough to measure. If only such retries are wide, the report says that it *may* spread out, and
+  doesn't list it among those that never do.
 - Growth is fixed, linear or exponential, perhaps with a cap or a special first retry. It describes
   the median delays, which with full jitter are half of the app's own settings.
 
@@ -77,7 +94,8 @@ Below, "a crowd's worth" is `--crowd` devices, and "a window" is `--window`.
   lasts at least a window. With times in whole seconds, it may take in the next second's rows too.
 - Waves include the attempts that people prompted.
 - An inferred loss belongs to the first mass disconnection that was seen within its range of times.
-  A burst of losses is only a new one if most of them, and a crowd's worth, belong to no earlier one.
+- A burst of losses is only a new mass disconnection if most of them, and a crowd's worth, belong
+  to no earlier one.
 - Where a crowd's worth do belong to an earlier one, a new one is first looked for in that burst and
   the window after. Only logged losses count for that, and those of connections that were made since
   the last mass disconnection began.

@@ -32,10 +32,10 @@ Here are some lines of that report. D stands for a mass disconnection, W a wave 
         waits 1.01s, growing x2 each time, up to 16s
 
 Times are in UTC. A wave's `origin` is the disconnection that began its devices' episodes. That's
-`isolated` if few others dropped then, and `unseen` if the log doesn't show it. A version's
-`middle half` is how far apart the middle half of its delays are. If the log begins after the fault,
-a version's retries may have to be numbered from each device's first row, so its delays may be those
-of later retries than it says.
+`isolated` if the loss was part of no mass disconnection, and `unseen` if the log doesn't show it.
+The slow tail of a fall can be `isolated` too. A version's `middle half` is how far apart the middle
+half of its delays are. If the log begins after the fault, a version's retries may have to be
+numbered from each device's first row, so its delays may be those of later retries than it says.
 
 An `unseen` device may be a victim of the very disconnection that's seen just after its attempt. So
 under KNOCKED OVER AGAIN, it only counts as recovering if its episode began before the server last
@@ -57,7 +57,7 @@ and 2 GB of memory.
 ## The log
 
 It's CSV, from a file or standard input. Rows and columns may be in any order, and other columns
-are ignored. Sample it by device, so that a device's rows are all there.
+are ignored. Sample it by device, so that a device's rows are all there, and each just once.
 
     time,device,event,version,trigger
     2027-01-08T09:00:00.000Z,ann,disconnect,,
@@ -67,7 +67,7 @@ are ignored. Sample it by device, so that a device's rows are all there.
     2027-01-08T09:00:03.000Z,ann,catchup,,
     2027-01-08T09:01:03.000Z,ann,heartbeat,,
 
-- `time` is RFC 3339, best with milliseconds.
+- `time` is RFC 3339, best with milliseconds. In whole seconds, rounding can pass for jitter.
 - An `attempt` needs its app `version` and its `trigger`: `auto` for the app's own timer, or `user`
   if someone opened the app. Other rows don't need either.
 - `catchup` means that the device has finished fetching its missed messages.
@@ -131,9 +131,9 @@ unseen before the server last held. Which mass disconnection a loss belongs to, 
 last held, are proved too. If any wave brought `--crowd` such devices, one that brought most is
 blamed, and otherwise none is. A crowd is named exactly if `--crowd` of those devices came with it,
 and its number counts just them. This all takes the mass disconnections, waves and crowds as they
-were found, and a mass disconnection may be seen later than it happened. Only tested: that every
-loss after an episode's first is noticed, the latest time of an inferred loss, and which of two
-equal waves is blamed.
+were found. One may be seen later than it happened, and a slow fall may be seen as two, with its own
+victims blamed for the second. Only tested: that every loss after an episode's first is noticed, the
+latest time of an inferred loss, and which of two equal waves is blamed.
 
 **Everything else is only tested.** That includes the statistics that find mass disconnections,
 waves, crowds and rhythms, a wave's own counts, and all that's printed, apart from the notice. On
