@@ -4,7 +4,7 @@
 Each of these was tried, and can give a misleading report with no warning.
 - **Should a row that repeats another count once?** Today each is an event. With every row of the
   example outage given twice, as overlapping exports would, no crowd is found. Without disconnect
-  rows, 4.2 is also said never to spread out. But in whole seconds, two real attempts can look alike.
+  rows, 4.2 is also said never to spread out. But in whole seconds, real attempts can look alike.
 - **How long can one fall last?** If 500 devices drop at once and 1,500 more over 30 seconds, about
   1,400 are called `isolated`, and never count as recovering. And if a fall takes 10 seconds and
   most losses are inferred, its last victims can pass for a second fall, which is then blamed on its
