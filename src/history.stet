@@ -259,7 +259,14 @@ fn follow(
   claim are_retries_unprompted(result, events)
 
   var drops = List<Drop>()
+  spec opening = drop_shown_by(events, episode.first, rules)
   for position in episode.first..episode.end {
+    invariant if position > episode.first and opening is some(drop) {
+      drops.first() == drop
+    } else {
+      every drop in drops { episode.first < drop.position < position }
+    }
+
     if drop_shown_by(events, position, rules) is some(drop) { drops.push(drop) }
   }
 
@@ -276,6 +283,17 @@ fn follow(
 
 fn drop_shown_by(events: [Event], position: Size, rules: Rules) -> Drop? {
   proved require is_in_time_order(events)
+
+  claim if result is some(drop) { drop.position == position and drop.is_shown_by(events) }
+
+  // Trouble that begins a device's rows with a disconnect, or follows a sign of life, shows a loss.
+  claim if events[position].kind is not :heartbeat | :catchup {
+    if position == 0 {
+      (result is not none) == (events[0].kind is :disconnect)
+    } else {
+      result is not none or events[position - 1].kind is not :heartbeat | :catchup
+    }
+  }
 
   event = events[position]
   match event.kind {
