@@ -322,3 +322,20 @@ test "a device whose rows are all ignored is still in the log" with scenarios {
       == CommandResult { stdout: "di had 0 episodes\n", stderr: notice(3) }
   })
 }
+
+test "attempts are one only if they have the same instant, device, version and trigger"
+    with scenarios {
+  rows = story("ann", "1.25 auto, 1.25 auto, 1.25 auto, 1.25 user, 1.25 user", "4.1")
+    + story("bob", "1.25 auto", "4.1")
+    + story("bob", "1.25 auto", "4.2")
+    + story("ann", "1.251 auto", "4.1")
+  with_log(rows, () => {
+    stdout = """
+      device,version,began,origin,attempts,prompted,state,recovered,crowds
+      ann,4.1,2027-01-08T09:00:01.250Z,unseen,3,1,offline,,
+      bob,4.2,2027-01-08T09:00:01.250Z,unseen,2,0,offline,,
+
+      """
+    expect run_command("log.csv --episodes") == CommandResult { stdout }
+  })
+}

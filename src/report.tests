@@ -130,6 +130,20 @@ test "a second fall is blamed on its wave, though the log begins after the first
     """
 }
 
+test "overlapping exports don't hide the crowd that knocked the server over" {
+  rows = already_retrying() + several(3, "b", "5 heartbeat, 8.5 auto, 8.55 refusal", "4.2")
+
+  // A repeat may write its time another way, or fill in a cell that isn't used.
+  again = ["2027-01-08T10:00:03+01:00,a0,attempt,4.1,auto"]
+    + story("a1", "3 auto", "4.1")
+    + story("a2", "3 auto", "4.1")
+    + several(3, "a", "3.05 refusal")
+    + several(2, "b", "5 heartbeat")
+    + ["2027-01-08T09:00:05.000Z,b2,heartbeat,4.2,"]
+  expect report_of(rows + again).contains("3 were from crowd C1")
+  expect report_of(rows + again) == report_of(rows)
+}
+
 test "an unseen episode counts only if it began before the server last held a connection" {
   cut = several(2, "b", "2 heartbeat, 8.5 auto, 8.55 refusal", "4.2")
     + story("last", "5 heartbeat, 8.5 auto, 8.55 refusal", "4.2")

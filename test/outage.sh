@@ -36,6 +36,10 @@ check_outage() {
   # The order of the rows makes no difference.
   (head -n 1 log.csv; tail -n +2 log.csv | sort -r) | "$PROGRAM" | diff report -
 
+  # Nor does an overlap between two exports.
+  awk -F, '{ print } $1 >= "2027-01-08T09:01:00" && $1 < "2027-01-08T09:01:05"' log.csv |
+    "$PROGRAM" | diff report -
+
   # An export that begins five seconds before the first fault still blames only the second.
   awk -F, 'NR == 1 || $1 >= "2027-01-08T09:00:55"' log.csv | "$PROGRAM" > report
   expect_count 1 'began to bring'
