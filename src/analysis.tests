@@ -51,6 +51,29 @@ test "the order of the rows makes no difference" (happenings: List<Happening>, s
   expect everything_printed(analyze(shuffled)) == everything_printed(analyze(rows))
 }
 
+// Returns the rows, and then about a third of them again, some more than once.
+fn with_repeats(rows: [Text], seed: Int) -> List<Text> {
+  var rng = random.new(seed)
+  rows + List.filled_by(rows.size / 3 + 1, _ => copy rows[rng.below(rows.size)])
+}
+
+test "unless a log is in whole seconds, giving any of its rows again changes no answer" (
+  seed: Int,
+) {
+  // One fraction is enough, even in a disconnect row that's then ignored.
+  rows = each(drawn_rows(seed), flapping_rows(seed))
+    + story("odd", "3.000001 {each("heartbeat", "disconnect")}")
+  expect everything_printed(analyze(with_repeats(rows, seed))) == everything_printed(analyze(rows))
+}
+
+test "in whole seconds, every row counts" (seed: Int) {
+  rows = with_repeats(flapping_rows(seed), seed)
+  found = analyze(rows)
+  expect report.overview(found).starts_with("{rows.size} events")
+  expect found.journeys.sum(journey => journey.attempts.size)
+    == rows.count(text => text.contains(",attempt,"))
+}
+
 test "each device's episodes have all of its attempts, once" (happenings: List<Happening>) {
   rows = rows_of(happenings)
   listed = csv.rows(episode_list(analyze(rows)), ',')
