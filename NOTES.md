@@ -2,9 +2,6 @@
 
 ## Open questions
 Each of these was tried, and can give a misleading report with no warning.
-- **Should a row that repeats another count once?** Today each is an event. With every row of the
-  example outage given twice, as overlapping exports would, no crowd is found. Without disconnect
-  rows, 4.2 is also said never to spread out. But in whole seconds, real attempts can look alike.
 - **How long can one fall last?** If 500 devices drop at once and 1,500 more over 30 seconds, about
   1,400 are called `isolated`, and never count as recovering. And if a fall takes 10 seconds and
   most losses are inferred, its last victims can pass for a second fall, which is then blamed on its
@@ -34,13 +31,15 @@ Each of these was tried, and can give a misleading report with no warning.
 9. Where a crowd's worth of devices show lateness, no disconnect row begins an episode, undoes a
    recovery, sets a delay or counts toward a mass disconnection.
 10. Disconnect rows are never ignored without the user being told.
+11. Unless a log is in whole seconds, giving any of its rows again changes no answer.
 
 ## Other rules
 Below, "a crowd's worth" is `--crowd` devices, and "a window" is `--window`.
 
 ### The log
 - A log is about one server, or one pool.
-- Each row is an event, even if it repeats another. A row can be up to 1 MiB.
+- A row can be up to 1 MiB. Its time is read to the microsecond, and anything finer is dropped.
+- Whether a log is in whole seconds goes by all of its rows, even disconnect rows that are ignored.
 - A quoted cell may have line breaks. But if two of a row's lines each have a time and an event's
   name as cells, they're taken for rows that stray quotes ran together, and the run stops.
 - Empty lines are passed over, but count toward line numbers.

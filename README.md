@@ -57,7 +57,7 @@ and 2 GB of memory.
 ## The log
 
 It's CSV, from a file or standard input. Rows and columns may be in any order, and other columns
-are ignored. Sample it by device, so that a device's rows are all there, and each just once.
+are ignored. Sample it by device, so that a device's rows are all there.
 
     time,device,event,version,trigger
     2027-01-08T09:00:00.000Z,ann,disconnect,,
@@ -72,6 +72,11 @@ are ignored. Sample it by device, so that a device's rows are all there, and eac
   if someone opened the app. Other rows don't need either.
 - `catchup` means that the device has finished fetching its missed messages.
 - `disconnect` means that an open connection closed. Without these rows, disconnections are inferred.
+
+Exports may overlap. Rows with the same instant, device and event, and for attempts the same version
+and trigger, are one event everywhere, also in the report's first line. The exception is a log *in
+whole seconds*, where no row's time has a fraction other than zero. There real attempts can look
+alike, so repeats still count, and an overlap can hide a crowd.
 
 ### Late disconnect rows
 
@@ -95,10 +100,11 @@ The rule has two limits:
 The numbers are those of the rules in NOTES.md. The proofs hold for any log and any options, in a
 run that finishes. They don't show that it can't crash or run out of memory.
 
-**Reading (5 and 6).** It's proved that each line is passed to the CSV library, that each row which
+**Reading (5, 6 and 11).** It's proved that each line is passed to the CSV library, that each row which
 it finds is either kept or stops the run, and that such a run doesn't exit with 0. The log that's
 analyzed has each kept row once, with each device's in order of time, and it's the same whatever
-order they came in. Nothing after that can use a clock or random numbers. Only tested: splitting the
+order they came in. Unless it's in whole seconds, it has no repeats, and it's the same however often
+each row was given. Nothing after that can use a clock or random numbers. Only tested: splitting the
 input into lines, rows and cells, what each cell means, which rows are refused, and that the line in
 the message is the right one.
 

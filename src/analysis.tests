@@ -4,7 +4,9 @@ import random
 import ./attempts { Retry }
 import ./details
 import ./events { Device, Event }
-import ./fixtures { analyze_small, at, attempt_row, drawn_rows, log_of, row, several, story }
+import ./fixtures {
+  analyze_small, at, attempt_row, drawn_rows, log_of, row, rows_that_count, several, story,
+}
 import ./report
 
 type Word = disconnect | auto | user | refusal | catchup | heartbeat
@@ -80,7 +82,7 @@ test "each device's episodes have all of its attempts, once" (happenings: List<H
   for device in 0..7 {
     own = listed.filter(cells => cells[0] == "d{device}")
     expect own.sum(cells => cells[4].to_int() else panic("that's a count"))
-      == rows.count(text => text.contains(",d{device},attempt,"))
+      == rows_that_count(rows).count(text => text.contains(",d{device},attempt,"))
   }
 }
 

@@ -1,7 +1,9 @@
-// Gathers a log's rows by device. They may come in any order, which leaves no trace in the Log.
+// Gathers a log's rows by device. They may come in any order, and more than once, as from exports
+// that overlap. Neither leaves a trace in the Log, except that repeats count in whole seconds,
+// where real attempts can look alike.
 part proofs/collector
 
-import ./events { Device, Event, Kind, Log, Trigger, Version }
+import ./events { Device, Event, Kind, Log, Trigger, Version, has_each_once }
 
 // A Kind whose version is still a name.
 pub type Action = disconnect | attempt(Trigger, Str) | refusal | catchup | heartbeat
@@ -39,19 +41,33 @@ spec fn are_versions_of(versions: [Text], rows: [Row]) -> Bool {
     }
 }
 
+spec fn are_in_whole_seconds(rows: [Row]) -> Bool {
+  every row in rows { row.at.micros() % 1_000_000 == 0 }
+}
+
+spec fn is_device_of(device: Device, rows: [Row], versions: [Text]) -> Bool {
+  given = events_of(device.name, rows, versions)
+  if are_in_whole_seconds(rows) {
+    is_permutation(device.events, given)
+  } else {
+    has_each_once(device.events, given)
+  }
+}
+
 spec fn are_devices_of(devices: [Device], rows: [Row], versions: [Text]) -> Bool {
   (every row in rows {
     any device in devices { device.name == row.device }
   })
     and every device in devices {
-      device.events.size > 0
-        and is_permutation(device.events, events_of(device.name, rows, versions))
+      device.events.size > 0 and is_device_of(device, rows, versions)
     }
 }
 
-// Whether the log has each of these rows once, under its own device, and nothing else.
+// Whether the log has each of these rows once, under its own device, and nothing else. Rows that
+// are the same are one event, unless all are in whole seconds.
 pub spec fn is_log_of(log: Log, rows: [Row]) -> Bool {
-  log.versions.strictly_sorted((a, b) => a < b)
+  log.is_in_whole_seconds == are_in_whole_seconds(rows)
+    and log.versions.strictly_sorted((a, b) => a < b)
     and are_versions_of(log.versions, rows)
     and log.devices.strictly_sorted((a, b) => a.name < b.name)
     and are_devices_of(log.devices, rows, log.versions)
@@ -70,12 +86,29 @@ pub proof fn order_leaves_no_trace(a: Log, a_rows: [Row], b: Log, b_rows: [Row])
   same_devices(a.devices, a_rows, b.devices, b_rows, a.versions)
 }
 
+spec fn have_same_rows(a: [Row], b: [Row]) -> Bool {
+  (every row in a { b.has(row) }) and every row in b { a.has(row) }
+}
+
+// Unless they're in whole seconds, nor does it matter how often each row is given.
+pub proof fn repeats_leave_no_trace(a: Log, a_rows: [Row], b: Log, b_rows: [Row]) {
+  require is_log_of(a, a_rows), is_log_of(b, b_rows), not a.is_in_whole_seconds
+  require have_same_rows(a_rows, b_rows)
+
+  claim identical(a, b)
+
+  same_versions(a.versions, a_rows, b.versions, b_rows)
+  same_devices(a.devices, a_rows, b.devices, b_rows, a.versions)
+}
+
 // Versions are numbered as they're first seen, until `finish`.
 pub type Collector {
   pub readonly rows: ProofOnly<List<Row>> = proof_only([]),
   events_by_device: Map<Text, List<Event>> = Map(),
   versions: Map<Text, Version> = Map(),
+  is_in_whole_seconds: Bool = true,
 }
+  claim @is_in_whole_seconds == are_in_whole_seconds(@rows)
   claim every number, entry in @versions.entry_list() { entry.value == number }
   claim are_versions_of(@versions.keys(), @rows)
   claim every row in @rows { @events_by_device.has(row.device) }
@@ -115,6 +148,7 @@ pub fn Collector.add(edit self, row: Row) {
     or events_of(row.device, @rows, earlier_versions).size == 0
 
   @events_by_device.get_or_insert(row.device, []).push(event)
+  if row.at.micros() % 1_000_000 != 0 { @is_in_whole_seconds = false }
   @rows = proof_only(@rows + [row])
 }
 
@@ -130,8 +164,13 @@ pub fn Collector.finish(take self) -> Log? {
 
   var devices = List<Device>()
   for name, events in take @events_by_device {
+    invariant every done in devices { done.events.size > 0 and is_device_of(done, rows, versions) }
+
     proof renumbering_keeps_rows(name, rows, numbers, as_seen, versions)
-    devices.push(Device(name, renumbered(events, numbers)))
+    var device = Device(name, renumbered(events, numbers))
+    if not @is_in_whole_seconds { device.remove_repeats() }
+    prove device.events.size > 0 and is_device_of(device, rows, versions)
+    devices.push(device)
   }
 
   prove are_devices_of(devices, rows, versions) and devices.all_distinct(device => device.name)
@@ -141,7 +180,7 @@ pub fn Collector.finish(take self) -> Log? {
   proof times_are_rows(devices, rows, versions)
   start = try devices.map(device => device.events[0].at).min()
   end = try devices.map(device => device.events[device.events.size - 1].at).max()
-  Log { devices, versions, start, end }
+  Log { devices, versions, start, end, is_in_whole_seconds: @is_in_whole_seconds }
 }
 
 fn renumbered(take events: List<Event>, numbers: [Int]) -> List<Event> {

@@ -66,9 +66,28 @@ pub fn Device.remove_disconnects(edit self) {
   @events.retain(event => event.kind is not :disconnect)
 }
 
+// Whether `events` has each of `given` once, however often it was given, and nothing else.
+pub spec fn has_each_once(events: [Event], given: [Event]) -> Bool {
+  events.strictly_sorted((a, b) => a.order() < b.order())
+    and (every event in events { given.has(event) })
+    and every event in given { events.has(event) }
+}
+
+pub fn Device.remove_repeats(edit self) {
+  claim @name == old @name and has_each_once(@events, old @events)
+
+  @events.dedup()
+}
+
 // The devices and the versions are in order of name. `start` and `end` are the times of the first
 // and last rows, even if those are later ignored, which may also leave a device with no events.
-pub data Log { devices: List<Device>, versions: List<Text>, start: Moment, end: Moment }
+pub data Log {
+  devices: List<Device>,
+  versions: List<Text>,
+  start: Moment,
+  end: Moment,
+  is_in_whole_seconds: Bool,  // No row's time has a fraction, even among those that are ignored.
+}
 
 // Whether this event shows that the device had a working connection.
 pub fn Kind.is_sign_of_life(self) -> Bool { self is :catchup | :heartbeat }

@@ -28,6 +28,11 @@ pub fn story(device: Str, parts: Str, version: Str = "1.0") -> List<Text> {
   })
 }
 
+// A plain model of which rows count: a repeat doesn't, unless they're all in whole seconds.
+pub fn rows_that_count(rows: [Text]) -> List<Text> {
+  if rows.all(text => text.contains(".000Z,")) { rows } else { Set.of(rows).keys() }
+}
+
 pub fn csv_of(rows: [Text]) -> Text { "{header}\n{rows.join("\n")}\n" }
 
 pub fn read_text(text: Str) -> Log {

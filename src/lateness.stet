@@ -32,6 +32,7 @@ pub spec fn is_without_disconnects(kept: Log, whole: Log) -> Bool {
   kept.versions == whole.versions
     and kept.start == whole.start
     and kept.end == whole.end
+    and kept.is_in_whole_seconds == whole.is_in_whole_seconds
     and kept.devices.size == whole.devices.size
     and every i, device in whole.devices {
       kept.devices[i].name == device.name

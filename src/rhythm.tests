@@ -1,5 +1,7 @@
 import ./episodes { Rules }
-import ./fixtures { at, attempt_row, doubling, herd, jitter, log_of, row, several, story }
+import ./fixtures {
+  at, attempt_row, doubling, herd, jitter, log_of, row, rows_that_count, several, story,
+}
 import ./history
 
 fn rhythms_of(rows: [Text], crowd: CrowdSize = 10) -> List<Rhythm> {
@@ -51,7 +53,7 @@ test "no version is accused on thin evidence" {
 
 test "opening the app never changes the rhythm" (opens: List<(u8, u16, Bool)>) {
   rows = herd("1.0", 6, 3, (device, retry) => doubling(retry) + jitter(1s, device, retry))
-  var extra = List<Text>(), prompted = 0
+  var extra = List<Text>()
   for (device, wait, is_followed) in opens {
     // All six devices have made their three retries within a minute.
     name = "1.0/0s/{device % 8}"
@@ -59,9 +61,9 @@ test "opening the app never changes the rhythm" (opens: List<(u8, u16, Bool)>) {
     extra.push(attempt_row(when, name, "1.0", "user"))
     extra.push(row(when, name, "refusal"))
     if is_followed { extra.push(attempt_row(when + 1s, name, "1.0")) }
-    prompted += 1
   }
 
+  prompted = rows_that_count(rows + extra).count(text => text.ends_with(",user"))
   rhythm = rhythms_of(rows + extra)[0]
   expect rhythm.steps == rhythms_of(rows)[0].steps and rhythm.prompted == prompted
 }

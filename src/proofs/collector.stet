@@ -65,9 +65,14 @@ proof fn times_are_rows(devices: [Device], rows: [Row], versions: [Text]) {
   }
 }
 
+// The rows differ only in their order and, unless they're in whole seconds, in their repeats.
+spec fn are_alike(a: [Row], b: [Row]) -> Bool {
+  have_same_rows(a, b) and if are_in_whole_seconds(a) { is_permutation(a, b) }
+}
+
 proof fn same_versions(a: [Text], a_rows: [Row], b: [Text], b_rows: [Row]) {
   require a.strictly_sorted((x, y) => x < y), b.strictly_sorted((x, y) => x < y)
-  require are_versions_of(a, a_rows), are_versions_of(b, b_rows), is_permutation(a_rows, b_rows)
+  require are_versions_of(a, a_rows), are_versions_of(b, b_rows), are_alike(a_rows, b_rows)
 
   claim identical(a, b)
 }
@@ -75,7 +80,7 @@ proof fn same_versions(a: [Text], a_rows: [Row], b: [Text], b_rows: [Row]) {
 proof fn same_devices(a: [Device], a_rows: [Row], b: [Device], b_rows: [Row], versions: [Text]) {
   require a.strictly_sorted((x, y) => x.name < y.name), b.strictly_sorted((x, y) => x.name < y.name)
   require are_devices_of(a, a_rows, versions), are_devices_of(b, b_rows, versions)
-  require is_permutation(a_rows, b_rows)
+  require are_alike(a_rows, b_rows)
 
   claim identical(a, b)
 
@@ -94,7 +99,7 @@ proof fn devices_are_in_both(
   versions: [Text],
 ) {
   require are_devices_of(a, a_rows, versions), are_devices_of(b, b_rows, versions)
-  require is_permutation(a_rows, b_rows)
+  require are_alike(a_rows, b_rows)
 
   claim every own in a {
     any other in b { identical(own, other) }
@@ -110,14 +115,16 @@ proof fn devices_are_in_both(
 }
 
 proof fn same_device(a: Device, a_rows: [Row], b: Device, b_rows: [Row], versions: [Text]) {
-  require a.name == b.name, is_permutation(a_rows, b_rows)
-  require is_permutation(a.events, events_of(a.name, a_rows, versions))
-  require is_permutation(b.events, events_of(a.name, b_rows, versions))
+  require a.name == b.name, are_alike(a_rows, b_rows)
+  require is_device_of(a, a_rows, versions), is_device_of(b, b_rows, versions)
 
   claim identical(a, b)
 
-  prove is_permutation(a.events, b.events)
-
   // Only events that are the same can tie, so they have just one sorted order.
-  permutation_sorted(a.events, b.events, (x, y) => x.order() < y.order())
+  if are_in_whole_seconds(a_rows) {
+    prove is_permutation(a.events, b.events)
+    permutation_sorted(a.events, b.events, (x, y) => x.order() < y.order())
+  } else {
+    same_members_sorted(a.events, b.events, (x, y) => x.order() < y.order())
+  }
 }
