@@ -171,6 +171,7 @@ test "an unseen episode counts only if it began before the server last held a co
       W1  09:00:01.000      1s        3     3  ######            0%     100%  unseen  unseen       4.1
       W2  09:00:03.000      1s        3     3  ######            0%     100%  unseen  unseen       4.1
       W3  09:00:07.000      1s        6     6  ############      0%     100%  unseen  unseen       3.9 50%, 4.1 50%
+      W4  09:00:08.500      1s        3     3  ######            0%     100%  D1      D1           4.2
 
     CROWDS (devices that keep retrying together)
       C1  3 devices on 4.1
@@ -240,6 +241,55 @@ test "a crowd's number leaves out the members whose episodes began with isolated
         median delay   1s  1.95s  3.95s
         middle half   12s    0ms    0ms
         devices         5      5      5
+
+    """
+}
+
+test "a smaller wave just after a larger one is listed, but a smaller fall isn't" {
+  rows = story("idle", "0 heartbeat")
+    + several(9, "a", "10 disconnect, 20 auto, 20.05 refusal", "4.1")
+    + several(3, "b", "11.5 disconnect, 21.5 auto, 21.55 refusal", "3.9")
+  expect report_of(rows) == """
+    37 events from 13 devices, 2027-01-08T09:00:00.000Z to 2027-01-08T09:00:21.550Z
+    It takes 3 devices within 1s to make a mass disconnection, a wave or a crowd.
+
+    KNOCKED OVER AGAIN
+      No mass disconnection came just after a wave of recovering devices.
+
+    RECOVERY (caught up, and then connected for 60s)
+      12 episodes, with 12 attempts
+      12  offline
+
+    MASS DISCONNECTIONS
+          seen at       connections lost  inferred  still recovering
+      D1  09:00:10.000                 9         0                 0
+
+    WAVES (the peak is the most devices in 1s)
+          at            lasted  devices  peak                got in  refused  origin    last cut by  versions
+      W1  09:00:20.000      1s        9     9  ############      0%     100%  D1        D1           4.1
+      W2  09:00:21.500      1s        3     3  ####              0%     100%  isolated  isolated     3.9
+
+    CROWDS (devices that keep retrying together)
+      none
+
+    RETRY RHYTHMS (automatic retries only)
+      Versions that never spread out: none
+
+      Version 3.9: too few retries to say whether it spreads out
+        3 attempts, of which 0 came from opening the app
+        too few retries to say how its delays grow
+        retry           1
+        median delay  10s
+        middle half   0ms
+        devices         3
+
+      Version 4.1: too few retries to say whether it spreads out
+        9 attempts, of which 0 came from opening the app
+        too few retries to say how its delays grow
+        retry           1
+        median delay  10s
+        middle half   0ms
+        devices         9
 
     """
 }
