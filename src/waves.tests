@@ -1,4 +1,4 @@
-import ./fixtures { analyze, analyze_small, at, drawn_rows, several, story }
+import ./fixtures { analyze, analyze_small, at, drawn_rows, seconds, several, story }
 
 test "each wave counts its devices, its attempts and their outcomes" {
   found = analyze(
@@ -61,4 +61,19 @@ test "a wave's peak is the most devices that any window of it has" (seed: Int) {
     counts = times.join([]).map(from => times.count(own => own.any(at => from <= at < from + 1s)))
     expect wave.peak == counts.max()
   }
+}
+
+type Group = Int where 10 <= it <= 99
+type Tenths = Int where 0 <= it <= 25
+
+test "on a quiet server, every crowd's worth that retries at once is in a wave" (
+  groups: [(Group, Tenths); 4],
+) {
+  var rows = story("idle", "0 heartbeat"), tenths = 200
+  for index, (size, pause) in groups {
+    tenths += pause
+    rows.append(several(size, "g{index}-", "{seconds(tenths)} auto"))
+  }
+
+  expect analyze(rows).waves.sum(wave => wave.devices) == groups.sum(((size, _)) => Int(size))
 }
