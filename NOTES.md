@@ -6,10 +6,11 @@ Each of these was tried, and can give a misleading report with no warning.
   1,400 are called `isolated`, and never count as recovering. And if a fall takes 10 seconds and
   most losses are inferred, its last victims can pass for a second fall, which is then blamed on its
   first, against rule 7. Taking all that as one fall would hide a real second one in the same time.
-- **Should a smaller burst just after a larger one be listed?** Today the window after a burst is
-  passed over, unless it carries that burst on. So after 1,000 devices drop, 300 that drop 1.5s
-  later are `isolated`, and a wave can go missing in the same way. One of the owner's cases expects
-  that of a wave (in src/report.tests, "an unseen episode counts only if…").
+- **What's the background for a wave that begins within a window of the last one's end?** There's
+  too little to go by since that wave, so today it comes from the ten windows after, as at the start
+  of a log. A tail of jittered retries that's dying away can pass that test, and the wave that it
+  begins can run two spikes together. With `simulate.py 5000`, those at 09:01:33 and 09:01:35 are
+  one wave of 3.56s.
 - **Should times in whole seconds give a verdict on spreading out?** Today they do. A version that
   always waits 2.5s then shows waits of 2s and 3s, and is said to spread out.
 - **Does a crowd have to arrive together, or only wait alike?** Today it only has to wait alike,
@@ -87,8 +88,11 @@ Below, "a crowd's worth" is `--crowd` devices, and "a window" is `--window`.
 
 ### Mass disconnections and waves
 - Either one begins when a window has twice as many devices as the background, plus a crowd's worth.
-  The background comes from up to ten windows before, since the last such burst. At the very start
-  of a log it comes from the ten after.
+  The background comes from up to ten windows before, since the last such burst, though what that
+  burst took in after its last whole window counts. At the very start of a log, or within a window
+  of the last wave's end, it comes from the ten after.
+- A wave may begin as soon as the last has ended. The window after a burst of losses is passed over,
+  unless it carries that burst on.
 - It ends when it falls below that level or to a third of its peak, or another rises out of it. It
   lasts at least a window. With times in whole seconds, it may take in the next second's rows too.
 - Waves include the attempts that people prompted.

@@ -37,6 +37,9 @@ The slow tail of a fall can be `isolated` too. A version's `middle half` is how 
 half of its delays are. If the log begins after the fault, a version's retries may have to be
 numbered from each device's first row, so its delays may be those of later retries than it says.
 
+A wave may begin as soon as the last has ended. But a smaller fall just after a larger one isn't
+listed, or a slow fall would more often be seen as two.
+
 An `unseen` device may be a victim of the very disconnection that's seen just after its attempt. So
 under KNOCKED OVER AGAIN, it only counts as recovering if its episode began before the server last
 held the connections that were cut, going by their heartbeats and catch-ups. With few heartbeats in

@@ -29,8 +29,9 @@ pub spec fn are_in_order(bursts: [Burst]) -> Bool {
   }
 }
 
-// The marks have to be in order of device, and each device's in order of time.
-pub fn find(marks: [Mark], log_start: Moment, together: Together) -> List<Burst> {
+// The marks have to be in order of device, and each device's in order of time. Once a burst has
+// died down, `pause` is passed over before the next is looked for.
+pub fn find(marks: [Mark], log_start: Moment, together: Together, pause: Duration) -> List<Burst> {
   claim are_in_order(result)
 
   if marks.size < together.crowd { return [] }
@@ -55,7 +56,7 @@ pub fn find(marks: [Mark], log_start: Moment, together: Together) -> List<Burst>
     (burst, calm) = timeline.follow(onset, threshold, together.crowd)
     bursts.push(burst)
     calm_since = calm
-    next = timeline.position(max(burst.end, calm + window))
+    next = timeline.position(max(burst.end, calm + pause))
   }
 
   bursts
@@ -123,8 +124,9 @@ fn Timeline.background(self, calm_since: Moment, at: Moment, crowd: CrowdSize) -
     return rate.round().to_int() else panic("the rate is at most the number of marks")
   }
 
-  // At the start of a log there's little past to go by, and a busy server would look like a burst.
-  // So go by what follows, unless the log has been quiet for too long to be that busy.
+  // At the start of a log, or just after a burst, there's little past to go by, and a busy server
+  // would look like a burst. So go by what follows, unless the log has been quiet for too long to
+  // be that busy.
   following = List.filled_by(background_windows, i => @count(at + @window * (i + 1)))
   usual = percentile(following.sorted(), 50)
   was_quiet = @position(at) == 0 and F64(usual) * @windows_in(at - start) >= F64(crowd)

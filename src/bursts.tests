@@ -10,8 +10,11 @@ fn marks_at(times: [Duration]) -> List<Mark> {
   List.filled_by(times.size, device => Mark { device, at: at(times[device]) })
 }
 
+// Each test is tried with the pause that waves have, and the one that faults have.
+fn either_pause() -> Duration { each(0s, 1s) }
+
 fn bursts_in(times: [Duration]) -> List<Burst> {
-  find(marks_at(times), at(0s), Together { window: 1s, crowd: 10 })
+  find(marks_at(times), at(0s), Together { window: 1s, crowd: 10 }, either_pause())
 }
 
 // Returns when each burst starts, to the nearest tenth of a second.
@@ -29,7 +32,7 @@ test "a burst needs a crowd within one window, wherever the clock's seconds fall
 
 test "one device in a tight loop is no burst" {
   marks = evenly(500, 20s, 1s).map(time => Mark { device: 0, at: at(time) })
-  expect find(marks, at(0s), Together { window: 1s, crowd: 2 }).is_empty()
+  expect find(marks, at(0s), Together { window: 1s, crowd: 2 }, either_pause()).is_empty()
 }
 
 test "a steady background is no burst, even at the start of the log" {
@@ -79,7 +82,8 @@ test "a surge that begins just after the log does is a burst" {
 test "a large log's background can creep up without making a burst" {
   times = List.filled_by(30, second => evenly(12 * second, 1s * second, 1s)).join([])
   marks = List.filled_by(times.size, device => Mark { device, at: at(times[device]) })
-  expect find(marks, at(0s), Together { window: 1s, crowd: usual_crowd(1_000_000) }).is_empty()
+  together = Together { window: 1s, crowd: usual_crowd(1_000_000) }
+  expect find(marks, at(0s), together, either_pause()).is_empty()
   expect [1, 2000, 4000].map(devices => Int(usual_crowd(devices))) == [10, 10, 20]
 }
 

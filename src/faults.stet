@@ -100,7 +100,7 @@ pub fn find(journeys: [Journey], log: Log, together: Together) -> List<Fault> {
 
   losses = losses_in(journeys)
   var faults = List<Fault>()
-  for burst in bursts.find(marks, log.start, together) {
+  for burst in bursts_of_losses(marks, log.start, together) {
     invariant bursts.are_in_order(bursts_of(faults))
 
     new = new_fault(burst, losses, faults, together) else continue
@@ -136,6 +136,11 @@ pub fn origin(faults: [Fault], journey: Journey) -> Origin { cause(faults, journ
 pub fn cause(faults: [Fault], lost: Drop?) -> Origin {
   drop = lost else return :unseen
   :fault(explaining(faults, drop) else return :isolated)
+}
+
+// Passes over the window after each burst, or a slow fall would more often be seen as two.
+fn bursts_of_losses(marks: [Mark], from: Moment, together: Together) -> List<Burst> {
+  bursts.find(marks, from, together, pause: together.window)
 }
 
 // `opened` is the time of the attempt that made the connection, if that's in the same episode.
@@ -193,7 +198,7 @@ fn fault_behind(burst: Burst, losses: [Loss], last: Burst, together: Together) -
   }
 
   marks.sort_by_int(mark => mark.device)
-  try bursts.find(marks, from, together).first_where(found => {
+  try bursts_of_losses(marks, from, together).first_where(found => {
     max(burst.start, last.end) <= found.start < burst.end + together.window
   })
 }

@@ -33,7 +33,7 @@ pub fn find(
     journey.attempts.map(attempt => Mark { device: journey.device, at: attempt.at })
   })
 
-  found = bursts.find(marks, log_start, together)
+  found = bursts.find(marks, log_start, together, pause: 0s)
   var waves = found.map(burst => Wave { burst }), hits = found.map(_ => List<Mark>())
   var counted: (Size, Size)? = none  // The last device and wave. A device's attempts come together.
   for journey in journeys {

@@ -66,14 +66,29 @@ test "a wave's peak is the most devices that any window of it has" (seed: Int) {
 type Group = Int where 10 <= it <= 99
 type Tenths = Int where 0 <= it <= 25
 
-test "on a quiet server, every crowd's worth that retries at once is in a wave" (
+test "a group that retries at once is in a wave, unless those before it make too much background" (
   groups: [(Group, Tenths); 4],
 ) {
-  var rows = story("idle", "0 heartbeat"), tenths = 200
+  var rows = story("idle", "0 heartbeat"), tenths = 200, arrivals = List<(Moment, Int)>()
   for index, (size, pause) in groups {
     tenths += pause
     rows.append(several(size, "g{index}-", "{seconds(tenths)} auto"))
+    arrivals.push((at(100ms * tenths), size))
   }
 
-  expect analyze(rows).waves.sum(wave => wave.devices) == groups.sum(((size, _)) => Int(size))
+  waves = analyze(rows).waves.map(wave => wave.burst)
+  for (time, size) in arrivals {
+    last = waves.last_where(wave => wave.start <= time) else panic("the first group is a wave")
+
+    // A wave's first window is never background, but what comes after that may be.
+    background = arrivals.filter(other => last.start + 1s <= other.0 < time).sum(other => other.1)
+    expect last.covers(time) or size < 2 * background + 10
+  }
+}
+
+test "a crowd's worth is in a wave, however soon it follows a larger one" {
+  time = seconds(each(200..=230))
+  rows =
+    story("idle", "0 heartbeat") + several(99, "a", "20 auto") + several(10, "b", "{time} auto")
+  expect analyze(rows).waves.sum(wave => wave.devices) == 109
 }
