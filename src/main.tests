@@ -273,7 +273,7 @@ test "disconnect rows are believed if under a crowd's worth of devices show late
       bob,4.1,2027-01-08T09:00:20.000Z,D1,3,0,behind,,
       cy,,2027-01-08T09:00:30.000Z,D2,0,0,behind,,
       di,,2027-01-08T09:00:20.000Z,D1,0,0,recovered,2027-01-08T09:01:27.000Z,
-      ed,4.1,2027-01-08T09:00:40.000Z,isolated,1,0,behind,,
+      ed,4.1,2027-01-08T09:00:40.000Z,D1,1,0,behind,,
 
       """
     expect run_command("log.csv --crowd 3 --episodes") == CommandResult { stdout }
@@ -337,5 +337,42 @@ test "attempts are one only if they have the same instant, device, version and t
 
       """
     expect run_command("log.csv --episodes") == CommandResult { stdout }
+  })
+}
+
+test "a loss that's logged after a fall belongs to the first one since its last sign of life"
+    with scenarios {
+  rows = ["a1", "a2", "a3"].flat_map(name => story(name, "25 heartbeat, 40 disconnect"))
+    + ["b1", "b2", "b3"].flat_map(name => story(name, "35 heartbeat, 50 disconnect"))
+    + story("alive", "40.001 heartbeat, 43 disconnect")
+    + story("bare", "66 disconnect")
+    + story("before", "20 heartbeat, 38 disconnect")
+    + story("both", "30 catchup, 70 disconnect")
+    + story("edge", "10 heartbeat, 45 disconnect")
+    + story("same", "40 heartbeat, 54 disconnect")
+    + story("second", "30 heartbeat, 45 heartbeat, 63 disconnect")
+    + story("stale", "9.999 heartbeat, 47 disconnect")
+  with_log(rows, () => {
+    stdout = """
+      device,version,began,origin,attempts,prompted,state,recovered,crowds
+      a1,,2027-01-08T09:00:40.000Z,D1,0,0,offline,,
+      a2,,2027-01-08T09:00:40.000Z,D1,0,0,offline,,
+      a3,,2027-01-08T09:00:40.000Z,D1,0,0,offline,,
+      alive,,2027-01-08T09:00:43.000Z,isolated,0,0,offline,,
+      b1,,2027-01-08T09:00:50.000Z,D2,0,0,offline,,
+      b2,,2027-01-08T09:00:50.000Z,D2,0,0,offline,,
+      b3,,2027-01-08T09:00:50.000Z,D2,0,0,offline,,
+      bare,,2027-01-08T09:01:06.000Z,isolated,0,0,offline,,
+      before,,2027-01-08T09:00:38.000Z,isolated,0,0,offline,,
+      both,,2027-01-08T09:01:10.000Z,D1,0,0,offline,,
+      edge,,2027-01-08T09:00:45.000Z,D1,0,0,offline,,
+      same,,2027-01-08T09:00:54.000Z,D1,0,0,offline,,
+      second,,2027-01-08T09:01:03.000Z,D2,0,0,offline,,
+      stale,,2027-01-08T09:00:47.000Z,isolated,0,0,offline,,
+
+      """
+    expect run_command("log.csv --crowd 3 --silence 30s --episodes") == CommandResult { stdout }
+    expect run_command("log.csv --crowd 3 --silence 30s --device both").stdout
+      .ends_with("(origin: D1): offline\n  09:01:10.000  disconnected  D1\n")
   })
 }

@@ -294,6 +294,51 @@ test "a smaller wave just after a larger one is listed, but a smaller fall isn't
     """
 }
 
+test "a fall's slower victims count as recovering when they knock the server over" {
+  retry = "40 auto, 40.05 refusal"
+  rows = several(3, "a", "5 heartbeat, 20 disconnect")
+    + story("t1", "10 heartbeat, 24 disconnect, {retry}", "4.1")
+    + story("t2", "12 heartbeat, 27 disconnect, {retry}", "4.1")
+    + story("t3", "14 heartbeat, 30 disconnect, {retry}", "4.1")
+    + several(3, "b", "35 heartbeat, 41.5 disconnect")
+  expect report_of(rows) == """
+    24 events from 9 devices, 2027-01-08T09:00:05.000Z to 2027-01-08T09:00:41.500Z
+    It takes 3 devices within 1s to make a mass disconnection, a wave or a crowd.
+
+    KNOCKED OVER AGAIN
+      D2 at 09:00:41.500 cut 3 connections, 1.5s after W1 began to bring 3 recovering devices.
+          No crowd had been retrying together.
+
+    RECOVERY (caught up, and then connected for 60s)
+      9 episodes, with 3 attempts
+      9  offline
+
+    MASS DISCONNECTIONS
+          seen at       connections lost  inferred  still recovering
+      D1  09:00:20.000                 6         0                 0
+      D2  09:00:41.500                 3         0                 0
+
+    WAVES (the peak is the most devices in 1s)
+          at            lasted  devices  peak                got in  refused  origin  last cut by  versions
+      W1  09:00:40.000      1s        3     3  ############      0%     100%  D1      D1           4.1
+
+    CROWDS (devices that keep retrying together)
+      none
+
+    RETRY RHYTHMS (automatic retries only)
+      Versions that never spread out: none
+
+      Version 4.1: spreads out
+        3 attempts, of which 0 came from opening the app
+        too few retries to say how its delays grow
+        retry           1
+        median delay  13s
+        middle half    6s
+        devices         3
+
+    """
+}
+
 test "a version's table stops at ten retries, and then says how many more there are" {
   (retries, ending) = each((10, " 10"), (11, " 10  (1 more)"))
   table = report_of(herd("1.0", 3, retries, (_, _) => 2s)).lines()
