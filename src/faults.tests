@@ -1,4 +1,6 @@
-import ./fixtures { analyze, analyze_small, at, seconds, several, story }
+import ./analysis { Analysis }
+import ./episodes { Rules }
+import ./fixtures { analyze, analyze_small, at, log_of, seconds, several, story }
 
 test "devices that drop together share a fault, and others don't" {
   found = analyze(
@@ -114,4 +116,67 @@ test "a fall that takes some seconds isn't seen again when its last victims retr
 test "a loss that may date from the last fault doesn't make another, even on a new connection" {
   found = analyze(several(10, "a", "0 heartbeat, 21 auto, 21 catchup, 32 auto"))
   expect found.faults.map(fault => fault.drops) == [20]
+}
+
+type Second = Int where 0 <= it <= 20
+type Word = heartbeat | catchup | auto
+
+// A device with one row, and then a disconnect row some seconds later.
+type Straggler { word: Word, at: Second, wait: Second }
+
+fn with_stragglers(falls: [Second], stragglers: [Straggler]) -> List<Text> {
+  var rows = story("idle", "0 heartbeat")
+  for index, fall in falls { rows.append(several(3, "fall{index}-", "{fall} disconnect")) }
+  for index, slow in stragglers {
+    rows.append(story("s{index}", "{slow.at} {slow.word}, {slow.at + slow.wait}.5 disconnect"))
+  }
+
+  rows
+}
+
+fn analyze_with_short_silence(rows: [Text]) -> Analysis {
+  rules = Rules { stable: 60s, silence: 8s }
+  Analysis(log_of(rows), rules, Together { window: 1s, crowd: 3 }, lead: 5s)
+}
+
+// A slow model of the rule in README.md, for a device whose last row is its only disconnect.
+fn plain_cause(faults: [Fault], events: [Event]) -> Origin {
+  closed = events[events.size - 1].at
+  if faults.find_where(fault => fault.burst.covers(closed)) is some(index) { return :fault(index) }
+  [Event { at: alive, kind: :heartbeat | :catchup }, _] = events else return :isolated
+  first = faults.find_where(fault => {
+    fault.burst.start >= alive and fault.burst.start - alive <= 8s and fault.burst.start <= closed
+  })
+
+  :fault(first else return :isolated)
+}
+
+test "every logged loss belongs to the fault that a plain model says, and counts toward it" (
+  falls: [Second; 2],
+  stragglers: List<Straggler>,
+) {
+  found = analyze_with_short_silence(with_stragglers(falls, stragglers))
+  expected = found.journeys.map(
+    journey => plain_cause(found.faults, found.log.devices[journey.device].events)
+  )
+  expect found.journeys.map(journey => cause(found.faults, journey.drops[0])) == expected
+  for index, fault in found.faults {
+    expect fault.drops == expected.count(own => own == :fault(index))
+      and fault.logged == fault.drops
+  }
+}
+
+test "the signs of life before logged losses move no fault, and no episode's start" (
+  falls: [Second; 2],
+  stragglers: List<Straggler>,
+) {
+  rows = with_stragglers(falls, stragglers)
+  found = analyze_with_short_silence(rows)
+  without = analyze_with_short_silence(rows.filter(text => {
+    text.contains(",idle,") or not (text.contains(",heartbeat,") or text.contains(",catchup,"))
+  }))
+
+  expect found.faults.map(fault => fault.burst) == without.faults.map(fault => fault.burst)
+  expect found.journeys.map(journey => journey.began)
+    == without.journeys.map(journey => journey.began)
 }
