@@ -2,10 +2,9 @@
 
 ## Open questions
 Each of these was tried, and can give a misleading report with no warning.
-- **How long can one fall last?** If 500 devices drop at once and 1,500 more over 30 seconds, about
-  1,400 are called `isolated`, and never count as recovering. And if a fall takes 10 seconds and
-  most losses are inferred, its last victims can pass for a second fall, which is then blamed on its
-  first, against rule 7. Taking all that as one fall would hide a real second one in the same time.
+- **Does a heartbeat with the same time as a disconnect row show that the connection outlasted an
+  earlier fall?** Today it doesn't, since the disconnect goes first. So with heartbeats at 10s and
+  30s and a disconnect at 30s, the loss belongs to a fall at 20s. That's likeliest in whole seconds.
 - **What's the background for a wave that begins within a window of the last one's end?** There's
   too little to go by since that wave, so today it comes from the ten windows after, as at the start
   of a log. A tail of jittered retries that's dying away can pass that test, and the wave that it
@@ -26,13 +25,16 @@ Each of these was tried, and can give a misleading report with no warning.
 5. The same rows give the same answer, in whatever order they come.
 6. A row that can't be read is never skipped: the run stops and names its line.
 7. A wave is never blamed for a disconnection on the strength of devices that this same
-   disconnection may have cut off, wherever the log begins. That goes by how their episodes began.
+   disconnection may have cut off, wherever the log begins. That goes by how their episodes began,
+   and by the mass disconnections as they're listed.
 8. Every device counted for a crowd under KNOCKED OVER AGAIN is one of the recovering devices in the
    line above it.
 9. Where a crowd's worth of devices show lateness, no disconnect row begins an episode, undoes a
    recovery, sets a delay or counts toward a mass disconnection.
 10. Disconnect rows are never ignored without the user being told.
 11. Unless a log is in whole seconds, giving any of its rows again changes no answer.
+12. A loss is never put down to a mass disconnection that was seen after it, or that its connection
+    is known to have outlasted.
 
 ## Other rules
 Below, "a crowd's worth" is `--crowd` devices, and "a window" is `--window`.
@@ -97,6 +99,10 @@ Below, "a crowd's worth" is `--crowd` devices, and "a window" is `--window`.
   lasts at least a window. With times in whole seconds, it may take in the next second's rows too.
 - Waves include the attempts that people prompted.
 - An inferred loss belongs to the first mass disconnection that was seen within its range of times.
+- A loss that shows while a mass disconnection lasts can belong to it, even with a sign of life
+  since it began. A connection has only outlasted it with one after its end.
+- While mass disconnections are being found, a logged loss goes by the time of its row alone. So the
+  slower victims of one fall count toward finding another.
 - A burst of losses is only a new mass disconnection if most of them, and a crowd's worth, belong
   to no earlier one.
 - Where a crowd's worth do belong to an earlier one, a new one is first looked for in that burst and

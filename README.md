@@ -33,9 +33,16 @@ Here are some lines of that report. D stands for a mass disconnection, W a wave 
 
 Times are in UTC. A wave's `origin` is the disconnection that began its devices' episodes. That's
 `isolated` if the loss was part of no mass disconnection, and `unseen` if the log doesn't show it.
-The slow tail of a fall can be `isolated` too. A version's `middle half` is how far apart the middle
-half of its delays are. If the log begins after the fault, a version's retries may have to be
-numbered from each device's first row, so its delays may be those of later retries than it says.
+A version's `middle half` is how far apart the middle half of its delays are. If the log begins
+after the fault, a version's retries may have to be numbered from each device's first row, so its
+delays may be those of later retries than it says.
+
+Some devices take a while to notice a fall. So take a disconnect row that comes during no mass
+disconnection, and whose device's previous row is a heartbeat or a catch-up. That loss belongs to
+the first mass disconnection seen at or after that sign of life, at most `--silence` after it, and
+no later than the row. It counts like any other of its logged losses, but its episode and its delays
+are still timed from the row. Beyond that, a log can't say how long a fall lasts. A connection that
+shows life after a slow fall begins can still be `isolated`, and that fall can be seen as two.
 
 A wave may begin as soon as the last has ended. But a smaller fall just after a larger one isn't
 listed, or a slow fall would more often be seen as two.
@@ -133,16 +140,20 @@ numbered retries alone. A crowd's members and beats are all numbered retries too
 the other retries get the right numbers, and the statistics that are made of them. Prompted attempts
 do count toward waves, so they can affect which wave a crowd is found in, or whether it's found.
 
+**Losses (12).** It's proved that a loss is never put down to a mass disconnection that was seen
+after the row that shows it, or that had ended by the device's previous row. Which one it belongs to
+is proved too, also for a fall's slower victims. Only tested: that every loss after an episode's
+first is noticed, and the latest time of an inferred loss.
+
 **Blame (4, 7 and 8).** It's proved that a wave is only blamed for a mass disconnection that was
 seen after it began. Its number of recovering devices is exactly those that made an attempt in it,
 within `--lead` before, in an episode that began with an earlier mass disconnection, or that began
-unseen before the server last held. Which mass disconnection a loss belongs to, and when the server
-last held, are proved too. If any wave brought `--crowd` such devices, one that brought most is
-blamed, and otherwise none is. A crowd is named exactly if `--crowd` of those devices came with it,
-and its number counts just them. This all takes the mass disconnections, waves and crowds as they
-were found. One may be seen later than it happened, and a slow fall may be seen as two, with its own
-victims blamed for the second. Only tested: that every loss after an episode's first is noticed, the
-latest time of an inferred loss, and which of two equal waves is blamed.
+unseen before the server last held. When the server last held is proved too. If any wave brought
+`--crowd` such devices, one that brought most is blamed, and otherwise none is. A crowd is named
+exactly if `--crowd` of those devices came with it, and its number counts just them. This all takes
+the mass disconnections, waves and crowds as they were found. One may be seen later than it
+happened, and a slow fall may be seen as two, with its own victims blamed for the second. Only
+tested: which of two equal waves is blamed.
 
 **Everything else is only tested.** That includes the statistics that find mass disconnections,
 waves, crowds and rhythms, a wave's own counts, and all that's printed, apart from the notice. On

@@ -1,9 +1,9 @@
 // Runs each stage of the analysis, and holds what they found.
 import ./blame { Evidence, Knockover }
-import ./bursts { Together }
+import ./bursts { Burst, Together }
 import ./crowds { Crowd }
 import ./episodes { Rules }
-import ./events { Log }
+import ./events { Event, Log }
 import ./faults { Fault }
 import ./history { Journey }
 import ./lateness { Ignored }
@@ -22,6 +22,14 @@ pub type Analysis {
   pub readonly waves: List<Wave>,
   pub readonly crowds: List<Crowd>,
   pub readonly knockovers: List<Knockover>,
+}
+
+// Whether the fault was seen no later than the row that shows a loss, and was over only after all
+// of the device's earlier rows.
+spec fn could_have_cut(fault: Burst, events: [Event], shown: Int) -> Bool {
+  events.get(shown) is some(row)
+    and fault.start <= row.at
+    and every earlier in 0..shown { events[earlier].at < fault.end }
 }
 
 // `lead` is how long before a fault an attempt can be blamed for it. It uses no clock or random
@@ -85,7 +93,21 @@ pub fn Analysis.new(take log: Log, rules: Rules, together: Together, lead: Durat
 
   // Each episode's beginning and its lost connections are as the device's rows show them.
   claim every journey in result.journeys {
-    history.is_trouble_shown(journey, result.log.devices[journey.device].events)
+    history.is_trouble_shown(journey, result.log.devices[journey.device].events, rules)
+  }
+
+  // Going by the rows alone, a loss is never put down to a fault that was seen after it, or that
+  // its connection outlasted.
+  claim every journey in result.journeys {
+    every drop in journey.drops {
+      if faults.cause(result.faults, drop) is :fault(index) {
+        could_have_cut(
+          result.faults[index].burst,
+          result.log.devices[journey.device].events,
+          drop.position,
+        )
+      }
+    }
   }
 
   // Faults are in order of time, and `last_held` is the last time that the log shows each one's

@@ -30,14 +30,25 @@ pub fn Origin.words(self) -> Text {
 
 pub spec fn bursts_of(faults: [Fault]) -> [Burst] { faults.map(fault => fault.burst) }
 
-// Whether a loss belongs to the fault at `index`, given when each fault was seen. That's the first
-// to begin while the connection may have been lost, or one that was under way all that time.
-pub spec fn was_cut_by(drop: Drop, seen: [Burst], index: Int) -> Bool {
+// Whether the fault at `index` is the first to begin while the connection may have been lost, or
+// one that was under way all that time.
+spec fn coincides_with(drop: Drop, seen: [Burst], index: Int) -> Bool {
   seen.get(index) is some(burst)
     and burst.start <= drop.latest
     and (drop.earliest <= burst.start or drop.latest < burst.end)
     and (drop.earliest > burst.start
       or every earlier in 0..index { seen[earlier].start < drop.earliest })
+}
+
+// Whether a loss belongs to the fault at `index`, given when each fault was seen. A logged one that
+// coincides with none belongs to the first that was seen in its lull.
+pub spec fn was_cut_by(drop: Drop, seen: [Burst], index: Int) -> Bool {
+  coincides_with(drop, seen, index)
+    or (drop.lull is some(lull)
+      and seen.get(index) is some(burst)
+      and lull.from <= burst.start <= lull.to
+      and (every earlier in 0..index { seen[earlier].start < lull.from })
+      and every other in 0..seen.size { not coincides_with(drop, seen, other) })
 }
 
 // Whether a connection that this fault cut had a heartbeat or a catch-up at this time, before the
@@ -169,12 +180,12 @@ fn shown_between(losses: [Loss], start: Moment, end: Moment) -> [Loss] {
 // Where disconnections aren't logged, one fault shows as a burst for each version's first retry.
 // So a burst is only a new fault if most of its devices, and a crowd's worth, were still connected
 // after the earlier ones. But those retries may themselves bring the server down, so there may be
-// one behind them.
+// one behind them. Lulls play no part, or a second fall would pass for the first one's tail.
 fn new_fault(burst: Burst, losses: [Loss], earlier: [Fault], together: Together) -> Burst? {
   claim if result is some(new) { new == burst or new.start < new.end }
 
   shown = shown_between(losses, burst.start, burst.end)
-  own = shown.count(loss => explaining(earlier, loss.drop) is none)
+  own = shown.count(loss => coinciding(earlier, loss.drop) is none)
   if shown.size - own >= together.crowd
       and earlier.last() is some(last)
       and fault_behind(burst, losses, last.burst, together) is some(hidden) {
@@ -203,12 +214,26 @@ fn fault_behind(burst: Burst, losses: [Loss], last: Burst, together: Together) -
   })
 }
 
-// Returns the first fault that began while this connection may have been lost, or else the one
-// that was under way when the loss showed.
+// Returns the fault that this loss belongs to. Some devices take a while to notice a fall.
 fn explaining(faults: [Fault], drop: Drop) -> Size? {
   claim if bursts.are_in_order(bursts_of(faults)) {
     every index in 0..faults.size {
       (result == index) == was_cut_by(drop, bursts_of(faults), index)
+    }
+  }
+
+  if coinciding(faults, drop) is some(index) { return index }
+  lull = try drop.lull
+  next = faults.partition_point(fault => fault.burst.start < lull.from)
+  if (try faults.get(next)).burst.start <= lull.to { next } else { none }
+}
+
+// Returns the first fault that began while this connection may have been lost, or else the one
+// that was under way when the loss showed.
+fn coinciding(faults: [Fault], drop: Drop) -> Size? {
+  claim if bursts.are_in_order(bursts_of(faults)) {
+    every index in 0..faults.size {
+      (result == index) == coincides_with(drop, bursts_of(faults), index)
     }
   }
 

@@ -13,13 +13,19 @@ pub table State | words: Str {
   offline       | "offline"
 }
 
+// The time from a connection's last sign of life to the row that shows it lost, or to the end of
+// the longest silence if that's sooner. It may have been cut at any point in that time.
+pub data Lull { from: Moment, to: Moment }
+
 // A lost connection, which ended at some time from `earliest` to `latest`. They're the same if the
-// disconnection was logged. `position` is the event that showed it.
+// disconnection was logged, though it may then have gone unnoticed during its `lull`. `position` is
+// the event that showed it.
 pub type Drop {
   pub readonly position: Size,
   pub readonly earliest: Moment,
   pub readonly latest: Moment,
   pub readonly is_logged: Bool,
+  pub readonly lull: Lull? = none,
 }
   claim @earliest <= @latest
 
@@ -166,14 +172,22 @@ pub spec fn are_retries_unprompted(journey: Journey, events: [Event]) -> Bool {
   }
 }
 
-// A logged loss has the time of its disconnect row. An inferred one lies between a sign of life and
-// the attempt or refusal that came next.
-spec fn Drop.is_shown_by(self, events: [Event]) -> Bool {
+// A logged loss has the time of its disconnect row, and a lull exactly if the row before is a sign
+// of life. An inferred one lies between a sign of life and the attempt or refusal that came next.
+spec fn Drop.is_shown_by(self, events: [Event], rules: Rules) -> Bool {
   events.get(@position) is some(event)
     and if @is_logged {
-      event.kind is :disconnect and @earliest == event.at and @latest == event.at
+      event.kind is :disconnect
+        and @earliest == event.at
+        and @latest == event.at
+        and (@lull is not none) == @was_alive_at(events, @position - 1)
+        and if @lull is some(lull) {
+          lull.from == events[@position - 1].at
+            and lull.to == min(event.at, lull.from + rules.silence)
+        }
     } else {
       event.kind is :attempt(_, _) | :refusal
+        and @lull is none
         and @was_alive_at(events, @position - 1)
         and @earliest == events[@position - 1].at
         and @latest <= event.at
@@ -182,8 +196,8 @@ spec fn Drop.is_shown_by(self, events: [Event]) -> Bool {
 
 // A journey begins with a lost connection, unless it begins with the device's very first row and
 // that's an attempt or a refusal.
-pub spec fn is_trouble_shown(journey: Journey, events: [Event]) -> Bool {
-  (every drop in journey.drops { drop.is_shown_by(events) })
+pub spec fn is_trouble_shown(journey: Journey, events: [Event], rules: Rules) -> Bool {
+  (every drop in journey.drops { drop.is_shown_by(events, rules) })
     and if journey.first_drop() is some(drop) {
       journey.began == drop.latest
     } else {
@@ -204,7 +218,7 @@ pub fn rebuild(log: Log, rules: Rules) -> List<Journey> {
   }
 
   claim every journey in result {
-    is_trouble_shown(journey, log.devices[journey.device].events)
+    is_trouble_shown(journey, log.devices[journey.device].events, rules)
   }
 
   var journeys = List<Journey>()
@@ -255,7 +269,7 @@ fn follow(
   proved require episode.first == 0 or events[episode.first - 1].kind is :heartbeat | :catchup
 
   claim result.device == device and result.episode == episode
-  claim lists_its_attempts(result, events) and is_trouble_shown(result, events)
+  claim lists_its_attempts(result, events) and is_trouble_shown(result, events, rules)
   claim are_retries_unprompted(result, events)
 
   var drops = List<Drop>()
@@ -284,7 +298,9 @@ fn follow(
 fn drop_shown_by(events: [Event], position: Size, rules: Rules) -> Drop? {
   proved require is_in_time_order(events)
 
-  claim if result is some(drop) { drop.position == position and drop.is_shown_by(events) }
+  claim if result is some(drop) {
+    drop.position == position and drop.is_shown_by(events, rules)
+  }
 
   // Trouble that begins a device's rows with a disconnect, or follows a sign of life, shows a loss.
   claim if events[position].kind is not :heartbeat | :catchup {
@@ -301,15 +317,20 @@ fn drop_shown_by(events: [Event], position: Size, rules: Rules) -> Drop? {
     :disconnect => {
       if events.get(position - 1)?.kind is some(:refusal | :disconnect) { return none }
       if is_early_closing(events, position) { return none }
-      Drop { position, earliest: event.at, latest: event.at, is_logged: true }
+      lull = lull_before(events, position, rules)
+      Drop { position, earliest: event.at, latest: event.at, is_logged: true, lull }
     }
     :attempt(_, _) | :refusal => {
-      previous = try events.get(position - 1)
-      if not previous.kind.is_sign_of_life() { return none }
-      latest = min(event.at, previous.at + rules.silence)
-      Drop { position, earliest: previous.at, latest, is_logged: false }
+      lull = try lull_before(events, position, rules)
+      Drop { position, earliest: lull.from, latest: lull.to, is_logged: false }
     }
   }
+}
+
+fn lull_before(events: [Event], position: Size, rules: Rules) -> Lull? {
+  previous = try events.get(position - 1)
+  if not previous.kind.is_sign_of_life() { return none }
+  Lull { from: previous.at, to: min(events[position].at, previous.at + rules.silence) }
 }
 
 fn final_state(events: [Event], episode: Episode, log_end: Moment, rules: Rules) -> State {
