@@ -376,3 +376,92 @@ test "a loss that's logged after a fall belongs to the first one since its last 
       .ends_with("(origin: D1): offline\n  09:01:10.000  disconnected  D1\n")
   })
 }
+
+// Version 1.0 always waits 2.5s, and 3.0 waits 2s. Version 2.0 has some jitter.
+fn in_whole_seconds() -> List<Text> {
+  story("a1", "0 disconnect, 2 auto, 2 refusal, 5 auto", "1.0")
+    + story("a2", "2 disconnect, 4 auto, 4 refusal, 7 auto", "1.0")
+    + story("a3", "4 disconnect, 7 auto, 7 refusal, 9 auto", "1.0")
+    + story("a4", "6 disconnect, 9 auto, 9 refusal, 11 auto", "1.0")
+    + story("a5", "8 disconnect, 11 auto, 11 refusal, 13 auto", "1.0")
+    + story("b1", "20 disconnect, 21 auto, 21 refusal, 22 auto", "2.0")
+    + story("b2", "22 disconnect, 23 auto, 23 refusal, 25 auto", "2.0")
+    + story("b3", "24 disconnect, 26 auto, 26 refusal, 29 auto", "2.0")
+    + story("b4", "26 disconnect, 28 auto, 28 refusal, 32 auto", "2.0")
+    + story("b5", "28 disconnect, 30 auto, 30 refusal, 35 auto", "2.0")
+    + story("c1", "40 disconnect, 42 auto, 42 refusal, 44 auto", "3.0")
+    + story("c2", "42 disconnect, 44 auto, 44 refusal, 46 auto", "3.0")
+    + story("c3", "44 disconnect, 46 auto, 46 refusal, 48 auto", "3.0")
+    + story("c4", "46 disconnect, 48 auto, 48 refusal, 50 auto", "3.0")
+    + story("c5", "48 disconnect, 50 auto, 50 refusal, 52 auto", "3.0")
+    + story("zed", "55 user, 55 user", "3.0")
+}
+
+test "in whole seconds, rounding doesn't pass for jitter, and a repeat counts" with scenarios {
+  with_log(in_whole_seconds().map(text => text.replace(".000Z", "Z")), () => {
+    stdout = """
+      62 events from 16 devices, 2027-01-08T09:00:00.000Z to 2027-01-08T09:00:55.000Z
+      It takes 10 devices within 1s to make a mass disconnection, a wave or a crowd.
+
+      KNOCKED OVER AGAIN
+        No mass disconnection came just after a wave of recovering devices.
+
+      RECOVERY (caught up, and then connected for 60s)
+        16 episodes, with 32 attempts
+        16  offline
+
+      MASS DISCONNECTIONS
+        none
+
+      WAVES
+        none
+
+      CROWDS (devices that keep retrying together)
+        none
+
+      RETRY RHYTHMS (automatic retries only)
+        Versions that never spread out: 3.0
+
+        Version 1.0: may spread out, but whole seconds are too coarse to tell
+          10 attempts, of which 0 came from opening the app
+          waits 2.49s each time
+          retry          1   2
+          median delay  3s  2s
+          middle half   1s  1s
+          devices        5   5
+
+        Version 2.0: spreads out
+          10 attempts, of which 0 came from opening the app
+          waits 2.2s each time
+          retry          1   2
+          median delay  2s  3s
+          middle half   1s  2s
+          devices        5   5
+
+        Version 3.0: never spreads out
+          12 attempts, of which 2 came from opening the app
+          waits 2s each time
+          retry           1    2
+          median delay   2s   2s
+          middle half   0ms  0ms
+          devices         5    5
+
+      """
+    expect run_command("log.csv") == CommandResult { stdout }
+  })
+}
+
+test "a log with one fraction in it isn't in whole seconds" with scenarios {
+  with_log(in_whole_seconds() + story("idle", "30.001 heartbeat"), () => {
+    stdout = run_command("log.csv").stdout
+    expect stdout.starts_with("62 events from 17 devices,")
+    expect stdout.contains("  16 episodes, with 31 attempts\n")
+    expect stdout.lines().filter(line => line.starts_with("  Version")) == [
+      "  Versions that never spread out: 3.0",
+      "  Version 1.0: spreads out",
+      "  Version 2.0: spreads out",
+      "  Version 3.0: never spreads out",
+    ]
+    expect stdout.contains("    11 attempts, of which 1 came from opening the app\n")
+  })
+}
