@@ -170,3 +170,26 @@ test "wherever the log begins, a version spreads out only if it has jitter" (
 
   expect rhythms_of(jittered)[0].spread == :jittered
 }
+
+type Millis = Int where 1 <= it <= 40_000
+
+// Returns the rows of devices that are cut off at different points in a second, with each time cut
+// down to a whole second.
+fn in_whole_seconds(delay: fn(Int, Int) -> Duration) -> List<Text> {
+  rows = List.filled_by(40, device => {
+    herd("1.0", 1, 3, (_, retry) => delay(device, retry), start: 25ms * device)
+  })
+
+  rows.join([]).map(text => "{text[..19]}{text[23..]}")
+}
+
+test "in whole seconds, a version is only said to spread out if it has jitter" (
+  waits: [Millis; 3],
+) {
+  exact = in_whole_seconds((_, retry) => 1ms * waits[retry - 1])
+  expect rhythms_of(exact)[0].spread != :jittered
+
+  jittered =
+    in_whole_seconds((device, retry) => 1s + 1ms * waits[retry - 1] + jitter(9s, device, retry))
+  expect rhythms_of(jittered)[0].spread == :jittered
+}
