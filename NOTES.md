@@ -10,8 +10,6 @@ Each of these was tried, and can give a misleading report with no warning.
   of a log. A tail of jittered retries that's dying away can pass that test, and the wave that it
   begins can run two spikes together. With `simulate.py 5000`, those at 09:01:33 and 09:01:35 are
   one wave of 3.56s.
-- **Should times in whole seconds give a verdict on spreading out?** Today they do. A version that
-  always waits 2.5s then shows waits of 2s and 3s, and is said to spread out.
 - **Does a crowd have to arrive together, or only wait alike?** Today it only has to wait alike,
   within one wave. So devices that are spread evenly over 30 seconds, and then retry every 30, are
   one long wave and one crowd.

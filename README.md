@@ -77,7 +77,7 @@ are ignored. Sample it by device, so that a device's rows are all there.
     2027-01-08T09:00:03.000Z,ann,catchup,,
     2027-01-08T09:01:03.000Z,ann,heartbeat,,
 
-- `time` is RFC 3339, best with milliseconds. In whole seconds, rounding can pass for jitter.
+- `time` is RFC 3339, best with milliseconds.
 - An `attempt` needs its app `version` and its `trigger`: `auto` for the app's own timer, or `user`
   if someone opened the app. Other rows don't need either.
 - `catchup` means that the device has finished fetching its missed messages.
@@ -87,6 +87,10 @@ Exports may overlap. Rows with the same instant, device and event, and for attem
 and trigger, are one event everywhere, also in the report's first line. The exception is a log *in
 whole seconds*, where no row's time has a fraction other than zero. There real attempts can look
 alike, so repeats still count, and an overlap can hide a crowd.
+
+Whole seconds also make a wait of 2.5s show as 2s and 3s. So in such a log, where "spreads out"
+would rest only on retries whose middle half is exactly 1s, the report says "may spread out, but
+whole seconds are too coarse to tell". That version isn't listed among those that never spread out.
 
 ### Late disconnect rows
 

@@ -86,7 +86,7 @@ pub fn Analysis.new(take log: Log, rules: Rules, together: Together, lead: Durat
   }
 
   claim every each_rhythm in result.rhythms {
-    each_rhythm.is_automatic(result.journeys, result.log.versions, together.crowd)
+    each_rhythm.is_automatic(result.journeys, result.log, together.crowd)
   }
 
   claim every crowd in result.crowds { crowd.is_automatic(result.journeys) }
@@ -143,7 +143,7 @@ pub fn Analysis.new(take log: Log, rules: Rules, together: Together, lead: Durat
 
   ignored = lateness.ignore_late_disconnects(edit log, together.crowd)
   journeys = history.rebuild(log, rules)
-  rhythms = rhythm.infer(journeys, log.versions, together.crowd)
+  rhythms = rhythm.infer(journeys, log, together.crowd)
   found_faults = faults.find(journeys, log, together)
   found_waves = waves.find(journeys, found_faults, log.start, together)
   wave_bursts = found_waves.map(wave => wave.burst)

@@ -1,6 +1,7 @@
 // Measures each version's delay before each automatic retry, and whether its devices spread out.
 import ./attempts { Attempt }
 import ./bursts { CrowdSize }
+import ./events { Log }
 import ./history { Journey }
 import ./stats { percentile }
 
@@ -19,6 +20,7 @@ pub table Spread | words: Str {
   lockstep       | "never spreads out"
   jittered       | "spreads out"
   unclear        | "may spread out, but the log doesn't show which retry is which"
+  too_coarse     | "may spread out, but whole seconds are too coarse to tell"
   unknown        | "too few retries to say whether it spreads out"
 }
 
@@ -61,32 +63,27 @@ spec fn samples_of(attempts: [Attempt], journey: Journey, version: Int) -> [Samp
 
 // Whether a rhythm's steps, and its verdict on spreading out, come from the automatic retries of
 // its version alone.
-pub spec fn Rhythm.is_automatic(
-  self,
-  journeys: [Journey],
-  versions: [Text],
-  crowd: CrowdSize,
-) -> Bool {
-  any version, name in versions {
+pub spec fn Rhythm.is_automatic(self, journeys: [Journey], log: Log, crowd: CrowdSize) -> Bool {
+  any version, name in log.versions {
     name == @version and any samples: List<Sample> {
       samples == automatic_samples(journeys, version) and steps_from(samples, crowd) == @steps
     }
-  } and judge_spread(@steps) == @spread
+  } and judge_spread(@steps, log.is_in_whole_seconds) == @spread
 }
 
 // Returns each version's rhythm, in order of name.
-pub fn infer(journeys: [Journey], versions: [Text], crowd: CrowdSize) -> List<Rhythm> {
-  claim result.size == versions.size
-  claim every rhythm in result { rhythm.is_automatic(journeys, versions, crowd) }
+pub fn infer(journeys: [Journey], log: Log, crowd: CrowdSize) -> List<Rhythm> {
+  claim result.size == log.versions.size
+  claim every rhythm in result { rhythm.is_automatic(journeys, log, crowd) }
 
   var rhythms = List<Rhythm>()
-  for version, tally in take tally_versions(journeys, versions) {
+  for version, tally in take tally_versions(journeys, log.versions) {
     steps = steps_from(take tally.samples, crowd)
     rhythms.push(Rhythm {
-      version: versions[version],
+      version: log.versions[version],
       attempts: tally.attempts,
       prompted: tally.prompted,
-      spread: judge_spread(steps),
+      spread: judge_spread(steps, log.is_in_whole_seconds),
       steps,
     })
   }
@@ -184,11 +181,17 @@ fn has_clump(delays: [Duration], size: Int) -> Bool {
   false
 }
 
-fn judge_spread(steps: [Step]) -> Spread {
+fn judge_spread(steps: [Step], is_in_whole_seconds: Bool) -> Spread {
   // The few devices that reach a late retry are often odd ones, so they don't get to decide.
   most_devices = steps.map(step => step.devices).max() else return :unknown
   common = steps.filter(step => step.devices * 10 >= most_devices)
-  if common.any(step => step.is_wide() and not step.may_be_mixed) { return :jittered }
+  telling = common.filter(step => step.is_wide() and not step.may_be_mixed)
+  if not telling.is_empty() {
+    // Rounding alone makes a wait of 2.5s show as 2s and 3s.
+    may_be_rounding = is_in_whole_seconds and telling.all(step => step.middle_half == 1s)
+    return if may_be_rounding { :too_coarse } else { :jittered }
+  }
+
   if common.any(step => step.is_wide()) { return :unclear }
 
   // Many apps make their first retry at once, and only add jitter to later ones.

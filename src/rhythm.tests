@@ -6,7 +6,7 @@ import ./history
 
 fn rhythms_of(rows: [Text], crowd: CrowdSize = 10) -> List<Rhythm> {
   log = log_of(rows)
-  infer(history.rebuild(log, Rules { stable: 60s, silence: 90s }), log.versions, crowd)
+  infer(history.rebuild(log, Rules { stable: 60s, silence: 90s }), log, crowd)
 }
 
 fn spread_of(retries: Int, delay: fn(Int, Int) -> Duration) -> Spread {
@@ -192,4 +192,19 @@ test "in whole seconds, a version is only said to spread out if it has jitter" (
   jittered =
     in_whole_seconds((device, retry) => 1s + 1ms * waits[retry - 1] + jitter(9s, device, retry))
   expect rhythms_of(jittered)[0].spread == :jittered
+}
+
+test "whole seconds are too coarse only if every retry that shows jitter is exactly 1s wide" {
+  rounded = Step { number: 1, devices: 50, median: 2s, middle_half: 1s }
+  wider = Step { number: 2, devices: 50, median: 4s, middle_half: 2s }
+  cases: List<(List<Step>, Spread)> = [
+    ([rounded], :too_coarse),
+    ([rounded, wider], :jittered),
+    // These wider retries have no say in the verdict.
+    ([rounded, Step { ..wider, may_be_mixed: true }], :too_coarse),
+    ([rounded, Step { ..wider, devices: 4 }], :too_coarse),
+    ([Step { ..rounded, may_be_mixed: true }], :unclear),
+  ]
+  (steps, spread) = each(cases)
+  expect judge_spread(steps, is_in_whole_seconds: true) == spread
 }
