@@ -1,4 +1,4 @@
-import ./fixtures { analyze, at, attempt_row, doubling, herd, jitter, several }
+import ./fixtures { analyze, at, attempt_row, doubling, herd, jitter, row, several, story }
 
 fn crowds_in(rows: [Text]) -> List<Crowd> { analyze(rows).crowds }
 fn sizes(rows: [Text]) -> List<Int> { crowds_in(rows).map(crowd => count_devices(crowd.members)) }
@@ -140,4 +140,25 @@ test "each run of attempts in step is a crowd, whatever came before it" (runs: [
 
   expect crowds_in(rows).map(crowd => (crowd.members.size, copy crowd.beats))
     == expected.map(beats => (20, copy beats))
+}
+
+// Returns the rows of devices that begin `apart` from each other, from 20s on. They all wait alike,
+// and each attempt is refused.
+fn staggered(version: Str, devices: Int, apart: Duration, waits: [Duration]) -> List<Text> {
+  var rows = story("idle", "0 heartbeat")
+  for device in 0..devices {
+    var now = 20s + apart * device
+    for wait in [0s] + waits {
+      now += wait
+      rows.push(attempt_row(now, "{version}/{device}", version))
+      rows.push(row(now + 50ms, "{version}/{device}", "refusal"))
+    }
+  }
+
+  rows
+}
+
+test "devices that are spread evenly over their whole wait are no crowd" {
+  found = analyze(staggered("1.0", 2000, 15ms, [30s, 30s, 30s, 30s]))
+  expect found.waves.size == 1 and found.crowds.is_empty()
 }
