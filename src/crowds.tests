@@ -1,4 +1,6 @@
-import ./fixtures { analyze, at, attempt_row, doubling, herd, jitter, row, several, story }
+import ./fixtures {
+  analyze, analyze_small, at, attempt_row, doubling, herd, jitter, row, several, story,
+}
 
 fn crowds_in(rows: [Text]) -> List<Crowd> { analyze(rows).crowds }
 fn sizes(rows: [Text]) -> List<Int> { crowds_in(rows).map(crowd => count_devices(crowd.members)) }
@@ -161,4 +163,20 @@ fn staggered(version: Str, devices: Int, apart: Duration, waits: [Duration]) -> 
 test "devices that are spread evenly over their whole wait are no crowd" {
   found = analyze(staggered("1.0", 2000, 15ms, [30s, 30s, 30s, 30s]))
   expect found.waves.size == 1 and found.crowds.is_empty()
+}
+
+type Devices = Int where 2 <= it <= 60
+type Pause = Int where 1 <= it <= 12
+
+test "devices that wait alike are a crowd just if they come in a bunch" (
+  devices: Devices,
+  pauses: [Pause; 3],
+) {
+  // Four begin in each second, and all have tried before any tries again.
+  waits = pauses[..].map(pause => 250ms * devices + 1s * pause)
+  found = analyze_small(staggered("1.0", devices, 250ms, waits))
+  middle_half = 250ms * ((devices * 3).ceil_div(4) - devices.ceil_div(4))
+  is_bunch = middle_half <= 1s or waits.any(wait => middle_half * 3 <= wait)
+  expected: List<Int> = if is_bunch { [devices] } else { [] }
+  expect found.crowds.map(crowd => crowd.members.size) == expected
 }
