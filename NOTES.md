@@ -10,9 +10,6 @@ Each of these was tried, and can give a misleading report with no warning.
   of a log. A tail of jittered retries that's dying away can pass that test, and the wave that it
   begins can run two spikes together. With `simulate.py 5000`, those at 09:01:33 and 09:01:35 are
   one wave of 3.56s.
-- **Does a crowd have to arrive together, or only wait alike?** Today it only has to wait alike,
-  within one wave. So devices that are spread evenly over 30 seconds, and then retry every 30, are
-  one long wave and one crowd.
 
 ## Rules that must always hold
 1. No device is called recovered until it has caught up and then stayed connected for the stated
@@ -129,7 +126,11 @@ Below, "a crowd's worth" is `--crowd` devices, and "a window" is `--window`.
 - Each version's devices are followed as a group, which ends when fewer than three quarters of those
   that retry keep pace. Groups that have the same beats are one crowd, but each needs a crowd's
   worth of devices.
-- A group is followed afresh from any later retry that three quarters of it make within a window.
+- Whether a group is too spread out to be a crowd goes by the devices that would be its members, and
+  not those that strayed before their third attempt. Each median gap is that of the members who
+  made both attempts with it.
+- A group is followed afresh from any later retry that three quarters of it make within a window,
+  even if it was too spread out before.
 - A device that connects and drops again starts afresh, and may join a second crowd.
 
 ### The report

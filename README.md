@@ -47,6 +47,11 @@ shows life after a slow fall begins can still be `isolated`, and that fall can b
 A wave may begin as soon as the last has ended. But a smaller fall just after a larger one isn't
 listed, or a slow fall would more often be seen as two.
 
+Devices that wait alike aren't a crowd if they're spread out, since that's a steady load. Take the
+times of a group's first attempt together. It's no crowd if their middle half is wider than
+`--window`, and also wider than a third of the longest median gap from one of its attempts together
+to the next. Each version's group is judged before any are joined.
+
 An `unseen` device may be a victim of the very disconnection that's seen just after its attempt. So
 under KNOCKED OVER AGAIN, it only counts as recovering if its episode began before the server last
 held the connections that were cut, going by their heartbeats and catch-ups. With few heartbeats in

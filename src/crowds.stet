@@ -1,5 +1,5 @@
-// Groups the devices that keep retrying together: they're in one wave, and then wait as long as
-// each other before each automatic retry.
+// Groups the devices that keep retrying together: they come in a bunch, in one wave, and then wait
+// as long as each other before each automatic retry.
 //
 // In a large log, many devices that have jitter still keep pace with each other by chance. They're
 // only ever a small part of their version, so each version's devices are followed as one group,
@@ -190,7 +190,25 @@ fn follow(cohort: [Member], first: Size, together: Together) -> Crowd? {
     members.push(Member { ..member, times: member.times[first..first + beats_kept[index]] })
   }
 
+  if is_steady_load(members, beats.size, together.window) { return none }
   Crowd { members, beats, scattered }
+}
+
+// Devices that are spread over much of their longest wait never come in a bunch, however alike they
+// wait. Spread evenly over all of it, their middle half would take up half.
+fn is_steady_load(members: [Member], beats: Int, window: Duration) -> Bool {
+  firsts = members.map(member => member.times[0]).sorted()
+  middle_half = percentile(firsts, 75) - percentile(firsts, 25)
+  if middle_half <= window { return false }
+  for beat in 1..beats {
+    gaps = members.filter_map(member => {
+      if beat < member.times.size { member.gap_before(beat) } else { none }
+    })
+
+    if middle_half * 3 <= percentile(gaps.sorted(), 50) { return false }
+  }
+
+  true
 }
 
 // Returns the largest group whose waits before this beat are within one window of each other.

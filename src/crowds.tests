@@ -180,3 +180,21 @@ test "devices that wait alike are a crowd just if they come in a bunch" (
   expected: List<Int> = if is_bunch { [devices] } else { [] }
   expect found.crowds.map(crowd => crowd.members.size) == expected
 }
+
+test "a group whose middle half is just a window is a crowd, however short its waits" {
+  (apart, crowds) = each((250ms, 1), (251ms, 0))
+  expect analyze_small(staggered("1.0", 8, apart, [2s, 2s])).crowds.size == crowds
+}
+
+test "each version's group is judged before any are joined" {
+  // These have the same beats as the middle of the steady ones.
+  bunch = several(10, "b", "35 auto, 65 auto, 95 auto", "2.0")
+  expect sizes(staggered("1.0", 2000, 15ms, [30s, 30s]) + bunch) == [10]
+}
+
+test "a steady load becomes a crowd when a stalled server brings it together" {
+  rows =
+    staggered("1.0", 600, 50ms, [30s, 30s]) + several(600, "1.0/", "120 auto, 150 auto, 180 auto")
+  expect crowds_in(rows).map(crowd => (crowd.members.size, crowd.beats))
+    == [(600, [at(120s), at(150s), at(180s)])]
+}
