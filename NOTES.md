@@ -10,6 +10,10 @@ Each of these was tried, and can give a misleading report with no warning.
   of a log. A tail of jittered retries that's dying away can pass that test, and the wave that it
   begins can run two spikes together. With `simulate.py 5000`, those at 09:01:33 and 09:01:35 are
   one wave of 3.56s.
+- **Should a slice of a thin, steady load be a crowd?** A group is only the devices in one wave. If
+  400 devices are spread at random over 30 seconds, and retry every 30, they come at close to a
+  crowd's worth in each window. Just some seconds of them then make a wave, and those are narrow
+  enough to be called a crowd. With 600 or 2,000 devices there was none.
 
 ## Rules that must always hold
 1. No device is called recovered until it has caught up and then stayed connected for the stated
@@ -88,10 +92,9 @@ Below, "a crowd's worth" is `--crowd` devices, and "a window" is `--window`.
   The background comes from up to ten windows before, since the last such burst, though what that
   burst took in after its last whole window counts. At the very start of a log, or within a window
   of the last wave's end, it comes from the ten after.
-- A wave may begin as soon as the last has ended. The window after a burst of losses is passed over,
-  unless it carries that burst on.
 - It ends when it falls below that level or to a third of its peak, or another rises out of it. It
   lasts at least a window. With times in whole seconds, it may take in the next second's rows too.
+- The window after a burst of losses is passed over, unless it carries that burst on.
 - Waves include the attempts that people prompted.
 - An inferred loss belongs to the first mass disconnection that was seen within its range of times.
 - A loss that shows while a mass disconnection lasts can belong to it, even with a sign of life

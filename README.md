@@ -50,7 +50,8 @@ listed, or a slow fall would more often be seen as two.
 Devices that wait alike aren't a crowd if they're spread out, since that's a steady load. Take the
 times of a group's first attempt together. It's no crowd if their middle half is wider than
 `--window`, and also wider than a third of the longest median gap from one of its attempts together
-to the next. Each version's group is judged before any are joined.
+to the next. Each version's group is judged before any are joined. A group is the devices in one
+wave, so where only a slice of a thin, steady load makes a wave, that slice can still be a crowd.
 
 An `unseen` device may be a victim of the very disconnection that's seen just after its attempt. So
 under KNOCKED OVER AGAIN, it only counts as recovering if its episode began before the server last
@@ -119,13 +120,13 @@ The rule has two limits:
 The numbers are those of the rules in NOTES.md. The proofs hold for any log and any options, in a
 run that finishes. They don't show that it can't crash or run out of memory.
 
-**Reading (5, 6 and 11).** It's proved that each line is passed to the CSV library, that each row which
-it finds is either kept or stops the run, and that such a run doesn't exit with 0. The log that's
-analyzed has each kept row once, with each device's in order of time, and it's the same whatever
-order they came in. Unless it's in whole seconds, it has no repeats, and it's the same however often
-each row was given. Nothing after that can use a clock or random numbers. Only tested: splitting the
-input into lines, rows and cells, what each cell means, which rows are refused, and that the line in
-the message is the right one.
+**Reading (5, 6 and 11).** It's proved that each line is passed to the CSV library, that each row
+which it finds is either kept or stops the run, and that such a run doesn't exit with 0. The log
+that's analyzed has each kept row once, with each device's in order of time, and it's the same
+whatever order they came in. Unless it's in whole seconds, it has no repeats, and it's the same
+however often each row was given. Nothing after that can use a clock or random numbers. Only tested:
+splitting the input into lines, rows and cells, what each cell means, which rows are refused, and
+that the line in the message is the right one.
 
 **Late disconnect rows (9 and 10).** It's proved that they're ignored exactly when at least
 `--crowd` devices show lateness. Every disconnect row is then taken out, nothing else is, and every
