@@ -1,19 +1,7 @@
 # Notes
 
 ## Open questions
-Each of these was tried, and can give a misleading report with no warning.
-- **Does a heartbeat with the same time as a disconnect row show that the connection outlasted an
-  earlier fall?** Today it doesn't, since the disconnect goes first. So with heartbeats at 10s and
-  30s and a disconnect at 30s, the loss belongs to a fall at 20s. That's likeliest in whole seconds.
-- **What's the background for a wave that begins within a window of the last one's end?** There's
-  too little to go by since that wave, so today it comes from the ten windows after, as at the start
-  of a log. A tail of jittered retries that's dying away can pass that test, and the wave that it
-  begins can run two spikes together. With `simulate.py 5000`, those at 09:01:33 and 09:01:35 are
-  one wave of 3.56s.
-- **Should a slice of a thin, steady load be a crowd?** A group is only the devices in one wave. If
-  400 devices are spread at random over 30 seconds, and retry every 30, they come at close to a
-  crowd's worth in each window. Just some seconds of them then make a wave, and those are narrow
-  enough to be called a crowd. With 600 or 2,000 devices there was none.
+None.
 
 ## Rules that must always hold
 1. No device is called recovered until it has caught up and then stayed connected for the stated
@@ -34,6 +22,9 @@ Each of these was tried, and can give a misleading report with no warning.
 11. Unless a log is in whole seconds, giving any of its rows again changes no answer.
 12. A loss is never put down to a mass disconnection that was seen after it, or that its connection
     is known to have outlasted.
+13. In a replay, nobody gets in while the server is down, and never more than `--admit` devices in
+    any window.
+14. Every replayed device gets in once or gives up.
 
 ## Other rules
 Below, "a crowd's worth" is `--crowd` devices, and "a window" is `--window`.
@@ -48,8 +39,8 @@ Below, "a crowd's worth" is `--crowd` devices, and "a window" is `--window`.
 - A device's events with the same time go in this order: disconnect, attempt (user, then auto),
   refusal, catchup, heartbeat. Attempts that still tie go by their version's name. Lateness goes by
   that order too.
-- With `--device` or `--episodes`, the notice that disconnect rows are ignored comes before anything
-  else. If it can't be written, nothing is shown and the exit code is 3.
+- With `--device`, `--episodes` or `--replay`, the notice that disconnect rows are ignored comes
+  before anything else. If it can't be written, nothing is shown and the exit code is 3.
 - In the rules below, a disconnect row is one that isn't ignored.
 
 ### Episodes
@@ -139,3 +130,17 @@ Below, "a crowd's worth" is `--crowd` devices, and "a window" is `--window`.
 ### The report
 - Percentages are rounded down. It lists up to three shares, and after the first, none under 5%.
 - It shows a version's first ten measured retries, and a crowd's first ten waves.
+
+### Replays
+- A mass disconnection is named just as it's listed, so `d1` and `1` aren't listed, and exit with 1.
+- A device's next attempt gives its version even if someone prompted it. For a loss that an attempt
+  showed, it's that attempt.
+- A device that gets in, or gives up, has no further wait, and so takes no further share.
+- A wait can be zero. The attempt after it then comes before anything that a device with a later
+  name does at that instant.
+- The times that refused attempts took come from the whole log, and from every version.
+- An attempt that's exactly a window after another isn't in the same window.
+- The log's own peak includes prompted attempts. It counts from exactly `--lead` before the next
+  mass disconnection was seen, up to but not including that instant, as blame does.
+- A backoff's version is all that comes before its last `=`.
+- A replay's clock stops at about 36,000 years. Anything later is taken to happen then.

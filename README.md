@@ -42,16 +42,22 @@ disconnection, and whose device's previous row is a heartbeat or a catch-up. Tha
 the first mass disconnection seen at or after that sign of life, at most `--silence` after it, and
 no later than the row. It counts like any other of its logged losses, but its episode and its delays
 are still timed from the row. Beyond that, a log can't say how long a fall lasts. A connection that
-shows life after a slow fall begins can still be `isolated`, and that fall can be seen as two.
+shows life after a slow fall begins can still be `isolated`, and that fall can be seen as two. A
+heartbeat with the very same time as a disconnect row goes after it, so it doesn't show that the
+connection outlasted an earlier fall. With heartbeats at 10s and 30s and a disconnect at 30s, the
+loss belongs to a fall at 20s. That's likeliest in whole seconds.
 
 A wave may begin as soon as the last has ended. But a smaller fall just after a larger one isn't
-listed, or a slow fall would more often be seen as two.
+listed, or a slow fall would more often be seen as two. For a wave that begins within a window of
+the last one's end, the background comes from the ten windows after. So a dying tail of jittered
+retries can begin a wave that runs two spikes together, as with `simulate.py 5000` at 09:01:33.
 
 Devices that wait alike aren't a crowd if they're spread out, since that's a steady load. Take the
 times of a group's first attempt together. It's no crowd if their middle half is wider than
 `--window`, and also wider than a third of the longest median gap from one of its attempts together
 to the next. Each version's group is judged before any are joined. A group is the devices in one
-wave, so where only a slice of a thin, steady load makes a wave, that slice can still be a crowd.
+wave, so where only a slice of a thin, steady load makes a wave, that slice can still be a crowd. That
+was seen with 400 devices spread at random over 30 seconds, though not with 600 or 2,000.
 
 An `unseen` device may be a victim of the very disconnection that's seen just after its attempt. So
 under KNOCKED OVER AGAIN, it only counts as recovering if its episode began before the server last
