@@ -14,6 +14,7 @@ pub data Step {
   median: Duration,
   middle_half: Duration,
   may_be_mixed: Bool = false,
+  delays: List<Duration> = [],  // the shortest first
 }
 
 pub table Spread | words: Str {
@@ -166,6 +167,7 @@ fn measure(take samples: List<Sample>, min_devices: Int) -> List<Step> {
       middle_half: percentile(delays, 75) - percentile(delays, 25),
       may_be_mixed: group.any(sample => not (sample.is_sure and sample.is_from_loss))
         and has_clump(delays, max(min_devices, delays.size.ceil_div(4))),
+      delays,
     }
   })
 }

@@ -18,7 +18,8 @@ test "each version is measured apart" {
     herd("b", 5, 3, (_, retry) => doubling(retry)) + herd("a", 8, 1, (device, _) => 1s * device)
   )
   expect rhythms.map(rhythm => rhythm.version) == ["a", "b"]
-  expect rhythms[0].steps == [Step { number: 1, devices: 8, median: 3s, middle_half: 4s }]
+  delays = List.filled_by(8, device => 1s * device)
+  expect rhythms[0].steps == [Step { number: 1, devices: 8, median: 3s, middle_half: 4s, delays }]
   expect rhythms[1].steps.map(step => step.median) == [1s, 2s, 4s]
 }
 

@@ -4,7 +4,14 @@
 pub fn percentile<T: Copy>(sorted: [T], percent: Int) -> T {
   require not sorted.is_empty(), 1 <= percent <= 100
 
-  sorted[(sorted.size * percent).ceil_div(100) - 1]
+  at_share(sorted, percent, 100)
+}
+
+// Returns the smallest value that at least `part` in every `whole` of the values are at or below.
+pub fn at_share<T: Copy>(sorted: [T], part: Int, whole: Int) -> T {
+  require not sorted.is_empty(), 1 <= part <= whole
+
+  sorted[(sorted.size * part).ceil_div(whole) - 1]
 }
 
 expect percentile([7], 1) == 7
