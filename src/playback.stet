@@ -1,0 +1,57 @@
+// Plays devices' attempts against a made-up server. Times run from when the server went down.
+import ./bursts { Window }
+import ./episodes { Span }
+
+pub type Elapsed = Duration where it >= 0s
+pub type Limit = Int where it >= 1
+
+// It refuses everything until `down` has passed, and then lets in `admit` devices in any window.
+pub data Server { down: Span, admit: Limit?, window: Window }
+
+// A device gives up once it has been refused this often.
+const max_refusals = 1000
+
+// How the replay ended for one device. If it has no time of getting in, it gave up.
+pub data Fate { device: Size, attempts: Int, got_in: Elapsed? }
+
+// What a device does next: the attempt with this number, or for 0, its start.
+type Turn { at: Elapsed, device: Size, attempt: Int }
+
+fn Turn.is_before(self, other: Turn) -> Bool { (@at, @device) < (other.at, other.device) }
+
+// Returns the devices' fates, in the order that they met them. A device is a position in `starts`,
+// and the lower goes first in a tie. `wait` is asked how long a device waits before the attempt
+// with some number, and `on_attempt` is told of each attempt, in order.
+pub fn play(
+  starts: [Elapsed],
+  server: Server,
+  wait: fn(Size, Int) -> Elapsed,
+  on_attempt: fn(Size, Elapsed),
+) -> List<Fate> {
+  first_turns =
+    List.filled_by(starts.size, device => Turn { at: starts[device], device, attempt: 0 })
+  var turns = Heap.of(first_turns, (a, b) => a.is_before(b))
+  var fates = List<Fate>(), admitted = List<Elapsed>()
+  while turns.pop((a, b) => a.is_before(b)) is some(turn) {
+    Turn { at, device, attempt } = turn
+    if attempt > 0 { on_attempt(device, at) }
+    if attempt > 0 and server.lets_in(at, admitted) {
+      admitted.push(at)
+      fates.push(Fate { device, attempts: attempt, got_in: at })
+    } else if attempt == max_refusals {
+      fates.push(Fate { device, attempts: attempt, got_in: none })
+    } else {
+      next = Turn { at: at + wait(device, attempt + 1), device, attempt: attempt + 1 }
+      turns.push(next, (a, b) => a.is_before(b))
+    }
+  }
+
+  fates
+}
+
+// `admitted` has the times at which devices have got in so far, in order.
+fn Server.lets_in(self, at: Elapsed, admitted: [Elapsed]) -> Bool {
+  if at < @down { return false }
+  limit = @admit else return true
+  admitted.size < limit or at - admitted[admitted.size - limit] >= @window
+}
