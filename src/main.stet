@@ -8,7 +8,9 @@ import ./bursts { CrowdSize, Together, Window }
 import ./details
 import ./episodes { Rules, Span }
 import ./events { Log }
+import ./playback { Limit, Server }
 import ./reader { Problem, Reader }
+import ./replay { Plan, Unplayable }
 import ./report
 
 // Turns a chat connection log into recovery episodes, retry rhythms, waves and crowds.
@@ -23,10 +25,28 @@ data Options {
   // the fewest devices that count as many, by default 10 or 0.5% if that is more
   crowd: CrowdSize?,
   lead: Span = 5s,  // a wave is blamed for a mass disconnection that comes within this long
-} where device is none or not episodes, "give --device or --episodes, but not both"
+  replay: Text?,    // replay the devices that this mass disconnection cut off
+  down: Span?,      // in a replay, how long the server refuses everything
+  admit: Limit?,    // in a replay, the most devices that the server lets in within a window
+}
+  where device is none or not episodes, "give --device or --episodes, but not both",
+    replay is none or device is none, "give --replay or --device, but not both",
+    replay is none or not episodes, "give --replay or --episodes, but not both",
+    replay is none or down is not none, "--replay needs --down",
+    down is none or replay is not none, "--down needs --replay",
+    admit is none or replay is not none, "--admit needs --replay"
 
 Options is cli.Cli {
-  file as "FILE", device as "--device ID", crowd as "--crowd N"
+  file as "FILE",
+  device as "--device ID",
+  crowd as "--crowd N",
+  replay as "--replay D1",
+  admit as "--admit N"
+}
+
+// Returns none unless a replay was asked for.
+fn Options.plan(self) -> Plan? {
+  Plan { fault: try @replay, server: Server { down: try @down, admit: @admit, window: @window } }
 }
 
 fn read_log(file: cli.FileOrDash?) -> Log {
@@ -74,7 +94,7 @@ fn show(found: Analysis, options: Options) {
       or (io.printed() is some(out) and report.has_any_notice(out, found))
   }
 
-  is_report = options.device is none and not options.episodes
+  is_report = options.device is none and not options.episodes and options.replay is none
   if found.ignored is some(ignored) and not is_report {
     if Stderr.write(ignored.notice()) is not :done { fail NoticeLost {} }
   }
@@ -84,6 +104,8 @@ fn show(found: Analysis, options: Options) {
       add(details.device_paths(found, name) else fail UnknownDevice {})
     } else if options.episodes {
       details.write_episodes(found, add)
+    } else if options.plan() is some(plan) {
+      add(replay.report(found, plan))
     } else {
       add(report.overview(found))
     }
@@ -139,6 +161,7 @@ fn main() -> u8 {
   show(found, options) catch e {
     return match e {
       UnknownDevice(_) => report_error(1, "that device isn't in the log")
+      Unplayable(reason) => report_error(1, reason.words())
       NoticeLost(_) => report_error(3, "couldn't say that disconnect rows are ignored")
       io.Error(reason) => report_error(3, "the output is incomplete: {reason}")
     }

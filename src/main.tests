@@ -542,3 +542,141 @@ test "a group is no crowd if its middle half is wider than a third of its gap" w
     expect run_command("log.csv --crowd 2 --episodes") == CommandResult { stdout }
   })
 }
+
+// Returns the rows of these devices, which all have the same story.
+fn alike(devices: Str, parts: Str, version: Str) -> List<Text> {
+  devices.words().map(device => story(device, parts, version)).join([])
+}
+
+fn knocked_over() -> List<Text> {
+  first = "10 disconnect, 11 auto, 11.1 refusal, 13.1 auto, 13.2 refusal, 17.2 auto, 17.5 catchup"
+  second = "18 disconnect, 19 auto, 19.1 refusal, 21.1 auto, 21.5 catchup"
+  alike("ann bo cy di", "0 heartbeat, {first}, {second}", "4.1")
+}
+
+test "--replay plays a mass disconnection's devices with their logged waits" with scenarios {
+  with_log(knocked_over(), () => {
+    stdout = """
+      Replay of D2: 4 devices, and 0 left out
+      The server is down for 20s, and then lets in every device.
+
+      WAITING AS LOGGED
+             devices  attempts  peak  half in  90% in  all in  gave up
+        4.1        4        28     4    23.6s   23.6s   23.6s        0
+        all        4        28     4    23.6s   23.6s   23.6s        0
+
+      """
+    expect run_command("log.csv --crowd 3 --replay D2 --down 20s") == CommandResult { stdout }
+  })
+}
+
+test "--admit limits how many get in within a window" with scenarios {
+  parts = "0 heartbeat, 10 disconnect, 10.5 auto, 11 auto, 11.5 auto, 11.7 catchup"
+  with_log(alike("ann bo cy di ed", parts, "3.9"), () => {
+    stdout = """
+      Replay of D1: 5 devices, and 0 left out
+      The server is down for 2s, and then lets in at most 2 devices in any 1s.
+
+      WAITING AS LOGGED
+             devices  attempts  peak  half in  90% in  all in  gave up
+        3.9        5        28     5       3s      4s      4s        0
+        all        5        28     5       3s      4s      4s        0
+
+      """
+    command = "log.csv --crowd 3 --replay D1 --down 2s --admit 2"
+    expect run_command(command) == CommandResult { stdout }
+    expect run_command("{command} --window 1.5s").stdout.contains("""
+      at most 2 devices in any 1.5s.
+
+      WAITING AS LOGGED
+             devices  attempts  peak  half in  90% in  all in  gave up
+        3.9        5        32     5     3.5s      5s      5s        0
+      """)
+  })
+}
+
+test "a replay of inferred losses says that disconnect rows are ignored" with scenarios {
+  (start, end) = ("0 heartbeat", "18 catchup, 30 disconnect, 40 heartbeat")
+  rows = story(
+    "ann",
+    "{start}, 11 auto, 11.1 refusal, 13.1 auto, 13.2 refusal, 17.2 auto, {end}",
+    "4.1",
+  )
+    + story(
+      "bo",
+      "{start}, 11.1 auto, 11.2 refusal, 13.2 auto, 13.3 refusal, 17.3 auto, {end}",
+      "4.1",
+    )
+    + story(
+      "cy",
+      "{start}, 11.2 auto, 11.3 refusal, 13.3 auto, 13.4 refusal, 17.4 auto, {end}",
+      "4.1",
+    )
+  with_log(rows, () => {
+    stdout = """
+      Replay of D1: 3 devices, and 0 left out
+      The server is down for 3s, and then lets in every device.
+
+      WAITING AS LOGGED
+             devices  attempts  peak  half in  90% in  all in  gave up
+        4.1        3         6     3     4.1s    4.1s    4.1s        0
+        all        3         6     3     4.1s    4.1s    4.1s        0
+
+      """
+    expect run_command("log.csv --crowd 3 --replay D1 --down 3s")
+      == CommandResult { stdout, stderr: notice(3) }
+
+    // The ignored rows may be why a mass disconnection isn't listed.
+    missing = run_command("log.csv --crowd 3 --replay D2 --down 3s")
+    expect missing.exit_code == 1 and missing.stderr.starts_with(notice(3))
+  })
+}
+
+test "a replay's times are never if too many devices gave up" with scenarios {
+  rows = alike("ann bo", "0 heartbeat, 10 disconnect, 10.5 auto, 11 auto, 11.2 catchup", "1.0")
+    + alike("cy di ed", "0 heartbeat, 10 disconnect, 17 auto, 24 auto, 24.2 catchup", "2.0")
+  with_log(rows, () => {
+    stdout = """
+      Replay of D1: 5 devices, and 0 left out
+      The server is down for 600s, and then lets in every device.
+
+      WAITING AS LOGGED
+             devices  attempts  peak  half in  90% in  all in  gave up
+        1.0        2     2,000     0    never   never   never        2
+        2.0        3       258     3     602s    602s    602s        0
+        all        5     2,258     3     602s   never   never        2
+
+      """
+    expect run_command("log.csv --crowd 2 --replay D1 --down 10m") == CommandResult { stdout }
+  })
+}
+
+test "a replay needs a mass disconnection that's listed, and somebody to replay" with scenarios {
+  with_log(several(3, "a", "0 heartbeat, 10 disconnect") + story("a0", "11 auto"), () => {
+    for name in ["D2", "D0", "D01", "d1", "1"] {
+      stderr = "stampede: --replay {name}: the report lists no such mass disconnection\n"
+      expect run_command("log.csv --crowd 3 --replay {name} --down 1s")
+        == CommandResult { exit_code: 1, stderr }
+    }
+
+    ran = run_command("log.csv --crowd 3 --replay D1 --down 1s")
+    expect ran.exit_code == 1 and ran.stdout == ""
+    expect ran.stderr.starts_with("stampede: --replay D1: there's nobody to replay")
+  })
+}
+
+test "a wrong option for a replay is named, before the log is read" with scenarios {
+  (options, message) = each(
+    ("--replay D1", "--replay needs --down"),
+    ("--replay D1 --down 1s --device ann", "give --replay or --device, but not both"),
+    ("--replay D1 --down 1s --episodes", "give --replay or --episodes, but not both"),
+    ("--down 1s", "--down needs --replay"),
+    ("--admit 1", "--admit needs --replay"),
+    ("--replay D1 --down 0s", "--down: has to be more than 0s"),
+    ("--replay D1 --down 1s --admit 0", "--admit must be at least 1"),
+  )
+  with_log([], () => {
+    expect run_command("log.csv {options}")
+      == CommandResult { exit_code: 2, stderr: "stampede: {message} (see --help)\n" }
+  })
+}

@@ -8,8 +8,6 @@ import ./stats { at_share }
 pub type Waits { steps: [Step], refusal_times: [Duration], taken: Size = 0 }
 
 pub fn Waits.new(steps: [Step], refusal_times: [Duration]) -> Waits {
-  require not steps.is_empty()
-
   Waits { steps, refusal_times }
 }
 
@@ -39,6 +37,8 @@ pub fn refusal_times(journeys: [Journey], log: Log) -> List<Duration> {
 
 // Returns this retry if it's measured, or the nearest earlier one that is, or else the first.
 fn nearest_step(steps: [Step], number: Int) -> read Step {
+  require not steps.is_empty()
+
   steps[max(steps.partition_point(step => step.number <= number) - 1, 0)]
 }
 
