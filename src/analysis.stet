@@ -16,6 +16,7 @@ pub type Analysis {
   pub readonly ignored: Ignored?,
   pub readonly rules: Rules,
   pub readonly together: Together,
+  pub readonly lead: Duration,
   pub readonly journeys: List<Journey>,
   pub readonly rhythms: List<Rhythm>,
   pub readonly faults: List<Fault>,
@@ -154,6 +155,7 @@ pub fn Analysis.new(take log: Log, rules: Rules, together: Together, lead: Durat
     ignored,
     rules,
     together,
+    lead,
     journeys,
     rhythms,
     faults: found_faults,

@@ -680,3 +680,32 @@ test "a wrong option for a replay is named, before the log is read" with scenari
       == CommandResult { exit_code: 2, stderr: "stampede: {message} (see --help)\n" }
   })
 }
+
+test "a replay gives the log's own peak just if the next mass disconnection is blamed on a wave"
+    with scenarios {
+  // D2 is seen at 18s, after four recovering devices came at 17.2s.
+  rows = knocked_over()
+    + story("opened", "17.3 user, 17.4 refusal, 17.5 auto")
+    + story("too late", "18 auto")
+    + several(3, "early", "13 auto")
+    + several(3, "too early", "12.999 auto")
+  with_log(rows, () => {
+    command = "log.csv --crowd 3 --replay D1 --down 5s"
+    for (options, line) in [
+      ("", "In the log, D2 came after a peak of 7."),
+      ("--lead 6s", "In the log, D2 came after a peak of 10."),
+      ("--lead 1s", "In the log, D2 came after a peak of 5."),
+      ("--lead 0.5s", ""),
+    ] {
+      expect run_command("{command} {options}").stdout.lines()[2] == line
+    }
+  })
+}
+
+test "a replay gives no peak for a knock-over after the next mass disconnection" with scenarios {
+  with_log(knocked_over() + several(3, "a", "3 disconnect, 4 auto"), () => {
+    expect run_command("log.csv --crowd 3 --replay D1 --down 5s").stdout.lines()[2] == ""
+    expect run_command("log.csv --crowd 3 --replay D2 --down 5s").stdout.lines()[2]
+      == "In the log, D3 came after a peak of 4."
+  })
+}

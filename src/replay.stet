@@ -1,6 +1,7 @@
 // Replays a fault's victims against a made-up server, and words how they fared.
 import unicode { Align }
 import ./analysis { Analysis }
+import ./bursts { Mark }
 import ./peaks { Peaks }
 import ./playback { Fate, Server }
 import ./stats { percentile }
@@ -32,6 +33,11 @@ pub fn report(found: Analysis, plan: Plan) -> Text uses nothing {
 
   var text = "Replay of {plan.fault}: {counted(replayed.size, "device")}, "
   text.add("and {cut_off.left_out.with_commas()} left out\n{describe_server(plan.server)}")
+  if found.knockovers.any(blamed => blamed.fault == fault + 1) {
+    peak = peak_before(found, found.faults[fault + 1].burst.start)
+    text.add("In the log, {fault_name(fault + 1)} came after a peak of {peak.with_commas()}.\n")
+  }
+
   refusal_times = waits.refusal_times(found.journeys, found.log)
   text.add("\nWAITING AS LOGGED\n{outcome_table(found, replayed, plan.server, refusal_times)}")
   text
@@ -40,6 +46,17 @@ pub fn report(found: Analysis, plan: Plan) -> Text uses nothing {
 fn describe_server(server: Server) -> Text {
   admitted = server.admit.map(limit => "at most {counted(limit, "device")} in any {server.window}")
   "The server is down for {server.down}, and then lets in {admitted else "every device"}.\n"
+}
+
+// The log's own peak within the lead before this time, whoever made the attempts.
+fn peak_before(found: Analysis, seen: Moment) -> Int {
+  marks = found.journeys.flat_map(journey => {
+    journey.attempts
+      .filter(attempt => seen - found.lead <= attempt.at < seen)
+      .map(attempt => Mark { device: journey.device, at: attempt.at })
+  })
+
+  bursts.most_devices(marks, found.together.window)
 }
 
 // Plays the devices once, and gives a row to each of their versions, and one to them all.
