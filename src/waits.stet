@@ -1,14 +1,16 @@
 // Says how long the devices in a replay wait before each attempt.
-import ./history { Journey }
+import ./backoffs { Backoff }
 import ./events { Log }
+import ./history { Journey }
 import ./rhythm { Step }
 import ./stats { at_share }
 
-// One version's waits. `steps` are its measured retries, and `refusal_times` is in order.
-pub type Waits { steps: [Step], refusal_times: [Duration], taken: Size = 0 }
+// One version's waits. They follow its measured `steps`, unless it has a new backoff.
+// `refusal_times` is in order.
+pub type Waits { steps: [Step], refusal_times: [Duration], backoff: Backoff?, taken: Size = 0 }
 
-pub fn Waits.new(steps: [Step], refusal_times: [Duration]) -> Waits {
-  Waits { steps, refusal_times }
+pub fn Waits.new(steps: [Step], refusal_times: [Duration], backoff: Backoff? = none) -> Waits {
+  Waits { steps, refusal_times, backoff }
 }
 
 // Returns the time from a device's start to its first attempt, or else from its last attempt, which
@@ -16,7 +18,12 @@ pub fn Waits.new(steps: [Step], refusal_times: [Duration]) -> Waits {
 pub fn Waits.next(edit self, number: Int) -> Duration {
   @taken += 1
   share = nth_share(@taken)
-  wait = share.among(nearest_step(@steps, number).delays)
+  wait = if @backoff is some(backoff) {
+    share.of(backoff.ceiling(number))
+  } else {
+    share.among(nearest_step(@steps, number).delays)
+  }
+
   if number == 1 or @refusal_times.is_empty() { wait } else { wait + share.among(@refusal_times) }
 }
 
@@ -54,3 +61,7 @@ fn nth_share(n: Size) -> Share {
 }
 
 fn Share.among(self, sorted: [Duration]) -> Duration { at_share(sorted, @part, @whole) }
+
+fn Share.of(self, whole: Duration) -> Duration {
+  1us * (whole.micros().mul_div(@part, @whole, :floor) else panic("a share is less than 1"))
+}

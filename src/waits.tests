@@ -36,3 +36,15 @@ test "every refused attempt's time counts, even if someone prompted it" {
   )
   expect refusal_times(found.journeys, found.log) == [0s, 250ms, 500ms, 2s]
 }
+
+test "with a new backoff, a wait is its share of the ceiling, and then the refusal's time" {
+  (steps, refusals) = ([step(1, [1h])], [10ms, 20ms, 30ms, 40ms])
+  var waits = Waits(steps, refusals, Backoff { first: 4s, cap: 20s })
+  expect [1, 2, 3, 4, 1000].map(number => waits.next(number))
+    == [2s, 2010ms, 12030ms, 2510ms, 12530ms]
+}
+
+test "a share of a time is rounded down to a microsecond, however long the time" {
+  expect [1, 2, 3].map(n => nth_share(n).of(3us)) == [1us, 0s, 2us]
+  expect nth_share(1023).of(1us * ((1 << 60) - 1)).micros() == (1023 << 50) - 1
+}
