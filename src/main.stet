@@ -4,6 +4,7 @@ import io
 import system
 import unix { Stderr }
 import ./analysis { Analysis }
+import ./backoffs
 import ./bursts { CrowdSize, Together, Window }
 import ./details
 import ./episodes { Rules, Span }
@@ -24,29 +25,36 @@ data Options {
   window: Window = 1s,  // devices act together if they act within this long of each other
   // the fewest devices that count as many, by default 10 or 0.5% if that is more
   crowd: CrowdSize?,
-  lead: Span = 5s,  // a wave is blamed for a mass disconnection that comes within this long
-  replay: Text?,    // replay the devices that this mass disconnection cut off
-  down: Span?,      // in a replay, how long the server refuses everything
-  admit: Limit?,    // in a replay, the most devices that the server lets in within a window
+  lead: Span = 5s,      // a wave is blamed for a mass disconnection that comes within this long
+  replay: Text?,        // replay the devices that this mass disconnection cut off
+  down: Span?,          // in a replay, how long the server refuses everything
+  admit: Limit?,        // in a replay, the most devices that the server lets in within a window
+  backoff: List<Text>,  // in a replay, also try this backoff for a version, as in 4.1=1s..30s
 }
   where device is none or not episodes, "give --device or --episodes, but not both",
     replay is none or device is none, "give --replay or --device, but not both",
     replay is none or not episodes, "give --replay or --episodes, but not both",
     replay is none or down is not none, "--replay needs --down",
     down is none or replay is not none, "--down needs --replay",
-    admit is none or replay is not none, "--admit needs --replay"
+    admit is none or replay is not none, "--admit needs --replay",
+    backoff.is_empty() or replay is not none, "--backoff needs --replay"
 
 Options is cli.Cli {
   file as "FILE",
   device as "--device ID",
   crowd as "--crowd N",
   replay as "--replay D1",
-  admit as "--admit N"
+  admit as "--admit N",
+  backoff as "--backoff BACKOFF"
 }
 
 // Returns none unless a replay was asked for.
 fn Options.plan(self) -> Plan? {
-  Plan { fault: try @replay, server: Server { down: try @down, admit: @admit, window: @window } }
+  Plan {
+    fault: try @replay,
+    server: Server { down: try @down, admit: @admit, window: @window },
+    backoffs: backoffs.parse_all(@backoff),
+  }
 }
 
 fn read_log(file: cli.FileOrDash?) -> Log {
@@ -74,7 +82,7 @@ fn read_log(file: cli.FileOrDash?) -> Log {
 type UnknownDevice {}
 type NoticeLost {}
 
-fn show(found: Analysis, options: Options) {
+fn show(found: Analysis, options: Options, plan: Plan?) {
   // Where rows are ignored, no episode is shown until the notice is on standard error.
   claim before details.device_paths(_, _) {
     if found.ignored is some(ignored) {
@@ -94,7 +102,7 @@ fn show(found: Analysis, options: Options) {
       or (io.printed() is some(out) and report.has_any_notice(out, found))
   }
 
-  is_report = options.device is none and not options.episodes and options.replay is none
+  is_report = options.device is none and not options.episodes and plan is none
   if found.ignored is some(ignored) and not is_report {
     if Stderr.write(ignored.notice()) is not :done { fail NoticeLost {} }
   }
@@ -104,8 +112,8 @@ fn show(found: Analysis, options: Options) {
       add(details.device_paths(found, name) else fail UnknownDevice {})
     } else if options.episodes {
       details.write_episodes(found, add)
-    } else if options.plan() is some(plan) {
-      add(replay.report(found, plan))
+    } else if plan is some(wanted) {
+      add(replay.report(found, wanted))
     } else {
       add(report.overview(found))
     }
@@ -146,6 +154,10 @@ fn main() -> u8 {
   }
 
   options = cli.read<Options>("stampede") catch e { return cli.report(e) }
+  plan = options.plan() catch bad {
+    return report_error(2, "--backoff {bad.given}: {bad.flaw.words}")
+  }
+
   log = read_log(options.file) catch e {
     return match e {
       Problem(:bad_line(line, reason)) => report_error(1, "line {line}: {reason}")
@@ -158,7 +170,7 @@ fn main() -> u8 {
   crowd = options.crowd else bursts.usual_crowd(log.devices.size)
   together = Together { window: options.window, crowd }
   found = Analysis(log, rules, together, options.lead)
-  show(found, options) catch e {
+  show(found, options, plan) catch e {
     return match e {
       UnknownDevice(_) => report_error(1, "that device isn't in the log")
       Unplayable(reason) => report_error(1, reason.words())

@@ -672,6 +672,7 @@ test "a wrong option for a replay is named, before the log is read" with scenari
     ("--replay D1 --down 1s --episodes", "give --replay or --episodes, but not both"),
     ("--down 1s", "--down needs --replay"),
     ("--admit 1", "--admit needs --replay"),
+    ("--backoff 4.1=1s..2s", "--backoff needs --replay"),
     ("--replay D1 --down 0s", "--down: has to be more than 0s"),
     ("--replay D1 --down 1s --admit 0", "--admit must be at least 1"),
   )
@@ -707,5 +708,90 @@ test "a replay gives no peak for a knock-over after the next mass disconnection"
     expect run_command("log.csv --crowd 3 --replay D1 --down 5s").stdout.lines()[2] == ""
     expect run_command("log.csv --crowd 3 --replay D2 --down 5s").stdout.lines()[2]
       == "In the log, D3 came after a peak of 4."
+  })
+}
+
+test "--backoff adds a table, with the same server" with scenarios {
+  with_log(knocked_over(), () => {
+    stdout = """
+      Replay of D1: 4 devices, and 0 left out
+      The server is down for 5s, and then lets in every device.
+      In the log, D2 came after a peak of 4.
+
+      WAITING AS LOGGED
+             devices  attempts  peak  half in  90% in  all in  gave up
+        4.1        4        12     4     7.2s    7.2s    7.2s        0
+        all        4        12     4     7.2s    7.2s    7.2s        0
+
+      WITH THE NEW BACKOFF
+             devices  attempts  peak  half in  90% in  all in  gave up
+        4.1        4        10     2     9.1s   12.7s   12.7s        0
+        all        4        10     2     9.1s   12.7s   12.7s        0
+
+      """
+    expect run_command("log.csv --crowd 3 --replay D1 --down 5s --backoff 4.1=4s..16s")
+      == CommandResult { stdout }
+  })
+}
+
+fn mixed_outage() -> List<Text> {
+  [
+    ("ann", "10 disconnect, 10.2 auto, 10.3 refusal, 11.3 auto, 11.5 catchup", "4.2"),
+    ("bo", "10.1 disconnect, 10.9 auto, 11 refusal, 13 auto, 13.5 catchup", "4.2"),
+    ("cy", "10.2 disconnect, 10.7 auto, 11 refusal, 14 auto, 14.5 catchup", "4.2"),
+    ("di", "10.3 disconnect, 10.4 user, 10.7 refusal, 10.8 auto, 11 catchup", "4.2"),
+    ("ed flo", "10 disconnect, 14 auto, 14.5 catchup", "3.9"),
+    ("gus", "25 disconnect, 29 auto, 29.5 catchup", "3.9"),
+    ("hal", "10 disconnect, 11 auto, 11.5 catchup", "5.0"),
+    ("ida", "10 disconnect", ""),
+    ("jo", "20 heartbeat, 22 disconnect, 26 auto, 26.5 catchup", "3.9"),
+  ].flat_map(((devices, parts, version)) => alike(devices, "0 heartbeat, {parts}", version))
+}
+
+test "several versions can have a new backoff, and some devices are left out" with scenarios {
+  with_log(mixed_outage(), () => {
+    stdout = """
+      Replay of D1: 7 devices, and 2 left out
+      The server is down for 3s, and then lets in at most 1 device in any 1s.
+
+      WAITING AS LOGGED
+             devices  attempts  peak  half in  90% in  all in  gave up
+        3.9        3         8     2    16.7s     19s     19s        0
+        4.2        4        13     3     4.8s    7.4s    7.4s        0
+        all        7        21     5     7.4s     19s     19s        0
+
+      WITH THE NEW BACKOFF
+             devices  attempts  peak  half in  90% in  all in  gave up
+        3.9        3         7     2     5.4s   16.8s   16.8s        0
+        4.2        4        14     3     6.6s   10.7s   10.7s        0
+        all        7        21     4     6.6s   16.8s   16.8s        0
+
+      """
+    both = "--backoff 3.9=2s..4s --backoff 4.2=4s..4s"
+    expect run_command("log.csv --crowd 3 --replay D1 --down 3s --admit 1 {both}")
+      == CommandResult { stdout }
+  })
+}
+
+test "a backoff's version has to be replayed" with scenarios {
+  version = each("5.0", "6.0")
+  with_log(mixed_outage(), () => {
+    stderr = "stampede: --backoff {version}: no device on that version is replayed\n"
+    expect run_command("log.csv --crowd 3 --replay D1 --down 3s --backoff {version}=1s..30s")
+      == CommandResult { exit_code: 1, stderr }
+  })
+}
+
+test "a wrong backoff is named" with scenarios {
+  (given, reason) = each(
+    ("4.1=30s..1s", "its first wait is above its cap"),
+    ("4.1=0s..1s", "its times have to be more than 0s"),
+    ("4.1=1s", "has to be VERSION=FIRST..CAP, such as 4.1=1s..30s"),
+    ("3.9=1s..3s", "that version was given twice"),
+  )
+  with_log(knocked_over(), () => {
+    command = "log.csv --crowd 3 --replay D1 --down 5s --backoff 3.9=1s..2s --backoff {given}"
+    expect run_command(command)
+      == CommandResult { exit_code: 2, stderr: "stampede: --backoff {given}: {reason}\n" }
   })
 }

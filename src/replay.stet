@@ -1,6 +1,7 @@
 // Replays a fault's victims against a made-up server, and words how they fared.
 import unicode { Align }
 import ./analysis { Analysis }
+import ./backoffs { Backoff }
 import ./bursts { Mark }
 import ./peaks { Peaks }
 import ./playback { Fate, Server }
@@ -9,10 +10,10 @@ import ./victims { Victim }
 import ./waits { Waits }
 import ./wording { columns, counted, fault_name, length }
 
-// `fault` is a name from the report, such as D1.
-pub data Plan { fault: Text, server: Server }
+// `fault` is a name from the report, such as D1. `backoffs` goes by the versions' names.
+pub data Plan { fault: Text, server: Server, backoffs: Map<Text, Backoff> }
 
-pub type Unplayable = not_listed(fault: Text) | nobody(fault: Text)
+pub type Unplayable = not_listed(fault: Text) | nobody(fault: Text) | not_replayed(version: Text)
 
 pub fn Unplayable.words(self) -> Text {
   match self {
@@ -21,6 +22,7 @@ pub fn Unplayable.words(self) -> Text {
       "--replay {fault}: there's nobody to replay, since none of its devices tried again on a "
         + "version with a measured retry"
     }
+    :not_replayed(version) => "--backoff {version}: no device on that version is replayed"
   }
 }
 
@@ -30,6 +32,11 @@ pub fn report(found: Analysis, plan: Plan) -> Text uses nothing {
   cut_off = victims.of(found, fault)
   replayed = cut_off.replayed
   if replayed.is_empty() { fail Unplayable.nobody(plan.fault) }
+  for version, _ in plan.backoffs {
+    if not replayed.any(victim => found.log.versions[victim.version] == version) {
+      fail Unplayable.not_replayed(version)
+    }
+  }
 
   var text = "Replay of {plan.fault}: {counted(replayed.size, "device")}, "
   text.add("and {cut_off.left_out.with_commas()} left out\n{describe_server(plan.server)}")
@@ -39,7 +46,13 @@ pub fn report(found: Analysis, plan: Plan) -> Text uses nothing {
   }
 
   refusal_times = waits.refusal_times(found.journeys, found.log)
-  text.add("\nWAITING AS LOGGED\n{outcome_table(found, replayed, plan.server, refusal_times)}")
+  text.add("\nWAITING AS LOGGED\n")
+  text.add(outcome_table(found, replayed, refusal_times, plan.server, Map()))
+  if not plan.backoffs.is_empty() {
+    text.add("\nWITH THE NEW BACKOFF\n")
+    text.add(outcome_table(found, replayed, refusal_times, plan.server, plan.backoffs))
+  }
+
   text
 }
 
@@ -63,11 +76,15 @@ fn peak_before(found: Analysis, seen: Moment) -> Int {
 fn outcome_table(
   found: Analysis,
   replayed: [Victim],
-  server: Server,
   refusal_times: [Duration],
+  server: Server,
+  backoffs: Map<Text, Backoff>,
 ) -> Text {
   versions = replayed.map(victim => victim.version)
-  var waits_by_version = found.rhythms.map(rhythm => Waits(rhythm.steps, refusal_times))
+  var waits_by_version = found.rhythms.map(rhythm => {
+    Waits(rhythm.steps, refusal_times, backoffs.get(rhythm.version))
+  })
+
   var peaks = Peaks(versions, found.log.versions.size, server.window)
   fates = playback.play(
     replayed.map(victim => victim.start),
