@@ -33,6 +33,14 @@ check_outage() {
   [ "$attempts" = "$(grep -c ,attempt, log.csv)" ]
   [ "$attempts" = "$("$PROGRAM" log.csv --episodes | awk -F, '{ sum += $5 } END { print sum }')" ]
 
+  # Replayed as logged, all of version 4.1 comes back at once, as it did. With jitter it doesn't.
+  "$PROGRAM" log.csv --replay D1 --down 20s --backoff 4.1=1s..30s > replay
+  grep -q '^In the log, D2 came after a peak of' replay
+  tr -d , < replay | awk '
+    $1 == "4.1" { devices = $2; peak[++tables] = $4; half_in[tables] = $5 }
+    END { exit !(peak[1] == devices && half_in[1] ~ /^3[12]/ && peak[2] * 5 < devices) }
+  ' || { echo "version 4.1 isn't as expected in:"; cat replay; exit 1; }
+
   # The order of the rows makes no difference.
   (head -n 1 log.csv; tail -n +2 log.csv | sort -r) | "$PROGRAM" | diff report -
 
@@ -59,3 +67,7 @@ check_outage 30000 --no-disconnects
 check_outage 2000 --late-disconnects
 expect_line '^Disconnect rows are ignored, since they came late for 1,322 devices\.$'
 expect_line '^  1,994  recovered$'
+
+# A server that's never back takes the most attempts that a replay can have, a thousand a device.
+"$PROGRAM" log.csv --replay D1 --down 24h > report
+expect_line '^  all +1,999 +1,999,000 +0 +never +never +never +1,999$'

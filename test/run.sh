@@ -44,6 +44,15 @@ expect_text err 'Disconnect rows are ignored'
 expect_exit 3 sh -c '"$PROGRAM" late.csv --crowd 2 --episodes 2> /dev/full'
 [ ! -s out ]
 
+# The same goes for a replay.
+for device in ann bob; do
+  echo "2027-01-08T09:00:30Z,$device,attempt,4.1,auto"
+  echo "2027-01-08T09:00:32Z,$device,attempt,4.1,auto"
+done >> late.csv
+expect_exit 0 "$PROGRAM" late.csv --crowd 2 --replay D1 --down 1s
+expect_exit 3 sh -c '"$PROGRAM" late.csv --crowd 2 --replay D1 --down 1s 2> /dev/full'
+[ ! -s out ]
+
 expect_exit 2 "$PROGRAM" missing
 expect_text err 'no such file or folder'
 
