@@ -96,6 +96,12 @@ fn show(found: Analysis, options: Options, plan: Plan?) {
     }
   }
 
+  claim before replay.report(_, _) {
+    if found.ignored is some(ignored) {
+      any Stderr.write(text) returned :done { text == ignored.notice() }
+    }
+  }
+
   // Whatever was asked for, the notice has been given in one way or the other.
   claim if succeeds and found.ignored is some(ignored) {
     (any Stderr.write(text) returned :done { text == ignored.notice() })
@@ -144,6 +150,16 @@ fn main() -> u8 {
   claim before Analysis.new(_, _, used, _) {
     any cli.read<Options>(_, _, _, _, _) returned given {
       used.window == given.window and used.crowd == (given.crowd else used.crowd)
+    }
+  }
+
+  // There's only a replay with --replay, and its server is the one that the user described.
+  claim before playback.play(_, server, _, _) {
+    any cli.read<Options>(_, _, _, _, _) returned given {
+      given.replay is not none
+        and given.down == server.down
+        and given.admit == server.admit
+        and given.window == server.window
     }
   }
 
