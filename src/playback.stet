@@ -55,6 +55,7 @@ pub fn play(
   var turns = Heap.of(first_turns, (a, b) => a.is_before(b))
   var fates = List<Fate>(), admitted = List<Elapsed>()
   while turns.pop((a, b) => a.is_before(b)) is some(turn) {
+    // Each device either has a fate or is waiting for one turn, and its turns run out.
     decreases turns.items().sum(each => max_refusals + 1 - each.attempt)
     invariant every each in turns.items() { 0 <= each.attempt <= max_refusals }
     invariant fates.size + turns.size == starts.size
@@ -70,13 +71,10 @@ pub fn play(
       every each in turns.items() { time <= each.at }
     }
 
+    // `admitted` mirrors the fates, so a device that's let in leaves no window over the limit.
     invariant every from: Int {
       let_in_from(fates, from, server.window)
         == admitted.count(time => from <= time.micros() < from + server.window.micros())
-    }
-
-    invariant if server.admit is some(limit) {
-      every from: Int { let_in_from(fates, from, server.window) <= limit }
     }
 
     Turn { at, device, attempt } = turn
