@@ -3,7 +3,7 @@
 `stampede` reads a chat service's connection log, and rebuilds each device's path back to a usable
 connection. It shows each wave of retries and the disconnection that it came from, the crowds that
 knocked a recovering server over again, how each app version's retry delays grow, and the versions
-that never spread out.
+that never spread out. It can also replay an outage with another backoff or an admission limit.
 
 ## Running it
 
@@ -56,8 +56,8 @@ Devices that wait alike aren't a crowd if they're spread out, since that's a ste
 times of a group's first attempt together. It's no crowd if their middle half is wider than
 `--window`, and also wider than a third of the longest median gap from one of its attempts together
 to the next. Each version's group is judged before any are joined. A group is the devices in one
-wave, so where only a slice of a thin, steady load makes a wave, that slice can still be a crowd. That
-was seen with 400 devices spread at random over 30 seconds, though not with 600 or 2,000.
+wave, so where only a slice of a thin, steady load makes a wave, that slice can still be a crowd.
+That was seen with 400 devices spread at random over 30 seconds, though not with 600 or 2,000.
 
 An `unseen` device may be a victim of the very disconnection that's seen just after its attempt. So
 under KNOCKED OVER AGAIN, it only counts as recovering if its episode began before the server last
@@ -72,9 +72,75 @@ the log, a real knock-over by `unseen` devices may go unreported.
 | `--crowd` | 10, or 0.5% of the devices if that's more | The fewest devices in a mass disconnection, a wave or a crowd. Lower it for a small log |
 | `--lead` | 5s | A wave is blamed for a mass disconnection that comes within this long |
 
-It exits with 1 for a mistake in the log or an unknown device, 2 for a wrong option or a file that
-can't be read, and 3 if output was lost. A million devices (23 million rows) take about 25 seconds
-and 2 GB of memory.
+It exits with 1 for a mistake in the log, an unknown device or a replay that the log doesn't allow,
+2 for a wrong option or a file that can't be read, and 3 if output was lost. A million devices (23
+million rows) take about 25 seconds and 2 GB of memory.
+
+## Replaying an outage
+
+To try a fix on the outage itself, name one of the report's mass disconnections:
+
+    tmp/stampede tmp/outage.csv --replay D1 --down 20s --admit 100 --backoff 4.1=1s..30s
+
+This replaces the report:
+
+    Replay of D1: 1,996 devices, and 0 left out
+    The server is down for 20s, and then lets in at most 100 devices in any 1s.
+    In the log, D2 came after a peak of 854.
+
+    WAITING AS LOGGED
+           devices  attempts  peak  half in  90% in  all in  gave up
+      3.9      293     1,016   293    48.3s   60.5s   60.6s        0
+      4.1      908     8,464   908    95.6s    160s    176s        0
+      4.2      795     4,001    75    29.3s   44.3s   98.7s        0
+      all    1,996    13,481   937    47.3s    144s    176s        0
+
+    WITH THE NEW BACKOFF
+           devices  attempts  peak  half in  90% in  all in  gave up
+      3.9      293     1,179   293    48.3s   60.5s   72.7s        0
+      4.1      908     5,502    81    30.2s   43.9s   75.6s        0
+      4.2      795     4,062    75    31.1s   45.2s   75.7s        0
+      all    1,996    10,743   398    32.8s   48.3s   75.7s        0
+
+| Option | Meaning |
+|-|-|
+| `--replay D1` | The mass disconnection to replay. It needs `--down`, and can't go with `--device` or `--episodes` |
+| `--down 20s` | The server refuses everything for this long after the mass disconnection was seen |
+| `--admit 100` | It then refuses a device if this many got in less than a `--window` earlier. By default there's no limit |
+| `--backoff VERSION=FIRST..CAP` | Adds the second table, in which this version has a doubling backoff with full jitter. It may be given for several versions, and the others wait as logged |
+
+`peak` is the most devices that make an attempt in any one window once the server is back. Times run
+from when the mass disconnection was seen, and are `never` if too few got in. A device that's
+refused 1,000 times gives up. If the next mass disconnection is blamed on a wave, the third line
+gives the log's own peak, over all devices, within `--lead` before it.
+
+**The devices.** Each device that lost a connection to that mass disconnection is replayed once,
+from its first such loss. It starts at the disconnect row or, for an inferred loss, when the mass
+disconnection was seen. Its version is that of its next attempt in that episode. With no such
+attempt, or no measured retry for that version, it's left out. The exit code is 1 if the mass
+disconnection isn't listed, there's nobody to replay, or a `--backoff` version isn't replayed.
+
+**The waits.** A device waits before each attempt. Starts and attempts go in order of time, and then
+of device name. In that order, each version's waits take the shares 1/2, 1/4, 3/4, 1/8, 5/8 and so
+on, afresh for each table, so a replay always gives the same answer. The value *at a share* of some
+times is the smallest that at least that share are at or below.
+- As logged, the nth wait is the value at its share of the delays behind retry n in that version's
+  rhythm. If that retry isn't measured, it's the nearest earlier one that is, or else the first.
+- With `--backoff`, it's the share times the smaller of CAP and FIRST × 2^(n−1), rounded down to a
+  microsecond.
+- After a refusal, it also has the value at the same share of the times that the log's refused
+  attempts took, if there are any.
+
+A replay has these limits:
+- Its numbers are the sample's. If the log has one device in a hundred, give `--admit` a hundredth
+  of the real limit, and multiply the peaks by a hundred.
+- Nobody opens the app.
+- Logged waits stop growing at the last measured retry, though the real app's may go on.
+- A lower peak doesn't promise that the server survives. In a replay it never falls again.
+- Where a dead server logs no refusals, the logged waits include the app's timeout, but a new
+  backoff lacks it. So its peak can be too low.
+- It takes about a second for each million attempts in its tables. With a million devices, the
+  example above has 870 million and takes 17 minutes, but with `--admit 50000` it takes 40 seconds.
 
 ## The log
 
@@ -114,8 +180,9 @@ ignored, and the losses are inferred. The report's third line then says so, as i
 
     Disconnect rows are ignored, since they came late for 1,322 devices.
 
-With `--device` or `--episodes`, that goes to standard error, and the exit code is still 0. Ignored
-rows still count toward the log's events, devices, start and end, but `--device` doesn't list them.
+With `--device`, `--episodes` or `--replay`, that goes to standard error, and the exit code is still
+0. Ignored rows still count toward the log's events, devices, start and end, but `--device` doesn't
+list them.
 
 The rule has two limits:
 - Late rows that too few heartbeats expose are still believed, and can pass for a second fall.
@@ -137,9 +204,9 @@ that the line in the message is the right one.
 **Late disconnect rows (9 and 10).** It's proved that they're ignored exactly when at least
 `--crowd` devices show lateness. Every disconnect row is then taken out, nothing else is, and every
 lost connection is an inferred one. Otherwise the log is left as it is. It's proved that the report
-then has the notice straight after its heading, and that `--device` and `--episodes` show no episode
-until the notice has been written to standard error. Its words after "Disconnect rows are ignored"
-are only tested. The proofs below are about the log once any such rows are out.
+then has the notice straight after its heading, and that `--device`, `--episodes` and `--replay` show
+nothing until the notice has been written to standard error. Its words after "Disconnect rows are
+ignored" are only tested. The proofs below are about the log once any such rows are out.
 
 **Recovery (1).** It's proved that an episode is marked as recovered exactly if it has a catch-up,
 and a sign of life at least `--stable` later, with no attempt, refusal, disconnection or long
@@ -170,6 +237,15 @@ exactly if `--crowd` of those devices came with it, and its number counts just t
 the mass disconnections, waves and crowds as they were found. One may be seen later than it
 happened, and a slow fall may be seen as two, with its own victims blamed for the second. Only
 tested: which of two equal waves is blamed.
+
+**Replays (13 and 14).** It's proved that nobody gets in before `--down` has passed, and that no
+window, wherever it begins, has more than `--admit` devices getting in. A replay always ends, and
+each of its devices either gets in once or gives up at its thousandth attempt. The server is the one
+that the options describe, and there's no replay without `--replay`. Its rule for one attempt is
+proved to refuse nobody else. Only tested: that a device gets in whenever that rule allows, which
+devices are replayed, their waits, and the tables that are made of how they fared. On drawn outages,
+tests compare those tables with a slow, plain model's. That other runs answer as they did before
+there were replays is only tested too.
 
 **Everything else is only tested.** That includes the statistics that find mass disconnections,
 waves, crowds and rhythms, a wave's own counts, and all that's printed, apart from the notice. On
