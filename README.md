@@ -204,9 +204,9 @@ that the line in the message is the right one.
 **Late disconnect rows (9 and 10).** It's proved that they're ignored exactly when at least
 `--crowd` devices show lateness. Every disconnect row is then taken out, nothing else is, and every
 lost connection is an inferred one. Otherwise the log is left as it is. It's proved that the report
-then has the notice straight after its heading, and that `--device`, `--episodes` and `--replay` show
-nothing until the notice has been written to standard error. Its words after "Disconnect rows are
-ignored" are only tested. The proofs below are about the log once any such rows are out.
+then has the notice straight after its heading, and that `--device`, `--episodes` and `--replay`
+show nothing until the notice has been written to standard error. Its words after "Disconnect rows
+are ignored" are only tested. The proofs below are about the log once any such rows are out.
 
 **Recovery (1).** It's proved that an episode is marked as recovered exactly if it has a catch-up,
 and a sign of life at least `--stable` later, with no attempt, refusal, disconnection or long
