@@ -1,16 +1,19 @@
 # Notes
 
 ## Open questions
-None.
+- Should lateness outside a stretch count? The ticket doesn't say. Today it does, to keep rule 9: a
+  stretch that ends before the heartbeats that expose its late rows would otherwise believe them.
+  The cost is that a morning's late rows get the afternoon's ignored too, as with no stretch.
 
 ## Rules that must always hold
 1. No device is called recovered until it has caught up and then stayed connected for the stated
    time.
-2. Every attempt belongs to exactly one episode.
+2. Every attempt belongs to exactly one episode. With a stretch, that's every attempt in it.
 3. A retry that someone prompted by opening the app never counts toward a version's rhythm.
 4. A wave is never blamed for a disconnection that came before it.
 5. The same rows give the same answer, in whatever order they come.
-6. A row that can't be read is never skipped: the run stops and names its line.
+6. A row that can't be read is never skipped, even outside a stretch: the run stops and names its
+   line.
 7. A wave is never blamed for a disconnection on the strength of devices that this same
    disconnection may have cut off, wherever the log begins. That goes by how their episodes began,
    and by the mass disconnections as they're listed.
@@ -25,6 +28,8 @@ None.
 13. In a replay, nobody gets in while the server is down, and never more than `--admit` devices in
     any window.
 14. Every replayed device gets in once or gives up.
+15. No episode, mass disconnection or wave has an event from outside the stretch.
+16. A stretch that takes in the whole log gives the same answer as no stretch.
 
 ## Other rules
 Below, "a crowd's worth" is `--crowd` devices, and "a window" is `--window`.
@@ -42,6 +47,19 @@ Below, "a crowd's worth" is `--crowd` devices, and "a window" is `--window`.
 - With `--device`, `--episodes` or `--replay`, the notice that disconnect rows are ignored comes
   before anything else. If it can't be written, nothing is shown and the exit code is 3.
 - In the rules below, a disconnect row is one that isn't ignored.
+
+### Stretches
+- Whether the log is in whole seconds, and how many devices show lateness, go by all of its rows.
+  That number is held against the stretch's `--crowd`, and it's the one in the notice.
+- A stretch has events even if they're all ignored rows, and so does a device in it.
+- Whether a disconnect row is only a refused connection being closed goes by the row before it, even
+  if that's before the stretch. An episode that begins with such a row is `unseen`.
+- Nothing else outside a stretch counts, so in the rules below the log is the stretch. It runs from
+  its first event to its last, and not from `--from` to `--until`. A device's first row is its first
+  in the stretch, even if someone opened the app just before.
+- A version that has no attempt in the stretch isn't listed.
+- With a stretch, the messages for an empty log and an unknown `--device` speak of the stretch, even
+  if it takes in the whole log.
 
 ### Episodes
 - An episode begins with a disconnection, an attempt or a refusal. Silence alone doesn't begin one.
@@ -138,7 +156,7 @@ Below, "a crowd's worth" is `--crowd` devices, and "a window" is `--window`.
 - A device that gets in, or gives up, has no further wait, and so takes no further share.
 - A wait can be zero. The attempt after it then comes before anything that a device with a later
   name does at that instant.
-- The times that refused attempts took come from the whole log, and from every version.
+- The times that refused attempts took come from the whole log or stretch, and from every version.
 - An attempt that's exactly a window after another isn't in the same window.
 - The log's own peak includes prompted attempts. It counts from exactly `--lead` before the next
   mass disconnection was seen, up to but not including that instant, as blame does.
