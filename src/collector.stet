@@ -3,7 +3,7 @@
 // where real attempts can look alike.
 part proofs/collector
 
-import ./events { Device, Event, Kind, Log, Trigger, Version, has_each_once }
+import ./events { Device, Event, Kind, Log, Trigger, Version, first_and_last, has_each_once }
 
 // A Kind whose version is still a name.
 pub type Action = disconnect | attempt(Trigger, Str) | refusal | catchup | heartbeat
@@ -178,8 +178,7 @@ pub fn Collector.finish(take self) -> Log? {
   prove devices.strictly_sorted((a, b) => a.name < b.name)
   prove are_devices_of(devices, rows, versions)
   proof times_are_rows(devices, rows, versions)
-  start = try devices.map(device => device.events[0].at).min()
-  end = try devices.map(device => device.events[device.events.size - 1].at).max()
+  (start, end) = try first_and_last(devices)
   Log { devices, versions, start, end, is_in_whole_seconds: @is_in_whole_seconds }
 }
 

@@ -66,6 +66,14 @@ pub fn Device.remove_disconnects(edit self) {
   @events.retain(event => event.kind is not :disconnect)
 }
 
+// Keeps only the events in `first..end`.
+pub fn Device.keep(edit self, first: Size, end: Size) {
+  require first <= end <= @events.size
+
+  @events.truncate(end)
+  @events.remove_range(0, first)
+}
+
 // Whether `events` has each of `given` once, however often it was given, and nothing else.
 pub spec fn has_each_once(events: [Event], given: [Event]) -> Bool {
   events.strictly_sorted((a, b) => a.order() < b.order())
@@ -87,6 +95,14 @@ pub data Log {
   start: Moment,
   end: Moment,
   is_in_whole_seconds: Bool,  // No row's time has a fraction, even among those that are ignored.
+}
+
+// Returns the times of the devices' first and last events, or none if there are no devices. Each
+// has to have an event.
+pub fn first_and_last(devices: [Device]) -> (Moment, Moment)? {
+  first = try devices.map(device => device.events[0].at).min()
+  last = try devices.map(device => device.events[device.events.size - 1].at).max()
+  (first, last)
 }
 
 // Whether this event shows that the device had a working connection.
