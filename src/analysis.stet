@@ -8,11 +8,12 @@ import ./faults { Fault }
 import ./history { Journey }
 import ./lateness { Ignored }
 import ./rhythm { Rhythm }
+import ./stretches { Stretch }
 import ./waves { Wave }
 
 // No other module can change the findings, so what `new` claims still holds when they're shown.
 pub type Analysis {
-  pub readonly log: Log,  // without any rows that were ignored
+  pub readonly log: Log,  // just the stretch, without any rows that were ignored
   pub readonly ignored: Ignored?,
   pub readonly rules: Rules,
   pub readonly together: Together,
@@ -35,21 +36,28 @@ spec fn could_have_cut(fault: Burst, events: [Event], shown: Int) -> Bool {
 
 // `lead` is how long before a fault an attempt can be blamed for it. It uses no clock or random
 // numbers, so the same Log always gives the same findings.
-pub fn Analysis.new(take log: Log, rules: Rules, together: Together, lead: Duration) -> Analysis
-    uses nothing {
-  // Rows are ignored just where a crowd's worth of devices show lateness.
-  spec late = (old log).devices.count(device => lateness.has_late_row(device.events))
+pub fn Analysis.new(
+  take whole: Log,
+  rules: Rules,
+  together: Together,
+  lead: Duration,
+  stretch: Stretch = Stretch {},
+) -> Analysis uses nothing {
+  require stretch.count_devices(whole) > 0
+
+  // Rows are ignored just where a crowd's worth of devices show lateness, in the stretch or not.
+  spec late = (old whole).devices.count(device => lateness.has_late_row(device.events))
   claim if result.ignored is some(told) {
     told.late_devices == late and late >= together.crowd
   } else {
-    late < together.crowd and result.log == old log
+    late < together.crowd and result.log == stretch.part_of(old whole)
   }
 
   // Only the disconnect rows are taken out, and they're all counted.
   claim if result.ignored is some(told) {
-    lateness.is_without_disconnects(result.log, old log)
-      and told.rows
-        == (old log).devices.sum(device => device.events.count(event => event.kind is :disconnect))
+    lateness.is_without_disconnects(result.log, stretch.part_of(old whole))
+      and told.rows == stretch.part_of(old whole).devices
+        .sum(device => device.events.count(event => event.kind is :disconnect))
   }
 
   // No disconnect row is then left, and every lost connection is an inferred one.
@@ -142,7 +150,10 @@ pub fn Analysis.new(take log: Log, rules: Rules, together: Together, lead: Durat
     evidence.is_explained(fault, result.knockovers, together.crowd)
   }
 
-  ignored = lateness.ignore_late_disconnects(edit log, together.crowd)
+  // The heartbeats that expose a stretch's late rows may come after its end.
+  late_devices = lateness.count_late_devices(whole)
+  var log = stretch.part_of(whole)
+  ignored = lateness.ignore_late_disconnects(edit log, late_devices, together.crowd)
   journeys = history.rebuild(log, rules)
   rhythms = rhythm.infer(journeys, log, together.crowd)
   found_faults = faults.find(journeys, log, together)

@@ -1,6 +1,7 @@
 // These tests put generated logs through every stage, and look at what's printed.
 import csv
 import random
+import time
 import ./attempts { Retry }
 import ./details
 import ./events { Device, Event }
@@ -32,8 +33,9 @@ fn rows_of(happenings: [Happening]) -> List<Text> {
   rows
 }
 
-fn analyze(rows: [Text], window: Duration = 1s) -> Analysis {
-  Analysis(log_of(rows), Rules { stable: 2s, silence: 3s }, Together { window, crowd: 2 }, lead: 5s)
+fn analyze(rows: [Text], window: Duration = 1s, stretch: Stretch = Stretch {}) -> Analysis {
+  rules = Rules { stable: 2s, silence: 3s }
+  Analysis(log_of(rows), rules, Together { window, crowd: 2 }, lead: 5s, stretch: stretch)
 }
 
 fn episode_list(found: Analysis) -> Text {
@@ -192,6 +194,69 @@ test "after one fall, all who stay back recover, however late their losses are l
   expect found.journeys.map(journey => journey.recovered_at)
     == all.map(survivor => some(at(1s * survivor.back_at + 2s)))
   expect found.faults.size <= 1 and found.knockovers.is_empty()
+}
+
+fn time_of(line: Str) -> Moment {
+  time.parse(line.cut(',').0) else panic("a row begins with one")
+}
+
+// A stretch that begins at one of the rows, and ends at another or just after its start.
+fn drawn_stretch(rows: [Text], seed: Int) -> (Moment, Moment) {
+  var rng = random.stream(seed, 1)
+  times = List.filled_by(2, _ => time_of(rows[rng.below(rows.size)])).sorted()
+  (times[0], max(times[1], times[0] + 1us))
+}
+
+test "a stretch of a log with no disconnect rows gives what cutting the file by hand does" (
+  seed: Int,
+) {
+  // The fractions keep both logs from being in whole seconds.
+  rows = (drawn_rows(seed) + story("new", "22 auto, 24 auto", "0.9"))
+    .filter(text => not text.contains(",disconnect,"))
+    .map(text => text.replace("00Z,", "01Z,"))
+  (from, until) = drawn_stretch(rows, seed)
+  expect everything_printed(analyze(rows, stretch: Stretch { from, until }))
+    == everything_printed(analyze(rows.filter(text => from <= time_of(text) < until)))
+}
+
+test "nothing that's found in a stretch has an event from outside it" (seed: Int) {
+  rows = each(drawn_rows(seed), flapping_rows(seed))
+  (from, until) = drawn_stretch(rows, seed)
+  found = analyze(rows, stretch: Stretch { from, until })
+  inside = rows_that_count(rows).filter(text => from <= time_of(text) < until)
+  expect report.overview(found).starts_with("{inside.size} event")
+  expect found.journeys.sum(journey => journey.attempts.size)
+    == inside.count(text => text.contains(",attempt,"))
+
+  times = found.journeys.map(journey => journey.began)
+    + found.journeys.filter_map(journey => journey.recovered_at)
+    + found.journeys.flat_map(journey => journey.drops.map(drop => drop.earliest))
+    + found.faults.map(fault => fault.burst.start)
+    + found.faults.filter_map(fault => fault.last_held)
+    + found.waves.map(wave => wave.burst.start)
+    + found.crowds.flat_map(crowd => copy crowd.beats)
+  expect times.all(moment => from <= moment < until)
+}
+
+test "a stretch that takes in the whole log gives the same answer as none" (seed: Int) {
+  rows = each(drawn_rows(seed), flapping_rows(seed))
+  log = log_of(rows)
+  stretch = Stretch { from: log.start - each(0s, 1h), until: log.end + each(1us, 1h) }
+  expect everything_printed(analyze(rows, stretch: stretch)) == everything_printed(analyze(rows))
+}
+
+test "a stretch's disconnect rows are ignored just if the whole log's are" (seed: Int) {
+  rows = flapping_rows(seed)
+  (from, until) = drawn_stretch(rows, seed)
+  expect analyze(rows, stretch: Stretch { from, until }).ignored?.late_devices
+    == analyze(rows).ignored?.late_devices
+}
+
+test "a fraction outside a stretch is enough to keep its repeats from counting" (seed: Int) {
+  rows = flapping_rows(seed) + story("odd", "10.5 heartbeat")
+  stretch = Stretch { until: at(10s) }
+  expect everything_printed(analyze(with_repeats(rows, seed), stretch: stretch))
+    == everything_printed(analyze(rows, stretch: stretch))
 }
 
 // The claims stop at the Analysis, so the tests from here on hold what's printed to it.

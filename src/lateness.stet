@@ -40,12 +40,15 @@ pub spec fn is_without_disconnects(kept: Log, whole: Log) -> Bool {
     }
 }
 
+pub fn count_late_devices(log: Log) -> Int {
+  log.devices.count(device => shows_lateness(device.events))
+}
+
 // Takes out every disconnect row if a crowd's worth of devices show lateness. The log keeps its
 // devices, its start and its end.
-pub fn ignore_late_disconnects(edit log: Log, crowd: Int) -> Ignored? {
+pub fn ignore_late_disconnects(edit log: Log, late_devices: Int, crowd: Int) -> Ignored? {
   claim if result is none { log == old log } else { is_without_disconnects(log, old log) }
 
-  late_devices = log.devices.count(device => shows_lateness(device.events))
   if late_devices < crowd { return none }
 
   rows = log.devices.sum(device => device.events.count(event => event.kind is :disconnect))

@@ -133,21 +133,21 @@ fn report_error(exit_code: u8, message: Str) -> u8 {
 
 fn main() -> u8 {
   // The log that's analyzed is the one that was read, and one that can't be read ends the run.
-  claim before Analysis.new(analyzed, _, _, _) {
+  claim before Analysis.new(analyzed, _, _, _, _) {
     any read_log(_) returned whole { whole == analyzed }
   }
 
   claim if result == 0 { read_log never failed }
 
   // The stated times are the user's.
-  claim before Analysis.new(_, used, _, lead) {
+  claim before Analysis.new(_, used, _, lead, _) {
     any cli.read<Options>(_, _, _, _, _) returned given {
       used.stable == given.stable and used.silence == given.silence and lead == given.lead
     }
   }
 
   // So are the window and, if it's given, the size of a crowd.
-  claim before Analysis.new(_, _, used, _) {
+  claim before Analysis.new(_, _, used, _, _) {
     any cli.read<Options>(_, _, _, _, _) returned given {
       used.window == given.window and used.crowd == (given.crowd else used.crowd)
     }
@@ -166,7 +166,7 @@ fn main() -> u8 {
   // Findings only leave by way of `show`, and a run whose output was lost never ends with 0.
   claim never uses Stdout except [show, cli.read, cli.report]
   claim if result == 0 {
-    after Analysis.new(_, _, _, _) returned _ { show returned _ }
+    after Analysis.new(_, _, _, _, _) returned _ { show returned _ }
   }
 
   options = cli.read<Options>("stampede") catch e { return cli.report(e) }

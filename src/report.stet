@@ -178,7 +178,11 @@ fn rhythm_section(found: Analysis) -> Text {
   }
 
   text.add("  Versions that never spread out: {safe(names)}\n")
-  for rhythm in found.rhythms { text.add("\n{describe_rhythm(rhythm)}") }
+  for rhythm in found.rhythms {
+    // A version's attempts may all be outside the stretch.
+    if rhythm.attempts > 0 { text.add("\n{describe_rhythm(rhythm)}") }
+  }
+
   text
 }
 
