@@ -2,6 +2,7 @@
 import cli
 import io
 import system
+import time
 import unix { Stderr }
 import ./analysis { Analysis }
 import ./backoffs
@@ -13,12 +14,28 @@ import ./playback { Limit, Server }
 import ./reader { Problem, Reader }
 import ./replay { Plan, Unplayable }
 import ./report
+import ./stretches { Stretch }
+
+// An option's time is read just as the log's are. As a Moment, it could be outside their years.
+data Time { at: Moment }
+
+Time is Shown {
+  fn text(self) -> Text { "{@at}" }
+}
+
+Time is FromText {
+  misfit = "has to be a time like 2027-01-08T09:30:00.250Z"
+
+  fn read(text: Str) -> Time? { Time { at: try time.parse(text) } }
+}
 
 // Turns a chat connection log into recovery episodes, retry rhythms, waves and crowds.
 data Options {
   file: cli.FileOrDash?,  // CSV with time, device, event, version and trigger (or standard input)
-  device: Text?,          // show this device's path through each of its episodes
-  episodes: Bool,         // list every episode as CSV
+  device: Text?,  // show this device's path through each of its episodes
+  episodes: Bool,  // list every episode as CSV
+  from: Time?,  // take only the events at or after this time, such as 2027-01-08T14:00:00Z
+  until: Time?,  // take only the events before this time
   // how long a device has to stay connected after catching up, to have recovered
   stable: Span = 60s,
   silence: Span = 90s,  // a connection counts as lost after this long without a heartbeat
@@ -32,6 +49,8 @@ data Options {
   backoff: List<Text>,  // in a replay, also try this backoff for a version, as in 4.1=1s..30s
 }
   where device is none or not episodes, "give --device or --episodes, but not both",
+    from is not some(start) or until is not some(end) or start.at < end.at,
+    "--from has to be before --until",
     replay is none or device is none, "give --replay or --device, but not both",
     replay is none or not episodes, "give --replay or --episodes, but not both",
     replay is none or down is not none, "--replay needs --down",
@@ -42,6 +61,8 @@ data Options {
 Options is cli.Cli {
   file as "FILE",
   device as "--device ID",
+  from as "--from INSTANT",
+  until as "--until INSTANT",
   crowd as "--crowd N",
   replay as "--replay D1",
   admit as "--admit N",
@@ -174,20 +195,31 @@ fn main() -> u8 {
     return report_error(2, "--backoff {bad.given}: {bad.flaw.words}")
   }
 
+  stretch = Stretch { from: options.from?.at, until: options.until?.at }
+  is_stretch_given = stretch != Stretch {}
   log = read_log(options.file) catch e {
     return match e {
       Problem(:bad_line(line, reason)) => report_error(1, "line {line}: {reason}")
+      Problem(:no_events) if is_stretch_given => {
+        report_error(1, "the log has no events, so the stretch has none")
+      }
       Problem(:no_events) => report_error(1, "the log has no events")
       io.Error(reason) => report_error(2, "{reason}")
     }
   }
 
+  devices = stretch.count_devices(log)
+  if devices == 0 {
+    return report_error(1, "the stretch has no events: the log is from {log.start} to {log.end}")
+  }
+
   rules = Rules { stable: options.stable, silence: options.silence }
-  crowd = options.crowd else bursts.usual_crowd(log.devices.size)
+  crowd = options.crowd else bursts.usual_crowd(devices)
   together = Together { window: options.window, crowd }
-  found = Analysis(log, rules, together, options.lead)
+  found = Analysis(log, rules, together, options.lead, stretch)
   show(found, options, plan) catch e {
     return match e {
+      UnknownDevice(_) if is_stretch_given => report_error(1, "that device isn't in the stretch")
       UnknownDevice(_) => report_error(1, "that device isn't in the log")
       Unplayable(reason) => report_error(1, reason.words())
       NoticeLost(_) => report_error(3, "couldn't say that disconnect rows are ignored")
