@@ -102,7 +102,8 @@ pub fn Analysis.new(
 
   // Each episode's beginning and its lost connections are as the device's rows show them.
   claim every journey in result.journeys {
-    history.is_trouble_shown(journey, result.log.devices[journey.device].events, rules)
+    own = result.log.devices[journey.device]
+    history.is_trouble_shown(journey, own.events, own.earlier, rules)
   }
 
   // Going by the rows alone, a loss is never put down to a fault that was seen after it, or that

@@ -238,6 +238,28 @@ test "nothing that's found in a stretch has an event from outside it" (seed: Int
   expect times.all(moment => from <= moment < until)
 }
 
+// Each logged loss, by its device's name and its time.
+fn logged_losses(found: Analysis) -> List<(Text, Moment)> {
+  found.journeys.flat_map(journey => {
+    name = found.log.devices[journey.device].name
+    journey.drops.filter(drop => drop.is_logged).map(drop => (copy name, drop.latest))
+  })
+}
+
+test "a stretch's disconnect rows are losses just if they are in the whole log" (seed: Int) {
+  // With no heartbeats, no row is ignored.
+  rows = flapping_rows(seed).map(text => text.replace("heartbeat", "refusal"))
+  (from, until) = drawn_stretch(rows, seed)
+  expect logged_losses(analyze(rows, stretch: Stretch { from, until }))
+    == logged_losses(analyze(rows)).filter(loss => from <= loss.1 < until)
+}
+
+test "a closing that begins a stretch sets no delay for the attempt that it came after" {
+  rows = story("a", "1 auto, 1 refusal, 1 disconnect, 3 auto, 3 refusal, 3 disconnect, 7 auto")
+  found = analyze(rows, stretch: Stretch { from: at(2s) })
+  expect found.journeys[0].attempts.map(attempt => attempt.retry?.delay) == [none, some(4s)]
+}
+
 test "a stretch that takes in the whole log gives the same answer as none" (seed: Int) {
   rows = each(drawn_rows(seed), flapping_rows(seed))
   log = log_of(rows)

@@ -40,7 +40,7 @@ pub spec fn is_untouched(events: [Event], from: Int, to: Int) -> Bool {
   }
 }
 
-pub fn in_episode(events: [Event], episode: Episode) -> List<Attempt> {
+pub fn in_episode(events: [Event], episode: Episode, earlier: Kind? = none) -> List<Attempt> {
   require episode.first <= episode.end <= events.size
 
   // Each of the episode's attempts is listed once, in order.
@@ -63,7 +63,7 @@ pub fn in_episode(events: [Event], episode: Episode) -> List<Attempt> {
   // it can't reach back to an attempt that was prompted.
   claim every attempt in result {
     if attempt.retry?.delay is some(delay) {
-      skipped = Int(is_early_closing(events, attempt.position - 1))
+      skipped = Int(is_early_closing(events, attempt.position - 1, earlier))
       events.get(attempt.position - 1 - skipped) is some(previous)
         and delay == attempt.at - previous.at
         and (skipped == 0 or previous.kind is :refusal | :disconnect)
@@ -74,9 +74,9 @@ pub fn in_episode(events: [Event], episode: Episode) -> List<Attempt> {
   for position in episode.first..episode.end {
     invariant streak is :unknown or is_untouched(events, episode.first, position)
 
-    if is_early_closing(events, position) { continue }
+    if is_early_closing(events, position, earlier) { continue }
     event = events[position]
-    previous = neighbor(events, position, -1)
+    previous = neighbor(events, position, -1, earlier)
     streak = streak.after(event.kind, previous?.kind)
     :attempt(trigger, version) = event.kind else continue
     var retry: Retry? = none
@@ -84,7 +84,7 @@ pub fn in_episode(events: [Event], episode: Episode) -> List<Attempt> {
       retry = Retry { number, delay: delay_after(previous, event.at), is_sure }
     }
 
-    outcome = outcome_before(neighbor(events, position, 1)?.kind)
+    outcome = outcome_before(neighbor(events, position, 1, earlier)?.kind)
     attempts.push(Attempt { position, at: event.at, trigger, version, outcome, retry })
   }
 
@@ -92,9 +92,9 @@ pub fn in_episode(events: [Event], episode: Episode) -> List<Attempt> {
 }
 
 // The event before or after this one, passing over a closing that belongs after its refusal.
-fn neighbor(events: [Event], position: Int, step: Int) -> Event? {
+fn neighbor(events: [Event], position: Int, step: Int, earlier: Kind?) -> Event? {
   next = position + step
-  try events.get(if is_early_closing(events, next) { next + step } else { next })
+  try events.get(if is_early_closing(events, next, earlier) { next + step } else { next })
 }
 
 fn Streak.after(self, kind: Kind, previous: Kind?) -> Streak {

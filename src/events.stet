@@ -28,12 +28,17 @@ pub fn Event.order(self) -> (Moment, Int, Version) {
   }
 }
 
+// What came just before this position. `earlier` is what came before all of these events.
+pub fn kind_before(events: [Event], position: Int, earlier: Kind?) -> Kind? {
+  if position == 0 { earlier } else { events.get(position - 1)?.kind }
+}
+
 // Whether this is the disconnect row of a refused attempt, which stands before the refusal only
 // because they have the same time. If the attempt has that time too, it stands between them.
-pub fn is_early_closing(events: [Event], position: Int) -> Bool {
+pub fn is_early_closing(events: [Event], position: Int, earlier: Kind?) -> Bool {
   event = events.get(position) else return false
   if event.kind is not :disconnect { return false }
-  refusal = match events.get(position - 1)?.kind {
+  refusal = match kind_before(events, position, earlier) {
     some(:attempt(_, _)) => position + 1
     some(:refusal | :disconnect) => position + 2
     else => return false
@@ -48,7 +53,13 @@ pub spec fn is_in_time_order(events: [Event]) -> Bool {
   }
 }
 
-pub type Device { pub readonly name: Text, pub readonly events: List<Event> }
+// `earlier` is its last row before a stretch. That only serves to tell whether a disconnect row at
+// the start of the stretch is a loss.
+pub type Device {
+  pub readonly name: Text,
+  pub readonly events: List<Event>,
+  pub readonly earlier: Kind? = none,
+}
   claim is_in_time_order(@events)
   claim @events.sorted((a, b) => a.order() < b.order())
 
@@ -70,6 +81,7 @@ pub fn Device.remove_disconnects(edit self) {
 pub fn Device.keep(edit self, first: Size, end: Size) {
   require first <= end <= @events.size
 
+  @earlier = kind_before(@events, first, @earlier)
   @events.truncate(end)
   @events.remove_range(0, first)
 }

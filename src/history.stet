@@ -3,7 +3,7 @@ part proofs/history
 
 import ./attempts { Attempt }
 import ./episodes { Episode, Rules }
-import ./events { Event, Log, is_early_closing, is_in_time_order }
+import ./events { Event, Kind, Log, is_early_closing, is_in_time_order, kind_before }
 
 // Where an episode stood when the log ended.
 pub table State | words: Str {
@@ -194,17 +194,34 @@ spec fn Drop.is_shown_by(self, events: [Event], rules: Rules) -> Bool {
     }
 }
 
+// Whether a device's first row is an attempt, a refusal, or a disconnect that the row before the
+// stretch shows to be no loss.
+spec fn begins_retrying(events: [Event], earlier: Kind?) -> Bool {
+  events.first() is some(event) and match event.kind {
+    :attempt(_, _) | :refusal => true
+    :disconnect => earlier is some(:refusal | :disconnect)
+      or (earlier is some(:attempt(_, _))
+        and events.get(1) == Event { at: event.at, kind: :refusal })
+    :catchup | :heartbeat => false
+  }
+}
+
 // A journey begins with a lost connection, unless it begins with the device's very first row and
-// that's an attempt or a refusal.
-pub spec fn is_trouble_shown(journey: Journey, events: [Event], rules: Rules) -> Bool {
+// the device was already retrying.
+pub spec fn is_trouble_shown(
+  journey: Journey,
+  events: [Event],
+  earlier: Kind?,
+  rules: Rules,
+) -> Bool {
   (every drop in journey.drops { drop.is_shown_by(events, rules) })
     and if journey.first_drop() is some(drop) {
       journey.began == drop.latest
+        and not (journey.episode.first == 0 and begins_retrying(events, earlier))
     } else {
       journey.episode.first == 0
-        and events.first() is some(event)
-        and event.kind is :attempt(_, _) | :refusal
-        and journey.began == event.at
+        and begins_retrying(events, earlier)
+        and journey.began == events[0].at
     }
 }
 
@@ -218,7 +235,8 @@ pub fn rebuild(log: Log, rules: Rules) -> List<Journey> {
   }
 
   claim every journey in result {
-    is_trouble_shown(journey, log.devices[journey.device].events, rules)
+    own = log.devices[journey.device]
+    is_trouble_shown(journey, own.events, own.earlier, rules)
   }
 
   var journeys = List<Journey>()
@@ -239,7 +257,7 @@ pub fn rebuild(log: Log, rules: Rules) -> List<Journey> {
       invariant are_attempts_listed(journeys, log)
       invariant are_recoveries_right(journeys, log, rules)
 
-      journeys.push(follow(device, events, episode, log.end, rules))
+      journeys.push(follow(device, events, each_device.earlier, episode, log.end, rules))
     }
   }
 
@@ -259,6 +277,7 @@ pub fn rebuild(log: Log, rules: Rules) -> List<Journey> {
 fn follow(
   device: Size,
   events: [Event],
+  earlier: Kind?,
   episode: Episode,
   log_end: Moment,
   rules: Rules,
@@ -269,11 +288,11 @@ fn follow(
   proved require episode.first == 0 or events[episode.first - 1].kind is :heartbeat | :catchup
 
   claim result.device == device and result.episode == episode
-  claim lists_its_attempts(result, events) and is_trouble_shown(result, events, rules)
+  claim lists_its_attempts(result, events) and is_trouble_shown(result, events, earlier, rules)
   claim are_retries_unprompted(result, events)
 
   var drops = List<Drop>()
-  spec opening = drop_shown_by(events, episode.first, rules)
+  spec opening = drop_shown_by(events, episode.first, earlier, rules)
   for position in episode.first..episode.end {
     invariant if position > episode.first and opening is some(drop) {
       drops.first() == drop
@@ -281,31 +300,33 @@ fn follow(
       every drop in drops { episode.first < drop.position < position }
     }
 
-    if drop_shown_by(events, position, rules) is some(drop) { drops.push(drop) }
+    if drop_shown_by(events, position, earlier, rules) is some(drop) { drops.push(drop) }
   }
 
   Journey {
     device,
     episode,
-    began: drop_shown_by(events, episode.first, rules)?.latest else events[episode.first].at,
-    attempts: attempts.in_episode(events, episode),
+    began: drop_shown_by(events, episode.first, earlier, rules)?.latest
+      else events[episode.first].at,
+    attempts: attempts.in_episode(events, episode, earlier),
     drops,
     state: final_state(events, episode, log_end, rules),
     recovered_at: episode.recovery.map(recovery => events[recovery.catchup].at + rules.stable),
   }
 }
 
-fn drop_shown_by(events: [Event], position: Size, rules: Rules) -> Drop? {
+fn drop_shown_by(events: [Event], position: Size, earlier: Kind?, rules: Rules) -> Drop? {
   proved require is_in_time_order(events)
 
   claim if result is some(drop) {
     drop.position == position and drop.is_shown_by(events, rules)
   }
 
-  // Trouble that begins a device's rows with a disconnect, or follows a sign of life, shows a loss.
+  // Trouble shows a loss if it follows a sign of life, or begins the rows of a device that wasn't
+  // already retrying.
   claim if events[position].kind is not :heartbeat | :catchup {
     if position == 0 {
-      (result is not none) == (events[0].kind is :disconnect)
+      (result is none) == begins_retrying(events, earlier)
     } else {
       result is not none or events[position - 1].kind is not :heartbeat | :catchup
     }
@@ -315,8 +336,8 @@ fn drop_shown_by(events: [Event], position: Size, rules: Rules) -> Drop? {
   match event.kind {
     :heartbeat | :catchup => none
     :disconnect => {
-      if events.get(position - 1)?.kind is some(:refusal | :disconnect) { return none }
-      if is_early_closing(events, position) { return none }
+      if kind_before(events, position, earlier) is some(:refusal | :disconnect) { return none }
+      if is_early_closing(events, position, earlier) { return none }
       lull = lull_before(events, position, rules)
       Drop { position, earliest: event.at, latest: event.at, is_logged: true, lull }
     }

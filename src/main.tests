@@ -996,3 +996,22 @@ test "late rows are ignored even if the stretch ends before they're exposed" wit
     expect overview.contains(notice(3)) and overview.contains("MASS DISCONNECTIONS\n  none\n")
   })
 }
+
+test "a device is unseen even if the stretch begins as its refused connection is closed"
+    with scenarios {
+  // The rows that have one time go as disconnect, attempt, refusal.
+  parts = each(
+    "9.9 auto, 9.99 refusal, 10 disconnect",
+    "9.9 auto, 10 refusal, 10 disconnect",
+    "8 auto, 8 refusal, 8 disconnect, 10 user, 10 refusal, 10 disconnect",
+  )
+  rows =
+    several(3, "a", "5 disconnect, {parts}, 12 auto") + story("got in", "9.9 auto, 11.5 disconnect")
+  with_log(rows, () => {
+    command = "log.csv --crowd 3 --from 2027-01-08T09:00:10Z"
+    listed = run_command("{command} --episodes").stdout.lines()[1..]
+    expect listed.map(line => copy line.split(',').list()[3])
+      == ["unseen", "unseen", "unseen", "isolated"]
+    expect run_command(command).stdout.contains("MASS DISCONNECTIONS\n  none\n")
+  })
+}
