@@ -44,6 +44,20 @@ pub fn Analysis.new(
   stretch: Stretch = Stretch {},
 ) -> Analysis uses nothing {
   require stretch.count_devices(whole) > 0
+  proved require whole.is_spanned()
+
+  // Episodes, and the losses and attempts that make faults and waves, are all within the stretch.
+  claim every device in result.log.devices {
+    every event in device.events { stretch.covers(event.at) }
+  }
+
+  claim every journey in result.journeys {
+    stretch.covers(journey.began)
+      and (every attempt in journey.attempts { stretch.covers(attempt.at) })
+      and every drop in journey.drops {
+        stretch.covers(drop.earliest) and stretch.covers(drop.latest)
+      }
+  }
 
   // Rows are ignored just where a crowd's worth of devices show lateness, in the stretch or not.
   spec late = (old whole).devices.count(device => lateness.has_late_row(device.events))

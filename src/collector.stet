@@ -47,11 +47,12 @@ spec fn are_in_whole_seconds(rows: [Row]) -> Bool {
 
 spec fn is_device_of(device: Device, rows: [Row], versions: [Text]) -> Bool {
   given = events_of(device.name, rows, versions)
-  if are_in_whole_seconds(rows) {
-    is_permutation(device.events, given)
-  } else {
-    has_each_once(device.events, given)
-  }
+  device.earlier is none
+    and if are_in_whole_seconds(rows) {
+      is_permutation(device.events, given)
+    } else {
+      has_each_once(device.events, given)
+    }
 }
 
 spec fn are_devices_of(devices: [Device], rows: [Row], versions: [Text]) -> Bool {
@@ -154,6 +155,7 @@ pub fn Collector.add(edit self, row: Row) {
 
 pub fn Collector.finish(take self) -> Log? {
   claim if result is some(log) { is_log_of(log, old @rows) } else { (old @rows).size == 0 }
+  claim if result is some(log) { log.is_spanned() }
 
   spec rows = @rows
   as_seen = @versions.keys()

@@ -65,13 +65,14 @@ pub type Device {
 
 pub fn Device.new(take name: Text, take events: List<Event>) -> Device {
   claim result.name == old name and is_permutation(result.events, old events)
+  claim result.earlier is none
 
   events.sort_by(event => event.order())
   Device { name, events }
 }
 
 pub fn Device.remove_disconnects(edit self) {
-  claim @name == old @name
+  claim @name == old @name and @earlier == old @earlier
   claim @events == (old @events).filter(event => event.kind is not :disconnect)
 
   @events.retain(event => event.kind is not :disconnect)
@@ -80,6 +81,9 @@ pub fn Device.remove_disconnects(edit self) {
 // Keeps only the events in `first..end`.
 pub fn Device.keep(edit self, first: Size, end: Size) {
   require first <= end <= @events.size
+
+  claim @name == old @name and @events == (old @events)[first..end]
+  claim @earlier == if first == 0 { old @earlier } else { some((old @events)[first - 1].kind) }
 
   @earlier = kind_before(@events, first, @earlier)
   @events.truncate(end)
@@ -94,7 +98,7 @@ pub spec fn has_each_once(events: [Event], given: [Event]) -> Bool {
 }
 
 pub fn Device.remove_repeats(edit self) {
-  claim @name == old @name and has_each_once(@events, old @events)
+  claim @name == old @name and @earlier == old @earlier and has_each_once(@events, old @events)
 
   @events.dedup()
 }
@@ -109,9 +113,26 @@ pub data Log {
   is_in_whole_seconds: Bool,  // No row's time has a fraction, even among those that are ignored.
 }
 
+// Whether each device has an event, and `start` and `end` are the times of the first and last.
+pub spec fn are_spanned(devices: [Device], start: Moment, end: Moment) -> Bool {
+  (every device in devices {
+    device.events.size > 0 and every event in device.events { start <= event.at <= end }
+  })
+    and (any device in devices { device.events.first()?.at == start })
+    and any device in devices { device.events.last()?.at == end }
+}
+
+pub spec fn Log.is_spanned(self) -> Bool { are_spanned(@devices, @start, @end) }
+
 // Returns the times of the devices' first and last events, or none if there are no devices. Each
 // has to have an event.
 pub fn first_and_last(devices: [Device]) -> (Moment, Moment)? {
+  claim if result is some((start, end)) {
+    are_spanned(devices, start, end)
+  } else {
+    devices.size == 0
+  }
+
   first = try devices.map(device => device.events[0].at).min()
   last = try devices.map(device => device.events[device.events.size - 1].at).max()
   (first, last)

@@ -36,11 +36,14 @@ pub spec fn is_without_disconnects(kept: Log, whole: Log) -> Bool {
     and kept.devices.size == whole.devices.size
     and every i, device in whole.devices {
       kept.devices[i].name == device.name
+        and kept.devices[i].earlier == device.earlier
         and kept.devices[i].events == device.events.filter(event => event.kind is not :disconnect)
     }
 }
 
 pub fn count_late_devices(log: Log) -> Int {
+  claim result == log.devices.count(device => has_late_row(device.events))
+
   log.devices.count(device => shows_lateness(device.events))
 }
 
@@ -48,6 +51,12 @@ pub fn count_late_devices(log: Log) -> Int {
 // devices, its start and its end.
 pub fn ignore_late_disconnects(edit log: Log, late_devices: Int, crowd: Int) -> Ignored? {
   claim if result is none { log == old log } else { is_without_disconnects(log, old log) }
+  claim (result is none) == (late_devices < crowd)
+  claim if result is some(told) {
+    told.late_devices == late_devices
+      and told.rows
+        == (old log).devices.sum(device => device.events.count(event => event.kind is :disconnect))
+  }
 
   if late_devices < crowd { return none }
 

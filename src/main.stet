@@ -88,6 +88,8 @@ fn read_log(file: cli.FileOrDash?) -> Log {
     any Reader.finish(_) returned log { log == result }
   }
 
+  claim if succeeds { result.is_spanned() }
+
   var reader = Reader.new()
   io.reader_or_stdin(file?.path()).each_line(line => {
     claim if succeeds {
@@ -171,6 +173,13 @@ fn main() -> u8 {
   claim before Analysis.new(_, _, used, _, _) {
     any cli.read<Options>(_, _, _, _, _) returned given {
       used.window == given.window and used.crowd == (given.crowd else used.crowd)
+    }
+  }
+
+  // So is the stretch.
+  claim before Analysis.new(_, _, _, _, used) {
+    any cli.read<Options>(_, _, _, _, _) returned given {
+      used.from == given.from?.at and used.until == given.until?.at
     }
   }
 

@@ -47,7 +47,10 @@ pub fn Reader.add_line(edit self, line: [u8]) {
 
 // Returns the log that the lines made up.
 pub fn Reader.finish(take self) -> Log {
-  claim if succeeds { collector.is_log_of(result, old @collected.rows) }
+  claim if succeeds {
+    collector.is_log_of(result, old @collected.rows) and result.is_spanned()
+  }
+
   claim if succeeds {
     csv.LineReader.end called and not csv.LineReader.end returned :invalid(_)
   }
