@@ -164,9 +164,13 @@ pub fn Collector.finish(take self) -> Log? {
   numbers = as_seen.map(name => versions.partition_point(other => other < name))
   prove is_renumbering(numbers, as_seen, versions)
 
+  spec names = @events_by_device.keys()
   var devices = List<Device>()
   for name, events in take @events_by_device {
     invariant every done in devices { done.events.size > 0 and is_device_of(done, rows, versions) }
+
+    // No name comes twice, since they're the map's keys.
+    invariant devices.map(done => done.name) == names[..devices.size]
 
     proof renumbering_keeps_rows(name, rows, numbers, as_seen, versions)
     var device = Device(name, renumbered(events, numbers))
