@@ -48,10 +48,21 @@ check_outage() {
   awk -F, '{ print } $1 >= "2027-01-08T09:01:00" && $1 < "2027-01-08T09:01:05"' log.csv |
     "$PROGRAM" | diff report -
 
+  # Nor does a stretch that takes in the whole log.
+  "$PROGRAM" log.csv --from 2027-01-08T09:00:00Z --until 2027-01-09T00:00:00Z | diff report -
+
+  # A stretch that ends before the second fall has only the first, and the whole log's notice.
+  "$PROGRAM" log.csv --until 2027-01-08T09:01:32Z > stretch
+  [ "$(grep -cE '^  D[0-9]+  ' stretch)" = 1 ]
+  [ "$(sed -n 3p stretch)" = "$(sed -n 3p report)" ]
+
   # An export that begins five seconds before the first fault still blames only the second.
   awk -F, 'NR == 1 || $1 >= "2027-01-08T09:00:55"' log.csv | "$PROGRAM" > report
   expect_count 1 'began to bring'
   expect_line '^  D2 at 09:01:32\.'
+
+  # --from gives that same report, but for how many devices show lateness.
+  "$PROGRAM" log.csv --from 2027-01-08T09:00:55Z | diff -I '^Disconnect rows are ignored' report -
 }
 
 if [ $# -gt 0 ]; then
