@@ -64,7 +64,7 @@ pub fn Stretch.part_of(self, take log: Log) -> Log {
 }
 
 fn Stretch.trim(self, edit device: Device) {
-  require @has_events_of(device)
+  proved require @has_events_of(device)
 
   claim @leaves(device, old device) and device.events.size > 0
 
