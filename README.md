@@ -3,7 +3,8 @@
 `stampede` reads a chat service's connection log, and rebuilds each device's path back to a usable
 connection. It shows each wave of retries and the disconnection that it came from, the crowds that
 knocked a recovering server over again, how each app version's retry delays grow, and the versions
-that never spread out. It can also replay an outage with another backoff or an admission limit.
+that never spread out. It can report on one stretch of the log, and replay an outage with another
+backoff or an admission limit.
 
 ## Running it
 
@@ -66,15 +67,42 @@ the log, a real knock-over by `unseen` devices may go unreported.
 
 | Option | Default | Meaning |
 |-|-|-|
+| `--from` | the log's start | Take only the events at or after this time |
+| `--until` | past the log's end | Take only the events before this time |
 | `--stable` | 60s | How long a device has to stay connected after it catches up, to have recovered |
 | `--silence` | 90s | A connection counts as lost after this long without a heartbeat |
 | `--window` | 1s | Devices act together if they act within this long of each other |
 | `--crowd` | 10, or 0.5% of the devices if that's more | The fewest devices in a mass disconnection, a wave or a crowd. Lower it for a small log |
 | `--lead` | 5s | A wave is blamed for a mass disconnection that comes within this long |
 
-It exits with 1 for a mistake in the log, an unknown device or a replay that the log doesn't allow,
-2 for a wrong option or a file that can't be read, and 3 if output was lost. A million devices (23
-million rows) take about 25 seconds and 2 GB of memory.
+It exits with 1 for a mistake in the log, an unknown device, an empty stretch or a replay that the
+log doesn't allow, 2 for a wrong option or a file that can't be read, and 3 if output was lost. A
+million devices (23 million rows) take about 25 seconds and 2 GB of memory.
+
+## One stretch of the log
+
+To look at one incident, give `--from`, `--until` or both. Each takes a time, written as the log's
+are, and `--from` has to be the earlier. This leaves out the made-up outage's first fall:
+
+    tmp/stampede tmp/outage.csv --from 2027-01-08T09:01:25Z --until 2027-01-08T09:03:00Z
+
+The stretch has the events at or after `--from` and before `--until`. The report's first line counts
+them and their devices, and the default `--crowd` goes by those devices. All that's listed is made
+from them and numbered from 1, so here the second fall is D1. `--device`, `--episodes` and
+`--replay` work on the stretch too. The exit code is 1 if it has no events, or none of the
+`--device`'s.
+
+A device that's already retrying when the stretch begins is `unseen`, and an episode that's
+unfinished when it ends gets its state as at the end of a log. So leave some room on both sides.
+Where losses are inferred, a fall is only seen if the stretch has the heartbeats before it.
+
+It differs from cutting the file by hand in these ways:
+- The whole log is read, so a bad row anywhere stops the run.
+- Whether it's in whole seconds, and how many devices show lateness, go by the whole log. Both are
+  explained under "The log". Late rows stay ignored even if the heartbeats that expose them are
+  outside the stretch.
+- A disconnect row that only closes a refused connection is no loss, even as a device's first row in
+  the stretch.
 
 ## Replaying an outage
 
@@ -129,7 +157,7 @@ times is the smallest that at least that share are at or below.
 - With `--backoff`, it's the share times the smaller of CAP and FIRST × 2^(n−1), rounded down to a
   microsecond.
 - After a refusal, it also has the value at the same share of the times that the log's refused
-  attempts took, if there are any.
+  attempts took, if there are any. With a stretch, those are the ones in it.
 
 A replay has these limits:
 - Its numbers are the sample's. If the log has one device in a hundred, give `--admit` a hundredth
@@ -201,12 +229,20 @@ however often each row was given. Nothing after that can use a clock or random n
 splitting the input into lines, rows and cells, what each cell means, which rows are refused, and
 that the line in the message is the right one.
 
+**Stretches (15 and 16).** It's proved that the log is cut down to exactly its events at or after
+`--from` and before `--until`, and that every episode's beginning, attempts and lost connections lie
+in that time. Mass disconnections and waves are looked for among those alone, though how is only
+tested. It's proved that a stretch which takes in every event leaves the log as it is. Only tested:
+that all that's printed is then the same, how the two times are read, the default `--crowd`, and
+that the row before the stretch is the one that tells a loss from a refused connection's closing.
+
 **Late disconnect rows (9 and 10).** It's proved that they're ignored exactly when at least
-`--crowd` devices show lateness. Every disconnect row is then taken out, nothing else is, and every
-lost connection is an inferred one. Otherwise the log is left as it is. It's proved that the report
-then has the notice straight after its heading, and that `--device`, `--episodes` and `--replay`
-show nothing until the notice has been written to standard error. Its words after "Disconnect rows
-are ignored" are only tested. The proofs below are about the log once any such rows are out.
+`--crowd` devices show lateness in the whole log. Every disconnect row is then taken out, nothing
+else is, and every lost connection is an inferred one. Otherwise none is taken out. It's proved that
+the report then has the notice straight after its heading, and that `--device`, `--episodes` and
+`--replay` show nothing until the notice has been written to standard error. Its words after
+"Disconnect rows are ignored" are only tested. The proofs below are about the log once any such rows
+are out, and with a stretch, about just the rows in it.
 
 **Recovery (1).** It's proved that an episode is marked as recovered exactly if it has a catch-up,
 and a sign of life at least `--stable` later, with no attempt, refusal, disconnection or long
