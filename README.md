@@ -219,7 +219,9 @@ The rule has two limits:
 ## What's proved, and what's tested
 
 The numbers are those of the rules in NOTES.md. The proofs hold for any log and any options, in a
-run that finishes. They don't show that it can't crash or run out of memory.
+run that finishes. They don't show that it can't crash or run out of memory. From "Recovery" on,
+they're about just the rows in the stretch, without any disconnect rows that are ignored. So if
+someone opened the app just before `--from`, the retries that follow still count toward a rhythm.
 
 **Reading (5, 6 and 11).** It's proved that each line is passed to the CSV library, that each row
 which it finds is either kept or stops the run, and that such a run doesn't exit with 0. The log
@@ -231,18 +233,17 @@ that the line in the message is the right one.
 
 **Stretches (15 and 16).** It's proved that the log is cut down to exactly its events at or after
 `--from` and before `--until`, and that every episode's beginning, attempts and lost connections lie
-in that time. Mass disconnections and waves are looked for among those alone, though how is only
-tested. It's proved that a stretch which takes in every event leaves the log as it is. Only tested:
-that all that's printed is then the same, how the two times are read, the default `--crowd`, and
-that the row before the stretch is the one that tells a loss from a refused connection's closing.
+in that time. It's also proved that a stretch which takes in every event leaves the log as it is,
+but only tested that the same answer is then printed. Only tested too: that mass disconnections and
+waves are made from the stretch's events alone, how the two times are read, the default `--crowd`,
+and whether a disconnect row at the stretch's start is a loss.
 
 **Late disconnect rows (9 and 10).** It's proved that they're ignored exactly when at least
 `--crowd` devices show lateness in the whole log. Every disconnect row is then taken out, nothing
 else is, and every lost connection is an inferred one. Otherwise none is taken out. It's proved that
 the report then has the notice straight after its heading, and that `--device`, `--episodes` and
 `--replay` show nothing until the notice has been written to standard error. Its words after
-"Disconnect rows are ignored" are only tested. The proofs below are about the log once any such rows
-are out, and with a stretch, about just the rows in it.
+"Disconnect rows are ignored" are only tested.
 
 **Recovery (1).** It's proved that an episode is marked as recovered exactly if it has a catch-up,
 and a sign of life at least `--stable` later, with no attempt, refusal, disconnection or long
@@ -262,7 +263,9 @@ do count toward waves, so they can affect which wave a crowd is found in, or whe
 **Losses (12).** It's proved that a loss is never put down to a mass disconnection that was seen
 after the row that shows it, or that had ended by the device's previous row. Which one it belongs to
 is proved too, also for a fall's slower victims. Only tested: that every loss after an episode's
-first is noticed, and the latest time of an inferred loss.
+first is noticed, and the latest time of an inferred loss. It isn't proved that each loss is a real
+one. In whole seconds, a heartbeat or catch-up in the same second as a disconnect row makes one loss
+count as two, and enough of those can pass for a second fall (see REVIEWS.md).
 
 **Blame (4, 7 and 8).** It's proved that a wave is only blamed for a mass disconnection that was
 seen after it began. Its number of recovering devices is exactly those that made an attempt in it,
@@ -272,16 +275,16 @@ unseen before the server last held. When the server last held is proved too. If 
 exactly if `--crowd` of those devices came with it, and its number counts just them. This all takes
 the mass disconnections, waves and crowds as they were found. One may be seen later than it
 happened, and a slow fall may be seen as two, with its own victims blamed for the second. Only
-tested: which of two equal waves is blamed.
+tested: which of two equal waves is blamed, and the crowd's size and versions in brackets. Those can
+take in a version that had left the crowd by then (see REVIEWS.md).
 
 **Replays (13 and 14).** It's proved that nobody gets in before `--down` has passed, and that no
 window, wherever it begins, has more than `--admit` devices getting in. A replay always ends, and
 each of its devices either gets in once or gives up at its thousandth attempt. The server is the one
-that the options describe, and there's no replay without `--replay`. Its rule for one attempt is
-proved to refuse nobody else. Only tested: that a device gets in whenever that rule allows, which
-devices are replayed, their waits, and the tables that are made of how they fared. On drawn outages,
-tests compare those tables with a slow, plain model's. That other runs answer as they did before
-there were replays is only tested too.
+that the options describe, and there's no replay without `--replay`. Only tested: that a device does
+get in whenever the server is up and has room, which devices are replayed, their waits, and the
+tables that are made of how they fared. On drawn outages, tests compare those tables with a slow,
+plain model's. That other runs answer as they did before there were replays is only tested too.
 
 **Everything else is only tested.** That includes the statistics that find mass disconnections,
 waves, crowds and rhythms, a wave's own counts, and all that's printed, apart from the notice. On
