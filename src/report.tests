@@ -344,3 +344,101 @@ test "a version's table stops at ten retries, and then says how many more there 
   table = report_of(herd("1.0", 3, retries, (_, _) => 2s)).lines()
   expect table.any(line => line.starts_with("    retry ") and line.ends_with(ending))
 }
+
+test "a backoff that carries on after a short connection doesn't pass for jitter" {
+  start = "30 heartbeat, 60 disconnect, 61 auto, 61.05 refusal, 63.05 auto, 63.1 refusal, 67.1 auto"
+  rows = several(3, "cut", "{start}, 67.6 disconnect, 75.6 auto, 75.9 catchup", "4.1")
+    + several(3, "refused", "{start}, 67.15 refusal, 75.15 auto, 75.45 catchup", "4.1")
+  expect report_of(rows) == """
+    60 events from 6 devices, 2027-01-08T09:00:30.000Z to 2027-01-08T09:01:15.900Z
+    It takes 3 devices within 1s to make a mass disconnection, a wave or a crowd.
+
+    KNOCKED OVER AGAIN
+      D2 at 09:01:07.600 cut 3 connections, 500ms after W3 began to bring 6 recovering devices.
+          6 were from crowd C1 (6 devices on 4.1).
+
+    RECOVERY (caught up, and then connected for 60s)
+      6 episodes, with 24 attempts
+      6  caught up, but not for long enough
+
+    MASS DISCONNECTIONS
+          seen at       connections lost  inferred  still recovering
+      D1  09:01:00.000                 6         0                 0
+      D2  09:01:07.600                 3         0                 3
+
+    WAVES (the peak is the most devices in 1s)
+          at            lasted  devices  peak                got in  refused  origin  last cut by     versions
+      W1  09:01:01.000      1s        6     6  ############      0%     100%  D1      D1              4.1
+      W2  09:01:03.050      1s        6     6  ############      0%     100%  D1      D1              4.1
+      W3  09:01:07.100      1s        6     6  ############     50%      50%  D1      D1              4.1
+      W4  09:01:15.150      1s        6     6  ############    100%       0%  D1      D1 50%, D2 50%  4.1
+
+    CROWDS (devices that keep retrying together)
+      C1  6 devices on 4.1
+          4 attempts together from 09:01:01.000, in W1, W2, W3, W4
+
+    RETRY RHYTHMS (automatic retries only)
+      Versions that never spread out: 4.1
+
+      Version 4.1: never spreads out
+        24 attempts, of which 0 came from opening the app
+        waits 1s, growing x2 each time
+        retry           1    2    3    4
+        median delay   1s   2s   4s   8s
+        middle half   0ms  0ms  0ms  0ms
+        devices         6    6    6    3
+
+    """
+}
+
+test "a retry that's only seen after relapses is kept, but as doubtful" {
+  start = "30 heartbeat, 60 disconnect, 61 auto, 61.05 refusal, 63.05 auto, 63.55 disconnect"
+  afresh = "64.55 auto, 64.6 refusal, 66.6 auto, 66.65 refusal, 70.65 auto, 70.95 catchup"
+  carried_on = "67.55 auto, 67.6 refusal, 75.6 auto, 75.65 refusal, 91.65 auto, 91.95 catchup"
+  rows =
+    several(3, "a", "{start}, {afresh}", "4.1") + several(3, "b", "{start}, {carried_on}", "4.1")
+  expect report_of(rows) == """
+    72 events from 6 devices, 2027-01-08T09:00:30.000Z to 2027-01-08T09:01:31.950Z
+    It takes 3 devices within 1s to make a mass disconnection, a wave or a crowd.
+
+    KNOCKED OVER AGAIN
+      D2 at 09:01:03.550 cut 6 connections, 500ms after W2 began to bring 6 recovering devices.
+          No crowd had been retrying together.
+
+    RECOVERY (caught up, and then connected for 60s)
+      6 episodes, with 30 attempts
+      6  caught up, but not for long enough
+
+    MASS DISCONNECTIONS
+          seen at       connections lost  inferred  still recovering
+      D1  09:01:00.000                 6         0                 0
+      D2  09:01:03.550                 6         0                 6
+
+    WAVES (the peak is the most devices in 1s)
+          at            lasted  devices  peak                got in  refused  origin  last cut by  versions
+      W1  09:01:01.000      1s        6     6  ############      0%     100%  D1      D1           4.1
+      W2  09:01:03.050      2s        6     6  ############     66%      33%  D1      D1           4.1
+      W3  09:01:06.600      1s        6     6  ############      0%     100%  D1      D2           4.1
+      W4  09:01:10.650      1s        3     3  ######          100%       0%  D1      D2           4.1
+      W5  09:01:15.600      1s        3     3  ######            0%     100%  D1      D2           4.1
+      W6  09:01:31.650      1s        3     3  ######          100%       0%  D1      D2           4.1
+
+    CROWDS (devices that keep retrying together)
+      C1  3 devices on 4.1
+          3 attempts together from 09:01:04.550, in W2, W3, W4
+      C2  3 devices on 4.1
+          3 attempts together from 09:01:07.550, in W3, W5, W6
+
+    RETRY RHYTHMS (automatic retries only)
+      Versions that never spread out: none
+
+      Version 4.1: may spread out, but the log doesn't show which retry is which
+        30 attempts, of which 0 came from opening the app
+        waits 1s, growing x2 each time
+        retry           1    2    3
+        median delay   1s   2s   4s
+        middle half   0ms  0ms  12s
+        devices         6    6    6
+
+    """
+}
