@@ -172,6 +172,55 @@ test "wherever the log begins, a version spreads out only if it has jitter" (
   expect rhythms_of(jittered)[0].spread == :jittered
 }
 
+type Devices = Int where 5 <= it <= 40
+type RetryNumber = Int where 1 <= it <= 6
+
+// These devices get in at one of their seven attempts, and are cut off again. Only some apps then
+// begin their backoff afresh.
+type Relapsing { devices: Devices, gets_in_at: RetryNumber, resets: Bool }
+
+fn relapsing_rows(groups: [Relapsing], delay: fn(Int, Int) -> Duration) -> List<Text> {
+  var rows = List<Text>()
+  for index, group in groups {
+    for device in 0..group.devices {
+      name = "{index}/{device}"
+      var now = 0s, retry = 0
+      rows.push(row(now, name, "disconnect"))
+      for attempt in 1..=7 {
+        retry += 1
+        now += delay(device, retry)
+        rows.push(attempt_row(now, name, "1.0"))
+        now += 500ms
+        gets_in = attempt == group.gets_in_at
+        rows.push(row(now, name, if gets_in { "disconnect" } else { "refusal" }))
+        if gets_in and group.resets { retry = 0 }
+      }
+    }
+  }
+
+  rows
+}
+
+test "whatever an app does after a relapse, it spreads out only if it has jitter" (
+  groups: [Relapsing; 3],
+) {
+  exact = relapsing_rows(groups, (_, retry) => doubling(retry))
+  expect rhythms_of(exact)[0].spread != :jittered
+
+  jittered = relapsing_rows(groups, (device, retry) => doubling(retry) * (device + 1))
+  expect rhythms_of(jittered)[0].spread == :jittered
+}
+
+test "where enough devices had no relapse, every delay is the app's own for that retry" (
+  groups: [Relapsing; 3],
+) {
+  rows = relapsing_rows(groups, (_, retry) => doubling(retry))
+    + herd("1.0", 30, 7, (_, retry) => doubling(retry))
+  rhythm = rhythms_of(rows)[0]
+  expect rhythm.spread == :lockstep and rhythm.steps.size == 7
+  expect rhythm.steps.all(step => step.delays.all(delay => delay == doubling(step.number)))
+}
+
 type Millis = Int where 1 <= it <= 40_000
 
 // Returns the rows of devices that are cut off at different points in a second, with each time cut
