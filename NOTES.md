@@ -86,13 +86,17 @@ Below, "a crowd's worth" is `--crowd` devices, and "a window" is `--window`.
 - So are retries that were numbered from a device's first row, which may have come after others.
   They're also kept if too few devices made a second retry after a lost connection to measure it.
 - A retry is measured if 5 devices made it, or a crowd's worth.
+- A relapse is a loss that didn't begin its episode. Of the delays that a retry is left with, those
+  after a relapse are left out too, if those after a loss that began an episode are enough to
+  measure it and are at least a tenth of them. Replays use the same delays.
 - A version spreads out if, at any retry, the middle half of its delays is wider than 5% of their
   median. That limit is kept between 100ms and 500ms. A retry that has under a tenth as many devices
   as the commonest is ignored. To say that it never spreads out takes a retry after the first.
-- If a retry's delays include those of either doubtful kind, and a quarter of them are within that
-  limit of each other, they may be the exact delays of several retries. That quarter has to be
-  enough to measure. If only such retries are wide, the report says that it *may* spread out, and
-  doesn't list it among those that never do.
+- A delay that's kept is doubtful if it follows an unanswered retry or a relapse, or was numbered
+  from a first row. If a retry has any such, and a quarter of its delays are within that limit of
+  each other, they may be the exact delays of several retries. That quarter has to be enough to
+  measure. If only such retries are wide, the report says that it *may* spread out, and doesn't list
+  it among those that never do.
 - Growth is fixed, linear or exponential, perhaps with a cap or a special first retry. It describes
   the median delays, which with full jitter are half of the app's own settings.
 

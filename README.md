@@ -118,17 +118,17 @@ This replaces the report:
 
     WAITING AS LOGGED
            devices  attempts  peak  half in  90% in  all in  gave up
-      3.9      293     1,016   293    48.3s   60.5s   60.6s        0
-      4.1      908     8,464   908    95.6s    160s    176s        0
-      4.2      795     4,001    75    29.3s   44.3s   98.7s        0
-      all    1,996    13,481   937    47.3s    144s    176s        0
+      3.9      293     1,024   293    48.3s   60.5s   60.6s        0
+      4.1      908     8,410   908    95.6s    160s    176s        0
+      4.2      795     3,994    79    29.2s   44.1s   78.1s        0
+      all    1,996    13,428   934    47.3s    144s    176s        0
 
     WITH THE NEW BACKOFF
            devices  attempts  peak  half in  90% in  all in  gave up
-      3.9      293     1,179   293    48.3s   60.5s   72.7s        0
-      4.1      908     5,502    81    30.2s   43.9s   75.6s        0
-      4.2      795     4,062    75    31.1s   45.2s   75.7s        0
-      all    1,996    10,743   398    32.8s   48.3s   75.7s        0
+      3.9      293     1,196   293    48.3s   60.5s   72.7s        0
+      4.1      908     5,519    81    30.9s     44s     77s        0
+      4.2      795     4,048    80    31.4s   44.7s   79.9s        0
+      all    1,996    10,763   397      33s   48.3s   79.9s        0
 
 | Option | Meaning |
 |-|-|

@@ -30,9 +30,22 @@ pub data Rhythm { version: Text, attempts: Int, prompted: Int, steps: List<Step>
 // A retry is only measured if this many devices made it, or a crowd did.
 const enough_devices = 5
 
-// `is_from_loss` is false if the retries were counted from the device's first row, since it may
-// have made others before the log began.
-type Sample { number: Int, device: Size, delay: Duration, is_sure: Bool, is_from_loss: Bool }
+// What a retry was numbered from. Only after the loss that began an episode is that sure to be the
+// app's own count.
+type CountedFrom =
+  | first_loss
+  | relapse    // An app may reset its backoff only once a connection has held.
+  | first_row  // The device may have made other retries before the log began.
+
+fn counted_from(journey: Journey, attempt: Attempt) -> CountedFrom {
+  drop = journey.drop_before(attempt) else return :first_row
+  if drop.position == journey.episode.first { :first_loss } else { :relapse }
+}
+
+type Sample { number: Int, device: Size, delay: Duration, is_sure: Bool, from: CountedFrom }
+
+fn Sample.is_from_loss(self) -> Bool { @from is not :first_row }
+fn Sample.is_doubtful(self) -> Bool { not @is_sure or @from is not :first_loss }
 
 type Tally { attempts: Int = 0, prompted: Int = 0, samples: List<Sample> = [] }
 
@@ -53,7 +66,7 @@ spec fn samples_of(attempts: [Attempt], journey: Journey, version: Int) -> [Samp
           device: journey.device,
           delay,
           is_sure: retry.is_sure,
-          is_from_loss: journey.drop_before(attempt) is not none,
+          from: counted_from(journey, attempt),
         },
       ]
     } else {
@@ -118,7 +131,7 @@ fn tally_versions(journeys: [Journey], versions: [Text]) -> List<Tally> {
           device: journey.device,
           delay,
           is_sure: retry.is_sure,
-          is_from_loss: journey.drop_before(attempt) is not none,
+          from: counted_from(journey, attempt),
         }
 
         tally.samples.push(sample)
@@ -134,13 +147,13 @@ fn steps_from(take samples: List<Sample>, crowd: CrowdSize) -> List<Step> {
   measure(best_evidence(samples, min_devices), min_devices)
 }
 
-// Keeps only the samples whose numbers can be trusted, unless the log began so late, or the server
-// was so silent, that hardly any can. A first retry's always can, so it says nothing about that.
+// Keeps only the sure samples that were numbered from a loss, unless the log began so late, or the
+// server was so silent, that hardly any are. A first retry's always is, so it says nothing of that.
 fn best_evidence(take samples: List<Sample>, min_devices: Int) -> List<Sample> {
-  second_retries = samples.filter(sample => sample.number == 2 and sample.is_from_loss)
+  second_retries = samples.filter(sample => sample.number == 2 and sample.is_from_loss())
   if count_devices(second_retries) >= min_devices
-      and are_plenty(samples, sample => sample.is_from_loss) {
-    samples.retain(sample => sample.is_from_loss)
+      and are_plenty(samples, sample => sample.is_from_loss()) {
+    samples.retain(sample => sample.is_from_loss())
   }
 
   if are_plenty(samples, sample => sample.is_sure) { samples.retain(sample => sample.is_sure) }
@@ -156,7 +169,8 @@ fn are_plenty(samples: [Sample], is_good: fn(Sample) -> Bool) -> Bool {
 // The samples are in order of device, and the sort keeps that order within each retry.
 fn measure(take samples: List<Sample>, min_devices: Int) -> List<Step> {
   samples.sort_by_int(sample => sample.number)
-  samples.chunks_by(sample => sample.number).filter_map(group => {
+  samples.chunks_by(sample => sample.number).filter_map(all => {
+    group = without_relapses(all, min_devices)
     devices = count_devices(group)
     if devices < min_devices { return none }
     delays = group.map(sample => sample.delay).sorted()
@@ -165,11 +179,18 @@ fn measure(take samples: List<Sample>, min_devices: Int) -> List<Step> {
       devices,
       median: percentile(delays, 50),
       middle_half: percentile(delays, 75) - percentile(delays, 25),
-      may_be_mixed: group.any(sample => not (sample.is_sure and sample.is_from_loss))
+      may_be_mixed: group.any(sample => sample.is_doubtful())
         and has_clump(delays, max(min_devices, delays.size.ceil_div(4))),
       delays,
     }
   })
+}
+
+// Leaves out one retry's delays after a relapse, unless too few came after a first loss.
+fn without_relapses(samples: [Sample], min_devices: Int) -> List<Sample> {
+  firsts = samples.filter(sample => sample.from is :first_loss)
+  are_enough = count_devices(firsts) >= min_devices and firsts.size * 10 >= samples.size
+  samples.filter(sample => sample.from is not :relapse or not are_enough)
 }
 
 fn count_devices(samples: [Sample]) -> Int { samples.chunks_by(sample => sample.device).size }

@@ -172,6 +172,35 @@ test "wherever the log begins, a version spreads out only if it has jitter" (
   expect rhythms_of(jittered)[0].spread == :jittered
 }
 
+// Each of these devices has one delay: 1s after a first loss, or 8s after a relapse.
+fn first_retries(first_losses: Size, relapses: Size) -> List<Text> {
+  several(first_losses, "a", "0 disconnect, 1 auto")
+    + several(relapses, "b", "0 user, 1 disconnect, 9 auto")
+}
+
+test "delays after a relapse are left out if the others can be measured, and are a tenth" {
+  (first_losses, relapses, devices) = each((5, 45, 5), (5, 46, 51), (4, 1, 5), (0, 5, 5))
+  [step] = rhythms_of(first_retries(first_losses, relapses))[0].steps else panic("there's one")
+  expect step.devices == devices and step.delays.size == devices
+  expect step.may_be_mixed == (devices > first_losses and relapses >= 5)
+}
+
+test "that takes enough devices, but the tenth is of the delays" {
+  twice = "0 user, 1 disconnect, 9 auto, 10 disconnect, 18 auto"
+  expect rhythms_of(first_retries(5, 0) + several(23, "c", twice))[0].steps[0].devices == 28
+
+  again = story("a0", "2 catchup, 62 heartbeat, 70 disconnect, 71 auto")
+  expect rhythms_of(first_retries(4, 6) + again)[0].steps[0].devices == 10
+}
+
+test "delays that were numbered from a first row stay, but don't stand in for a first loss's" {
+  (first_losses, devices) = each((5, 15), (4, 20))
+  rows = several(first_losses, "a", "0 disconnect, 1 auto, 1 refusal, 3 auto")
+    + several(6, "b", "0 user, 1 disconnect, 9 auto, 9 refusal, 25 auto")
+    + herd("1.0", 10, 20, (_, _) => 2s).filter(text => not text.contains(",disconnect,"))
+  expect rhythms_of(rows)[0].steps[1].devices == devices
+}
+
 type Devices = Int where 5 <= it <= 40
 type RetryNumber = Int where 1 <= it <= 6
 
