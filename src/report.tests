@@ -442,3 +442,79 @@ test "a retry that's only seen after relapses is kept, but as doubtful" {
 
     """
 }
+
+test "a knock-over isn't put down to a version that had left the crowd" {
+  start = "30 heartbeat, 60.1 disconnect, 61.1 auto, 61.15 refusal, 63.15 auto, 63.2 refusal"
+  fourth = "{start}, 67.2 auto, 67.25 refusal, 75.25 auto"
+  var rows = several(
+    3,
+    "a",
+    "{fourth}, 75.3 refusal, 91.3 auto, 91.6 catchup, 92 disconnect",
+    "4.1",
+  ) + several(3, "b", "{fourth}, 75.55 catchup, 92 disconnect", "4.0")
+  early = "30 heartbeat, 60 disconnect, 61 auto, 61.05 refusal, 63.05 auto, 63.1 refusal, 67.1 auto"
+  for back in 97..=127 by 5 {
+    rows += story("c{back}", "{early}, 67.15 refusal, {back}.15 auto, {back}.45 catchup", "4.2")
+  }
+
+  expect report_of(rows) == """
+    142 events from 13 devices, 2027-01-08T09:00:30.000Z to 2027-01-08T09:02:07.450Z
+    It takes 3 devices within 1s to make a mass disconnection, a wave or a crowd.
+
+    KNOCKED OVER AGAIN
+      D2 at 09:01:32.000 cut 6 connections, 700ms after W5 began to bring 3 recovering devices.
+          3 were from crowd C2 (6 devices on 4.0 50%, 4.1 50%).
+
+    RECOVERY (caught up, and then connected for 60s)
+      13 episodes, with 55 attempts
+      7  caught up, but not for long enough
+      6  offline
+
+    MASS DISCONNECTIONS
+          seen at       connections lost  inferred  still recovering
+      D1  09:01:00.000                13         0                 0
+      D2  09:01:32.000                 6         0                 6
+
+    WAVES (the peak is the most devices in 1s)
+          at            lasted  devices  peak                got in  refused  origin  last cut by  versions
+      W1  09:01:01.000      1s       13    13  ############      0%     100%  D1      D1           4.2 53%, 4.0 23%, 4.1 23%
+      W2  09:01:03.050      1s       13    13  ############      0%     100%  D1      D1           4.2 53%, 4.0 23%, 4.1 23%
+      W3  09:01:07.100      1s       13    13  ############      0%     100%  D1      D1           4.2 53%, 4.0 23%, 4.1 23%
+      W4  09:01:15.250      1s        6     6  ######           50%      50%  D1      D1           4.0 50%, 4.1 50%
+      W5  09:01:31.300      1s        3     3  ###             100%       0%  D1      D1           4.1
+
+    CROWDS (devices that keep retrying together)
+      C1  7 devices on 4.2
+          3 attempts together from 09:01:01.000, in W1, W2, W3, and then it scattered
+      C2  6 devices on 4.0 50%, 4.1 50%
+          5 attempts together from 09:01:01.100, in W1, W2, W3, W4, W5
+
+    RETRY RHYTHMS (automatic retries only)
+      Versions that never spread out: 4.0, 4.1
+
+      Version 4.0: never spreads out
+        12 attempts, of which 0 came from opening the app
+        waits 1s, growing x2 each time
+        retry           1    2    3    4
+        median delay   1s   2s   4s   8s
+        middle half   0ms  0ms  0ms  0ms
+        devices         3    3    3    3
+
+      Version 4.1: never spreads out
+        15 attempts, of which 0 came from opening the app
+        waits 1s, growing x2 each time
+        retry           1    2    3    4    5
+        median delay   1s   2s   4s   8s  16s
+        middle half   0ms  0ms  0ms  0ms  0ms
+        devices         3    3    3    3    3
+
+      Version 4.2: spreads out
+        28 attempts, of which 0 came from opening the app
+        follows no usual backoff
+        retry           1    2    3    4
+        median delay   1s   2s   4s  45s
+        middle half   0ms  0ms  0ms  20s
+        devices         7    7    7    7
+
+    """
+}
