@@ -114,6 +114,9 @@ pub fn Analysis.new(
 
   claim every crowd in result.crowds { crowd.is_automatic(result.journeys) }
 
+  // No crowd includes a group that scattered before its last attempt together.
+  claim every crowd in result.crowds { crowd.has_none_that_left(together.window) }
+
   // Each episode's beginning and its lost connections are as the device's rows show them.
   claim every journey in result.journeys {
     own = result.log.devices[journey.device]

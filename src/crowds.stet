@@ -10,8 +10,15 @@ import ./events { Version }
 import ./history { Journey }
 import ./stats { percentile }
 
-// The attempts that a device made along with its crowd.
-pub data Member { journey: Size, device: Size, version: Version, times: List<Moment> }
+// The attempts that a device made along with its crowd. If its own version's group scattered,
+// `scattered_after` is that group's last beat.
+pub data Member {
+  journey: Size,
+  device: Size,
+  version: Version,
+  times: List<Moment>,
+  scattered_after: Moment? = none,
+}
 
 // The members are in order of journey. `beats` has the median time of each of their attempts.
 // `scattered` is false if they stayed together for as long as a crowd of them kept retrying.
@@ -46,13 +53,22 @@ pub spec fn Crowd.is_automatic(self, journeys: [Journey]) -> Bool {
     and every beat in @beats { is_retry_time(journeys, beat) }
 }
 
+// Whether each member's group was still together at the crowd's last beat, or ended without
+// scattering. Beats that are within a window of each other are the same.
+pub spec fn Crowd.has_none_that_left(self, window: Duration) -> Bool {
+  every member in @members {
+    if member.scattered_after is some(at) { @beats.last() is some(last) and last - at <= window }
+  }
+}
+
 // Returns the crowds in order of their first beat.
 pub fn find(journeys: [Journey], waves: [Burst], together: Together) -> List<Crowd> {
   claim every crowd in result { crowd.is_automatic(journeys) }
+  claim every crowd in result { crowd.has_none_that_left(together.window) }
 
   var found = List<Crowd>()
   for _, cohort in take cohorts(journeys, waves) {
-    invariant every crowd in found { crowd.is_automatic(journeys) }
+    invariant every crowd in found { crowd.is_automatic(journeys) and crowd.is_one_group() }
 
     found.append(crowds_of(cohort, together, proof_only(journeys)))
   }
@@ -115,7 +131,7 @@ fn crowds_of(
 ) -> List<Crowd> {
   proved require every member in cohort { member.is_automatic(journeys) }
 
-  claim every crowd in result { crowd.is_automatic(journeys) }
+  claim every crowd in result { crowd.is_automatic(journeys) and crowd.is_one_group() }
 
   var found = List<Crowd>(), first: Size = 0
   while cohort.size >= together.crowd {
@@ -146,6 +162,13 @@ spec fn Member.is_part_of(self, whole: Member) -> Bool {
     and every at in @times { whole.times.has(at) }
 }
 
+// Whether the members of one group, before any joining, all say how it ended.
+spec fn Crowd.is_one_group(self) -> Bool {
+  every member in @members {
+    member.scattered_after == if @scattered { @beats.last() } else { none }
+  }
+}
+
 // Follows a cohort from its attempt at `first`, leaving behind those that connect or stray.
 fn follow(cohort: [Member], first: Size, together: Together) -> Crowd? {
   // The crowd has only the cohort's own members and times.
@@ -160,6 +183,8 @@ fn follow(cohort: [Member], first: Size, together: Together) -> Crowd? {
       any member in cohort { member.times.has(beat) }
     }
   }
+
+  claim if result is some(crowd) { crowd.is_one_group() }
 
   var beats_kept = List.filled(cohort.size, 1)
   var current = List.filled_by(cohort.size, index => index)
@@ -184,10 +209,12 @@ fn follow(cohort: [Member], first: Size, together: Together) -> Crowd? {
     return none
   }
 
+  scattered_after = if scattered { beats.last() } else { none }
   var members = List<Member>()
   for index, member in cohort {
     if beats_kept[index] < min_beats { continue }
-    members.push(Member { ..member, times: member.times[first..first + beats_kept[index]] })
+    times = member.times[first..first + beats_kept[index]]
+    members.push(Member { ..member, times, scattered_after })
   }
 
   if is_steady_load(members, beats.size, together.window) { return none }

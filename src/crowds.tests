@@ -144,6 +144,56 @@ test "each run of attempts in step is a crowd, whatever came before it" (runs: [
     == expected.map(beats => (20, copy beats))
 }
 
+type FirstBeat = Int where 0 <= it <= 1
+type LastBeat = Int where 4 <= it <= 6
+
+// Ten devices on one version make the attempts `first..=last` of a beat that all versions share.
+// Then they scatter, or get in.
+type Group { first: FirstBeat, last: LastBeat, scatters: Bool }
+
+fn group_rows(version: Str, group: Group, gap: Duration) -> List<Text> {
+  var rows = List<Text>()
+  for device in 0..10 {
+    name = "{version}/{device}"
+    for beat in group.first..=group.last { rows.push(attempt_row(20s + gap * beat, name, version)) }
+    end = 20s + gap * group.last
+    rows.push(
+      if group.scatters {
+        attempt_row(end + 10s + 3s * device, name, version)
+      } else {
+        row(end, name, "catchup")
+      }
+    )
+  }
+
+  rows
+}
+
+test "groups in step are joined, unless one scatters while the other keeps together" (
+  groups: [Group; 4],
+) {
+  gap = each(4s, 700ms)
+  rows = List.filled_by(groups.size, version => group_rows("{version}", groups[version], gap))
+  crowds = crowds_in(story("idle", "0 heartbeat") + rows.join([]))
+  expect crowds.sum(crowd => crowd.members.size) == 40
+
+  // A group that scattered made its crowd's last attempt.
+  for crowd in crowds {
+    for member in crowd.members {
+      group = groups[member.version]
+      if group.scatters { expect crowd.beats.last() == at(20s + gap * group.last) }
+    }
+  }
+
+  // Nothing else keeps two crowds apart.
+  by_end = crowds.sorted_by(crowd => crowd.beats[crowd.beats.size - 1])
+  for next in 1..by_end.size {
+    shorter = by_end[next - 1]
+    expect shorter.beats.last() != by_end[next].beats.last()
+    expect shorter.members.any(member => groups[member.version].scatters)
+  }
+}
+
 // Returns the rows of devices that begin `apart` from each other, from 20s on. They all wait alike,
 // and each attempt is refused.
 fn staggered(version: Str, devices: Int, apart: Duration, waits: [Duration]) -> List<Text> {
