@@ -30,6 +30,7 @@
 14. Every replayed device gets in once or gives up.
 15. No episode, mass disconnection or wave has an event from outside the stretch.
 16. A stretch that takes in the whole log gives the same answer as no stretch.
+17. No crowd includes a group that scattered before the crowd's last attempt together.
 
 ## Other rules
 Below, "a crowd's worth" is `--crowd` devices, and "a window" is `--window`.
@@ -142,6 +143,10 @@ Below, "a crowd's worth" is `--crowd` devices, and "a window" is `--window`.
 - Each version's devices are followed as a group, which ends when fewer than three quarters of those
   that retry keep pace. Groups that have the same beats are one crowd, but each needs a crowd's
   worth of devices.
+- A group that ends like that has scattered, if a crowd's worth of it were still retrying. One that
+  scatters while another keeps together isn't joined to it. One that ends otherwise, as when it gets
+  in, still joins. If it could join several crowds, it joins the last to begin before it.
+- A crowd is said to have scattered if the first of its groups that lasted longest did.
 - Whether a group is too spread out to be a crowd goes by the devices that would be its members, and
   not those that strayed before their third attempt. Each median gap is that of the members who
   made both attempts with it.

@@ -21,7 +21,8 @@ pub data Member {
 }
 
 // The members are in order of journey. `beats` has the median time of each of their attempts.
-// `scattered` is false if they stayed together for as long as a crowd of them kept retrying.
+// `scattered` is false if they stayed together for as long as a crowd of them kept retrying. Where
+// groups were joined, it goes by the first of those that lasted longest.
 pub data Crowd { members: List<Member>, beats: List<Moment>, scattered: Bool }
 
 const min_beats = 3
@@ -264,8 +265,8 @@ fn median_time(cohort: [Member], current: [Int], beat: Int) -> Moment {
   percentile(current.map(index => cohort[index].times[beat]).sorted(), 50)
 }
 
-// Whether a crowd that starts no sooner has the same beats, for as long as both last. That joins
-// versions which have the same backoff.
+// Whether a group that starts no sooner has the same beats, for as long as both last, and neither
+// goes on after any of the other has scattered. That joins versions which have the same backoff.
 fn is_in_step(earlier: Crowd, later: Crowd, together: Together) -> Bool {
   beats = earlier.beats_from(later.beats[0])
   common = min(beats.size, later.beats.size)
@@ -274,6 +275,13 @@ fn is_in_step(earlier: Crowd, later: Crowd, together: Together) -> Bool {
   }
 
   common >= min_beats
+    and not (later.beats.size > common and earlier.has_scattered_group())
+    and not (beats.size > common and later.has_scattered_group())
+}
+
+// `scattered` doesn't tell, since a group that scatters may have joined one that got in just then.
+fn Crowd.has_scattered_group(self) -> Bool {
+  @members.any(member => member.scattered_after is not none)
 }
 
 // Returns the beats from the one that's nearest to this time.
