@@ -1015,3 +1015,77 @@ test "a device is unseen even if the stretch begins as its refused connection is
     expect run_command(command).stdout.contains("MASS DISCONNECTIONS\n  none\n")
   })
 }
+
+// Nineteen devices double their waits, and two are stuck retrying every second.
+fn with_stuck_devices() -> List<Text> {
+  start = "30 heartbeat, 60 disconnect, 61 auto, 61.05 refusal"
+  doubling = "63.05 auto, 63.1 refusal, 67.1 auto, 67.15 refusal, 75.15 auto, 75.45 catchup"
+  stuck = "62.05 auto, 62.1 refusal, 63.1 auto, 63.15 refusal, 64.15 auto, 64.2 refusal, "
+    + "65.2 auto, 65.25 refusal, 66.25 auto, 66.3 refusal, 67.3 auto, 67.35 refusal, "
+    + "68.35 auto, 68.4 refusal"
+  several(19, "p", "{start}, {doubling}", "4.1") + alike("x y", "{start}, {stuck}", "4.1")
+}
+
+test "rare retries are in a version's table, but play no part in its growth" with scenarios {
+  with_log(with_stuck_devices(), () => {
+    stdout = """
+      226 events from 21 devices, 2027-01-08T09:00:30.000Z to 2027-01-08T09:01:15.450Z
+      It takes 2 devices within 1s to make a mass disconnection, a wave or a crowd.
+
+      KNOCKED OVER AGAIN
+        No mass disconnection came just after a wave of recovering devices.
+
+      RECOVERY (caught up, and then connected for 60s)
+        21 episodes, with 92 attempts
+        19  caught up, but not for long enough
+         2  offline
+
+      MASS DISCONNECTIONS
+            seen at       connections lost  inferred  still recovering
+        D1  09:01:00.000                21         0                 0
+
+      WAVES (the peak is the most devices in 1s)
+            at            lasted  devices  peak                got in  refused  origin  last cut by  versions
+        W1  09:01:01.000   1.05s       21    21  ############      0%     100%  D1      D1           4.1
+        W2  09:01:03.050    1.1s       21    21  ############      0%     100%  D1      D1           4.1
+        W3  09:01:07.100      1s       21    21  ############      0%     100%  D1      D1           4.1
+        W4  09:01:08.350      1s        2     2  ##                0%     100%  D1      D1           4.1
+        W5  09:01:15.150      1s       19    19  ###########     100%       0%  D1      D1           4.1
+
+      CROWDS (devices that keep retrying together)
+        C1  19 devices on 4.1
+            4 attempts together from 09:01:01.000, in W1, W2, W3, W5
+        C2  2 devices on 4.1
+            4 attempts together from 09:01:05.200, in W3, W4
+
+      RETRY RHYTHMS (automatic retries only)
+        Versions that never spread out: 4.1
+
+        Version 4.1: never spreads out
+          92 attempts, of which 0 came from opening the app
+          waits 1s, growing x2 each time
+          retry           1    2    3    4    5    6    7    8
+          median delay   1s   2s   4s   8s   1s   1s   1s   1s
+          middle half   0ms  0ms  0ms  0ms  0ms  0ms  0ms  0ms
+          devices        21   21   21   21    2    2    2    2
+
+      """
+    expect run_command("log.csv --crowd 2") == CommandResult { stdout }
+  })
+}
+
+test "a replay takes rare retries as not measured" with scenarios {
+  with_log(with_stuck_devices(), () => {
+    stdout = """
+      Replay of D1: 21 devices, and 0 left out
+      The server is down for 30s, and then lets in every device.
+
+      WAITING AS LOGGED
+             devices  attempts  peak  half in  90% in  all in  gave up
+        4.1       21       134    13    31.3s   32.3s   37.4s        0
+        all       21       134    13    31.3s   32.3s   37.4s        0
+
+      """
+    expect run_command("log.csv --crowd 2 --replay D1 --down 30s") == CommandResult { stdout }
+  })
+}
