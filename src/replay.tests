@@ -1,7 +1,8 @@
 // These tests compare a replay's tables with those of a slow, plain model.
 import random
 import ./faults
-import ./fixtures { analyze_small, attempt_row, row, several, story }
+import ./fixtures { analyze_small, attempt_row, herd, row, several, story }
+import ./report { overview }
 
 // Devices on three versions lose their connections at about 10s, and some do so again. The times
 // are in quarters of a second, so that there are plenty of ties.
@@ -89,7 +90,11 @@ fn model_wait(found: Analysis, version: Str, number: Int, share: F64, new: Backo
     return 1us * ((share * longest).floor().to_int() else panic("it's under the cap"))
   }
 
-  steps = found.rhythms.filter(rhythm => rhythm.version == version)[0].steps
+  table = found.rhythms.filter(rhythm => rhythm.version == version)[0].steps
+  steps = table.filter(step => {
+    step.number == 1 or table.all(other => other.number == 1 or other.devices <= step.devices * 10)
+  })
+
   step = steps.last_where(step => step.number <= number) else steps[0]
   value_at(share, step.delays) else panic("a measured retry has delays")
 }
@@ -181,6 +186,45 @@ test "they're the model's too where some devices give up, and others get in" {
   found = analyze_small(drawn_outage(each(1, 2)))
   server = Server { down: 1s, admit: 3, window: 20m }
   expect_as_modeled(found, server, Map.of_pairs([("v0", Backoff { first: 1us, cap: 3us })]))
+}
+
+// The usual devices make four retries, and two more then carry on with these further waits.
+fn with_stuck(usual: Int, first: Quarters, factor: Few, further: [Quarters]) -> Analysis {
+  waits = List.filled_by(4, retry => 250ms * first * factor.pow(retry))
+    + further.map(wait => 250ms * wait)
+  analyze_small(
+    story("idle", "0 heartbeat")
+      + herd("v0", usual, 4, (_, retry) => waits[retry - 1], start: 10s)
+      + herd("v0", 2, waits.size, (_, retry) => waits[retry - 1], start: 10.1s)
+  )
+}
+
+fn growth_line(found: Analysis) -> Text {
+  after = overview(found).cut_text("opening the app\n").1 else panic("a version is listed")
+  after.lines()[0]
+}
+
+type Usual = Int where 19 <= it <= 30
+
+test "whatever a few stuck devices go on to do, a version's growth and its replay are the same" (
+  usual: Usual,
+  first: Quarters,
+  factor: Few,
+  further: List<Quarters>,
+) {
+  (found, without) =
+    (with_stuck(usual, first, factor, further), with_stuck(usual, first, factor, []))
+  expect found.rhythms[0].steps.size == 4 + further.size
+  expect growth_line(found) == growth_line(without)
+
+  plan = Plan { fault: "D1", server: Server { down: 2m, admit: 3, window: 1s }, backoffs: Map() }
+  expect report(found, plan) == report(without, plan)
+}
+
+test "a replay's tables are the model's whether or not the last retries are rare" {
+  found = with_stuck(each(18, 19), 4, 2, [1, 9])
+  server = Server { down: 30s, admit: 4, window: 1s }
+  expect_as_modeled(found, server, Map.of_pairs([("v0", Backoff { first: 1s, cap: 9s })]))
 }
 
 test "times of thousands of years, or of a microsecond, still get an answer" {
