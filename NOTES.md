@@ -100,6 +100,8 @@ Below, "a crowd's worth" is `--crowd` devices, and "a window" is `--window`.
   it among those that never do.
 - Growth is fixed, linear or exponential, perhaps with a cap or a special first retry. It describes
   the median delays, which with full jitter are half of the app's own settings.
+- A retry after the first is rare if it has under a tenth as many devices as the commonest retry
+  after the first. It's shown in the table, but plays no part in growth.
 
 ### Mass disconnections and waves
 - Either one begins when a window has twice as many devices as the background, plus a crowd's worth.
@@ -166,6 +168,7 @@ Below, "a crowd's worth" is `--crowd` devices, and "a window" is `--window`.
 - A wait can be zero. The attempt after it then comes before anything that a device with a later
   name does at that instant.
 - The times that refused attempts took come from the whole log or stretch, and from every version.
+  They include those of rare retries.
 - An attempt that's exactly a window after another isn't in the same window.
 - The log's own peak includes prompted attempts. It counts from exactly `--lead` before the next
   mass disconnection was seen, up to but not including that instant, as blame does.

@@ -38,6 +38,12 @@ A version's `middle half` is how far apart the middle half of its delays are. If
 after the fault, a version's retries may have to be numbered from each device's first row, so its
 delays may be those of later retries than it says.
 
+A *relapse* is a loss that didn't begin its episode. Some apps carry on with their backoff after
+one, so a retry's delays after a relapse are left out if there are enough after a first loss.
+Otherwise they're kept, and the verdict may be that the version "may spread out". A retry after the
+first is *rare* if it has under a tenth as many devices as the commonest retry after the first. The
+table shows it, but the line on growth leaves it out.
+
 Some devices take a while to notice a fall. So take a disconnect row that comes during no mass
 disconnection, and whose device's previous row is a heartbeat or a catch-up. That loss belongs to
 the first mass disconnection seen at or after that sign of life, at most `--silence` after it, and
@@ -118,17 +124,17 @@ This replaces the report:
 
     WAITING AS LOGGED
            devices  attempts  peak  half in  90% in  all in  gave up
-      3.9      293     1,024   293    48.3s   60.5s   60.6s        0
-      4.1      908     8,410   908    95.6s    160s    176s        0
-      4.2      795     3,994    79    29.2s   44.1s   78.1s        0
-      all    1,996    13,428   934    47.3s    144s    176s        0
+      3.9      293     1,029   293    48.3s   60.5s   60.6s        0
+      4.1      908     8,418   908    95.6s    160s    176s        0
+      4.2      795     3,991    78    29.2s   44.1s   79.1s        0
+      all    1,996    13,438   935    47.3s    144s    176s        0
 
     WITH THE NEW BACKOFF
            devices  attempts  peak  half in  90% in  all in  gave up
-      3.9      293     1,196   293    48.3s   60.5s   72.7s        0
-      4.1      908     5,519    81    30.9s     44s     77s        0
-      4.2      795     4,048    80    31.4s   44.7s   79.9s        0
-      all    1,996    10,763   397      33s   48.3s   79.9s        0
+      3.9      293     1,197   293    48.3s   60.5s   72.7s        0
+      4.1      908     5,515    81    30.9s   43.9s   73.2s        0
+      4.2      795     4,046    78    31.3s   44.8s   72.8s        0
+      all    1,996    10,758   397      33s   48.3s   73.2s        0
 
 | Option | Meaning |
 |-|-|
@@ -153,7 +159,8 @@ of device name. In that order, each version's waits take the shares 1/2, 1/4, 3/
 on, afresh for each table, so a replay always gives the same answer. The value *at a share* of some
 times is the smallest that at least that share are at or below.
 - As logged, the nth wait is the value at its share of the delays behind retry n in that version's
-  rhythm. If that retry isn't measured, it's the nearest earlier one that is, or else the first.
+  rhythm. If that retry isn't measured, it's the nearest earlier one that is, or else the first. A
+  rare retry is taken as not measured.
 - With `--backoff`, it's the share times the smaller of CAP and FIRST × 2^(n−1), rounded down to a
   microsecond.
 - After a refusal, it also has the value at the same share of the times that the log's refused

@@ -186,7 +186,7 @@ fn rhythm_section(found: Analysis) -> Text {
   text
 }
 
-// The table of a version's delays stops here. All of its delays are still used.
+// The table of a version's delays stops here. Its later retries still count.
 const steps_shown = 10
 
 fn describe_rhythm(rhythm: Rhythm) -> Text {
@@ -194,7 +194,7 @@ fn describe_rhythm(rhythm: Rhythm) -> Text {
   text.add("    {counted(rhythm.attempts, "attempt")}, ")
   text.add("of which {rhythm.prompted.with_commas()} came from opening the app\n")
   if rhythm.steps.is_empty() { return text }
-  text.add("    {growth.infer(rhythm.steps).words()}\n")
+  text.add("    {growth.infer(rhythm.usual_steps()).words()}\n")
 
   var rows: List<List<Text>> = [["retry"], ["median delay"], ["middle half"], ["devices"]]
   for step in rhythm.steps.first_items(steps_shown) {

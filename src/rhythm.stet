@@ -27,6 +27,13 @@ pub table Spread | words: Str {
 
 pub data Rhythm { version: Text, attempts: Int, prompted: Int, steps: List<Step>, spread: Spread }
 
+// Leaves out the rare retries, which may be those of a few stuck devices. The first retry is never
+// rare, and makes no other so, since most everyday losses need only that one.
+pub fn Rhythm.usual_steps(self) -> List<Step> {
+  most_devices = @steps.filter_map(step => if step.number > 1 { step.devices } else { none }).max()
+  @steps.filter(step => step.number == 1 or step.devices * 10 >= (most_devices else 0))
+}
+
 // A retry is only measured if this many devices made it, or a crowd did.
 const enough_devices = 5
 

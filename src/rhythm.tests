@@ -118,6 +118,25 @@ test "a retry has a say if it has a tenth as many devices as the commonest" {
   expect rhythms_of(rows)[0].spread == spread
 }
 
+test "a retry after the first is rare if it has under a tenth as many devices as the commonest" {
+  cases: List<(List<Int>, List<Int>)> = [
+    ([50, 50, 5], [1, 2, 3]),
+    ([51, 51, 5], [1, 2]),
+    ([51, 5, 51], [1, 3]),
+    // The first retry neither is rare nor makes another so.
+    ([5, 900, 90], [1, 2, 3]),
+    ([900, 5, 5], [1, 2, 3]),
+    ([900], [1]),
+  ]
+  (devices, usual) = each(cases)
+  steps = List.filled_by(devices.size, index => {
+    Step { number: index + 1, devices: devices[index], median: 1s, middle_half: 0s }
+  })
+
+  rhythm = Rhythm { version: "1.0", attempts: 0, prompted: 0, steps, spread: :unknown }
+  expect rhythm.usual_steps().map(step => step.number) == usual
+}
+
 test "jitter is a middle half that's over 5% of the median, kept between 100ms and 500ms" {
   (median, limit) = each((1s, 100ms), (4s, 200ms), (1m, 500ms))
   expect spread_of(2, (device, _) => median + limit * (device % 2)) == :lockstep

@@ -7,9 +7,13 @@ import ./stats { at_share }
 
 // One version's waits. They follow its measured `steps`, unless it has a new backoff.
 // `refusal_times` is in order.
-pub type Waits { steps: [Step], refusal_times: [Duration], backoff: Backoff?, taken: Size = 0 }
+pub type Waits { steps: List<Step>, refusal_times: [Duration], backoff: Backoff?, taken: Size = 0 }
 
-pub fn Waits.new(steps: [Step], refusal_times: [Duration], backoff: Backoff? = none) -> Waits {
+pub fn Waits.new(
+  take steps: List<Step>,
+  refusal_times: [Duration],
+  backoff: Backoff? = none,
+) -> Waits {
   Waits { steps, refusal_times, backoff }
 }
 
