@@ -1089,3 +1089,27 @@ test "a replay takes rare retries as not measured" with scenarios {
     expect run_command("log.csv --crowd 2 --replay D1 --down 30s") == CommandResult { stdout }
   })
 }
+
+test "a disconnect goes after a sign of life at its time, unless the connection then held"
+    with scenarios {
+  first = "0 heartbeat, 30 disconnect, 30 heartbeat, 42 auto, 43 catchup, 43 disconnect"
+  second = "45 auto, 46 catchup, 46 disconnect, 76 heartbeat, 106 heartbeat"
+  with_log(story("ann", "{first}, {second}", "4.1"), () => {
+    stdout = """
+      ann had 1 episode
+
+      From 2027-01-08T09:00:30.000Z (origin: isolated): recovered after 76s
+        09:00:30.000  disconnected  isolated
+        09:00:42.000  attempt       version 4.1, retry 1 after 12s
+        09:00:43.000  caught up
+        09:00:43.000  disconnected  isolated
+        09:00:45.000  attempt       version 4.1, retry 1 after 2s
+        09:00:46.000  disconnected  isolated
+        09:00:46.000  caught up
+        09:01:16.000  heartbeat
+        09:01:46.000  heartbeat
+
+      """
+    expect run_command("log.csv --device ann") == CommandResult { stdout }
+  })
+}

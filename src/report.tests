@@ -518,3 +518,51 @@ test "a knock-over isn't put down to a version that had left the crowd" {
 
     """
 }
+
+test "a heartbeat in the same second as a disconnect doesn't make one loss two" {
+  rows = several(3, "a", "40 heartbeat, 60 disconnect, 70 auto, 71 catchup", "4.0")
+    + several(3, "b", "61 disconnect, 61 heartbeat, 73 auto, 74 catchup", "4.1")
+  expect report_of(rows) == """
+    24 events from 6 devices, 2027-01-08T09:00:40.000Z to 2027-01-08T09:01:14.000Z
+    It takes 3 devices within 1s to make a mass disconnection, a wave or a crowd.
+
+    KNOCKED OVER AGAIN
+      No mass disconnection came just after a wave of recovering devices.
+
+    RECOVERY (caught up, and then connected for 60s)
+      6 episodes, with 6 attempts
+      6  caught up, but not for long enough
+
+    MASS DISCONNECTIONS
+          seen at       connections lost  inferred  still recovering
+      D1  09:01:00.000                 6         0                 0
+
+    WAVES (the peak is the most devices in 1s)
+          at            lasted  devices  peak                got in  refused  origin  last cut by  versions
+      W1  09:01:10.000      1s        3     3  ############    100%       0%  D1      D1           4.0
+      W2  09:01:13.000      1s        3     3  ############    100%       0%  D1      D1           4.1
+
+    CROWDS (devices that keep retrying together)
+      none
+
+    RETRY RHYTHMS (automatic retries only)
+      Versions that never spread out: none
+
+      Version 4.0: too few retries to say whether it spreads out
+        3 attempts, of which 0 came from opening the app
+        too few retries to say how its delays grow
+        retry           1
+        median delay  10s
+        middle half   0ms
+        devices         3
+
+      Version 4.1: too few retries to say whether it spreads out
+        3 attempts, of which 0 came from opening the app
+        too few retries to say how its delays grow
+        retry           1
+        median delay  12s
+        middle half   0ms
+        devices         3
+
+    """
+}
