@@ -123,6 +123,10 @@ pub fn Analysis.new(
     history.is_trouble_shown(journey, own.events, own.earlier, rules)
   }
 
+  // After a logged loss, a device has no other until it makes an attempt, is refused, or shows life
+  // at a later time.
+  claim history.are_losses_apart(result.journeys, result.log)
+
   // Going by the rows alone, a loss is never put down to a fault that was seen after it, or that
   // its connection outlasted.
   claim every journey in result.journeys {

@@ -254,6 +254,34 @@ test "a stretch's disconnect rows are losses just if they are in the whole log" 
     == logged_losses(analyze(rows)).filter(loss => from <= loss.1 < until)
 }
 
+// A connection that lasts some tenths of a second, with a heartbeat this long before it's cut. The
+// device's next attempt comes `wait` seconds after that.
+type Tenths = Int where 0 <= it <= 25
+type Session { lasts: Tenths, last_heartbeat: Tenths?, wait: Second }
+
+test "in whole seconds too, each connection that's cut is one logged loss" (
+  sessions: List<Session>,
+) {
+  var rows = story("a", "0 heartbeat, 1 disconnect"), now = 2s, cuts: List<Moment> = [at(1s)]
+  for session in sessions {
+    // The catch-up is in a later second than the attempt.
+    cut = now + 1s + 100ms * session.lasts
+    rows += [attempt_row(now, "a", "1.0"), row(now + 1s, "a", "catchup")]
+    if session.last_heartbeat is some(tenths) {
+      rows.push(row(max(cut - 100ms * tenths, now + 1s), "a", "heartbeat"))
+    }
+
+    rows.push(row(cut, "a", "disconnect"))
+    cuts.push(at(1s * cut.seconds()))
+    now = cut + 1s * session.wait
+  }
+
+  found = analyze(rows.map(text => "{text[..19]}{text[23..]}"))
+  expect found.journeys.flat_map(
+    journey => journey.drops.map(drop => (drop.is_logged, drop.latest))
+  ) == cuts.map(cut => (true, cut))
+}
+
 test "a closing that begins a stretch sets no delay for the attempt that it came after" {
   rows = story("a", "1 auto, 1 refusal, 1 disconnect, 3 auto, 3 refusal, 3 disconnect, 7 auto")
   found = analyze(rows, stretch: Stretch { from: at(2s) })

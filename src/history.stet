@@ -225,10 +225,36 @@ pub spec fn is_trouble_shown(
     }
 }
 
+// Whether the device made an attempt, was refused or showed life at a later time, after this loss
+// and before the row that shows the next.
+spec fn Drop.is_apart_from(self, next: Drop, events: [Event]) -> Bool {
+  any between in @position + 1..next.position {
+    events.get(between) is some(event)
+      and (event.kind is :attempt(_, _) | :refusal
+        or (event.kind is :heartbeat | :catchup and event.at > @latest))
+  }
+}
+
+// No logged loss is counted again, in its own episode or a later one.
+pub spec fn are_losses_apart(journeys: [Journey], log: Log) -> Bool {
+  every journey in journeys {
+    log.devices.get(journey.device) is some(device) and every other in journeys {
+      every drop in journey.drops {
+        every next in other.drops {
+          if other.device == journey.device and drop.is_logged and drop.position < next.position {
+            drop.is_apart_from(next, device.events)
+          }
+        }
+      }
+    }
+  }
+}
+
 pub fn rebuild(log: Log, rules: Rules) -> List<Journey> {
   claim are_recoveries_right(result, log, rules)
   claim are_in_order(result) and are_attempts_listed(result, log)
   claim has_each_attempt_once(result, log)
+  claim are_losses_apart(result, log)
 
   claim every journey in result {
     are_retries_unprompted(journey, log.devices[journey.device].events)
