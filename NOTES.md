@@ -31,6 +31,8 @@
 15. No episode, mass disconnection or wave has an event from outside the stretch.
 16. A stretch that takes in the whole log gives the same answer as no stretch.
 17. No crowd includes a group that scattered before the crowd's last attempt together.
+18. After a logged loss, a device has no other until it makes an attempt, is refused, or shows life
+    at a later time.
 
 ## Other rules
 Below, "a crowd's worth" is `--crowd` devices, and "a window" is `--window`.
@@ -42,9 +44,10 @@ Below, "a crowd's worth" is `--crowd` devices, and "a window" is `--window`.
 - A quoted cell may have line breaks. But if two of a row's lines each have a time and an event's
   name as cells, they're taken for rows that stray quotes ran together, and the run stops.
 - Empty lines are passed over, but count toward line numbers.
-- A device's events with the same time go in this order: disconnect, attempt (user, then auto),
-  refusal, catchup, heartbeat. Attempts that still tie go by their version's name. Lateness goes by
-  that order too.
+- A device's events with the same time go in this order: attempt (user, then auto), refusal,
+  catchup, heartbeat, disconnect. Attempts that still tie go by their version's name. But its
+  disconnects go first if it has an attempt or a refusal then, or only heartbeats and catch-ups at
+  its next time. Lateness goes by that order too.
 - With `--device`, `--episodes` or `--replay`, the notice that disconnect rows are ignored comes
   before anything else. If it can't be written, nothing is shown and the exit code is 3.
 - In the rules below, a disconnect row is one that isn't ignored.
@@ -52,6 +55,7 @@ Below, "a crowd's worth" is `--crowd` devices, and "a window" is `--window`.
 ### Stretches
 - Whether the log is in whole seconds, and how many devices show lateness, go by all of its rows.
   That number is held against the stretch's `--crowd`, and it's the one in the notice.
+- The order of a device's events goes by the whole log, so its next time may be after the stretch.
 - A stretch has events even if they're all ignored rows, and so does a device in it.
 - Whether a disconnect row is only a refused connection being closed goes by the row before it, even
   if that's before the stretch. An episode that begins with such a row is `unseen`.

@@ -49,10 +49,12 @@ disconnection, and whose device's previous row is a heartbeat or a catch-up. Tha
 the first mass disconnection seen at or after that sign of life, at most `--silence` after it, and
 no later than the row. It counts like any other of its logged losses, but its episode and its delays
 are still timed from the row. Beyond that, a log can't say how long a fall lasts. A connection that
-shows life after a slow fall begins can still be `isolated`, and that fall can be seen as two. A
-heartbeat with the very same time as a disconnect row goes after it, so it doesn't show that the
-connection outlasted an earlier fall. With heartbeats at 10s and 30s and a disconnect at 30s, the
-loss belongs to a fall at 20s. That's likeliest in whole seconds.
+shows life after a slow fall begins can still be `isolated`, and that fall can be seen as two.
+
+A disconnect row goes after its device's heartbeats and catch-ups of the very same time, which is
+likeliest in whole seconds. So with heartbeats at 10s and 30s and a disconnect at 30s, the
+connection outlasted a fall at 20s. The row goes first if the device also has an attempt or a
+refusal then, or has only heartbeats or catch-ups at its next time.
 
 A wave may begin as soon as the last has ended. But a smaller fall just after a larger one isn't
 listed, or a slow fall would more often be seen as two. For a wave that begins within a window of
@@ -109,6 +111,8 @@ It differs from cutting the file by hand in these ways:
   outside the stretch.
 - A disconnect row that only closes a refused connection is no loss, even as a device's first row in
   the stretch.
+- Where a disconnect row ties with a sign of life, the device's next time decides their order even
+  if it's after the stretch.
 
 ## Replaying an outage
 
@@ -235,8 +239,8 @@ which it finds is either kept or stops the run, and that such a run doesn't exit
 that's analyzed has each kept row once, with each device's in order of time, and it's the same
 whatever order they came in. Unless it's in whole seconds, it has no repeats, and it's the same
 however often each row was given. Nothing after that can use a clock or random numbers. Only tested:
-splitting the input into lines, rows and cells, what each cell means, which rows are refused, and
-that the line in the message is the right one.
+splitting the input into lines, rows and cells, what each cell means, which rows are refused, the
+order of rows that have the same time, and that the line in the message is the right one.
 
 **Stretches (15 and 16).** It's proved that the log is cut down to exactly its events at or after
 `--from` and before `--until`, and that every episode's beginning, attempts and lost connections lie
@@ -267,12 +271,12 @@ numbered retries alone. A crowd's members and beats are all numbered retries too
 the other retries get the right numbers, and the statistics that are made of them. Prompted attempts
 do count toward waves, so they can affect which wave a crowd is found in, or whether it's found.
 
-**Losses (12).** It's proved that a loss is never put down to a mass disconnection that was seen
+**Losses (12 and 18).** It's proved that a loss is never put down to a mass disconnection that was seen
 after the row that shows it, or that had ended by the device's previous row. Which one it belongs to
-is proved too, also for a fall's slower victims. Only tested: that every loss after an episode's
-first is noticed, and the latest time of an inferred loss. It isn't proved that each loss is a real
-one. In whole seconds, a heartbeat or catch-up in the same second as a disconnect row makes one loss
-count as two, and enough of those can pass for a second fall (see REVIEWS.md).
+is proved too, also for a fall's slower victims. It's proved that after a logged loss, no later row
+of that device shows another until it has made an attempt, been refused or shown life at a later
+time. Only tested: that every loss after an episode's first is noticed and listed once, and the
+latest time of an inferred loss. It isn't proved that each loss is a real one.
 
 **Blame (4, 7 and 8).** It's proved that a wave is only blamed for a mass disconnection that was
 seen after it began. Its number of recovering devices is exactly those that made an attempt in it,

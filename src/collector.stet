@@ -3,7 +3,10 @@
 // where real attempts can look alike.
 part proofs/collector
 
-import ./events { Device, Event, Kind, Log, Trigger, Version, first_and_last, has_each_once }
+import ./events {
+  Device, Event, Kind, Log, Trigger, Version, first_and_last, goes_before, has_each_once,
+  is_in_order, same_events_same_order,
+}
 
 // A Kind whose version is still a name.
 pub type Action = disconnect | attempt(Trigger, Str) | refusal | catchup | heartbeat
@@ -49,7 +52,7 @@ spec fn is_device_of(device: Device, rows: [Row], versions: [Text]) -> Bool {
   given = events_of(device.name, rows, versions)
   device.earlier is none
     and if are_in_whole_seconds(rows) {
-      is_permutation(device.events, given)
+      is_in_order(device.events) and is_permutation(device.events, given)
     } else {
       has_each_once(device.events, given)
     }

@@ -1,4 +1,5 @@
 // What a connection log says, once it has been read.
+part proofs/events
 
 // Who started an attempt: the app's own timer, or someone who opened the app.
 pub type Trigger = auto | user
@@ -17,14 +18,55 @@ pub data Event { at: Moment, kind: Kind }
 
 // Events that have the same time go as they follow each other in a reconnection. The order of the
 // rows can't decide, since a log may have been merged from several sources.
-pub fn Event.order(self) -> (Moment, Int, Version) {
+pub fn Event.order(self, is_cut_last: Bool = false) -> (Moment, Int, Version) {
   match @kind {
-    :disconnect => (@at, 0, 0)
+    :disconnect => (@at, if is_cut_last { 6 } else { 0 }, 0)
     :attempt(:user, version) => (@at, 1, version)
     :attempt(:auto, version) => (@at, 2, version)
     :refusal => (@at, 3, 0)
     :catchup => (@at, 4, 0)
     :heartbeat => (@at, 5, 0)
+  }
+}
+
+// Whether a device has a disconnect row at this time that goes after a sign of life at this time.
+// It doesn't if the device may have just reconnected, or if the connection is next seen alive.
+spec fn is_cut_last(events: [Event], at: Moment) -> Bool {
+  (any event in events { event.at == at and event.kind is :disconnect })
+    and (any event in events { event.at == at and event.kind is :heartbeat | :catchup })
+    and (every event in events {
+      event.at != at or event.kind is not :attempt(_, _) | :refusal
+    })
+    and not any next in events { next.at > at and is_only_alive(events, at, next.at) }
+}
+
+spec fn is_only_alive(events: [Event], after: Moment, until: Moment) -> Bool {
+  every event in events {
+    if after < event.at <= until { event.kind is :heartbeat | :catchup }
+  }
+}
+
+// Whether `a` goes before `b`, among all of one device's events. Their order plays no part in that.
+pub spec fn goes_before(a: Event, b: Event, events: [Event]) -> Bool {
+  a.order(is_cut_last(events, a.at)) < b.order(is_cut_last(events, b.at))
+}
+
+pub spec fn is_in_order(events: [Event]) -> Bool {
+  events.sorted((a, b) => goes_before(a, b, events))
+}
+
+// Whether any trouble that follows a sign of life, which followed a disconnect row at the very same
+// time, has an attempt or a refusal between it and that row. Otherwise it would be the same loss.
+pub spec fn has_no_echo(events: [Event]) -> Bool {
+  every next in 0..events.size {
+    every row in 0..next {
+      if events[row].kind is :disconnect
+          and events[next - 1].kind is :heartbeat | :catchup
+          and events[next - 1].at == events[row].at
+          and events[next].kind is not :heartbeat | :catchup {
+        any between in row + 1..next { events[between].kind is :attempt(_, _) | :refusal }
+      }
+    }
   }
 }
 
@@ -61,14 +103,59 @@ pub type Device {
   pub readonly earlier: Kind? = none,
 }
   claim is_in_time_order(@events)
-  claim @events.sorted((a, b) => a.order() < b.order())
+  claim has_no_echo(@events)
 
 pub fn Device.new(take name: Text, take events: List<Event>) -> Device {
   claim result.name == old name and is_permutation(result.events, old events)
-  claim result.earlier is none
+  claim result.earlier is none and is_in_order(result.events)
 
   events.sort_by(event => event.order())
+  times = times_cut_last(events)
+  spec usual = events
+  if not times.is_empty() { events.sort_by(event => event.order(times.has(event.at))) }
+  proof same_events_same_order(usual, events)
+  prove is_in_order(events)
+  proof order_has_no_echo(events)
   Device { name, events }
+}
+
+// Returns the times at which a disconnect row goes last. So far it's first at each of them.
+fn times_cut_last(events: [Event]) -> Set<Moment> {
+  proved require events.sorted((a, b) => a.order() < b.order())
+
+  claim every event in events { result.has(event.at) == is_cut_last(events, event.at) }
+
+  var times = Set<Moment>()
+  for position, event in events {
+    invariant every at: Moment {
+      times.has(at) == (position > 0 and at <= events[position - 1].at and is_cut_last(events, at))
+    }
+
+    if event.kind is not :disconnect or events.get(position - 1)?.at == event.at { continue }
+    if should_cut_last(events, position) { times.add(event.at) }
+  }
+
+  times
+}
+
+fn should_cut_last(events: [Event], first: Size) -> Bool {
+  proved require is_in_time_order(events)
+  proved require first < events.size and events[first].kind is :disconnect
+  proved require first == 0 or events[first - 1].at < events[first].at
+
+  claim result == is_cut_last(events, events[first].at)
+
+  next = end_of_ties(events, first)
+  ties = events[first..next]
+  if not ties.any(event => event.kind.is_sign_of_life()) { return false }
+  if ties.any(event => event.kind is :attempt(_, _) | :refusal) { return false }
+  next == events.size
+    or events[next..end_of_ties(events, next)].any(event => not event.kind.is_sign_of_life())
+}
+
+// Returns the position after the last event that has the same time as this one.
+fn end_of_ties(events: [Event], position: Int) -> Int {
+  events.partition_point(event => event.at <= events[position].at)
 }
 
 pub fn Device.remove_disconnects(edit self) {
@@ -92,15 +179,23 @@ pub fn Device.keep(edit self, first: Size, end: Size) {
 
 // Whether `events` has each of `given` once, however often it was given, and nothing else.
 pub spec fn has_each_once(events: [Event], given: [Event]) -> Bool {
-  events.strictly_sorted((a, b) => a.order() < b.order())
-    and (every event in events { given.has(event) })
-    and every event in given { events.has(event) }
+  events.strictly_sorted((a, b) => goes_before(a, b, events)) and have_same_events(events, given)
+}
+
+pub spec fn have_same_events(a: [Event], b: [Event]) -> Bool {
+  (every event in a { b.has(event) }) and every event in b { a.has(event) }
 }
 
 pub fn Device.remove_repeats(edit self) {
+  proved require is_in_order(@events)
+
   claim @name == old @name and @earlier == old @earlier and has_each_once(@events, old @events)
 
+  spec given = @events
   @events.dedup()
+  prove @events.strictly_sorted((a, b) => goes_before(a, b, given))
+  proof same_events_same_order(given, @events)
+  proof order_has_no_echo(@events)
 }
 
 // The devices and the versions are in order of name. `start` and `end` are the times of the first

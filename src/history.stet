@@ -3,7 +3,7 @@ part proofs/history
 
 import ./attempts { Attempt }
 import ./episodes { Episode, Rules }
-import ./events { Event, Kind, Log, is_early_closing, is_in_time_order, kind_before }
+import ./events { Device, Event, Kind, Log, is_early_closing, is_in_time_order, kind_before }
 
 // Where an episode stood when the log ended.
 pub table State | words: Str {
@@ -173,11 +173,13 @@ pub spec fn are_retries_unprompted(journey: Journey, events: [Event]) -> Bool {
 }
 
 // A logged loss has the time of its disconnect row, and a lull exactly if the row before is a sign
-// of life. An inferred one lies between a sign of life and the attempt or refusal that came next.
+// of life. It never comes just after a refusal or another such row. An inferred one lies between a
+// sign of life and the attempt or refusal that came next.
 spec fn Drop.is_shown_by(self, events: [Event], rules: Rules) -> Bool {
   events.get(@position) is some(event)
     and if @is_logged {
       event.kind is :disconnect
+        and (@position == 0 or events[@position - 1].kind is not :refusal | :disconnect)
         and @earliest == event.at
         and @latest == event.at
         and (@lull is not none) == @was_alive_at(events, @position - 1)
@@ -297,6 +299,7 @@ pub fn rebuild(log: Log, rules: Rules) -> List<Journey> {
     attempt_is_in_one(journeys, log, index, position)
   }
 
+  proof losses_are_apart(journeys, log, rules)
   journeys
 }
 

@@ -6,6 +6,7 @@ test "lateness is a disconnect whose next other row is a strictly later heartbea
     ("1 disconnect, 9999 heartbeat", true),
     ("1 disconnect, 2 disconnect, 2 heartbeat", true),
     ("1 disconnect, 2 auto, 3 disconnect, 4 heartbeat", true),
+    ("1 disconnect, 1 heartbeat, 2 disconnect, 2 heartbeat", true),
     ("1 disconnect, 1 heartbeat, 2 heartbeat", false),
     ("1 disconnect, 2 auto, 3 heartbeat", false),
     ("1 disconnect, 2 refusal, 3 heartbeat", false),

@@ -1090,6 +1090,16 @@ test "a replay takes rare retries as not measured" with scenarios {
   })
 }
 
+test "a heartbeat at the time of a disconnect shows that the connection outlasted a fall"
+    with scenarios {
+  rows = several(3, "a", "10 heartbeat, 20 disconnect")
+    + story("b", "10 heartbeat, 30 heartbeat, 30 disconnect")
+  with_log(rows, () => {
+    expect run_command("log.csv --crowd 3 --device b").stdout
+      .ends_with("(origin: isolated): offline\n  09:00:30.000  disconnected  isolated\n")
+  })
+}
+
 test "a disconnect goes after a sign of life at its time, unless the connection then held"
     with scenarios {
   first = "0 heartbeat, 30 disconnect, 30 heartbeat, 42 auto, 43 catchup, 43 disconnect"

@@ -22,6 +22,28 @@ test "events with the same time follow the order of a reconnection" {
   expect log.devices[0].events.map(event => event.kind) == expected
 }
 
+test "a disconnect goes after the signs of life at its time, with two exceptions" {
+  (others, is_last) = each(
+    ("0 auto", true),
+    ("1 catchup, 1 disconnect", true),
+    ("2 auto, 2 catchup", true),
+    ("2 refusal, 2 heartbeat", true),
+    ("2 disconnect, 2 heartbeat, 3 heartbeat", true),
+    // The device also has an attempt or a refusal then.
+    ("1 auto", false),
+    ("1 user, 2 auto", false),
+    ("1 refusal", false),
+    // It has only signs of life at its next time.
+    ("999 heartbeat", false),
+    ("2 catchup, 2 heartbeat, 3 auto", false),
+  )
+  rows = story("a", "1 disconnect, 1 {each("heartbeat", "catchup")}, {others}")
+    + story("b", each("1 auto, 1 auto", "1.5 heartbeat"))
+  ties = log_of(rows).devices[0].events.filter(event => event.at == at(1s))
+  expect (ties[0].kind is :disconnect) == not is_last
+  expect (ties[ties.size - 1].kind is :disconnect) == is_last
+}
+
 test "versions are numbered in order of name, which also orders attempts that have the same time" {
   log = log_of(story("a", "1 auto", "c") + story("a", "1 auto", "a") + story("a", "0 auto", "b"))
   expected: List<Kind> = [:attempt(:auto, 1), :attempt(:auto, 0), :attempt(:auto, 2)]

@@ -1,3 +1,4 @@
+import ./events { Kind }
 import ./fixtures { at, log_of, story }
 
 fn morning() -> Log {
@@ -29,6 +30,12 @@ test "a stretch has the events at or after its start, and before its end" {
 test "a stretch that takes in the whole log leaves it as it is" {
   stretch = each(Stretch {}, Stretch { from: at(0.5s), until: at(4s + 1us) })
   expect stretch.part_of(morning()) == morning()
+}
+
+test "a disconnect's place among its ties goes by the next time, even after the stretch" {
+  (next, last) = each(("heartbeat", Kind.heartbeat), ("auto", Kind.disconnect))
+  log = log_of(story("a", "1 disconnect, 1 heartbeat, 2 {next}"))
+  expect Stretch { until: at(2s) }.part_of(log).devices[0].events.last()?.kind == last
 }
 
 test "a stretch between the events has no devices" {

@@ -120,11 +120,13 @@ proof fn same_device(a: Device, a_rows: [Row], b: Device, b_rows: [Row], version
 
   claim identical(a, b)
 
+  same_events_same_order(a.events, b.events)
+
   // Only events that are the same can tie, so they have just one sorted order.
   if are_in_whole_seconds(a_rows) {
     prove is_permutation(a.events, b.events)
-    permutation_sorted(a.events, b.events, (x, y) => x.order() < y.order())
+    permutation_sorted(a.events, b.events, (x, y) => goes_before(x, y, a.events))
   } else {
-    same_members_sorted(a.events, b.events, (x, y) => x.order() < y.order())
+    same_members_sorted(a.events, b.events, (x, y) => goes_before(x, y, a.events))
   }
 }

@@ -1,4 +1,4 @@
-// Lemmas that show that every attempt is listed in exactly one journey.
+// Lemmas that show that every attempt is listed in exactly one journey, and no loss twice.
 part of history
 
 proof fn attempt_is_in_one(journeys: [Journey], log: Log, device: Int, position: Int) {
@@ -28,4 +28,36 @@ proof fn lists_attempt(journey: Journey, events: [Event], position: Int) {
   if journey.episode.first <= position < journey.episode.end {
     prove all[position - journey.episode.first] == position
   }
+}
+
+proof fn losses_are_apart(journeys: [Journey], log: Log, rules: Rules) {
+  require every journey in journeys {
+    log.devices.get(journey.device) is some(device)
+      and every drop in journey.drops { drop.is_shown_by(device.events, rules) }
+  }
+
+  claim are_losses_apart(journeys, log)
+
+  prove every journey in journeys {
+    every other in journeys {
+      every drop in journey.drops {
+        every next in other.drops {
+          if other.device == journey.device and drop.is_logged and drop.position < next.position {
+            drop.is_apart_from(next, log.devices[journey.device].events)
+          }
+        }
+      }
+    }
+  } by {
+    loss_is_apart(drop, next, log.devices[journey.device], rules)
+  }
+}
+
+proof fn loss_is_apart(drop: Drop, next: Drop, device: Device, rules: Rules) {
+  require drop.is_shown_by(device.events, rules), next.is_shown_by(device.events, rules)
+  require drop.is_logged, drop.position < next.position
+
+  claim drop.is_apart_from(next, device.events)
+
+  prove device.events[next.position - 1].kind is not :disconnect
 }
