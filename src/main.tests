@@ -30,6 +30,19 @@ test "each failure has its message and exit code" with scenarios {
   })
 }
 
+test "a stray quote in the header doesn't make rows vanish" with scenarios {
+  input = """
+    time,device,event,version,trigger,"model
+    2027-01-08T09:00:00Z,a,attempt,1,auto,tablet 10"
+    2027-01-08T09:00:02Z,b,attempt,1,auto,phone
+
+    """
+  with_log([], () => {
+    stderr = "stampede: line 1: a quote here takes in the rows after it\n"
+    expect run_command("", input: input) == CommandResult { exit_code: 1, stderr }
+  })
+}
+
 // What may stand before a bad row. Blank lines aren't rows, and a row may take two lines.
 table Filler | text: Str                               | lines: Int  | rows: Int {
   plain      | "2027-01-08T09:00:00Z,a,heartbeat,,,\n" | 1           | 1
