@@ -116,17 +116,45 @@ test "two stray quotes don't make rows vanish" {
   expect log_of(rows) fails :bad_line(2, "a quote here takes in the rows after it")
 }
 
+// Returns the 30 cells of a header and four rows, which have a note as their first or last.
+fn noted_cells(is_note_first: Bool) -> List<Text> {
+  lines = [header] + story("a", "0 disconnect, 1 auto, 2 refusal, 3 user")
+  lines.flat_map(line => {
+    noted = if is_note_first { "note,{line}" } else { "{line},note" }
+    noted.split(',').map(cell => copy cell)
+  })
+}
+
+fn text_of(cells: [Text]) -> Text { cells.chunks(6).map(row => row.join(",")).join("\n") }
+
 test "wherever stray quotes fall, every row is read or the run stops" {
-  (opens, closes) = (each(0..24), each(0..24))
-  rows = story("a", "0 disconnect, 1 auto, 2 refusal, 3 user").map(row => "{row},a note")
-  var cells = rows.flat_map(row => row.split(',').map(cell => copy cell))
+  (opens, closes) = (each(0..30), each(0..30))
+  var cells = noted_cells(each(false, true))
   cells[opens] = "\"{cells[opens]}"
   cells[closes] = "{cells[closes]}\""
-  lines = cells.chunks(6).map(row => row.join(","))
-  log = read_text("{header},note\n{lines.join("\n")}") catch _ {
+  log = read_text(text_of(cells)) catch _ {
     expect opens != closes
     return
   }
 
-  expect log.devices.sum(device => device.events.size) == rows.size
+  expect log.devices.sum(device => device.events.size) == 4
+}
+
+test "a header that takes in a row is named by its first line, wherever its quote ends" {
+  (opens, closes) = (each(0..6), each(6..30))
+  var cells = noted_cells(each(false, true))
+  cells[opens] = "\"{cells[opens]}"
+  cells[closes] = each("{cells[closes]}\"", "\"{cells[closes]}\"", "{cells[closes]}")
+  expect read_text("\n{text_of(cells)}") fails :bad_line(2, _)
+}
+
+test "other line breaks in a column's name are fine" {
+  name = each(
+    "phone\nmodel",
+    "seen at\n2027-01-08T09:00:00Z,or later",
+    "last\nattempt,if any",
+    "x,2027-01-08T09:00:00Z,attempt,\nand so on",
+  )
+  rows = story("a", "0 heartbeat")
+  expect read_text("{header},\"{name}\"\n{rows[0]},") == log_of(rows)
 }
