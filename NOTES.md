@@ -42,7 +42,8 @@ Below, "a crowd's worth" is `--crowd` devices, and "a window" is `--window`.
 - A row can be up to 1 MiB. Its time is read to the microsecond, and anything finer is dropped.
 - Whether a log is in whole seconds goes by all of its rows, even disconnect rows that are ignored.
 - A quoted cell may have line breaks. But if two of a row's lines each have a time and an event's
-  name as cells, they're taken for rows that stray quotes ran together, and the run stops.
+  name as cells, they're taken for rows that stray quotes ran together, and the run stops. So it
+  does if any line of the header after its first has them, and the header's first line is named.
 - Empty lines are passed over, but count toward line numbers.
 - A device's events with the same time go in this order: attempt (user, then auto), refusal,
   catchup, heartbeat, disconnect. Attempts that still tie go by their version's name. But its

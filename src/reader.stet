@@ -60,6 +60,7 @@ pub fn Reader.finish(take self) -> Log {
 }
 
 fn Reader.read_header(edit self) {
+  if has_later_row(@rows.raw_lines()) { fail @problem(stray_quote) }
   @columns = Columns {
     time: @column("time"),
     device: @column("device"),
@@ -76,18 +77,22 @@ fn Reader.column(self, name: Str) -> Size {
 
 fn Reader.add_row(edit self) {
   columns = @columns else panic("the header comes before any row")
-  if has_several_rows(@rows.raw_lines()) {
-    fail @problem("a quote here takes in the rows after it")
-  }
-
+  if has_several_rows(@rows.raw_lines()) { fail @problem(stray_quote) }
   row = parse_row(@rows.row, columns) catch flaw { fail @problem(flaw.reason) }
   @collected.add(row)
 }
+
+const stray_quote = "a quote here takes in the rows after it"
 
 // A cell may have line breaks, but two stray quotes would make one cell of all the rows between
 // them.
 fn has_several_rows(lines: [u8]) -> Bool {
   lines.trim_end().has('\n') and lines.split('\n').filter(looks_like_row).size > 1
+}
+
+// So may a column's name, and there a single row is one too many.
+fn has_later_row(header: [u8]) -> Bool {
+  header.cut('\n').1 is some(later) and later.split('\n').any(looks_like_row)
 }
 
 fn looks_like_row(line: [u8]) -> Bool {
@@ -132,5 +137,10 @@ fn parse_attempt(trigger_name: Str, version: Str) -> Action {
 fn Reader.problem(self, reason: Str) -> Problem { :bad_line(@rows.line, reason) }
 
 fn Reader.invalid_csv(self, kind: csv.ErrorKind) -> Problem {
+  // A stray quote in the header may only go wrong at a row's own quote.
+  if @columns is none and @rows.error_line() > @rows.line and has_later_row(@rows.raw_lines()) {
+    return @problem(stray_quote)
+  }
+
   :bad_line(@rows.error_line(), "{kind.message()}")
 }
