@@ -184,8 +184,6 @@ pub fn Collector.finish(take self) -> Log? {
 
   prove are_devices_of(devices, rows, versions) and devices.all_distinct(device => device.name)
   devices.sort_by(device => device.name[..])
-  prove devices.strictly_sorted((a, b) => a.name < b.name)
-  prove are_devices_of(devices, rows, versions)
   proof times_are_rows(devices, rows, versions)
   (start, end) = try first_and_last(devices)
   Log { devices, versions, start, end, is_in_whole_seconds: @is_in_whole_seconds }

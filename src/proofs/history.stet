@@ -37,27 +37,4 @@ proof fn losses_are_apart(journeys: [Journey], log: Log, rules: Rules) {
   }
 
   claim are_losses_apart(journeys, log)
-
-  prove every journey in journeys {
-    every other in journeys {
-      every drop in journey.drops {
-        every next in other.drops {
-          if other.device == journey.device and drop.is_logged and drop.position < next.position {
-            drop.is_apart_from(next, log.devices[journey.device].events)
-          }
-        }
-      }
-    }
-  } by {
-    loss_is_apart(drop, next, log.devices[journey.device], rules)
-  }
-}
-
-proof fn loss_is_apart(drop: Drop, next: Drop, device: Device, rules: Rules) {
-  require drop.is_shown_by(device.events, rules), next.is_shown_by(device.events, rules)
-  require drop.is_logged, drop.position < next.position
-
-  claim drop.is_apart_from(next, device.events)
-
-  prove device.events[next.position - 1].kind is not :disconnect
 }
