@@ -17,7 +17,8 @@ pub type Kind =
 pub data Event { at: Moment, kind: Kind }
 
 // Events that have the same time go as they follow each other in a reconnection. The order of the
-// rows can't decide, since a log may have been merged from several sources.
+// rows can't decide, since a log may have been merged from several sources. `is_cut_last` is for a
+// time at which the connection was alive, and was then cut.
 pub fn Event.order(self, is_cut_last: Bool = false) -> (Moment, Int, Version) {
   match @kind {
     :disconnect => (@at, if is_cut_last { 6 } else { 0 }, 0)
@@ -55,8 +56,8 @@ pub spec fn is_in_order(events: [Event]) -> Bool {
   events.sorted((a, b) => goes_before(a, b, events))
 }
 
-// Whether any trouble that follows a sign of life, which followed a disconnect row at the very same
-// time, has an attempt or a refusal between it and that row. Otherwise it would be the same loss.
+// An echo is a disconnect row, then a sign of life at the very same time, and then more trouble,
+// with no attempt or refusal in between. It would make one loss look like two.
 pub spec fn has_no_echo(events: [Event]) -> Bool {
   every next in 0..events.size {
     every row in 0..next {
@@ -138,6 +139,7 @@ fn times_cut_last(events: [Event]) -> Set<Moment> {
   times
 }
 
+// `first` is a disconnect row, and the first event that has its time.
 fn should_cut_last(events: [Event], first: Size) -> Bool {
   proved require is_in_time_order(events)
   proved require first < events.size and events[first].kind is :disconnect
