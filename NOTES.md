@@ -1,9 +1,7 @@
 # Notes
 
 ## Open questions
-- Should lateness outside a stretch count? The ticket doesn't say. Today it does, to keep rule 9: a
-  stretch that ends before the heartbeats that expose its late rows would otherwise believe them.
-  The cost is that a morning's late rows get the afternoon's ignored too, as with no stretch.
+None.
 
 ## Rules that must always hold
 1. No device is called recovered until it has caught up and then stayed connected for the stated

@@ -61,6 +61,10 @@ listed, or a slow fall would more often be seen as two. For a wave that begins w
 the last one's end, the background comes from the ten windows after. So a dying tail of jittered
 retries can begin a wave that runs two spikes together, as with `simulate.py 5000` at 09:01:33.
 
+Versions whose groups of devices retry at the same times are one crowd. But a group that scatters
+while another keeps together isn't joined to it. One that ends without scattering, as when it gets
+in, still joins.
+
 Devices that wait alike aren't a crowd if they're spread out, since that's a steady load. Take the
 times of a group's first attempt together. It's no crowd if their middle half is wider than
 `--window`, and also wider than a third of the longest median gap from one of its attempts together
@@ -174,7 +178,8 @@ A replay has these limits:
 - Its numbers are the sample's. If the log has one device in a hundred, give `--admit` a hundredth
   of the real limit, and multiply the peaks by a hundred.
 - Nobody opens the app.
-- Logged waits stop growing at the last measured retry, though the real app's may go on.
+- Logged waits stop growing at the last measured retry that isn't rare, though the real app's may
+  go on.
 - A lower peak doesn't promise that the server survives. In a replay it never falls again.
 - Where a dead server logs no refusals, the logged waits include the app's timeout, but a new
   backoff lacks it. So its peak can be too low.
@@ -223,9 +228,44 @@ With `--device`, `--episodes` or `--replay`, that goes to standard error, and th
 0. Ignored rows still count toward the log's events, devices, start and end, but `--device` doesn't
 list them.
 
-The rule has two limits:
+The rule has three limits:
 - Late rows that too few heartbeats expose are still believed, and can pass for a second fall.
 - Where rows are ignored, a device that never tries again has no episode for that loss.
+- Lateness outside a stretch counts, so a morning's late rows get the afternoon's ignored too.
+
+## Where the report can mislead
+
+None of these gives a warning. REVIEWS.md has examples.
+
+**In whole seconds:**
+- A wave that gets in and fells the server within one second isn't blamed, and its losses are
+  missed.
+- Two retries in one second lose the crowd and all later delays, so a backoff from 250ms reads as
+  "waits 0ms each time".
+- Jitter of under a second, such as 15% of 5s, can read as "never spreads out", and make a crowd.
+
+**A version with no jitter can "spread out" if:**
+- A dead server logs no attempts, or phones lose their signal, as is likely in a day's export. The
+  first retry that's logged is then taken for retry 1.
+- Its timer runs from the attempt, and the time that refusals take varies.
+- Only the disconnect rows are in whole seconds.
+- What's counted as one retry, as after relapses, is so many of the app's own that no quarter of
+  its delays are alike.
+
+**Falls, crowds and verdicts:**
+- One outage is listed as several, and versions lose their verdicts, if a refused connection's
+  disconnect row comes just before its refusal. So it is if a proxy accepts each attempt and closes
+  it with no refusal row.
+- Where losses are inferred, a blip hides an outage that comes before the next heartbeats. Most of
+  its losses go to the blip, and the rest are `isolated`.
+- An outage that hits under a tenth of the day's devices gets no verdict on spreading out.
+- Refusals whose times vary by more than `--window` can hide a crowd.
+- A leap second's rows are mixed with the next second's, which can make a loss that never was.
+
+**In a stretch:**
+- One that begins during an outage numbers retries from its start, so it can get a rhythm wrong. It
+  can also lose the guilty crowd.
+- A short one changes a replay, since the waits stop growing at its last measured retry.
 
 ## What's proved, and what's tested
 
@@ -268,15 +308,16 @@ own time, trigger and version.
 number or a delay, and nor does any later one before the device's next catch-up, heartbeat or
 disconnect. A version's table of delays, and whether it spreads out, are worked out from its
 numbered retries alone. A crowd's members and beats are all numbered retries too. Only tested: that
-the other retries get the right numbers, and the statistics that are made of them. Prompted attempts
-do count toward waves, so they can affect which wave a crowd is found in, or whether it's found.
+the other retries get the right numbers, which delays and retries are left out, and the statistics
+that are made of the rest. Prompted attempts do count toward waves, so they can affect which wave a
+crowd is found in, or whether it's found.
 
-**Losses (12 and 18).** It's proved that a loss is never put down to a mass disconnection that was seen
-after the row that shows it, or that had ended by the device's previous row. Which one it belongs to
-is proved too, also for a fall's slower victims. It's proved that after a logged loss, no later row
-of that device shows another until it has made an attempt, been refused or shown life at a later
-time. Only tested: that every loss after an episode's first is noticed and listed once, and the
-latest time of an inferred loss. It isn't proved that each loss is a real one.
+**Losses (12 and 18).** It's proved that a loss is never put down to a mass disconnection that was
+seen after the row that shows it, or that had ended by the device's previous row. Which one it
+belongs to is proved too, also for a fall's slower victims. It's proved that after a logged loss, no
+later row of that device shows another until it has made an attempt, been refused or shown life at a
+later time. Only tested: that every loss after an episode's first is noticed and listed once, and
+the latest time of an inferred loss. It isn't proved that each loss is a real one.
 
 **Blame (4, 7 and 8).** It's proved that a wave is only blamed for a mass disconnection that was
 seen after it began. Its number of recovering devices is exactly those that made an attempt in it,
@@ -286,8 +327,11 @@ unseen before the server last held. When the server last held is proved too. If 
 exactly if `--crowd` of those devices came with it, and its number counts just them. This all takes
 the mass disconnections, waves and crowds as they were found. One may be seen later than it
 happened, and a slow fall may be seen as two, with its own victims blamed for the second. Only
-tested: which of two equal waves is blamed, and the crowd's size and versions in brackets. Those can
-take in a version that had left the crowd by then (see REVIEWS.md).
+tested: which of two equal waves is blamed, and the crowd's size and versions in brackets.
+
+**Crowds (17).** It's proved that if a group in a crowd scattered, its last attempt together was at
+most a `--window` before the crowd's. Only tested: that it was that very attempt where attempts come
+closer than that, whether a group scattered, and that the other groups in step are joined.
 
 **Replays (13 and 14).** It's proved that nobody gets in before `--down` has passed, and that no
 window, wherever it begins, has more than `--admit` devices getting in. A replay always ends, and

@@ -1,5 +1,8 @@
 # Reviews
 
+Each review describes the program as it then was. Bugs 1, 2, 3, 7 and 8 have since been fixed. The
+other bugs and the gaps stay, and README.md gives them as limits.
+
 ## 2027-01-09, at 487e0b7
 
 Two bugs were found. Neither is in `--from` or `--until`.
