@@ -184,7 +184,7 @@ A replay has these limits:
 - Where a dead server logs no refusals, the logged waits include the app's timeout, but a new
   backoff lacks it. So its peak can be too low.
 - It takes about a second for each million attempts in its tables. With a million devices, the
-  example above has 870 million and takes 17 minutes, but with `--admit 50000` it takes 40 seconds.
+  example above has 840 million and takes 17 minutes, but with `--admit 50000` it takes 40 seconds.
 
 ## The log
 
