@@ -8,29 +8,28 @@ None.
    time.
 2. Every attempt belongs to exactly one episode. With a stretch, that's every attempt in it.
 3. A retry that someone prompted by opening the app never counts toward a version's rhythm.
-4. A wave is never blamed for a disconnection that came before it.
-5. The same rows give the same answer, in whatever order they come.
-6. A row that can't be read is never skipped, even outside a stretch: the run stops and names its
+4. The same rows give the same answer, in whatever order they come. Unless the log is in whole
+   seconds, they do so however often each is given.
+5. A row that can't be read is never skipped, even outside a stretch: the run stops and names its
    line.
-7. A wave is never blamed for a disconnection on the strength of devices that this same
-   disconnection may have cut off, wherever the log begins. That goes by how their episodes began,
-   and by the mass disconnections as they're listed.
-8. Every device counted for a crowd under KNOCKED OVER AGAIN is one of the recovering devices in the
-   line above it.
-9. Where a crowd's worth of devices show lateness, no disconnect row begins an episode, undoes a
+6. No episode, mass disconnection or wave has an event from outside the stretch.
+7. A stretch that takes in the whole log gives the same answer as no stretch.
+8. Where a crowd's worth of devices show lateness, no disconnect row begins an episode, undoes a
    recovery, sets a delay or counts toward a mass disconnection.
-10. Disconnect rows are never ignored without the user being told.
-11. Unless a log is in whole seconds, giving any of its rows again changes no answer.
-12. A loss is never put down to a mass disconnection that was seen after it, or that its connection
+9. Disconnect rows are never ignored without the user being told.
+10. A loss is never put down to a mass disconnection that was seen after it, or that its connection
     is known to have outlasted.
-13. In a replay, nobody gets in while the server is down, and never more than `--admit` devices in
-    any window.
-14. Every replayed device gets in once or gives up.
-15. No episode, mass disconnection or wave has an event from outside the stretch.
-16. A stretch that takes in the whole log gives the same answer as no stretch.
-17. No crowd includes a group that scattered before the crowd's last attempt together.
-18. After a logged loss, a device has no other until it makes an attempt, is refused, or shows life
+11. After a logged loss, a device has no other until it makes an attempt, is refused, or shows life
     at a later time.
+12. No crowd includes a group that scattered before the crowd's last attempt together.
+13. A wave is never blamed for a mass disconnection that came before it, or on the strength of
+    devices that this same disconnection may have cut off, wherever the log begins. That goes by how
+    their episodes began, and by the mass disconnections as they're listed.
+14. Every device counted for a crowd under KNOCKED OVER AGAIN is one of the recovering devices in
+    the line above it.
+15. In a replay, nobody gets in while the server is down, and never more than `--admit` devices in
+    any window.
+16. Every replayed device gets in once or gives up.
 
 ## Other rules
 Below, "a crowd's worth" is `--crowd` devices, and "a window" is `--window`.

@@ -274,7 +274,7 @@ run that finishes. They don't show that it can't crash or run out of memory. Fro
 they're about just the rows in the stretch, without any disconnect rows that are ignored. So if
 someone opened the app just before `--from`, the retries that follow still count toward a rhythm.
 
-**Reading (5, 6 and 11).** It's proved that each line is passed to the CSV library, that each row
+**Reading (4 and 5).** It's proved that each line is passed to the CSV library, that each row
 which it finds is either kept or stops the run, and that such a run doesn't exit with 0. The log
 that's analyzed has each kept row once, with each device's in order of time, and it's the same
 whatever order they came in. Unless it's in whole seconds, it has no repeats, and it's the same
@@ -282,14 +282,14 @@ however often each row was given. Nothing after that can use a clock or random n
 splitting the input into lines, rows and cells, what each cell means, which rows are refused, the
 order of rows that have the same time, and that the line in the message is the right one.
 
-**Stretches (15 and 16).** It's proved that the log is cut down to exactly its events at or after
+**Stretches (6 and 7).** It's proved that the log is cut down to exactly its events at or after
 `--from` and before `--until`, and that every episode's beginning, attempts and lost connections lie
 in that time. It's also proved that a stretch which takes in every event leaves the log as it is,
 but only tested that the same answer is then printed. Only tested too: that mass disconnections and
 waves are made from the stretch's events alone, how the two times are read, the default `--crowd`,
 and whether a disconnect row at the stretch's start is a loss.
 
-**Late disconnect rows (9 and 10).** It's proved that they're ignored exactly when at least
+**Late disconnect rows (8 and 9).** It's proved that they're ignored exactly when at least
 `--crowd` devices show lateness in the whole log. Every disconnect row is then taken out, nothing
 else is, and every lost connection is an inferred one. Otherwise none is taken out. It's proved that
 the report then has the notice straight after its heading, and that `--device`, `--episodes` and
@@ -312,14 +312,14 @@ the other retries get the right numbers, which delays and retries are left out, 
 that are made of the rest. Prompted attempts do count toward waves, so they can affect which wave a
 crowd is found in, or whether it's found.
 
-**Losses (12 and 18).** It's proved that a loss is never put down to a mass disconnection that was
+**Losses (10 and 11).** It's proved that a loss is never put down to a mass disconnection that was
 seen after the row that shows it, or that had ended by the device's previous row. Which one it
 belongs to is proved too, also for a fall's slower victims. It's proved that after a logged loss, no
 later row of that device shows another until it has made an attempt, been refused or shown life at a
 later time. Only tested: that every loss after an episode's first is noticed and listed once, and
 the latest time of an inferred loss. It isn't proved that each loss is a real one.
 
-**Blame (4, 7 and 8).** It's proved that a wave is only blamed for a mass disconnection that was
+**Blame (13 and 14).** It's proved that a wave is only blamed for a mass disconnection that was
 seen after it began. Its number of recovering devices is exactly those that made an attempt in it,
 within `--lead` before, in an episode that began with an earlier mass disconnection, or that began
 unseen before the server last held. When the server last held is proved too. If any wave brought
@@ -329,11 +329,11 @@ the mass disconnections, waves and crowds as they were found. One may be seen la
 happened, and a slow fall may be seen as two, with its own victims blamed for the second. Only
 tested: which of two equal waves is blamed, and the crowd's size and versions in brackets.
 
-**Crowds (17).** It's proved that if a group in a crowd scattered, its last attempt together was at
+**Crowds (12).** It's proved that if a group in a crowd scattered, its last attempt together was at
 most a `--window` before the crowd's. Only tested: that it was that very attempt where attempts come
 closer than that, whether a group scattered, and that the other groups in step are joined.
 
-**Replays (13 and 14).** It's proved that nobody gets in before `--down` has passed, and that no
+**Replays (15 and 16).** It's proved that nobody gets in before `--down` has passed, and that no
 window, wherever it begins, has more than `--admit` devices getting in. A replay always ends, and
 each of its devices either gets in once or gives up at its thousandth attempt. The server is the one
 that the options describe, and there's no replay without `--replay`. Only tested: that a device does
