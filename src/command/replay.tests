@@ -1,7 +1,8 @@
 // These tests run the command with --replay.
 import server/scenarios { CommandResult, run_command }
 import /src/fixtures { several, story }
-import /src/main { alike, notice, with_log }
+import /src/main { alike, with_log }
+import ./lateness { notice }
 
 fn knocked_over() -> List<Text> {
   first = "10 disconnect, 11 auto, 11.1 refusal, 13.1 auto, 13.2 refusal, 17.2 auto, 17.5 catchup"
