@@ -134,3 +134,39 @@ test "a disconnect goes after a sign of life at its time, unless the connection 
     expect run_command("log.csv --device ann") == CommandResult { stdout }
   })
 }
+
+test "a refused connection's closing is no loss, whether it stands before the refusal or after"
+    with scenarios {
+  parts = [
+    "0 heartbeat, 10 disconnect",
+    "11 auto, 11.1 refusal, 11.1 disconnect",
+    "13.1 auto, 13.2 refusal, 13.3 disconnect",
+    "17.3 auto, 17.3 refusal, 17.3 disconnect",
+    "20 user, 20.1 refusal, 22 auto, 22.5 catchup, 82.5 heartbeat",
+  ]
+  rows = story("ann", parts.join(", "), "4.1")
+  with_log(rows, () => {
+    stdout = """
+      ann had 1 episode
+
+      From 2027-01-08T09:00:10.000Z (origin: isolated): recovered after 72.5s
+        09:00:10.000  disconnected  isolated
+        09:00:11.000  attempt       version 4.1, retry 1 after 1s
+        09:00:11.100  disconnected
+        09:00:11.100  refused
+        09:00:13.100  attempt       version 4.1, retry 2 after 2s
+        09:00:13.200  refused
+        09:00:13.300  disconnected
+        09:00:17.300  disconnected
+        09:00:17.300  attempt       version 4.1, retry 3 after 4s
+        09:00:17.300  refused
+        09:00:20.000  attempt       version 4.1, the app was opened
+        09:00:20.100  refused
+        09:00:22.000  attempt       version 4.1, not counted in the rhythm
+        09:00:22.500  caught up
+        09:01:22.500  heartbeat
+
+      """
+    expect run_command("log.csv --device ann") == CommandResult { stdout }
+  })
+}

@@ -16,6 +16,17 @@ test "a stray quote in the header doesn't make rows vanish" with scenarios {
   })
 }
 
+test "nor do two stray quotes in the rows" with scenarios {
+  rows = story("ann", "0 heartbeat")
+    + story("\"bob", "1 heartbeat")
+    + story("cy", "2 auto", "4.1")
+    + story("di\"", "3 heartbeat")
+  with_log(rows, () => {
+    stderr = "stampede: line 3: a quote here takes in the rows after it\n"
+    expect run_command("log.csv") == CommandResult { exit_code: 1, stderr }
+  })
+}
+
 // What may stand before a bad row. Blank lines aren't rows, and a row may take two lines.
 table Filler | text: Str                               | lines: Int  | rows: Int {
   plain      | "2027-01-08T09:00:00Z,a,heartbeat,,,\n" | 1           | 1

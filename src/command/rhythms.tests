@@ -204,3 +204,57 @@ test "a replay takes rare retries as not measured" with scenarios {
     expect run_command("log.csv --crowd 2 --replay D1 --down 30s") == CommandResult { stdout }
   })
 }
+
+test "many first retries keep later ones out of the verdict on spreading, but not out of growth"
+    with scenarios {
+  rows = List
+      .filled_by(19, n => story("a{n}", "{3 * n} disconnect, {3 * n + 1} auto", "4.1"))
+      .join([])
+    + story("b0", "60 disconnect, 61 auto, 61 refusal, 63 auto, 63 refusal, 67 auto", "4.1")
+    + story("b1", "70 disconnect, 71 auto, 71 refusal, 73 auto, 73 refusal, 77 auto", "4.1")
+    + story("c0", "80 auto, 82 auto, 86 auto", "4.2")
+    + story("c1", "90.5 auto, 92.5 auto, 96.5 auto", "4.2")
+  with_log(rows, () => {
+    stdout = """
+      56 events from 23 devices, 2027-01-08T09:00:00.000Z to 2027-01-08T09:01:36.500Z
+      It takes 2 devices within 1s to make a mass disconnection, a wave or a crowd.
+
+      KNOCKED OVER AGAIN
+        No mass disconnection came just after a wave of recovering devices.
+
+      RECOVERY (caught up, and then connected for 60s)
+        23 episodes, with 31 attempts
+        23  offline
+
+      MASS DISCONNECTIONS
+        none
+
+      WAVES
+        none
+
+      CROWDS (devices that keep retrying together)
+        none
+
+      RETRY RHYTHMS (automatic retries only)
+        Versions that never spread out: 4.2
+
+        Version 4.1: too few retries to say whether it spreads out
+          25 attempts, of which 0 came from opening the app
+          waits 1s, growing x2 each time
+          retry           1    2    3
+          median delay   1s   2s   4s
+          middle half   0ms  0ms  0ms
+          devices        21    2    2
+
+        Version 4.2: never spreads out
+          6 attempts, of which 0 came from opening the app
+          too few retries to say how its delays grow
+          retry           2    3
+          median delay   2s   4s
+          middle half   0ms  0ms
+          devices         2    2
+
+      """
+    expect run_command("log.csv --crowd 2") == CommandResult { stdout }
+  })
+}

@@ -134,6 +134,29 @@ test "a device is unseen even if the stretch begins as its refused connection is
   })
 }
 
+test "the rows just outside a stretch say what its disconnect rows are" with scenarios {
+  rows = [
+    ("ann", "5 disconnect, 9.9 auto, 9.99 refusal, 10 disconnect, 12 auto"),
+    ("bob", "5 disconnect, 9.9 auto, 10.1 refusal, 10.1 disconnect, 12 auto"),
+    ("cy", "9.9 auto, 11.5 disconnect"),
+    ("di", "20 heartbeat, 30 heartbeat, 30 disconnect, 50 heartbeat"),
+    ("ed", "20 heartbeat, 30 heartbeat, 30 disconnect, 50 auto"),
+  ].flat_map(((device, parts)) => story(device, parts, "4.1"))
+  with_log(rows, () => {
+    stdout = """
+      device,version,began,origin,attempts,prompted,state,recovered,crowds
+      ann,4.1,2027-01-08T09:00:10.000Z,unseen,1,0,offline,,
+      bob,4.1,2027-01-08T09:00:10.100Z,unseen,1,0,offline,,
+      cy,,2027-01-08T09:00:11.500Z,isolated,0,0,offline,,
+      di,,2027-01-08T09:00:30.000Z,isolated,0,0,behind,,
+      ed,,2027-01-08T09:00:30.000Z,isolated,0,0,offline,,
+
+      """
+    stretch = "--from 2027-01-08T09:00:10Z --until 2027-01-08T09:00:40Z"
+    expect run_command("log.csv --episodes {stretch}") == CommandResult { stdout }
+  })
+}
+
 test "--replay D1 is the stretch's first mass disconnection" with scenarios {
   with_log(two_outages(), () => {
     stdout = """
