@@ -119,8 +119,7 @@ pub fn Analysis.new(
 
   // Each episode's beginning and its lost connections are as the device's rows show them.
   claim every journey in result.journeys {
-    own = result.log.devices[journey.device]
-    history.is_trouble_shown(journey, own.events, own.earlier, rules)
+    history.is_trouble_shown(journey, result.log.devices[journey.device], rules)
   }
 
   // After a logged loss, a device has no other until it makes an attempt, is refused, or shows life

@@ -1,7 +1,8 @@
 // Follows the attempts in one episode: how each one ended, and which of them show the app's own
 // rhythm.
+import ./closings
 import ./episodes { Episode }
-import ./events { Event, Kind, Trigger, Version, is_early_closing }
+import ./events { Device, Event, Kind, Trigger, Version }
 
 pub type Outcome = connected | refused | unanswered
 
@@ -40,8 +41,10 @@ pub spec fn is_untouched(events: [Event], from: Int, to: Int) -> Bool {
   }
 }
 
-pub fn in_episode(events: [Event], episode: Episode, earlier: Kind? = none) -> List<Attempt> {
-  require episode.first <= episode.end <= events.size
+pub fn in_episode(device: Device, episode: Episode) -> List<Attempt> {
+  require episode.first <= episode.end <= device.events.size
+
+  spec events = device.events
 
   // Each of the episode's attempts is listed once, in order.
   claim result.map(attempt => Int(attempt.position))
@@ -63,7 +66,7 @@ pub fn in_episode(events: [Event], episode: Episode, earlier: Kind? = none) -> L
   // it can't reach back to an attempt that was prompted.
   claim every attempt in result {
     if attempt.retry?.delay is some(delay) {
-      skipped = Int(is_early_closing(events, attempt.position - 1, earlier))
+      skipped = Int(closings.find_at(device, attempt.position - 1) is some(:early))
       events.get(attempt.position - 1 - skipped) is some(previous)
         and delay == attempt.at - previous.at
         and (skipped == 0 or previous.kind is :refusal | :disconnect)
@@ -74,9 +77,9 @@ pub fn in_episode(events: [Event], episode: Episode, earlier: Kind? = none) -> L
   for position in episode.first..episode.end {
     invariant streak is :unknown or is_untouched(events, episode.first, position)
 
-    if is_early_closing(events, position, earlier) { continue }
-    event = events[position]
-    previous = neighbor(events, position, -1, earlier)
+    if closings.is_closing(device, position) { continue }
+    event = device.events[position]
+    previous = closings.event_before(device, position)
     streak = streak.after(event.kind, previous?.kind)
     :attempt(trigger, version) = event.kind else continue
     var retry: Retry? = none
@@ -84,24 +87,17 @@ pub fn in_episode(events: [Event], episode: Episode, earlier: Kind? = none) -> L
       retry = Retry { number, delay: delay_after(previous, event.at), is_sure }
     }
 
-    outcome = outcome_before(neighbor(events, position, 1, earlier)?.kind)
+    outcome = outcome_before(closings.event_after(device, position)?.kind)
     attempts.push(Attempt { position, at: event.at, trigger, version, outcome, retry })
   }
 
   attempts
 }
 
-// The event before or after this one, passing over a closing that belongs after its refusal.
-fn neighbor(events: [Event], position: Int, step: Int, earlier: Kind?) -> Event? {
-  next = position + step
-  try events.get(if is_early_closing(events, next, earlier) { next + step } else { next })
-}
-
+// It's never given a closing, so a disconnect shows that the device had been connected.
 fn Streak.after(self, kind: Kind, previous: Kind?) -> Streak {
   match kind {
-    :heartbeat | :catchup => :fresh
-    // Straight after a refusal, there was no connection to lose.
-    :disconnect => if previous is some(:refusal | :disconnect) { self } else { :fresh }
+    :heartbeat | :catchup | :disconnect => :fresh
     // A refusal with no attempt means that the log is missing one.
     :refusal => if previous is some(:attempt(_, _)) { self } else { :unknown }
     :attempt(:user, _) => :unknown

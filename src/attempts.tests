@@ -1,8 +1,8 @@
 import ./fixtures { log_of, story }
 
 fn attempts_of(rows: [Text]) -> List<Attempt> {
-  events = log_of(rows).devices[0].events
-  in_episode(events, Episode { first: 0, end: events.size, recovery: none })
+  device = log_of(rows).devices[0]
+  in_episode(device, Episode { first: 0, end: device.events.size, recovery: none })
 }
 
 // Describes each attempt as its retry number and delay, or as "-" if it isn't part of the rhythm.

@@ -71,25 +71,6 @@ pub spec fn has_no_echo(events: [Event]) -> Bool {
   }
 }
 
-// What came just before this position. `earlier` is what came before all of these events.
-pub fn kind_before(events: [Event], position: Int, earlier: Kind?) -> Kind? {
-  if position == 0 { earlier } else { events.get(position - 1)?.kind }
-}
-
-// Whether this is the disconnect row of a refused attempt, which stands before the refusal only
-// because they have the same time. If the attempt has that time too, it stands between them.
-pub fn is_early_closing(events: [Event], position: Int, earlier: Kind?) -> Bool {
-  event = events.get(position) else return false
-  if event.kind is not :disconnect { return false }
-  refusal = match kind_before(events, position, earlier) {
-    some(:attempt(_, _)) => position + 1
-    some(:refusal | :disconnect) => position + 2
-    else => return false
-  }
-
-  events.get(refusal) == Event { at: event.at, kind: :refusal }
-}
-
 pub spec fn is_in_time_order(events: [Event]) -> Bool {
   every later in 0..events.size {
     every earlier in 0..later { events[earlier].at <= events[later].at }
@@ -160,6 +141,11 @@ fn end_of_ties(events: [Event], position: Int) -> Int {
   events.partition_point(event => event.at <= events[position].at)
 }
 
+// The kind of the row just before this position, even if that's before the stretch.
+pub fn Device.kind_before(self, position: Int) -> Kind? {
+  if position == 0 { @earlier } else { @events.get(position - 1)?.kind }
+}
+
 pub fn Device.remove_disconnects(edit self) {
   claim @name == old @name and @earlier == old @earlier
   claim @events == (old @events).filter(event => event.kind is not :disconnect)
@@ -174,7 +160,7 @@ pub fn Device.keep(edit self, first: Size, end: Size) {
   claim @name == old @name and @events == (old @events)[first..end]
   claim @earlier == if first == 0 { old @earlier } else { some((old @events)[first - 1].kind) }
 
-  @earlier = kind_before(@events, first, @earlier)
+  @earlier = @kind_before(first)
   @events.truncate(end)
   @events.remove_range(0, first)
 }

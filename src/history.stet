@@ -2,8 +2,9 @@
 part proofs/history
 
 import ./attempts { Attempt }
+import ./closings
 import ./episodes { Episode, Rules }
-import ./events { Device, Event, Kind, Log, is_early_closing, is_in_time_order, kind_before }
+import ./events { Device, Event, Log, is_in_time_order }
 
 // Where an episode stood when the log ended.
 pub table State | words: Str {
@@ -198,32 +199,26 @@ spec fn Drop.is_shown_by(self, events: [Event], rules: Rules) -> Bool {
 
 // Whether a device's first row is an attempt, a refusal, or a disconnect that the row before the
 // stretch shows to be no loss.
-spec fn begins_retrying(events: [Event], earlier: Kind?) -> Bool {
-  events.first() is some(event) and match event.kind {
+spec fn begins_retrying(device: Device) -> Bool {
+  device.events.first() is some(event) and match event.kind {
     :attempt(_, _) | :refusal => true
-    :disconnect => earlier is some(:refusal | :disconnect)
-      or (earlier is some(:attempt(_, _))
-        and events.get(1) == Event { at: event.at, kind: :refusal })
+    :disconnect => device.earlier is some(:refusal | :disconnect)
+      or (device.earlier is some(:attempt(_, _))
+        and device.events.get(1) == Event { at: event.at, kind: :refusal })
     :catchup | :heartbeat => false
   }
 }
 
 // A journey begins with a lost connection, unless it begins with the device's very first row and
 // the device was already retrying.
-pub spec fn is_trouble_shown(
-  journey: Journey,
-  events: [Event],
-  earlier: Kind?,
-  rules: Rules,
-) -> Bool {
-  (every drop in journey.drops { drop.is_shown_by(events, rules) })
+pub spec fn is_trouble_shown(journey: Journey, device: Device, rules: Rules) -> Bool {
+  (every drop in journey.drops { drop.is_shown_by(device.events, rules) })
     and if journey.first_drop() is some(drop) {
-      journey.began == drop.latest
-        and not (journey.episode.first == 0 and begins_retrying(events, earlier))
+      journey.began == drop.latest and not (journey.episode.first == 0 and begins_retrying(device))
     } else {
       journey.episode.first == 0
-        and begins_retrying(events, earlier)
-        and journey.began == events[0].at
+        and begins_retrying(device)
+        and journey.began == device.events[0].at
     }
 }
 
@@ -263,8 +258,7 @@ pub fn rebuild(log: Log, rules: Rules) -> List<Journey> {
   }
 
   claim every journey in result {
-    own = log.devices[journey.device]
-    is_trouble_shown(journey, own.events, own.earlier, rules)
+    is_trouble_shown(journey, log.devices[journey.device], rules)
   }
 
   var journeys = List<Journey>()
@@ -272,8 +266,7 @@ pub fn rebuild(log: Log, rules: Rules) -> List<Journey> {
     invariant every journey in journeys { journey.device < device }
     invariant every done in 0..device { cover_trouble(journeys, done, log.devices[done].events) }
 
-    events = each_device.events
-    own = episodes.split(events, rules)
+    own = episodes.split(each_device.events, rules)
     spec before = journeys
     for index, episode in own {
       invariant journeys.size == before.size + index and journeys[..before.size] == before
@@ -285,7 +278,7 @@ pub fn rebuild(log: Log, rules: Rules) -> List<Journey> {
       invariant are_attempts_listed(journeys, log)
       invariant are_recoveries_right(journeys, log, rules)
 
-      journeys.push(follow(device, events, each_device.earlier, episode, log.end, rules))
+      journeys.push(follow(device, each_device, episode, log.end, rules))
     }
   }
 
@@ -303,25 +296,19 @@ pub fn rebuild(log: Log, rules: Rules) -> List<Journey> {
   journeys
 }
 
-fn follow(
-  device: Size,
-  events: [Event],
-  earlier: Kind?,
-  episode: Episode,
-  log_end: Moment,
-  rules: Rules,
-) -> Journey {
-  require episode.first < episode.end <= events.size
-  proved require is_in_time_order(events)
-  proved require events[episode.first].kind is not :heartbeat | :catchup
-  proved require episode.first == 0 or events[episode.first - 1].kind is :heartbeat | :catchup
+// `index` is the device's position in `Log.devices`.
+fn follow(index: Size, device: Device, episode: Episode, log_end: Moment, rules: Rules) -> Journey {
+  require episode.first < episode.end <= device.events.size
+  proved require device.events[episode.first].kind is not :heartbeat | :catchup
+  proved require episode.first == 0
+    or device.events[episode.first - 1].kind is :heartbeat | :catchup
 
-  claim result.device == device and result.episode == episode
-  claim lists_its_attempts(result, events) and is_trouble_shown(result, events, earlier, rules)
-  claim are_retries_unprompted(result, events)
+  claim result.device == index and result.episode == episode
+  claim lists_its_attempts(result, device.events) and is_trouble_shown(result, device, rules)
+  claim are_retries_unprompted(result, device.events)
 
   var drops = List<Drop>()
-  spec opening = drop_shown_by(events, episode.first, earlier, rules)
+  opening = drop_shown_by(device, episode.first, rules)
   for position in episode.first..episode.end {
     invariant if position > episode.first and opening is some(drop) {
       drops.first() == drop
@@ -329,49 +316,46 @@ fn follow(
       every drop in drops { episode.first < drop.position < position }
     }
 
-    if drop_shown_by(events, position, earlier, rules) is some(drop) { drops.push(drop) }
+    if drop_shown_by(device, position, rules) is some(drop) { drops.push(drop) }
   }
 
+  events = device.events
   Journey {
-    device,
+    device: index,
     episode,
-    began: drop_shown_by(events, episode.first, earlier, rules)?.latest
-      else events[episode.first].at,
-    attempts: attempts.in_episode(events, episode, earlier),
+    began: opening?.latest else events[episode.first].at,
+    attempts: attempts.in_episode(device, episode),
     drops,
     state: final_state(events, episode, log_end, rules),
     recovered_at: episode.recovery.map(recovery => events[recovery.catchup].at + rules.stable),
   }
 }
 
-fn drop_shown_by(events: [Event], position: Size, earlier: Kind?, rules: Rules) -> Drop? {
-  proved require is_in_time_order(events)
-
+fn drop_shown_by(device: Device, position: Size, rules: Rules) -> Drop? {
   claim if result is some(drop) {
-    drop.position == position and drop.is_shown_by(events, rules)
+    drop.position == position and drop.is_shown_by(device.events, rules)
   }
 
   // Trouble shows a loss if it follows a sign of life, or begins the rows of a device that wasn't
   // already retrying.
-  claim if events[position].kind is not :heartbeat | :catchup {
+  claim if device.events[position].kind is not :heartbeat | :catchup {
     if position == 0 {
-      (result is none) == begins_retrying(events, earlier)
+      (result is none) == begins_retrying(device)
     } else {
-      result is not none or events[position - 1].kind is not :heartbeat | :catchup
+      result is not none or device.events[position - 1].kind is not :heartbeat | :catchup
     }
   }
 
-  event = events[position]
+  event = device.events[position]
   match event.kind {
     :heartbeat | :catchup => none
     :disconnect => {
-      if kind_before(events, position, earlier) is some(:refusal | :disconnect) { return none }
-      if is_early_closing(events, position, earlier) { return none }
-      lull = lull_before(events, position, rules)
+      if closings.is_closing(device, position) { return none }
+      lull = lull_before(device.events, position, rules)
       Drop { position, earliest: event.at, latest: event.at, is_logged: true, lull }
     }
     :attempt(_, _) | :refusal => {
-      lull = try lull_before(events, position, rules)
+      lull = try lull_before(device.events, position, rules)
       Drop { position, earliest: lull.from, latest: lull.to, is_logged: false }
     }
   }

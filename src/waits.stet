@@ -1,5 +1,6 @@
 // Says how long the devices in a replay wait before each attempt.
 import ./backoffs { Backoff }
+import ./closings
 import ./events { Log }
 import ./history { Journey }
 import ./rhythm { Step }
@@ -35,10 +36,11 @@ pub fn Waits.next(edit self, number: Int) -> Duration {
 pub fn refusal_times(journeys: [Journey], log: Log) -> List<Duration> {
   var times = List<Duration>()
   for journey in journeys {
-    events = log.devices[journey.device].events
+    device = log.devices[journey.device]
     for attempt in journey.attempts {
-      // The next row is the refusal, or the closing of its connection at the very same time.
-      if attempt.outcome is :refused { times.push(events[attempt.position + 1].at - attempt.at) }
+      if attempt.outcome is not :refused { continue }
+      refusal = closings.event_after(device, attempt.position) else panic("a refusal came next")
+      times.push(refusal.at - attempt.at)
     }
   }
 
