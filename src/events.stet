@@ -17,17 +17,28 @@ pub type Kind =
 pub data Event { at: Moment, kind: Kind }
 
 // Events that have the same time go as they follow each other in a reconnection. The order of the
-// rows can't decide, since a log may have been merged from several sources. `is_cut_last` is for a
-// time at which the connection was alive, and was then cut.
-pub fn Event.order(self, is_cut_last: Bool = false) -> (Moment, Int, Version) {
-  match @kind {
-    :disconnect => (@at, if is_cut_last { 6 } else { 0 }, 0)
-    :attempt(:user, version) => (@at, 1, version)
-    :attempt(:auto, version) => (@at, 2, version)
-    :refusal => (@at, 3, 0)
-    :catchup => (@at, 4, 0)
-    :heartbeat => (@at, 5, 0)
+// rows can't decide, since a log may have been merged from several sources.
+type Rank =
+  | disconnect_first
+  | user_attempt
+  | auto_attempt
+  | refusal
+  | catchup
+  | heartbeat
+  | disconnect_last
+
+// `is_cut_last` is for a time at which the connection was alive, and was then cut.
+fn Event.order(self, is_cut_last: Bool = false) -> (Moment, Int, Version) {
+  (rank, version): (Rank, Version) = match @kind {
+    :disconnect => (if is_cut_last { :disconnect_last } else { :disconnect_first }, 0)
+    :attempt(:user, own) => (:user_attempt, own)
+    :attempt(:auto, own) => (:auto_attempt, own)
+    :refusal => (:refusal, 0)
+    :catchup => (:catchup, 0)
+    :heartbeat => (:heartbeat, 0)
   }
+
+  (@at, Int(rank), version)
 }
 
 // Whether a device has a disconnect row at this time that goes after a sign of life at this time.
@@ -91,6 +102,8 @@ pub fn Device.new(take name: Text, take events: List<Event>) -> Device {
   claim result.name == old name and is_permutation(result.events, old events)
   claim result.earlier is none and is_in_order(result.events)
 
+  // Where a tied disconnect row goes depends on the device's next time, which only shows once the
+  // events are in order. So they're sorted with each such row first, and again if any has to move.
   events.sort_by(event => event.order())
   times = times_cut_last(events)
   spec usual = events
