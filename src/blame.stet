@@ -76,8 +76,10 @@ spec fn Evidence.brought_by(self, fault: Int, wave: Int, crowd: Crowd) -> Int {
 }
 
 spec fn Evidence.came_with(self, fault: Int, wave: Int, device: Int, crowd: Crowd) -> Bool {
-  any member in crowd.members {
-    member.device == device and any at in member.times { @is_in_run_up(fault, wave, at) }
+  any group in crowd.groups {
+    any member in group.members {
+      member.device == device and any at in member.times { @is_in_run_up(fault, wave, at) }
+    }
   }
 }
 
@@ -298,8 +300,13 @@ fn crowds_in(
 fn count_members(crowd: Crowd, hit: RunUp, recovering: Set<Size>) -> Int {
   claim result == members_among(recovering, crowd, hit)
 
-  present = crowd.members.filter(member => member.times.any(at => hit.start <= at < hit.end))
-  devices = Set.of(present.map(member => member.device))
+  present = crowd.groups.flat_map(group => {
+    group.members
+      .filter(member => member.times.any(at => hit.start <= at < hit.end))
+      .map(member => member.device)
+  })
+
+  devices = Set.of(present)
   prove every device: Size { devices.has(device) == is_present(device, crowd, hit) }
   both = recovering.intersection(devices)
   spec expected = recovering.keys().filter(device => is_present(device, crowd, hit))

@@ -1,5 +1,5 @@
 import ./analysis { Analysis }
-import ./fixtures { analyze, analyze_small, drawn_rows, seconds, several, story }
+import ./fixtures { all_members, analyze, analyze_small, drawn_rows, seconds, several, story }
 
 // The server falls at 20s, and these devices are back on it at 25s.
 fn early_birds(then: Str) -> List<Text> {
@@ -62,7 +62,7 @@ test "a crowd is named only if a crowd's worth of its members were recovering" {
       + several(10, "other", "20 disconnect, 27 user")
       + several(12, "up", "20.5 heartbeat, 28 disconnect")
   )
-  expect found.crowds.map(crowd => crowd.members.size) == [known + 5]
+  expect found.crowds.map(crowd => all_members(crowd).size) == [known + 5]
   named: List<(Size, Int)> = if known == 10 { [(0, 10)] } else { [] }
   expect found.knockovers == [Knockover { fault: 1, wave: 2, devices: known + 10, crowds: named }]
 }
@@ -144,8 +144,8 @@ fn plain_crowds(
 ) -> List<(Size, Int)> {
   var named = List<(Size, Int)>()
   for index, crowd in found.crowds {
-    came =
-      crowd.members.filter(member => member.times.any(at => is_in_run_up(found, fault, wave, at)))
+    came = all_members(crowd)
+      .filter(member => member.times.any(at => is_in_run_up(found, fault, wave, at)))
     devices = recovering.count(device => came.any(member => member.device == device))
     if devices >= found.together.crowd { named.push((index, devices)) }
   }

@@ -10,25 +10,30 @@ import ./events { Version }
 import ./history { Journey }
 import ./stats { percentile }
 
-// The attempts that a device made along with its crowd. If its own version's group scattered,
-// `scattered_after` is that group's last beat.
-pub data Member {
-  journey: Size,
-  device: Size,
-  version: Version,
-  times: List<Moment>,
-  scattered_after: Moment? = none,
-}
+// The attempts that a device made along with its group.
+pub data Member { journey: Size, device: Size, times: List<Moment> }
 
-// The members are in order of journey. `beats` has the median time of each of their attempts.
-// `scattered` is false if they stayed together for as long as a crowd of them kept retrying. Where
-// groups were joined, it goes by the first of those that lasted longest.
-pub data Crowd { members: List<Member>, beats: List<Moment>, scattered: Bool }
+// One version's devices that kept together. The members are in order of journey, and `beats` has
+// the median time of each of their attempts. `scattered` is false if they stayed together for as
+// long as a crowd's worth of them kept retrying.
+pub data Group { version: Version, members: List<Member>, beats: List<Moment>, scattered: Bool }
+
+// Groups that are in step. `beats` has the first group's, and then those by which each later one
+// outlasted the others. `longest` is the position of the first of the groups that lasted longest.
+pub data Crowd { groups: List<Group>, beats: List<Moment>, longest: Size }
 
 const min_beats = 3
 
+// How the report says that the crowd ended. Another group may have scattered as this one got in.
+pub fn Crowd.scattered(self) -> Bool { @groups[@longest].scattered }
+
 // A device that had two outages can be a member twice.
-pub fn count_devices(members: [Member]) -> Int { members.chunks_by(member => member.device).size }
+pub fn Crowd.count_devices(self) -> Int {
+  var devices = @groups.flat_map(group => group.members.map(member => member.device))
+  devices.sort_by_int(device => device)
+  devices.dedup()
+  devices.size
+}
 
 spec fn retried_at(journey: Journey, at: Moment) -> Bool {
   any attempt in journey.attempts {
@@ -48,17 +53,24 @@ spec fn is_retry_time(journeys: [Journey], at: Moment) -> Bool {
   any journey in journeys { retried_at(journey, at) }
 }
 
-// Whether the crowd's members and its beats are made of automatic retries alone.
-pub spec fn Crowd.is_automatic(self, journeys: [Journey]) -> Bool {
+spec fn Group.is_automatic(self, journeys: [Journey]) -> Bool {
   (every member in @members { member.is_automatic(journeys) })
     and every beat in @beats { is_retry_time(journeys, beat) }
 }
 
-// Whether each member's group was still together at the crowd's last beat, or ended without
-// scattering. Beats that are within a window of each other are the same.
+// Whether the crowd's members and its beats are made of automatic retries alone.
+pub spec fn Crowd.is_automatic(self, journeys: [Journey]) -> Bool {
+  (every group in @groups { group.is_automatic(journeys) })
+    and every beat in @beats { is_retry_time(journeys, beat) }
+}
+
+// Whether each group was still together at the crowd's last beat, or ended without scattering.
+// Beats that are within a window of each other are the same.
 pub spec fn Crowd.has_none_that_left(self, window: Duration) -> Bool {
-  every member in @members {
-    if member.scattered_after is some(at) { @beats.last() is some(last) and last - at <= window }
+  every group in @groups {
+    if group.scattered and group.beats.last() is some(at) {
+      @beats.last() is some(last) and last - at <= window
+    }
   }
 }
 
@@ -67,24 +79,22 @@ pub fn find(journeys: [Journey], waves: [Burst], together: Together) -> List<Cro
   claim every crowd in result { crowd.is_automatic(journeys) }
   claim every crowd in result { crowd.has_none_that_left(together.window) }
 
-  var found = List<Crowd>()
-  for _, cohort in take cohorts(journeys, waves) {
-    invariant every crowd in found { crowd.is_automatic(journeys) and crowd.is_one_group() }
+  var groups = List<Group>()
+  for key, cohort in take cohorts(journeys, waves) {
+    invariant every group in groups { group.is_automatic(journeys) }
 
-    found.append(crowds_of(cohort, together, proof_only(journeys)))
+    groups.append(groups_of(cohort, key.version, together, proof_only(journeys)))
   }
 
-  found.sort_by(crowd => crowd.beats[0])
+  groups.sort_by(group => group.beats[0])
   var crowds = List<Crowd>()
-  for crowd in take found {
-    if crowds.find_last_where(earlier => is_in_step(earlier, crowd, together)) is some(index) {
-      crowds[index].absorb(crowd)
+  for group in take groups {
+    if crowds.find_last_where(crowd => crowd.is_in_step(group, together.window)) is some(index) {
+      crowds[index].join(group)
     } else {
-      crowds.push(crowd)
+      crowds.push(Crowd { beats: group.beats, groups: [group], longest: 0 })
     }
   }
-
-  for edit crowd in crowds { crowd.members.sort_by_int(member => member.journey) }
 
   crowds
 }
@@ -112,7 +122,7 @@ fn cohorts(journeys: [Journey], waves: [Burst]) -> Map<Cohort, List<Member>> {
       }
 
       if times.size < min_beats { continue }
-      member = Member { journey: index, device: journey.device, version: attempt.version, times }
+      member = Member { journey: index, device: journey.device, times }
       found.get_or_insert(Cohort { wave, version: attempt.version, retry: retry.number }, [])
         .push(member)
     }
@@ -123,23 +133,24 @@ fn cohorts(journeys: [Journey], waves: [Burst]) -> Map<Cohort, List<Member>> {
 
 fn is_repeat(attempt: Attempt) -> Bool { attempt.retry is some(retry) and retry.number > 1 }
 
-// A cohort may be a crowd from the start, or from any later retry that brings it together, as when
+// A cohort may be a group from the start, or from any later retry that brings it together, as when
 // a stalled server refuses all of it at once.
-fn crowds_of(
+fn groups_of(
   take cohort: List<Member>,
+  version: Version,
   together: Together,
   journeys: ProofOnly<[Journey]>,
-) -> List<Crowd> {
+) -> List<Group> {
   proved require every member in cohort { member.is_automatic(journeys) }
 
-  claim every crowd in result { crowd.is_automatic(journeys) and crowd.is_one_group() }
+  claim every group in result { group.is_automatic(journeys) }
 
-  var found = List<Crowd>(), first: Size = 0
+  var groups = List<Group>(), first: Size = 0
   while cohort.size >= together.crowd {
     if (first == 0 or is_together(cohort, first, together.window))
-        and follow(cohort, first, together) is some(crowd) {
-      first += crowd.beats.size
-      found.push(crowd)
+        and group_from(cohort, version, first, together) is some(group) {
+      first += group.beats.size
+      groups.push(group)
     } else {
       first += 1
     }
@@ -147,7 +158,7 @@ fn crowds_of(
     cohort.retain(member => member.times.size >= first + min_beats)
   }
 
-  found
+  groups
 }
 
 // Whether three quarters of the cohort make this attempt within one window.
@@ -163,30 +174,33 @@ spec fn Member.is_part_of(self, whole: Member) -> Bool {
     and every at in @times { whole.times.has(at) }
 }
 
-// Whether the members of one group, before any joining, all say how it ended.
-spec fn Crowd.is_one_group(self) -> Bool {
-  every member in @members {
-    member.scattered_after == if @scattered { @beats.last() } else { none }
-  }
-}
-
-// Follows a cohort from its attempt at `first`, leaving behind those that connect or stray.
-fn follow(cohort: [Member], first: Size, together: Together) -> Crowd? {
-  // The crowd has only the cohort's own members and times.
-  claim if result is some(crowd) {
-    every member in crowd.members {
+// Returns the group that a cohort makes from its attempt at `first`, if it makes one.
+fn group_from(cohort: [Member], version: Version, first: Size, together: Together) -> Group? {
+  // The group has only the cohort's own members and times.
+  claim if result is some(group) {
+    every member in group.members {
       any whole in cohort { member.is_part_of(whole) }
     }
   }
 
-  claim if result is some(crowd) {
-    every beat in crowd.beats {
+  claim if result is some(group) {
+    every beat in group.beats {
       any member in cohort { member.times.has(beat) }
     }
   }
 
-  claim if result is some(crowd) { crowd.is_one_group() }
+  Trail { beats, beats_kept, scattered } = take follow(cohort, first, together)
+  if is_too_brief(beats, together.window) { return none }
+  members = members_of(cohort, first, beats_kept)
+  if is_steady_load(members, beats.size, together.window) { return none }
+  Group { version, members, beats, scattered }
+}
 
+// How long a cohort stayed together. `beats_kept` has how many of the beats each of it made.
+type Trail { beats: List<Moment>, beats_kept: List<Int>, scattered: Bool }
+
+// Follows a cohort from its attempt at `first`, leaving behind those that connect or stray.
+fn follow(cohort: [Member], first: Size, together: Together) -> Trail {
   var beats_kept = List.filled(cohort.size, 1)
   var current = List.filled_by(cohort.size, index => index)
   var beats: List<Moment> = [median_time(cohort, current, first)], scattered = false
@@ -205,21 +219,23 @@ fn follow(cohort: [Member], first: Size, together: Together) -> Crowd? {
     beats.push(median_time(cohort, current, beat))
   }
 
-  // Retries that come in quick succession are together only because they've had no time to part.
-  if beats.size < min_beats or beats[beats.size - 1] - beats[0] < together.window * 2 {
-    return none
-  }
+  Trail { beats, beats_kept, scattered }
+}
 
-  scattered_after = if scattered { beats.last() } else { none }
+// Retries that come in quick succession are together only because they've had no time to part.
+fn is_too_brief(beats: [Moment], window: Duration) -> Bool {
+  beats.size < min_beats or beats[beats.size - 1] - beats[0] < window * 2
+}
+
+// Returns those of the cohort that kept enough beats, each with just the times that it kept.
+fn members_of(cohort: [Member], first: Size, beats_kept: [Int]) -> List<Member> {
   var members = List<Member>()
   for index, member in cohort {
     if beats_kept[index] < min_beats { continue }
-    times = member.times[first..first + beats_kept[index]]
-    members.push(Member { ..member, times, scattered_after })
+    members.push(Member { ..member, times: member.times[first..first + beats_kept[index]] })
   }
 
-  if is_steady_load(members, beats.size, together.window) { return none }
-  Crowd { members, beats, scattered }
+  members
 }
 
 // Devices that are spread over much of their longest wait never come in a bunch, however alike they
@@ -267,21 +283,16 @@ fn median_time(cohort: [Member], current: [Int], beat: Int) -> Moment {
 
 // Whether a group that starts no sooner has the same beats, for as long as both last, and neither
 // goes on after any of the other has scattered. That joins versions which have the same backoff.
-fn is_in_step(earlier: Crowd, later: Crowd, together: Together) -> Bool {
-  beats = earlier.beats_from(later.beats[0])
-  common = min(beats.size, later.beats.size)
+fn Crowd.is_in_step(self, group: Group, window: Duration) -> Bool {
+  beats = @beats_from(group.beats[0])
+  common = min(beats.size, group.beats.size)
   for i in 0..common {
-    if (beats[i] - later.beats[i]).abs() > together.window { return false }
+    if (beats[i] - group.beats[i]).abs() > window { return false }
   }
 
   common >= min_beats
-    and not (later.beats.size > common and earlier.has_scattered_group())
-    and not (beats.size > common and later.has_scattered_group())
-}
-
-// `scattered` doesn't tell, since a group that scatters may have joined one that got in just then.
-fn Crowd.has_scattered_group(self) -> Bool {
-  @members.any(member => member.scattered_after is not none)
+    and not (group.beats.size > common and @groups.any(earlier => earlier.scattered))
+    and not (beats.size > common and group.scattered)
 }
 
 // Returns the beats from the one that's nearest to this time.
@@ -291,15 +302,15 @@ fn Crowd.beats_from(self, at: Moment) -> [Moment] {
   @beats[next..]
 }
 
-fn Crowd.absorb(edit self, take other: Crowd) {
-  claim @members == old @members + (old other).members
-  claim every beat in @beats { (old @beats).has(beat) or (old other).beats.has(beat) }
+fn Crowd.join(edit self, take group: Group) {
+  claim @groups == old @groups + [old group]
+  claim every beat in @beats { (old @beats).has(beat) or (old group).beats.has(beat) }
 
-  common = @beats_from(other.beats[0]).size
-  if other.beats.size > common {
-    @beats.extend(other.beats[common..])
-    @scattered = other.scattered
+  common = @beats_from(group.beats[0]).size
+  if group.beats.size > common {
+    @beats.extend(group.beats[common..])
+    @longest = @groups.size
   }
 
-  @members.append(take other.members)
+  @groups.push(group)
 }

@@ -1,9 +1,9 @@
 import ./fixtures {
-  analyze, analyze_small, at, attempt_row, doubling, herd, jitter, row, several, story,
+  all_members, analyze, analyze_small, at, attempt_row, doubling, herd, jitter, row, several, story,
 }
 
 fn crowds_in(rows: [Text]) -> List<Crowd> { analyze(rows).crowds }
-fn sizes(rows: [Text]) -> List<Int> { crowds_in(rows).map(crowd => count_devices(crowd.members)) }
+fn sizes(rows: [Text]) -> List<Int> { crowds_in(rows).map(crowd => crowd.count_devices()) }
 
 fn lockstep(version: Str, devices: Int, start: Duration = 20s) -> List<Text> {
   herd(version, devices, 5, (_, retry) => doubling(retry), start)
@@ -12,7 +12,7 @@ fn lockstep(version: Str, devices: Int, start: Duration = 20s) -> List<Text> {
 test "devices in lockstep are a crowd, if there are enough of them" {
   [crowd] = crowds_in(lockstep("1.0", 10)) else panic("there's one crowd")
   expect crowd.beats == [21s, 23s, 27s, 35s, 51s].map(offset => at(offset))
-  expect crowd.members.size == 10 and not crowd.scattered
+  expect all_members(crowd).size == 10 and not crowd.scattered()
   expect sizes(lockstep("1.0", 9)).is_empty()
 }
 
@@ -45,7 +45,7 @@ test "a crowd ends when its jitter starts" {
     (device, retry) => if retry < 5 { 3s } else { jitter(1m, device, retry) },
     20s,
   )
-  expect crowds_in(rows).map(crowd => (crowd.beats.size, crowd.scattered)) == [(4, true)]
+  expect crowds_in(rows).map(crowd => (crowd.beats.size, crowd.scattered())) == [(4, true)]
 }
 
 test "a device is a member for as long as it keeps pace" {
@@ -56,7 +56,7 @@ test "a device is a member for as long as it keeps pace" {
       + several(1, "late", "{start}, 27 auto, 45 auto")
       + several(1, "strays early", "{start}, 31 auto, 35 auto")
   ) else panic("there's one crowd")
-  expect crowd.members.map(member => member.times.size) == List.filled(20, 4) + [3, 3, 3]
+  expect all_members(crowd).map(member => member.times.size) == List.filled(20, 4) + [3, 3, 3]
 }
 
 test "two attempts together aren't a crowd, and nor are people who open the app" {
@@ -78,7 +78,7 @@ test "a crowd holds while three quarters of it wait within a window of each othe
       + several(25, "b", "{start}, {wait} auto")
       + several(10, "c", "{start}, 50 auto")
   )
-  expect crowds.map(crowd => (crowd.beats.size, crowd.scattered)) == [(beats, beats == 3)]
+  expect crowds.map(crowd => (crowd.beats.size, crowd.scattered())) == [(beats, beats == 3)]
 }
 
 test "a crowd has only scattered if a crowd's worth of it were still retrying" {
@@ -89,7 +89,7 @@ test "a crowd has only scattered if a crowd's worth of it were still retrying" {
       + several(others, "b", "{start}, 50 auto")
       + several(1, "c", start)
   )
-  expect crowds.map(crowd => crowd.scattered) == [scattered]
+  expect crowds.map(crowd => crowd.scattered()) == [scattered]
 }
 
 test "two versions are one crowd if three of their beats are within a window" {
@@ -112,7 +112,7 @@ test "devices that only fall into step at their second retry are a crowd" {
     several(10, "{first}-", "20 disconnect, {first} auto, 30 refusal, 32 auto, 36 auto, 44 auto")
   })
 
-  expect crowds_in(rows).map(crowd => (crowd.members.size, crowd.beats))
+  expect crowds_in(rows).map(crowd => (all_members(crowd).size, crowd.beats))
     == [(40, [at(32s), at(36s), at(44s)])]
 }
 
@@ -140,7 +140,7 @@ test "each run of attempts in step is a crowd, whatever came before it" (runs: [
     now += 5s * beats
   }
 
-  expect crowds_in(rows).map(crowd => (crowd.members.size, copy crowd.beats))
+  expect crowds_in(rows).map(crowd => (all_members(crowd).size, copy crowd.beats))
     == expected.map(beats => (20, copy beats))
 }
 
@@ -149,9 +149,9 @@ type LastBeat = Int where 4 <= it <= 6
 
 // Ten devices on one version make the attempts `first..=last` of a beat that all versions share.
 // Then they scatter, or get in.
-type Group { first: FirstBeat, last: LastBeat, scatters: Bool }
+type Script { first: FirstBeat, last: LastBeat, scatters: Bool }
 
-fn group_rows(version: Str, group: Group, gap: Duration) -> List<Text> {
+fn group_rows(version: Str, group: Script, gap: Duration) -> List<Text> {
   var rows = List<Text>()
   for device in 0..10 {
     name = "{version}/{device}"
@@ -170,17 +170,17 @@ fn group_rows(version: Str, group: Group, gap: Duration) -> List<Text> {
 }
 
 test "groups in step are joined, unless one scatters while the other keeps together" (
-  groups: [Group; 4],
+  groups: [Script; 4],
 ) {
   gap = each(4s, 700ms)
   rows = List.filled_by(groups.size, version => group_rows("{version}", groups[version], gap))
   crowds = crowds_in(story("idle", "0 heartbeat") + rows.join([]))
-  expect crowds.sum(crowd => crowd.members.size) == 40
+  expect crowds.sum(crowd => all_members(crowd).size) == 40
 
   // A group that scattered made its crowd's last attempt.
   for crowd in crowds {
-    for member in crowd.members {
-      group = groups[member.version]
+    for joined in crowd.groups {
+      group = groups[joined.version]
       if group.scatters { expect crowd.beats.last() == at(20s + gap * group.last) }
     }
   }
@@ -190,7 +190,7 @@ test "groups in step are joined, unless one scatters while the other keeps toget
   for next in 1..by_end.size {
     shorter = by_end[next - 1]
     expect shorter.beats.last() != by_end[next].beats.last()
-    expect shorter.members.any(member => groups[member.version].scatters)
+    expect shorter.groups.any(joined => groups[joined.version].scatters)
   }
 }
 
@@ -228,7 +228,7 @@ test "devices that wait alike are a crowd just if they come in a bunch" (
   middle_half = 250ms * ((devices * 3).ceil_div(4) - devices.ceil_div(4))
   is_bunch = middle_half <= 1s or waits.any(wait => middle_half * 3 <= wait)
   expected: List<Int> = if is_bunch { [devices] } else { [] }
-  expect found.crowds.map(crowd => crowd.members.size) == expected
+  expect found.crowds.map(crowd => all_members(crowd).size) == expected
 }
 
 test "a group whose middle half is just a window is a crowd, however short its waits" {
@@ -245,6 +245,6 @@ test "each version's group is judged before any are joined" {
 test "a steady load becomes a crowd when a stalled server brings it together" {
   rows =
     staggered("1.0", 600, 50ms, [30s, 30s]) + several(600, "1.0/", "120 auto, 150 auto, 180 auto")
-  expect crowds_in(rows).map(crowd => (crowd.members.size, crowd.beats))
+  expect crowds_in(rows).map(crowd => (all_members(crowd).size, crowd.beats))
     == [(600, [at(120s), at(150s), at(180s)])]
 }

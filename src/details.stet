@@ -102,7 +102,9 @@ pub fn write_episodes<E>(found: Analysis, add: fn([u8]) fails E) fails E uses no
 fn crowds_by_journey(found: Analysis) -> List<List<Text>> {
   var names = found.journeys.map(_ => List<Text>())
   for index, crowd in found.crowds {
-    for member in crowd.members { names[member.journey].push_unique(crowd_name(index)) }
+    for group in crowd.groups {
+      for member in group.members { names[member.journey].push_unique(crowd_name(index)) }
+    }
   }
 
   names

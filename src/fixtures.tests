@@ -2,6 +2,7 @@
 import random
 import ./analysis { Analysis }
 import ./bursts { Together }
+import ./crowds { Crowd, Member }
 import ./episodes { Rules }
 import ./events { Log }
 import ./reader { Reader }
@@ -95,6 +96,10 @@ pub fn analyze_small(rows: [Text], stable: Duration = 60s) -> Analysis {
     Together { window: 1s, crowd: 2 },
     lead: 5s,
   )
+}
+
+pub fn all_members(crowd: Crowd) -> List<Member> {
+  crowd.groups.flat_map(group => copy group.members)
 }
 
 pub fn seconds(tenths: Int) -> F64 { F64(tenths) / 10.0 }

@@ -155,7 +155,7 @@ fn crowd_section(found: Analysis) -> Text {
       text.add(", in {first_few(waves.map(wave => wave_name(wave[0])), 10)}")
     }
 
-    text.add(if crowd.scattered { ", and then it scattered\n" } else { "\n" })
+    text.add(if crowd.scattered() { ", and then it scattered\n" } else { "\n" })
   }
 
   text
@@ -163,8 +163,11 @@ fn crowd_section(found: Analysis) -> Text {
 
 fn describe_members(found: Analysis, crowd: Crowd) -> Text {
   var versions = Map<Text, Int>()
-  for member in crowd.members { versions.increment(found.log.versions[member.version]) }
-  devices = counted(crowds.count_devices(crowd.members), "device")
+  for group in crowd.groups {
+    versions.get_or_insert(found.log.versions[group.version], 0) += group.members.size
+  }
+
+  devices = counted(crowd.count_devices(), "device")
   "{devices} on {safe(shares(versions.map((name, count) => (name, count))))}"
 }
 

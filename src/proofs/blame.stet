@@ -124,8 +124,10 @@ proof fn size_is_count(members: [Size], limit: Int, passes: fn(Int) -> Bool) {
 }
 
 spec fn is_present(device: Int, crowd: Crowd, hit: RunUp) -> Bool {
-  any member in crowd.members {
-    member.device == device and any at in member.times { hit.start <= at < hit.end }
+  any group in crowd.groups {
+    any member in group.members {
+      member.device == device and any at in member.times { hit.start <= at < hit.end }
+    }
   }
 }
 
