@@ -19,7 +19,7 @@ pub type Analysis {
   pub readonly together: Together,
   pub readonly lead: Duration,
   pub readonly journeys: List<Journey>,
-  pub readonly rhythms: List<Rhythm>,
+  pub readonly rhythms: List<Rhythm>,  // by Version
   pub readonly faults: List<Fault>,
   pub readonly waves: List<Wave>,
   pub readonly crowds: List<Crowd>,

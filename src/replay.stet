@@ -82,7 +82,7 @@ fn outcome_table(
 ) -> Text {
   versions = replayed.map(victim => victim.version)
   var waits_by_version = found.rhythms.map(rhythm => {
-    Waits(rhythm.usual_steps(), refusal_times, backoffs.get(rhythm.version))
+    Waits(rhythm.steps_for_growth(), refusal_times, backoffs.get(rhythm.version))
   })
 
   var peaks = Peaks(versions, found.log.versions.size, server.window)

@@ -197,7 +197,7 @@ fn describe_rhythm(rhythm: Rhythm) -> Text {
   text.add("    {counted(rhythm.attempts, "attempt")}, ")
   text.add("of which {rhythm.prompted.with_commas()} came from opening the app\n")
   if rhythm.steps.is_empty() { return text }
-  text.add("    {growth.infer(rhythm.usual_steps()).words()}\n")
+  text.add("    {growth.infer(rhythm.steps_for_growth()).words()}\n")
 
   var rows: List<List<Text>> = [["retry"], ["median delay"], ["middle half"], ["devices"]]
   for step in rhythm.steps.first_items(steps_shown) {

@@ -1,4 +1,6 @@
 // Measures each version's delay before each automatic retry, and whether its devices spread out.
+part what_counts
+
 import ./attempts { Attempt }
 import ./bursts { CrowdSize }
 import ./events { Log }
@@ -27,16 +29,6 @@ pub table Spread | words: Str {
 
 pub data Rhythm { version: Text, attempts: Int, prompted: Int, steps: List<Step>, spread: Spread }
 
-// Leaves out the rare retries, which may be those of a few stuck devices. The first retry is never
-// rare, and makes no other so, since most everyday losses need only that one.
-pub fn Rhythm.usual_steps(self) -> List<Step> {
-  most_devices = @steps.filter_map(step => if step.number > 1 { step.devices } else { none }).max()
-  @steps.filter(step => step.number == 1 or step.devices * 10 >= (most_devices else 0))
-}
-
-// A retry is only measured if this many devices made it, or a crowd did.
-const enough_devices = 5
-
 // What a retry was numbered from. Only after the loss that began an episode is that sure to be the
 // app's own count.
 type CountedFrom =
@@ -51,7 +43,6 @@ fn counted_from(journey: Journey, attempt: Attempt) -> CountedFrom {
 
 type Sample { number: Int, device: Size, delay: Duration, is_sure: Bool, from: CountedFrom }
 
-fn Sample.is_from_loss(self) -> Bool { @from is not :first_row }
 fn Sample.is_doubtful(self) -> Bool { not @is_sure or @from is not :first_loss }
 
 type Tally { attempts: Int = 0, prompted: Int = 0, samples: List<Sample> = [] }
@@ -92,9 +83,10 @@ pub spec fn Rhythm.is_automatic(self, journeys: [Journey], log: Log, crowd: Crow
   } and judge_spread(@steps, log.is_in_whole_seconds) == @spread
 }
 
-// Returns each version's rhythm, in order of name.
+// Returns a rhythm for each of `log.versions`, so a Version is also a position in the result.
 pub fn infer(journeys: [Journey], log: Log, crowd: CrowdSize) -> List<Rhythm> {
   claim result.size == log.versions.size
+  claim every version, rhythm in result { rhythm.version == log.versions[version] }
   claim every rhythm in result { rhythm.is_automatic(journeys, log, crowd) }
 
   var rhythms = List<Rhythm>()
@@ -109,7 +101,7 @@ pub fn infer(journeys: [Journey], log: Log, crowd: CrowdSize) -> List<Rhythm> {
     })
   }
 
-  rhythms.sorted_by(rhythm => rhythm.version[..])
+  rhythms
 }
 
 fn tally_versions(journeys: [Journey], versions: [Text]) -> List<Tally> {
@@ -149,55 +141,18 @@ fn tally_versions(journeys: [Journey], versions: [Text]) -> List<Tally> {
   tallies
 }
 
-fn steps_from(take samples: List<Sample>, crowd: CrowdSize) -> List<Step> {
-  min_devices = min(enough_devices, crowd)
-  measure(best_evidence(samples, min_devices), min_devices)
-}
-
-// Keeps only the sure samples that were numbered from a loss, unless the log began so late, or the
-// server was so silent, that hardly any are. A first retry's always is, so it says nothing of that.
-fn best_evidence(take samples: List<Sample>, min_devices: Int) -> List<Sample> {
-  second_retries = samples.filter(sample => sample.number == 2 and sample.is_from_loss())
-  if count_devices(second_retries) >= min_devices
-      and are_plenty(samples, sample => sample.is_from_loss()) {
-    samples.retain(sample => sample.is_from_loss())
+// The samples are those of one retry.
+fn measure(samples: [Sample], min_devices: Int) -> Step {
+  delays = samples.map(sample => sample.delay).sorted()
+  Step {
+    number: samples[0].number,
+    devices: count_devices(samples),
+    median: percentile(delays, 50),
+    middle_half: percentile(delays, 75) - percentile(delays, 25),
+    may_be_mixed: samples.any(sample => sample.is_doubtful())
+      and has_clump(delays, max(min_devices, delays.size.ceil_div(4))),
+    delays,
   }
-
-  if are_plenty(samples, sample => sample.is_sure) { samples.retain(sample => sample.is_sure) }
-  samples
-}
-
-// Whether a tenth of the delays after the first retry are good ones.
-fn are_plenty(samples: [Sample], is_good: fn(Sample) -> Bool) -> Bool {
-  samples.count(sample => sample.number > 1 and is_good(sample)) * 10
-    >= samples.count(sample => sample.number > 1)
-}
-
-// The samples are in order of device, and the sort keeps that order within each retry.
-fn measure(take samples: List<Sample>, min_devices: Int) -> List<Step> {
-  samples.sort_by_int(sample => sample.number)
-  samples.chunks_by(sample => sample.number).filter_map(all => {
-    group = without_relapses(all, min_devices)
-    devices = count_devices(group)
-    if devices < min_devices { return none }
-    delays = group.map(sample => sample.delay).sorted()
-    Step {
-      number: group[0].number,
-      devices,
-      median: percentile(delays, 50),
-      middle_half: percentile(delays, 75) - percentile(delays, 25),
-      may_be_mixed: group.any(sample => sample.is_doubtful())
-        and has_clump(delays, max(min_devices, delays.size.ceil_div(4))),
-      delays,
-    }
-  })
-}
-
-// Leaves out one retry's delays after a relapse, unless too few came after a first loss.
-fn without_relapses(samples: [Sample], min_devices: Int) -> List<Sample> {
-  firsts = samples.filter(sample => sample.from is :first_loss)
-  are_enough = count_devices(firsts) >= min_devices and firsts.size * 10 >= samples.size
-  samples.filter(sample => sample.from is not :relapse or not are_enough)
 }
 
 fn count_devices(samples: [Sample]) -> Int { samples.chunks_by(sample => sample.device).size }
@@ -212,20 +167,18 @@ fn has_clump(delays: [Duration], size: Int) -> Bool {
 }
 
 fn judge_spread(steps: [Step], is_in_whole_seconds: Bool) -> Spread {
-  // The few devices that reach a late retry are often odd ones, so they don't get to decide.
-  most_devices = steps.map(step => step.devices).max() else return :unknown
-  common = steps.filter(step => step.devices * 10 >= most_devices)
-  telling = common.filter(step => step.is_wide() and not step.may_be_mixed)
+  deciding = steps_for_spread(steps)
+  telling = deciding.filter(step => step.is_wide() and not step.may_be_mixed)
   if not telling.is_empty() {
     // Rounding alone makes a wait of 2.5s show as 2s and 3s.
     may_be_rounding = is_in_whole_seconds and telling.all(step => step.middle_half == 1s)
     return if may_be_rounding { :too_coarse } else { :jittered }
   }
 
-  if common.any(step => step.is_wide()) { return :unclear }
+  if deciding.any(step => step.is_wide()) { return :unclear }
 
   // Many apps make their first retry at once, and only add jitter to later ones.
-  if common.any(step => step.number > 1) { :lockstep } else { :unknown }
+  if deciding.any(step => step.number > 1) { :lockstep } else { :unknown }
 }
 
 fn Step.is_wide(self) -> Bool { @middle_half > timer_noise(@median) }

@@ -134,7 +134,7 @@ test "a retry after the first is rare if it has under a tenth as many devices as
   })
 
   rhythm = Rhythm { version: "1.0", attempts: 0, prompted: 0, steps, spread: :unknown }
-  expect rhythm.usual_steps().map(step => step.number) == usual
+  expect rhythm.steps_for_growth().map(step => step.number) == usual
 }
 
 test "jitter is a middle half that's over 5% of the median, kept between 100ms and 500ms" {
