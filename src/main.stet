@@ -1,82 +1,18 @@
-// The command line, and all of the program's input and output.
+// All of the program's input and output.
 import cli
 import io
 import system
-import time
 import unix { Stderr }
 import ./analysis { Analysis }
-import ./backoffs
-import ./bursts { CrowdSize, Together, Window }
+import ./backoffs { BadBackoff }
 import ./details
-import ./episodes { Rules, Span }
 import ./events { Log }
-import ./playback { Limit, Server }
+import ./options { Options, View }
+import ./playback
 import ./reader { Problem, Reader }
-import ./replay { Plan, Unplayable }
+import ./replay { Unplayable }
 import ./report
 import ./stretches { Stretch }
-
-// An option's time is read just as the log's are. As a Moment, it could be outside their years.
-data Time { at: Moment }
-
-Time is Shown {
-  fn text(self) -> Text { "{@at}" }
-}
-
-Time is FromText {
-  misfit = "has to be a time like 2027-01-08T09:30:00.250Z"
-
-  fn read(text: Str) -> Time? { Time { at: try time.parse(text) } }
-}
-
-// Turns a chat connection log into recovery episodes, retry rhythms, waves and crowds.
-data Options {
-  file: cli.FileOrDash?,  // CSV with time, device, event, version and trigger (or standard input)
-  device: Text?,  // show this device's path through each of its episodes
-  episodes: Bool,  // list every episode as CSV
-  from: Time?,  // take only the events at or after this time, such as 2027-01-08T14:00:00Z
-  until: Time?,  // take only the events before this time
-  // how long a device has to stay connected after catching up, to have recovered
-  stable: Span = 60s,
-  silence: Span = 90s,  // a connection counts as lost after this long without a heartbeat
-  window: Window = 1s,  // devices act together if they act within this long of each other
-  // the fewest devices that count as many, by default 10 or 0.5% if that is more
-  crowd: CrowdSize?,
-  lead: Span = 5s,      // a wave is blamed for a mass disconnection that comes within this long
-  replay: Text?,        // replay the devices that this mass disconnection cut off
-  down: Span?,          // in a replay, how long the server refuses everything
-  admit: Limit?,        // in a replay, the most devices that the server lets in within a window
-  backoff: List<Text>,  // in a replay, also try this backoff for a version, as in 4.1=1s..30s
-}
-  where device is none or not episodes, "give --device or --episodes, but not both",
-    from is not some(start) or until is not some(end) or start.at < end.at,
-    "--from has to be before --until",
-    replay is none or device is none, "give --replay or --device, but not both",
-    replay is none or not episodes, "give --replay or --episodes, but not both",
-    replay is none or down is not none, "--replay needs --down",
-    down is none or replay is not none, "--down needs --replay",
-    admit is none or replay is not none, "--admit needs --replay",
-    backoff.is_empty() or replay is not none, "--backoff needs --replay"
-
-Options is cli.Cli {
-  file as "FILE",
-  device as "--device ID",
-  from as "--from INSTANT",
-  until as "--until INSTANT",
-  crowd as "--crowd N",
-  replay as "--replay D1",
-  admit as "--admit N",
-  backoff as "--backoff BACKOFF"
-}
-
-// Returns none unless a replay was asked for.
-fn Options.plan(self) -> Plan? {
-  Plan {
-    fault: try @replay,
-    server: Server { down: try @down, admit: @admit, window: @window },
-    backoffs: backoffs.parse_all(@backoff),
-  }
-}
 
 fn read_log(file: cli.FileOrDash?) -> Log {
   // There's only a log if all of the input was read, and no line of it was refused.
@@ -102,51 +38,80 @@ fn read_log(file: cli.FileOrDash?) -> Log {
   reader.finish()
 }
 
+type Unreadable { reason: io.Error }
+type EmptyStretch { log_start: Moment, log_end: Moment }
 type UnknownDevice {}
 type NoticeLost {}
 
-fn show(found: Analysis, options: Options, plan: Plan?) {
-  // Where rows are ignored, no episode is shown until the notice is on standard error.
-  claim before details.device_paths(_, _) {
-    if found.ignored is some(ignored) {
-      any Stderr.write(text) returned :done { text == ignored.notice() }
-    }
-  }
+fn analyze(take log: Log, options: Options) -> Analysis {
+  proved require log.is_spanned()
 
-  claim before details.write_episodes(_, _) {
-    if found.ignored is some(ignored) {
-      any Stderr.write(text) returned :done { text == ignored.notice() }
-    }
-  }
+  stretch = options.stretch()
+  devices = stretch.count_devices(log)
+  if devices == 0 { fail EmptyStretch { log_start: log.start, log_end: log.end } }
+  Analysis(log, options.rules(), options.together(devices), options.lead, stretch)
+}
 
-  claim before replay.report(_, _) {
-    if found.ignored is some(ignored) {
-      any Stderr.write(text) returned :done { text == ignored.notice() }
-    }
+// Whether the notice is on standard error by now, if any rows were ignored.
+spec fn has_warned(found: Analysis) -> Bool {
+  if found.ignored is some(ignored) {
+    any Stderr.write(text) returned :done { text == ignored.notice() }
   }
+}
+
+fn show(found: Analysis, view: View) {
+  // Only the report has the notice in it, so no other view is shown before the user is warned.
+  claim before details.device_paths(_, _) { has_warned(found) }
+  claim before details.write_episodes(_, _) { has_warned(found) }
+  claim before replay.report(_, _) { has_warned(found) }
 
   // Whatever was asked for, the notice has been given in one way or the other.
-  claim if succeeds and found.ignored is some(ignored) {
-    (any Stderr.write(text) returned :done { text == ignored.notice() })
-      or (io.printed() is some(out) and report.has_any_notice(out, found))
+  claim if succeeds {
+    has_warned(found) or (io.printed() is some(out) and report.has_any_notice(out, found))
   }
 
-  is_report = options.device is none and not options.episodes and plan is none
-  if found.ignored is some(ignored) and not is_report {
+  if found.ignored is some(ignored) and view is not :report {
     if Stderr.write(ignored.notice()) is not :done { fail NoticeLost {} }
   }
 
-  io.with_stdout(add => {
-    if options.device is some(name) {
-      add(details.device_paths(found, name) else fail UnknownDevice {})
-    } else if options.episodes {
-      details.write_episodes(found, add)
-    } else if plan is some(wanted) {
-      add(replay.report(found, wanted))
-    } else {
-      add(report.overview(found))
-    }
+  io.with_stdout(add => match view {
+    :report => add(report.overview(found))
+    :device(name) => add(details.device_paths(found, name) else fail UnknownDevice {})
+    :episodes => details.write_episodes(found, add)
+    :replay(plan) => add(replay.report(found, plan))
   })
+}
+
+fn run(options: Options) {
+  view = options.view()  // This comes first, so that a wrong backoff needn't wait for the log.
+  log = read_log(options.file) catch io.Error(reason) { fail Unreadable { reason } }
+  show(analyze(log, options), view)
+}
+
+// Gives each way that a run can fail its message, and returns the exit code.
+fn run_and_report(options: Options) -> u8 {
+  is_stretch_given = options.stretch() != Stretch {}
+  run(options) catch e {
+    return match e {
+      BadBackoff(bad) => report_error(2, "--backoff {bad.given}: {bad.flaw.words}")
+      Unreadable(input) => report_error(2, "{input.reason}")
+      Problem(:bad_line(line, reason)) => report_error(1, "line {line}: {reason}")
+      Problem(:no_events) if is_stretch_given => {
+        report_error(1, "the log has no events, so the stretch has none")
+      }
+      Problem(:no_events) => report_error(1, "the log has no events")
+      EmptyStretch { log_start, log_end } => {
+        report_error(1, "the stretch has no events: the log is from {log_start} to {log_end}")
+      }
+      UnknownDevice(_) if is_stretch_given => report_error(1, "that device isn't in the stretch")
+      UnknownDevice(_) => report_error(1, "that device isn't in the log")
+      Unplayable(reason) => report_error(1, reason.words())
+      NoticeLost(_) => report_error(3, "couldn't say that disconnect rows are ignored")
+      io.Error(reason) => report_error(3, "the output is incomplete: {reason}")
+    }
+  }
+
+  0
 }
 
 // Prints the message on standard error, with any control characters escaped, and returns the code.
@@ -200,41 +165,5 @@ fn main() -> u8 {
   }
 
   options = cli.read<Options>("stampede") catch e { return cli.report(e) }
-  plan = options.plan() catch bad {
-    return report_error(2, "--backoff {bad.given}: {bad.flaw.words}")
-  }
-
-  stretch = Stretch { from: options.from?.at, until: options.until?.at }
-  is_stretch_given = stretch != Stretch {}
-  log = read_log(options.file) catch e {
-    return match e {
-      Problem(:bad_line(line, reason)) => report_error(1, "line {line}: {reason}")
-      Problem(:no_events) if is_stretch_given => {
-        report_error(1, "the log has no events, so the stretch has none")
-      }
-      Problem(:no_events) => report_error(1, "the log has no events")
-      io.Error(reason) => report_error(2, "{reason}")
-    }
-  }
-
-  devices = stretch.count_devices(log)
-  if devices == 0 {
-    return report_error(1, "the stretch has no events: the log is from {log.start} to {log.end}")
-  }
-
-  rules = Rules { stable: options.stable, silence: options.silence }
-  crowd = options.crowd else bursts.usual_crowd(devices)
-  together = Together { window: options.window, crowd }
-  found = Analysis(log, rules, together, options.lead, stretch)
-  show(found, options, plan) catch e {
-    return match e {
-      UnknownDevice(_) if is_stretch_given => report_error(1, "that device isn't in the stretch")
-      UnknownDevice(_) => report_error(1, "that device isn't in the log")
-      Unplayable(reason) => report_error(1, reason.words())
-      NoticeLost(_) => report_error(3, "couldn't say that disconnect rows are ignored")
-      io.Error(reason) => report_error(3, "the output is incomplete: {reason}")
-    }
-  }
-
-  0
+  run_and_report(options)
 }
