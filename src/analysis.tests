@@ -6,7 +6,8 @@ import ./attempts { Retry }
 import ./details
 import ./events { Device, Event }
 import ./fixtures {
-  analyze_small, at, attempt_row, drawn_rows, log_of, row, rows_that_count, several, story,
+  Settings, analyze, at, attempt_row, drawn_rows, log_of, row, rows_that_count, several, small,
+  story,
 }
 import ./report
 
@@ -33,10 +34,8 @@ fn rows_of(happenings: [Happening]) -> List<Text> {
   rows
 }
 
-fn analyze(rows: [Text], window: Duration = 1s, stretch: Stretch = Stretch {}) -> Analysis {
-  rules = Rules { stable: 2s, silence: 3s }
-  Analysis(log_of(rows), rules, Together { window, crowd: 2 }, lead: 5s, stretch: stretch)
-}
+// These logs are only seconds long, so recoveries and silences have to be short too.
+const brisk = Settings { ..small, stable: 2s, silence: 3s }
 
 fn episode_list(found: Analysis) -> Text {
   var listed = List<u8>()
@@ -52,7 +51,7 @@ test "the order of the rows makes no difference" (happenings: List<Happening>, s
   rows = rows_of(happenings)
   var shuffled = copy rows, rng = random.new(seed)
   rng.shuffle(edit shuffled)
-  expect everything_printed(analyze(shuffled)) == everything_printed(analyze(rows))
+  expect everything_printed(analyze(shuffled, brisk)) == everything_printed(analyze(rows, brisk))
 }
 
 // Returns the rows, and then about a third of them again, some more than once.
@@ -67,12 +66,13 @@ test "unless a log is in whole seconds, giving any of its rows again changes no 
   // One fraction is enough, even in a disconnect row that's then ignored.
   rows = each(drawn_rows(seed), flapping_rows(seed))
     + story("odd", "3.000001 {each("heartbeat", "disconnect")}")
-  expect everything_printed(analyze(with_repeats(rows, seed))) == everything_printed(analyze(rows))
+  expect everything_printed(analyze(with_repeats(rows, seed), brisk))
+    == everything_printed(analyze(rows, brisk))
 }
 
 test "in whole seconds, every row counts" (seed: Int) {
   rows = with_repeats(flapping_rows(seed), seed)
-  found = analyze(rows)
+  found = analyze(rows, brisk)
   expect report.overview(found).starts_with("{rows.size} events")
   expect found.journeys.sum(journey => journey.attempts.size)
     == rows.count(text => text.contains(",attempt,"))
@@ -80,7 +80,7 @@ test "in whole seconds, every row counts" (seed: Int) {
 
 test "each device's episodes have all of its attempts, once" (happenings: List<Happening>) {
   rows = rows_of(happenings)
-  listed = csv.rows(episode_list(analyze(rows)), ',')
+  listed = csv.rows(episode_list(analyze(rows, brisk)), ',')
   for device in 0..7 {
     own = listed.filter(cells => cells[0] == "d{device}")
     expect own.sum(cells => cells[4].to_int() else panic("that's a count"))
@@ -90,7 +90,8 @@ test "each device's episodes have all of its attempts, once" (happenings: List<H
 
 test "any window gives a report" (happenings: List<Happening>, window: Duration) {
   if window > 0s {
-    expect not everything_printed(analyze(rows_of(happenings), window)).is_empty()
+    expect not everything_printed(analyze(rows_of(happenings), Settings { ..brisk, window }))
+      .is_empty()
   }
 }
 
@@ -102,7 +103,7 @@ test "times that are thousands of years apart give a report" {
     }
   }
 
-  expect everything_printed(analyze(rows)).contains("5 episodes, with 20 attempts")
+  expect everything_printed(analyze(rows, brisk)).contains("5 episodes, with 20 attempts")
 }
 
 test "names from the log can't send control codes to the terminal" {
@@ -111,7 +112,7 @@ test "names from the log can't send control codes to the terminal" {
     for at in [5s, 8s, 11s] { rows.push(attempt_row(at, "\u{1b}d{device}", "\u{1b}[2J")) }
   }
 
-  found = analyze(rows)
+  found = analyze(rows, brisk)
   expect found.crowds.size == 1 and not report.overview(found).contains("\u{1b}")
   expect details.device_paths(found, "\u{1b}d0") is some(text) and not text.contains("\u{1b}")
 }
@@ -148,7 +149,7 @@ test "disconnect rows are all believed, or all ignored with a notice, as a plain
   seed: Int,
 ) {
   rows = flapping_rows(seed)
-  found = analyze(rows)
+  found = analyze(rows, brisk)
   var expected = log_of(rows), notice = ""
   late = expected.devices.count(device => plainly_shows_lateness(device.events))
   if late >= 2 {
@@ -166,8 +167,8 @@ test "disconnect rows are all believed, or all ignored with a notice, as a plain
 test "a log with late disconnect rows gives the findings of one that has none" (seed: Int) {
   // These two show lateness, and their heartbeats begin and end both logs.
   rows = several(2, "late", "0 heartbeat, 5 disconnect, 10 heartbeat") + flapping_rows(seed)
-  found = analyze(rows)
-  without = analyze(rows.filter(text => not text.contains(",disconnect,")))
+  found = analyze(rows, brisk)
+  without = analyze(rows.filter(text => not text.contains(",disconnect,")), brisk)
   expect report_sections(found) == report_sections(without)
   expect episode_list(found) == episode_list(without)
 }
@@ -190,7 +191,7 @@ test "after one fall, all who stay back recover, however late their losses are l
     rows.append(story(name, "{survivor.logged_at} disconnect"))
   }
 
-  found = analyze(rows)
+  found = analyze(rows, brisk)
   expect found.journeys.map(journey => journey.recovered_at)
     == all.map(survivor => some(at(1s * survivor.back_at + 2s)))
   expect found.faults.size <= 1 and found.knockovers.is_empty()
@@ -215,14 +216,14 @@ test "a stretch of a log with no disconnect rows gives what cutting the file by 
     .filter(text => not text.contains(",disconnect,"))
     .map(text => text.replace("00Z,", "01Z,"))
   (from, until) = drawn_stretch(rows, seed)
-  expect everything_printed(analyze(rows, stretch: Stretch { from, until }))
-    == everything_printed(analyze(rows.filter(text => from <= time_of(text) < until)))
+  expect everything_printed(analyze(rows, brisk, Stretch { from, until }))
+    == everything_printed(analyze(rows.filter(text => from <= time_of(text) < until), brisk))
 }
 
 test "nothing that's found in a stretch has an event from outside it" (seed: Int) {
   rows = each(drawn_rows(seed), flapping_rows(seed))
   (from, until) = drawn_stretch(rows, seed)
-  found = analyze(rows, stretch: Stretch { from, until })
+  found = analyze(rows, brisk, Stretch { from, until })
   inside = rows_that_count(rows).filter(text => from <= time_of(text) < until)
   expect report.overview(found).starts_with("{inside.size} event")
   expect found.journeys.sum(journey => journey.attempts.size)
@@ -250,8 +251,8 @@ test "a stretch's disconnect rows are losses just if they are in the whole log" 
   // With no heartbeats, no row is ignored.
   rows = flapping_rows(seed).map(text => text.replace("heartbeat", "refusal"))
   (from, until) = drawn_stretch(rows, seed)
-  expect logged_losses(analyze(rows, stretch: Stretch { from, until }))
-    == logged_losses(analyze(rows)).filter(loss => from <= loss.1 < until)
+  expect logged_losses(analyze(rows, brisk, Stretch { from, until }))
+    == logged_losses(analyze(rows, brisk)).filter(loss => from <= loss.1 < until)
 }
 
 // A connection that lasts some tenths of a second, with a heartbeat this long before it's cut. The
@@ -276,7 +277,7 @@ test "in whole seconds too, each connection that's cut is one logged loss" (
     now = cut + 1s * session.wait
   }
 
-  found = analyze(rows.map(text => "{text[..19]}{text[23..]}"))
+  found = analyze(rows.map(text => "{text[..19]}{text[23..]}"), brisk)
   expect found.journeys.flat_map(
     journey => journey.drops.map(drop => (drop.is_logged, drop.latest))
   ) == cuts.map(cut => (true, cut))
@@ -284,7 +285,7 @@ test "in whole seconds too, each connection that's cut is one logged loss" (
 
 test "a closing that begins a stretch sets no delay for the attempt that it came after" {
   rows = story("a", "1 auto, 1 refusal, 1 disconnect, 3 auto, 3 refusal, 3 disconnect, 7 auto")
-  found = analyze(rows, stretch: Stretch { from: at(2s) })
+  found = analyze(rows, brisk, Stretch { from: at(2s) })
   expect found.journeys[0].attempts.map(attempt => attempt.retry?.delay) == [none, some(4s)]
 }
 
@@ -292,27 +293,28 @@ test "a stretch that takes in the whole log gives the same answer as none" (seed
   rows = each(drawn_rows(seed), flapping_rows(seed))
   log = log_of(rows)
   stretch = Stretch { from: log.start - each(0s, 1h), until: log.end + each(1us, 1h) }
-  expect everything_printed(analyze(rows, stretch: stretch)) == everything_printed(analyze(rows))
+  expect everything_printed(analyze(rows, brisk, stretch))
+    == everything_printed(analyze(rows, brisk))
 }
 
 test "a stretch's disconnect rows are ignored just if the whole log's are" (seed: Int) {
   rows = flapping_rows(seed)
   (from, until) = drawn_stretch(rows, seed)
-  expect analyze(rows, stretch: Stretch { from, until }).ignored?.late_devices
-    == analyze(rows).ignored?.late_devices
+  expect analyze(rows, brisk, Stretch { from, until }).ignored?.late_devices
+    == analyze(rows, brisk).ignored?.late_devices
 }
 
 test "a fraction outside a stretch is enough to keep its repeats from counting" (seed: Int) {
   rows = flapping_rows(seed) + story("odd", "10.5 heartbeat")
   stretch = Stretch { until: at(10s) }
-  expect everything_printed(analyze(with_repeats(rows, seed), stretch: stretch))
-    == everything_printed(analyze(rows, stretch: stretch))
+  expect everything_printed(analyze(with_repeats(rows, seed), brisk, stretch))
+    == everything_printed(analyze(rows, brisk, stretch))
 }
 
 // The claims stop at the Analysis, so the tests from here on hold what's printed to it.
 
 test "every output gives the recoveries and the attempts that were found" (seed: Int) {
-  found = analyze_small(drawn_rows(seed), stable: 500ms)
+  found = analyze(drawn_rows(seed), Settings { ..small, stable: 500ms })
   expected = found.journeys.map(journey => {
     recovered_at = journey.recovered_at.map(time => "{time}") else ""
     name = found.log.devices[journey.device].name
@@ -347,7 +349,7 @@ test "every output gives the recoveries and the attempts that were found" (seed:
 test "the report gives each knock-over with the wave, the crowds and the numbers that were found" (
   seed: Int,
 ) {
-  found = analyze_small(drawn_rows(seed))
+  found = analyze(drawn_rows(seed), small)
   lines = report_sections(found).cut_text("\n\n").0.lines()
   var next = 1
   for blamed in found.knockovers {
@@ -367,7 +369,7 @@ test "the report gives each knock-over with the wave, the crowds and the numbers
 
 test "a server that closes each connection as it refuses it hasn't fallen again" {
   refused = "21 auto, 21.1 refusal, 21.1 disconnect, 23.1 auto, 23.2 refusal, 23.2 disconnect"
-  found = analyze(several(2, "a", "20 disconnect, {refused}"))
+  found = analyze(several(2, "a", "20 disconnect, {refused}"), brisk)
   expect found.faults.size == 1 and found.knockovers.is_empty()
   expect found.waves.map(wave => (wave.connected, wave.refused)) == [(0, 2), (0, 2)]
 }
@@ -394,7 +396,7 @@ test "logging that refused connections were closed changes nothing in the report
   }
 
   // A delay runs from the closing, so the rhythms may differ by that much.
-  (found, expected) = (analyze(plain + closings), analyze(plain))
+  (found, expected) = (analyze(plain + closings, brisk), analyze(plain, brisk))
   expect report_sections(found).cut_text("RETRY").0 == report_sections(expected).cut_text("RETRY").0
   for index, attempt in found.journeys[0].attempts {
     closed = retries.get(index - 1)?.closed else 0

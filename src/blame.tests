@@ -1,5 +1,5 @@
 import ./analysis { Analysis }
-import ./fixtures { all_members, analyze, analyze_small, drawn_rows, seconds, several, story }
+import ./fixtures { Settings, all_members, analyze, drawn_rows, seconds, several, small, story }
 
 // The server falls at 20s, and these devices are back on it at 25s.
 fn early_birds(then: Str) -> List<Text> {
@@ -90,16 +90,17 @@ test "one fall is never a knock-over, wherever the log begins" (
   }
 
   rows.sort()  // Each row begins with its time.
-  for start in 0..rows.size { expect analyze_small(rows[start..]).knockovers.is_empty() }
+  for start in 0..rows.size { expect analyze(rows[start..], small).knockovers.is_empty() }
 }
 
 // No heartbeat exposes these rows as late, so they're believed. README.md gives that limit.
 test "late disconnect rows that pass for a second fault are blamed like any other" {
-  found = analyze_small(
+  found = analyze(
     story("up", "7 heartbeat")
       + several(2, "quick", "9.9 heartbeat, 10.1 auto")
       + story("slow", "9.9 heartbeat, 12.1 auto")
-      + several(2, "late", "9 heartbeat, 12.7 disconnect")
+      + several(2, "late", "9 heartbeat, 12.7 disconnect"),
+    small,
   )
   expect found.faults.map(fault => (fault.drops, fault.logged)) == [(3, 0), (2, 2)]
   expect found.knockovers == [Knockover { fault: 1, wave: 0, devices: 2, crowds: [] }]
@@ -169,7 +170,7 @@ fn plain_blame(found: Analysis) -> List<Knockover> {
 }
 
 test "the blame agrees with a plain model" (seed: Int) {
-  found = analyze_small(drawn_rows(seed), stable: each(500ms, 60s))
+  found = analyze(drawn_rows(seed), Settings { ..small, stable: each(500ms, 60s) })
   expect found.knockovers == plain_blame(found)
 }
 

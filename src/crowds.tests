@@ -1,5 +1,5 @@
 import ./fixtures {
-  all_members, analyze, analyze_small, at, attempt_row, doubling, herd, jitter, row, several, story,
+  all_members, analyze, at, attempt_row, doubling, herd, jitter, row, several, small, story,
 }
 
 fn crowds_in(rows: [Text]) -> List<Crowd> { analyze(rows).crowds }
@@ -224,7 +224,7 @@ test "devices that wait alike are a crowd just if they come in a bunch" (
 ) {
   // Four begin in each second, and all have tried before any tries again.
   waits = pauses[..].map(pause => 250ms * devices + 1s * pause)
-  found = analyze_small(staggered("1.0", devices, 250ms, waits))
+  found = analyze(staggered("1.0", devices, 250ms, waits), small)
   middle_half = 250ms * ((devices * 3).ceil_div(4) - devices.ceil_div(4))
   is_bunch = middle_half <= 1s or waits.any(wait => middle_half * 3 <= wait)
   expected: List<Int> = if is_bunch { [devices] } else { [] }
@@ -233,7 +233,7 @@ test "devices that wait alike are a crowd just if they come in a bunch" (
 
 test "a group whose middle half is just a window is a crowd, however short its waits" {
   (apart, crowds) = each((250ms, 1), (251ms, 0))
-  expect analyze_small(staggered("1.0", 8, apart, [2s, 2s])).crowds.size == crowds
+  expect analyze(staggered("1.0", 8, apart, [2s, 2s]), small).crowds.size == crowds
 }
 
 test "each version's group is judged before any are joined" {

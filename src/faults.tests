@@ -1,6 +1,4 @@
-import ./analysis { Analysis }
-import ./episodes { Rules }
-import ./fixtures { analyze, analyze_small, at, log_of, seconds, several, story }
+import ./fixtures { Settings, analyze, at, seconds, several, small, story }
 
 test "devices that drop together share a fault, and others don't" {
   found = analyze(
@@ -100,7 +98,7 @@ test "no mass disconnection or wave has fewer devices than a crowd" (losses: Lis
     rows.append(story("d{index}", "{alive} heartbeat, {gone} {word}"))
   }
 
-  found = analyze_small(rows)
+  found = analyze(rows, small)
   expect found.faults.all(fault => fault.drops >= found.together.crowd)
   expect found.waves.all(wave => wave.peak >= found.together.crowd)
 }
@@ -134,10 +132,7 @@ fn with_stragglers(falls: [Second], stragglers: [Straggler]) -> List<Text> {
   rows
 }
 
-fn analyze_with_short_silence(rows: [Text]) -> Analysis {
-  rules = Rules { stable: 60s, silence: 8s }
-  Analysis(log_of(rows), rules, Together { window: 1s, crowd: 3 }, lead: 5s)
-}
+const short_silence = Settings { silence: 8s, crowd: 3 }
 
 // A slow model of the rule in README.md, for a device whose last row is its only disconnect.
 fn plain_cause(faults: [Fault], events: [Event]) -> Origin {
@@ -155,7 +150,7 @@ test "every logged loss belongs to the fault that a plain model says, and counts
   falls: [Second; 2],
   stragglers: List<Straggler>,
 ) {
-  found = analyze_with_short_silence(with_stragglers(falls, stragglers))
+  found = analyze(with_stragglers(falls, stragglers), short_silence)
   expected = found.journeys.map(
     journey => plain_cause(found.faults, found.log.devices[journey.device].events)
   )
@@ -171,10 +166,13 @@ test "the signs of life before logged losses move no fault, and no episode's sta
   stragglers: List<Straggler>,
 ) {
   rows = with_stragglers(falls, stragglers)
-  found = analyze_with_short_silence(rows)
-  without = analyze_with_short_silence(rows.filter(text => {
-    text.contains(",idle,") or not (text.contains(",heartbeat,") or text.contains(",catchup,"))
-  }))
+  found = analyze(rows, short_silence)
+  without = analyze(
+    rows.filter(text => {
+      text.contains(",idle,") or not (text.contains(",heartbeat,") or text.contains(",catchup,"))
+    }),
+    short_silence,
+  )
 
   expect found.faults.map(fault => fault.burst) == without.faults.map(fault => fault.burst)
   expect found.journeys.map(journey => journey.began)

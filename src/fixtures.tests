@@ -1,11 +1,12 @@
 // Helpers that write logs for the tests. Their times count from 09:00 on 8 January 2027.
 import random
 import ./analysis { Analysis }
-import ./bursts { Together }
+import ./bursts { CrowdSize, Together, Window }
 import ./crowds { Crowd, Member }
-import ./episodes { Rules }
+import ./episodes { Rules, Span }
 import ./events { Log }
 import ./reader { Reader }
+import ./stretches { Stretch }
 
 pub const header = "time,device,event,version,trigger"
 
@@ -82,20 +83,25 @@ pub fn several(count: Size, prefix: Str, parts: Str, version: Str = "1.0") -> Li
   List.filled_by(count, number => story("{prefix}{number}", parts, version)).join([])
 }
 
-// Analyzes the rows with the command's defaults.
-pub fn analyze(rows: [Text]) -> Analysis {
-  rules = Rules { stable: 60s, silence: 90s }
-  Analysis(log_of(rows), rules, Together { window: 1s, crowd: 10 }, lead: 5s)
+// The defaults are the command's.
+pub data Settings {
+  stable: Span = 60s,
+  silence: Span = 90s,
+  window: Window = 1s,
+  crowd: CrowdSize = 10,
 }
 
 // Two devices make a crowd here, so that a small log has plenty to find.
-pub fn analyze_small(rows: [Text], stable: Duration = 60s) -> Analysis {
-  Analysis(
-    log_of(rows),
-    Rules { stable, silence: 90s },
-    Together { window: 1s, crowd: 2 },
-    lead: 5s,
-  )
+pub const small = Settings { crowd: 2 }
+
+pub fn analyze(
+  rows: [Text],
+  settings: Settings = Settings {},
+  stretch: Stretch = Stretch {},
+) -> Analysis {
+  rules = Rules { stable: settings.stable, silence: settings.silence }
+  together = Together { window: settings.window, crowd: settings.crowd }
+  Analysis(log_of(rows), rules, together, lead: 5s, stretch: stretch)
 }
 
 pub fn all_members(crowd: Crowd) -> List<Member> {

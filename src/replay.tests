@@ -1,7 +1,7 @@
 // These tests compare a replay's tables with those of a slow, plain model.
 import random
 import ./faults
-import ./fixtures { analyze_small, attempt_row, herd, row, several, story }
+import ./fixtures { analyze, attempt_row, herd, row, several, small, story }
 import ./report { overview }
 
 // Devices on three versions lose their connections at about 10s, and some do so again. The times
@@ -179,11 +179,11 @@ test "a replay's tables are those of a plain model" (
 ) {
   server = Server { down: 250ms * down, admit, window: 250ms * window }
   backoff = Backoff { first: 250ms * first, cap: 250ms * first * growth * growth }
-  expect_as_modeled(analyze_small(drawn_outage(seed)), server, Map.of_pairs([("v0", backoff)]))
+  expect_as_modeled(analyze(drawn_outage(seed), small), server, Map.of_pairs([("v0", backoff)]))
 }
 
 test "they're the model's too where some devices give up, and others get in" {
-  found = analyze_small(drawn_outage(each(1, 2)))
+  found = analyze(drawn_outage(each(1, 2)), small)
   server = Server { down: 1s, admit: 3, window: 20m }
   expect_as_modeled(found, server, Map.of_pairs([("v0", Backoff { first: 1us, cap: 3us })]))
 }
@@ -192,10 +192,11 @@ test "they're the model's too where some devices give up, and others get in" {
 fn with_stuck(usual: Int, first: Quarters, factor: Few, further: [Quarters]) -> Analysis {
   waits = List.filled_by(4, retry => 250ms * first * factor.pow(retry))
     + further.map(wait => 250ms * wait)
-  analyze_small(
+  analyze(
     story("idle", "0 heartbeat")
       + herd("v0", usual, 4, (_, retry) => waits[retry - 1], start: 10s)
-      + herd("v0", 2, waits.size, (_, retry) => waits[retry - 1], start: 10.1s)
+      + herd("v0", 2, waits.size, (_, retry) => waits[retry - 1], start: 10.1s),
+    small,
   )
 }
 
@@ -231,7 +232,7 @@ test "times of thousands of years, or of a microsecond, still get an answer" {
   longest = 1us * (1 << 60)
   server = Server { down: each(1us, longest), admit: 1, window: each(1us, longest) }
   backoff = Backoff { first: each(1us, longest), cap: longest }
-  found = analyze_small(several(2, "a", "10 disconnect, 11 auto") + story("idle", "0 heartbeat"))
+  found = analyze(several(2, "a", "10 disconnect, 11 auto") + story("idle", "0 heartbeat"), small)
   plan = Plan { fault: "D1", server, backoffs: Map.of_pairs([("1.0", backoff)]) }
   expect report(found, plan).contains("WITH THE NEW BACKOFF")
 }
@@ -239,6 +240,6 @@ test "times of thousands of years, or of a microsecond, still get an answer" {
 test "a version's name can't send control codes to the terminal" {
   rows = several(2, "a", "10 disconnect, 11 auto", "\u{1b}[2J") + story("idle", "0 heartbeat")
   plan = Plan { fault: "D1", server: Server { down: 1s, admit: none, window: 1s }, backoffs: Map() }
-  text = report(analyze_small(rows), plan)
+  text = report(analyze(rows, small), plan)
   expect text.contains("[2J") and not text.contains("\u{1b}")
 }

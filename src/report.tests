@@ -1,12 +1,7 @@
 // These tests compare whole reports, on logs in which three devices make a crowd.
-import ./bursts { Together }
-import ./episodes { Rules }
-import ./fixtures { herd, log_of, several, story }
+import ./fixtures { Settings, analyze, herd, several, story }
 
-fn report_of(rows: [Text]) -> Text {
-  rules = Rules { stable: 60s, silence: 90s }
-  overview(Analysis(log_of(rows), rules, Together { window: 1s, crowd: 3 }, lead: 5s))
-}
+fn report_of(rows: [Text]) -> Text { overview(analyze(rows, Settings { crowd: 3 })) }
 
 // The server falls once, after 5s. The log begins too late for a's last heartbeats.
 fn one_fall() -> List<Text> {

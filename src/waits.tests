@@ -1,4 +1,4 @@
-import ./fixtures { analyze_small, story }
+import ./fixtures { analyze, small, story }
 
 fn step(number: Int, delays: [Duration]) -> Step {
   Step { number, devices: delays.size, median: delays[0], middle_half: 0s, delays }
@@ -29,10 +29,11 @@ test "after a refusal, a wait also has the refusal's time at the same share" {
 }
 
 test "every refused attempt's time counts, even if someone prompted it" {
-  found = analyze_small(
+  found = analyze(
     story("a", "0 disconnect, 1 auto, 1.5 refusal, 2 user, 2.25 refusal, 3 auto, 5 auto, 6 catchup")
       + story("b", "1 auto, 3 disconnect, 3 refusal, 4 refusal", version: "2.0")
-      + story("c", "1 auto, 1 refusal")
+      + story("c", "1 auto, 1 refusal"),
+    small,
   )
   expect refusal_times(found.journeys, found.log) == [0s, 250ms, 500ms, 2s]
 }

@@ -1,4 +1,4 @@
-import ./fixtures { analyze, analyze_small, at, drawn_rows, seconds, several, story }
+import ./fixtures { Settings, analyze, at, drawn_rows, seconds, several, small, story }
 
 test "each wave counts its devices, its attempts and their outcomes" {
   found = analyze(
@@ -31,7 +31,7 @@ test "after a relapse, a wave also shows what cut its devices off last" {
 }
 
 test "a wave's counts are those of the rows in it, and it's never blamed for more" (seed: Int) {
-  found = analyze_small(drawn_rows(seed), stable: each(500ms, 60s))
+  found = analyze(drawn_rows(seed), Settings { ..small, stable: each(500ms, 60s) })
   for index, wave in found.waves {
     made = found.log.devices.map(device => {
       device.events.count(event => event.kind is :attempt(_, _) and wave.burst.covers(event.at))
@@ -50,7 +50,7 @@ test "a wave's peak is its busiest second, wherever that falls in it" {
 }
 
 test "a wave's peak is the most devices that any window of it has" (seed: Int) {
-  found = analyze_small(drawn_rows(seed))
+  found = analyze(drawn_rows(seed), small)
   for wave in found.waves {
     times = found.log.devices.map(device => {
       device.events
