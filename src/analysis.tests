@@ -6,8 +6,8 @@ import ./attempts { Retry }
 import ./details
 import ./events { Device, Event }
 import ./fixtures {
-  Settings, analyze, at, attempt_row, drawn_rows, log_of, row, rows_that_count, several, small,
-  story,
+  Settings, analyze, at, attempt_row, calm_start, drawn_rows, log_of, row, rows_that_count, several,
+  small, story, without_fractions,
 }
 import ./report
 
@@ -19,7 +19,7 @@ type Pause = Int where 0 <= it <= 8
 type Happening { word: Word, first_device: Few, more_devices: Few, version: Few, pause: Pause }
 
 fn rows_of(happenings: [Happening]) -> List<Text> {
-  var rows: List<Text> = [row(0s, "idle", "heartbeat")], now = 0s
+  var rows = calm_start(), now = 0s
   for happening in happenings {
     now += 500ms * happening.pause
     for device in happening.first_device..=happening.first_device + happening.more_devices {
@@ -107,7 +107,7 @@ test "times that are thousands of years apart give a report" {
 }
 
 test "names from the log can't send control codes to the terminal" {
-  var rows: List<Text> = [row(0s, "idle", "heartbeat")]
+  var rows = calm_start()
   for device in 0..5 {
     for at in [5s, 8s, 11s] { rows.push(attempt_row(at, "\u{1b}d{device}", "\u{1b}[2J")) }
   }
@@ -277,7 +277,7 @@ test "in whole seconds too, each connection that's cut is one logged loss" (
     now = cut + 1s * session.wait
   }
 
-  found = analyze(rows.map(text => "{text[..19]}{text[23..]}"), brisk)
+  found = analyze(without_fractions(rows), brisk)
   expect found.journeys.flat_map(
     journey => journey.drops.map(drop => (drop.is_logged, drop.latest))
   ) == cuts.map(cut => (true, cut))

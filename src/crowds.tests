@@ -1,5 +1,5 @@
 import ./fixtures {
-  all_members, analyze, at, attempt_row, doubling, herd, jitter, row, several, small, story,
+  all_members, analyze, at, attempt_row, calm_start, doubling, herd, jitter, row, several, small,
 }
 
 fn crowds_in(rows: [Text]) -> List<Crowd> { analyze(rows).crowds }
@@ -174,7 +174,7 @@ test "groups in step are joined, unless one scatters while the other keeps toget
 ) {
   gap = each(4s, 700ms)
   rows = List.filled_by(groups.size, version => group_rows("{version}", groups[version], gap))
-  crowds = crowds_in(story("idle", "0 heartbeat") + rows.join([]))
+  crowds = crowds_in(calm_start() + rows.join([]))
   expect crowds.sum(crowd => all_members(crowd).size) == 40
 
   // A group that scattered made its crowd's last attempt.
@@ -197,7 +197,7 @@ test "groups in step are joined, unless one scatters while the other keeps toget
 // Returns the rows of devices that begin `apart` from each other, from 20s on. They all wait alike,
 // and each attempt is refused.
 fn staggered(version: Str, devices: Int, apart: Duration, waits: [Duration]) -> List<Text> {
-  var rows = story("idle", "0 heartbeat")
+  var rows = calm_start()
   for device in 0..devices {
     var now = 20s + apart * device
     for wait in [0s] + waits {

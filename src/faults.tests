@@ -1,4 +1,4 @@
-import ./fixtures { Settings, analyze, at, seconds, several, small, story }
+import ./fixtures { Settings, analyze, at, calm_start, seconds, several, small, story }
 
 test "devices that drop together share a fault, and others don't" {
   found = analyze(
@@ -91,7 +91,7 @@ type Lost { alive: Tenths, gone: Tenths, is_logged: Bool }
 type Tenths = Int where 0 <= it <= 60
 
 test "no mass disconnection or wave has fewer devices than a crowd" (losses: List<Lost>) {
-  var rows = story("idle", "0 heartbeat")
+  var rows = calm_start()
   for index, lost in losses {
     word = if lost.is_logged { "disconnect" } else { "auto" }
     (alive, gone) = (seconds(lost.alive), seconds(lost.alive + 1 + lost.gone))
@@ -123,7 +123,7 @@ type Word = heartbeat | catchup | auto
 type Straggler { word: Word, at: Second, wait: Second }
 
 fn with_stragglers(falls: [Second], stragglers: [Straggler]) -> List<Text> {
-  var rows = story("idle", "0 heartbeat")
+  var rows = calm_start()
   for index, fall in falls { rows.append(several(3, "fall{index}-", "{fall} disconnect")) }
   for index, slow in stragglers {
     rows.append(story("s{index}", "{slow.at} {slow.word}, {slow.at + slow.wait}.5 disconnect"))
@@ -167,12 +167,8 @@ test "the signs of life before logged losses move no fault, and no episode's sta
 ) {
   rows = with_stragglers(falls, stragglers)
   found = analyze(rows, short_silence)
-  without = analyze(
-    rows.filter(text => {
-      text.contains(",idle,") or not (text.contains(",heartbeat,") or text.contains(",catchup,"))
-    }),
-    short_silence,
-  )
+  trouble = rows.filter(text => not text.contains(",heartbeat,") and not text.contains(",catchup,"))
+  without = analyze(calm_start() + trouble, short_silence)
 
   expect found.faults.map(fault => fault.burst) == without.faults.map(fault => fault.burst)
   expect found.journeys.map(journey => journey.began)

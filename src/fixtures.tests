@@ -30,6 +30,20 @@ pub fn story(device: Str, parts: Str, version: Str = "1.0") -> List<Text> {
   })
 }
 
+// Begins a log at 0s, with an idle device that has no trouble. What comes later then stands out
+// against a calm past, where at the very start of a log a burst is judged by what follows it. This
+// also keeps a drawn log from being empty.
+pub fn calm_start() -> List<Text> { story("idle", "0 heartbeat") }
+
+// Cuts each row's time down to a whole second, as from 09:00:01.750Z to 09:00:01Z.
+pub fn without_fractions(rows: [Text]) -> List<Text> {
+  rows.map(text => {
+    (whole, some(fraction)) = text.cut('.') else panic("a row's time has a fraction")
+    (_, some(cells)) = fraction.cut('Z') else panic("a row's time is in UTC")
+    "{whole}Z{cells}"
+  })
+}
+
 // A plain model of which rows count: a repeat doesn't, unless they're all in whole seconds.
 pub fn rows_that_count(rows: [Text]) -> List<Text> {
   if rows.all(text => text.contains(".000Z,")) { rows } else { Set.of(rows).keys() }
@@ -113,7 +127,7 @@ pub fn seconds(tenths: Int) -> F64 { F64(tenths) / 10.0 }
 // Devices follow one of three drawn scripts, so that they fall into faults, waves and crowds. They
 // differ in how their trouble began, in where they join the script, and in the rows that they miss.
 pub fn drawn_rows(seed: Int) -> List<Text> {
-  var rng = random.new(seed), rows = story("idle", "0 heartbeat")
+  var rng = random.new(seed), rows = calm_start()
   words = ["auto", "auto", "auto", "auto", "user", "refusal", "catchup", "heartbeat", "disconnect"]
   for script in 0..3 {
     var parts = List<Text>(), tenths = 200

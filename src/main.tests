@@ -140,8 +140,3 @@ test "--window and --lead can be wider than their defaults" with scenarios {
     expect run_command("log.csv --crowd 3 --window 2s --lead 8s") == CommandResult { stdout }
   })
 }
-
-// Returns the rows of these devices, which all have the same story.
-pub fn alike(devices: Str, parts: Str, version: Str) -> List<Text> {
-  devices.words().map(device => story(device, parts, version)).join([])
-}

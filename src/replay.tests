@@ -1,14 +1,14 @@
 // These tests compare a replay's tables with those of a slow, plain model.
 import random
 import ./faults
-import ./fixtures { analyze, attempt_row, herd, row, several, small, story }
+import ./fixtures { analyze, attempt_row, calm_start, herd, row, several, small }
 import ./report { overview }
 
 // Devices on three versions lose their connections at about 10s, and some do so again. The times
 // are in quarters of a second, so that there are plenty of ties.
 fn drawn_outage(seed: Int) -> List<Text> {
   var rng = random.new(seed)
-  var rows = story("idle", "0 heartbeat") + several(2, "first", "10 disconnect, 11 auto", "v0")
+  var rows = calm_start() + several(2, "first", "10 disconnect, 11 auto", "v0")
   for device in 0..9 {
     (name, version) = ("d{rng.below(100)}-{device}", "v{rng.below(3)}")
     var now = 10s + 250ms * rng.below(6)
@@ -193,7 +193,7 @@ fn with_stuck(usual: Int, first: Quarters, factor: Few, further: [Quarters]) -> 
   waits = List.filled_by(4, retry => 250ms * first * factor.pow(retry))
     + further.map(wait => 250ms * wait)
   analyze(
-    story("idle", "0 heartbeat")
+    calm_start()
       + herd("v0", usual, 4, (_, retry) => waits[retry - 1], start: 10s)
       + herd("v0", 2, waits.size, (_, retry) => waits[retry - 1], start: 10.1s),
     small,
@@ -232,13 +232,13 @@ test "times of thousands of years, or of a microsecond, still get an answer" {
   longest = 1us * (1 << 60)
   server = Server { down: each(1us, longest), admit: 1, window: each(1us, longest) }
   backoff = Backoff { first: each(1us, longest), cap: longest }
-  found = analyze(several(2, "a", "10 disconnect, 11 auto") + story("idle", "0 heartbeat"), small)
+  found = analyze(several(2, "a", "10 disconnect, 11 auto") + calm_start(), small)
   plan = Plan { fault: "D1", server, backoffs: Map.of_pairs([("1.0", backoff)]) }
   expect report(found, plan).contains("WITH THE NEW BACKOFF")
 }
 
 test "a version's name can't send control codes to the terminal" {
-  rows = several(2, "a", "10 disconnect, 11 auto", "\u{1b}[2J") + story("idle", "0 heartbeat")
+  rows = several(2, "a", "10 disconnect, 11 auto", "\u{1b}[2J") + calm_start()
   plan = Plan { fault: "D1", server: Server { down: 1s, admit: none, window: 1s }, backoffs: Map() }
   text = report(analyze(rows, small), plan)
   expect text.contains("[2J") and not text.contains("\u{1b}")

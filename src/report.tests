@@ -1,5 +1,5 @@
 // These tests compare whole reports, on logs in which three devices make a crowd.
-import ./fixtures { Settings, analyze, herd, several, story }
+import ./fixtures { Settings, analyze, calm_start, herd, several, story }
 
 fn report_of(rows: [Text]) -> Text { overview(analyze(rows, Settings { crowd: 3 })) }
 
@@ -76,7 +76,7 @@ test "a late disconnect row, or a connection that wasn't cut, doesn't show that 
 
 // The log begins after a fault, and these devices are still retrying.
 fn already_retrying() -> List<Text> {
-  story("idle", "0 heartbeat")
+  calm_start()
     + several(3, "a", "1 auto, 1.05 refusal, 3 auto, 3.05 refusal, 7 auto, 7.05 refusal", "4.1")
 }
 
@@ -194,7 +194,7 @@ test "an unseen episode counts only if it began before the server last held a co
 
 test "a crowd's number leaves out the members whose episodes began with isolated losses" {
   retries = "21 auto, 21.05 refusal, 23 auto, 23.05 refusal, 27 auto, 27.05 refusal"
-  rows = story("idle", "0 heartbeat")
+  rows = calm_start()
     + story("x1", "4 disconnect, {retries}", "4.1")
     + story("x2", "8 disconnect, {retries}", "4.1")
     + several(3, "a", "20 disconnect, {retries}", "4.1")
@@ -241,7 +241,7 @@ test "a crowd's number leaves out the members whose episodes began with isolated
 }
 
 test "a smaller wave just after a larger one is listed, but a smaller fall isn't" {
-  rows = story("idle", "0 heartbeat")
+  rows = calm_start()
     + several(9, "a", "10 disconnect, 20 auto, 20.05 refusal", "4.1")
     + several(3, "b", "11.5 disconnect, 21.5 auto, 21.55 refusal", "3.9")
   expect report_of(rows) == """

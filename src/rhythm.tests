@@ -1,6 +1,7 @@
 import ./episodes { Rules }
 import ./fixtures {
   at, attempt_row, doubling, herd, jitter, log_of, row, rows_that_count, several, story,
+  without_fractions,
 }
 import ./history
 
@@ -278,7 +279,7 @@ fn in_whole_seconds(delay: fn(Int, Int) -> Duration) -> List<Text> {
     herd("1.0", 1, 3, (_, retry) => delay(device, retry), start: 25ms * device)
   })
 
-  rows.join([]).map(text => "{text[..19]}{text[23..]}")
+  without_fractions(rows.join([]))
 }
 
 test "in whole seconds, a version is only said to spread out if it has jitter" (

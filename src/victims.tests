@@ -1,8 +1,8 @@
-import ./fixtures { Settings, analyze, several, small, story }
+import ./fixtures { Settings, analyze, calm_start, several, small, story }
 
 // Two devices that are cut off at 10s, and whose version 1.0 has a measured retry.
 fn fall() -> List<Text> {
-  story("idle", "0 heartbeat") + several(2, "a", "10 disconnect, 11 auto, 11 refusal, 13 auto")
+  calm_start() + several(2, "a", "10 disconnect, 11 auto, 11 refusal, 13 auto")
 }
 
 // Returns the victims of the first fault, other than those two.

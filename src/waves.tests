@@ -1,4 +1,4 @@
-import ./fixtures { Settings, analyze, at, drawn_rows, seconds, several, small, story }
+import ./fixtures { Settings, analyze, at, calm_start, drawn_rows, seconds, several, small, story }
 
 test "each wave counts its devices, its attempts and their outcomes" {
   found = analyze(
@@ -45,7 +45,7 @@ test "a wave's counts are those of the rows in it, and it's never blamed for mor
 
 test "a wave's peak is its busiest second, wherever that falls in it" {
   rows = ["20", "20.4", "20.9", "21.1"].flat_map(time => several(10, "{time}-", "{time} auto"))
-  found = analyze(story("idle", "0 heartbeat") + rows + several(20, "late", "21.2 auto"))
+  found = analyze(calm_start() + rows + several(20, "late", "21.2 auto"))
   expect found.waves.map(wave => wave.peak) == [50]
 }
 
@@ -69,7 +69,7 @@ type Tenths = Int where 0 <= it <= 25
 test "a group that retries at once is in a wave, unless those before it make too much background" (
   groups: [(Group, Tenths); 4],
 ) {
-  var rows = story("idle", "0 heartbeat"), tenths = 200, arrivals = List<(Moment, Int)>()
+  var rows = calm_start(), tenths = 200, arrivals = List<(Moment, Int)>()
   for index, (size, pause) in groups {
     tenths += pause
     rows.append(several(size, "g{index}-", "{seconds(tenths)} auto"))
@@ -88,7 +88,6 @@ test "a group that retries at once is in a wave, unless those before it make too
 
 test "a crowd's worth is in a wave, however soon it follows a larger one" {
   time = seconds(each(200..=230))
-  rows =
-    story("idle", "0 heartbeat") + several(99, "a", "20 auto") + several(10, "b", "{time} auto")
+  rows = calm_start() + several(99, "a", "20 auto") + several(10, "b", "{time} auto")
   expect analyze(rows).waves.sum(wave => wave.devices) == 109
 }

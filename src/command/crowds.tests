@@ -1,11 +1,11 @@
 // These tests run the command on devices that retry together.
 import server/scenarios { CommandResult, run_command }
-import /src/fixtures { attempt_row, row, several, story }
+import /src/fixtures { attempt_row, calm_start, row, several, story }
 import /src/main { with_log }
 
 test "a group is no crowd if its middle half is wider than a third of its gap" with scenarios {
   // Each group's middle half is 2s.
-  var rows = story("idle", "0 heartbeat")
+  var rows = calm_start()
   for (group, version, start, gap) in [("a", "5.0", 20s, 4s), ("b", "5.1", 60s, 6s)] {
     for device in 0..8 {
       for beat in 0..3 {

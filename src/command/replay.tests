@@ -1,13 +1,13 @@
 // These tests run the command with --replay.
 import server/scenarios { CommandResult, run_command }
 import /src/fixtures { several, story }
-import /src/main { alike, with_log }
+import /src/main { with_log }
 import ./lateness { notice }
 
 fn knocked_over() -> List<Text> {
   first = "10 disconnect, 11 auto, 11.1 refusal, 13.1 auto, 13.2 refusal, 17.2 auto, 17.5 catchup"
   second = "18 disconnect, 19 auto, 19.1 refusal, 21.1 auto, 21.5 catchup"
-  alike("ann bo cy di", "0 heartbeat, {first}, {second}", "4.1")
+  several(4, "phone", "0 heartbeat, {first}, {second}", "4.1")
 }
 
 test "--replay plays a mass disconnection's devices with their logged waits" with scenarios {
@@ -28,7 +28,7 @@ test "--replay plays a mass disconnection's devices with their logged waits" wit
 
 test "--admit limits how many get in within a window" with scenarios {
   parts = "0 heartbeat, 10 disconnect, 10.5 auto, 11 auto, 11.5 auto, 11.7 catchup"
-  with_log(alike("ann bo cy di ed", parts, "3.9"), () => {
+  with_log(several(5, "phone", parts, "3.9"), () => {
     stdout = """
       Replay of D1: 5 devices, and 0 left out
       The server is down for 2s, and then lets in at most 2 devices in any 1s.
@@ -89,8 +89,8 @@ test "a replay of inferred losses says that disconnect rows are ignored" with sc
 }
 
 test "a replay's times are never if too many devices gave up" with scenarios {
-  rows = alike("ann bo", "0 heartbeat, 10 disconnect, 10.5 auto, 11 auto, 11.2 catchup", "1.0")
-    + alike("cy di ed", "0 heartbeat, 10 disconnect, 17 auto, 24 auto, 24.2 catchup", "2.0")
+  rows = several(2, "a", "0 heartbeat, 10 disconnect, 10.5 auto, 11 auto, 11.2 catchup", "1.0")
+    + several(3, "b", "0 heartbeat, 10 disconnect, 17 auto, 24 auto, 24.2 catchup", "2.0")
   with_log(rows, () => {
     stdout = """
       Replay of D1: 5 devices, and 0 left out
@@ -196,12 +196,13 @@ fn mixed_outage() -> List<Text> {
     ("bo", "10.1 disconnect, 10.9 auto, 11 refusal, 13 auto, 13.5 catchup", "4.2"),
     ("cy", "10.2 disconnect, 10.7 auto, 11 refusal, 14 auto, 14.5 catchup", "4.2"),
     ("di", "10.3 disconnect, 10.4 user, 10.7 refusal, 10.8 auto, 11 catchup", "4.2"),
-    ("ed flo", "10 disconnect, 14 auto, 14.5 catchup", "3.9"),
+    ("ed", "10 disconnect, 14 auto, 14.5 catchup", "3.9"),
+    ("flo", "10 disconnect, 14 auto, 14.5 catchup", "3.9"),
     ("gus", "25 disconnect, 29 auto, 29.5 catchup", "3.9"),
     ("hal", "10 disconnect, 11 auto, 11.5 catchup", "5.0"),
     ("ida", "10 disconnect", ""),
     ("jo", "20 heartbeat, 22 disconnect, 26 auto, 26.5 catchup", "3.9"),
-  ].flat_map(((devices, parts, version)) => alike(devices, "0 heartbeat, {parts}", version))
+  ].flat_map(((device, parts, version)) => story(device, "0 heartbeat, {parts}", version))
 }
 
 test "several versions can have a new backoff, and some devices are left out" with scenarios {

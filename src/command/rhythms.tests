@@ -1,10 +1,10 @@
 // These tests run the command to show each version's rhythm.
 import server/scenarios { CommandResult, run_command }
-import /src/fixtures { several, story }
-import /src/main { alike, with_log }
+import /src/fixtures { several, story, without_fractions }
+import /src/main { with_log }
 
 // Version 1.0 always waits 2.5s, and 3.0 waits 2s. Version 2.0 has some jitter.
-fn in_whole_seconds() -> List<Text> {
+fn rounded_waits() -> List<Text> {
   story("a1", "0 disconnect, 2 auto, 2 refusal, 5 auto", "1.0")
     + story("a2", "2 disconnect, 4 auto, 4 refusal, 7 auto", "1.0")
     + story("a3", "4 disconnect, 7 auto, 7 refusal, 9 auto", "1.0")
@@ -24,7 +24,7 @@ fn in_whole_seconds() -> List<Text> {
 }
 
 test "in whole seconds, rounding doesn't pass for jitter, and a repeat counts" with scenarios {
-  with_log(in_whole_seconds().map(text => text.replace(".000Z", "Z")), () => {
+  with_log(without_fractions(rounded_waits()), () => {
     stdout = """
       62 events from 16 devices, 2027-01-08T09:00:00.000Z to 2027-01-08T09:00:55.000Z
       It takes 10 devices within 1s to make a mass disconnection, a wave or a crowd.
@@ -78,7 +78,7 @@ test "in whole seconds, rounding doesn't pass for jitter, and a repeat counts" w
 }
 
 test "a log with one fraction in it isn't in whole seconds" with scenarios {
-  with_log(in_whole_seconds() + story("idle", "30.001 heartbeat"), () => {
+  with_log(rounded_waits() + story("odd", "30.001 heartbeat"), () => {
     stdout = """
       62 events from 17 devices, 2027-01-08T09:00:00.000Z to 2027-01-08T09:00:55.000Z
       It takes 10 devices within 1s to make a mass disconnection, a wave or a crowd.
@@ -138,7 +138,7 @@ fn with_stuck_devices() -> List<Text> {
   stuck = "62.05 auto, 62.1 refusal, 63.1 auto, 63.15 refusal, 64.15 auto, 64.2 refusal, "
     + "65.2 auto, 65.25 refusal, 66.25 auto, 66.3 refusal, 67.3 auto, 67.35 refusal, "
     + "68.35 auto, 68.4 refusal"
-  several(19, "p", "{start}, {doubling}", "4.1") + alike("x y", "{start}, {stuck}", "4.1")
+  several(19, "p", "{start}, {doubling}", "4.1") + several(2, "stuck", "{start}, {stuck}", "4.1")
 }
 
 test "rare retries are in a version's table, but play no part in its growth" with scenarios {

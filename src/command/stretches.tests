@@ -24,11 +24,11 @@ fn two_outages() -> List<Text> {
     (37.6s, "catchup"),
     (97.6s, "heartbeat"),
   ]
-  staggered(0s, "ann bob cat", morning) + staggered(5h, "ann bob dan eve", afternoon)
+  outage_at(0s, "ann bob cat", morning) + outage_at(5h, "ann bob dan eve", afternoon)
 }
 
 // After a heartbeat, each device goes through these steps 100ms later than the one before.
-fn staggered(start: Duration, devices: Str, steps: [(Duration, Str)]) -> List<Text> {
+fn outage_at(start: Duration, devices: Str, steps: [(Duration, Str)]) -> List<Text> {
   var rows = List<Text>()
   for index, device in devices.words().list() {
     rows.push(row(start + 5.25s + 1s * index, device, "heartbeat"))
