@@ -197,6 +197,78 @@ test "after one fall, all who stay back recover, however late their losses are l
   expect found.faults.size <= 1 and found.knockovers.is_empty()
 }
 
+// A connection that lasts some tenths of a second, with a heartbeat this long before it's cut. The
+// device's next attempt comes `wait` seconds after that.
+type Tenths = Int where 0 <= it <= 25
+type Session { lasts: Tenths, last_heartbeat: Tenths?, wait: Second }
+
+test "in whole seconds too, each connection that's cut is one logged loss" (
+  sessions: List<Session>,
+) {
+  var rows = story("a", "0 heartbeat, 1 disconnect"), now = 2s, cuts: List<Moment> = [at(1s)]
+  for session in sessions {
+    // The catch-up is in a later second than the attempt.
+    cut = now + 1s + 100ms * session.lasts
+    rows += [attempt_row(now, "a", "1.0"), row(now + 1s, "a", "catchup")]
+    if session.last_heartbeat is some(tenths) {
+      rows.push(row(max(cut - 100ms * tenths, now + 1s), "a", "heartbeat"))
+    }
+
+    rows.push(row(cut, "a", "disconnect"))
+    cuts.push(at(1s * cut.seconds()))
+    now = cut + 1s * session.wait
+  }
+
+  found = analyze(without_fractions(rows), brisk)
+  expect found.journeys.flat_map(
+    journey => journey.drops.map(drop => (drop.is_logged, drop.latest))
+  ) == cuts.map(cut => (true, cut))
+}
+
+test "a server that closes each connection as it refuses it hasn't fallen again" {
+  refused = "21 auto, 21.1 refusal, 21.1 disconnect, 23.1 auto, 23.2 refusal, 23.2 disconnect"
+  found = analyze(several(2, "a", "20 disconnect, {refused}"), brisk)
+  expect found.faults.size == 1 and found.knockovers.is_empty()
+  expect found.waves.map(wave => (wave.connected, wave.refused)) == [(0, 2), (0, 2)]
+}
+
+type Millis = Int where 0 <= it <= 2
+
+// A retry that's refused `answered` later, and whose connection is closed `closed` after that.
+type Refused { wait: Second, answered: Millis, closed: Millis }
+
+test "logging that refused connections were closed changes nothing in the report" (
+  retries: List<Refused>,
+) {
+  var plain = List<Text>(), closings = List<Text>()
+  for device in ["a", "b"] {
+    var now = 10s
+    plain.push(row(now, device, "disconnect"))
+    for retry in retries {
+      now += 1s * retry.wait
+      plain.push(attempt_row(now, device, "1.0"))
+      now += 1ms * retry.answered
+      plain.push(row(now, device, "refusal"))
+      closings.push(row(now + 1ms * retry.closed, device, "disconnect"))
+    }
+  }
+
+  // A delay runs from the closing, so the rhythms may differ by that much.
+  (found, expected) = (analyze(plain + closings, brisk), analyze(plain, brisk))
+  expect report_sections(found).cut_text("RETRY").0 == report_sections(expected).cut_text("RETRY").0
+  for index, attempt in found.journeys[0].attempts {
+    closed = retries.get(index - 1)?.closed else 0
+    expect attempt.retry
+      == Retry { number: index + 1, delay: 1s * retries[index].wait - 1ms * closed, is_sure: true }
+  }
+}
+
+test "a closing that begins a stretch sets no delay for the attempt that it came after" {
+  rows = story("a", "1 auto, 1 refusal, 1 disconnect, 3 auto, 3 refusal, 3 disconnect, 7 auto")
+  found = analyze(rows, brisk, Stretch { from: at(2s) })
+  expect found.journeys[0].attempts.map(attempt => attempt.retry?.delay) == [none, some(4s)]
+}
+
 fn time_of(line: Str) -> Moment {
   time.parse(line.cut(',').0) else panic("a row begins with one")
 }
@@ -255,40 +327,6 @@ test "a stretch's disconnect rows are losses just if they are in the whole log" 
     == logged_losses(analyze(rows, brisk)).filter(loss => from <= loss.1 < until)
 }
 
-// A connection that lasts some tenths of a second, with a heartbeat this long before it's cut. The
-// device's next attempt comes `wait` seconds after that.
-type Tenths = Int where 0 <= it <= 25
-type Session { lasts: Tenths, last_heartbeat: Tenths?, wait: Second }
-
-test "in whole seconds too, each connection that's cut is one logged loss" (
-  sessions: List<Session>,
-) {
-  var rows = story("a", "0 heartbeat, 1 disconnect"), now = 2s, cuts: List<Moment> = [at(1s)]
-  for session in sessions {
-    // The catch-up is in a later second than the attempt.
-    cut = now + 1s + 100ms * session.lasts
-    rows += [attempt_row(now, "a", "1.0"), row(now + 1s, "a", "catchup")]
-    if session.last_heartbeat is some(tenths) {
-      rows.push(row(max(cut - 100ms * tenths, now + 1s), "a", "heartbeat"))
-    }
-
-    rows.push(row(cut, "a", "disconnect"))
-    cuts.push(at(1s * cut.seconds()))
-    now = cut + 1s * session.wait
-  }
-
-  found = analyze(without_fractions(rows), brisk)
-  expect found.journeys.flat_map(
-    journey => journey.drops.map(drop => (drop.is_logged, drop.latest))
-  ) == cuts.map(cut => (true, cut))
-}
-
-test "a closing that begins a stretch sets no delay for the attempt that it came after" {
-  rows = story("a", "1 auto, 1 refusal, 1 disconnect, 3 auto, 3 refusal, 3 disconnect, 7 auto")
-  found = analyze(rows, brisk, Stretch { from: at(2s) })
-  expect found.journeys[0].attempts.map(attempt => attempt.retry?.delay) == [none, some(4s)]
-}
-
 test "a stretch that takes in the whole log gives the same answer as none" (seed: Int) {
   rows = each(drawn_rows(seed), flapping_rows(seed))
   log = log_of(rows)
@@ -311,7 +349,7 @@ test "a fraction outside a stretch is enough to keep its repeats from counting" 
     == everything_printed(analyze(rows, brisk, stretch))
 }
 
-// The claims stop at the Analysis, so the tests from here on hold what's printed to it.
+// The claims stop at the Analysis, so the last two tests check that what's printed agrees with it.
 
 test "every output gives the recoveries and the attempts that were found" (seed: Int) {
   found = analyze(drawn_rows(seed), Settings { ..small, stable: 500ms })
@@ -365,42 +403,4 @@ test "the report gives each knock-over with the wave, the crowds and the numbers
   }
 
   expect lines.size == max(next, 2)
-}
-
-test "a server that closes each connection as it refuses it hasn't fallen again" {
-  refused = "21 auto, 21.1 refusal, 21.1 disconnect, 23.1 auto, 23.2 refusal, 23.2 disconnect"
-  found = analyze(several(2, "a", "20 disconnect, {refused}"), brisk)
-  expect found.faults.size == 1 and found.knockovers.is_empty()
-  expect found.waves.map(wave => (wave.connected, wave.refused)) == [(0, 2), (0, 2)]
-}
-
-type Millis = Int where 0 <= it <= 2
-
-// A retry that's refused `answered` later, and whose connection is closed `closed` after that.
-type Refused { wait: Second, answered: Millis, closed: Millis }
-
-test "logging that refused connections were closed changes nothing in the report" (
-  retries: List<Refused>,
-) {
-  var plain = List<Text>(), closings = List<Text>()
-  for device in ["a", "b"] {
-    var now = 10s
-    plain.push(row(now, device, "disconnect"))
-    for retry in retries {
-      now += 1s * retry.wait
-      plain.push(attempt_row(now, device, "1.0"))
-      now += 1ms * retry.answered
-      plain.push(row(now, device, "refusal"))
-      closings.push(row(now + 1ms * retry.closed, device, "disconnect"))
-    }
-  }
-
-  // A delay runs from the closing, so the rhythms may differ by that much.
-  (found, expected) = (analyze(plain + closings, brisk), analyze(plain, brisk))
-  expect report_sections(found).cut_text("RETRY").0 == report_sections(expected).cut_text("RETRY").0
-  for index, attempt in found.journeys[0].attempts {
-    closed = retries.get(index - 1)?.closed else 0
-    expect attempt.retry
-      == Retry { number: index + 1, delay: 1s * retries[index].wait - 1ms * closed, is_sure: true }
-  }
 }

@@ -23,110 +23,69 @@ fn rounded_waits() -> List<Text> {
     + story("zed", "55 user, 55 user", "3.0")
 }
 
+const rounded_report = """
+  62 events from 16 devices, 2027-01-08T09:00:00.000Z to 2027-01-08T09:00:55.000Z
+  It takes 10 devices within 1s to make a mass disconnection, a wave or a crowd.
+
+  KNOCKED OVER AGAIN
+    No mass disconnection came just after a wave of recovering devices.
+
+  RECOVERY (caught up, and then connected for 60s)
+    16 episodes, with 32 attempts
+    16  offline
+
+  MASS DISCONNECTIONS
+    none
+
+  WAVES
+    none
+
+  CROWDS (devices that keep retrying together)
+    none
+
+  RETRY RHYTHMS (automatic retries only)
+    Versions that never spread out: 3.0
+
+    Version 1.0: may spread out, but whole seconds are too coarse to tell
+      10 attempts, of which 0 came from opening the app
+      waits 2.49s each time
+      retry          1   2
+      median delay  3s  2s
+      middle half   1s  1s
+      devices        5   5
+
+    Version 2.0: spreads out
+      10 attempts, of which 0 came from opening the app
+      waits 2.2s each time
+      retry          1   2
+      median delay  2s  3s
+      middle half   1s  2s
+      devices        5   5
+
+    Version 3.0: never spreads out
+      12 attempts, of which 2 came from opening the app
+      waits 2s each time
+      retry           1    2
+      median delay   2s   2s
+      middle half   0ms  0ms
+      devices         5    5
+
+  """
+
 test "in whole seconds, rounding doesn't pass for jitter, and a repeat counts" with scenarios {
   with_log(without_fractions(rounded_waits()), () => {
-    stdout = """
-      62 events from 16 devices, 2027-01-08T09:00:00.000Z to 2027-01-08T09:00:55.000Z
-      It takes 10 devices within 1s to make a mass disconnection, a wave or a crowd.
-
-      KNOCKED OVER AGAIN
-        No mass disconnection came just after a wave of recovering devices.
-
-      RECOVERY (caught up, and then connected for 60s)
-        16 episodes, with 32 attempts
-        16  offline
-
-      MASS DISCONNECTIONS
-        none
-
-      WAVES
-        none
-
-      CROWDS (devices that keep retrying together)
-        none
-
-      RETRY RHYTHMS (automatic retries only)
-        Versions that never spread out: 3.0
-
-        Version 1.0: may spread out, but whole seconds are too coarse to tell
-          10 attempts, of which 0 came from opening the app
-          waits 2.49s each time
-          retry          1   2
-          median delay  3s  2s
-          middle half   1s  1s
-          devices        5   5
-
-        Version 2.0: spreads out
-          10 attempts, of which 0 came from opening the app
-          waits 2.2s each time
-          retry          1   2
-          median delay  2s  3s
-          middle half   1s  2s
-          devices        5   5
-
-        Version 3.0: never spreads out
-          12 attempts, of which 2 came from opening the app
-          waits 2s each time
-          retry           1    2
-          median delay   2s   2s
-          middle half   0ms  0ms
-          devices         5    5
-
-      """
-    expect run_command("log.csv") == CommandResult { stdout }
+    expect run_command("log.csv") == CommandResult { stdout: rounded_report }
   })
 }
 
 test "a log with one fraction in it isn't in whole seconds" with scenarios {
   with_log(rounded_waits() + story("odd", "30.001 heartbeat"), () => {
-    stdout = """
-      62 events from 17 devices, 2027-01-08T09:00:00.000Z to 2027-01-08T09:00:55.000Z
-      It takes 10 devices within 1s to make a mass disconnection, a wave or a crowd.
-
-      KNOCKED OVER AGAIN
-        No mass disconnection came just after a wave of recovering devices.
-
-      RECOVERY (caught up, and then connected for 60s)
-        16 episodes, with 31 attempts
-        16  offline
-
-      MASS DISCONNECTIONS
-        none
-
-      WAVES
-        none
-
-      CROWDS (devices that keep retrying together)
-        none
-
-      RETRY RHYTHMS (automatic retries only)
-        Versions that never spread out: 3.0
-
-        Version 1.0: spreads out
-          10 attempts, of which 0 came from opening the app
-          waits 2.49s each time
-          retry          1   2
-          median delay  3s  2s
-          middle half   1s  1s
-          devices        5   5
-
-        Version 2.0: spreads out
-          10 attempts, of which 0 came from opening the app
-          waits 2.2s each time
-          retry          1   2
-          median delay  2s  3s
-          middle half   1s  2s
-          devices        5   5
-
-        Version 3.0: never spreads out
-          11 attempts, of which 1 came from opening the app
-          waits 2s each time
-          retry           1    2
-          median delay   2s   2s
-          middle half   0ms  0ms
-          devices         5    5
-
-      """
+    // There's one more device, zed's repeat no longer counts, and rounding passes for jitter.
+    stdout = rounded_report
+      .replace("62 events from 16 devices", "62 events from 17 devices")
+      .replace("with 32 attempts", "with 31 attempts")
+      .replace("12 attempts, of which 2", "11 attempts, of which 1")
+      .replace("may spread out, but whole seconds are too coarse to tell", "spreads out")
     expect run_command("log.csv") == CommandResult { stdout }
   })
 }
