@@ -93,9 +93,9 @@ pub fn Analysis.new(
 
   claim every journey in result.journeys {
     events = result.log.devices[journey.device].events
-    every drop in journey.drops {
-      if faults.cause(result.faults, drop) is :fault(index) {
-        could_have_cut(result.faults[index].burst, events, drop.position)
+    every loss in journey.losses {
+      if faults.cause(result.faults, loss) is :fault(index) {
+        could_have_cut(result.faults[index].burst, events, loss.position)
       }
     }
   }
@@ -184,8 +184,8 @@ spec fn has_only_events_in(log: Log, stretch: Stretch) -> Bool {
 spec fn is_within(journey: Journey, stretch: Stretch) -> Bool {
   stretch.covers(journey.began)
     and (every attempt in journey.attempts { stretch.covers(attempt.at) })
-    and every drop in journey.drops {
-      stretch.covers(drop.earliest) and stretch.covers(drop.latest)
+    and every loss in journey.losses {
+      stretch.covers(loss.earliest) and stretch.covers(loss.latest)
     }
 }
 
@@ -197,7 +197,7 @@ spec fn has_no_disconnects(log: Log) -> Bool {
 
 spec fn are_all_losses_inferred(journeys: [Journey]) -> Bool {
   every journey in journeys {
-    every drop in journey.drops { not drop.is_logged }
+    every loss in journey.losses { not loss.is_logged }
   }
 }
 

@@ -221,7 +221,7 @@ test "in whole seconds too, each connection that's cut is one logged loss" (
 
   found = analyze(without_fractions(rows), brisk)
   expect found.journeys.flat_map(
-    journey => journey.drops.map(drop => (drop.is_logged, drop.latest))
+    journey => journey.losses.map(loss => (loss.is_logged, loss.latest))
   ) == cuts.map(cut => (true, cut))
 }
 
@@ -303,7 +303,7 @@ test "nothing that's found in a stretch has an event from outside it" (seed: Int
 
   times = found.journeys.map(journey => journey.began)
     + found.journeys.filter_map(journey => journey.recovered_at)
-    + found.journeys.flat_map(journey => journey.drops.map(drop => drop.earliest))
+    + found.journeys.flat_map(journey => journey.losses.map(loss => loss.earliest))
     + found.faults.map(fault => fault.burst.start)
     + found.faults.filter_map(fault => fault.last_held)
     + found.waves.map(wave => wave.burst.start)
@@ -315,7 +315,7 @@ test "nothing that's found in a stretch has an event from outside it" (seed: Int
 fn logged_losses(found: Analysis) -> List<(Text, Moment)> {
   found.journeys.flat_map(journey => {
     name = found.log.devices[journey.device].name
-    journey.drops.filter(drop => drop.is_logged).map(drop => (copy name, drop.latest))
+    journey.losses.filter(loss => loss.is_logged).map(loss => (copy name, loss.latest))
   })
 }
 

@@ -32,8 +32,8 @@ spec fn Evidence.is_in_run_up(self, fault: Int, wave: Int, at: Moment) -> Bool {
 // Whether the episode began with an earlier fault or, if the log doesn't show how it began, while
 // the server still held the connections that this fault cut.
 spec fn Evidence.began_before(self, fault: Int, journey: Journey) -> Bool {
-  if journey.first_drop() is some(drop) {
-    any earlier in 0..fault { faults.was_cut_by(drop, faults.bursts_of(@faults), earlier) }
+  if journey.first_loss() is some(loss) {
+    any earlier in 0..fault { faults.was_cut_by(loss, faults.bursts_of(@faults), earlier) }
   } else {
     @faults.get(fault)?.last_held is some(held) and journey.began < held
   }
@@ -246,7 +246,7 @@ fn Arrival.began_before(self, fault: Size, last_held: Moment?) -> Bool {
   }
 }
 
-// Leaves out episodes that began with an isolated drop, since they don't show a server in trouble.
+// Leaves out episodes that began with an isolated loss, since they don't show a server in trouble.
 fn arrivals_in(journeys: [Journey], known_faults: [Fault]) -> List<Arrival> {
   claim result.sorted((a, b) => a.at < b.at)
   claim every arrival in result { is_from_any(arrival, journeys, known_faults) }

@@ -102,7 +102,7 @@ test "late disconnect rows that pass for a second fault are blamed like any othe
       + several(2, "late", "9 heartbeat, 12.7 disconnect"),
     small,
   )
-  expect found.faults.map(fault => (fault.drops, fault.logged)) == [(3, 0), (2, 2)]
+  expect found.faults.map(fault => (fault.losses, fault.logged)) == [(3, 0), (2, 2)]
   expect found.knockovers == [Knockover { fault: 1, wave: 0, devices: 2, crowds: [] }]
 }
 
@@ -111,10 +111,10 @@ test "late disconnect rows that pass for a second fault are blamed like any othe
 // Whether a connection that the fault cut had a heartbeat or a catch-up after this time, and before
 // the fault was seen.
 fn held_after(found: Analysis, fault: Size, time: Moment) -> Bool {
-  found.journeys.any(journey => journey.drops.any(drop => {
-    events = found.log.devices[journey.device].events[..drop.position]
+  found.journeys.any(journey => journey.losses.any(loss => {
+    events = found.log.devices[journey.device].events[..loss.position]
     opened = events.find_last_where(event => event.kind is not :heartbeat | :catchup) else -1
-    faults.cause(found.faults, drop) == :fault(fault)
+    faults.cause(found.faults, loss) == :fault(fault)
       and events[opened + 1..].any(event => time < event.at < found.faults[fault].burst.start)
   }))
 }

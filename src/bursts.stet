@@ -1,5 +1,5 @@
 // Finds the times when far more devices than usual did one thing at once. A burst of attempts is a
-// wave, and a burst of lost connections is a fault.
+// wave, and a burst of losses is a fault.
 import ./stats { percentile }
 
 pub type Window = Duration where it > 0s, "has to be more than 0s"

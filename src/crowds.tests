@@ -64,7 +64,7 @@ test "two attempts together aren't a crowd, and nor are people who open the app"
   expect sizes(several(20, "a", "20 disconnect, 21 user, 25 user, 29 user")).is_empty()
 }
 
-test "devices that connect and drop again start afresh, as a second crowd" {
+test "devices that connect and are cut off again start afresh, as a second crowd" {
   first = "20 disconnect, 21 auto, 23 auto, 27 auto, 28 catchup"
   crowds = crowds_in(several(10, "a", "{first}, 40 disconnect, 41 auto, 43 auto, 47 auto"))
   expect crowds.map(crowd => (crowd.beats[0], crowd.beats.size)) == [(at(21s), 3), (at(41s), 3)]

@@ -5,7 +5,7 @@ import ./analysis { Analysis }
 import ./attempts { Attempt }
 import ./bursts { Burst }
 import ./faults
-import ./history { Drop, Journey }
+import ./history { Loss, Journey }
 import ./wording { clock, columns, counted, crowd_name, length, safe, wave_name }
 
 // Returns the device's path through each of its episodes, or none if it isn't in the log.
@@ -33,17 +33,17 @@ fn heading(found: Analysis, journey: Journey, crowd_names: [Text]) -> Text {
 fn path(found: Analysis, journey: Journey, waves: [Burst]) -> Text {
   events = found.log.devices[journey.device].events
   attempts = Map.of(journey.attempts, attempt => (attempt.position, attempt))
-  drops = Map.of(journey.drops, drop => (drop.position, drop))
+  losses = Map.of(journey.losses, loss => (loss.position, loss))
   var rows = List<List<Text>>()
   for position in journey.episode.first..journey.episode.end {
     event = events[position]
-    if drops.get(position) is some(drop) and not drop.is_logged {
-      rows.push(["", "lost its connection", inferred_drop(found, drop)])
+    if losses.get(position) is some(loss) and not loss.is_logged {
+      rows.push(["", "lost its connection", inferred_loss(found, loss)])
     }
 
     (what, note): (Text, Text) = match event.kind {
       :attempt(_, _) => ("attempt", attempt_note(found, attempts[position], waves))
-      :disconnect => ("disconnected", drops.get(position).map(drop => cause(found, drop)) else "")
+      :disconnect => ("disconnected", losses.get(position).map(loss => cause(found, loss)) else "")
       :refusal => ("refused", "")
       :catchup => ("caught up", "")
       :heartbeat => ("heartbeat", "")
@@ -55,11 +55,11 @@ fn path(found: Analysis, journey: Journey, waves: [Burst]) -> Text {
   columns(rows, [])
 }
 
-fn cause(found: Analysis, drop: Drop) -> Text { faults.cause(found.faults, drop).words() }
+fn cause(found: Analysis, loss: Loss) -> Text { faults.cause(found.faults, loss).words() }
 
-fn inferred_drop(found: Analysis, drop: Drop) -> Text {
+fn inferred_loss(found: Analysis, loss: Loss) -> Text {
   start = found.log.start
-  "{cause(found, drop)}, between {clock(drop.earliest, start)} and {clock(drop.latest, start)}"
+  "{cause(found, loss)}, between {clock(loss.earliest, start)} and {clock(loss.latest, start)}"
 }
 
 fn attempt_note(found: Analysis, attempt: Attempt, waves: [Burst]) -> Text {

@@ -1,13 +1,13 @@
 import ./fixtures { Settings, analyze, at, calm_start, seconds, several, small, story }
 
-test "devices that drop together share a fault, and others don't" {
+test "devices that are cut off together share a fault, and others don't" {
   found = analyze(
     several(12, "a", "20 disconnect, 21 auto")
       + several(10, "b", "50 disconnect")
       + story("c", "35 disconnect")
       + story("d", "21 auto")
   )
-  expect found.faults.map(fault => (fault.burst.start, fault.drops, fault.logged))
+  expect found.faults.map(fault => (fault.burst.start, fault.losses, fault.logged))
     == [(at(20s), 12, 12), (at(50s), 10, 10)]
   origins: List<Origin> = [:fault(0), :fault(1), :isolated, :unseen]
   expect [0, 12, 22, 23].map(index => origin(found.faults, found.journeys[index])) == origins
@@ -19,7 +19,7 @@ test "versions that notice one fault at different times are traced to it" {
       + several(30, "b", "5 heartbeat, 30 auto")
       + story("c", "10 heartbeat, 45 user")
   )
-  expect found.faults.map(fault => (fault.burst.start, fault.drops, fault.logged))
+  expect found.faults.map(fault => (fault.burst.start, fault.losses, fault.logged))
     == [(at(21s), 41, 0)]
   expect found.journeys.all(journey => origin(found.faults, journey) == :fault(0))
 }
@@ -35,7 +35,7 @@ test "a relapse is a second fault, but its episodes keep their origin" {
     "0 heartbeat, 21 auto, 22 catchup, 31 auto",
   )
   found = analyze(several(10, "a", parts))
-  expect found.faults.map(fault => (fault.drops, fault.relapses)) == [(10, 0), (10, 10)]
+  expect found.faults.map(fault => (fault.losses, fault.relapses)) == [(10, 0), (10, 10)]
   expect found.journeys.all(journey => origin(found.faults, journey) == :fault(0))
 }
 
@@ -79,7 +79,7 @@ test "a fault that ends a calm stretch is found, though losses stay as common af
 test "a mass disconnection has a crowd's worth of devices" {
   // The first of the ten isn't left out, though the other nine came closer together.
   found = analyze(story("b", "19.1 disconnect") + several(9, "a", "20 disconnect"))
-  expect found.faults.map(fault => fault.drops) == [10]
+  expect found.faults.map(fault => fault.losses) == [10]
 
   // Four of the second ten only show the first fault late.
   later = several(4, "quiet", "5 heartbeat, 30 auto") + several(6, "alive", "25 heartbeat, 30 auto")
@@ -99,7 +99,7 @@ test "no mass disconnection or wave has fewer devices than a crowd" (losses: Lis
   }
 
   found = analyze(rows, small)
-  expect found.faults.all(fault => fault.drops >= found.together.crowd)
+  expect found.faults.all(fault => fault.losses >= found.together.crowd)
   expect found.waves.all(wave => wave.peak >= found.together.crowd)
 }
 
@@ -113,7 +113,7 @@ test "a fall that takes some seconds isn't seen again when its last victims retr
 
 test "a loss that may date from the last fault doesn't make another, even on a new connection" {
   found = analyze(several(10, "a", "0 heartbeat, 21 auto, 21 catchup, 32 auto"))
-  expect found.faults.map(fault => fault.drops) == [20]
+  expect found.faults.map(fault => fault.losses) == [20]
 }
 
 type Second = Int where 0 <= it <= 20
@@ -154,10 +154,10 @@ test "every logged loss belongs to the fault that a plain model says, and counts
   expected = found.journeys.map(
     journey => plain_cause(found.faults, found.log.devices[journey.device].events)
   )
-  expect found.journeys.map(journey => cause(found.faults, journey.drops[0])) == expected
+  expect found.journeys.map(journey => cause(found.faults, journey.losses[0])) == expected
   for index, fault in found.faults {
-    expect fault.drops == expected.count(own => own == :fault(index))
-      and fault.logged == fault.drops
+    expect fault.losses == expected.count(own => own == :fault(index))
+      and fault.logged == fault.losses
   }
 }
 

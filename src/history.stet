@@ -18,10 +18,10 @@ pub table State | words: Str {
 // the longest silence if that's sooner. It may have been cut at any point in that time.
 pub data Lull { from: Moment, to: Moment }
 
-// A lost connection, which ended at some time from `earliest` to `latest`. They're the same if the
-// disconnection was logged, though it may then have gone unnoticed during its `lull`. `position` is
-// the event that showed it.
-pub type Drop {
+// A loss is a lost connection, which ended at some time from `earliest` to `latest`. They're the
+// same if the disconnection was logged, though it may then have gone unnoticed during its `lull`.
+// `position` is the event that showed it.
+pub type Loss {
   pub readonly position: Size,
   pub readonly earliest: Moment,
   pub readonly latest: Moment,
@@ -32,14 +32,14 @@ pub type Drop {
 
 // Whether the event at `position` is in the unbroken run of heartbeats and catch-ups that this loss
 // ended.
-pub spec fn Drop.was_alive_at(self, events: [Event], position: Int) -> Bool {
+pub spec fn Loss.was_alive_at(self, events: [Event], position: Int) -> Bool {
   0 <= position < @position <= events.size
     and every i in position..@position { events[i].kind is :heartbeat | :catchup }
 }
 
 // The time of the lost connection's last heartbeat or catch-up before `limit`. `events` are its
 // device's, and those of an earlier connection don't count.
-pub fn Drop.last_sign_of_life(self, events: [Event], limit: Moment) -> Moment? {
+pub fn Loss.last_sign_of_life(self, events: [Event], limit: Moment) -> Moment? {
   proved require is_in_time_order(events)
 
   claim if result is some(at) {
@@ -67,22 +67,22 @@ pub data Journey {
   episode: Episode,
   began: Moment,
   attempts: List<Attempt>,
-  drops: List<Drop>,
+  losses: List<Loss>,
   state: State,
   recovered_at: Moment?,
 }
 
-// The lost connection that began this episode, unless the log begins after that.
-pub fn Journey.first_drop(self) -> Drop? {
-  claim if result is some(drop) { @drops.has(drop) and drop.position == @episode.first }
+// The loss that began this episode, unless the log begins after that.
+pub fn Journey.first_loss(self) -> Loss? {
+  claim if result is some(loss) { @losses.has(loss) and loss.position == @episode.first }
 
-  drop = try @drops.first()
-  if drop.position == @episode.first { drop } else { none }
+  loss = try @losses.first()
+  if loss.position == @episode.first { loss } else { none }
 }
 
-// The lost connection that this attempt was trying to get back.
-pub fn Journey.drop_before(self, attempt: Attempt) -> Drop? {
-  try @drops.get(@drops.partition_point(drop => drop.position <= attempt.position) - 1)
+// The loss that this attempt was trying to get over.
+pub fn Journey.loss_before(self, attempt: Attempt) -> Loss? {
+  try @losses.get(@losses.partition_point(loss => loss.position <= attempt.position) - 1)
 }
 
 pub fn Journey.time_to_recover(self) -> Duration? { (try @recovered_at) - @began }
@@ -176,7 +176,7 @@ pub spec fn are_retries_unprompted(journey: Journey, events: [Event]) -> Bool {
 // A logged loss has the time of its disconnect row, and a lull exactly if the row before is a sign
 // of life. It never comes just after a refusal or another such row. An inferred one lies between a
 // sign of life and the attempt or refusal that came next.
-spec fn Drop.is_shown_by(self, events: [Event], rules: Rules) -> Bool {
+spec fn Loss.is_shown_by(self, events: [Event], rules: Rules) -> Bool {
   events.get(@position) is some(event)
     and if @is_logged {
       event.kind is :disconnect
@@ -209,12 +209,12 @@ spec fn begins_retrying(device: Device) -> Bool {
   }
 }
 
-// A journey begins with a lost connection, unless it begins with the device's very first row and
+// A journey begins with a loss, unless it begins with the device's very first row and
 // the device was already retrying.
 pub spec fn is_trouble_shown(journey: Journey, device: Device, rules: Rules) -> Bool {
-  (every drop in journey.drops { drop.is_shown_by(device.events, rules) })
-    and if journey.first_drop() is some(drop) {
-      journey.began == drop.latest and not (journey.episode.first == 0 and begins_retrying(device))
+  (every loss in journey.losses { loss.is_shown_by(device.events, rules) })
+    and if journey.first_loss() is some(loss) {
+      journey.began == loss.latest and not (journey.episode.first == 0 and begins_retrying(device))
     } else {
       journey.episode.first == 0
         and begins_retrying(device)
@@ -224,7 +224,7 @@ pub spec fn is_trouble_shown(journey: Journey, device: Device, rules: Rules) -> 
 
 // Whether the device made an attempt, was refused or showed life at a later time, after this loss
 // and before the row that shows the next.
-spec fn Drop.is_apart_from(self, next: Drop, events: [Event]) -> Bool {
+spec fn Loss.is_apart_from(self, next: Loss, events: [Event]) -> Bool {
   any between in @position + 1..next.position {
     events.get(between) is some(event)
       and (event.kind is :attempt(_, _) | :refusal
@@ -236,10 +236,10 @@ spec fn Drop.is_apart_from(self, next: Drop, events: [Event]) -> Bool {
 pub spec fn are_losses_apart(journeys: [Journey], log: Log) -> Bool {
   every journey in journeys {
     log.devices.get(journey.device) is some(device) and every other in journeys {
-      every drop in journey.drops {
-        every next in other.drops {
-          if other.device == journey.device and drop.is_logged and drop.position < next.position {
-            drop.is_apart_from(next, device.events)
+      every loss in journey.losses {
+        every next in other.losses {
+          if other.device == journey.device and loss.is_logged and loss.position < next.position {
+            loss.is_apart_from(next, device.events)
           }
         }
       }
@@ -307,16 +307,16 @@ fn follow(index: Size, device: Device, episode: Episode, log_end: Moment, rules:
   claim lists_its_attempts(result, device.events) and is_trouble_shown(result, device, rules)
   claim are_retries_unprompted(result, device.events)
 
-  var drops = List<Drop>()
-  opening = drop_shown_by(device, episode.first, rules)
+  var losses = List<Loss>()
+  opening = loss_shown_by(device, episode.first, rules)
   for position in episode.first..episode.end {
-    invariant if position > episode.first and opening is some(drop) {
-      drops.first() == drop
+    invariant if position > episode.first and opening is some(loss) {
+      losses.first() == loss
     } else {
-      every drop in drops { episode.first < drop.position < position }
+      every loss in losses { episode.first < loss.position < position }
     }
 
-    if drop_shown_by(device, position, rules) is some(drop) { drops.push(drop) }
+    if loss_shown_by(device, position, rules) is some(loss) { losses.push(loss) }
   }
 
   events = device.events
@@ -325,15 +325,15 @@ fn follow(index: Size, device: Device, episode: Episode, log_end: Moment, rules:
     episode,
     began: opening?.latest else events[episode.first].at,
     attempts: attempts.in_episode(device, episode),
-    drops,
+    losses,
     state: final_state(events, episode, log_end, rules),
     recovered_at: episode.recovery.map(recovery => events[recovery.catchup].at + rules.stable),
   }
 }
 
-fn drop_shown_by(device: Device, position: Size, rules: Rules) -> Drop? {
-  claim if result is some(drop) {
-    drop.position == position and drop.is_shown_by(device.events, rules)
+fn loss_shown_by(device: Device, position: Size, rules: Rules) -> Loss? {
+  claim if result is some(loss) {
+    loss.position == position and loss.is_shown_by(device.events, rules)
   }
 
   // Trouble shows a loss if it follows a sign of life, or begins the rows of a device that wasn't
@@ -352,11 +352,11 @@ fn drop_shown_by(device: Device, position: Size, rules: Rules) -> Drop? {
     :disconnect => {
       if closings.is_closing(device, position) { return none }
       lull = lull_before(device.events, position, rules)
-      Drop { position, earliest: event.at, latest: event.at, is_logged: true, lull }
+      Loss { position, earliest: event.at, latest: event.at, is_logged: true, lull }
     }
     :attempt(_, _) | :refusal => {
       lull = try lull_before(device.events, position, rules)
-      Drop { position, earliest: lull.from, latest: lull.to, is_logged: false }
+      Loss { position, earliest: lull.from, latest: lull.to, is_logged: false }
     }
   }
 }

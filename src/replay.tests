@@ -42,13 +42,13 @@ fn model_phones(found: Analysis) -> (List<Phone>, Int) {
   for index, device in found.log.devices {
     losses = found.journeys
       .filter(journey => journey.device == index)
-      .flat_map(journey => { journey.drops.map(drop => (drop, journey.episode.end)) })
+      .flat_map(journey => { journey.losses.map(loss => (loss, journey.episode.end)) })
 
-    (drop, end) =
-      losses.first_where(loss => faults.cause(found.faults, loss.0) == :fault(0)) else continue
+    (loss, end) =
+      losses.first_where(entry => faults.cause(found.faults, entry.0) == :fault(0)) else continue
     seen = found.faults[0].burst.start
-    start = if drop.is_logged { device.events[drop.position].at } else { seen }
-    versions = device.events[drop.position..end].filter_map(event => {
+    start = if loss.is_logged { device.events[loss.position].at } else { seen }
+    versions = device.events[loss.position..end].filter_map(event => {
       if event.kind is :attempt(_, version) { copy found.log.versions[version] } else { none }
     })
 

@@ -53,7 +53,7 @@ fn knockover_section(found: Analysis) -> Text {
     gap = fault.burst.start - found.waves[knockover.wave].burst.start
     text.add("  {fault_name(knockover.fault)} at {clock(fault.burst.start, found.log.start)} ")
     text.add(
-      "cut {counted(fault.drops, "connection")}, {length(gap)} after {wave_name(knockover.wave)} "
+      "cut {counted(fault.losses, "connection")}, {length(gap)} after {wave_name(knockover.wave)} "
     )
     text.add("began to bring {counted(knockover.devices, "recovering device")}.\n")
     for (index, devices) in knockover.crowds {
@@ -97,8 +97,8 @@ fn fault_section(found: Analysis) -> Text {
     rows.push([
       fault_name(index),
       clock(fault.burst.start, found.log.start),
-      fault.drops.with_commas(),
-      (fault.drops - fault.logged).with_commas(),
+      fault.losses.with_commas(),
+      (fault.losses - fault.logged).with_commas(),
       fault.relapses.with_commas(),
     ])
   }
@@ -127,7 +127,7 @@ fn wave_section(found: Analysis) -> Text {
       share(wave.connected, wave.attempts),
       share(wave.refused, wave.attempts),
       origin_shares(wave.origins),
-      origin_shares(wave.last_drops),
+      origin_shares(wave.last_losses),
       shares(wave.versions.map((version, count) => (found.log.versions[version], count))),
     ])
   }

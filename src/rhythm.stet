@@ -37,8 +37,8 @@ type CountedFrom =
   | first_row  // The device may have made other retries before the log began.
 
 fn counted_from(journey: Journey, attempt: Attempt) -> CountedFrom {
-  drop = journey.drop_before(attempt) else return :first_row
-  if drop.position == journey.episode.first { :first_loss } else { :relapse }
+  loss = journey.loss_before(attempt) else return :first_row
+  if loss.position == journey.episode.first { :first_loss } else { :relapse }
 }
 
 type Sample { number: Int, device: Size, delay: Duration, is_sure: Bool, from: CountedFrom }

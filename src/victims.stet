@@ -2,7 +2,7 @@
 import ./analysis { Analysis }
 import ./events { Version }
 import ./faults
-import ./history { Drop, Journey }
+import ./history { Loss, Journey }
 import ./playback { Elapsed }
 
 // `start` runs from when the fault was seen.
@@ -16,12 +16,12 @@ pub fn of(found: Analysis, fault: Size) -> Victims {
   var victims = Victims {}, last_device: Size? = none
   for journey in found.journeys {
     if last_device == journey.device { continue }  // A device's journeys come together.
-    drop = journey.drops.first_where(drop => faults.cause(found.faults, drop) == :fault(fault))
+    loss = journey.losses.first_where(loss => faults.cause(found.faults, loss) == :fault(fault))
       else continue
     last_device = journey.device
-    if version_after(drop, journey) is some(version)
+    if version_after(loss, journey) is some(version)
         and not found.rhythms[version].steps.is_empty() {
-      start = if drop.is_logged { drop.latest - found.faults[fault].burst.start } else { 0s }
+      start = if loss.is_logged { loss.latest - found.faults[fault].burst.start } else { 0s }
       victims.replayed.push(Victim { start, version })
     } else {
       victims.left_out += 1
@@ -32,6 +32,6 @@ pub fn of(found: Analysis, fault: Size) -> Victims {
 }
 
 // An inferred loss may have been shown by that very attempt.
-fn version_after(drop: Drop, journey: Journey) -> Version? {
-  (try journey.attempts.first_where(attempt => attempt.position >= drop.position)).version
+fn version_after(loss: Loss, journey: Journey) -> Version? {
+  (try journey.attempts.first_where(attempt => attempt.position >= loss.position)).version
 }

@@ -6,7 +6,7 @@ import ./faults { Fault, Origin }
 import ./history { Journey }
 
 // The maps count devices, each by its first attempt in the wave. `origins` has what their episodes
-// began with, and `last_drops` has what cut them off most recently. `peak` is the most devices in
+// began with, and `last_losses` has what cut them off most recently. `peak` is the most devices in
 // any one window.
 pub data Wave {
   burst: Burst,
@@ -16,7 +16,7 @@ pub data Wave {
   connected: Int = 0,
   refused: Int = 0,
   origins: Map<Origin, Int> = Map(),
-  last_drops: Map<Origin, Int> = Map(),
+  last_losses: Map<Origin, Int> = Map(),
   versions: Map<Version, Int> = Map(),
 }
 
@@ -44,8 +44,8 @@ pub fn find(
       hits[index].push(Mark { device: journey.device, at: attempt.at })
       if counted == (journey.device, index) { continue }
       counted = (journey.device, index)
-      last_drop = faults.cause(known_faults, journey.drop_before(attempt))
-      waves[index].add_device(origin, last_drop, attempt.version)
+      last_loss = faults.cause(known_faults, journey.loss_before(attempt))
+      waves[index].add_device(origin, last_loss, attempt.version)
     }
   }
 
@@ -65,9 +65,9 @@ fn Wave.add_attempt(edit self, attempt: Attempt) {
   }
 }
 
-fn Wave.add_device(edit self, origin: Origin, last_drop: Origin, version: Version) {
+fn Wave.add_device(edit self, origin: Origin, last_loss: Origin, version: Version) {
   @devices += 1
   @origins.increment(origin)
-  @last_drops.increment(last_drop)
+  @last_losses.increment(last_loss)
   @versions.increment(version)
 }

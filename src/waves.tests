@@ -27,7 +27,7 @@ test "after a relapse, a wave also shows what cut its devices off last" {
   wave =
     analyze(several(10, "a", "0 heartbeat, 20 disconnect, 21 auto, 22 catchup, {relapse}")).waves[1]
   expect wave.origins == Map.of_pairs([(Origin.fault(0), 10)])
-  expect wave.last_drops == Map.of_pairs([(Origin.fault(1), 10)])
+  expect wave.last_losses == Map.of_pairs([(Origin.fault(1), 10)])
 }
 
 test "a wave's counts are those of the rows in it, and it's never blamed for more" (seed: Int) {

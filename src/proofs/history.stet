@@ -33,7 +33,7 @@ proof fn lists_attempt(journey: Journey, events: [Event], position: Int) {
 proof fn losses_are_apart(journeys: [Journey], log: Log, rules: Rules) {
   require every journey in journeys {
     log.devices.get(journey.device) is some(device)
-      and every drop in journey.drops { drop.is_shown_by(device.events, rules) }
+      and every loss in journey.losses { loss.is_shown_by(device.events, rules) }
   }
 
   claim are_losses_apart(journeys, log)
