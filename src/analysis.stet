@@ -58,7 +58,7 @@ pub fn Analysis.new(
   }
 
   claim every each_rhythm in result.rhythms {
-    each_rhythm.is_automatic(result.journeys, result.log, together.crowd)
+    each_rhythm.is_automatic(result.journeys, result.log, together.min_crowd)
   }
 
   claim every crowd in result.crowds { crowd.is_automatic(result.journeys) }
@@ -71,9 +71,9 @@ pub fn Analysis.new(
   // stretch or not. They're then all taken out and counted, and every loss is an inferred one.
   spec late = (old whole).devices.count(device => lateness.has_late_row(device.events))
   claim if result.ignored is some(told) {
-    told.late_devices == late and late >= together.crowd
+    told.late_devices == late and late >= together.min_crowd
   } else {
-    late < together.crowd and result.log == stretch.part_of(old whole)
+    late < together.min_crowd and result.log == stretch.part_of(old whole)
   }
 
   claim if result.ignored is some(told) {
@@ -118,7 +118,7 @@ pub fn Analysis.new(
   claim every blamed in result.knockovers {
     result.waves[blamed.wave].burst.start < result.faults[blamed.fault].burst.start
       and blamed.devices == evidence.brought(blamed.fault, blamed.wave)
-      and blamed.devices >= together.crowd
+      and blamed.devices >= together.min_crowd
   }
 
   // Rule 13 relies on the faults being in order of time, and on `last_held` being the last time
@@ -130,21 +130,21 @@ pub fn Analysis.new(
   // Rule 13 isn't met by blaming nothing: no knock-over is missed, and the wave that's blamed is
   // one that brought most.
   claim every fault in 0..result.faults.size {
-    evidence.is_explained(fault, result.knockovers, together.crowd)
+    evidence.is_explained(fault, result.knockovers, together.min_crowd)
   }
 
   // Rule 14: a crowd's number counts just those of its members that are among the wave's
   // recovering devices.
   claim every blamed in result.knockovers {
-    evidence.has_crowds_right(blamed, result.crowds, together.crowd)
+    evidence.has_crowds_right(blamed, result.crowds, together.min_crowd)
   }
 
   // The heartbeats that expose a stretch's late rows may come after its end.
   late_devices = lateness.count_late_devices(whole)
   var log = stretch.part_of(whole)
-  ignored = lateness.ignore_late_disconnects(edit log, late_devices, together.crowd)
+  ignored = lateness.ignore_late_disconnects(edit log, late_devices, together.min_crowd)
   journeys = history.rebuild(log, rules)
-  rhythms = rhythm.infer(journeys, log, together.crowd)
+  rhythms = rhythm.infer(journeys, log, together.min_crowd)
   found_faults = faults.find(journeys, log, together)
   found_waves = waves.find(journeys, found_faults, log.start, together)
   wave_bursts = found_waves.map(wave => wave.burst)

@@ -60,9 +60,14 @@ pub spec fn Evidence.brought(self, fault: Int, wave: Int) -> Int {
 }
 
 // If any wave brought a crowd's worth, the fault is put down to one that brought most.
-pub spec fn Evidence.is_explained(self, fault: Int, knockovers: [Knockover], crowd: Int) -> Bool {
+pub spec fn Evidence.is_explained(
+  self,
+  fault: Int,
+  knockovers: [Knockover],
+  min_crowd: Int,
+) -> Bool {
   every wave in 0..@waves.size {
-    @brought(fault, wave) < crowd or any blamed in knockovers {
+    @brought(fault, wave) < min_crowd or any blamed in knockovers {
       blamed.fault == fault and blamed.devices >= @brought(fault, wave)
     }
   }
@@ -89,15 +94,15 @@ pub spec fn Evidence.has_crowds_right(
   self,
   blamed: Knockover,
   known_crowds: [Crowd],
-  crowd: Int,
+  min_crowd: Int,
 ) -> Bool {
   (every (index, devices) in blamed.crowds {
     known_crowds.get(index) is some(named)
       and devices == @brought_by(blamed.fault, blamed.wave, named)
-      and devices >= crowd
+      and devices >= min_crowd
   })
     and every index, other in known_crowds {
-      @brought_by(blamed.fault, blamed.wave, other) < crowd
+      @brought_by(blamed.fault, blamed.wave, other) < min_crowd
         or any (named, _) in blamed.crowds { named == index }
     }
 }
@@ -118,11 +123,14 @@ pub fn find(
   // The number is that of the recovering devices, and there's a crowd's worth of them.
   claim every blamed in result {
     blamed.devices == evidence.brought(blamed.fault, blamed.wave)
-      and blamed.devices >= together.crowd
+      and blamed.devices >= together.min_crowd
   }
 
   // No knock-over is missed, and none is given twice.
-  claim every fault in 0..known_faults.size { evidence.is_explained(fault, result, together.crowd) }
+  claim every fault in 0..known_faults.size {
+    evidence.is_explained(fault, result, together.min_crowd)
+  }
+
   claim result.all_distinct(blamed => blamed.fault)
 
   // A wave is only blamed for a fault that came after it began, and no more than `lead` after it
@@ -136,11 +144,11 @@ pub fn find(
 
   // A crowd is named for a crowd's worth of devices, and never for more than the wave brought.
   claim every blamed in result {
-    every (_, devices) in blamed.crowds { together.crowd <= devices <= blamed.devices }
+    every (_, devices) in blamed.crowds { together.min_crowd <= devices <= blamed.devices }
   }
 
   claim every blamed in result {
-    evidence.has_crowds_right(blamed, known_crowds, together.crowd)
+    evidence.has_crowds_right(blamed, known_crowds, together.min_crowd)
   }
 
   arrivals = arrivals_in(journeys, known_faults)
@@ -148,7 +156,7 @@ pub fn find(
   for fault, each_fault in known_faults {
     invariant every blamed in knockovers { blamed.fault < fault }
     invariant every earlier in 0..fault {
-      evidence.is_explained(earlier, knockovers, together.crowd)
+      evidence.is_explained(earlier, knockovers, together.min_crowd)
     }
 
     run_up = RunUp { start: each_fault.burst.start - lead, end: each_fault.burst.start }
@@ -160,7 +168,7 @@ pub fn find(
       run_up,
       proof_only(evidence),
     ) else continue
-    if recovering.size < together.crowd { continue }
+    if recovering.size < together.min_crowd { continue }
     hit = run_up.within(waves[wave])
     named = crowds_in(known_crowds, hit, recovering, together)
     prove every crowd in known_crowds {
@@ -280,18 +288,18 @@ fn crowds_in(
   claim every (index, devices) in result {
     known_crowds.get(index) is some(crowd)
       and devices == members_among(recovering, crowd, hit)
-      and together.crowd <= devices <= recovering.size
+      and together.min_crowd <= devices <= recovering.size
   }
 
   claim every index, crowd in known_crowds {
-    members_among(recovering, crowd, hit) < together.crowd
+    members_among(recovering, crowd, hit) < together.min_crowd
       or any (named, _) in result { named == index }
   }
 
   var found = List<(Size, Int)>()
   for index, crowd in known_crowds {
     devices = count_members(crowd, hit, recovering)
-    if devices >= together.crowd { found.push((index, devices)) }
+    if devices >= together.min_crowd { found.push((index, devices)) }
   }
 
   found.sorted_by(((_, devices)) => -devices)

@@ -148,7 +148,7 @@ fn plain_crowds(
     came = all_members(crowd)
       .filter(member => member.times.any(at => is_in_run_up(found, fault, wave, at)))
     devices = recovering.count(device => came.any(member => member.device == device))
-    if devices >= found.together.crowd { named.push((index, devices)) }
+    if devices >= found.together.min_crowd { named.push((index, devices)) }
   }
 
   named.sorted_by(((index, devices)) => (-devices, index))
@@ -159,7 +159,7 @@ fn plain_blame(found: Analysis) -> List<Knockover> {
   for fault in 0..found.faults.size {
     brought = List.filled_by(found.waves.size, wave => recovering_devices(found, fault, wave))
     most = brought.map(devices => devices.size).max() else continue
-    if most < found.together.crowd { continue }
+    if most < found.together.min_crowd { continue }
     wave =
       brought.find_last_where(devices => devices.size == most) else panic("one brought the most")
     named = plain_crowds(found, fault, wave, brought[wave])

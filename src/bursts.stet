@@ -5,12 +5,12 @@ import ./stats { percentile }
 pub type Window = Duration where it > 0s, "has to be more than 0s"
 pub type CrowdSize = Int where it >= 2
 
-// Devices act together if at least `crowd` of them act within one `window`.
-pub data Together { window: Window, crowd: CrowdSize }
+// Devices act together if at least `min_crowd` of them act within one `window`.
+pub data Together { window: Window, min_crowd: CrowdSize }
 
-// The size of a crowd, unless the user gives one. In a log of a million devices, hundreds lose
+// The fewest devices in a crowd, unless the user says. In a log of a million devices, hundreds lose
 // their signal every second, and a small change in that rate shouldn't count as a burst.
-pub fn usual_crowd(devices: Size) -> CrowdSize { max(10, devices / 200) }
+pub fn default_min_crowd(devices: Size) -> CrowdSize { max(10, devices / 200) }
 
 pub data Mark { device: Size, at: Moment }
 
@@ -34,7 +34,7 @@ pub spec fn are_in_order(bursts: [Burst]) -> Bool {
 pub fn find(marks: [Mark], log_start: Moment, together: Together, pause: Duration) -> List<Burst> {
   claim are_in_order(result)
 
-  if marks.size < together.crowd { return [] }
+  if marks.size < together.min_crowd { return [] }
 
   window = together.window
   timeline = Timeline { times: one_per_window(marks, window).sorted(), window }
@@ -46,14 +46,14 @@ pub fn find(marks: [Mark], log_start: Moment, together: Together, pause: Duratio
     }
 
     // Doubling rules out noise in a busy log, and adding a crowd rules it out in a quiet one.
-    threshold = 2 * timeline.background(calm_since, at, together.crowd) + together.crowd
+    threshold = 2 * timeline.background(calm_since, at, together.min_crowd) + together.min_crowd
     if timeline.count(at) < threshold {
       next += 1
       continue
     }
 
-    onset = timeline.onset(at, threshold, together.crowd)
-    (burst, calm) = timeline.follow(onset, threshold, together.crowd)
+    onset = timeline.onset(at, threshold, together.min_crowd)
+    (burst, calm) = timeline.follow(onset, threshold, together.min_crowd)
     bursts.push(burst)
     calm_since = calm
     next = timeline.position(max(burst.end, calm + pause))
@@ -115,7 +115,7 @@ fn Timeline.between(self, start: Moment, end: Moment) -> [Moment] {
 fn Timeline.count(self, start: Moment) -> Int { @between(start, start + @window).size }
 
 // How many marks to expect in a window, going by the calm time just before this one.
-fn Timeline.background(self, calm_since: Moment, at: Moment, crowd: CrowdSize) -> Int {
+fn Timeline.background(self, calm_since: Moment, at: Moment, min_crowd: CrowdSize) -> Int {
   claim result >= 0
 
   start = max(calm_since, at - @window * background_windows)
@@ -129,7 +129,7 @@ fn Timeline.background(self, calm_since: Moment, at: Moment, crowd: CrowdSize) -
   // be that busy.
   following = List.filled_by(background_windows, i => @count(at + @window * (i + 1)))
   usual = percentile(following.sorted(), 50)
-  was_quiet = @position(at) == 0 and F64(usual) * @windows_in(at - start) >= F64(crowd)
+  was_quiet = @position(at) == 0 and F64(usual) * @windows_in(at - start) >= F64(min_crowd)
   if was_quiet { 0 } else { usual }
 }
 
@@ -140,14 +140,14 @@ fn Timeline.windows_in(self, span: Duration) -> F64 {
 // The first window to pass the threshold may only catch a burst with its far end. The burst begins
 // at the mark from which the rest of that window is furthest ahead of the threshold's pace, so long
 // as that leaves it a crowd.
-fn Timeline.onset(self, start: Moment, threshold: Int, crowd: CrowdSize) -> Moment {
+fn Timeline.onset(self, start: Moment, threshold: Int, min_crowd: CrowdSize) -> Moment {
   claim result == start or start < result < start + @window
 
   times = @between(start, start + @window)
   var onset = start, best_lead = 0.0
   for skipped, time in times {
     lead = F64(threshold) * @windows_in(time - start) - F64(skipped)
-    if lead > best_lead and @count(time) >= crowd { (onset, best_lead) = (time, lead) }
+    if lead > best_lead and @count(time) >= min_crowd { (onset, best_lead) = (time, lead) }
   }
 
   onset
@@ -155,7 +155,7 @@ fn Timeline.onset(self, start: Moment, threshold: Int, crowd: CrowdSize) -> Mome
 
 // Follows a burst until it dies down, or another rises out of it. Also returns the time from which
 // to measure the next burst's background.
-fn Timeline.follow(self, start: Moment, threshold: Int, crowd: CrowdSize) -> (Burst, Moment) {
+fn Timeline.follow(self, start: Moment, threshold: Int, min_crowd: CrowdSize) -> (Burst, Moment) {
   claim result.0.start == start and result.0.end >= start + @window
 
   var counts: List<Int> = [@count(start)], peak = counts[0], end = start + @window
@@ -166,7 +166,7 @@ fn Timeline.follow(self, start: Moment, threshold: Int, crowd: CrowdSize) -> (Bu
     }
 
     // In its first windows, a burst may still be rising.
-    if counts.size >= 3 and count >= counts.last_items(2).sum() + crowd {
+    if counts.size >= 3 and count >= counts.last_items(2).sum() + min_crowd {
       return (Burst { start, end }, end - @window * 2)
     }
 

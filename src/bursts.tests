@@ -14,7 +14,7 @@ fn marks_at(times: [Duration]) -> List<Mark> {
 fn either_pause() -> Duration { each(0s, 1s) }
 
 fn bursts_in(times: [Duration]) -> List<Burst> {
-  find(marks_at(times), at(0s), Together { window: 1s, crowd: 10 }, either_pause())
+  find(marks_at(times), at(0s), Together { window: 1s, min_crowd: 10 }, either_pause())
 }
 
 // Returns when each burst starts, to the nearest tenth of a second.
@@ -32,7 +32,7 @@ test "a burst needs a crowd within one window, wherever the clock's seconds fall
 
 test "one device in a tight loop is no burst" {
   marks = evenly(500, 20s, 1s).map(time => Mark { device: 0, at: at(time) })
-  expect find(marks, at(0s), Together { window: 1s, crowd: 2 }, either_pause()).is_empty()
+  expect find(marks, at(0s), Together { window: 1s, min_crowd: 2 }, either_pause()).is_empty()
 }
 
 test "a steady background is no burst, even at the start of the log" {
@@ -82,9 +82,9 @@ test "a surge that begins just after the log does is a burst" {
 test "a large log's background can creep up without making a burst" {
   times = List.filled_by(30, second => evenly(12 * second, 1s * second, 1s)).join([])
   marks = List.filled_by(times.size, device => Mark { device, at: at(times[device]) })
-  together = Together { window: 1s, crowd: usual_crowd(1_000_000) }
+  together = Together { window: 1s, min_crowd: default_min_crowd(1_000_000) }
   expect find(marks, at(0s), together, either_pause()).is_empty()
-  expect [1, 2000, 4000].map(devices => Int(usual_crowd(devices))) == [10, 10, 20]
+  expect [1, 2000, 4000].map(devices => Int(default_min_crowd(devices))) == [10, 10, 20]
 }
 
 // Returns each burst's start, length and peak, given how many devices act on each second from 20s.

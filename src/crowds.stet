@@ -146,7 +146,7 @@ fn groups_of(
   claim every group in result { group.is_automatic(journeys) }
 
   var groups = List<Group>(), first: Size = 0
-  while cohort.size >= together.crowd {
+  while cohort.size >= together.min_crowd {
     if (first == 0 or is_together(cohort, first, together.window))
         and group_from(cohort, version, first, together) is some(group) {
       first += group.beats.size
@@ -210,11 +210,11 @@ fn follow(cohort: [Member], first: Size, together: Together) -> Trail {
     if retrying.is_empty() { break }
     current = keeping_pace(cohort, retrying, beat, together)
     if current.size * 4 < retrying.size * 3 {
-      scattered = retrying.size >= together.crowd
+      scattered = retrying.size >= together.min_crowd
       break
     }
 
-    if current.chunks_by(index => cohort[index].device).size < together.crowd { break }
+    if current.chunks_by(index => cohort[index].device).size < together.min_crowd { break }
     for index in current { beats_kept[index] += 1 }
     beats.push(median_time(cohort, current, beat))
   }

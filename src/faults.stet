@@ -187,13 +187,13 @@ fn new_fault(burst: Burst, losses: [DeviceLoss], earlier: [Fault], together: Tog
 
   shown = shown_between(losses, burst.start, burst.end)
   own = shown.count(entry => coinciding(earlier, entry.loss) is none)
-  if shown.size - own >= together.crowd
+  if shown.size - own >= together.min_crowd
       and earlier.last() is some(last)
       and fault_behind(burst, losses, last.burst, together) is some(hidden) {
     return hidden
   }
 
-  if own >= together.crowd and own * 2 > shown.size { burst } else { none }
+  if own >= together.min_crowd and own * 2 > shown.size { burst } else { none }
 }
 
 // Looks in this burst, and the window after it, for one of the losses that the last fault can't

@@ -99,8 +99,8 @@ test "no mass disconnection or wave has fewer devices than a crowd" (losses: Lis
   }
 
   found = analyze(rows, small)
-  expect found.faults.all(fault => fault.losses >= found.together.crowd)
-  expect found.waves.all(wave => wave.peak >= found.together.crowd)
+  expect found.faults.all(fault => fault.losses >= found.together.min_crowd)
+  expect found.waves.all(wave => wave.peak >= found.together.min_crowd)
 }
 
 test "a fall that takes some seconds isn't seen again when its last victims retry" {
@@ -132,7 +132,7 @@ fn with_stragglers(falls: [Second], stragglers: [Straggler]) -> List<Text> {
   rows
 }
 
-const short_silence = Settings { silence: 8s, crowd: 3 }
+const short_silence = Settings { silence: 8s, min_crowd: 3 }
 
 // A slow model of the rule in README.md, for a device whose last row is its only disconnect.
 fn plain_cause(faults: [Fault], events: [Event]) -> Origin {

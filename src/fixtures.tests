@@ -102,11 +102,11 @@ pub data Settings {
   stable: Span = 60s,
   silence: Span = 90s,
   window: Window = 1s,
-  crowd: CrowdSize = 10,
+  min_crowd: CrowdSize = 10,
 }
 
 // Two devices make a crowd here, so that a small log has plenty to find.
-pub const small = Settings { crowd: 2 }
+pub const small = Settings { min_crowd: 2 }
 
 pub fn analyze(
   rows: [Text],
@@ -114,7 +114,7 @@ pub fn analyze(
   stretch: Stretch = Stretch {},
 ) -> Analysis {
   rules = Rules { stable: settings.stable, silence: settings.silence }
-  together = Together { window: settings.window, crowd: settings.crowd }
+  together = Together { window: settings.window, min_crowd: settings.min_crowd }
   Analysis(log_of(rows), rules, together, lead: 5s, stretch: stretch)
 }
 

@@ -7,20 +7,21 @@ import ./wording { length }
 
 pub type Shape = fixed | linear(increment: Duration) | exponential(factor: F64)
 
-// The delay is `start` before the retry numbered `from_retry`, and then grows until it's at `cap`.
-pub data Backoff { from_retry: Int, start: Duration, shape: Shape, cap: Duration? }
+// A rule that's fitted to the delays. The delay is `start` before the retry numbered `from_retry`,
+// and then grows until it's at `cap`.
+pub data Curve { from_retry: Int, start: Duration, shape: Shape, cap: Duration? }
 
-pub type Growth = backoff(Backoff) | irregular | unknown
+pub type Growth = curve(Curve) | irregular | unknown
 
 pub fn Growth.words(self) -> Text {
   match self {
-    :backoff(backoff) => backoff.words()
+    :curve(curve) => curve.words()
     :irregular => "follows no usual backoff"
     :unknown => "too few retries to say how its delays grow"
   }
 }
 
-fn Backoff.words(self) -> Text {
+fn Curve.words(self) -> Text {
   var text = "waits {length(@start)}"
   match @shape {
     :fixed => {}
@@ -37,7 +38,7 @@ fn Backoff.words(self) -> Text {
 // A cost is a sum of squared errors, each of which is counted in standard errors.
 const cost_per_parameter = 6.0
 
-type Fit { backoff: Backoff, cost: F64, parameters: Int }
+type Fit { curve: Curve, cost: F64, parameters: Int }
 
 pub fn infer(steps: [Step]) -> Growth {
   var fits = fits_for(steps)
@@ -55,15 +56,15 @@ pub fn infer(steps: [Step]) -> Growth {
 
   best = fits.min_by(fit => fit.cost + cost_per_parameter * F64(fit.parameters))
     else return if steps.size < 3 { :unknown } else { :irregular }
-  :backoff(best.backoff)
+  :curve(best.curve)
 }
 
 fn fits_for(steps: [Step]) -> List<Fit> {
   first = steps.first() else return []
   all = sums_of(steps, :linear)
   start = Scale.linear.delay(all.mean()) else panic("a mean is within the range of its delays")
-  backoff = Backoff { from_retry: first.number, start, shape: :fixed, cap: none }
-  [Fit { backoff, cost: all.level_cost(), parameters: 1 }]
+  curve = Curve { from_retry: first.number, start, shape: :fixed, cap: none }
+  [Fit { curve, cost: all.level_cost(), parameters: 1 }]
     + growing_fits(steps, :logarithmic)
     + growing_fits(steps, :linear)
 }
@@ -92,8 +93,8 @@ fn growing_fits(steps: [Step], scale: Scale) -> List<Fit> {
     from_retry = steps[0].number
     start = scale.delay(rising.line_at(from_retry)) else continue
     shape = scale.shape(rising.slope()) else continue
-    backoff = Backoff { from_retry, start, shape, cap }
-    fits.push(Fit { backoff, cost, parameters: if cap is none { 2 } else { 3 } })
+    curve = Curve { from_retry, start, shape, cap }
+    fits.push(Fit { curve, cost, parameters: if cap is none { 2 } else { 3 } })
   }
 
   fits

@@ -47,9 +47,9 @@ test "doubling and its cap show through full jitter" {
     Step { number: index + 1, devices: 300, median: percentile(delays, 50), middle_half }
   })
 
-  :backoff(backoff) = infer(steps) else panic("these delays follow a rule")
-  expect backoff.shape is :exponential(factor) and 1.8 < factor < 2.2
-  expect backoff.cap is some(cap) and 13s < cap < 17s
+  :curve(curve) = infer(steps) else panic("these delays follow a rule")
+  expect curve.shape is :exponential(factor) and 1.8 < factor < 2.2
+  expect curve.cap is some(cap) and 13s < cap < 17s
 }
 
 // A log's times span at most 10,000 years.

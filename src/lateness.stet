@@ -49,16 +49,16 @@ pub fn count_late_devices(log: Log) -> Int {
 
 // Takes out every disconnect row if a crowd's worth of devices show lateness. The log keeps its
 // devices, its start and its end.
-pub fn ignore_late_disconnects(edit log: Log, late_devices: Int, crowd: Int) -> Ignored? {
+pub fn ignore_late_disconnects(edit log: Log, late_devices: Int, min_crowd: Int) -> Ignored? {
   claim if result is none { log == old log } else { is_without_disconnects(log, old log) }
-  claim (result is none) == (late_devices < crowd)
+  claim (result is none) == (late_devices < min_crowd)
   claim if result is some(told) {
     told.late_devices == late_devices
       and told.rows
         == (old log).devices.sum(device => device.events.count(event => event.kind is :disconnect))
   }
 
-  if late_devices < crowd { return none }
+  if late_devices < min_crowd { return none }
 
   rows = log.devices.sum(device => device.events.count(event => event.kind is :disconnect))
   for edit device in log.devices { device.remove_disconnects() }

@@ -134,10 +134,10 @@ fn main() -> u8 {
     }
   }
 
-  // So are the window and, if it's given, the size of a crowd.
+  // So are the window and, if it's given, the fewest devices in a crowd.
   claim before Analysis.new(_, _, used, _, _) {
     any cli.read<Options>(_, _, _, _, _) returned given {
-      used.window == given.window and used.crowd == (given.crowd else used.crowd)
+      used.window == given.window and used.min_crowd == (given.min_crowd else used.min_crowd)
     }
   }
 

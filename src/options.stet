@@ -33,7 +33,7 @@ pub data Options {
   silence: Span = 90s,  // a connection counts as lost after this long without a heartbeat
   window: Window = 1s,  // devices act together if they act within this long of each other
   // the fewest devices that count as many, by default 10 or 0.5% if that is more
-  crowd: CrowdSize?,
+  min_crowd: CrowdSize?,
   lead: Span = 5s,      // a wave is blamed for a mass disconnection that comes within this long
   replay: Text?,        // replay the devices that this mass disconnection cut off
   down: Span?,          // in a replay, how long the server refuses everything
@@ -55,7 +55,7 @@ pub Options is cli.Cli {
   device as "--device ID",
   from as "--from INSTANT",
   until as "--until INSTANT",
-  crowd as "--crowd N",
+  min_crowd as "--crowd N",
   replay as "--replay D1",
   admit as "--admit N",
   backoff as "--backoff BACKOFF"
@@ -79,5 +79,5 @@ pub fn Options.rules(self) -> Rules { Rules { stable: @stable, silence: @silence
 
 // `devices` is how many the stretch has.
 pub fn Options.together(self, devices: Size) -> Together {
-  Together { window: @window, crowd: @crowd else bursts.usual_crowd(devices) }
+  Together { window: @window, min_crowd: @min_crowd else bursts.default_min_crowd(devices) }
 }

@@ -38,7 +38,7 @@ fn heading(found: Analysis) -> Text {
   events = log.devices.sum(device => device.events.size) + (found.ignored?.rows else 0)
   "{counted(events, "event")} from {counted(log.devices.size, "device")}, "
     + "{log.start} to {log.end}\n"
-    + "It takes {counted(found.together.crowd, "device")} within {found.together.window} "
+    + "It takes {counted(found.together.min_crowd, "device")} within {found.together.window} "
     + "to make a mass disconnection, a wave or a crowd.\n"
 }
 

@@ -1,7 +1,7 @@
 // These tests compare whole reports, on logs in which three devices make a crowd.
 import ./fixtures { Settings, analyze, calm_start, herd, several, story }
 
-fn report_of(rows: [Text]) -> Text { overview(analyze(rows, Settings { crowd: 3 })) }
+fn report_of(rows: [Text]) -> Text { overview(analyze(rows, Settings { min_crowd: 3 })) }
 
 // The server falls once, after 5s. The log begins too late for a's last heartbeats.
 fn one_fall() -> List<Text> {

@@ -75,23 +75,23 @@ spec fn samples_of(attempts: [Attempt], journey: Journey, version: Int) -> [Samp
 
 // Whether a rhythm's steps, and its verdict on spreading out, come from the automatic retries of
 // its version alone.
-pub spec fn Rhythm.is_automatic(self, journeys: [Journey], log: Log, crowd: CrowdSize) -> Bool {
+pub spec fn Rhythm.is_automatic(self, journeys: [Journey], log: Log, min_crowd: CrowdSize) -> Bool {
   any version, name in log.versions {
     name == @version and any samples: List<Sample> {
-      samples == automatic_samples(journeys, version) and steps_from(samples, crowd) == @steps
+      samples == automatic_samples(journeys, version) and steps_from(samples, min_crowd) == @steps
     }
   } and judge_spread(@steps, log.is_in_whole_seconds) == @spread
 }
 
 // Returns a rhythm for each of `log.versions`, so a Version is also a position in the result.
-pub fn infer(journeys: [Journey], log: Log, crowd: CrowdSize) -> List<Rhythm> {
+pub fn infer(journeys: [Journey], log: Log, min_crowd: CrowdSize) -> List<Rhythm> {
   claim result.size == log.versions.size
   claim every version, rhythm in result { rhythm.version == log.versions[version] }
-  claim every rhythm in result { rhythm.is_automatic(journeys, log, crowd) }
+  claim every rhythm in result { rhythm.is_automatic(journeys, log, min_crowd) }
 
   var rhythms = List<Rhythm>()
   for version, tally in take tally_versions(journeys, log.versions) {
-    steps = steps_from(take tally.samples, crowd)
+    steps = steps_from(take tally.samples, min_crowd)
     rhythms.push(Rhythm {
       version: log.versions[version],
       attempts: tally.attempts,

@@ -5,9 +5,9 @@ import ./fixtures {
 }
 import ./history
 
-fn rhythms_of(rows: [Text], crowd: CrowdSize = 10) -> List<Rhythm> {
+fn rhythms_of(rows: [Text], min_crowd: CrowdSize = 10) -> List<Rhythm> {
   log = log_of(rows)
-  infer(history.rebuild(log, Rules { stable: 60s, silence: 90s }), log, crowd)
+  infer(history.rebuild(log, Rules { stable: 60s, silence: 90s }), log, min_crowd)
 }
 
 fn spread_of(retries: Int, delay: fn(Int, Int) -> Duration) -> Spread {
@@ -97,7 +97,7 @@ test "a server that answers nobody still shows the rhythm" {
 }
 
 test "a small log can be measured by asking for small crowds" {
-  expect rhythms_of(herd("1.0", 3, 5, (_, _) => 1s), crowd: 3)[0].spread == :lockstep
+  expect rhythms_of(herd("1.0", 3, 5, (_, _) => 1s), min_crowd: 3)[0].spread == :lockstep
 }
 
 test "retries after an unanswered one count only if they're over 90% of the later ones" {

@@ -9,8 +9,8 @@ fn is_a_tenth_or_more(part: Int, whole: Int) -> Bool { part * 10 >= whole }
 
 // Measures each retry that enough devices made. There are three kinds of doubtful delay, and each
 // in turn is left out if there's enough to go by without it. The samples are in order of device.
-fn steps_from(take samples: List<Sample>, crowd: CrowdSize) -> List<Step> {
-  min_devices = min(enough_devices, crowd)
+fn steps_from(take samples: List<Sample>, min_crowd: CrowdSize) -> List<Step> {
+  min_devices = min(enough_devices, min_crowd)
   if can_spare_first_rows(samples, min_devices) {
     samples.retain(sample => sample.from is not :first_row)
   }

@@ -211,12 +211,12 @@ test "a wrong time for a stretch is named, before the log is read" with scenario
 
 test "the default --crowd goes by the stretch's devices" with scenarios {
   with_log(several(2200, "a", "0 heartbeat") + several(200, "b", "1 heartbeat"), () => {
-    for (options, crowd) in [
+    for (options, min_crowd) in [
       ("", 12),
       ("--until 2027-01-08T09:00:01Z", 11),
       ("--from 2027-01-08T09:00:01Z", 10),
     ] {
-      expect run_command("log.csv {options}").stdout.contains("\nIt takes {crowd} devices")
+      expect run_command("log.csv {options}").stdout.contains("\nIt takes {min_crowd} devices")
     }
   })
 }
