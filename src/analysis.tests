@@ -178,7 +178,7 @@ type Second = Int where 1 <= it <= 20
 // A device that's cut off just after 0s, and stays connected once it's back.
 type Survivor { back_at: Second, logged_at: Second }
 
-test "after one fall, all who stay back recover, however late their losses are logged" (
+test "after one fault, all who stay back recover, however late their losses are logged" (
   survivors: List<Survivor>,
 ) {
   // The first two make sure that a crowd's worth show lateness.

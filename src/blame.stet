@@ -23,10 +23,10 @@ pub spec data Evidence { journeys: [Journey], faults: [Fault], waves: [Burst], l
 
 // Whether this time is in the wave, and within the lead before the fault was seen.
 spec fn Evidence.is_in_run_up(self, fault: Int, wave: Int, at: Moment) -> Bool {
-  @faults.get(fault) is some(fall)
+  @faults.get(fault) is some(next)
     and @waves.get(wave) is some(burst)
     and burst.start <= at < burst.end
-    and fall.burst.start - @lead <= at < fall.burst.start
+    and next.burst.start - @lead <= at < next.burst.start
 }
 
 // Whether the episode began with an earlier fault or, if the log doesn't show how it began, while

@@ -73,7 +73,7 @@ type Tenths = Int where 1 <= it <= 30
 // each wait. The second retry may get in.
 type Victim { quiet: Tenths, waits: (Tenths, Tenths), gets_in: Bool }
 
-test "one fall is never a knock-over, wherever the log begins" (
+test "one fault is never a knock-over, wherever the log begins" (
   victims: List<Victim>,
   late: Tenths,
 ) {
@@ -174,8 +174,8 @@ test "the blame agrees with a plain model" (seed: Int) {
   expect found.knockovers == plain_blame(found)
 }
 
-test "a wave of first retries doesn't hide the fall that it causes" {
-  // The first fall left no disconnect rows, so these 30 only show it when they retry.
+test "a wave of first retries doesn't hide the fault that it causes" {
+  // The first fault left no disconnect rows, so these 30 only show it when they retry.
   early = several(each(12, 40), "early", "0 heartbeat, 21 auto, 22 catchup, 32.6 disconnect")
   found = analyze(early + several(30, "slow", "0 heartbeat, 32 auto, 32.1 refusal"))
   expect found.faults.map(fault => fault.burst.start - found.log.start) == [21s, 32600ms]
@@ -184,16 +184,16 @@ test "a wave of first retries doesn't hide the fall that it causes" {
 
 type Group = Int where 10 <= it <= 40
 
-test "a second fall is found when it happens, and blamed, whenever the first one shows" (
+test "a second fault is found when it happens, and blamed, whenever the first one shows" (
   early: Group,
   slow: Group,
   delay: Tenths,
 ) {
   fell_at = seconds(320 + delay)
-  fall = "{fell_at} {each("disconnect", "auto")}"
+  cut = "{fell_at} {each("disconnect", "auto")}"
 
-  // The slow devices may get in, and be the second fall's only victims.
-  (early_end, slow_end) = each((fall, "32 refusal"), ("40 heartbeat", "32 catchup, {fall}"))
+  // The slow devices may get in, and be the second fault's only victims.
+  (early_end, slow_end) = each((cut, "32 refusal"), ("40 heartbeat", "32 catchup, {cut}"))
   found = analyze(
     several(early, "early", "0 heartbeat, 21 auto, 22 catchup, {early_end}")
       + several(slow, "slow", "0 heartbeat, 32 auto, {slow_end}")

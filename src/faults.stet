@@ -149,7 +149,7 @@ pub fn cause(faults: [Fault], lost: Loss?) -> Origin {
   :fault(explaining(faults, loss) else return :isolated)
 }
 
-// Passes over the window after each burst, or a slow fall would more often be seen as two.
+// Passes over the window after each burst, or a slow fault would more often be seen as two.
 fn bursts_of_losses(marks: [Mark], from: Moment, together: Together) -> List<Burst> {
   bursts.find(marks, from, together, pause: together.window)
 }
@@ -181,7 +181,7 @@ fn shown_between(losses: [DeviceLoss], start: Moment, end: Moment) -> [DeviceLos
 // Where disconnections aren't logged, one fault shows as a burst for each version's first retry.
 // So a burst is only a new fault if most of its devices, and a crowd's worth, were still connected
 // after the earlier ones. But those retries may themselves bring the server down, so there may be
-// one behind them. Lulls play no part, or a second fall would pass for the first one's tail.
+// one behind them. Lulls play no part, or a second fault would pass for the first one's tail.
 fn new_fault(burst: Burst, losses: [DeviceLoss], earlier: [Fault], together: Together) -> Burst? {
   claim if result is some(new) { new == burst or new.start < new.end }
 
@@ -197,7 +197,7 @@ fn new_fault(burst: Burst, losses: [DeviceLoss], earlier: [Fault], together: Tog
 }
 
 // Looks in this burst, and the window after it, for one of the losses that the last fault can't
-// have caused. A heartbeat since that fault isn't enough, since a fall may take some seconds.
+// have caused. A heartbeat since that fault isn't enough, since a fault may take some seconds.
 fn fault_behind(burst: Burst, losses: [DeviceLoss], last: Burst, together: Together) -> Burst? {
   margin = together.window * bursts.background_windows
   from = max(burst.start - margin, last.start)
@@ -215,7 +215,7 @@ fn fault_behind(burst: Burst, losses: [DeviceLoss], last: Burst, together: Toget
   })
 }
 
-// Returns the fault that this loss belongs to. Some devices take a while to notice a fall.
+// Returns the fault that this loss belongs to. Some devices take a while to notice a fault.
 fn explaining(faults: [Fault], loss: Loss) -> Size? {
   claim if bursts.are_in_order(bursts_of(faults)) {
     every index in 0..faults.size {

@@ -76,7 +76,7 @@ test "a fault that ends a calm stretch is found, though losses stay as common af
     == [at(20s)]
 }
 
-test "a mass disconnection has a crowd's worth of devices" {
+test "a fault has a crowd's worth of devices" {
   // The first of the ten isn't left out, though the other nine came closer together.
   found = analyze(story("b", "19.1 disconnect") + several(9, "a", "20 disconnect"))
   expect found.faults.map(fault => fault.losses) == [10]
@@ -90,7 +90,7 @@ test "a mass disconnection has a crowd's worth of devices" {
 type Lost { alive: Tenths, gone: Tenths, is_logged: Bool }
 type Tenths = Int where 0 <= it <= 60
 
-test "no mass disconnection or wave has fewer devices than a crowd" (losses: List<Lost>) {
+test "no fault or wave has fewer devices than a crowd" (losses: List<Lost>) {
   var rows = calm_start()
   for index, lost in losses {
     word = if lost.is_logged { "disconnect" } else { "auto" }
@@ -103,7 +103,7 @@ test "no mass disconnection or wave has fewer devices than a crowd" (losses: Lis
   expect found.waves.all(wave => wave.peak >= found.together.min_crowd)
 }
 
-test "a fall that takes some seconds isn't seen again when its last victims retry" {
+test "a fault that takes some seconds isn't seen again when its last victims retry" {
   rows = several(100, "quick", "5 heartbeat, 21 auto")
     + several(100, "slow", "5 heartbeat, 32 auto")
     + several(15, "cut last", "22.5 heartbeat, 32.5 auto")
@@ -122,9 +122,12 @@ type Word = heartbeat | catchup | auto
 // A device with one row, and then a disconnect row some seconds later.
 type Straggler { word: Word, at: Second, wait: Second }
 
-fn with_stragglers(falls: [Second], stragglers: [Straggler]) -> List<Text> {
+fn with_stragglers(fault_times: [Second], stragglers: [Straggler]) -> List<Text> {
   var rows = calm_start()
-  for index, fall in falls { rows.append(several(3, "fall{index}-", "{fall} disconnect")) }
+  for index, time in fault_times {
+    rows.append(several(3, "fault{index}-", "{time} disconnect"))
+  }
+
   for index, slow in stragglers {
     rows.append(story("s{index}", "{slow.at} {slow.word}, {slow.at + slow.wait}.5 disconnect"))
   }
@@ -147,10 +150,10 @@ fn plain_cause(faults: [Fault], events: [Event]) -> Origin {
 }
 
 test "every logged loss belongs to the fault that a plain model says, and counts toward it" (
-  falls: [Second; 2],
+  fault_times: [Second; 2],
   stragglers: List<Straggler>,
 ) {
-  found = analyze(with_stragglers(falls, stragglers), short_silence)
+  found = analyze(with_stragglers(fault_times, stragglers), short_silence)
   expected = found.journeys.map(
     journey => plain_cause(found.faults, found.log.devices[journey.device].events)
   )
@@ -162,10 +165,10 @@ test "every logged loss belongs to the fault that a plain model says, and counts
 }
 
 test "the signs of life before logged losses move no fault, and no episode's start" (
-  falls: [Second; 2],
+  fault_times: [Second; 2],
   stragglers: List<Straggler>,
 ) {
-  rows = with_stragglers(falls, stragglers)
+  rows = with_stragglers(fault_times, stragglers)
   found = analyze(rows, short_silence)
   trouble = rows.filter(text => not text.contains(",heartbeat,") and not text.contains(",catchup,"))
   without = analyze(calm_start() + trouble, short_silence)

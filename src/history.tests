@@ -14,7 +14,7 @@ test "a disconnection that wasn't logged lies between the last sign of life and 
   expect loss_times("0 heartbeat, 900 auto") == [(at(0s), at(45s))]
 }
 
-test "a failed attempt isn't a lost connection" {
+test "a failed attempt isn't a loss" {
   expect loss_times("0 auto, 1 refusal, 2 disconnect, 3 auto, 4 auto").is_empty()
 }
 

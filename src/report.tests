@@ -4,13 +4,13 @@ import ./fixtures { Settings, analyze, calm_start, herd, several, story }
 fn report_of(rows: [Text]) -> Text { overview(analyze(rows, Settings { min_crowd: 3 })) }
 
 // The server falls once, after 5s. The log begins too late for a's last heartbeats.
-fn one_fall() -> List<Text> {
+fn one_fault() -> List<Text> {
   several(3, "a", "10 auto, 10.05 refusal", "4.1")
     + several(3, "b", "5 heartbeat, 10.5 auto, 10.55 refusal", "4.1")
 }
 
 test "a server that fell once wasn't knocked over again" {
-  expect report_of(one_fall()) == """
+  expect report_of(one_fault()) == """
     15 events from 6 devices, 2027-01-08T09:00:05.000Z to 2027-01-08T09:00:10.550Z
     It takes 3 devices within 1s to make a mass disconnection, a wave or a crowd.
 
@@ -43,7 +43,7 @@ test "a server that fell once wasn't knocked over again" {
 
 test "a late disconnect row, or a connection that wasn't cut, doesn't show that the server held" {
   others = story("late", "4 heartbeat, 10.6 disconnect") + story("up", "10.2 heartbeat")
-  expect report_of(one_fall() + others) == """
+  expect report_of(one_fault() + others) == """
     18 events from 8 devices, 2027-01-08T09:00:04.000Z to 2027-01-08T09:00:10.600Z
     It takes 3 devices within 1s to make a mass disconnection, a wave or a crowd.
 
@@ -80,7 +80,7 @@ fn already_retrying() -> List<Text> {
     + several(3, "a", "1 auto, 1.05 refusal, 3 auto, 3.05 refusal, 7 auto, 7.05 refusal", "4.1")
 }
 
-test "a second fall is blamed on its wave, though the log begins after the first" {
+test "a second fault is blamed on its wave, though the log begins after the first" {
   cut = several(3, "b", "5 heartbeat, 8.5 auto, 8.55 refusal", "4.2")
   expect report_of(already_retrying() + cut) == """
     28 events from 7 devices, 2027-01-08T09:00:00.000Z to 2027-01-08T09:00:08.550Z
@@ -240,7 +240,7 @@ test "a crowd's number leaves out the members whose episodes began with isolated
     """
 }
 
-test "a smaller wave just after a larger one is listed, but a smaller fall isn't" {
+test "a smaller wave just after a larger one is listed, but a smaller fault isn't" {
   rows = calm_start()
     + several(9, "a", "10 disconnect, 20 auto, 20.05 refusal", "4.1")
     + several(3, "b", "11.5 disconnect, 21.5 auto, 21.55 refusal", "3.9")
@@ -289,7 +289,7 @@ test "a smaller wave just after a larger one is listed, but a smaller fall isn't
     """
 }
 
-test "a fall's slower victims count as recovering when they knock the server over" {
+test "a fault's slower victims count as recovering when they knock the server over" {
   retry = "40 auto, 40.05 refusal"
   rows = several(3, "a", "5 heartbeat, 20 disconnect")
     + story("t1", "10 heartbeat, 24 disconnect, {retry}", "4.1")

@@ -164,28 +164,28 @@ type Second = Int where 0 <= it <= 60
 // Returns the rows of three groups that are cut off at these times, from `begins` on and without
 // one kind of row.
 fn partial_log(
-  falls: [Second; 3],
+  fault_times: [Second; 3],
   begins: Second,
   missing: Str,
   delay: fn(Int, Int) -> Duration,
 ) -> List<Text> {
   var rows = List<Text>()
-  for group, fall in falls {
-    rows += herd("1.0", 40, 7, delay, start: 1s * fall + 1ms * group)
+  for group, time in fault_times {
+    rows += herd("1.0", 40, 7, delay, start: 1s * time + 1ms * group)
   }
 
   rows.filter(text => text >= "{at(1s * begins)}" and not text.contains(",{missing},"))
 }
 
 test "wherever the log begins, a version spreads out only if it has jitter" (
-  falls: [Second; 3],
+  fault_times: [Second; 3],
   begins: Second,
 ) {
   missing = each("nothing", "disconnect", "refusal")
-  exact = partial_log(falls, begins, missing, (_, retry) => doubling(retry))
+  exact = partial_log(fault_times, begins, missing, (_, retry) => doubling(retry))
   expect rhythms_of(exact)[0].spread != :jittered
 
-  jittered = partial_log(falls, begins, missing, (device, retry) => {
+  jittered = partial_log(fault_times, begins, missing, (device, retry) => {
     doubling(retry) + jitter(doubling(retry), device, retry)
   })
 

@@ -1,13 +1,13 @@
 import ./fixtures { Settings, analyze, calm_start, several, small, story }
 
 // Two devices that are cut off at 10s, and whose version 1.0 has a measured retry.
-fn fall() -> List<Text> {
+fn one_fault() -> List<Text> {
   calm_start() + several(2, "a", "10 disconnect, 11 auto, 11 refusal, 13 auto")
 }
 
 // Returns the victims of the first fault, other than those two.
 fn others(rows: [Text]) -> Victims {
-  victims = of(analyze(fall() + rows, Settings { ..small, stable: 2s }), 0)
+  victims = of(analyze(one_fault() + rows, Settings { ..small, stable: 2s }), 0)
   expect victims.replayed[..2] == [Victim { start: 0s, version: 0 }; 2]
   Victims { ..victims, replayed: victims.replayed[2..] }
 }
@@ -36,7 +36,7 @@ test "a device is replayed once, from its first loss to the fault, even if that'
 test "a device is replayed once, even if the fault began two of its episodes" {
   rows = story("b", "10.1 disconnect, 10.2 auto, 10.3 catchup, 10.4 heartbeat")
     + story("b", "10.5 disconnect, 12 auto")
-  found = analyze(fall() + rows, Settings { ..small, stable: 100ms })
+  found = analyze(one_fault() + rows, Settings { ..small, stable: 100ms })
   expect found.journeys.count(journey => faults.origin(found.faults, journey) == :fault(0)) == 4
   expect of(found, 0).replayed.map(victim => victim.start) == [0s, 0s, 100ms]
 }

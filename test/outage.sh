@@ -51,7 +51,7 @@ check_outage() {
   # Nor does a stretch that takes in the whole log.
   "$PROGRAM" log.csv --from 2027-01-08T09:00:00Z --until 2027-01-09T00:00:00Z | diff report -
 
-  # A stretch that ends before the second fall has only the first, and the whole log's notice.
+  # A stretch that ends before the second fault has only the first, and the whole log's notice.
   "$PROGRAM" log.csv --until 2027-01-08T09:01:32Z > stretch
   [ "$(grep -cE '^  D[0-9]+  ' stretch)" = 1 ]
   [ "$(sed -n 3p stretch)" = "$(sed -n 3p report)" ]

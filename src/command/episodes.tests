@@ -64,7 +64,7 @@ test "--episodes lists every episode" with scenarios {
   })
 }
 
-test "a loss that's logged after a fall belongs to the first one since its last sign of life"
+test "a loss that's logged after a fault belongs to the first one since its last sign of life"
     with scenarios {
   rows = ["a1", "a2", "a3"].flat_map(name => story(name, "25 heartbeat, 40 disconnect"))
     + ["b1", "b2", "b3"].flat_map(name => story(name, "35 heartbeat, 50 disconnect"))
@@ -101,7 +101,7 @@ test "a loss that's logged after a fall belongs to the first one since its last 
   })
 }
 
-test "a heartbeat at the time of a disconnect shows that the connection outlasted a fall"
+test "a heartbeat at the time of a disconnect shows that the connection outlasted a fault"
     with scenarios {
   rows = several(3, "a", "10 heartbeat, 20 disconnect")
     + story("b", "10 heartbeat, 30 heartbeat, 30 disconnect")

@@ -14,7 +14,7 @@ pub fn notice(devices: Int) -> Text {
   "Disconnect rows are ignored, since they came late for {devices} devices.\n"
 }
 
-test "late disconnect rows don't undo recoveries or make a second fall" with scenarios {
+test "late disconnect rows don't undo recoveries or make a second fault" with scenarios {
   with_log(back_before_its_disconnect(["ann", "bob", "cy"]), () => {
     stdout = """
       30 events from 3 devices, 2027-01-08T09:00:00.000Z to 2027-01-08T09:01:27.000Z

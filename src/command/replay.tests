@@ -10,7 +10,7 @@ fn knocked_over() -> List<Text> {
   several(4, "phone", "0 heartbeat, {first}, {second}", "4.1")
 }
 
-test "--replay plays a mass disconnection's devices with their logged waits" with scenarios {
+test "--replay plays a fault's devices with their logged waits" with scenarios {
   with_log(knocked_over(), () => {
     stdout = """
       Replay of D2: 4 devices, and 0 left out
@@ -82,7 +82,7 @@ test "a replay of inferred losses says that disconnect rows are ignored" with sc
     expect run_command("log.csv --crowd 3 --replay D1 --down 3s")
       == CommandResult { stdout, stderr: notice(3) }
 
-    // The ignored rows may be why a mass disconnection isn't listed.
+    // The ignored rows may be why a fault isn't listed.
     missing = run_command("log.csv --crowd 3 --replay D2 --down 3s")
     expect missing.exit_code == 1 and missing.stderr.starts_with(notice(3))
   })
@@ -107,7 +107,7 @@ test "a replay's times are never if too many devices gave up" with scenarios {
   })
 }
 
-test "a replay needs a mass disconnection that's listed, and somebody to replay" with scenarios {
+test "a replay needs a fault that's listed, and somebody to replay" with scenarios {
   with_log(several(3, "a", "0 heartbeat, 10 disconnect") + story("a0", "11 auto"), () => {
     for name in ["D2", "D0", "D01", "d1", "1"] {
       stderr = "stampede: --replay {name}: the report lists no such mass disconnection\n"
@@ -138,8 +138,7 @@ test "a wrong option for a replay is named, before the log is read" with scenari
   })
 }
 
-test "a replay gives the log's own peak just if the next mass disconnection is blamed on a wave"
-    with scenarios {
+test "a replay gives the log's own peak just if the next fault is blamed on a wave" with scenarios {
   // D2 is seen at 18s, after four recovering devices came at 17.2s.
   rows = knocked_over()
     + story("opened", "17.3 user, 17.4 refusal, 17.5 auto")
@@ -159,7 +158,7 @@ test "a replay gives the log's own peak just if the next mass disconnection is b
   })
 }
 
-test "a replay gives no peak for a knock-over after the next mass disconnection" with scenarios {
+test "a replay gives no peak for a knock-over after the next fault" with scenarios {
   with_log(knocked_over() + several(3, "a", "3 disconnect, 4 auto"), () => {
     expect run_command("log.csv --crowd 3 --replay D1 --down 5s").stdout.lines()[2] == ""
     expect run_command("log.csv --crowd 3 --replay D2 --down 5s").stdout.lines()[2]

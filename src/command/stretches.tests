@@ -157,7 +157,7 @@ test "the rows just outside a stretch say what its disconnect rows are" with sce
   })
 }
 
-test "--replay D1 is the stretch's first mass disconnection" with scenarios {
+test "--replay D1 is the stretch's first fault" with scenarios {
   with_log(two_outages(), () => {
     stdout = """
       Replay of D1: 4 devices, and 0 left out
