@@ -4,9 +4,11 @@
 None.
 
 ## Rules that must always hold
+On this page, "a crowd's worth" is `--crowd` devices, and "a window" is `--window`.
+
 1. No device is called recovered until it has caught up and then stayed connected for the stated
    time.
-2. Every attempt belongs to exactly one episode. With a stretch, that's every attempt in it.
+2. Every attempt in the log, or in its stretch, belongs to exactly one episode.
 3. A retry that someone prompted by opening the app never counts toward a version's rhythm.
 4. The same rows give the same answer, in whatever order they come. Unless the log is in whole
    seconds, they do so however often each is given.
@@ -32,7 +34,8 @@ None.
 16. Every replayed device gets in once or gives up.
 
 ## Other rules
-Below, "a crowd's worth" is `--crowd` devices, and "a window" is `--window`.
+README.md explains the terms, and has the rules on tied rows, stretches, relapses, rare retries and
+joining groups.
 
 ### The log
 - A log is about one server, or one pool.
@@ -42,34 +45,14 @@ Below, "a crowd's worth" is `--crowd` devices, and "a window" is `--window`.
   name as cells, they're taken for rows that stray quotes ran together, and the run stops. So it
   does if any line of the header after its first has them, and the header's first line is named.
 - Empty lines are passed over, but count toward line numbers.
-- A device's events with the same time go in this order: attempt (user, then auto), refusal,
-  catchup, heartbeat, disconnect. Attempts that still tie go by their version's name. But its
-  disconnects go first if it has an attempt or a refusal then, or only heartbeats and catch-ups at
-  its next time. Lateness goes by that order too.
 - With `--device`, `--episodes` or `--replay`, the notice that disconnect rows are ignored comes
   before anything else. If it can't be written, nothing is shown and the exit code is 3.
 - In the rules below, a disconnect row is one that isn't ignored.
 
-### Stretches
-- Whether the log is in whole seconds, and how many devices show lateness, go by all of its rows.
-  That number is held against the stretch's `--crowd`, and it's the one in the notice.
-- The order of a device's events goes by the whole log, so its next time may be after the stretch.
-- A stretch has events even if they're all ignored rows, and so does a device in it.
-- Whether a disconnect row is only a refused connection being closed goes by the row before it, even
-  if that's before the stretch. An episode that begins with such a row is `unseen`.
-- Nothing else outside a stretch counts, so in the rules below the log is the stretch. It runs from
-  its first event to its last, and not from `--from` to `--until`. A device's first row is its first
-  in the stretch, even if someone opened the app just before.
-- A version that has no attempt in the stretch isn't listed.
-- With a stretch, the messages for an empty log and an unknown `--device` speak of the stretch, even
-  if it takes in the whole log.
-
 ### Episodes
 - An episode begins with a disconnection, an attempt or a refusal. Silence alone doesn't begin one.
-- It ends only with a recovery, so a relapse before then is part of it, and keeps its origin.
 - Only a heartbeat or a catch-up shows that a connection held. A later disconnect row doesn't, since
   it may have been logged late. After any trouble or long silence, a new catch-up is needed.
-- The time of recovery is the catch-up plus the stated time.
 - An attempt or a refusal straight after a sign of life shows a lost connection. It was lost between
   the two, and within `--silence` of the first. The episode is timed from the end of that range.
 - A disconnect row just after a refusal is only that connection being closed, and no loss. So is one
@@ -88,13 +71,10 @@ Below, "a crowd's worth" is `--crowd` devices, and "a window" is `--window`.
   delays after the first retry.
 - So are retries that were numbered from a device's first row, which may have come after others.
   They're also kept if too few devices made a second retry after a lost connection to measure it.
-- A retry is measured if 5 devices made it, or a crowd's worth.
-- A relapse is a loss that didn't begin its episode. Of the delays that a retry is left with, those
-  after a relapse are left out too, if those after a loss that began an episode are enough to
-  measure it and are at least a tenth of them. Replays use the same delays.
 - A version spreads out if, at any retry, the middle half of its delays is wider than 5% of their
-  median. That limit is kept between 100ms and 500ms. A retry that has under a tenth as many devices
-  as the commonest is ignored. To say that it never spreads out takes a retry after the first.
+  median. That limit is kept between 100ms and 500ms. For this verdict, a retry is ignored if it
+  has under a tenth as many devices as the commonest, which may be the first. To say that it never
+  spreads out takes a retry after the first.
 - A delay that's kept is doubtful if it follows an unanswered retry or a relapse, or was numbered
   from a first row. If a retry has any such, and a quarter of its delays are within that limit of
   each other, they may be the exact delays of several retries. That quarter has to be enough to
@@ -102,8 +82,6 @@ Below, "a crowd's worth" is `--crowd` devices, and "a window" is `--window`.
   it among those that never do.
 - Growth is fixed, linear or exponential, perhaps with a cap or a special first retry. It describes
   the median delays, which with full jitter are half of the app's own settings.
-- A retry after the first is rare if it has under a tenth as many devices as the commonest retry
-  after the first. It's shown in the table, but plays no part in growth.
 
 ### Mass disconnections and waves
 - Either one begins when a window has twice as many devices as the background, plus a crowd's worth.
@@ -113,50 +91,38 @@ Below, "a crowd's worth" is `--crowd` devices, and "a window" is `--window`.
 - It ends when it falls below that level or to a third of its peak, or another rises out of it. It
   lasts at least a window. With times in whole seconds, it may take in the next second's rows too.
 - The window after a burst of losses is passed over, unless it carries that burst on.
-- Waves include the attempts that people prompted.
 - An inferred loss belongs to the first mass disconnection that was seen within its range of times.
 - A loss that shows while a mass disconnection lasts can belong to it, even with a sign of life
   since it began. A connection has only outlasted it with one after its end.
 - While mass disconnections are being found, a logged loss goes by the time of its row alone. So the
-  slower victims of one fall count toward finding another.
+  slower victims of one count toward finding another.
 - A burst of losses is only a new mass disconnection if most of them, and a crowd's worth, belong
-  to no earlier one.
-- Where a crowd's worth do belong to an earlier one, a new one is first looked for in that burst and
-  the window after. Only logged losses count for that, and those of connections that were made since
-  the last mass disconnection began.
-- Blame goes by timing, so an unrelated fault just after a wave is put down to that wave. A server
-  that only refuses a wave hasn't been knocked over.
-- A wave is blamed if, within `--lead` before the disconnection, it brought a crowd's worth of
-  recovering devices. If several did, the one that brought most is blamed.
-- A crowd's number there counts those devices that made their attempt along with the crowd. It's
-  named only if they're a crowd's worth. The size in brackets is the whole crowd's. If none is
-  named, the report says that no crowd had been retrying together, though CROWDS may list one.
-- A device is recovering if its episode began with an earlier mass disconnection. If its origin is
-  unseen, the episode has to have begun strictly before the server last held the connections that
-  were cut. That's their latest heartbeat or catch-up before the disconnection was seen. If they
-  have none, no unseen device counts.
-- For that, a connection has the unbroken run of heartbeats and catch-ups just before its loss,
-  however far apart they are. Those of the device's earlier connections don't count.
+  to no earlier one. But where a crowd's worth do belong to an earlier one, a new one is first
+  looked for in that burst and the window after. Only logged losses count for that, and those of
+  connections that were made since the last mass disconnection began.
+
+### Blame
+- Blame goes by timing, so an unrelated mass disconnection just after a wave is put down to that
+  wave. A server that only refuses a wave hasn't been knocked over.
+- A crowd's number under KNOCKED OVER AGAIN counts the recovering devices that made their attempt
+  along with it, and the size in brackets is the whole crowd's. If no crowd is named, the report
+  says that none had been retrying together, though CROWDS may list one.
+- For when the server last held it, a connection has the unbroken run of heartbeats and catch-ups
+  just before its loss, however far apart they are. Those of the device's earlier connections don't
+  count.
 - A device counts by how its episode began, even if it got back in and was cut off again. So where
-  losses are inferred, its first retry after a second fall counts toward the blame, if it comes
-  before that fall is seen.
+  losses are inferred, its first retry after a second mass disconnection counts toward the blame, if
+  it comes before that one is seen.
 
 ### Crowds
 - A crowd is in one wave, and then makes at least two more automatic attempts together, over at
   least two windows. Its members' waits are within a window of each other.
-- Each version's devices are followed as a group, which ends when fewer than three quarters of those
-  that retry keep pace. Groups that have the same beats are one crowd, but each needs a crowd's
-  worth of devices.
-- A group that ends like that has scattered, if a crowd's worth of it were still retrying. One that
-  scatters while another keeps together isn't joined to it. One that ends otherwise, as when it gets
-  in, still joins. If it could join several crowds, it joins the last to begin before it.
-- A crowd is said to have scattered if the first of its groups that lasted longest did.
 - Whether a group is too spread out to be a crowd goes by the devices that would be its members, and
   not those that strayed before their third attempt. Each median gap is that of the members who
   made both attempts with it.
 - A group is followed afresh from any later retry that three quarters of it make within a window,
   even if it was too spread out before.
-- A device that connects and drops again starts afresh, and may join a second crowd.
+- A device that connects and is cut off again starts afresh, and may join a second crowd.
 
 ### The report
 - Percentages are rounded down. It lists up to three shares, and after the first, none under 5%.
@@ -169,8 +135,7 @@ Below, "a crowd's worth" is `--crowd` devices, and "a window" is `--window`.
 - A device that gets in, or gives up, has no further wait, and so takes no further share.
 - A wait can be zero. The attempt after it then comes before anything that a device with a later
   name does at that instant.
-- The times that refused attempts took come from the whole log or stretch, and from every version.
-  They include those of rare retries.
+- The times that refused attempts took come from every version and every retry.
 - An attempt that's exactly a window after another isn't in the same window.
 - The log's own peak includes prompted attempts. It counts from exactly `--lead` before the next
   mass disconnection was seen, up to but not including that instant, as blame does.

@@ -1,20 +1,33 @@
 # The Reconnection Stampede
 
-`stampede` reads a chat service's connection log, and rebuilds each device's path back to a usable
-connection. It shows each wave of retries and the disconnection that it came from, the crowds that
-knocked a recovering server over again, how each app version's retry delays grow, and the versions
-that never spread out. It can report on one stretch of the log, and replay an outage with another
-backoff or an admission limit.
+When a chat server fails, its clients all try to reconnect, and they can bring it down again just as
+it recovers. `stampede` is a command that reads the service's connection log and shows how that
+happened: which devices came back together, and which app versions never spread out their retries.
+It can also replay the outage, so that you can try a fix on it.
 
-## Running it
+Its report uses these words:
+- A *loss* is a connection that a device lost.
+- A *mass disconnection* is many losses at once, as when the server falls over. They're named D1, D2
+  and so on.
+- An *episode* is one device's path from the first sign of trouble until it has *recovered*, which
+  means that it has caught up on its messages and then stayed connected for a minute (`--stable`). A
+  further loss before then is a *relapse*, and is part of the same episode.
+- A *wave* is a burst of attempts to connect, by far more devices than usual. They're named W1, W2
+  and so on.
+- A *crowd* is a set of devices that keep retrying at the same times as each other, wave after wave.
+  They're named C1, C2 and so on.
+- A version's *rhythm* is how long it waits before each automatic retry. It *spreads out* if those
+  waits differ from one device to the next, as they do when the app adds jitter.
+
+## A first run
+
+You need `stet` to build the program, and Python 3 to make the example's log. From this folder, run:
 
     stet build -o tmp/stampede
     python3 examples/simulate.py > tmp/outage.csv    # a made-up outage, with 2,000 devices
-    tmp/stampede tmp/outage.csv                      # the report
-    tmp/stampede tmp/outage.csv --device phone-7     # one device's path
-    tmp/stampede tmp/outage.csv --episodes           # every episode and its crowds, as CSV
+    tmp/stampede tmp/outage.csv
 
-Here are some lines of that report. D stands for a mass disconnection, W a wave and C a crowd.
+Here are some lines of the report that it prints:
 
     KNOCKED OVER AGAIN
       D2 at 09:01:32.217 cut 1,289 connections, 1.06s after W7 began to bring 850 recovering devices.
@@ -32,50 +45,34 @@ Here are some lines of that report. D stands for a mass disconnection, W a wave 
       Version 4.1: never spreads out
         waits 1.01s, growing x2 each time, up to 16s
 
-Times are in UTC. A wave's `origin` is the disconnection that began its devices' episodes. That's
-`isolated` if the loss was part of no mass disconnection, and `unseen` if the log doesn't show it.
-A version's `middle half` is how far apart the middle half of its delays are. If the log begins
-after the fault, a version's retries may have to be numbered from each device's first row, so its
-delays may be those of later retries than it says.
+So the server fell over a second time just after wave W7, and most of that wave was a crowd on
+version 4.1, whose devices all wait alike. There are two other ways to look at the same log:
 
-A *relapse* is a loss that didn't begin its episode. Some apps carry on with their backoff after
-one, so a retry's delays after a relapse are left out if there are enough after a first loss.
-Otherwise they're kept, and the verdict may be that the version "may spread out". A retry after the
-first is *rare* if it has under a tenth as many devices as the commonest retry after the first. The
-table shows it, but the line on growth leaves it out.
+    tmp/stampede tmp/outage.csv --device phone-7     # one device's path
+    tmp/stampede tmp/outage.csv --episodes           # every episode and its crowds, as CSV
 
-Some devices take a while to notice a fall. So take a disconnect row that comes during no mass
-disconnection, and whose device's previous row is a heartbeat or a catch-up. That loss belongs to
-the first mass disconnection seen at or after that sign of life, at most `--silence` after it, and
-no later than the row. It counts like any other of its logged losses, but its episode and its delays
-are still timed from the row. Beyond that, a log can't say how long a fall lasts. A connection that
-shows life after a slow fall begins can still be `isolated`, and that fall can be seen as two.
+## The log
 
-A disconnect row goes after its device's heartbeats and catch-ups of the very same time, which is
-likeliest in whole seconds. So with heartbeats at 10s and 30s and a disconnect at 30s, the
-connection outlasted a fall at 20s. The row goes first if the device also has an attempt or a
-refusal then, or has only heartbeats or catch-ups at its next time.
+The log is CSV, from a file or standard input. Rows and columns may be in any order, and other
+columns are ignored. Sample it by device, so that a device's rows are all there.
 
-A wave may begin as soon as the last has ended. But a smaller fall just after a larger one isn't
-listed, or a slow fall would more often be seen as two. For a wave that begins within a window of
-the last one's end, the background comes from the ten windows after. So a dying tail of jittered
-retries can begin a wave that runs two spikes together, as with `simulate.py 5000` at 09:01:33.
+    time,device,event,version,trigger
+    2027-01-08T09:00:00.000Z,ann,disconnect,,
+    2027-01-08T09:00:01.000Z,ann,attempt,4.1,auto
+    2027-01-08T09:00:01.050Z,ann,refusal,,
+    2027-01-08T09:00:02.400Z,ann,attempt,4.1,user
+    2027-01-08T09:00:03.000Z,ann,catchup,,
+    2027-01-08T09:01:03.000Z,ann,heartbeat,,
 
-Versions whose groups of devices retry at the same times are one crowd. But a group that scatters
-while another keeps together isn't joined to it. One that ends without scattering, as when it gets
-in, still joins.
+- `time` is RFC 3339, best with milliseconds.
+- An `attempt` needs its app `version` and its `trigger`: `auto` for the app's own timer, or `user`
+  if someone opened the app. Other rows don't need either.
+- `refusal` means that the server turned an attempt away.
+- `heartbeat` means that the connection was alive.
+- `catchup` means that the device has finished fetching its missed messages.
+- `disconnect` means that an open connection closed. Without these rows, losses are inferred.
 
-Devices that wait alike aren't a crowd if they're spread out, since that's a steady load. Take the
-times of a group's first attempt together. It's no crowd if their middle half is wider than
-`--window`, and also wider than a third of the longest median gap from one of its attempts together
-to the next. Each version's group is judged before any are joined. A group is the devices in one
-wave, so where only a slice of a thin, steady load makes a wave, that slice can still be a crowd.
-That was seen with 400 devices spread at random over 30 seconds, though not with 600 or 2,000.
-
-An `unseen` device may be a victim of the very disconnection that's seen just after its attempt. So
-under KNOCKED OVER AGAIN, it only counts as recovering if its episode began before the server last
-held the connections that were cut, going by their heartbeats and catch-ups. With few heartbeats in
-the log, a real knock-over by `unseen` devices may go unreported.
+## Options
 
 | Option | Default | Meaning |
 |-|-|-|
@@ -87,36 +84,44 @@ the log, a real knock-over by `unseen` devices may go unreported.
 | `--crowd` | 10, or 0.5% of the devices if that's more | The fewest devices in a mass disconnection, a wave or a crowd. Lower it for a small log |
 | `--lead` | 5s | A wave is blamed for a mass disconnection that comes within this long |
 
-It exits with 1 for a mistake in the log, an unknown device, an empty stretch or a replay that the
-log doesn't allow, 2 for a wrong option or a file that can't be read, and 3 if output was lost. A
-million devices (23 million rows) take about 25 seconds and 2 GB of memory.
+The program exits with 1 for a mistake in the log, an unknown device, no events between `--from` and
+`--until`, or a replay that the log doesn't allow. It exits with 2 for a wrong option or a file that
+can't be read, and with 3 if output was lost.
+
+A million devices (23 million rows) take about 25 seconds and 2 GB of memory.
+
+## Reading the report
+
+- Times are in UTC.
+- KNOCKED OVER AGAIN lists each mass disconnection that's blamed on the wave just before it.
+- A wave's `origin` is the mass disconnection that began its devices' episodes. That's `isolated` if
+  the loss was part of none, and `unseen` if the log doesn't show it. `last cut by` goes by their
+  latest losses, so it differs after a relapse.
+- Each version has a line on how its delays grow, and a table of its *measured* retries. Those are
+  the ones that 5 devices made, or `--crowd` if that's fewer. The `middle half` is how far apart the
+  middle half of a retry's delays are.
+- Attempts that people prompted by opening the app count toward waves, but not rhythms or crowds.
+
+Before you act on a report, read "Where the report can mislead" below.
 
 ## One stretch of the log
 
 To look at one incident, give `--from`, `--until` or both. Each takes a time, written as the log's
-are, and `--from` has to be the earlier. This leaves out the made-up outage's first fall:
+are, and `--from` has to be the earlier. This leaves out the first time that the made-up server
+fell:
 
     tmp/stampede tmp/outage.csv --from 2027-01-08T09:01:25Z --until 2027-01-08T09:03:00Z
 
 The stretch has the events at or after `--from` and before `--until`. The report's first line counts
 them and their devices, and the default `--crowd` goes by those devices. All that's listed is made
-from them and numbered from 1, so here the second fall is D1. `--device`, `--episodes` and
-`--replay` work on the stretch too. The exit code is 1 if it has no events, or none of the
+from them and numbered from 1, so here the second mass disconnection is D1. `--device`, `--episodes`
+and `--replay` work on the stretch too. The exit code is 1 if it has no events, or none of the
 `--device`'s.
 
 A device that's already retrying when the stretch begins is `unseen`, and an episode that's
 unfinished when it ends gets its state as at the end of a log. So leave some room on both sides.
-Where losses are inferred, a fall is only seen if the stretch has the heartbeats before it.
-
-It differs from cutting the file by hand in these ways:
-- The whole log is read, so a bad row anywhere stops the run.
-- Whether it's in whole seconds, and how many devices show lateness, go by the whole log. Both are
-  explained under "The log". Late rows stay ignored even if the heartbeats that expose them are
-  outside the stretch.
-- A disconnect row that only closes a refused connection is no loss, even as a device's first row in
-  the stretch.
-- Where a disconnect row ties with a sign of life, the device's next time decides their order even
-  if it's after the stretch.
+Where losses are inferred, a mass disconnection is only seen if the stretch has the heartbeats
+before it. "The finer rules" says how a stretch differs from a file that's cut by hand.
 
 ## Replaying an outage
 
@@ -168,7 +173,7 @@ on, afresh for each table, so a replay always gives the same answer. The value *
 times is the smallest that at least that share are at or below.
 - As logged, the nth wait is the value at its share of the delays behind retry n in that version's
   rhythm. If that retry isn't measured, it's the nearest earlier one that is, or else the first. A
-  rare retry is taken as not measured.
+  rare retry (see "Relapses and rare retries") is taken as not measured.
 - With `--backoff`, it's the share times the smaller of CAP and FIRST × 2^(n−1), rounded down to a
   microsecond.
 - After a refusal, it also has the value at the same share of the times that the log's refused
@@ -186,24 +191,11 @@ A replay has these limits:
 - It takes about a second for each million attempts in its tables. With a million devices, the
   example above has 840 million and takes 17 minutes, but with `--admit 50000` it takes 40 seconds.
 
-## The log
+## The finer rules
 
-It's CSV, from a file or standard input. Rows and columns may be in any order, and other columns
-are ignored. Sample it by device, so that a device's rows are all there.
+You won't need these for a first run. NOTES.md has the thresholds, and the rest of the rules.
 
-    time,device,event,version,trigger
-    2027-01-08T09:00:00.000Z,ann,disconnect,,
-    2027-01-08T09:00:01.000Z,ann,attempt,4.1,auto
-    2027-01-08T09:00:01.050Z,ann,refusal,,
-    2027-01-08T09:00:02.400Z,ann,attempt,4.1,user
-    2027-01-08T09:00:03.000Z,ann,catchup,,
-    2027-01-08T09:01:03.000Z,ann,heartbeat,,
-
-- `time` is RFC 3339, best with milliseconds.
-- An `attempt` needs its app `version` and its `trigger`: `auto` for the app's own timer, or `user`
-  if someone opened the app. Other rows don't need either.
-- `catchup` means that the device has finished fetching its missed messages.
-- `disconnect` means that an open connection closed. Without these rows, disconnections are inferred.
+### Repeated rows and whole seconds
 
 Exports may overlap. Rows with the same instant, device and event, and for attempts the same version
 and trigger, are one event everywhere, also in the report's first line. The exception is a log *in
@@ -214,11 +206,20 @@ Whole seconds also make a wait of 2.5s show as 2s and 3s. So in such a log, wher
 would rest only on retries whose middle half is exactly 1s, the report says "may spread out, but
 whole seconds are too coarse to tell". That version isn't listed among those that never spread out.
 
+### Rows that have the same time
+
+A device's events with the same time go in this order: attempt (user, then auto), refusal, catchup,
+heartbeat, disconnect. Attempts that still tie go by their version's name. So with heartbeats at 10s
+and 30s and a disconnect at 30s, the connection outlasted a mass disconnection at 20s. But the
+disconnect row goes first if the device also has an attempt or a refusal then, or has only
+heartbeats or catch-ups at its next time. Lateness goes by this order too. Such ties are likeliest
+in whole seconds.
+
 ### Late disconnect rows
 
 A server may log a dead connection only at its idle timeout, when the device is already back. A
-device *shows lateness* if, after one of its disconnect rows, its next row that isn't a disconnect is
-a heartbeat with a strictly later time. If at least `--crowd` devices do, every disconnect row is
+device *shows lateness* if, after one of its disconnect rows, its next row that isn't a disconnect
+is a heartbeat with a strictly later time. If at least `--crowd` devices do, every disconnect row is
 ignored, and the losses are inferred. The report's third line then says so, as it does for
 `simulate.py --late-disconnects`:
 
@@ -229,13 +230,78 @@ With `--device`, `--episodes` or `--replay`, that goes to standard error, and th
 list them.
 
 The rule has three limits:
-- Late rows that too few heartbeats expose are still believed, and can pass for a second fall.
+- Late rows that too few heartbeats expose are still believed, and can pass for a second mass
+  disconnection.
 - Where rows are ignored, a device that never tries again has no episode for that loss.
 - Lateness outside a stretch counts, so a morning's late rows get the afternoon's ignored too.
 
+### What a stretch takes from the rest of the log
+
+A stretch differs from a file that's cut by hand in these ways:
+- The whole log is read, so a bad row anywhere stops the run.
+- Whether it's in whole seconds, and how many devices show lateness, go by the whole log. So late
+  rows stay ignored even if the heartbeats that expose them are outside the stretch. That number of
+  devices is held against the stretch's `--crowd`, and it's the one in the notice.
+- A stretch has events even if they're all ignored rows, and so does a device in it.
+- A disconnect row that only closes a refused connection is no loss, even as a device's first row in
+  the stretch. An episode that begins with such a row is `unseen`.
+- Where a disconnect row ties with a heartbeat or a catch-up, the device's next time decides their
+  order even if it's after the stretch.
+- The messages for an empty log and an unknown `--device` speak of the stretch, even if it takes in
+  the whole log.
+
+Nothing else outside a stretch counts. It runs from its first event to its last, and not from
+`--from` to `--until`. A device's first row is its first in the stretch, even if someone opened the
+app just before, and a version that has no attempt in it isn't listed.
+
+### Devices that are slow to notice
+
+Some devices take a while to notice that the server is gone. So take a disconnect row that comes
+during no mass disconnection, and whose device's previous row is a heartbeat or a catch-up. That
+loss belongs to the first mass disconnection seen at or after that sign of life, at most `--silence`
+after it, and no later than the row. It counts like any other of its logged losses, but its episode
+and its delays are still timed from the row.
+
+### Relapses and rare retries
+
+Some apps carry on with their backoff after a relapse. So a retry's delays after a relapse are left
+out, if those after the loss that began an episode are enough to measure it, and are at least a
+tenth of its delays. That's judged once NOTES.md's rules have left out any others. If they're kept,
+the verdict may be that the version "may spread out".
+
+A retry after the first is *rare* if it has under a tenth as many devices as the commonest retry
+after the first. The table shows it, but the line on growth leaves it out.
+
+### Groups and crowds
+
+Each version's devices in a wave are followed as a *group*, which needs `--crowd` devices. A group
+ends when fewer than three quarters of those that retry keep pace. It has then *scattered*, if
+`--crowd` of it were still retrying.
+
+Groups that retry at the same times are joined into one crowd. But a group that scatters while
+another keeps together isn't joined to it. One that ends without scattering, as when it gets in,
+still joins. If a group could join several crowds, it joins the last to begin before it. The report
+says that a crowd scattered if the first of its groups that lasted longest did.
+
+Devices that wait alike aren't a crowd if they're spread out, since that's a steady load. Take the
+times of a group's first attempt together. It's no crowd if their middle half is wider than
+`--window`, and also wider than a third of the longest median gap from one of its attempts together
+to the next. Each version's group is judged before any are joined.
+
+### Blame
+
+A wave is blamed for a mass disconnection if, within `--lead` before it, the wave brought `--crowd`
+recovering devices. If several did, the one that brought most is blamed. A device is *recovering* if
+its episode began with an earlier mass disconnection.
+
+An `unseen` device may be a victim of the very disconnection that's seen just after its attempt. So
+it only counts as recovering if its episode began strictly before the server last held the
+connections that were cut. That's their latest heartbeat or catch-up before the disconnection was
+seen. If they have none, no `unseen` device counts.
+
 ## Where the report can mislead
 
-None of these gives a warning. REVIEWS.md has examples.
+None of these gives a warning. The limits of replays and of late disconnect rows are given above.
 
 **In whole seconds:**
 - A wave that gets in and fells the server within one second isn't blamed, and its losses are
@@ -252,20 +318,41 @@ None of these gives a warning. REVIEWS.md has examples.
 - What's counted as one retry, as after relapses, is so many of the app's own that no quarter of
   its delays are alike.
 
-**Falls, crowds and verdicts:**
+**A version's delays:**
+- If the log begins after the server failed, a version's retries may have to be numbered from each
+  device's first row. Its delays may then be those of later retries than it says.
+- The line on growth leaves out a cap that only rare retries reach. So a backoff that stops at 16s
+  can read as doubling with no limit, though the table may show the cap.
+- A short wait with jitter can read as "growing x1 each time".
+- An outage that hits under a tenth of the day's devices gets no verdict on spreading out.
+
+**Mass disconnections and blame:**
+- A log can't say how long a server takes to fall over. If that's slow, a connection that shows life
+  after it begins can be `isolated`, and one mass disconnection can be seen as two.
+- A smaller mass disconnection just after a larger one isn't listed, or a slow one would more often
+  be seen as two.
 - One outage is listed as several, and versions lose their verdicts, if a refused connection's
   disconnect row comes just before its refusal. So it is if a proxy accepts each attempt and closes
   it with no refusal row.
 - Where losses are inferred, a blip hides an outage that comes before the next heartbeats. Most of
   its losses go to the blip, and the rest are `isolated`.
-- An outage that hits under a tenth of the day's devices gets no verdict on spreading out.
-- Refusals whose times vary by more than `--window` can hide a crowd.
+- With few heartbeats in the log, a real knock-over by `unseen` devices may go unreported.
 - A leap second's rows are mixed with the next second's, which can make a loss that never was.
+
+**Waves and crowds:**
+- A wave may begin as soon as the last has ended. So a dying tail of jittered retries can begin a
+  wave that runs two spikes together, as with `simulate.py 5000` at 09:01:33.
+- Where only a slice of a thin, steady load makes a wave, that slice can still be a crowd. That was
+  seen with 400 devices spread at random over 30 seconds, though not with 600 or 2,000.
+- Refusals whose times vary by more than `--window` can hide a crowd.
 
 **In a stretch:**
 - One that begins during an outage numbers retries from its start, so it can get a rhythm wrong. It
   can also lose the guilty crowd.
 - A short one changes a replay, since the waits stop growing at its last measured retry.
+
+A run can also be slow. Its time grows with the square of the number of knock-overs, and a wide
+`--window` slows it down where devices retry many times a second.
 
 ## What's proved, and what's tested
 
@@ -307,17 +394,17 @@ own time, trigger and version.
 **Prompted retries (3).** It's proved that an attempt that someone prompted never gets a retry
 number or a delay, and nor does any later one before the device's next catch-up, heartbeat or
 disconnect. A version's table of delays, and whether it spreads out, are worked out from its
-numbered retries alone. A crowd's members and beats are all numbered retries too. Only tested: that
+numbered retries alone. A crowd's attempts together are all numbered retries too. Only tested: that
 the other retries get the right numbers, which delays and retries are left out, and the statistics
 that are made of the rest. Prompted attempts do count toward waves, so they can affect which wave a
 crowd is found in, or whether it's found.
 
 **Losses (10 and 11).** It's proved that a loss is never put down to a mass disconnection that was
 seen after the row that shows it, or that had ended by the device's previous row. Which one it
-belongs to is proved too, also for a fall's slower victims. It's proved that after a logged loss, no
-later row of that device shows another until it has made an attempt, been refused or shown life at a
-later time. Only tested: that every loss after an episode's first is noticed and listed once, and
-the latest time of an inferred loss. It isn't proved that each loss is a real one.
+belongs to is proved too, also for devices that are slow to notice. It's proved that after a logged
+loss, no later row of that device shows another until it has made an attempt, been refused or shown
+life at a later time. Only tested: that every loss after an episode's first is noticed and listed
+once, and the latest time of an inferred loss. It isn't proved that each loss is a real one.
 
 **Blame (13 and 14).** It's proved that a wave is only blamed for a mass disconnection that was
 seen after it began. Its number of recovering devices is exactly those that made an attempt in it,
@@ -326,7 +413,7 @@ unseen before the server last held. When the server last held is proved too. If 
 `--crowd` such devices, one that brought most is blamed, and otherwise none is. A crowd is named
 exactly if `--crowd` of those devices came with it, and its number counts just them. This all takes
 the mass disconnections, waves and crowds as they were found. One may be seen later than it
-happened, and a slow fall may be seen as two, with its own victims blamed for the second. Only
+happened, and a slow one may be seen as two, with its own victims blamed for the second. Only
 tested: which of two equal waves is blamed, and the crowd's size and versions in brackets.
 
 **Crowds (12).** It's proved that if a group in a crowd scattered, its last attempt together was at
@@ -339,11 +426,28 @@ each of its devices either gets in once or gives up at its thousandth attempt. T
 that the options describe, and there's no replay without `--replay`. Only tested: that a device does
 get in whenever the server is up and has room, which devices are replayed, their waits, and the
 tables that are made of how they fared. On drawn outages, tests compare those tables with a slow,
-plain model's. That other runs answer as they did before there were replays is only tested too.
+plain model's.
 
 **Everything else is only tested.** That includes the statistics that find mass disconnections,
 waves, crowds and rhythms, a wave's own counts, and all that's printed, apart from the notice. On
 drawn logs, tests compare the printed recoveries, attempts and knock-overs with those that were
 found. test/outage.sh checks that the program finds what a simulated outage planted, and
-slow/million.sh does so with a million devices. No real service's log has been tried. NOTES.md has
-the thresholds.
+slow/million.sh does so with a million devices. No real service's log has been tried.
+
+## Working on the code
+
+src/main.stet does all of the input and output, and src/analysis.stet runs each stage in turn. A
+module's tests are beside it, and those that run the whole command are in src/main.tests and
+src/command/. To check a change, run `stet prove --thorough` and `stet test --thorough --scripts`.
+
+The code has one name for each idea. These are the ones that differ from the report's words:
+
+| In the code | In the report |
+|-|-|
+| `Fault` | A mass disconnection |
+| `Loss` | A connection lost |
+| `Journey` | An episode, with all that happened in it. An `Episode` is only where it begins and ends |
+| `Step` | A measured retry |
+| `Curve` | The rule in a version's line on growth. A `Backoff` is what `--backoff` gives |
+| `beats` | A crowd's attempts together |
+| `min_crowd` | `--crowd`, which comments call "a crowd's worth" |

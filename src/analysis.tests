@@ -117,7 +117,7 @@ test "names from the log can't send control codes to the terminal" {
   expect details.device_paths(found, "\u{1b}d0") is some(text) and not text.contains("\u{1b}")
 }
 
-// A slow model of the rule in NOTES.md.
+// A slow model of the rule in README.md.
 fn plainly_shows_lateness(own: [Event]) -> Bool {
   for position, event in own {
     next = own[position..].first_where(later => later.kind is not :disconnect) else continue

@@ -106,7 +106,7 @@ test "late disconnect rows that pass for a second fault are blamed like any othe
   expect found.knockovers == [Knockover { fault: 1, wave: 0, devices: 2, crowds: [] }]
 }
 
-// The functions from here on are a slow model of the rules in NOTES.md.
+// The functions from here on are a slow model of the rules in README.md and NOTES.md.
 
 // Whether a connection that the fault cut had a heartbeat or a catch-up after this time, and before
 // the fault was seen.

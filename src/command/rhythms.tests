@@ -1,6 +1,6 @@
 // These tests run the command to show each version's rhythm.
 import server/scenarios { CommandResult, run_command }
-import /src/fixtures { several, story, without_fractions }
+import /src/fixtures { doubling, herd, several, story, without_fractions }
 import /src/main { with_log }
 
 // Version 1.0 always waits 2.5s, and 3.0 waits 2s. Version 2.0 has some jitter.
@@ -145,6 +145,15 @@ test "rare retries are in a version's table, but play no part in its growth" wit
 
       """
     expect run_command("log.csv --crowd 2") == CommandResult { stdout }
+  })
+}
+
+// README.md gives this limit.
+test "the line on growth leaves out a cap that only rare retries reach" with scenarios {
+  capped = herd("4.1", 5, 7, (_, retry) => min(doubling(retry), 16s), start: 1s)
+  (others, growth) = each((45, "each time, up to 16s\n"), (46, "each time\n"))
+  with_log(capped + herd("4.1", others, 4, (_, retry) => doubling(retry)), () => {
+    expect run_command("log.csv").stdout.contains("waits 1s, growing x2 {growth}")
   })
 }
 
