@@ -318,6 +318,8 @@ fn count_members(crowd: Crowd, hit: RunUp, recovering: Set<Size>) -> Int {
   prove every device: Size { devices.has(device) == is_present(device, crowd, hit) }
   both = recovering.intersection(devices)
   spec expected = recovering.keys().filter(device => is_present(device, crowd, hit))
+
+  // Each of the two lists fits in the other, so they're the same size.
   proof pigeonhole(both.keys(), device => device, expected)
   proof pigeonhole(expected, device => device, both.keys())
   both.size
