@@ -4,7 +4,6 @@ import io
 import system
 import unix { Stderr }
 import ./analysis { Analysis }
-import ./backoffs { BadBackoff }
 import ./details
 import ./events { Log }
 import ./options { Options, View }
@@ -12,7 +11,6 @@ import ./playback
 import ./reader { Problem, Reader }
 import ./replay { Unplayable }
 import ./report
-import ./stretches { Stretch }
 
 fn read_log(file: cli.FileOrDash?) -> Log {
   // There's only a log if all of the input was read, and no line of it was refused.
@@ -38,19 +36,8 @@ fn read_log(file: cli.FileOrDash?) -> Log {
   reader.finish()
 }
 
-type Unreadable { reason: io.Error }
-type EmptyStretch { log_start: Moment, log_end: Moment }
 type UnknownDevice {}
 type NoticeLost {}
-
-fn analyze(take log: Log, options: Options) -> Analysis {
-  proved require log.is_spanned()
-
-  stretch = options.stretch()
-  devices = stretch.count_devices(log)
-  if devices == 0 { fail EmptyStretch { log_start: log.start, log_end: log.end } }
-  Analysis(log, options.rules(), options.together(devices), options.lead, stretch)
-}
 
 // Whether the notice is on standard error by now, if any rows were ignored.
 spec fn has_warned(found: Analysis) -> Bool {
@@ -82,41 +69,51 @@ fn show(found: Analysis, view: View) {
   })
 }
 
-fn run(options: Options) {
-  view = options.view()  // This comes first, so that a wrong backoff needn't wait for the log.
-  log = read_log(options.file) catch io.Error(reason) { fail Unreadable { reason } }
-  show(analyze(log, options), view)
+// Why a run stops. Each of main's steps words its own failures.
+type Failure { exit_code: u8, message: Text }
+
+fn Failure.new(exit_code: u8, take message: Text) -> Failure { Failure { exit_code, message } }
+
+// Prints the message on standard error, with any control characters escaped, and returns the code.
+fn Failure.report(self) -> u8 {
+  io.report(@exit_code, "stampede: {system.unquoted_line(@message)}")
 }
 
-// Gives each way that a run can fail its message, and returns the exit code.
-fn run_and_report(options: Options) -> u8 {
-  is_stretch_given = options.stretch() != Stretch {}
-  run(options) catch e {
-    return match e {
-      BadBackoff(bad) => report_error(2, "--backoff {bad.given}: {bad.flaw.words}")
-      Unreadable(input) => report_error(2, "{input.reason}")
-      Problem(:bad_line(line, reason)) => report_error(1, "line {line}: {reason}")
-      Problem(:no_events) if is_stretch_given => {
-        report_error(1, "the log has no events, so the stretch has none")
+fn choose_view(options: Options) -> View {
+  options.view() catch bad { fail Failure(2, "--backoff {bad.given}: {bad.flaw.words}") }
+}
+
+fn analyze(options: Options) -> Analysis {
+  log = read_log(options.file) catch e {
+    fail match e {
+      Problem(:bad_line(line, reason)) => Failure(1, "line {line}: {reason}")
+      Problem(:no_events) if options.has_stretch() => {
+        Failure(1, "the log has no events, so the stretch has none")
       }
-      Problem(:no_events) => report_error(1, "the log has no events")
-      EmptyStretch { log_start, log_end } => {
-        report_error(1, "the stretch has no events: the log is from {log_start} to {log_end}")
-      }
-      UnknownDevice(_) if is_stretch_given => report_error(1, "that device isn't in the stretch")
-      UnknownDevice(_) => report_error(1, "that device isn't in the log")
-      Unplayable(reason) => report_error(1, reason.words())
-      NoticeLost(_) => report_error(3, "couldn't say that disconnect rows are ignored")
-      io.Error(reason) => report_error(3, "the output is incomplete: {reason}")
+      Problem(:no_events) => Failure(1, "the log has no events")
+      io.Error(reason) => Failure(2, "{reason}")
     }
   }
 
-  0
+  stretch = options.stretch()
+  devices = stretch.count_devices(log)
+  if devices == 0 {
+    fail Failure(1, "the stretch has no events: the log is from {log.start} to {log.end}")
+  }
+
+  Analysis(log, options.rules(), options.together(devices), options.lead, stretch)
 }
 
-// Prints the message on standard error, with any control characters escaped, and returns the code.
-fn report_error(exit_code: u8, message: Str) -> u8 {
-  io.report(exit_code, "stampede: {system.unquoted_line(message)}")
+fn answer(found: Analysis, view: View, options: Options) {
+  show(found, view) catch e {
+    fail match e {
+      UnknownDevice(_) if options.has_stretch() => Failure(1, "that device isn't in the stretch")
+      UnknownDevice(_) => Failure(1, "that device isn't in the log")
+      Unplayable(reason) => Failure(1, reason.words())
+      NoticeLost(_) => Failure(3, "couldn't say that disconnect rows are ignored")
+      io.Error(reason) => Failure(3, "the output is incomplete: {reason}")
+    }
+  }
 }
 
 fn main() -> u8 {
@@ -165,5 +162,10 @@ fn main() -> u8 {
   }
 
   options = cli.read<Options>("stampede") catch e { return cli.report(e) }
-  run_and_report(options)
+  view = choose_view(options) catch failure { return failure.report() }
+
+  // The findings stay here, since no time is spent on freeing what main holds as it ends.
+  found = analyze(options) catch failure { return failure.report() }
+  answer(found, view, options) catch failure { return failure.report() }
+  0
 }

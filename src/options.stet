@@ -75,6 +75,8 @@ pub fn Options.view(self) -> View {
 
 pub fn Options.stretch(self) -> Stretch { Stretch { from: @from?.at, until: @until?.at } }
 
+pub fn Options.has_stretch(self) -> Bool { @from is not none or @until is not none }
+
 pub fn Options.rules(self) -> Rules { Rules { stable: @stable, silence: @silence } }
 
 // `devices` is how many the stretch has.
