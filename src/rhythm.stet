@@ -141,12 +141,12 @@ fn tally_versions(journeys: [Journey], versions: [Text]) -> List<Tally> {
   tallies
 }
 
-// The samples are those of one retry.
-fn measure(samples: [Sample], min_devices: Int) -> Step {
+// The samples are those of one retry, and come from this many `devices`.
+fn measure(samples: [Sample], devices: Int, min_devices: Int) -> Step {
   delays = samples.map(sample => sample.delay).sorted()
   Step {
     number: samples[0].number,
-    devices: count_devices(samples),
+    devices,
     median: percentile(delays, 50),
     middle_half: percentile(delays, 75) - percentile(delays, 25),
     may_be_mixed: samples.any(sample => sample.is_doubtful())

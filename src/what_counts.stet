@@ -22,7 +22,8 @@ fn steps_from(take samples: List<Sample>, min_crowd: CrowdSize) -> List<Step> {
   samples.chunks_by(sample => sample.number).filter_map(all => {
     skips_relapses = can_spare_relapses(all, min_devices)
     kept = all.filter(sample => not (skips_relapses and sample.from is :relapse))
-    if count_devices(kept) >= min_devices { measure(kept, min_devices) } else { none }
+    devices = count_devices(kept)
+    if devices >= min_devices { measure(kept, devices, min_devices) } else { none }
   })
 }
 
